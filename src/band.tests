@@ -1,0 +1,24 @@
+import ./contour { Crack, trace_contour }
+
+// The pixels that go to a crack, in a mask whose five rows are all the same.
+fn pixels_of(row: [u8], crack: Crack) -> List<u8> {
+  mask = Mask.filled_by(u16(row.size), 5, (x, _) => row[x])
+  crossings = trace_contour(mask, 0).crossings
+  at = crossings.find_where(crossing => crossing.crack == crack) else panic("there's no such crack")
+  Band(mask, crossings).between(at, at + 1).map(sample => sample.pixel).sorted()
+}
+
+test "a crossing gets the gray pixels across from it, and one more at each end" {
+  row: List<u8> = [0, 0, 0, 40, 90, 160, 220, 255, 255, 255, 255]
+  expect pixels_of(row, Crack { x: 5, y: 2, out_x: -1, out_y: 0 }) == [0, 40, 90, 160, 220, 255]
+}
+
+test "two edges split the gray between them" {
+  row: List<u8> = [0, 201, 202, 203, 204, 205, 206, 0]
+  expect pixels_of(row, Crack { x: 1, y: 2, out_x: -1, out_y: 0 }) == [0, 201, 202, 203]
+  expect pixels_of(row, Crack { x: 6, y: 2, out_x: 1, out_y: 0 }) == [0, 204, 205, 206]
+}
+
+test "the frame is a hard edge, even beside gray pixels" {
+  expect pixels_of([0, 200, 200, 200, 0], Crack { x: 2, y: 0, out_x: 0, out_y: -1 }) == [0, 255]
+}
