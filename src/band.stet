@@ -1,9 +1,10 @@
 // Shares out the pixels around a contour among its crossings, so that a stretch can be fitted to
 // just the pixels that it's nearest to.
 
-import ./contour { Crossing }
+import ./contour { Crack, Crossing }
 import ./mask { Mask, clear, is_gray, solid }
 import ./outline { Point, units_per_pixel }
+import ./softness { max_fade }
 
 pub data Sample { x: F32, y: F32, pixel: u8 }
 
@@ -11,7 +12,8 @@ pub data Sample { x: F32, y: F32, pixel: u8 }
 pub type Band { samples: List<Sample>, starts: List<Size> }
 
 // Each crossing gets the two pixels of its crack. Any other gray pixel that's connected to those
-// goes to about the nearest crossing, as does the first solid or clear pixel beyond the gray.
+// goes to about the nearest crossing, as does the first solid or clear pixel beyond the gray. But
+// gray that's too far away to be part of that edge, such as smoke that drifts past, is left out.
 pub fn Band.new(mask: Mask, crossings: [Crossing]) -> Band {
   var owned = List<(Size, Sample)>()
   var flood = Flood { owners: List.filled(mask.pixels.size, u32(0)), queue: [] }
@@ -26,13 +28,14 @@ pub fn Band.new(mask: Mask, crossings: [Crossing]) -> Band {
   }
 
   crack_pixels = flood.queue.size
+  limits = crossings.map(crossing => squared_reach_limit(mask, crossing.crack))
   var next = 0
   while next < flood.queue.size {
     (x, y) = (Int(flood.queue[next].0), Int(flood.queue[next].1))
     owner = Int(flood.owners[y * mask.width + x]) - 1
     pixel = mask.at(x, y)
     if next >= crack_pixels { owned.push((owner, Sample { x: F32(x), y: F32(y), pixel })) }
-    if is_gray(pixel) {
+    if is_gray(pixel) and squared_distance(crossings[owner].point, x, y) <= limits[owner] {
       for (near_x, near_y) in [(x - 1, y), (x + 1, y), (x, y - 1), (x, y + 1)] {
         flood.offer(mask, crossings, near_x, near_y, owner)
       }
@@ -47,6 +50,14 @@ pub fn Band.new(mask: Mask, crossings: [Crossing]) -> Band {
 // The samples of the crossings in start..end.
 pub fn Band.between(self, start: Size, end: Size) -> [Sample] {
   @samples[@starts[start]..@starts[end]]
+}
+
+// No curve reaches three times as far as a straight ramp would, with the same slope at the contour.
+fn squared_reach_limit(mask: Mask, crack: Crack) -> Int {
+  Crack { x, y, out_x, out_y } = crack
+  drop = Int(mask.at(x, y)) - mask.at(x + out_x, y + out_y)
+  sideways = (Int(mask.at(x + out_y, y + out_x)) - mask.at(x - out_y, y - out_x)) / 2
+  (3 * max_fade * units_per_pixel).pow(2) / (drop * drop + sideways * sideways)
 }
 
 // A counting sort by owner.

@@ -8,6 +8,9 @@ import ./softness { Profile }
 pub const fraction_bits = 6
 pub const units_per_pixel = 1 << fraction_bits
 
+// The most pixels that a stretch may span in either direction.
+pub const max_step = 255
+
 // A position in 64ths of a pixel, from the center of the top left pixel. y grows downward.
 pub data Point { x: Int, y: Int }
 

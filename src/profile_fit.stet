@@ -4,9 +4,11 @@
 // its intervals, so a single pass counts the misses of every falloff.
 
 import ./band { Sample }
-import ./mask { is_gray, solid }
+import ./mask { Mask, is_gray, is_inside, solid }
 import ./outline { Segment }
-import ./softness { Curve, Falloff, Profile, fade_at, hard_side, max_fade, max_reach, reach_within }
+import ./softness {
+  Curve, Falloff, Profile, fade_at, hard_side, max_fade, max_reach, reach_in_pixels, reach_within,
+}
 
 // `misses` estimates how many pixels the profile would leave to be patched.
 pub data Fit { profile: Profile, misses: Int }
@@ -31,29 +33,63 @@ fn make_reach_ratios() -> [[F32; curve_count]; max_fade + 1] {
   ratios
 }
 
-// Of the profiles that do about as well, this prefers one like `previous`, which takes fewer bits.
-pub fn fit_profile(segment: Segment, samples: [Sample], tolerance: u8, previous: Profile) -> Fit {
-  var ballots = [Ballot {}; 2], cut_off = 0
+// The votes on one stretch's profile. The outer side's ballot is first.
+pub type Poll {
+  segment: Segment,
+  tolerance: u8,
+  samples: Size,
+  ballots: [Ballot; 2],
+  // Whether the stretch has left the contour, so that a sample is over a pixel on the wrong side.
+  pub readonly strays: Bool = false,
+}
+
+pub fn Poll.new(segment: Segment, samples: [Sample], tolerance: u8) -> Poll {
+  var poll = Poll { segment, tolerance, samples: samples.size, ballots: [Ballot {}; 2] }
   for Sample { x, y, pixel } in samples {
     offset = segment.offset_of(x, y)
-    distance = offset.abs()
-    fade = Int(if offset > 0.0 { solid - pixel } else { pixel })
-    allowed = if is_gray(pixel) { Int(tolerance) } else { 0 }
-    ballots[Int(offset > 0.0)].vote(distance, fade - allowed, fade + allowed)
+    (low, high) = allowed_fades(pixel, offset > 0.0, tolerance)
+    poll.ballots[Int(offset > 0.0)].vote(offset.abs(), low, high)
+    if low > max_fade and offset.abs() > 1.0 { poll.strays = true }
+  }
 
-    // A solid or clear sample on the wrong side also stands for those between it and the stretch.
-    if fade == solid {
-      cut_off += distance.to_int() else panic("a distance is finite")
+  poll
+}
+
+// Softness also spreads around a stretch's ends and across thin shapes, onto pixels that belong to
+// other stretches. This lets every pixel in reach vote against the falloffs that would spoil it.
+pub fn Poll.hear_bystanders(edit self, mask: Mask) {
+  radius = reach_in_pixels(max(@ballots[0].longest_reach(), @ballots[1].longest_reach()))
+
+  // Around a wide edge, one pixel speaks for a square of them.
+  spacing = 1 + floor(radius / 16.0)
+  margin = floor(radius).round_up(spacing)
+  for along in -margin..=floor(@segment.length) + margin + 1 by spacing {
+    for across in -margin..=margin by spacing {
+      x = floor(@segment.x + F32(along) * @segment.along_x - F32(across) * @segment.along_y + 0.5)
+      y = floor(@segment.y + F32(along) * @segment.along_y + F32(across) * @segment.along_x + 0.5)
+      if not (0 <= x < mask.width and 0 <= y < mask.height) { continue }
+      pixel = mask.at(x, y)
+      (_, high) = allowed_fades(pixel, is_inside(pixel), @tolerance)
+      distance = @segment.distance_to(F32(x), F32(y))
+      @ballots[Int(is_inside(pixel))].object(distance, high, i32(spacing * spacing))
     }
   }
-
-  (outer, outer_hits) = ballots[0].winner(previous.outer)
-  (inner, inner_hits) = ballots[1].winner(previous.inner)
-  Fit {
-    profile: Profile { inner, outer },
-    misses: samples.size - inner_hits - outer_hits + cut_off,
-  }
 }
+
+// Of the profiles that do about as well, this prefers one like `previous`, which takes fewer bits.
+pub fn Poll.winner(self, previous: Profile) -> Fit {
+  (outer, outer_hits) = @ballots[0].winner(previous.outer)
+  (inner, inner_hits) = @ballots[1].winner(previous.inner)
+  Fit { profile: Profile { inner, outer }, misses: @samples - inner_hits - outer_hits }
+}
+
+// The least and the most fade that a pixel may get, if it's drawn on the given side of the contour.
+fn allowed_fades(pixel: u8, inside: Bool, tolerance: u8) -> (Int, Int) {
+  fade = Int(if inside { solid - pixel } else { pixel })
+  if is_gray(pixel) { (fade - tolerance, fade + tolerance) } else { (fade, fade) }
+}
+
+fn floor(pixels: F32) -> Int { pixels.floor().to_int() else panic("a position is finite") }
 
 // The votes from one side of a stretch. The arrays hold the change from each reach to the next.
 type Ballot {
@@ -61,6 +97,8 @@ type Ballot {
   hits: [[i32; curve_count]; max_reach + 2] = [[0; curve_count]; max_reach + 2],
   // The pixels that need some fade and are within reach.
   touched: [i32; max_reach + 2] = [0; max_reach + 2],
+  // The bystanders that get too much fade.
+  spoiled: [[i32; curve_count]; max_reach + 2] = [[0; curve_count]; max_reach + 2],
   farthest: F32 = 0.0,
 }
 
@@ -71,29 +109,42 @@ inline fn Ballot.vote(edit self, distance: F32, low: Int, high: Int) {
   @farthest = max(@farthest, distance)
   if low > 0 { @touched[reach_within(distance) + 1] += 1 }
   for curve in 0..curve_count {
-    first = if low > 0 { reach_within(distance * reach_ratios[low][curve]) + 1 } else { 0 }
-    @hits[first][curve] += 1
-    if high < max_fade {
-      @hits[reach_within(distance * reach_ratios[high + 1][curve]) + 1][curve] -= 1
-    }
+    @hits[if low > 0 { shortest_reach(distance, low, curve) } else { 0 }][curve] += 1
+    if high < max_fade { @hits[shortest_reach(distance, high + 1, curve)][curve] -= 1 }
   }
 }
+
+// Votes against the falloffs whose fade at this distance is above `high`.
+fn Ballot.object(edit self, distance: F32, high: Int, weight: i32) {
+  if high >= max_fade { return }
+  for curve in 0..curve_count {
+    @spoiled[shortest_reach(distance, high + 1, curve)][curve] += weight
+  }
+}
+
+// The first reach that gives a pixel this much fade. It's one past the last if none does.
+inline fn shortest_reach(distance: F32, fade: Int, curve: Int) -> Int {
+  reach_within(distance * reach_ratios[fade][curve]) + 1
+}
+
+// The samples say nothing about a reach that goes far beyond them.
+fn Ballot.longest_reach(self) -> Int { reach_within(@farthest * 1.1 + 0.5) }
 
 // Returns the best falloff, and how many pixels it draws well enough.
 fn Ballot.winner(self, previous: Falloff) -> (Falloff, Int) {
   var best = (hard_side, 0), best_score = Int.min_value()
-  var hits = [0; curve_count], touched = 0
-
-  // A longer reach would touch pixels that had no vote.
-  for reach in 0..=reach_within(@farthest * 1.1 + 0.5) {
+  var hits = [0; curve_count], spoiled = [0; curve_count], touched = 0
+  for reach in 0..=@longest_reach() {
     touched += @touched[reach]
     change_bits = (reach - previous.reach).abs().bit_width()
     for curve in Curve.all {
       hits[Int(curve)] += @hits[reach][Int(curve)]
+      spoiled[Int(curve)] += @spoiled[reach][Int(curve)]
 
       // A falloff has to get most of what it touches right. A few lucky hits in glass or smoke
       // would only break one patch into many.
-      score = 4 * (2 * hits[Int(curve)] - touched) - change_bits - 2 * Int(curve != previous.curve)
+      votes = 2 * (hits[Int(curve)] - spoiled[Int(curve)]) - touched
+      score = 4 * votes - change_bits - 2 * Int(curve != previous.curve)
       if score > best_score {
         best = (Falloff { reach, curve }, hits[Int(curve)])
         best_score = score

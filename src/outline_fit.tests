@@ -1,0 +1,59 @@
+import ../demo/scenes { Scene }
+import ./mask { is_gray }
+import ./raster { Raster }
+import ./rounding { is_faithful }
+
+// Returns how many stretches a mask gets, and how many pixels they fail to draw.
+fn stretches_and_misses(mask: Mask, tolerance: u8) -> (Size, Int) {
+  raster = Raster(mask.width, mask.height, fit_outlines(mask, tolerance))
+  var row = List.filled(mask.width, u8(0)), misses = 0
+  for y in 0..Int(mask.height) {
+    raster.draw_row(y, edit row)
+    for x, drawn in row {
+      misses += Int(not is_faithful(mask.at(x, y), drawn, tolerance))
+    }
+  }
+
+  (raster.stretch_count(), misses)
+}
+
+// A disk whose edge is a straight ramp of the given width.
+fn disk(ramp: F64) -> Mask {
+  Mask.filled_by(100, 100, (x, y) => {
+    depth = 35.0 - (F64(x) - 50.3).hypot(F64(y) - 49.6)
+    u8((128.0 + 255.0 * depth / ramp).to_int_clamped(0, 255))
+  })
+}
+
+test "a hard box is drawn exactly, even where it meets the frame" {
+  (left, top) = (each(0, 7), each(0, 5))
+  mask = Mask.filled_by(60, 40, (x, y) => if left <= x < 50 and top <= y { 255 } else { 0 })
+  (stretches, misses) = stretches_and_misses(mask, 0)
+  expect stretches <= 9 and misses == 0
+}
+
+test "a lone pixel and a pinhole are drawn exactly" {
+  background = each(u8(0), 255)
+  mask =
+    Mask.filled_by(9, 9, (x, y) => if x == 4 and y == 4 { 255 - background } else { background })
+  expect stretches_and_misses(mask, 8).1 == 0
+}
+
+test "a disk takes few stretches and has next to no misses, however soft it is" {
+  (stretches, misses) = stretches_and_misses(disk(each(0.001, 1.0, 3.0, 20.0)), 8)
+  expect stretches <= 80
+  expect misses <= 4
+}
+
+// The misses are where two edges run together, as under the arms.
+test "outlines draw nearly all of a small presenter's edge" {
+  mask = Scene.presenter.mask(270)
+  expect stretches_and_misses(mask, 8).1 < mask.pixels.count(is_gray) / 30
+}
+
+test "no stretch is longer than the format allows" {
+  [outline] = fit_outlines(Mask.filled_by(900, 2, (_, _) => 255), 8) else panic("it's one shape")
+  for index, stretch in outline.stretches {
+    expect (outline.end_of(index).x - stretch.start.x).abs() <= 64 * max_step
+  }
+}
