@@ -12,6 +12,8 @@ pub data Malformed {}
 // What one kind of choice has been so far: the chance in 65,536 that the next is true.
 pub type Odds { chance: u16 = 1 << 15, seen: u8 = 0 }
 
+pub fn Odds.new() -> Odds { Odds {} }
+
 // It learns quickly at first, since a file is short, and then settles.
 inline fn Odds.learn(edit self, bit: Bool) {
   shift = (Int(@seen) + 1).bit_width()
@@ -29,7 +31,11 @@ pub type NumberOdds {
   is_wider: [Odds; max_number_width] = [Odds {}; max_number_width],
 }
 
+pub fn NumberOdds.new() -> NumberOdds { NumberOdds {} }
+
 pub type Encoder { bytes: List<u8> = [], low: Int = 0, range: Int = full_range }
+
+pub fn Encoder.new() -> Encoder { Encoder {} }
 
 pub fn Encoder.put_bit(edit self, edit odds: Odds, bit: Bool) {
   share = (@range >> 16) * odds.chance

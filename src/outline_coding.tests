@@ -1,0 +1,54 @@
+import ./softness { hard_edge }
+
+fn written(outlines: [Outline]) -> List<u8> {
+  var encoder = Encoder()
+  write_outlines(edit encoder, outlines)
+  encoder.finish()
+}
+
+fn round_trip(outlines: [Outline], width: u16, height: u16) -> List<Outline> {
+  bytes = written(outlines)
+  var decoder = Decoder(bytes)
+  read_outlines(edit decoder, width, height)
+}
+
+fn polygon(corners: [(Int, Int)]) -> Outline {
+  Outline {
+    stretches: corners.map(((x, y)) => Stretch { start: Point { x, y }, profile: hard_edge }),
+  }
+}
+
+type Position = Int where -32 <= it <= 200 * 64 - 32
+type Corners = List<(Position, Position, Profile)> where it.size > 0
+
+test "outlines read back" (shapes: List<Corners>) {
+  outlines = shapes.map(corners => Outline {
+    stretches: corners.map(((x, y, profile)) => Stretch { start: Point { x, y }, profile }),
+  })
+
+  expect round_trip(outlines, 200, 65_535) == outlines
+}
+
+test "outlines can be in any corners of the largest frame" {
+  far = 65_535 * 64 - 32
+  outlines = List.filled_by(3, _ => polygon([(each(-32, far), each(-32, far))]))
+  expect round_trip(outlines, 65_535, 65_535) == outlines
+}
+
+test "a step around a circle takes under a byte" {
+  circle = polygon(List.filled_by(200, i => {
+    angle = F64(i) * 0.0314
+    x = (500.0 + 400.0 * angle.cos()).to_int_clamped(0, 999)
+    (64 * x, 64 * (500.0 + 400.0 * angle.sin()).to_int_clamped(0, 999))
+  }))
+
+  expect written([circle]).size < 200
+}
+
+test "outlines that no mask could have are refused" {
+  expect round_trip([polygon([])], 9, 9) fails Malformed {}
+  expect round_trip([polygon([(-33, 0)])], 9, 9) fails Malformed {}
+  expect round_trip([polygon([(0, 0), (0, 9 * 64 - 31)])], 9, 9) fails Malformed {}
+  expect round_trip([polygon([(0, 0), (9000, 0), (18_000, 0)])], 999, 9) fails Malformed {}
+  expect round_trip([polygon(List.filled(201, (0, 0)))], 9, 9) fails Malformed {}
+}
