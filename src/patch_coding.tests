@@ -1,0 +1,62 @@
+import random
+import ./outline_fit { fit_outlines }
+
+fn written(mask: Mask, raster: Raster, tolerance: u8) -> List<u8> {
+  var encoder = Encoder()
+  write_patches(edit encoder, mask, raster, tolerance)
+  encoder.finish()
+}
+
+fn read_back(bytes: [u8], raster: Raster, tolerance: u8) -> Patches {
+  var decoder = Decoder(bytes)
+  read_patches(edit decoder, raster, tolerance)
+}
+
+test "patches cover just the pixels that are too far off, and round them" {
+  mask = Mask.new(7, 1, [0, 8, 9, 40, 3, 254, 255])
+  blank = Raster(7, 1, [])
+  var row = [u8(1); 7]
+  read_back(written(mask, blank, 8), blank, 8).draw_row(0, edit row)
+  expect row == [1, 1, 17, 34, 1, 255, 255]
+}
+
+test "a patch doesn't run on into the next row" {
+  mask = Mask.new(2, 2, [50, 0, 0, 60])
+  blank = Raster(2, 2, [])
+  patches = read_back(written(mask, blank, 0), blank, 0)
+  for y in 0..2 {
+    var row = [u8(0); 2]
+    patches.draw_row(y, edit row)
+    expect row == mask.row(y)
+  }
+}
+
+test "patches mend specks on and around outlines" (seed: u32, tolerance: u8, specks: u8) {
+  ramp = Mask.filled_by(70, 12, (x, y) => u8((20 * (x - y) - 500).clamp(0, 255)))
+  raster = Raster(70, 12, fit_outlines(ramp, 8))
+  var rng = random.new(seed), pixels = ramp.pixels
+  for _ in 0..Int(specks) {
+    pixels[rng.below(840)] = u8(rng.between(-50, 300).clamp(0, 255))
+  }
+
+  mask = Mask.new(70, 12, pixels)
+
+  patches = read_back(written(mask, raster, tolerance), raster, tolerance)
+  var row = [u8(0); 70], misses = 0
+  for y in 0..12 {
+    raster.draw_row(y, edit row)
+    for x, drawn in row {
+      misses += Int(not is_faithful(mask.at(x, y), drawn, tolerance))
+    }
+
+    patches.draw_row(y, edit row)
+    expect are_faithful(mask.row(y), row, tolerance)
+  }
+
+  expect patches.pixel_count() == misses
+}
+
+test "a level that's out of range is refused" {
+  blank = Raster(1, 1, [])
+  expect read_back(written(Mask.new(1, 1, [16]), blank, 0), blank, 8) fails Malformed {}
+}
