@@ -1,3 +1,136 @@
 // Stores gray cutout masks as soft outlines, with patches of pixels where those aren't enough.
+//
+// A file has these parts. Its numbers are little-endian.
+//
+//   4 bytes   "SMAT"
+//   1 byte    the format's version, which is 1
+//   2 bytes   the width
+//   2 bytes   the height
+//   1 byte    the tolerance
+//   the body  one range-coded stream, of src/outline_coding.stet and then src/patch_coding.stet
+//   4 bytes   the CRC-32 of all that
 
 pub module
+
+import crc
+import system
+import ./src/mask as masks
+import ./src/outline_coding { read_outlines, write_outlines }
+import ./src/outline_fit { fit_outlines }
+import ./src/patch_coding { are_faithful, read_patches, write_patches }
+import ./src/patches { Patches }
+import ./src/range_coder { Decoder, Encoder, Malformed }
+import ./src/raster { Raster }
+
+const magic = "SMAT"
+const version: u8 = 1
+const header_size = 10
+const checksum_size = 4
+
+// A matte as plain pixels, from 0 for clear to 255 for solid. Make one with `Mask.new`.
+pub type Mask = masks.Mask
+pub type BadMask = masks.BadMask
+
+// A stored matte that's ready to render.
+pub type Matte { raster: Raster, patches: Patches, pub readonly tolerance: u8 }
+
+pub type DecodeError = not_a_matte | unknown_version(u8) | damaged | too_many_pixels(Int)
+
+DecodeError is Shown {
+  fn text(self) -> Text {
+    match self {
+      :not_a_matte => "this isn't a stored matte"
+      :unknown_version(found) => "the matte is in version {found} of the format, and not {version}"
+      :damaged => "the matte is damaged or incomplete"
+      :too_many_pixels(count) => "the matte has {count} pixels, which is more than max_pixels"
+    }
+  }
+}
+
+// Returns the bytes to store for a mask. Solid and clear pixels will come back exactly, and every
+// other within `tolerance` gray levels.
+pub fn encode(mask: Mask, tolerance: u8) -> List<u8> {
+  outlines = fit_outlines(mask, tolerance)
+  var encoder = Encoder()
+  write_outlines(edit encoder, outlines)
+  write_patches(edit encoder, mask, Raster(mask.width, mask.height, outlines), tolerance)
+
+  var file = copy magic.bytes
+  file.push(version)
+  file.put_le16(mask.width)
+  file.put_le16(mask.height)
+  file.push(tolerance)
+  file.append(encoder.finish())
+  file.put_le32(crc.crc32(0, file))
+
+  // The caller may delete the mask next, so a bug here mustn't go unnoticed.
+  if not reads_back(file, mask, tolerance) { panic("an encoded matte doesn't match its mask") }
+  file
+}
+
+fn reads_back(file: [u8], mask: Mask, tolerance: u8) -> Bool {
+  matte = decode(file, mask.pixels.size) catch _ { return false }
+  if matte.width() != mask.width or matte.height() != mask.height { return false }
+  var row = List.filled(mask.width, masks.clear)
+  for y in 0..Int(mask.height) {
+    matte.render_row(y, edit row)
+    if not are_faithful(mask.row(y), row, tolerance) { return false }
+  }
+
+  true
+}
+
+// Reads what `encode` returned. A small file can describe a huge matte, so pass `max_pixels` if it
+// comes from someone else.
+pub fn decode(file: [u8], max_pixels: Size = system.default_decode_limit) -> Matte
+    fails DecodeError {
+  if not file.starts_with(magic) { fail :not_a_matte }
+  if file.size < header_size + checksum_size { fail :damaged }
+  if file[4] != version { fail :unknown_version(file[4]) }
+  body_end = file.size - checksum_size
+  if crc.crc32(0, file[..body_end]) != file.load_le32(body_end) { fail :damaged }
+
+  (width, height, tolerance) = (file.load_le16(5), file.load_le16(7), file[9])
+  pixel_count = Int(width) * Int(height)
+  if pixel_count > max_pixels { fail :too_many_pixels(pixel_count) }
+  read_body(file[header_size..body_end], width, height, tolerance) catch _ { fail :damaged }
+}
+
+fn read_body(body: [u8], width: u16, height: u16, tolerance: u8) -> Matte fails Malformed {
+  var decoder = Decoder(body)
+  raster = Raster(width, height, read_outlines(edit decoder, width, height))
+  patches = read_patches(edit decoder, raster, tolerance)
+  if not decoder.is_at_end() { fail Malformed {} }
+  Matte { raster, patches, tolerance }
+}
+
+pub fn Matte.width(self) -> Size { @raster.width }
+
+pub fn Matte.height(self) -> Size { @raster.height }
+
+// Fills `row` with scanline y. Rows can be rendered in any order.
+pub fn Matte.render_row(self, y: Int, edit row: [u8]) {
+  require 0 <= y < @height(), row.size == @width()
+
+  claim never allocates
+
+  @raster.draw_row(y, edit row)
+  @patches.draw_row(y, edit row)
+}
+
+// The same without the patches, to show what the outlines can do. It keeps none of the promises.
+pub fn Matte.render_unpatched_row(self, y: Int, edit row: [u8]) {
+  require 0 <= y < @height(), row.size == @width()
+
+  @raster.draw_row(y, edit row)
+}
+
+// Renders every scanline.
+pub fn Matte.render(self) -> Mask {
+  Mask.filled_by_row(@raster.width, @raster.height, (y, edit row) => @render_row(y, edit row))
+}
+
+// How many straight stretches the outlines have.
+pub fn Matte.stretch_count(self) -> Size { @raster.stretch_count() }
+
+pub fn Matte.patched_pixel_count(self) -> Size { @patches.pixel_count() }

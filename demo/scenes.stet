@@ -2,8 +2,8 @@
 //
 // A scene is laid out on a frame of 1920 by 1080, and scaled to the height that's asked for.
 
+import matte { Mask }
 import random
-import ../src/mask { Mask }
 
 pub type Scene = presenter | defocused | hard_cut | noisy_key | loose_hair | glass | smoke
 

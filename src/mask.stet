@@ -27,11 +27,15 @@ pub fn Mask.new(width: Int, height: Int, take pixels: List<u8>) -> Mask fails Ba
 
 // Makes a mask by asking for the pixel at each x and y.
 pub fn Mask.filled_by(width: u16, height: u16, pixel_at: fn(Int, Int) -> u8) -> Mask {
-  var pixels = List.filled(Int(width) * Int(height), clear)
-  for y in 0..Int(height) {
-    for x in 0..Int(width) { pixels[y * width + x] = pixel_at(x, y) }
-  }
+  Mask.filled_by_row(width, height, (y, edit row) => {
+    for x in 0..row.size { row[x] = pixel_at(x, y) }
+  })
+}
 
+// Makes a mask by handing each y and its row of clear pixels to `fill`.
+pub fn Mask.filled_by_row(width: u16, height: u16, fill: fn(Int, edit [u8])) -> Mask {
+  var pixels = List.filled(Int(width) * Int(height), clear)
+  for y in 0..Int(height) { fill(y, edit pixels[y * width..(y + 1) * width]) }
   Mask { width, height, pixels }
 }
 

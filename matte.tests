@@ -1,0 +1,138 @@
+import random
+import ./demo/scenes { Scene }
+
+// The spec's three promises, in its own words and with none of the package's helpers.
+fn expect_promises(mask: Mask, tolerance: u8) {
+  matte = decode(encode(mask, tolerance))
+  expect matte.width() == mask.width and matte.height() == mask.height
+  expect matte.tolerance == tolerance
+
+  shown = matte.render()
+  var unpatched = List.filled(mask.width, u8(0)), broken = 0
+  for y in 0..Int(mask.height) {
+    matte.render_unpatched_row(y, edit unpatched)
+    for x, original in mask.row(y) {
+      allowed = if original is 0 | 255 { 0 } else { Int(tolerance) }
+      expect (Int(shown.at(x, y)) - original).abs() <= allowed
+      broken += Int((Int(unpatched[x]) - original).abs() > allowed)
+    }
+  }
+
+  // Each broken pixel was mended, so if the counts agree, no other pixel has a patch.
+  expect matte.patched_pixel_count() == broken
+}
+
+// Disks of any softness and strength, which overlap each other and the frame, and some specks.
+fn random_mask(seed: u32) -> Mask {
+  var rng = random.new(seed)
+  (width, height) = (1 + rng.below(70), 1 + rng.below(40))
+  var pixels = List.filled(width * height, if rng.chance(0.3) { u8(255) } else { 0 })
+  for _ in 0..rng.below(6) {
+    (x, y) = (F64(width) * rng.float(), F64(height) * rng.float())
+    (radius, ramp) = (20.0 * rng.float(), 0.01 + 12.0 * rng.float().powi(3))
+    strength = F64(rng.between(-255, 400))
+    for at in 0..pixels.size {
+      depth = radius - (F64(at % width) - x).hypot(F64(at / width) - y)
+      coverage = (depth / ramp).clamp(0.0, 1.0)
+      pixels[at] = u8((F64(pixels[at]) + strength * coverage).to_int_clamped(0, 255))
+    }
+  }
+
+  for _ in 0..rng.below(9) { pixels[rng.below(width * height)] = u8(rng.below(256)) }
+  Mask.filled_by(u16(width), u16(height), (x, y) => pixels[y * width + x])
+}
+
+fn with_checksum(bytes: [u8]) -> List<u8> { concat([bytes, crc.crc32(0, bytes).le_bytes()]) }
+
+test "the promises hold for every scene" {
+  expect_promises(each(Scene.all).mask(90), each(0, 2, 8, 127, 255))
+}
+
+test "the promises hold for overlapping shapes" (seed: u32, tolerance: u8) {
+  expect_promises(random_mask(seed), tolerance)
+}
+
+type Side = u16 where it <= 12
+
+test "the promises hold for any pixels" (
+  width: Side,
+  height: Side,
+  pixels: [u8; 144],
+  tolerance: u8,
+) {
+  expect_promises(Mask.filled_by(width, height, (x, y) => pixels[12 * y + x]), tolerance)
+}
+
+test "the promises hold for every tiny mask of borderline pixels" {
+  borderline: [u8; 6] = [0, 1, 127, 128, 254, 255]
+  tolerance = each(u8(0), 8)
+  for number in 0..6.pow(4) {
+    expect_promises(
+      Mask.filled_by(2, 2, (x, y) => borderline[number / 6.pow(2 * y + x) % 6]),
+      tolerance,
+    )
+  }
+}
+
+test "the promises hold for flat masks and checkerboards, of any shape" {
+  (width, height) = each((u16(0), u16(0)), (0, 3), (3, 0), (1, 600), (600, 1), (33, 17))
+  (even, odd) = each((u8(0), u8(0)), (255, 255), (128, 128), (0, 255), (128, 127))
+  expect_promises(
+    Mask.filled_by(width, height, (x, y) => if (x + y) % 2 == 0 { even } else { odd }),
+    4,
+  )
+}
+
+test "a scanline is the same in any order, whatever its buffer held" (seed: u32, ys: List<u8>) {
+  matte = decode(encode(random_mask(seed), 5))
+  whole = matte.render()
+  for y in ys {
+    var row = List.filled(matte.width(), y)
+    matte.render_row(y % matte.height(), edit row)
+    expect row == whole.row(y % matte.height())
+  }
+}
+
+test "even a small presenter takes under a hundredth of its mask" {
+  mask = Scene.presenter.mask(270)
+  expect encode(mask, 8).size < mask.pixels.size / 100
+}
+
+test "the final check notices a pinhole, a pixel that's too far off and a wrong size" {
+  file = encode(Mask.new(2, 1, [254, 100]), 0)
+  expect reads_back(file, Mask.new(2, 1, [254, 108]), 8)
+  expect not reads_back(file, Mask.new(2, 1, [255, 100]), 8)
+  expect not reads_back(file, Mask.new(2, 1, [254, 109]), 8)
+  expect not reads_back(file, Mask.new(1, 2, [254, 100]), 8)
+  expect not reads_back(file[1..], Mask.new(2, 1, [254, 100]), 8)
+}
+
+test "a refusal says why" {
+  file = encode(Mask.filled_by(20, 10, (x, _) => u8(13 * x)), 4)
+  expect decode("P5 20 10 255") fails :not_a_matte
+  expect decode(concat([file[..4], [2], file[5..]])) fails :unknown_version(2)
+  expect decode(file, max_pixels: 199) fails :too_many_pixels(200)
+  expect decode(file, max_pixels: 200) succeeds
+  expect decode(with_checksum(file)) fails :damaged
+}
+
+test "a file that's cut short or has a flipped bit is refused" {
+  file = encode(Scene.loose_hair.mask(45), 8)
+  for at in 5..file.size {
+    expect decode(file[..at]) fails :damaged
+    var flipped = copy file
+    flipped[at] ^= u8(1) << (at % 8)
+    expect decode(flipped) fails :damaged
+  }
+}
+
+test "damage that gets past the checksum can't cause a panic" (seed: u32, tolerance: u8) {
+  file = encode(random_mask(seed), tolerance)
+  var rng = random.new(seed)
+  for _ in 0..40 {
+    var bytes = copy file[..file.size - checksum_size]
+    bytes[5 + rng.below(bytes.size - 5)] ^= u8(1) << rng.below(8)
+    matte = decode(with_checksum(bytes), max_pixels: 20_000) catch _ { continue }
+    expect matte.render().pixels.size <= 20_000
+  }
+}
