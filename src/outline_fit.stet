@@ -10,12 +10,17 @@ import ./outline { Outline, Segment, Stretch, max_step }
 import ./profile_fit { Poll }
 import ./softness { Profile, hard_edge }
 
-// These are about what a stretch takes to store, and what it takes to start a patch.
+// What a stretch, a first miss and each miss are charged, in bits. A miss takes less than this to
+// store, but charging more keeps clean edges out of the patches.
 const stretch_bits = 20.0
 const patch_bits = 12.0
+const miss_bits = 10.0
 
 // How many longer stretches in a row may turn out worse before the search gives up.
-const patience = 3
+const patience = 2
+
+// The longest loop that counts as a speck.
+const speck_crossings = 64
 
 pub fn fit_outlines(mask: Mask, tolerance: u8) -> List<Outline> {
   contour = trace_contour(mask, tolerance)
@@ -23,7 +28,7 @@ pub fn fit_outlines(mask: Mask, tolerance: u8) -> List<Outline> {
   fitter = Fitter { mask, crossings: contour.crossings, band, tolerance }
   var outlines = List<Outline>(), first = 0
   for end in contour.loop_ends {
-    outlines.push(fitter.fit_ring(Ring { first, end }))
+    if fitter.fit_ring(Ring { first, end }) is some(outline) { outlines.push(outline) }
     first = end
   }
 
@@ -35,17 +40,21 @@ data Fitter { mask: read Mask, crossings: [Crossing], band: Band, tolerance: u8 
 // The loop whose crossings are those in first..end.
 data Ring { first: Size, end: Size }
 
-fn Fitter.fit_ring(self, ring: Ring) -> Outline {
-  var stretches = List<Stretch>(), profile = hard_edge, start = ring.first
+// Returns none for a speck that would be patched anyway, such as a bright bit of a hair.
+fn Fitter.fit_ring(self, ring: Ring) -> Outline? {
+  var stretches = List<Stretch>(), profile = hard_edge, start = ring.first, misses = 0
   while start < ring.end {
     length = @cheapest_length(ring, start, profile)
     var poll = @poll(ring, start, length)
     poll.hear_bystanders(@mask)
-    profile = poll.winner(profile).profile
+    fit = poll.winner(profile)
+    profile = fit.profile
+    misses += fit.misses
     stretches.push(Stretch { start: @crossings[start].point, profile })
     start += length
   }
 
+  if ring.end - ring.first <= speck_crossings and misses > stretches.size { return none }
   Outline { stretches }
 }
 
@@ -80,5 +89,5 @@ fn Fitter.poll(self, ring: Ring, start: Size, length: Size) -> Poll {
 // Scattered misses take more bits each than those that are close together.
 fn bits_to_patch(misses: Int, pixels: Size) -> F64 {
   if misses == 0 { return 0.0 }
-  patch_bits + F64(misses) * (10.0 + (1.0 + F64(pixels) / F64(misses)).log2())
+  patch_bits + F64(misses) * (miss_bits + (1.0 + F64(pixels) / F64(misses)).log2())
 }

@@ -57,3 +57,10 @@ test "no stretch is longer than the format allows" {
     expect (outline.end_of(index).x - stretch.start.x).abs() <= 64 * max_step
   }
 }
+
+test "a bright spot on a faint hair is left to the patches" {
+  hair: List<u8> = [0, 60, 90, 110, 140, 150, 135, 100, 70, 40, 0]
+  mask =
+    Mask.filled_by(11, 11, (x, y) => if x == y { hair[x] } else if x == y + 1 { 50 } else { 0 })
+  expect fit_outlines(mask, 8).is_empty()
+}
