@@ -136,3 +136,13 @@ test "damage that gets past the checksum can't cause a panic" (seed: u32, tolera
     expect matte.render().pixels.size <= 20_000
   }
 }
+
+// Patches are coded against the renderer's exact pixels, so a small change to its arithmetic would
+// garble every stored matte. If this fails, the format needs a new version.
+const stored_glass: [u8] = embed "test/golden/glass.smat"
+
+test "a file from version 1 still gives the same pixels" {
+  shown = decode(stored_glass).render()
+  expect are_faithful(Scene.glass.mask(72).pixels, shown.pixels, 6)
+  expect crc.crc32(0, shown.pixels) == 3_116_076_902
+}

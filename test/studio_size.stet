@@ -1,0 +1,53 @@
+// Stores each scene at 1920 by 1080, and the longest and tallest masks, as a user's program would.
+
+import matte { Mask }
+import ../demo/scenes { Scene }
+
+// These are about a tenth above what each scene takes today.
+table most_bytes(scene: Scene) -> Int {
+  :presenter  => 1150
+  :defocused  => 1750
+  :hard_cut   => 800
+  :noisy_key  => 1350
+  :loose_hair => 10_800
+  :glass      => 2900
+  :smoke      => 6500
+}
+
+fn main() {
+  for scene in Scene.all {
+    mask = scene.mask(1080)
+    (bytes, patched) = store_and_check(mask, 8)
+    if bytes > most_bytes(scene) { panic("{scene} takes {bytes} bytes") }
+    is_clean = scene is :presenter | :hard_cut | :noisy_key
+    if is_clean and patched > mask.pixels.count(pixel => 0 < pixel < 255) / 100 {
+      panic("{scene} has {patched} patched pixels")
+    }
+  }
+
+  _ = store_and_check(Scene.loose_hair.mask(1080), 0)
+  _ = store_and_check(Mask.filled_by(65_535, 6, stripes), 2)
+  _ = store_and_check(Mask.filled_by(6, 65_535, stripes), 2)
+  _ = store_and_check(Mask.filled_by(65_535, 2, (_, _) => 100), 2)
+}
+
+fn stripes(x: Int, y: Int) -> u8 { u8((((x + y) % 700 - 350) * 9).clamp(0, 255)) }
+
+// Returns the size of a mask's file, and how many of its pixels are patched.
+fn store_and_check(mask: Mask, tolerance: u8) -> (Size, Size) {
+  file = matte.encode(mask, tolerance)
+  stored = matte.decode(file)
+  var shown = List.filled(mask.width, u8(0)), unpatched = List.filled(mask.width, u8(0)), broken = 0
+  for y in 0..stored.height() {
+    stored.render_row(y, edit shown)
+    stored.render_unpatched_row(y, edit unpatched)
+    for x, original in mask.row(y) {
+      allowed = if original is 0 | 255 { 0 } else { Int(tolerance) }
+      if (Int(shown[x]) - original).abs() > allowed { panic("the pixel at {x}, {y} is wrong") }
+      broken += Int((Int(unpatched[x]) - original).abs() > allowed)
+    }
+  }
+
+  if stored.patched_pixel_count() != broken { panic("a pixel has a patch that it doesn't need") }
+  (file.size, broken)
+}
