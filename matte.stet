@@ -50,6 +50,8 @@ DecodeError is Shown {
 // Returns the bytes to store for a mask. Solid and clear pixels will come back exactly, and every
 // other within `tolerance` gray levels.
 pub fn encode(mask: Mask, tolerance: u8) -> List<u8> {
+  claim reads_back(result, mask, tolerance)
+
   outlines = fit_outlines(mask, tolerance)
   var encoder = Encoder()
   write_outlines(edit encoder, outlines)

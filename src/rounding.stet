@@ -2,8 +2,6 @@
 
 import ./mask { clear, solid }
 
-must not panic
-
 // Whether `shown` may stand for `original`.
 pub fn is_faithful(original: u8, shown: u8, tolerance: u8) -> Bool {
   claim if original == 0 or original == 255 {
@@ -26,7 +24,11 @@ pub fn to_level(pixel: u8, tolerance: u8) -> u8 {
 }
 
 // The top level is solid, so it may be nearer to the one below than the others are.
-pub fn from_level(level: u8, tolerance: u8) -> u8 { u8(min(level * spacing(tolerance), solid)) }
+pub fn from_level(level: u8, tolerance: u8) -> u8 {
+  claim never panics
+
+  u8(min(level * spacing(tolerance), solid))
+}
 
 pub fn top_level(tolerance: u8) -> u8 { u8(Int(solid).ceil_div(spacing(tolerance))) }
 
@@ -35,6 +37,7 @@ fn spacing(tolerance: u8) -> Int { 2 * Int(tolerance) + 1 }
 // Returns the level to store for a pixel, or none if what the outlines have drawn will do.
 pub fn patch_level(original: u8, drawn: u8, tolerance: u8) -> u8? {
   claim (result is none) == is_faithful(original, drawn, tolerance)
+  claim never panics
 
   if is_faithful(original, drawn, tolerance) { none } else { to_level(original, tolerance) }
 }
