@@ -6,7 +6,7 @@
 
 import ./outline { Outline, Point, Stretch, fraction_bits, max_step, units_per_pixel }
 import ./range_coder { Decoder, Encoder, Malformed, NumberOdds, Odds }
-import ./softness { Curve, Falloff, Profile, Reach, hard_side }
+import ./softness { Curve, Falloff, Profile, Reach, area_budget, hard_side }
 
 pub fn write_outlines(edit encoder: Encoder, outlines: [Outline]) {
   var model = Model {}
@@ -26,7 +26,7 @@ pub fn write_outlines(edit encoder: Encoder, outlines: [Outline]) {
 }
 
 pub fn read_outlines(edit decoder: Decoder, width: u16, height: u16) -> List<Outline> {
-  var model = Model {}, outlines = List<Outline>()
+  var model = Model {}, outlines = List<Outline>(), area_left = area_budget(width, height)
   var limits = Limits { width, height, cracks_left: 2 * (Int(width) + 1) * (Int(height) + 1) }
   while decoder.bit(edit model.has_outline) {
     var stretches = List<Stretch>()
@@ -34,8 +34,10 @@ pub fn read_outlines(edit decoder: Decoder, width: u16, height: u16) -> List<Out
       start = model.path.read(edit decoder)
       if stretches.last() is some(last) { limits.admit(last.start, start) }
       inner = model.inner.read(edit decoder)
-      outer = model.outer.read(edit decoder)
-      stretches.push(Stretch { start, profile: Profile { inner, outer } })
+      profile = Profile { inner, outer: model.outer.read(edit decoder) }
+      area_left -= profile.area()
+      if area_left < 0 { fail Malformed {} }
+      stretches.push(Stretch { start, profile })
     }
 
     last = stretches.last() else fail Malformed {}

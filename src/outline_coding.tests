@@ -52,3 +52,14 @@ test "outlines that no mask could have are refused" {
   expect round_trip([polygon([(0, 0), (9000, 0), (18_000, 0)])], 999, 9) fails Malformed {}
   expect round_trip([polygon(List.filled(201, (0, 0)))], 9, 9) fails Malformed {}
 }
+
+test "a pile of wide stretches is refused" {
+  widest = Falloff { reach: 161, curve: :linear }
+  dot = Stretch {
+    start: Point { x: 0, y: 0 },
+    profile: Profile { inner: hard_side, outer: widest },
+  }
+
+  expect round_trip([Outline { stretches: List.filled(16, dot) }], 256, 256) succeeds
+  expect round_trip([Outline { stretches: List.filled(17, dot) }], 256, 256) fails Malformed {}
+}

@@ -8,7 +8,7 @@ import ./contour { Crossing, trace_contour }
 import ./mask { Mask }
 import ./outline { Outline, Segment, Stretch, max_step }
 import ./profile_fit { Poll }
-import ./softness { Profile, hard_edge }
+import ./softness { Profile, area_budget, hard_edge }
 
 // What a stretch, a first miss and each miss are charged, in bits. A miss takes less than this to
 // store, but charging more keeps clean edges out of the patches.
@@ -32,7 +32,19 @@ pub fn fit_outlines(mask: Mask, tolerance: u8) -> List<Outline> {
     first = end
   }
 
+  harden_beyond(edit outlines, area_budget(mask.width, mask.height))
   outlines
+}
+
+// Takes the softness from any stretch that the budget has no room for, and so leaves it to patches.
+fn harden_beyond(edit outlines: [Outline], budget: Int) {
+  var area_left = budget
+  for edit outline in outlines {
+    for edit stretch in outline.stretches {
+      if stretch.profile.area() > area_left { stretch.profile = hard_edge }
+      area_left -= stretch.profile.area()
+    }
+  }
 }
 
 data Fitter { mask: read Mask, crossings: [Crossing], band: Band, tolerance: u8 }

@@ -64,3 +64,9 @@ test "a bright spot on a faint hair is left to the patches" {
     Mask.filled_by(11, 11, (x, y) => if x == y { hair[x] } else if x == y + 1 { 50 } else { 0 })
   expect fit_outlines(mask, 8).is_empty()
 }
+
+test "softness is kept within its budget" {
+  var outlines = fit_outlines(disk(20.0), 8)
+  harden_beyond(edit outlines, 500)
+  expect 300 < outlines[0].stretches.sum(stretch => stretch.profile.area()) <= 500
+}

@@ -36,6 +36,15 @@ pub fn reach_in_pixels(reach: Reach) -> F32 {
   if reach == 0 { 1.0 / 4096.0 } else { F32.from_bits(u32((reach + reach_bias) << reach_shift)) }
 }
 
+// How much of a matte's `area_budget` one stretch uses. A hard edge uses none.
+pub fn Profile.area(self) -> Int {
+  reach = reach_in_pixels(max(@inner.reach, @outer.reach))
+  (reach * reach).to_int() else panic("a reach is finite")
+}
+
+// Without this limit, a tiny file could pile up wide stretches that take minutes to draw.
+pub fn area_budget(width: u16, height: u16) -> Int { 16 * Int(width) * Int(height) }
+
 // Returns the longest reach that's no more than a distance, or 0 if there's none.
 pub fn reach_within(pixels: F32) -> Reach {
   ((Int(pixels.abs().bits()) >> reach_shift) - reach_bias).clamp(0, max_reach)
