@@ -15,3 +15,14 @@
 4. A clean cutout is stored as outlines, with next to no patches, and is far smaller than its mask.
 5. I can render any scanline by itself, in any order, and get the same pixels, with no allocation.
 6. A damaged file is refused. It never crashes my program.
+
+## Other rules
+- A mask's sides go from 0 to 65,535 pixels, since the file holds each in two bytes.
+- A small loop of the contour whose outline would still need many patches, such as a bright spot on
+  a hair, gets no outline and is left to the patches.
+- A speck that an outline can draw keeps its outline, even if a patch would be smaller. So dithered
+  masks store badly, and a checkerboard or lossless noise can be half as large again as its mask.
+- An outline's softness reaches at most 256 pixels to each side, and the squares of all the reaches
+  add up to at most 16 times the frame's area. Patches hold whatever is softer than that.
+- A stored file always renders to the same pixels. Any change to the renderer's arithmetic or to a
+  coding model needs a new version of the format.
