@@ -10,7 +10,7 @@ pub type Scene = presenter | defocused | hard_cut | noisy_key | loose_hair | gla
 pub fn Scene.mask(self, height: u16) -> Mask {
   width = u16(Int(height) * 16 / 9)
   scale = 1080.0 / F64(height)
-  hair = if self is :loose_hair { hair_coverage(width, height, scale) } else { [] }
+  hair = if self is :loose_hair { hair_coverage(width, height, scale, 1) } else { [] }
   Mask.filled_by(width, height, (column, row) => {
     (x, y) = (F64(column) * scale, F64(row) * scale)
     depth = presenter_depth(x, y) / scale
@@ -32,7 +32,7 @@ pub fn Scene.mask(self, height: u16) -> Mask {
 }
 
 // About how far a point is inside the presenter. It's negative outside.
-fn presenter_depth(x: F64, y: F64) -> F64 {
+pub fn presenter_depth(x: F64, y: F64) -> F64 {
   var depth = 115.0 - distance_to_line(x, y, 900.0, 270.0, 905.0, 330.0)
   for (x0, y0, x1, y1, radius) in limbs {
     limb = radius - distance_to_line(x, y, x0, y0, x1, y1)
@@ -55,14 +55,14 @@ const limbs = [
   (1480.0, 610.0, 1520.0, 550.0, 46.0),
 ]
 
-fn glass_coverage(x: F64, y: F64, scale: F64) -> F64 {
+pub fn glass_coverage(x: F64, y: F64, scale: F64) -> F64 {
   depth = 80.0 - distance_to_line(x, y, 1540.0, 320.0, 1535.0, 450.0)
   rim = 0.55 * (-max(depth, 0.0) / 7.0).exp()
   highlight = 0.5 * (-(distance_to_line(x, y, 1505.0, 310.0, 1500.0, 430.0) / 9.0).powi(2)).exp()
   soft_edge(depth / scale, 1.5) * (0.15 + 0.1 * noise(x / 50.0, y / 90.0) + rim + highlight)
 }
 
-fn smoke_coverage(x: F64, y: F64) -> F64 {
+pub fn smoke_coverage(x: F64, y: F64) -> F64 {
   plume = 1.0 - ((x - 330.0 - 50.0 * (y / 130.0).sin()) / 230.0).hypot((y - 500.0) / 460.0)
   if plume <= 0.0 { return 0.0 }
   var density = 0.0
@@ -71,8 +71,8 @@ fn smoke_coverage(x: F64, y: F64) -> F64 {
 }
 
 // Draws curling strands, most of them thinner than a pixel, out from the top of the head.
-fn hair_coverage(width: Int, height: Int, scale: F64) -> List<F64> {
-  var coverage = List.filled(width * height, 0.0), rng = random.new(1)
+pub fn hair_coverage(width: Int, height: Int, scale: F64, seed: Int) -> List<F64> {
+  var coverage = List.filled(width * height, 0.0), rng = random.new(seed)
   for _ in 0..160 {
     var heading = -3.4 + 3.7 * rng.float(), curl = (rng.float() - 0.5) * 0.03
     var x = (900.0 + 110.0 * heading.cos()) / scale, y = (270.0 + 110.0 * heading.sin()) / scale
@@ -95,20 +95,20 @@ fn hair_coverage(width: Int, height: Int, scale: F64) -> List<F64> {
   coverage
 }
 
-fn distance_to_line(x: F64, y: F64, x0: F64, y0: F64, x1: F64, y1: F64) -> F64 {
+pub fn distance_to_line(x: F64, y: F64, x0: F64, y0: F64, x1: F64, y1: F64) -> F64 {
   (dx, dy) = (x1 - x0, y1 - y0)
   t = (((x - x0) * dx + (y - y0) * dy) / (dx * dx + dy * dy)).clamp(0.0, 1.0)
   ((x - x0 - t * dx).powi(2) + (y - y0 - t * dy).powi(2)).sqrt()
 }
 
-fn soft_edge(depth: F64, reach: F64) -> F64 { smoothstep(0.5 + depth / (2.0 * reach)) }
+pub fn soft_edge(depth: F64, reach: F64) -> F64 { smoothstep(0.5 + depth / (2.0 * reach)) }
 
-fn smoothstep(position: F64) -> F64 {
+pub fn smoothstep(position: F64) -> F64 {
   t = position.clamp(0.0, 1.0)
   t * t * (3.0 - 2.0 * t)
 }
 
-fn over(a: F64, b: F64) -> F64 { a + b - a * b }
+pub fn over(a: F64, b: F64) -> F64 { a + b - a * b }
 
 // Smooth noise from 0 to 1, with about one bump to a unit.
 fn noise(x: F64, y: F64) -> F64 {
@@ -119,7 +119,7 @@ fn noise(x: F64, y: F64) -> F64 {
   upper * (1.0 - down) + lower * down
 }
 
-fn grain(column: Int, row: Int) -> F64 {
+pub fn grain(column: Int, row: Int) -> F64 {
   var rng = random.new(row * 65_536 + column)
   rng.float()
 }
