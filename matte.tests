@@ -1,7 +1,10 @@
 import random
 import ./demo/scenes { Scene }
+import ./test/plain/compare { agrees_with_plain, picture_of }
+import ./test/plain/plain
 
-// The spec's three promises, in its own words and with none of the package's helpers.
+// The spec's three promises, in its own words and with none of the package's helpers. The plain
+// version has to give the same answers too.
 fn expect_promises(mask: Mask, tolerance: u8) {
   matte = decode(encode(mask, tolerance))
   expect matte.width() == mask.width and matte.height() == mask.height
@@ -20,6 +23,7 @@ fn expect_promises(mask: Mask, tolerance: u8) {
 
   // Each broken pixel was mended, so if the counts agree, no other pixel has a patch.
   expect matte.patched_pixel_count() == broken
+  expect agrees_with_plain(mask, tolerance)
 }
 
 // Disks of any softness and strength, which overlap each other and the frame, and some specks.
@@ -134,6 +138,22 @@ test "damage that gets past the checksum can't cause a panic" (seed: u32, tolera
     bytes[5 + rng.below(bytes.size - 5)] ^= u8(1) << rng.below(8)
     matte = decode(with_checksum(bytes), max_pixels: 20_000) catch _ { continue }
     expect matte.render().pixels.size <= 20_000
+  }
+}
+
+test "the plain version accepts the same damaged files, and shows the same" (seed: u32) {
+  file = encode(random_mask(seed), u8(seed % 9))
+  var rng = random.new(seed)
+  for _ in 0..20 {
+    var bytes = copy file[..file.size - checksum_size]
+    bytes[9 + rng.below(bytes.size - 9)] ^= u8(1) << rng.below(8)
+    damaged = with_checksum(bytes)
+    expected = plain.decode(damaged) catch _ {
+      expect decode(damaged) fails :damaged
+      continue
+    }
+
+    expect picture_of(decode(damaged)) == expected
   }
 }
 

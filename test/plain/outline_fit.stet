@@ -1,0 +1,105 @@
+// Cuts a mask's contour into straight stretches, each with a softness profile.
+//
+// Nothing here has to be right for the promises to hold, since patches mend whatever is left. It
+// only decides how small the file is.
+
+import ./band { Band }
+import ./contour { Crossing, trace_contour }
+import /src/mask { Mask }
+import /src/outline { Outline, Segment, Stretch, max_step }
+import ./profile_fit { Poll }
+import /src/softness { Profile, area_budget, hard_edge }
+
+// What a stretch, a first miss and each miss are charged, in bits. A miss takes less than this to
+// store, but charging more keeps clean edges out of the patches.
+const stretch_bits = 20.0
+const patch_bits = 12.0
+const miss_bits = 10.0
+
+// How many longer stretches in a row may turn out worse before the search gives up.
+const patience = 2
+
+// The longest loop that counts as a speck.
+const speck_crossings = 64
+
+pub fn fit_outlines(mask: Mask, tolerance: u8) -> List<Outline> {
+  contour = trace_contour(mask, tolerance)
+  band = Band(mask, contour.crossings)
+  fitter = Fitter { mask, crossings: contour.crossings, band, tolerance }
+  var outlines = List<Outline>(), first = 0
+  for end in contour.loop_ends {
+    if fitter.fit_ring(Ring { first, end }) is some(outline) { outlines.push(outline) }
+    first = end
+  }
+
+  harden_beyond(edit outlines, area_budget(mask.width, mask.height))
+  outlines
+}
+
+// Takes the softness from any stretch that the budget has no room for, and so leaves it to patches.
+fn harden_beyond(edit outlines: [Outline], budget: Int) {
+  var area_left = budget
+  for edit outline in outlines {
+    for edit stretch in outline.stretches {
+      if stretch.profile.area() > area_left { stretch.profile = hard_edge }
+      area_left -= stretch.profile.area()
+    }
+  }
+}
+
+data Fitter { mask: read Mask, crossings: [Crossing], band: Band, tolerance: u8 }
+
+// The loop whose crossings are those in first..end.
+data Ring { first: Size, end: Size }
+
+// Returns none for a speck that would be patched anyway, such as a bright bit of a hair.
+fn Fitter.fit_ring(self, ring: Ring) -> Outline? {
+  var stretches = List<Stretch>(), profile = hard_edge, start = ring.first, misses = 0
+  while start < ring.end {
+    length = @cheapest_length(ring, start, profile)
+    var poll = @poll(ring, start, length)
+    poll.hear_bystanders(@mask)
+    fit = poll.winner(profile)
+    profile = fit.profile
+    misses += fit.misses
+    stretches.push(Stretch { start: @crossings[start].point, profile })
+    start += length
+  }
+
+  if ring.end - ring.first <= speck_crossings and misses > stretches.size { return none }
+  Outline { stretches }
+}
+
+// Tries longer and longer stretches from a crossing, to find the one that takes the fewest bits for
+// each crossing that it covers, counting the patches that it would need.
+fn Fitter.cheapest_length(self, ring: Ring, start: Size, previous: Profile) -> Size {
+  // From one crossing to the next is at most a pixel in each direction.
+  longest = min(ring.end - start, min((ring.end - ring.first) / 4, max_step))
+  var best = 1, best_rate = F64.infinity(), length = 0, setbacks = 0
+  while length < longest and setbacks < patience {
+    length = min(length + 1 + length / 4, longest)
+    poll = @poll(ring, start, length)
+    if poll.strays { break }
+    misses = poll.winner(previous).misses
+    bits = stretch_bits + bits_to_patch(misses, @band.between(start, start + length).size)
+    if bits / F64(length) < best_rate {
+      (best, best_rate, setbacks) = (length, bits / F64(length), 0)
+    } else {
+      setbacks += 1
+    }
+  }
+
+  best
+}
+
+fn Fitter.poll(self, ring: Ring, start: Size, length: Size) -> Poll {
+  end = if start + length == ring.end { ring.first } else { start + length }
+  segment = Segment(@crossings[start].point, @crossings[end].point)
+  Poll(segment, @band.between(start, start + length), @tolerance)
+}
+
+// Scattered misses take more bits each than those that are close together.
+fn bits_to_patch(misses: Int, pixels: Size) -> F64 {
+  if misses == 0 { return 0.0 }
+  patch_bits + F64(misses) * (miss_bits + (1.0 + F64(pixels) / F64(misses)).log2())
+}

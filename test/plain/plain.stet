@@ -1,0 +1,43 @@
+// The plain version of the package, which the tests compare the fast one with. It has to give the
+// same bytes and the same pixels. Keep this folder simple, and don't share its code with src/.
+
+import crc
+import /src/mask { Mask }
+import ./outline_coding { read_outlines, write_outlines }
+import ./outline_fit { fit_outlines }
+import ./patch_coding { read_patches, write_patches }
+import ./range_coder { Decoder, Encoder, Malformed }
+import ./raster { Raster }
+
+// All that a caller can see of a stored matte.
+pub data Picture { shown: Mask, unpatched: Mask, stretch_count: Size, patched_pixel_count: Size }
+
+pub fn encode(mask: Mask, tolerance: u8) -> List<u8> {
+  outlines = fit_outlines(mask, tolerance)
+  var encoder = Encoder()
+  write_outlines(edit encoder, outlines)
+  write_patches(edit encoder, mask, Raster(mask.width, mask.height, outlines), tolerance)
+
+  var file = concat(["SMAT", [1], mask.width.le_bytes(), mask.height.le_bytes(), [tolerance]])
+  file.append(encoder.finish())
+  file.put_le32(crc.crc32(0, file))
+  file
+}
+
+// Reads a file whose header and checksum are known to be sound.
+pub fn decode(file: [u8]) -> Picture fails Malformed {
+  (width, height, tolerance) = (file.load_le16(5), file.load_le16(7), file[9])
+  var decoder = Decoder(file[10..file.size - 4])
+  raster = Raster(width, height, read_outlines(edit decoder, width, height))
+  patches = read_patches(edit decoder, raster, tolerance)
+  if not decoder.is_at_end() { fail Malformed {} }
+  Picture {
+    shown: Mask.filled_by_row(width, height, (y, edit row) => {
+      raster.draw_row(y, edit row)
+      patches.draw_row(y, edit row)
+    }),
+    unpatched: Mask.filled_by_row(width, height, (y, edit row) => raster.draw_row(y, edit row)),
+    stretch_count: raster.stretch_count(),
+    patched_pixel_count: patches.pixel_count(),
+  }
+}

@@ -1,0 +1,137 @@
+// An adaptive binary range coder. A choice that's easy to predict takes a small part of a bit.
+//
+// The range is kept between 2^32 and 2^48, and moves through the stream two bytes at a time.
+
+const window_bytes = 6
+const full_range = 1 << 48
+const least_range = 1 << 32
+
+// The stream ended early, or held something that no encoder writes.
+pub data Malformed {}
+
+// What one kind of choice has been so far: the chance in 65,536 that the next is true.
+pub type Odds { chance: u16 = 1 << 15, seen: u8 = 0 }
+
+pub fn Odds.new() -> Odds { Odds {} }
+
+// It learns quickly at first, since a file is short, and then settles.
+inline fn Odds.learn(edit self, bit: Bool) {
+  shift = (Int(@seen) + 1).bit_width()
+  @chance = if bit { @chance + ((65_535 - @chance) >> shift) } else { @chance - (@chance >> shift) }
+  @seen = min(@seen, 62) + 1
+}
+
+const max_number_width = 17
+
+// The odds for a signed number. It's coded as whether it's 0, its sign, its width in unary, and
+// then its lower bits as they are.
+pub type NumberOdds {
+  is_zero: Odds = Odds {},
+  is_negative: Odds = Odds {},
+  is_wider: [Odds; max_number_width] = [Odds {}; max_number_width],
+}
+
+pub fn NumberOdds.new() -> NumberOdds { NumberOdds {} }
+
+pub type Encoder { bytes: List<u8> = [], low: Int = 0, range: Int = full_range }
+
+pub fn Encoder.new() -> Encoder { Encoder {} }
+
+pub fn Encoder.put_bit(edit self, edit odds: Odds, bit: Bool) {
+  share = (@range >> 16) * odds.chance
+  odds.learn(bit)
+  if bit {
+    @range = share
+  } else {
+    @low += share
+    @range -= share
+  }
+
+  if @range < least_range {
+    @shift_out()
+    @range <<= 16
+  }
+}
+
+// Writes a bit that's as likely to be true as false.
+pub fn Encoder.put_even_bit(edit self, bit: Bool) {
+  var even = Odds {}
+  @put_bit(edit even, bit)
+}
+
+pub fn Encoder.put_number(edit self, edit odds: NumberOdds, number: Int) {
+  require -(1 << max_number_width) < number < 1 << max_number_width
+
+  @put_bit(edit odds.is_zero, number == 0)
+  if number == 0 { return }
+  @put_bit(edit odds.is_negative, number < 0)
+  width = number.abs().bit_width()
+  for tried in 1..=min(width, max_number_width - 1) {
+    @put_bit(edit odds.is_wider[tried], tried < width)
+  }
+
+  for place in reverse 0..width - 1 { @put_even_bit((number.abs() >> place) & 1 == 1) }
+}
+
+pub fn Encoder.finish(take self) -> List<u8> {
+  for _ in 0..window_bytes / 2 { @shift_out() }
+  @bytes
+}
+
+// Writes the top two bytes of `low`, after carrying into the bytes that are already written.
+fn Encoder.shift_out(edit self) {
+  if @low >= full_range {
+    for at in reverse 0..@bytes.size {
+      @bytes[at] +%= 1
+      if @bytes[at] != 0 { break }
+    }
+  }
+
+  @bytes.put_be16(u16.wrap(@low >> 32))
+  @low = (@low % least_range) << 16
+}
+
+pub type Decoder { bytes: [u8], at: Size, code: u64, range: u64 }
+
+pub fn Decoder.new(bytes: [u8]) -> Decoder fails Malformed {
+  if bytes.size < window_bytes { fail Malformed {} }
+  code = (u64(bytes.load_be32(0)) << 16) | bytes.load_be16(4)
+  Decoder { bytes, at: window_bytes, code, range: full_range }
+}
+
+pub inline fn Decoder.bit(edit self, edit odds: Odds) -> Bool fails Malformed {
+  share = (@range >> 16) * odds.chance
+  bit = @code < share
+  odds.learn(bit)
+  if bit {
+    @range = share
+  } else {
+    @code -= share
+    @range -= share
+  }
+
+  if @range < least_range {
+    next = @bytes.be16(@at) else fail Malformed {}
+    @at += 2
+    @code = (@code << 16) | next
+    @range <<= 16
+  }
+
+  bit
+}
+
+pub fn Decoder.even_bit(edit self) -> Bool fails Malformed {
+  var even = Odds {}
+  @bit(edit even)
+}
+
+pub fn Decoder.number(edit self, edit odds: NumberOdds) -> Int fails Malformed {
+  if @bit(edit odds.is_zero) { return 0 }
+  is_negative = @bit(edit odds.is_negative)
+  var width = 1, magnitude = 1
+  while width < max_number_width and @bit(edit odds.is_wider[width]) { width += 1 }
+  for _ in 1..width { magnitude = 2 * magnitude + Int(@even_bit()) }
+  if is_negative { -magnitude } else { magnitude }
+}
+
+pub fn Decoder.is_at_end(self) -> Bool { @at == @bytes.size }
