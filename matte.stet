@@ -111,7 +111,7 @@ pub fn Matte.width(self) -> Size { @raster.width }
 pub fn Matte.height(self) -> Size { @raster.height }
 
 // Fills `row` with scanline y. Rows can be rendered in any order.
-pub fn Matte.render_row(self, y: Int, edit row: [u8]) {
+pub simd fn Matte.render_row(self, y: Int, edit row: [u8]) {
   require 0 <= y < @height(), row.size == @width()
 
   claim never allocates
@@ -121,7 +121,7 @@ pub fn Matte.render_row(self, y: Int, edit row: [u8]) {
 }
 
 // The same without the patches, to show what the outlines can do. It keeps none of the promises.
-pub fn Matte.render_unpatched_row(self, y: Int, edit row: [u8]) {
+pub simd fn Matte.render_unpatched_row(self, y: Int, edit row: [u8]) {
   require 0 <= y < @height(), row.size == @width()
 
   @raster.draw_row(y, edit row)

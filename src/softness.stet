@@ -36,9 +36,12 @@ pub fn reach_in_pixels(reach: Reach) -> F32 {
   if reach == 0 { 1.0 / 4096.0 } else { F32.from_bits(u32((reach + reach_bias) << reach_shift)) }
 }
 
+// How far the softer side extends, in pixels.
+pub fn Profile.reach(self) -> F32 { reach_in_pixels(max(@inner.reach, @outer.reach)) }
+
 // How much of a matte's `area_budget` one stretch uses. A hard edge uses none.
 pub fn Profile.area(self) -> Int {
-  reach = reach_in_pixels(max(@inner.reach, @outer.reach))
+  reach = @reach()
   (reach * reach).to_int() else panic("a reach is finite")
 }
 

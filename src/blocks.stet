@@ -1,0 +1,15 @@
+// Moves a fixed number of pixels at once, which takes a single vector instruction.
+
+pub inline fn load<n>(pixels: [u8], at: Int) -> [u8; n] {
+  require 0 <= at <= pixels.size - n
+
+  var block = [u8(0); n]
+  for k in 0..n { block[k] = pixels[at + k] }
+  block
+}
+
+pub inline fn store<n>(edit pixels: [u8], at: Int, block: [u8; n]) {
+  require 0 <= at <= pixels.size - n
+
+  for k in 0..n { pixels[at + k] = block[k] }
+}
