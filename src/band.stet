@@ -6,7 +6,29 @@ import ./mask { Mask, clear, is_gray, solid }
 import ./outline { Point, units_per_pixel }
 import ./softness { max_fade }
 
-pub data Sample { x: F32, y: F32, pixel: u8 }
+// A pixel and the low bits of its position. That's enough to tell where it is from any stretch that
+// has it, since a sample is within 400 pixels of its crossing and a stretch spans at most 255.
+pub type Sample { bits: u32 }
+
+pub inline fn Sample.new(x: Int, y: Int, pixel: u8) -> Sample {
+  Sample { bits: (u32(x & 0xfff) << 20) | (u32(y & 0xfff) << 8) | pixel }
+}
+
+pub inline fn Sample.pixel(self) -> u8 { u8(@bits & 0xff) }
+
+// How many columns it is to the right of `origin`, which has to be within 2,047.
+pub inline fn Sample.columns_from(self, origin: Sample) -> i32 {
+  i32.wrap(@bits -% (origin.bits & 0xfff0_0000)) >> 20
+}
+
+pub inline fn Sample.rows_from(self, origin: Sample) -> i32 {
+  i32.wrap((@bits -% (origin.bits & 0xf_ff00)) <<% 12) >> 20
+}
+
+// A run of samples. `padded` goes on past them, so that they can be read in whole vectors.
+pub data Samples { padded: [Sample], size: Size } where size + sample_padding <= padded.size
+
+pub const sample_padding = 16
 
 // The samples are in the order of their crossings, and `starts` says where each crossing's begin.
 pub type Band { samples: List<Sample>, starts: List<Size> }
@@ -22,7 +44,7 @@ pub fn Band.new(mask: Mask, crossings: [Crossing]) -> Band {
     for (x, y, hard_pixel) in sides {
       // The frame cuts a shape off sharply, and any gray beside it belongs to some other edge.
       pixel = if crack.is_on_frame(mask) { hard_pixel } else { mask.at(x, y) }
-      owned.push((owner, Sample { x: F32(x), y: F32(y), pixel }))
+      owned.push((owner, Sample(x, y, pixel)))
       if not crack.is_on_frame(mask) { flood.offer(mask, crossings, x, y, owner) }
     }
   }
@@ -34,7 +56,7 @@ pub fn Band.new(mask: Mask, crossings: [Crossing]) -> Band {
     (x, y) = (Int(flood.queue[next].0), Int(flood.queue[next].1))
     owner = Int(flood.owners[y * mask.width + x]) - 1
     pixel = mask.at(x, y)
-    if next >= crack_pixels { owned.push((owner, Sample { x: F32(x), y: F32(y), pixel })) }
+    if next >= crack_pixels { owned.push((owner, Sample(x, y, pixel))) }
     if is_gray(pixel) and squared_distance(crossings[owner].point, x, y) <= limits[owner] {
       for (near_x, near_y) in [(x - 1, y), (x + 1, y), (x, y - 1), (x, y + 1)] {
         flood.offer(mask, crossings, near_x, near_y, owner)
@@ -48,8 +70,8 @@ pub fn Band.new(mask: Mask, crossings: [Crossing]) -> Band {
 }
 
 // The samples of the crossings in start..end.
-pub fn Band.between(self, start: Size, end: Size) -> [Sample] {
-  @samples[@starts[start]..@starts[end]]
+pub fn Band.between(self, start: Size, end: Size) -> Samples {
+  Samples { padded: @samples[@starts[start]..], size: @starts[end] - @starts[start] }
 }
 
 // No curve reaches three times as far as a straight ramp would, with the same slope at the contour.
@@ -66,7 +88,7 @@ fn Band.grouped(owned: [(Size, Sample)], owner_count: Size) -> Band {
   for (owner, _) in owned { starts[owner] += 1 }
   for owner in 0..owner_count { starts[owner + 1] += starts[owner] }
 
-  var samples = List.filled(owned.size, Sample { x: 0.0, y: 0.0, pixel: clear })
+  var samples = List.filled(owned.size + sample_padding, Sample(0, 0, clear))
   for (owner, sample) in owned {
     starts[owner] -= 1
     samples[starts[owner]] = sample

@@ -5,7 +5,9 @@ fn pixels_of(row: [u8], crack: Crack) -> List<u8> {
   mask = Mask.filled_by(u16(row.size), 5, (x, _) => row[x])
   crossings = trace_contour(mask, 0).crossings
   at = crossings.find_where(crossing => crossing.crack == crack) else panic("there's no such crack")
-  Band(mask, crossings).between(at, at + 1).map(sample => sample.pixel).sorted()
+  band = Band(mask, crossings)
+  samples = band.between(at, at + 1)
+  samples.padded[..samples.size].map(sample => sample.pixel()).sorted()
 }
 
 test "a crossing gets the gray pixels across from it, and one more at each end" {
@@ -26,4 +28,11 @@ test "the frame is a hard edge, even beside gray pixels" {
 test "a sharp edge doesn't get the haze beside it" {
   row: List<u8> = [9, 9, 9, 9, 9, 9, 9, 9, 255, 255]
   expect pixels_of(row, Crack { x: 8, y: 2, out_x: -1, out_y: 0 }) == [9, 9, 9, 255]
+}
+
+type Nearby = Int where -2047 <= it <= 2047
+
+test "a sample knows where it is from any point near it" (x: u16, y: u16, dx: Nearby, dy: Nearby) {
+  (origin, sample) = (Sample(x, y, 255), Sample(x + dx, y + dy, 7))
+  expect sample.columns_from(origin) == dx and sample.rows_from(origin) == dy
 }

@@ -7,7 +7,7 @@ import ./band { Band }
 import ./contour { Crossing, trace_contour }
 import ./mask { Mask }
 import ./outline { Outline, Segment, Stretch, max_step }
-import ./profile_fit { Poll }
+import ./profile_fit { Forecast, Poll, Ratios }
 import ./softness { Profile, area_budget, hard_edge }
 
 // What a stretch, a first miss and each miss are charged, in bits. A miss takes less than this to
@@ -25,10 +25,12 @@ const speck_crossings = 64
 pub fn fit_outlines(mask: Mask, tolerance: u8) -> List<Outline> {
   contour = trace_contour(mask, tolerance)
   band = Band(mask, contour.crossings)
-  fitter = Fitter { mask, crossings: contour.crossings, band, tolerance }
+  fitter = Fitter { mask, crossings: contour.crossings, band }
+  ratios = Ratios(tolerance)
+  var poll = Poll(ratios)
   var outlines = List<Outline>(), first = 0
   for end in contour.loop_ends {
-    if fitter.fit_ring(Ring { first, end }) is some(outline) { outlines.push(outline) }
+    if fitter.fit_ring(edit poll, Ring { first, end }) is some(outline) { outlines.push(outline) }
     first = end
   }
 
@@ -47,17 +49,18 @@ fn harden_beyond(edit outlines: [Outline], budget: Int) {
   }
 }
 
-data Fitter { mask: read Mask, crossings: [Crossing], band: Band, tolerance: u8 }
+data Fitter { mask: read Mask, crossings: [Crossing], band: Band }
 
 // The loop whose crossings are those in first..end.
 data Ring { first: Size, end: Size }
 
 // Returns none for a speck that would be patched anyway, such as a bright bit of a hair.
-fn Fitter.fit_ring(self, ring: Ring) -> Outline? {
+fn Fitter.fit_ring(self, edit poll: Poll, ring: Ring) -> Outline? {
   var stretches = List<Stretch>(), profile = hard_edge, start = ring.first, misses = 0
   while start < ring.end {
-    length = @cheapest_length(ring, start, profile)
-    var poll = @poll(ring, start, length)
+    length = @cheapest_length(edit poll, ring, start, profile)
+    _ = @measure(edit poll, ring, start, length)
+    poll.count_votes()
     poll.hear_bystanders(@mask)
     fit = poll.winner(profile)
     profile = fit.profile
@@ -72,30 +75,51 @@ fn Fitter.fit_ring(self, ring: Ring) -> Outline? {
 
 // Tries longer and longer stretches from a crossing, to find the one that takes the fewest bits for
 // each crossing that it covers, counting the patches that it would need.
-fn Fitter.cheapest_length(self, ring: Ring, start: Size, previous: Profile) -> Size {
+fn Fitter.cheapest_length(
+  self,
+  edit poll: Poll,
+  ring: Ring,
+  start: Size,
+  previous: Profile,
+) -> Size {
   // From one crossing to the next is at most a pixel in each direction.
   longest = min(ring.end - start, min((ring.end - ring.first) / 4, max_step))
-  var best = 1, best_rate = F64.infinity(), length = 0, setbacks = 0
+  var best = 1, best_rate = F64.infinity(), best_misses = 0, length = 0, setbacks = 0
   while length < longest and setbacks < patience {
     length = min(length + 1 + length / 4, longest)
-    poll = @poll(ring, start, length)
+    samples = @measure(edit poll, ring, start, length)
     if poll.strays { break }
-    misses = poll.winner(previous).misses
-    bits = stretch_bits + bits_to_patch(misses, @band.between(start, start + length).size)
-    if bits / F64(length) < best_rate {
-      (best, best_rate, setbacks) = (length, bits / F64(length), 0)
-    } else {
-      setbacks += 1
+
+    // Counting the votes is slow, and is often not needed to see whether this length is better.
+    forecast: Forecast = if best_misses == 0 { poll.forecast(previous) } else { :unknown }
+    var misses = max(poll.sure_misses, Int(forecast is :some_misses))
+    if forecast is not :no_misses and least_bits(misses) / F64(length) < best_rate {
+      poll.count_votes()
+      misses = poll.winner(previous).misses
+    }
+
+    setbacks += 1
+    if least_bits(misses) / F64(length) >= best_rate { continue }
+    rate = (stretch_bits + bits_to_patch(misses, samples)) / F64(length)
+    if rate < best_rate {
+      (best, best_rate, best_misses, setbacks) = (length, rate, misses, 0)
     }
   }
 
   best
 }
 
-fn Fitter.poll(self, ring: Ring, start: Size, length: Size) -> Poll {
+// Turns a poll to a stretch, and returns how many samples that has.
+fn Fitter.measure(self, edit poll: Poll, ring: Ring, start: Size, length: Size) -> Size {
   end = if start + length == ring.end { ring.first } else { start + length }
-  segment = Segment(@crossings[start].point, @crossings[end].point)
-  Poll(segment, @band.between(start, start + length), @tolerance)
+  samples = @band.between(start, start + length)
+  poll.measure(Segment(@crossings[start].point, @crossings[end].point), samples)
+  samples.size
+}
+
+// No stretch with this many misses, or more, is charged less.
+fn least_bits(misses: Int) -> F64 {
+  if misses == 0 { stretch_bits } else { stretch_bits + patch_bits + F64(misses) * miss_bits }
 }
 
 // Scattered misses take more bits each than those that are close together.

@@ -3,11 +3,11 @@
 // For each curve, a pixel comes out well enough over one interval of reaches. Each pixel votes for
 // its intervals, so a single pass counts the misses of every falloff.
 
-import ./band { Sample }
-import ./mask { Mask, is_gray, is_inside, solid }
+import ./band { Sample, Samples }
+import ./mask { Mask, clear, is_gray, solid }
 import ./outline { Segment }
 import ./softness {
-  Curve, Falloff, Profile, fade_at, hard_side, max_fade, max_reach, reach_in_pixels, reach_within,
+  Curve, Falloff, Profile, fade_at, max_fade, max_reach, reach_code, reach_in_pixels, reach_within,
 }
 
 // `misses` estimates how many pixels the profile would leave to be patched.
@@ -33,124 +33,364 @@ fn make_reach_ratios() -> [[F32; curve_count]; max_fade + 1] {
   ratios
 }
 
-// The votes on one stretch's profile. The outer side's ballot is first.
-pub type Poll {
-  segment: Segment,
+const lanes = 16
+
+// A distance is raised to at least `tiny`, which changes no reach. Times `endless`, it's then
+// beyond them all.
+const tiny: F32 = 1e-6
+const endless: F32 = 1e30
+
+// A pixel that's solid or clear on the wrong side has this fade, and no falloff suits it.
+const hopeless = 255
+
+// The lanes of a row of `Ratios.votes`. The first two have one for each curve.
+const enough_lane = 0
+const too_much_lane = curve_count
+const touched_lane = 2 * curve_count
+
+// What to multiply a pixel's distance by, to get the reaches that matter to it at some tolerance.
+pub type Ratios {
   tolerance: u8,
-  samples: Size,
-  ballots: [Ballot; 2],
-  // Whether the stretch has left the contour, so that a sample is over a pixel on the wrong side.
-  pub readonly strays: Bool = false,
+  // For each fade: where it has enough, where it has too much, and where it's touched. A ratio of 0
+  // is for a pixel that needs no fade.
+  votes: List<[F32; lanes]>,
+  // For each `Spot`: the first two of those, in its side's half of the row. The ratios for too much
+  // are negated, so that the largest of each lane is the one that limits the reach.
+  limits: List<[F32; lanes]>,
 }
 
-pub fn Poll.new(segment: Segment, samples: [Sample], tolerance: u8) -> Poll {
-  var poll = Poll { segment, tolerance, samples: samples.size, ballots: [Ballot {}; 2] }
-  for Sample { x, y, pixel } in samples {
-    offset = segment.offset_of(x, y)
-    (low, high) = allowed_fades(pixel, offset > 0.0, tolerance)
-    poll.ballots[Int(offset > 0.0)].vote(offset.abs(), low, high)
-    if low > max_fade and offset.abs() > 1.0 { poll.strays = true }
-  }
-
-  poll
-}
-
-// Softness also spreads around a stretch's ends and across thin shapes, onto pixels that belong to
-// other stretches. This lets every pixel in reach vote against the falloffs that would spoil it.
-pub fn Poll.hear_bystanders(edit self, mask: Mask) {
-  radius = reach_in_pixels(max(@ballots[0].longest_reach(), @ballots[1].longest_reach()))
-
-  // Around a wide edge, one pixel speaks for a square of them.
-  spacing = 1 + floor(radius / 16.0)
-  margin = floor(radius).round_up(spacing)
-  for along in -margin..=floor(@segment.length) + margin + 1 by spacing {
-    for across in -margin..=margin by spacing {
-      x = floor(@segment.x + F32(along) * @segment.along_x - F32(across) * @segment.along_y + 0.5)
-      y = floor(@segment.y + F32(along) * @segment.along_y + F32(across) * @segment.along_x + 0.5)
-      if not (0 <= x < mask.width and 0 <= y < mask.height) { continue }
-      pixel = mask.at(x, y)
-      (_, high) = allowed_fades(pixel, is_inside(pixel), @tolerance)
-      distance = @segment.distance_to(F32(x), F32(y))
-      @ballots[Int(is_inside(pixel))].object(distance, high, i32(spacing * spacing))
+pub simd fn Ratios.new(tolerance: u8) -> Ratios {
+  var votes = List.filled(256, [endless; lanes]), limits = List.filled(512, [F32(0); lanes])
+  for fade in 0..256 {
+    allowed = if is_gray(u8(fade)) { Int(tolerance) } else { 0 }
+    (low, high) = (fade - allowed, fade + allowed)
+    enough = if low <= max_fade { reach_ratios[max(low, 0)] } else { [endless; curve_count] }
+    too_much = if high < max_fade { reach_ratios[high + 1] } else { [endless; curve_count] }
+    if low <= max_fade {
+      votes[fade][touched_lane] = if low > 0 { 1.0 } else { 0.0 }
     }
-  }
-}
 
-// Of the profiles that do about as well, this prefers one like `previous`, which takes fewer bits.
-pub fn Poll.winner(self, previous: Profile) -> Fit {
-  (outer, outer_hits) = @ballots[0].winner(previous.outer)
-  (inner, inner_hits) = @ballots[1].winner(previous.inner)
-  Fit { profile: Profile { inner, outer }, misses: @samples - inner_hits - outer_hits }
-}
-
-// The least and the most fade that a pixel may get, if it's drawn on the given side of the contour.
-fn allowed_fades(pixel: u8, inside: Bool, tolerance: u8) -> (Int, Int) {
-  fade = Int(if inside { solid - pixel } else { pixel })
-  if is_gray(pixel) { (fade - tolerance, fade + tolerance) } else { (fade, fade) }
-}
-
-fn floor(pixels: F32) -> Int { pixels.floor().to_int() else panic("a position is finite") }
-
-// The votes from one side of a stretch. The arrays hold the change from each reach to the next.
-type Ballot {
-  // The pixels that come out well enough.
-  hits: [[i32; curve_count]; max_reach + 2] = [[0; curve_count]; max_reach + 2],
-  // The pixels that need some fade and are within reach.
-  touched: [i32; max_reach + 2] = [0; max_reach + 2],
-  // The bystanders that get too much fade.
-  spoiled: [[i32; curve_count]; max_reach + 2] = [[0; curve_count]; max_reach + 2],
-  farthest: F32 = 0.0,
-}
-
-// Votes for the falloffs whose fade at this distance is in low..=high.
-inline fn Ballot.vote(edit self, distance: F32, low: Int, high: Int) {
-  // On the contour itself, every falloff is at its largest.
-  if low > max_fade or (distance < 0.001 and high < max_fade) { return }
-  @farthest = max(@farthest, distance)
-  if low > 0 { @touched[reach_within(distance) + 1] += 1 }
-  for curve in 0..curve_count {
-    @hits[if low > 0 { shortest_reach(distance, low, curve) } else { 0 }][curve] += 1
-    if high < max_fade { @hits[shortest_reach(distance, high + 1, curve)][curve] -= 1 }
-  }
-}
-
-// Votes against the falloffs whose fade at this distance is above `high`.
-fn Ballot.object(edit self, distance: F32, high: Int, weight: i32) {
-  if high >= max_fade { return }
-  for curve in 0..curve_count {
-    @spoiled[shortest_reach(distance, high + 1, curve)][curve] += weight
-  }
-}
-
-// The first reach that gives a pixel this much fade. It's one past the last if none does.
-inline fn shortest_reach(distance: F32, fade: Int, curve: Int) -> Int {
-  reach_within(distance * reach_ratios[fade][curve]) + 1
-}
-
-// The samples say nothing about a reach that goes far beyond them.
-fn Ballot.longest_reach(self) -> Int { reach_within(@farthest * 1.1 + 0.5) }
-
-// Returns the best falloff, and how many pixels it draws well enough.
-fn Ballot.winner(self, previous: Falloff) -> (Falloff, Int) {
-  var best = (hard_side, 0), best_score = Int.min_value()
-  var hits = [0; curve_count], spoiled = [0; curve_count], touched = 0
-  for reach in 0..=@longest_reach() {
-    touched += @touched[reach]
-    change_bits = (reach - previous.reach).abs().bit_width()
-    for curve in Curve.all {
-      hits[Int(curve)] += @hits[reach][Int(curve)]
-      spoiled[Int(curve)] += @spoiled[reach][Int(curve)]
-
-      // A falloff has to get most of what it touches right. A few lucky hits in glass or smoke
-      // would only break one patch into many.
-      votes = 2 * (hits[Int(curve)] - spoiled[Int(curve)]) - touched
-      score = 4 * votes - change_bits - 2 * Int(curve != previous.curve)
-      if score > best_score {
-        best = (Falloff { reach, curve }, hits[Int(curve)])
-        best_score = score
+    for curve in 0..curve_count {
+      votes[fade][enough_lane + curve] = enough[curve]
+      votes[fade][too_much_lane + curve] = too_much[curve]
+      for side in 0..2 {
+        edit row = limits[256 * side + fade]
+        row[8 * side + enough_lane + curve] = enough[curve]
+        row[8 * side + too_much_lane + curve] = -too_much[curve]
+        row[8 * (1 - side) + too_much_lane + curve] = -endless
       }
     }
   }
 
-  best
+  Ratios { tolerance, votes, limits }
+}
+
+// The fade that a pixel should have, plus 256 if it's on the inner side of a stretch.
+type Spot = u16
+
+// The votes on one stretch's profile. It's used again for each stretch, to keep its buffers. The
+// outer side comes first in each pair.
+pub type Poll {
+  ratios: read Ratios,
+  segment: Segment = Segment { x: 0.0, y: 0.0, along_x: 1.0, along_y: 0.0, length: 0.0 },
+  samples: Size = 0,
+  distances: List<F32> = [],
+  spots: List<Spot> = [],
+  // The samples say nothing about a reach that goes far beyond them.
+  longest_reaches: [u8; 2] = [0; 2],
+  ballots: [Ballot; 2] = [Ballot {}; 2],
+  // Whether the stretch has left the contour, so that a sample is over a pixel on the wrong side.
+  pub readonly strays: Bool = false,
+  // How many samples no falloff can draw.
+  pub readonly sure_misses: Int = 0,
+}
+
+pub fn Poll.new(ratios: Ratios) -> Poll { Poll { ratios } }
+
+// Turns to a new stretch, and measures where its samples are.
+pub simd fn Poll.measure(edit self, segment: Segment, samples: Samples) {
+  @make_room(samples.size)
+  (left, top) = (segment.x.floor(), segment.y.floor())
+  origin = Sample(floor(left), floor(top), clear)
+  (x_fraction, y_fraction) = (segment.x - left, segment.y - top)
+  tolerance = i32(@ratios.tolerance)
+  var outer = [F32(0); lanes], inner = [F32(0); lanes], astray = [F32(0); lanes]
+  var missed = [i32(0); lanes]
+  edit distances = @distances[..]
+  edit spots = @spots[..]
+  for at in 0..samples.size by lanes {
+    block = samples.padded[at..at + lanes]
+    remaining = i32(min(samples.size - at, lanes))
+    var block_distances = [F32(0); lanes], block_spots = [i32(0); lanes]
+    for k in 0..lanes {
+      x = F32(block[k].columns_from(origin)) - x_fraction
+      y = F32(block[k].rows_from(origin)) - y_fraction
+      offset = y * segment.along_x - x * segment.along_y
+      distance = offset.abs()
+      pixel = i32(block[k].pixel())
+      fade = if offset > 0.0 { pixel ^ 255 } else { pixel }
+      allowed = if (pixel != 0) & (pixel != 255) { tolerance } else { 0 }
+
+      // On the contour itself, every falloff is at its largest.
+      is_beyond = fade - allowed > max_fade
+      is_missed = is_beyond | ((distance < 0.001) & (fade + allowed < max_fade))
+      is_sample = i32(k) < remaining
+      counted = if is_sample & (not is_missed) { distance } else { 0.0 }
+      outer[k] = larger(outer[k], if offset > 0.0 { 0.0 } else { counted })
+      inner[k] = larger(inner[k], if offset > 0.0 { counted } else { 0.0 })
+      astray[k] = larger(astray[k], if is_sample & is_beyond { distance } else { 0.0 })
+      missed[k] += if is_sample & is_missed { 1 } else { 0 }
+      block_distances[k] = larger(distance, tiny)
+      block_spots[k] =
+        (if is_missed { hopeless } else { fade }) | (if offset > 0.0 { 256 } else { 0 })
+    }
+
+    edit distances_out = distances[at..at + lanes]
+    edit spots_out = spots[at..at + lanes]
+    for k in 0..lanes { distances_out[k] = block_distances[k] }
+    for k in 0..lanes { spots_out[k] = u16.wrap(block_spots[k]) }
+  }
+
+  var sure_misses = 0
+  for k in 0..lanes { sure_misses += missed[k] }
+  (@segment, @samples, @sure_misses) = (segment, samples.size, sure_misses)
+  @strays = largest(astray) > 1.0
+  @longest_reaches[0] = u8(reach_within(largest(outer) * 1.1 + 0.5))
+  @longest_reaches[1] = u8(reach_within(largest(inner) * 1.1 + 0.5))
+}
+
+inline fn Poll.make_room(edit self, count: Size) {
+  if @spots.size < count + lanes {
+    @distances.grow_to(count + lanes, 0.0)
+    @spots.grow_to(count + lanes, 0)
+  }
+}
+
+inline fn larger(a: F32, b: F32) -> F32 {
+  if a > b { a } else { b }
+}
+
+// Floats that aren't negative are in the same order as their bits.
+inline fn largest(row: [F32; lanes]) -> F32 {
+  var most: u32 = 0
+  for k in 0..lanes { most = max(most, row[k].bits()) }
+  F32.from_bits(most)
+}
+
+pub type Forecast = no_misses | some_misses | unknown
+
+// Says whether the winner would have misses, where that's plain without counting the votes.
+pub simd fn Poll.forecast(self, previous: Profile) -> Forecast {
+  if @sure_misses > 0 { return :some_misses }
+  limits = @ratios.limits[..512]
+  (distances, spots) = (@distances[..@samples], @spots[..@samples])
+  var tightest = [-endless; lanes]
+  for at, spot in spots {
+    row = limits[spot]
+    for k in 0..lanes { tightest[k] = larger(distances[at] * row[k], tightest[k]) }
+  }
+
+  if @samples == 0 { return :unknown }
+  var reaches = [i32(0); lanes]
+  for k in 0..lanes {
+    reaches[k] = shortest_reach(tightest[k].abs(), max_reach + 1)
+  }
+
+  // On each side, find what it costs to change to a falloff that suits every sample.
+  var costliest = 0
+  for side, last in [previous.outer, previous.inner] {
+    var cheapest = Int.max_value()
+    for curve in 0..curve_count {
+      low = Int(reaches[8 * side + enough_lane + curve])
+      high = min(Int(reaches[8 * side + too_much_lane + curve]) - 1, @longest_reaches[side])
+      cost = change_cost(max(max(low - last.reach, last.reach - high), 0), curve != Int(last.curve))
+      cheapest = min(cheapest, if low <= high { cost } else { Int.max_value() })
+    }
+
+    costliest = max(costliest, cheapest)
+  }
+
+  // A miss loses at least one vote, so it can only win if that change costs as much.
+  if costliest == Int.max_value() { return :some_misses }
+  if costliest < vote_score { :no_misses } else { :unknown }
+}
+
+// The first reach that's more than a distance, or `limit` if that's less. It's 0 for no distance.
+inline fn shortest_reach(distance: F32, limit: i32) -> i32 {
+  if distance == 0.0 { 0 } else { min(max(reach_code(distance), 0) + 1, limit) }
+}
+
+// Has each sample vote for the falloffs that draw it well enough.
+pub simd fn Poll.count_votes(edit self) {
+  for side in 0..2 { @ballots[side].clear(@longest_reaches[side]) }
+  @for_each_spot(@samples, (edit ballot, reaches) => {
+    for curve in 0..curve_count {
+      ballot.hits[reaches[enough_lane + curve]][curve] +%= 1
+      ballot.hits[reaches[too_much_lane + curve]][curve] -%= 1
+    }
+
+    ballot.touched[reaches[touched_lane]] += 1
+  })
+}
+
+const batch_size = 32
+
+// Calls `vote` with the reaches that matter to each of the first `count` spots. They're worked out
+// a batch ahead, so that the votes don't wait for them.
+inline fn Poll.for_each_spot(edit self, count: Size, vote: fn(edit Ballot, [u8; lanes])) {
+  votes = @ratios.votes[..256]
+  var batch = [[u8(0); lanes]; batch_size]
+  for start in 0..count by batch_size {
+    end = min(start + batch_size, count)
+    (distances, spots) = (@distances[start..end], @spots[start..end])
+    for at, spot in spots {
+      row = votes[spot & 255]
+      var reaches = [i32(0); lanes]
+      for k in 0..lanes {
+        reaches[k] = shortest_reach(distances[at] * row[k], max_reach + 1)
+      }
+
+      for k in 0..lanes { batch[at][k] = u8(reaches[k]) }
+    }
+
+    for at, spot in spots { vote(edit @ballots[(spot >> 8) & 1], batch[at]) }
+  }
+}
+
+// Softness also spreads around a stretch's ends and across thin shapes, onto pixels that belong to
+// other stretches. This lets every pixel in reach vote against the falloffs that would spoil it.
+pub simd fn Poll.hear_bystanders(edit self, mask: Mask) {
+  radius = reach_in_pixels(max(@longest_reaches[0], @longest_reaches[1]))
+
+  // Around a wide edge, one pixel speaks for a square of them.
+  spacing = 1 + floor(radius / 16.0)
+  margin = floor(radius).round_up(spacing)
+  columns = (floor(@segment.length) + 2 * margin + 1) / spacing + 1
+  rows = 2 * margin / spacing + 1
+  @make_room(rows * columns)
+
+  // A block that runs past the end of a row is overwritten by the next row, or isn't counted.
+  segment = @segment
+  for row in 0..rows {
+    for column in 0..columns by lanes {
+      at = row * columns + column
+      measure_bystanders(
+        mask,
+        segment,
+        F32(column * spacing - margin),
+        F32(row * spacing - margin),
+        F32(spacing),
+        edit @distances[at..at + lanes],
+        edit @spots[at..at + lanes],
+      )
+    }
+  }
+
+  weight = u32(spacing * spacing)
+  @for_each_spot(rows * columns, (edit ballot, reaches) => {
+    for curve in 0..curve_count {
+      ballot.spoiled[reaches[too_much_lane + curve]][curve] +%= weight
+    }
+  })
+}
+
+// Measures the pixels that are nearest to a line of points, `spacing` apart beside a segment.
+inline fn measure_bystanders(
+  mask: Mask,
+  segment: Segment,
+  first_along: F32,
+  across: F32,
+  spacing: F32,
+  edit distances: [F32],
+  edit spots: [Spot],
+) {
+  require distances.size == lanes, spots.size == lanes
+
+  var places = [u32(0); lanes], is_in_frame = [i32(0); lanes], found = [F32(0); lanes]
+  for k in 0..lanes {
+    along = first_along + F32(k) * spacing
+    x = (segment.x + along * segment.along_x - across * segment.along_y + 0.5).floor()
+    y = (segment.y + along * segment.along_y + across * segment.along_x + 0.5).floor()
+    is_in = (x >= 0.0) & (x < F32(mask.width)) & (y >= 0.0) & (y < F32(mask.height))
+    is_in_frame[k] = if is_in { 1 } else { 0 }
+    (column, row) = (u32(x.to_int_clamped(0, 65_535)), u32(y.to_int_clamped(0, 65_535)))
+    places[k] = if is_in { row * mask.width + column } else { 0 }
+    found[k] = larger(segment.distance_to(x, y), tiny)
+  }
+
+  for k in 0..lanes { distances[k] = found[k] }
+  var pixels = [i32(0); lanes]
+  for k in 0..lanes { pixels[k] = mask.pixels[places[k]] }
+  for k in 0..lanes {
+    spot = if pixels[k] >= 128 { pixels[k] ^ (256 + 255) } else { pixels[k] }
+    pixels[k] = if is_in_frame[k] == 1 { spot } else { hopeless }
+  }
+
+  for k in 0..lanes { spots[k] = u16.wrap(pixels[k]) }
+}
+
+// Of the profiles that do about as well, this prefers one like `previous`, which takes fewer bits.
+pub simd fn Poll.winner(self, previous: Profile) -> Fit {
+  (outer, outer_hits) = @ballots[0].winner(previous.outer, @longest_reaches[0])
+  (inner, inner_hits) = @ballots[1].winner(previous.inner, @longest_reaches[1])
+  Fit { profile: Profile { inner, outer }, misses: @samples - inner_hits - outer_hits }
+}
+
+inline fn floor(pixels: F32) -> Int { pixels.floor().to_int() else panic("a position is finite") }
+
+// The votes from one side of a stretch. The arrays hold the change from each reach to the next,
+// modulo 2^32. Beyond the longest reach, they're never cleared or read.
+type Ballot {
+  // The pixels that come out well enough.
+  hits: [[u32; curve_count]; 256] = [[0; curve_count]; 256],
+  // The bystanders that get too much fade.
+  spoiled: [[u32; curve_count]; 256] = [[0; curve_count]; 256],
+  // The pixels that need some fade and are within reach. The first counts those that need none.
+  touched: [Int; 256] = [0; 256],
+}
+
+inline fn Ballot.clear(edit self, longest_reach: u8) {
+  for reach in 0..=Int(longest_reach) {
+    @hits[reach] = [0; curve_count]
+    @spoiled[reach] = [0; curve_count]
+    @touched[reach] = 0
+  }
+}
+
+const vote_score = 4
+
+inline fn change_cost(reach_change: Int, is_new_curve: Bool) -> Int {
+  reach_change.abs().bit_width() + 2 * Int(is_new_curve)
+}
+
+// Returns the best falloff, and how many pixels it draws well enough.
+inline fn Ballot.winner(self, previous: Falloff, longest_reach: u8) -> (Falloff, Int) {
+  var hits = [u32(0); curve_count], spoiled = [u32(0); curve_count], touched = -@touched[0]
+  var best_scores = [i32.min_value(); curve_count]
+  var best_reaches = [i32(0); curve_count], best_hits = [u32(0); curve_count]
+  for reach in 0..=Int(longest_reach) {
+    // A falloff has to get most of what it touches right. A few lucky hits in glass or smoke would
+    // only break one patch into many.
+    touched += @touched[reach]
+    cost = i32(vote_score * touched + change_cost(reach - previous.reach, false))
+    for curve in 0..curve_count {
+      hits[curve] +%= @hits[reach][curve]
+      spoiled[curve] +%= @spoiled[reach][curve]
+      score = i32.wrap(hits[curve] -% spoiled[curve]) * (2 * vote_score) - cost
+      is_better = score > best_scores[curve]
+      best_reaches[curve] = if is_better { i32(reach) } else { best_reaches[curve] }
+      best_hits[curve] = if is_better { hits[curve] } else { best_hits[curve] }
+      best_scores[curve] = max(best_scores[curve], score)
+    }
+  }
+
+  // A tie goes to the shortest reach, and then to the first curve.
+  var best = Int.min_value()
+  for curve in 0..curve_count {
+    score = Int(best_scores[curve]) - change_cost(0, curve != Int(previous.curve))
+    best = max(best, score * 1024 + 1023 - (Int(best_reaches[curve]) * curve_count + curve))
+  }
+
+  curve = ~best & 3
+  (Falloff { reach: best_reaches[curve], curve: Curve.all[curve] }, best_hits[curve])
 }

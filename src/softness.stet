@@ -53,6 +53,9 @@ pub fn reach_within(pixels: F32) -> Reach {
   ((Int(pixels.abs().bits()) >> reach_shift) - reach_bias).clamp(0, max_reach)
 }
 
+// The same for a distance that isn't negative, but not limited to the reaches that there are.
+pub inline fn reach_code(pixels: F32) -> i32 { i32(pixels.bits() >> reach_shift) - reach_bias }
+
 // Returns a fade that's rounded by dropping its fraction.
 pub inline fn fade_at(nearness: F32, a: F32, b: F32, c: F32, d: F32) -> F32 {
   fade = nearness * (a + nearness * (b + nearness * (c + nearness * d))) * 127.5 + 0.5
