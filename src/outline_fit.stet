@@ -3,11 +3,12 @@
 // Nothing here has to be right for the promises to hold, since patches mend whatever is left. It
 // only decides how small the file is.
 
+import parallel
 import ./band { Band }
-import ./contour { Crossing, trace_contour }
+import ./contour { Contour, trace_contour }
 import ./mask { Mask }
 import ./outline { Outline, Segment, Stretch, max_step }
-import ./profile_fit { Forecast, Poll, Ratios }
+import ./profile_fit { Fit, Forecast, Poll, Ratios }
 import ./softness { Profile, area_budget, hard_edge }
 
 // What a stretch, a first miss and each miss are charged, in bits. A miss takes less than this to
@@ -22,18 +23,18 @@ const patience = 2
 // The longest loop that counts as a speck.
 const speck_crossings = 64
 
-pub fn fit_outlines(mask: Mask, tolerance: u8) -> List<Outline> {
-  contour = trace_contour(mask, tolerance)
-  band = Band(mask, contour.crossings)
-  fitter = Fitter { mask, crossings: contour.crossings, band }
-  ratios = Ratios(tolerance)
-  var poll = Poll(ratios)
-  var outlines = List<Outline>(), first = 0
-  for end in contour.loop_ends {
-    if fitter.fit_ring(edit poll, Ring { first, end }) is some(outline) { outlines.push(outline) }
-    first = end
-  }
+// The contour is fitted in up to this many parts at once. A part's work is reckoned in samples.
+const most_parts = 12
+const crossing_work = 16
+const least_part_work = 8000
 
+pub fn fit_outlines(mask: Mask, tolerance: u8, part_work: Size = least_part_work) -> List<Outline> {
+  require part_work > 0
+
+  contour = trace_contour(mask, tolerance)
+  if contour.crossings.is_empty() { return [] }
+  fitter = Fitter { mask, contour, band: Band(mask, contour.crossings), ratios: Ratios(tolerance) }
+  var outlines = fitter.outlines_of(fitter.choose_all(part_work))
   harden_beyond(edit outlines, area_budget(mask.width, mask.height))
   outlines
 }
@@ -49,28 +50,112 @@ fn harden_beyond(edit outlines: [Outline], budget: Int) {
   }
 }
 
-data Fitter { mask: read Mask, crossings: [Crossing], band: Band }
+data Fitter { mask: read Mask, contour: read Contour, band: Band, ratios: Ratios }
 
 // The loop whose crossings are those in first..end.
 data Ring { first: Size, end: Size }
 
-// Returns none for a speck that would be patched anyway, such as a bright bit of a hair.
-fn Fitter.fit_ring(self, edit poll: Poll, ring: Ring) -> Outline? {
-  var stretches = List<Stretch>(), profile = hard_edge, start = ring.first, misses = 0
-  while start < ring.end {
-    length = @cheapest_length(edit poll, ring, start, profile)
-    _ = @measure(edit poll, ring, start, length)
-    poll.count_votes()
-    poll.hear_bystanders(@mask)
-    fit = poll.winner(profile)
-    profile = fit.profile
-    misses += fit.misses
-    stretches.push(Stretch { start: @crossings[start].point, profile })
-    start += length
+// All that the choice of a stretch depends on.
+data Place { start: Size, previous: Profile }
+
+data Choice { place: Place, next: Place, fit: Fit }
+
+// Each stretch starts where the last one ended, so they'd have to be chosen in turn. But a walk
+// that starts from a guess soon comes to a place that the true walk does, and is the same from
+// there on. So each part is drafted from a guess, and then the gaps between the drafts are bridged.
+// The result is always the true walk, which takes from those just the choices that were made at its
+// own places.
+fn Fitter.choose_all(self, part_work: Size) -> List<Choice> {
+  bounds = @part_bounds(part_work)
+  guesses = bounds.map(start => Place { start, previous: hard_edge })
+  drafts = parallel.filled_by(bounds.size - 1, part => @walk(guesses[part], bounds[part + 1], []))
+  bridged = parallel.filled_by(drafts.size, part => {
+    place = if part == 0 { guesses[0] } else { end_of(drafts[part - 1]) }
+    @walk(place, bounds[part + 1], drafts[part])
+  })
+
+  var choices = List<Choice>()
+  choices.reserve(bridged.sum(part => part.size))
+  for part, known in bridged {
+    place = if part == 0 { guesses[0] } else { end_of(choices) }
+    choices.extend(@walk(place, bounds[part + 1], known))
   }
 
-  if ring.end - ring.first <= speck_crossings and misses > stretches.size { return none }
-  Outline { stretches }
+  choices
+}
+
+fn end_of(choices: [Choice]) -> Place { choices[choices.size - 1].next }
+
+// Cuts the crossings into parts with about the same work. None of them is empty.
+fn Fitter.part_bounds(self, part_work: Size) -> List<Size> {
+  require part_work > 0
+
+  count = @contour.crossings.size
+  total = @work_before(count)
+  parts = min(total / part_work, most_parts)
+  var bounds: List<Size> = [0]
+  for part in 1..parts {
+    bounds.push(count.partition_point(end => @work_before(end) < total * part / parts))
+  }
+
+  bounds.push(count)
+  bounds.dedup()
+  bounds
+}
+
+fn Fitter.work_before(self, end: Size) -> Int { @band.between(0, end).size + crossing_work * end }
+
+// Returns the stretches from a place that start before `end`. `known` has choices that were made
+// before, in order.
+fn Fitter.walk(self, from: Place, end: Size, known: [Choice]) -> List<Choice> {
+  var choices = List<Choice>(), place = from, skipped = 0, poll = Poll(@ratios)
+  while place.start < end {
+    while skipped < known.size and known[skipped].place.start < place.start { skipped += 1 }
+    if skipped < known.size and known[skipped].place == place {
+      choices.extend(known[skipped..])
+      break
+    }
+
+    choice = @choose(edit poll, place)
+    choices.push(choice)
+    place = choice.next
+  }
+
+  choices
+}
+
+fn Fitter.choose(self, edit poll: Poll, place: Place) -> Choice {
+  ends = @contour.loop_ends[..]
+  number = ends.partition_point(end => end <= place.start)
+  ring = Ring { first: if number == 0 { 0 } else { ends[number - 1] }, end: ends[number] }
+  length = @cheapest_length(edit poll, ring, place.start, place.previous)
+  _ = @measure(edit poll, ring, place.start, length)
+  poll.count_votes()
+  poll.hear_bystanders(@mask)
+  fit = poll.winner(place.previous)
+  start = place.start + length
+  previous = if start == ring.end { hard_edge } else { fit.profile }
+  Choice { place, next: Place { start, previous }, fit }
+}
+
+// Leaves out any speck that would be patched anyway, such as a bright bit of a hair.
+fn Fitter.outlines_of(self, choices: [Choice]) -> List<Outline> {
+  var outlines = List<Outline>(), first = 0, taken = 0
+  for end in @contour.loop_ends {
+    count = choices[taken..].partition_point(choice => choice.place.start < end)
+    own = choices[taken..taken + count]
+    if end - first > speck_crossings or own.sum(choice => choice.fit.misses) <= count {
+      outlines.push(Outline { stretches: own.map(choice => @stretch_of(choice)) })
+    }
+
+    (first, taken) = (end, taken + count)
+  }
+
+  outlines
+}
+
+fn Fitter.stretch_of(self, choice: Choice) -> Stretch {
+  Stretch { start: @contour.crossings[choice.place.start].point, profile: choice.fit.profile }
 }
 
 // Tries longer and longer stretches from a crossing, to find the one that takes the fewest bits for
@@ -113,7 +198,7 @@ fn Fitter.cheapest_length(
 fn Fitter.measure(self, edit poll: Poll, ring: Ring, start: Size, length: Size) -> Size {
   end = if start + length == ring.end { ring.first } else { start + length }
   samples = @band.between(start, start + length)
-  poll.measure(Segment(@crossings[start].point, @crossings[end].point), samples)
+  poll.measure(Segment(@contour.crossings[start].point, @contour.crossings[end].point), samples)
   samples.size
 }
 
