@@ -1,9 +1,11 @@
 // Shares out the pixels around a contour among its crossings, so that a stretch can be fitted to
 // just the pixels that it's nearest to.
 
+import hint
+import masks { bitmask_x32, clear_first_set_bit, first_set_bit }
 import ./contour { Crack, Crossing }
 import ./mask { Mask, clear, is_gray, solid }
-import ./outline { Point, units_per_pixel }
+import ./outline { units_per_pixel }
 import ./softness { max_fade }
 
 // A pixel and the low bits of its position. That's enough to tell where it is from any stretch that
@@ -37,36 +39,57 @@ pub type Band { samples: List<Sample>, starts: List<Size> }
 // goes to about the nearest crossing, as does the first solid or clear pixel beyond the gray. But
 // gray that's too far away to be part of that edge, such as smoke that drifts past, is left out.
 pub fn Band.new(mask: Mask, crossings: [Crossing]) -> Band {
-  var owned = List<(Size, Sample)>()
-  var flood = Flood { owners: List.filled(mask.pixels.size, u32(0)), queue: [] }
+  var flood = Flood(mask, crossings)
+  flood.run(mask, crossings)
+
+  // This is a counting sort by owner. Each count becomes an end, and is then moved to the start.
+  var starts = take flood.counts
+  for owner in 0..crossings.size { starts[owner + 1] += starts[owner] }
+  var samples = List.filled(starts[crossings.size] + sample_padding, Sample(0, 0, clear))
   for owner, Crossing { crack, .. } in crossings {
-    sides = [(crack.x, crack.y, solid), (crack.x + crack.out_x, crack.y + crack.out_y, clear)]
-    for (x, y, hard_pixel) in sides {
-      // The frame cuts a shape off sharply, and any gray beside it belongs to some other edge.
-      pixel = if crack.is_on_frame(mask) { hard_pixel } else { mask.at(x, y) }
-      owned.push((owner, Sample(x, y, pixel)))
-      if not crack.is_on_frame(mask) { flood.offer(mask, crossings, x, y, owner) }
-    }
-  }
-
-  crack_pixels = flood.queue.size
-  limits = crossings.map(crossing => squared_reach_limit(mask, crossing.crack))
-  var next = 0
-  while next < flood.queue.size {
-    (x, y) = (Int(flood.queue[next].0), Int(flood.queue[next].1))
-    owner = Int(flood.owners[y * mask.width + x]) - 1
-    pixel = mask.at(x, y)
-    if next >= crack_pixels { owned.push((owner, Sample(x, y, pixel))) }
-    if is_gray(pixel) and squared_distance(crossings[owner].point, x, y) <= limits[owner] {
-      for (near_x, near_y) in [(x - 1, y), (x + 1, y), (x, y - 1), (x, y + 1)] {
-        flood.offer(mask, crossings, near_x, near_y, owner)
-      }
+    // The frame cuts a shape off sharply, and any gray beside it belongs to some other edge.
+    (x, y) = (crack.x + crack.out_x, crack.y + crack.out_y)
+    (inner, outer) = if crack.is_on_frame(mask) {
+      (solid, clear)
+    } else {
+      (mask.at(crack.x, crack.y), mask.at(x, y))
     }
 
-    next += 1
+    starts[owner] -= 2
+    samples[starts[owner]] = Sample(crack.x, crack.y, inner)
+    samples[starts[owner] + 1] = Sample(x, y, outer)
   }
 
-  Band.grouped(owned, crossings.size)
+  for number, slot in flood.tiles {
+    tile = slot else continue
+    (left, top) = (number % flood.tiles_across * tile_size, number / flood.tiles_across * tile_size)
+    collect(mask, tile, left, top, edit starts, edit samples)
+  }
+
+  Band { samples, starts }
+}
+
+// Puts each of a tile's samples just before the others of its owner.
+simd fn collect(
+  mask: Mask,
+  tile: Tile,
+  left: Int,
+  top: Int,
+  edit starts: [Size],
+  edit samples: [Sample],
+) {
+  for y in top..min(top + tile_size, mask.height) {
+    cells = tile.chunk(y - top, tile_size)
+    row = mask.row(y)
+    var owned = u64(bitmask_x32(k => cells[k] < 0))
+    while owned != 0 {
+      column = first_set_bit(owned)
+      edit start = starts[~cells[column]]
+      start -= 1
+      samples[start] = Sample(left + column, y, row[left + column])
+      owned = clear_first_set_bit(owned)
+    }
+  }
 }
 
 // The samples of the crossings in start..end.
@@ -82,38 +105,145 @@ fn squared_reach_limit(mask: Mask, crack: Crack) -> Int {
   (3 * max_fade * units_per_pixel).pow(2) / (drop * drop + sideways * sideways)
 }
 
-// A counting sort by owner.
-fn Band.grouped(owned: [(Size, Sample)], owner_count: Size) -> Band {
-  var starts = List<Size>.filled(owner_count + 1, 0)
-  for (owner, _) in owned { starts[owner] += 1 }
-  for owner in 0..owner_count { starts[owner + 1] += starts[owner] }
+const tile_bits = 5
+const tile_size = 1 << tile_bits
 
-  var samples = List.filled(owned.size + sample_padding, Sample(0, 0, clear))
-  for (owner, sample) in owned {
-    starts[owner] -= 1
-    samples[starts[owner]] = sample
-  }
+// What the search knows of each pixel in a square. A cell is `unseen`, or `no_sample` for a pixel
+// of a crack that it has visited. Otherwise, it's 2 more than the position of the nearest crossing
+// so far, and that position with its bits flipped once the pixel is visited.
+type Tile = [i32; tile_size * tile_size]
 
-  Band { samples, starts }
+const unseen = 0
+const no_sample = 1
+const first_offer = 2
+
+// A crossing's point, and how far from it the search goes on.
+data Source { x: i32, y: i32, squared_limit: i32 }
+
+data Position { x: u16, y: u16 }
+
+// A breadth-first search from the cracks. It has tiles only where it has been.
+data Flood {
+  tiles_across: u16,
+  tiles: List<Box<Tile>?>,
+  sources: List<Source>,
+  // How many samples each crossing has, and then a 0.
+  counts: List<Size>,
 }
 
-// A breadth-first search. `owners` has 0 for a pixel that it hasn't reached, and otherwise one more
-// than the position of the nearest crossing so far.
-data Flood { owners: List<u32>, queue: List<(u16, u16)> }
+fn Flood.new(mask: Mask, crossings: [Crossing]) -> Flood {
+  tiles_across = mask.width.ceil_div(tile_size)
+  var counts = List<Size>.filled(crossings.size + 1, 2)
+  counts[crossings.size] = 0
+  Flood {
+    tiles_across,
+    tiles: List.filled_by(Int(tiles_across) * mask.height.ceil_div(tile_size), _ => none),
+    sources: crossings.map((Crossing { crack, point }) => Source {
+      x: i32(point.x),
+      y: i32(point.y),
+      squared_limit: i32(squared_reach_limit(mask, crack)),
+    }),
+    counts,
+  }
+}
 
-inline fn Flood.offer(edit self, mask: Mask, crossings: [Crossing], x: Int, y: Int, owner: Size) {
+simd fn Flood.run(edit self, mask: Mask, crossings: [Crossing]) {
+  var frontier = List<Position>(), next = List<Position>()
+  for owner, Crossing { crack, .. } in crossings {
+    if crack.is_on_frame(mask) { continue }
+    @offer(mask, crack.x, crack.y, owner, edit frontier)
+    @offer(mask, crack.x + crack.out_x, crack.y + crack.out_y, owner, edit frontier)
+  }
+
+  var are_cracks = true
+  while not frontier.is_empty() {
+    @visit(mask, frontier, are_cracks, edit next)
+    swap(edit frontier, edit next)
+    next.clear()
+    are_cracks = false
+  }
+}
+
+// Settles who owns each pixel of the frontier, and offers its neighbors to that crossing.
+simd fn Flood.visit(
+  edit self,
+  mask: Mask,
+  frontier: [Position],
+  are_cracks: Bool,
+  edit next: List<Position>,
+) {
+  for Position { x, y } in frontier {
+    edit tile = @tiles[@tile_number(x, y)] else panic("the frontier's tiles were made")
+    at = cell_number(x, y)
+    owner = Int(tile[at]) - first_offer
+    tile[at] = if are_cracks { no_sample } else { i32(~owner) }
+    @counts[owner] += Int(not are_cracks)
+    source = @sources[owner]
+    if not is_gray(mask.pixels[Int(y) * mask.width + x]) { continue }
+    if source.squared_distance(x, y) > source.squared_limit { continue }
+
+    is_within_tile = 0 < x % tile_size < tile_size - 1 and 0 < y % tile_size < tile_size - 1
+    if is_within_tile and x + 1 < mask.width and y + 1 < mask.height {
+      offer_cell(edit tile[at - 1], @sources, x - 1, y, owner, edit next)
+      offer_cell(edit tile[at + 1], @sources, x + 1, y, owner, edit next)
+      offer_cell(edit tile[at - tile_size], @sources, x, y - 1, owner, edit next)
+      offer_cell(edit tile[at + tile_size], @sources, x, y + 1, owner, edit next)
+    } else {
+      @offer(mask, Int(x) - 1, y, owner, edit next)
+      @offer(mask, Int(x) + 1, y, owner, edit next)
+      @offer(mask, x, Int(y) - 1, owner, edit next)
+      @offer(mask, x, Int(y) + 1, owner, edit next)
+    }
+  }
+}
+
+inline fn Flood.offer(
+  edit self,
+  mask: Mask,
+  x: Int,
+  y: Int,
+  owner: Size,
+  edit next: List<Position>,
+) {
   if not (0 <= x < mask.width and 0 <= y < mask.height) { return }
-  edit current = @owners[y * mask.width + x]
-  if current == 0 {
-    current = u32(owner + 1)
-    @queue.push((u16(x), u16(y)))
-  } else if current != owner + 1 {
-    offered = squared_distance(crossings[owner].point, x, y)
-    if offered < squared_distance(crossings[current - 1].point, x, y) { current = u32(owner + 1) }
+  (column, row) = (u16(x), u16(y))
+  edit slot = @tiles[@tile_number(column, row)]
+  if slot is none { slot = new_tile() }
+  edit tile = slot else panic("it was just made")
+  offer_cell(edit tile[cell_number(column, row)], @sources, column, row, owner, edit next)
+}
+
+fn new_tile() -> Box<Tile> {
+  hint.no_inline()
+  Box.of([i32(unseen); tile_size * tile_size])
+}
+
+inline fn offer_cell(
+  edit cell: i32,
+  sources: [Source],
+  x: u16,
+  y: u16,
+  owner: Size,
+  edit next: List<Position>,
+) {
+  offer = i32(owner + first_offer)
+  if cell == unseen {
+    cell = offer
+    next.push(Position { x, y })
+  } else if cell >= first_offer {
+    is_nearer =
+      sources[owner].squared_distance(x, y) < sources[cell - first_offer].squared_distance(x, y)
+    cell = if is_nearer { offer } else { cell }
   }
 }
 
-fn squared_distance(point: Point, x: Int, y: Int) -> Int {
-  (dx, dy) = (point.x - x * units_per_pixel, point.y - y * units_per_pixel)
+inline fn Flood.tile_number(self, x: u16, y: u16) -> Int {
+  Int(y >> tile_bits) * @tiles_across + (x >> tile_bits)
+}
+
+inline fn cell_number(x: u16, y: u16) -> Int { Int(y % tile_size) * tile_size + x % tile_size }
+
+inline fn Source.squared_distance(self, x: u16, y: u16) -> Int {
+  (dx, dy) = (Int(@x) - Int(x) * units_per_pixel, Int(@y) - Int(y) * units_per_pixel)
   dx * dx + dy * dy
 }

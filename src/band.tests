@@ -1,3 +1,6 @@
+import ../demo/scenes { Scene }
+import ../test/plain/band as plain_band
+import ../test/plain/contour as plain_contour
 import ./contour { Crack, trace_contour }
 
 // The pixels that go to a crack, in a mask whose five rows are all the same.
@@ -35,4 +38,19 @@ type Nearby = Int where -2047 <= it <= 2047
 test "a sample knows where it is from any point near it" (x: u16, y: u16, dx: Nearby, dy: Nearby) {
   (origin, sample) = (Sample(x, y, 255), Sample(x + dx, y + dy, 7))
   expect sample.columns_from(origin) == dx and sample.rows_from(origin) == dy
+}
+
+test "each crossing has the plain version's samples" {
+  mask = each(Scene.defocused, :loose_hair, :glass, :smoke).mask(each(u16(70), 108))
+  crossings = trace_contour(mask, 4).crossings
+  band = Band(mask, crossings)
+  plain = plain_band.Band(mask, plain_contour.trace_contour(mask, 4).crossings)
+  for at in 0..crossings.size {
+    samples = band.between(at, at + 1)
+    expected = plain.between(at, at + 1).map(sample => {
+      Sample(sample.x.to_int_clamped(), sample.y.to_int_clamped(), sample.pixel).bits
+    })
+
+    expect samples.padded[..samples.size].map(sample => sample.bits).sorted() == expected.sorted()
+  }
 }

@@ -13,3 +13,12 @@ pub inline fn store<n>(edit pixels: [u8], at: Int, block: [u8; n]) {
 
   for k in 0..n { pixels[at + k] = block[k] }
 }
+
+// Loads the last few pixels of a row, and then zeros.
+pub inline fn load_padded<n>(pixels: [u8]) -> [u8; n] {
+  require pixels.size <= n
+
+  var block = [u8(0); n]
+  block[..pixels.size].copy_from(pixels)
+  block
+}

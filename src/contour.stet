@@ -1,5 +1,8 @@
 // Traces the halfway contour of a mask, to a fraction of a pixel.
 
+import masks { bitmask_x64, first_set_bit }
+import parallel
+import ./blocks { load, load_padded }
 import ./mask { Mask, clear, is_inside, solid }
 import ./outline { Point, units_per_pixel }
 
@@ -16,46 +19,66 @@ pub data Contour { crossings: List<Crossing>, loop_ends: List<Size> }
 // A shape that reaches the frame is closed along it. Points are only as exact as the tolerance
 // needs them to be, since round ones take fewer bits.
 pub fn trace_contour(mask: Mask, tolerance: u8) -> Contour {
-  var contour = Contour { crossings: [], loop_ends: [] }
-
   // Every loop passes the left side of some pixel, so only those cracks are searched and marked.
-  var is_traced = List.filled(mask.pixels.size, false)
-  for y in 0..Int(mask.height) {
-    row = mask.row(y)
-    var x = find_side(row, 0, true)
-    while x < row.size {
-      if not is_traced[y * mask.width + x] {
-        start = Crack { x, y, out_x: -1, out_y: 0 }
-        var crack = start
-        loop {
-          if crack.out_x == -1 { is_traced[crack.y * mask.width + crack.x] = true }
-          contour.crossings.push(Crossing { crack, point: crack.halfway_point(mask, tolerance) })
-          crack = crack.next(mask)
-          if crack == start { break }
+  words = Int(mask.width).ceil_div(64)
+  var untraced = List.filled(words * mask.height, u64(0))
+  parallel.each_index(Int(mask.height).ceil_div(rows_per_pass), pass => {
+    find_left_sides(
+      mask,
+      pass * rows_per_pass,
+      edit untraced.chunk_up_to(pass, rows_per_pass * words),
+    )
+  })
+
+  var contour = Contour { crossings: [], loop_ends: [] }
+  for word in 0..untraced.size {
+    while untraced[word] != 0 {
+      x = word % words * 64 + first_set_bit(untraced[word])
+      start = Crack { x, y: word / words, out_x: -1, out_y: 0 }
+      var crack = start
+      loop {
+        if crack.out_x == -1 {
+          untraced[crack.y * words + (crack.x >> 6)] &= ~(u64(1) << (crack.x & 63))
         }
 
-        contour.loop_ends.push(contour.crossings.size)
+        contour.crossings.push(Crossing { crack, point: Point { x: 0, y: 0 } })
+        crack = crack.next(mask)
+        if crack == start { break }
       }
 
-      x = find_side(row, find_side(row, x, false), true)
+      contour.loop_ends.push(contour.crossings.size)
     }
   }
+
+  contour.crossings.parallel_chunks(1024, (_, edit chunk) => {
+    for edit crossing in chunk {
+      crossing.point = crossing.crack.halfway_point(mask, tolerance)
+    }
+  })
 
   contour
 }
 
-// Returns the first position from `start` on whose pixel is on the given side, or the row's size.
-fn find_side(row: [u8], start: Size, inside: Bool) -> Size {
-  top_bits: u64 = 0x8080_8080_8080_8080
-  all_other_side = if inside { 0 } else { top_bits }
-  var x = start
-  while x + 8 <= row.size and row.load_le64(x) & top_bits == all_other_side { x += 8 }
-  while x < row.size and is_inside(row[x]) != inside { x += 1 }
-  x
+const rows_per_pass = 64
+
+// Sets a bit for each pixel that's inside while the one to its left isn't, in rows from `top` on.
+simd fn find_left_sides(mask: Mask, top: Int, edit sides: [u64]) {
+  var word = 0
+  for y in top..min(top + rows_per_pass, mask.height) {
+    row = mask.row(y)
+    var carry: u64 = 0
+    for x in 0..row.size by 64 {
+      block = if x + 64 <= row.size { load<64>(row, x) } else { load_padded<64>(row[x..]) }
+      inside = bitmask_x64(k => is_inside(block[k]))
+      sides[word] = inside & ~((inside <<% 1) | carry)
+      carry = inside >> 63
+      word += 1
+    }
+  }
 }
 
 // Pixels that touch at a corner are joined, which keeps a slanting hair in one piece.
-fn Crack.next(self, mask: Mask) -> Crack {
+inline fn Crack.next(self, mask: Mask) -> Crack {
   (ahead_x, ahead_y) = (-@out_y, @out_x)
   (x, y) = (@x + ahead_x, @y + ahead_y)
   if is_inside(mask.at(x + @out_x, y + @out_y)) {
@@ -67,7 +90,7 @@ fn Crack.next(self, mask: Mask) -> Crack {
   }
 }
 
-fn Crack.pixel(self, mask: Mask, steps_out: Int) -> Int {
+inline fn Crack.pixel(self, mask: Mask, steps_out: Int) -> Int {
   mask.at(@x + steps_out * @out_x, @y + steps_out * @out_y)
 }
 
@@ -99,5 +122,5 @@ fn Crack.halfway_offset(self, mask: Mask, tolerance: u8) -> Int {
   // Rounding may use up a quarter of the tolerance.
   var grid = half
   while grid > 1 and grid * drop > Int(tolerance) * half { grid /= 2 }
-  (exact + grid / 2).round_down(grid)
+  (exact + grid / 2) & -grid
 }
