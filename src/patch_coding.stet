@@ -2,70 +2,186 @@
 //
 // A bit says whether a row has any patched pixels. If so, another says that for each block of the
 // row, and then one for each pixel of such a block. A patched pixel has the difference between its
-// level and a guess. The odds and the guess come from what's been drawn around it.
+// level and a guess.
 
-import ./mask { Mask, clear, is_gray }
-import ./patches { Patches }
-import ./range_coder { Decoder, Encoder, Malformed, NumberOdds, Odds }
+import masks { bitmask_x32 }
+import ./mask { Mask, clear }
+import ./patch_model { Lines, Model }
+import ./patches { Patches, block_size }
+import ./range_coder { Decoder, Encoder, Malformed }
 import ./raster { Raster }
-import ./rounding { from_level, is_faithful, patch_level, to_level, top_level }
+import ./rounding { is_faithful, patch_level }
 
-const block_size = 32
-
-pub fn write_patches(edit encoder: Encoder, mask: Mask, raster: Raster, tolerance: u8) {
-  var model = Model(raster.width, tolerance)
-  var drawn = List.filled(raster.width, clear)
-  for y in 0..Int(mask.height) {
-    original = mask.row(y)
-    raster.draw_row(y, edit drawn)
-    is_patched = not are_faithful(original, drawn, tolerance)
-    encoder.put_bit(edit model.row_odds(y), is_patched)
+pub simd fn write_patches(edit encoder: Encoder, mask: Mask, raster: Raster, tolerance: u8) {
+  var model = Model(tolerance), lines = Lines(raster.width)
+  for y, is_patched in unfaithful_rows(mask, raster, tolerance) {
+    encoder.put_bit(edit model.row_odds(lines, y), is_patched)
     if not is_patched { continue }
 
-    model.start_row(raster, y)
-    for start in 0..original.size by block_size {
-      end = min(start + block_size, original.size)
-      has_patch = not are_faithful(original[start..end], drawn[start..end], tolerance)
-      encoder.put_bit(edit model.block_odds(start), has_patch)
-      if not has_patch { continue }
-
-      for x in start..end {
-        patch = patch_level(original[x], drawn[x], tolerance)
-        encoder.put_bit(edit model.pixel_odds(x), patch is not none)
-        level = patch else continue
-        (guess, context) = model.guess_level(x)
-        encoder.put_number(edit model.level_odds[context], level - guess)
-        model.patch(x, from_level(level, tolerance))
+    lines.start_row(raster, y)
+    row = mask.row(y)
+    var follows_patch = false
+    for x in 0..row.size by block_size {
+      original = row[x..].first_items(block_size)
+      has_patch = not is_faithful_at(lines, u16(x), original, tolerance)
+      encoder.put_bit(
+        edit model.block_odds(lines.block_contexts()[x / block_size], follows_patch),
+        has_patch,
+      )
+      if has_patch {
+        write_block(edit encoder, edit model, edit lines, u16(x), original, tolerance)
       }
+
+      follows_patch = has_patch
     }
   }
 }
 
-pub fn read_patches(edit decoder: Decoder, raster: Raster, tolerance: u8) -> Patches {
-  var model = Model(raster.width, tolerance), patches = Patches()
-  top = top_level(tolerance)
-  for y in 0..Int(raster.height) {
-    if decoder.bit(edit model.row_odds(y)) {
-      model.start_row(raster, y)
-      for start in 0..Int(raster.width) by block_size {
-        if not decoder.bit(edit model.block_odds(start)) { continue }
+const rows_per_pass = 32
 
-        for x in start..min(start + block_size, raster.width) {
-          if not decoder.bit(edit model.pixel_odds(x)) { continue }
-          (guess, context) = model.guess_level(x)
-          level = guess + decoder.number(edit model.level_odds[context])
-          if not (0 <= level <= top) { fail Malformed {} }
-          pixel = from_level(u8(level), tolerance)
-          model.patch(x, pixel)
-          patches.add_pixel(u16(x), pixel)
-        }
+simd fn unfaithful_rows(mask: Mask, raster: Raster, tolerance: u8) -> List<Bool> {
+  var found = List.filled(mask.height, false)
+  found.parallel_chunks(rows_per_pass, (top, edit rows) => {
+    var drawn = List.filled(mask.width, clear)
+    for at, edit is_unfaithful in rows {
+      raster.draw_row(top + at, edit drawn)
+      is_unfaithful = not are_faithful(mask.row(top + at), drawn, tolerance)
+    }
+  })
+
+  found
+}
+
+inline fn is_faithful_at(lines: Lines, x: u16, original: [u8], tolerance: u8) -> Bool {
+  drawn = lines.drawn_at(x)
+  if original.size < block_size {
+    return are_faithful(original, drawn[..original.size], tolerance)
+  }
+
+  bitmask_x32(k => not is_faithful(original[k], drawn[k], tolerance)) == 0
+}
+
+simd fn write_block(
+  edit encoder: Encoder,
+  edit model: Model,
+  edit lines: Lines,
+  x: u16,
+  original: [u8],
+  tolerance: u8,
+) {
+  require original.size <= block_size
+
+  var block = lines.block_at(x, model), left = lines.left_of(x, model)
+  for k, pixel in original {
+    patch = patch_level(pixel, block.drawn[k], tolerance)
+    if left.correction == 0 {
+      encoder.put_bit(edit model.quiet_odds(block, k), patch is not none)
+    } else {
+      encoder.put_bit(edit model.busy_odds(block, k, left), patch is not none)
+    }
+
+    if patch is some(level) {
+      (guess, context) = model.guess_level(block, k, left)
+      encoder.put_number(edit model.error_odds(context), Int(level) - guess)
+      left = block.patch(k, level, model)
+    } else {
+      left = model.unpatched(block, k)
+    }
+  }
+
+  lines.patch(x, block.shown)
+}
+
+pub simd fn read_patches(edit decoder: Decoder, raster: Raster, tolerance: u8) -> Patches {
+  var model = Model(tolerance), lines = Lines(raster.width), patches = Patches(raster.height)
+  for y in 0..Int(raster.height) {
+    if decoder.bit(edit model.row_odds(lines, y)) {
+      lines.start_row(raster, y)
+      var number = find_patched_block(edit decoder, edit model, lines.block_contexts(), 0, false)
+      while number * block_size < raster.width {
+        x = u16(number * block_size)
+        has_patch = read_block(
+          edit decoder,
+          edit model,
+          edit lines,
+          edit patches,
+          x,
+          min(raster.width - x, block_size),
+        )
+        number = find_patched_block(
+          edit decoder,
+          edit model,
+          lines.block_contexts(),
+          number + 1,
+          has_patch,
+        )
       }
     }
 
     patches.end_row()
   }
 
+  patches.finish()
   patches
+}
+
+// Returns the first block from `start` on that's marked as patched, or the number of blocks.
+simd fn find_patched_block(
+  edit source: Decoder,
+  edit model: Model,
+  contexts: [u8],
+  start: Size,
+  follows_patch: Bool,
+) -> Size {
+  // A local copy stays in registers.
+  var decoder = source, number = start, follows = follows_patch
+  while number < contexts.size
+      and not decoder.bit(edit model.block_odds(contexts[number], follows)) {
+    (number, follows) = (number + 1, false)
+  }
+
+  source = decoder
+  number
+}
+
+// Returns whether any pixel was patched.
+simd fn read_block(
+  edit source: Decoder,
+  edit model: Model,
+  edit lines: Lines,
+  edit patches: Patches,
+  x: u16,
+  size: Size,
+) -> Bool {
+  require size <= block_size
+
+  var decoder = source, block = lines.block_at(x, model), left = lines.left_of(x, model)
+  var k: Size = 0, patched: Size = 0
+  while k < size {
+    if left.correction == 0 {
+      first = k
+      while k < size and not decoder.bit(edit model.quiet_odds(block, k)) { k += 1 }
+      if k >= size { break }
+      if k > first { left = model.unpatched(block, k - 1) }
+    } else if not decoder.bit(edit model.busy_odds(block, k, left)) {
+      left = model.unpatched(block, k)
+      k += 1
+      continue
+    }
+
+    (guess, context) = model.guess_level(block, k, left)
+    level = guess + decoder.number(edit model.error_odds(context))
+    if not (0 <= level <= model.top_level) { fail Malformed {} }
+    left = block.patch(k, u8(level), model)
+    patched += 1
+    k += 1
+  }
+
+  source = decoder
+  if patched == 0 { return false }
+  lines.patch(x, block.shown)
+  patches.add_block(x, block.shown, patched)
+  true
 }
 
 // Whether each shown pixel may stand for its original.
@@ -80,109 +196,4 @@ pub simd fn are_faithful(original: [u8], shown: [u8], tolerance: u8) -> Bool {
   }
 
   missed == 0
-}
-
-// One row as the outlines draw it and as it's shown, and which of its blocks have patches. Each
-// list has a spare item at both ends, so that everything has neighbors.
-data Line { drawn: List<u8>, shown: List<u8>, has_patch: List<Bool> }
-
-fn Line.new(width: Size) -> Line {
-  pixels = List.filled(width + 2, clear)
-  Line {
-    drawn: pixels,
-    shown: pixels,
-    has_patch: List.filled(width.ceil_div(block_size) + 2, false),
-  }
-}
-
-fn Line.draw(edit self, raster: Raster, y: Int) {
-  raster.draw_row(y, edit @drawn[1..1 + Int(raster.width)])
-  @shown.copy_from(@drawn)
-  @has_patch.fill(false)
-}
-
-// What a patch has added to a pixel, which is 0 just if there's none.
-inline fn Line.correction(self, at: Int) -> Int { Int(@shown[at]) - @drawn[at] }
-
-// What the writer and the reader have both seen and learned so far.
-data Model {
-  levels: [u8; 256],
-  last_patched_row: Int = -1,
-  above: Line,
-  current: Line,
-  rows: [Odds; 2] = [Odds(); 2],
-  blocks: [Odds; 32] = [Odds(); 32],
-  pixels: [Odds; 96] = [Odds(); 96],
-  level_odds: [NumberOdds; 250] = [NumberOdds(); 250],
-}
-
-fn Model.new(width: Size, tolerance: u8) -> Model {
-  var levels = [u8(0); 256]
-  for pixel in 0..256 { levels[pixel] = to_level(u8(pixel), tolerance) }
-  Model { levels, above: Line(width), current: Line(width) }
-}
-
-// Rows with no patches are skipped, so the one above may have to be drawn too.
-fn Model.start_row(edit self, raster: Raster, y: Int) {
-  if @last_patched_row == y - 1 {
-    swap(edit @above, edit @current)
-  } else {
-    @above.draw(raster, y - 1)
-  }
-
-  @current.draw(raster, y)
-  @last_patched_row = y
-}
-
-inline fn Model.patch(edit self, x: Int, pixel: u8) {
-  @current.shown[x + 1] = pixel
-  @current.has_patch[x / block_size + 1] = true
-}
-
-fn Model.row_odds(self, y: Int) -> edit Odds { @rows[Int(@last_patched_row == y - 1)] }
-
-// Patches are likely near other patches, and where the outlines pass.
-inline fn Model.block_odds(self, start: Int) -> edit Odds {
-  at = start / block_size + 1
-  first = @current.drawn[start + 1]
-  last = @current.drawn[min(start + block_size, @current.drawn.size - 2)]
-  above = @above.has_patch[at - 1..at + 2]
-  near = as_bits(@current.has_patch[at - 1], above[0], above[1], above[2])
-  @blocks[2 * near + Int(first != last or is_gray(first))]
-}
-
-inline fn Model.pixel_odds(self, x: Int) -> edit Odds {
-  (left, up) = (@current.correction(x), @above.correction(x + 1))
-  near = as_bits(left != 0, @above.correction(x) != 0, up != 0, @above.correction(x + 2) != 0)
-
-  // A patch is about to end where the corrections have become small.
-  strength = min(@levels[(left + up).abs() / 2], 2)
-  @pixels[(3 * near + strength) * 2 + Int(is_gray(@current.drawn[x + 1]))]
-}
-
-// Returns a guess at a patched pixel's level, and which of `level_odds` is for the guess's error.
-inline fn Model.guess_level(self, x: Int) -> (Int, Int) {
-  left = Int(@levels[@current.shown[x]])
-  up_left = Int(@levels[@above.shown[x]])
-  up = Int(@levels[@above.shown[x + 1]])
-  up_right = Int(@levels[@above.shown[x + 2]])
-  (left_correction, up_correction) = (@current.correction(x), @above.correction(x + 1))
-
-  // Within a patch the outlines are no help. At its border, they're off by about as much as nearby.
-  is_within = left_correction != 0 and up_correction != 0
-  guess = if is_within {
-    (left + up - up_left).clamp(min(left, up), max(left, up))
-  } else {
-    Int(@levels[(left_correction + up_correction + @current.drawn[x + 1]).clamp(0, 255)])
-  }
-
-  shape =
-    25 * bucket(left + up - 2 * guess) + 5 * bucket(up_left - guess) + bucket(up_right - guess)
-  (guess, 2 * shape + Int(is_within))
-}
-
-fn bucket(difference: Int) -> Int { difference.clamp(-2, 2) + 2 }
-
-fn as_bits(a: Bool, b: Bool, c: Bool, d: Bool) -> Int {
-  8 * Int(a) + 4 * Int(b) + 2 * Int(c) + Int(d)
 }

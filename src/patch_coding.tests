@@ -16,8 +16,9 @@ test "patches cover just the pixels that are too far off, and round them" {
   mask = Mask.new(7, 1, [0, 8, 9, 40, 3, 254, 255])
   blank = Raster(7, 1, [])
   var row = [u8(1); 7]
-  read_back(written(mask, blank, 8), blank, 8).draw_row(0, edit row)
-  expect row == [1, 1, 17, 34, 1, 255, 255]
+  patches = read_back(written(mask, blank, 8), blank, 8)
+  patches.draw_row(0, edit row)
+  expect row == [0, 0, 17, 34, 0, 255, 255] and patches.pixel_count() == 4
 }
 
 test "a patch doesn't run on into the next row" {

@@ -1,32 +1,42 @@
-// Runs of rounded pixels, which are laid over what the outlines draw.
+// Blocks of pixels that have patches, which are laid over what the outlines draw.
 
-// A patch covers `size` pixels of one row, from column x. Their values begin at `start`.
-data Patch { x: u16, size: u16, start: Size }
+import ./blocks { store }
 
-// It's built a row at a time, from the top. `row_starts` says where each row's patches begin.
-pub type Patches { patches: List<Patch>, pixels: List<u8>, row_starts: List<Size> }
+pub const block_size = 32
 
-pub fn Patches.new() -> Patches { Patches { patches: [], pixels: [], row_starts: [0] } }
+// A block as it's shown, so its pixels that aren't patched are as the outlines draw them.
+data Block { x: u16, pixels: [u8; block_size] }
 
-// Adds a pixel to the row that's being built. It joins the last patch if it's next to that.
-pub fn Patches.add_pixel(edit self, x: u16, pixel: u8) {
-  last = @patches.size - 1
-  is_in_row = last >= @row_starts[@row_starts.size - 1]
-  if is_in_row and @patches[last].x + @patches[last].size == x {
-    @patches[last].size += 1
-  } else {
-    @patches.push(Patch { x, size: 1, start: @pixels.size })
-  }
+// It's built a row at a time, from the top. `row_starts` says where each row's blocks begin.
+pub type Patches { blocks: List<Block>, row_starts: List<u32>, pixel_count: Size }
 
-  @pixels.push(pixel)
+pub fn Patches.new(height: u16) -> Patches {
+  var row_starts: List<u32> = [0]
+  row_starts.reserve_exact(height)
+  Patches { blocks: [], row_starts, pixel_count: 0 }
 }
 
-pub fn Patches.end_row(edit self) { @row_starts.push(@patches.size) }
+// Adds a block to the row that's being built. `patched` is how many of its pixels are patched.
+pub inline fn Patches.add_block(edit self, x: u16, pixels: [u8; block_size], patched: Size) {
+  @blocks.push(Block { x, pixels })
+  @pixel_count += patched
+}
 
-pub fn Patches.pixel_count(self) -> Size { @pixels.size }
+pub inline fn Patches.end_row(edit self) { @row_starts.push(u32(@blocks.size)) }
 
-pub fn Patches.draw_row(self, y: Int, edit row: [u8]) {
-  for Patch { x, size, start } in @patches[@row_starts[y]..@row_starts[y + 1]] {
-    row[x..Int(x) + size].copy_from(@pixels[start..start + size])
+// Gives back the room that was kept for more blocks.
+pub fn Patches.finish(edit self) { @blocks.shrink_to_fit() }
+
+pub fn Patches.pixel_count(self) -> Size { @pixel_count }
+
+pub inline fn Patches.draw_row(self, y: Int, edit row: [u8]) {
+  require 0 <= y <= 65_535
+
+  for Block { x, pixels } in @blocks[@row_starts[y]..@row_starts[y + 1]] {
+    if Int(x) + block_size <= row.size {
+      store(edit row, x, pixels)
+    } else {
+      row[x..].copy_from(pixels[..row.size - x])
+    }
   }
 }

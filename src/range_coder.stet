@@ -2,6 +2,8 @@
 //
 // The range is kept between 2^32 and 2^48, and moves through the stream two bytes at a time.
 
+import hint
+
 const window_bytes = 6
 const full_range = 1 << 48
 const least_range = 1 << 32
@@ -16,9 +18,20 @@ pub fn Odds.new() -> Odds { Odds {} }
 
 // It learns quickly at first, since a file is short, and then settles.
 inline fn Odds.learn(edit self, bit: Bool) {
-  shift = (Int(@seen) + 1).bit_width()
-  @chance = if bit { @chance + ((65_535 - @chance) >> shift) } else { @chance - (@chance >> shift) }
-  @seen = min(@seen, 62) + 1
+  if @seen >= settled {
+    @move_toward(bit, (settled + 1).bit_width())
+  } else {
+    @seen += 1
+    @move_toward(bit, @seen.bit_width())
+  }
+}
+
+const settled = 63
+
+inline fn Odds.move_toward(edit self, bit: Bool, shift: Int) {
+  require 0 <= shift <= 8
+
+  @chance = if bit { @chance + (~@chance >> shift) } else { @chance - (@chance >> shift) }
 }
 
 const max_number_width = 17
@@ -37,12 +50,13 @@ pub type Encoder { bytes: List<u8> = [], low: Int = 0, range: Int = full_range }
 
 pub fn Encoder.new() -> Encoder { Encoder {} }
 
-pub fn Encoder.put_bit(edit self, edit odds: Odds, bit: Bool) {
+pub inline fn Encoder.put_bit(edit self, edit odds: Odds, bit: Bool) {
   share = (@range >> 16) * odds.chance
-  odds.learn(bit)
   if bit {
+    odds.learn(true)
     @range = share
   } else {
+    odds.learn(false)
     @low += share
     @range -= share
   }
@@ -59,11 +73,16 @@ pub fn Encoder.put_even_bit(edit self, bit: Bool) {
   @put_bit(edit even, bit)
 }
 
-pub fn Encoder.put_number(edit self, edit odds: NumberOdds, number: Int) {
+pub inline fn Encoder.put_number(edit self, edit odds: NumberOdds, number: Int) {
   require -(1 << max_number_width) < number < 1 << max_number_width
 
   @put_bit(edit odds.is_zero, number == 0)
-  if number == 0 { return }
+  if number != 0 { @put_nonzero(edit odds, number) }
+}
+
+simd fn Encoder.put_nonzero(edit self, edit odds: NumberOdds, number: Int) {
+  require -(1 << max_number_width) < number < 1 << max_number_width
+
   @put_bit(edit odds.is_negative, number < 0)
   width = number.abs().bit_width()
   for tried in 1..=min(width, max_number_width - 1) {
@@ -91,41 +110,52 @@ fn Encoder.shift_out(edit self) {
   @low = (@low % least_range) << 16
 }
 
-pub type Decoder { bytes: [u8], at: Size, code: u64, range: u64 }
+pub type Decoder { rest: [u8], code: u64, range: u64 } where range <= full_range
 
 pub fn Decoder.new(bytes: [u8]) -> Decoder fails Malformed {
   if bytes.size < window_bytes { fail Malformed {} }
   code = (u64(bytes.load_be32(0)) << 16) | bytes.load_be16(4)
-  Decoder { bytes, at: window_bytes, code, range: full_range }
+  Decoder { rest: bytes[window_bytes..], code, range: full_range }
 }
 
 pub inline fn Decoder.bit(edit self, edit odds: Odds) -> Bool fails Malformed {
   share = (@range >> 16) * odds.chance
-  bit = @code < share
-  odds.learn(bit)
-  if bit {
+  if @code < share {
+    odds.learn(true)
     @range = share
+    @refill()
+    true
   } else {
+    odds.learn(false)
     @code -= share
     @range -= share
+    @refill()
+    false
   }
+}
 
-  if @range < least_range {
-    next = @bytes.be16(@at) else fail Malformed {}
-    @at += 2
-    @code = (@code << 16) | next
-    @range <<= 16
-  }
-
+// It has no branch, since the processor couldn't guess the bit.
+pub inline fn Decoder.even_bit(edit self) -> Bool fails Malformed {
+  share = (@range >> 16) << 15
+  bit = @code < share
+  other = u64(bit) -% 1
+  @code -= share & other
+  @range = share + ((@range - 2 * share) & other)
+  @refill()
   bit
 }
 
-pub fn Decoder.even_bit(edit self) -> Bool fails Malformed {
-  var even = Odds {}
-  @bit(edit even)
+inline fn Decoder.refill(edit self) fails Malformed {
+  if @range < least_range {
+    hint.cold_path()
+    next = @rest.be16(0) else fail Malformed {}
+    @rest = @rest[2..]
+    @code = (@code << 16) | next
+    @range <<= 16
+  }
 }
 
-pub fn Decoder.number(edit self, edit odds: NumberOdds) -> Int fails Malformed {
+pub inline fn Decoder.number(edit self, edit odds: NumberOdds) -> Int fails Malformed {
   if @bit(edit odds.is_zero) { return 0 }
   is_negative = @bit(edit odds.is_negative)
   var width = 1, magnitude = 1
@@ -134,4 +164,4 @@ pub fn Decoder.number(edit self, edit odds: NumberOdds) -> Int fails Malformed {
   if is_negative { -magnitude } else { magnitude }
 }
 
-pub fn Decoder.is_at_end(self) -> Bool { @at == @bytes.size }
+pub fn Decoder.is_at_end(self) -> Bool { @rest.is_empty() }

@@ -1,0 +1,252 @@
+// The odds and guesses by which patches are coded. They come from what's been drawn around a pixel,
+// so the writer and the reader work out the same ones.
+
+import ./blocks { load, store }
+import ./mask { clear, is_gray }
+import ./patches { block_size }
+import ./range_coder { NumberOdds, Odds }
+import ./raster { Raster }
+import ./rounding { from_level, to_level, top_level }
+
+// What a patch has added to a pixel, which is 0 just if there's none.
+pub type Correction = Int where -255 <= it <= 255
+
+// A column of a block.
+pub type Lane = Int where 0 <= it < block_size
+
+// What's been learned so far, and the tables for one tolerance.
+pub type Model {
+  rows: [Odds; 2] = [Odds(); 2],
+  blocks: [Odds; 32] = [Odds(); 32],
+  // Only 96 of these are used, and 250 of the next, but a u8 needs no guard as their index.
+  pixels: [Odds; 256] = [Odds(); 256],
+  errors: [NumberOdds; 256] = [NumberOdds(); 256],
+  pub readonly top_level: u8,
+  levels: [u8; 256] = [0; 256],
+  pixels_of_levels: [u8; 256] = [0; 256],
+  // For each sum of two corrections from -510 up, what it adds to a pixel's context.
+  strengths: [Strength; 1021] = [0; 1021],
+  // The least sums that have a strength of 1 and 2.
+  strength_steps: [i16; 2] = [511; 2],
+}
+
+type Strength = u8 where it <= 4
+
+pub fn Model.new(tolerance: u8) -> Model {
+  var model = Model { top_level: top_level(tolerance) }
+  for level in 0..=Int(model.top_level) {
+    model.pixels_of_levels[level] = from_level(u8(level), tolerance)
+  }
+
+  // A patch is about to end where the corrections have become small.
+  for pixel in reverse 0..256 {
+    level = to_level(u8(pixel), tolerance)
+    model.levels[pixel] = level
+    for step in 0..min(level, 2) { model.strength_steps[step] = i16(2 * pixel) }
+    for sum in 2 * pixel..=min(2 * pixel + 1, 510) {
+      model.strengths[510 - sum] = 2 * min(level, 2)
+      model.strengths[510 + sum] = 2 * min(level, 2)
+    }
+  }
+
+  model
+}
+
+// One row as the outlines draw it and as it's shown, and which of its blocks have patches. The
+// lists have spare items at both ends, so that everything has neighbors.
+data Line { drawn: List<u8>, shown: List<u8>, has_patch: List<Bool> }
+
+const margin = 64
+
+fn Line.new(width: u16) -> Line {
+  pixels = List.filled(margin + Int(width) + margin, clear)
+  Line {
+    drawn: pixels,
+    shown: pixels,
+    has_patch: List.filled(Int(width).ceil_div(block_size) + 2, false),
+  }
+}
+
+simd fn Line.draw(edit self, raster: Raster, y: Int) {
+  raster.draw_row(y, edit @drawn[margin..margin + Int(raster.width)])
+  @shown.copy_from(@drawn)
+  @has_patch.fill(false)
+}
+
+// The row that's being coded, and the one above it.
+pub type Lines { last_patched_row: Int = -1, above: Line, current: Line, block_contexts: List<u8> }
+
+pub fn Lines.new(width: u16) -> Lines {
+  block_contexts = List.filled(Int(width).ceil_div(block_size), u8(0))
+  Lines { above: Line(width), current: Line(width), block_contexts }
+}
+
+// Rows with no patches are skipped, so the one above may have to be drawn too.
+pub fn Lines.start_row(edit self, raster: Raster, y: Int) {
+  if @last_patched_row == y - 1 {
+    swap(edit @above, edit @current)
+  } else {
+    @above.draw(raster, y - 1)
+  }
+
+  @current.draw(raster, y)
+  @last_patched_row = y
+  find_block_contexts(
+    @current.drawn[margin..margin + Int(raster.width)],
+    @above.has_patch,
+    edit @block_contexts,
+  )
+}
+
+// Patches are likely near other patches, and where the outlines pass.
+simd fn find_block_contexts(drawn: [u8], above: [Bool], edit contexts: [u8]) {
+  require above.size == contexts.size + 2
+
+  for block in 0..contexts.size {
+    first = drawn[block * block_size]
+    last = drawn[min(block * block_size + block_size, drawn.size) - 1]
+    contexts[block] = u8((first != last) | is_gray(first))
+  }
+
+  for block in 0..contexts.size {
+    contexts[block] |= 8 * u8(above[block]) + 4 * u8(above[block + 1]) + 2 * u8(above[block + 2])
+  }
+}
+
+pub inline fn Model.row_odds(self, lines: Lines, y: Int) -> edit Odds {
+  @rows[Int(lines.last_patched_row == y - 1)]
+}
+
+// Each block's context for `block_odds`.
+pub inline fn Lines.block_contexts(self) -> [u8] { @block_contexts }
+
+pub inline fn Model.block_odds(self, context: u8, follows_patch: Bool) -> edit Odds {
+  @blocks[16 * Int(follows_patch) + context]
+}
+
+// A block, with all that its pixels' odds owe to the outlines and the row above.
+pub type Block {
+  pub readonly drawn: [u8; block_size],
+  pub readonly shown: [u8; block_size],
+  up_left: [u8; block_size],
+  up: [u8; block_size],
+  up_right: [u8; block_size],
+  up_corrections: [ShortCorrection; block_size],
+  contexts: [PartContext; block_size],
+  // The whole context, for a pixel that has no patch to its left.
+  quiet_contexts: [u8; block_size],
+}
+
+type ShortCorrection = i16 where -255 <= it <= 255
+type PartContext = u8 where it <= 43
+
+// The pixel before the one that's being coded.
+pub data Left { level: u8, correction: Correction }
+
+pub inline fn Lines.drawn_at(self, x: u16) -> [u8; block_size] {
+  load<block_size>(@current.drawn, margin + Int(x))
+}
+
+pub inline fn Lines.block_at(self, x: u16, model: Model) -> Block {
+  at = margin + Int(x)
+  drawn = @drawn_at(x)
+  (drawn_above, shown_above) =
+    (@above.drawn[at - 1..at + block_size + 1], @above.shown[at - 1..at + block_size + 1])
+  var block = Block {
+    drawn,
+    shown: drawn,
+    up_left: load<block_size>(shown_above, 0),
+    up: load<block_size>(shown_above, 1),
+    up_right: load<block_size>(shown_above, 2),
+    up_corrections: [0; block_size],
+    contexts: [0; block_size],
+    quiet_contexts: [0; block_size],
+  }
+
+  for k in 0..block_size {
+    block.contexts[k] = (if shown_above[k] != drawn_above[k] { u8(24) } else { 0 })
+      + (if shown_above[k + 1] != drawn_above[k + 1] { u8(12) } else { 0 })
+      + (if shown_above[k + 2] != drawn_above[k + 2] { u8(6) } else { 0 })
+      + (if (drawn[k] != 0) & (drawn[k] != 255) { u8(1) } else { 0 })
+  }
+
+  (weak, strong) = (model.strength_steps[0], model.strength_steps[1])
+  for k in 0..block_size {
+    correction = i16(shown_above[k + 1]) - i16(drawn_above[k + 1])
+    block.up_corrections[k] = correction
+    size = max(correction, -correction)
+    block.quiet_contexts[k] = block.contexts[k]
+      + if size >= strong { u8(4) } else if size >= weak { 2 } else { 0 }
+  }
+
+  block
+}
+
+pub inline fn Lines.left_of(self, x: u16, model: Model) -> Left {
+  at = margin + Int(x) - 1
+  Left {
+    level: model.levels[@current.shown[at]],
+    correction: Int(@current.shown[at]) - @current.drawn[at],
+  }
+}
+
+// Takes in a block that has patches.
+pub inline fn Lines.patch(edit self, x: u16, shown: [u8; block_size]) {
+  store(edit @current.shown, margin + Int(x), shown)
+  @current.has_patch[x / block_size + 1] = true
+}
+
+pub inline fn Block.patch(edit self, k: Lane, level: u8, model: Model) -> Left {
+  pixel = model.pixels_of_levels[level]
+  @shown[k] = pixel
+  Left { level, correction: Int(pixel) - @drawn[k] }
+}
+
+pub inline fn Model.unpatched(self, block: Block, k: Lane) -> Left {
+  Left { level: @levels[block.drawn[k]], correction: 0 }
+}
+
+// The odds that a pixel is patched, if the one to its left has no correction.
+pub inline fn Model.quiet_odds(self, block: Block, k: Lane) -> edit Odds {
+  @pixels[block.quiet_contexts[k]]
+}
+
+// The same, if it has one.
+pub inline fn Model.busy_odds(self, block: Block, k: Lane, left: Left) -> edit Odds {
+  @pixels[48 + Int(block.contexts[k]) + @strengths[510 + left.correction + block.up_corrections[k]]]
+}
+
+// Returns a guess at a patched pixel's level, and the context for the guess's error.
+pub inline fn Model.guess_level(self, block: Block, k: Lane, left: Left) -> (u8, u8) {
+  (up_left, up, up_right) =
+    (@levels[block.up_left[k]], @levels[block.up[k]], @levels[block.up_right[k]])
+  up_correction = Int(block.up_corrections[k])
+
+  // Within a patch the outlines are no help. At its border, they're off by about as much as nearby.
+  sum = Int(left.level) + up
+  var guess = 0, context = 0
+  if left.correction != 0 and up_correction != 0 {
+    (guess, context) = (max(min(sum - up_left, max(left.level, up)), min(left.level, up)), 1)
+  } else {
+    guess = @levels[(left.correction + up_correction + block.drawn[k]).clamp(0, 255)]
+  }
+
+  context += Int(buckets[0][510 + sum - 2 * guess])
+    + buckets[1][510 + Int(up_left) - guess]
+    + buckets[2][510 + Int(up_right) - guess]
+  (u8(guess), u8(context))
+}
+
+pub inline fn Model.error_odds(self, context: u8) -> edit NumberOdds { @errors[context] }
+
+// What each of three differences, from -510 up, adds to an error's context.
+const buckets = make_buckets()
+
+fn make_buckets() -> [[u8; 1021]; 3] {
+  var all = [[u8(0); 1021]; 3]
+  for which, weight in [50, 10, 2] {
+    for at in 0..1021 { all[which][at] = u8(weight * ((at - 510).clamp(-2, 2) + 2)) }
+  }
+
+  all
+}
