@@ -156,21 +156,37 @@ simd fn read_block(
   require size <= block_size
 
   var decoder = source, block = lines.block_at(x, model), left = lines.left_of(x, model)
+  repeats = lines.repeats_at(x, block, model)
   var k: Size = 0, patched: Size = 0
   while k < size {
-    if left.correction == 0 {
-      first = k
-      while k < size and not decoder.bit(edit model.quiet_odds(block, k)) { k += 1 }
-      if k >= size { break }
-      if k > first { left = model.unpatched(block, k - 1) }
-    } else if not decoder.bit(edit model.busy_odds(block, k, left)) {
-      left = model.unpatched(block, k)
-      k += 1
-      continue
+    var level = 0
+    if repeats.starts_at(block, k, left) {
+      (end, reason) = model.read_repeats(edit decoder, repeats, k)
+      if end > k { left = block.repeat(k, end, model) }
+      (patched, k) = (patched + (end - k), end)
+      match reason {
+        :unread => continue
+        :unpatched => {
+          (left, k) = (model.unpatched(block, k), k + 1)
+          continue
+        }
+        :different => level = model.read_difference(edit decoder, repeats, block, k)
+      }
+    } else {
+      if left.correction == 0 {
+        first = k
+        while k < size and not decoder.bit(edit model.quiet_odds(block, k)) { k += 1 }
+        if k >= size { break }
+        if k > first { left = model.unpatched(block, k - 1) }
+      } else if not decoder.bit(edit model.busy_odds(block, k, left)) {
+        (left, k) = (model.unpatched(block, k), k + 1)
+        continue
+      }
+
+      (guess, context) = model.guess_level(block, k, left)
+      level = guess + decoder.number(edit model.error_odds(context))
     }
 
-    (guess, context) = model.guess_level(block, k, left)
-    level = guess + decoder.number(edit model.error_odds(context))
     if not (0 <= level <= model.top_level) { fail Malformed {} }
     left = block.patch(k, u8(level), model)
     patched += 1

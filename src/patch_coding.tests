@@ -1,5 +1,9 @@
 import random
+import ../test/plain/patch_coding as plain
+import ../test/plain/range_coder as plain_coder
+import ../test/plain/raster as plain_raster
 import ./outline_fit { fit_outlines }
+import ./rounding { from_level }
 
 fn written(mask: Mask, raster: Raster, tolerance: u8) -> List<u8> {
   var encoder = Encoder()
@@ -60,4 +64,35 @@ test "patches mend specks on and around outlines" (seed: u32, tolerance: u8, spe
 test "a level that's out of range is refused" {
   blank = Raster(1, 1, [])
   expect read_back(written(Mask.new(1, 1, [16]), blank, 0), blank, 8) fails Malformed {}
+}
+
+// Gentle slopes make long runs that repeat the row above, and steep ones skip levels.
+test "wide patches are the plain version's" (seed: u32, tolerance: u8) {
+  var rng = random.new(seed)
+  (width, fineness) = (u16(30 + rng.below(50)), 1 + rng.below(8))
+  (across, down, base) = (rng.between(-20, 20), rng.between(-9, 9), rng.below(256))
+  mask = Mask.filled_by(width, 9, (x, y) => {
+    u8((base + (across * (x % 23) + down * y) / fineness).clamp(0, 255))
+  })
+
+  for within in [tolerance, tolerance % 9] {
+    outlines = fit_outlines(mask, 8)
+    raster = Raster(width, 9, outlines)
+    var encoder = plain_coder.Encoder()
+    plain.write_patches(edit encoder, mask, plain_raster.Raster(width, 9, outlines), within)
+    bytes = encoder.finish()
+    expect written(mask, raster, within) == bytes
+
+    patches = read_back(bytes, raster, within)
+    var row = List.filled(width, u8(0))
+    for y in 0..9 {
+      raster.draw_row(y, edit row)
+      expected = row.list()
+      patches.draw_row(y, edit row)
+      for x, drawn in expected {
+        level = patch_level(mask.at(x, y), drawn, within)
+        expect row[x] == (level.map(found => from_level(found, within)) else drawn)
+      }
+    }
+  }
 }

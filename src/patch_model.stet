@@ -1,10 +1,11 @@
 // The odds and guesses by which patches are coded. They come from what's been drawn around a pixel,
 // so the writer and the reader work out the same ones.
 
+import hint
 import ./blocks { load, store }
 import ./mask { clear, is_gray }
 import ./patches { block_size }
-import ./range_coder { NumberOdds, Odds }
+import ./range_coder { Decoder, NumberOdds, Odds }
 import ./raster { Raster }
 import ./rounding { from_level, to_level, top_level }
 
@@ -22,6 +23,8 @@ pub type Model {
   pixels: [Odds; 256] = [Odds(); 256],
   errors: [NumberOdds; 256] = [NumberOdds(); 256],
   pub readonly top_level: u8,
+  // How far apart the levels are, or else 255.
+  spacing: u8,
   levels: [u8; 256] = [0; 256],
   pixels_of_levels: [u8; 256] = [0; 256],
   // For each sum of two corrections from -510 up, what it adds to a pixel's context.
@@ -33,7 +36,7 @@ pub type Model {
 type Strength = u8 where it <= 4
 
 pub fn Model.new(tolerance: u8) -> Model {
-  var model = Model { top_level: top_level(tolerance) }
+  var model = Model { top_level: top_level(tolerance), spacing: from_level(1, tolerance) }
   for level in 0..=Int(model.top_level) {
     model.pixels_of_levels[level] = from_level(u8(level), tolerance)
   }
@@ -141,7 +144,7 @@ type ShortCorrection = i16 where -255 <= it <= 255
 type PartContext = u8 where it <= 43
 
 // The pixel before the one that's being coded.
-pub data Left { level: u8, correction: Correction }
+pub data Left { pixel: u8, level: u8, correction: Correction }
 
 pub inline fn Lines.drawn_at(self, x: u16) -> [u8; block_size] {
   load<block_size>(@current.drawn, margin + Int(x))
@@ -182,9 +185,117 @@ pub inline fn Lines.block_at(self, x: u16, model: Model) -> Block {
   block
 }
 
+// Inside a wide patch, most pixels *repeat* the one above. If the last pixel did, the next is
+// guessed to, and its contexts depend only on the row above. So these are worked out for a whole
+// block.
+pub type Repeats {
+  // Each is `no_repeat` unless the pixels around are patched. So is the last, which ends any run.
+  pixel_contexts: [u8; block_size + 1],
+  error_contexts: [u8; block_size],
+}
+
+const no_repeat = 255
+
+pub inline fn Lines.repeats_at(self, x: u16, block: Block, model: Model) -> Repeats {
+  drawn_left = load<block_size>(@current.drawn, margin + Int(x) - 1)
+  (weak, strong) = (model.strength_steps[0], model.strength_steps[1])
+  var pixel_contexts = [u8(0); block_size], error_contexts = [u8(0); block_size]
+  for k in 0..block_size {
+    sum = i16(block.up_left[k]) - i16(drawn_left[k]) + block.up_corrections[k]
+    size = max(sum, -sum)
+    strength = if size >= strong { u8(4) } else if size >= weak { 2 } else { 0 }
+    is_surrounded = (block.contexts[k] >= 42) & (block.up_left[k] != drawn_left[k])
+    pixel_contexts[k] = if is_surrounded { 48 + block.contexts[k] + strength } else { no_repeat }
+  }
+
+  for k in 0..block_size {
+    left = patched_bucket(block.up_left[k], block.up[k], model.spacing)
+    error_contexts[k] =
+      1 + 60 * left + 2 * patched_bucket(block.up_right[k], block.up[k], model.spacing)
+  }
+
+  var repeats = Repeats { pixel_contexts: [no_repeat; block_size + 1], error_contexts }
+  store(edit repeats.pixel_contexts, 0, pixel_contexts)
+  repeats
+}
+
+// The bucket for the difference between two patched pixels' levels.
+inline fn patched_bucket(a: u8, b: u8, spacing: u8) -> u8 {
+  is_far = max(a, b) - min(a, b) > spacing
+  if a > b {
+    if is_far { u8(4) } else { 3 }
+  } else if a < b {
+    if is_far { u8(0) } else { 1 }
+  } else {
+    2
+  }
+}
+
+// Whether pixel k is guessed to repeat the one above.
+pub inline fn Repeats.starts_at(self, block: Block, k: Lane, left: Left) -> Bool {
+  (@pixel_contexts[k] != no_repeat) & (left.pixel == block.up_left[k])
+}
+
+// Reads pixels from `start` on for as long as they repeat the row above with the same odds. Returns
+// the first that doesn't, and how far it has been read.
+pub inline fn Model.read_repeats(
+  edit self,
+  edit decoder: Decoder,
+  repeats: Repeats,
+  start: Lane,
+) -> (Size, RunEnd) {
+  context = repeats.pixel_contexts[start]
+  var odds = @pixels[context], k: Size = start, end = RunEnd.unread
+  loop {
+    if not decoder.bit(edit odds) {
+      hint.cold_path()
+      end = :unpatched
+      break
+    }
+
+    if not decoder.is_zero(edit @errors[repeats.error_contexts[k]]) {
+      hint.cold_path()
+      end = :different
+      break
+    }
+
+    k += 1
+    if repeats.pixel_contexts[k] != context { break }
+  }
+
+  @pixels[context] = odds
+  (k, end)
+}
+
+pub type RunEnd = unread | unpatched | different
+
+pub inline fn Model.read_difference(
+  edit self,
+  edit decoder: Decoder,
+  repeats: Repeats,
+  block: Block,
+  k: Lane,
+) -> Int {
+  @levels[block.up[k]] + decoder.nonzero(edit @errors[repeats.error_contexts[k]])
+}
+
+// Patches the pixels in start..end with those above them.
+pub inline fn Block.repeat(edit self, start: Size, end: Size, model: Model) -> Left {
+  require start < end <= block_size
+
+  (first, last) = (u8(start), u8(end))
+  for k in 0..block_size {
+    @shown[k] = if (first <= u8(k)) & (u8(k) < last) { @up[k] } else { @shown[k] }
+  }
+
+  pixel = @up[end - 1]
+  Left { pixel, level: model.levels[pixel], correction: Int(pixel) - @drawn[end - 1] }
+}
+
 pub inline fn Lines.left_of(self, x: u16, model: Model) -> Left {
   at = margin + Int(x) - 1
   Left {
+    pixel: @current.shown[at],
     level: model.levels[@current.shown[at]],
     correction: Int(@current.shown[at]) - @current.drawn[at],
   }
@@ -199,11 +310,11 @@ pub inline fn Lines.patch(edit self, x: u16, shown: [u8; block_size]) {
 pub inline fn Block.patch(edit self, k: Lane, level: u8, model: Model) -> Left {
   pixel = model.pixels_of_levels[level]
   @shown[k] = pixel
-  Left { level, correction: Int(pixel) - @drawn[k] }
+  Left { pixel, level, correction: Int(pixel) - @drawn[k] }
 }
 
 pub inline fn Model.unpatched(self, block: Block, k: Lane) -> Left {
-  Left { level: @levels[block.drawn[k]], correction: 0 }
+  Left { pixel: block.drawn[k], level: @levels[block.drawn[k]], correction: 0 }
 }
 
 // The odds that a pixel is patched, if the one to its left has no correction.

@@ -12,7 +12,7 @@ const least_range = 1 << 32
 pub data Malformed {}
 
 // What one kind of choice has been so far: the chance in 65,536 that the next is true.
-pub type Odds { chance: u16 = 1 << 15, seen: u8 = 0 }
+pub type Odds { chance: u16 = 1 << 15, seen: u16 = 0 }
 
 pub fn Odds.new() -> Odds { Odds {} }
 
@@ -21,6 +21,7 @@ inline fn Odds.learn(edit self, bit: Bool) {
   if @seen >= settled {
     @move_toward(bit, (settled + 1).bit_width())
   } else {
+    hint.cold_path()
     @seen += 1
     @move_toward(bit, @seen.bit_width())
   }
@@ -156,7 +157,15 @@ inline fn Decoder.refill(edit self) fails Malformed {
 }
 
 pub inline fn Decoder.number(edit self, edit odds: NumberOdds) -> Int fails Malformed {
-  if @bit(edit odds.is_zero) { return 0 }
+  if @is_zero(edit odds) { 0 } else { @nonzero(edit odds) }
+}
+
+// Reads the first part of a number. If it's false, `nonzero` reads the rest.
+pub inline fn Decoder.is_zero(edit self, edit odds: NumberOdds) -> Bool fails Malformed {
+  @bit(edit odds.is_zero)
+}
+
+pub inline fn Decoder.nonzero(edit self, edit odds: NumberOdds) -> Int fails Malformed {
   is_negative = @bit(edit odds.is_negative)
   var width = 1, magnitude = 1
   while width < max_number_width and @bit(edit odds.is_wider[width]) { width += 1 }
