@@ -1,5 +1,6 @@
 // Blocks of pixels that have patches, which are laid over what the outlines draw.
 
+import hint
 import ./blocks { store }
 
 pub const block_size = 32
@@ -32,10 +33,13 @@ pub fn Patches.pixel_count(self) -> Size { @pixel_count }
 pub inline fn Patches.draw_row(self, y: Int, edit row: [u8]) {
   require 0 <= y <= 65_535
 
-  for Block { x, pixels } in @blocks[@row_starts[y]..@row_starts[y + 1]] {
+  (end, start) = (@row_starts[y + 1], @row_starts[y])
+  if start == end { return }
+  for Block { x, pixels } in @blocks[start..end] {
     if Int(x) + block_size <= row.size {
       store(edit row, x, pixels)
     } else {
+      hint.cold_path()
       row[x..].copy_from(pixels[..row.size - x])
     }
   }
