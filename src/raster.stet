@@ -6,14 +6,15 @@
 
 import masks { clear_first_set_bit, first_set_bit }
 import parallel
-import ./blocks { store }
+import ./blocks { load, store }
 import ./mask { clear, solid }
 import ./outline { Outline, Point, Segment, fraction_bits, units_per_pixel }
 import ./packed_rows { PackedRows, block_size, canvas_stride }
-import ./softness { Falloff, Profile, fade_at, reach_in_pixels }
+import ./softness { Falloff, Profile, max_fade, reach_in_pixels, unlimited_fade_at }
 
 const strip_height = 32
 const lanes = 16
+const rows_at_once = 2
 
 // A stretch softens whole, aligned groups of this many pixels. That's part of the format too.
 const group_size = 8
@@ -105,7 +106,7 @@ fn draw_strip(width: u16, top: u16, bottom: u16, edges: [Edge]) -> PackedRows {
     top,
     bottom,
     stride,
-    pixels: List.filled(stride * (bottom - top), clear),
+    pixels: List.filled(stride * Int(bottom - top).round_up(rows_at_once), clear),
   }
 
   canvas.fill_inside(edges, width)
@@ -149,51 +150,89 @@ inline fn Brush.new(falloff: Falloff) -> Brush {
   Brush { inverse_reach: 1.0 / reach_in_pixels(falloff.reach), factors: falloff.curve.factors }
 }
 
-// In each row, a stretch touches only the pixels within `half_run` of its line.
+// A pixel takes a long chain of arithmetic, so several rows are softened side by side.
 simd fn Canvas.soften(edit self, edge: Edge, width: u16) {
   segment = Segment(edge.start, edge.end)
   (inner, outer) = (Brush(edge.profile.inner), Brush(edge.profile.outer))
-  is_level = edge.start.y == edge.end.y
-  slope: F32 = if is_level { 0.0 } else { segment.along_x / segment.along_y }
-  half_run = 1.0 + if is_level { F32(width) } else { edge.profile.reach() / segment.along_y.abs() }
-  (left, right) = (Int(edge.left), Int(edge.right))
-  if left > right { panic("an edge's sides are in order") }
+  spans = edge.spans(segment, @top, width)
+  (first, last) = (max(edge.top, @top) - @top, min(edge.bottom, @bottom) - @top)
   edit pixels = @pixels[..]
-  for y in max(edge.top, @top)..min(edge.bottom, @bottom) {
-    middle = segment.x + (F32(y) - segment.y) * slope
-    start = (middle - half_run).to_int_clamped(left, right) & -group_size
-    end = ((middle + half_run).to_int_clamped(left, right) + group_size - 1) & -group_size
-    origin = Int(y - @top) * @stride - @left
-    for x in start..end by lanes {
-      edit block = pixels[origin + x..origin + x + lanes]
-      soften_block(segment, inner, outer, F32(x), F32(y), F32(end), edit block)
+  for top in Int(first.round_down(rows_at_once))..last by rows_at_once {
+    var start = i32.max_value(), end: i32 = 0, rows = Rows {}
+    for row in 0..rows_at_once {
+      (start, end) = (min(start, spans.starts[top + row]), max(end, spans.ends[top + row]))
+      for k in 0..lanes {
+        rows.ys[row * lanes + k] = F32(top + row + @top)
+        rows.starts[row * lanes + k] = spans.starts[top + row]
+        rows.ends[row * lanes + k] = spans.ends[top + row]
+      }
+    }
+
+    for x in Int(start)..end by lanes {
+      at = top * @stride + x - @left
+      var block = [i32(0); block_lanes]
+      for row in 0..rows_at_once {
+        loaded = load<lanes>(pixels, at + row * @stride)
+        for k in 0..lanes { block[row * lanes + k] = loaded[k] }
+      }
+
+      soften_block(segment, inner, outer, u16(x), rows, edit block)
+      for row in 0..rows_at_once {
+        var softened = [u8(0); lanes]
+        for k in 0..lanes { softened[k] = u8.wrap(block[row * lanes + k]) }
+        store(edit pixels, at + row * @stride, softened)
+      }
     }
   }
 }
 
-const lane_offsets: [F32; lanes] = [
-  0.0, 1.0, 2.0, 3.0, 4.0, 5.0, 6.0, 7.0, 8.0, 9.0, 10.0, 11.0, 12.0, 13.0, 14.0, 15.0,
-]
+const block_lanes = rows_at_once * lanes
+
+// For each lane of a block, its row and that row's span.
+data Rows {
+  ys: [F32; block_lanes] = [0.0; block_lanes],
+  starts: [i32; block_lanes] = [0; block_lanes],
+  ends: [i32; block_lanes] = [0; block_lanes],
+}
+
+// For each row of a strip, the columns that a stretch touches. If there are none, it starts late.
+data Spans { starts: [i32; strip_height], ends: [i32; strip_height] }
+
+// In each row, a stretch touches only the groups within `half_run` of its line.
+inline fn Edge.spans(self, segment: Segment, strip_top: u16, width: u16) -> Spans {
+  is_level = @start.y == @end.y
+  slope: F32 = if is_level { 0.0 } else { segment.along_x / segment.along_y }
+  half_run = 1.0 + if is_level { F32(width) } else { @profile.reach() / segment.along_y.abs() }
+  (left, right) = (i32(@left), i32(@right))
+  var starts = [i32(0); strip_height], ends = [i32(0); strip_height]
+  for row in 0..strip_height {
+    y = i32(strip_top) + i32(row)
+    middle = segment.x + (F32(y) - segment.y) * slope
+    start = min(max(i32((middle - half_run).to_int_clamped(0, 65_535)), left), right)
+    end = min(max(i32((middle + half_run).to_int_clamped(0, 65_535)), left), right)
+    is_touched = (i32(@top) <= y) & (y < i32(@bottom))
+    starts[row] = if is_touched { start & -group_size } else { i32.max_value() }
+    ends[row] = if is_touched { (end + group_size - 1) & -group_size } else { 0 }
+  }
+
+  Spans { starts, ends }
+}
 
 inline fn soften_block(
   segment: Segment,
   inner: Brush,
   outer: Brush,
-  x: F32,
-  y: F32,
-  end: F32,
-  edit block: [u8],
+  left: u16,
+  rows: Rows,
+  edit block: [i32; block_lanes],
 ) {
-  require block.size == lanes
-
-  var pixels = [i32(0); lanes]
-  for k in 0..lanes { pixels[k] = block[k] }
-  for k in 0..lanes {
-    inside = pixels[k] >= 128
+  for k in 0..block_lanes {
+    x = i32(left) + i32(k % lanes)
+    inside = block[k] >= 128
     inverse_reach = if inside { inner.inverse_reach } else { outer.inverse_reach }
-    nearness = 1.0 - segment.distance_to(x + lane_offsets[k], y) * inverse_reach
-    fade = fade_at(
-      if (nearness > 0.0) & (x + lane_offsets[k] < end) { nearness } else { 0.0 },
+    nearness = 1.0 - segment.distance_to(F32(x), rows.ys[k]) * inverse_reach
+    fade = unlimited_fade_at(
+      if (rows.starts[k] <= x) & (x < rows.ends[k]) & (nearness > 0.0) { nearness } else { 0.0 },
       if inside { inner.factors[0] } else { outer.factors[0] },
       if inside { inner.factors[1] } else { outer.factors[1] },
       if inside { inner.factors[2] } else { outer.factors[2] },
@@ -202,8 +241,6 @@ inline fn soften_block(
 
     // Flipping the bits of a pixel that's inside turns it into its fade, and back.
     flip: i32 = if inside { 255 } else { 0 }
-    pixels[k] = max(pixels[k] ^ flip, i32(fade.to_int_clamped(0, 127))) ^ flip
+    block[k] = max(block[k] ^ flip, i32(fade.to_int_clamped(0, max_fade))) ^ flip
   }
-
-  for k in 0..lanes { block[k] = u8.wrap(pixels[k]) }
 }

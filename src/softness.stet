@@ -58,6 +58,11 @@ pub inline fn reach_code(pixels: F32) -> i32 { i32(pixels.bits() >> reach_shift)
 
 // Returns a fade that's rounded by dropping its fraction.
 pub inline fn fade_at(nearness: F32, a: F32, b: F32, c: F32, d: F32) -> F32 {
-  fade = nearness * (a + nearness * (b + nearness * (c + nearness * d))) * 127.5 + 0.5
+  fade = unlimited_fade_at(nearness, a, b, c, d)
   if fade < F32(max_fade) { fade } else { F32(max_fade) }
+}
+
+// The same, but it may be above `max_fade`.
+pub inline fn unlimited_fade_at(nearness: F32, a: F32, b: F32, c: F32, d: F32) -> F32 {
+  nearness * (a + nearness * (b + nearness * (c + nearness * d))) * 127.5 + 0.5
 }
