@@ -108,7 +108,7 @@ fn Fitter.work_before(self, end: Size) -> Int { @band.between(0, end).size + cro
 // Returns the stretches from a place that start before `end`. `known` has choices that were made
 // before, in order.
 fn Fitter.walk(self, from: Place, end: Size, known: [Choice]) -> List<Choice> {
-  var choices = List<Choice>(), place = from, skipped = 0, poll = Poll(@ratios)
+  var choices = List<Choice>(), place = from, skipped = 0, polls = [Poll(@ratios), Poll(@ratios)]
   while place.start < end {
     while skipped < known.size and known[skipped].place.start < place.start { skipped += 1 }
     if skipped < known.size and known[skipped].place == place {
@@ -116,7 +116,7 @@ fn Fitter.walk(self, from: Place, end: Size, known: [Choice]) -> List<Choice> {
       break
     }
 
-    choice = @choose(edit poll, place)
+    choice = @choose(edit polls, place)
     choices.push(choice)
     place = choice.next
   }
@@ -124,12 +124,12 @@ fn Fitter.walk(self, from: Place, end: Size, known: [Choice]) -> List<Choice> {
   choices
 }
 
-fn Fitter.choose(self, edit poll: Poll, place: Place) -> Choice {
+fn Fitter.choose(self, edit polls: [Poll; 2], place: Place) -> Choice {
   ends = @contour.loop_ends[..]
   number = ends.partition_point(end => end <= place.start)
   ring = Ring { first: if number == 0 { 0 } else { ends[number - 1] }, end: ends[number] }
-  length = @cheapest_length(edit poll, ring, place.start, place.previous)
-  _ = @measure(edit poll, ring, place.start, length)
+  (length, kept) = @cheapest_length(edit polls, ring, place.start, place.previous)
+  edit poll = polls[kept]
   poll.count_votes()
   poll.hear_bystanders(@mask)
   fit = poll.winner(place.previous)
@@ -159,19 +159,23 @@ fn Fitter.stretch_of(self, choice: Choice) -> Stretch {
 }
 
 // Tries longer and longer stretches from a crossing, to find the one that takes the fewest bits for
-// each crossing that it covers, counting the patches that it would need.
+// each crossing that it covers, counting the patches that it would need. Returns its length, and
+// which of the polls is left on it.
 fn Fitter.cheapest_length(
   self,
-  edit poll: Poll,
+  edit polls: [Poll; 2],
   ring: Ring,
   start: Size,
   previous: Profile,
-) -> Size {
+) -> (Size, Size) {
   // From one crossing to the next is at most a pixel in each direction.
   longest = min(ring.end - start, min((ring.end - ring.first) / 4, max_step))
   var best = 1, best_rate = F64.infinity(), best_misses = 0, length = 0, setbacks = 0
+  var kept = 0
   while length < longest and setbacks < patience {
     length = min(length + 1 + length / 4, longest)
+    tried = if length == 1 { kept } else { 1 - kept }
+    edit poll = polls[tried]
     samples = @measure(edit poll, ring, start, length)
     if poll.strays { break }
 
@@ -187,11 +191,11 @@ fn Fitter.cheapest_length(
     if least_bits(misses) / F64(length) >= best_rate { continue }
     rate = (stretch_bits + bits_to_patch(misses, samples)) / F64(length)
     if rate < best_rate {
-      (best, best_rate, best_misses, setbacks) = (length, rate, misses, 0)
+      (best, best_rate, best_misses, setbacks, kept) = (length, rate, misses, 0, tried)
     }
   }
 
-  best
+  (best, kept)
 }
 
 // Turns a poll to a stretch, and returns how many samples that has.

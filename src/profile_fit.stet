@@ -99,6 +99,7 @@ pub type Poll {
   // The samples say nothing about a reach that goes far beyond them.
   longest_reaches: [u8; 2] = [0; 2],
   ballots: [Ballot; 2] = [Ballot {}; 2],
+  is_counted: Bool = false,
   // Whether the stretch has left the contour, so that a sample is over a pixel on the wrong side.
   pub readonly strays: Bool = false,
   // How many samples no falloff can draw.
@@ -113,47 +114,47 @@ pub simd fn Poll.measure(edit self, segment: Segment, samples: Samples) {
   (left, top) = (segment.x.floor(), segment.y.floor())
   origin = Sample(floor(left), floor(top), clear)
   (x_fraction, y_fraction) = (segment.x - left, segment.y - top)
-  tolerance = i32(@ratios.tolerance)
-  var outer = [F32(0); lanes], inner = [F32(0); lanes], astray = [F32(0); lanes]
-  var missed = [i32(0); lanes]
+  (most_gray, least_full) = (max_fade + i32(@ratios.tolerance), max_fade - i32(@ratios.tolerance))
+  var outer = [F32(0); lanes], inner = [F32(0); lanes]
+  var astray = [F32(0); lanes], missed = [F32(0); lanes]
   edit distances = @distances[..]
   edit spots = @spots[..]
   for at in 0..samples.size by lanes {
     block = samples.padded[at..at + lanes]
-    remaining = i32(min(samples.size - at, lanes))
-    var block_distances = [F32(0); lanes], block_spots = [i32(0); lanes]
+    remaining = F32(samples.size - at)
+    var offsets = [F32(0); lanes], block_spots = [i32(0); lanes]
     for k in 0..lanes {
       x = F32(block[k].columns_from(origin)) - x_fraction
       y = F32(block[k].rows_from(origin)) - y_fraction
-      offset = y * segment.along_x - x * segment.along_y
-      distance = offset.abs()
-      pixel = i32(block[k].pixel())
-      fade = if offset > 0.0 { pixel ^ 255 } else { pixel }
-      allowed = if (pixel != 0) & (pixel != 255) { tolerance } else { 0 }
+      offsets[k] = y * segment.along_x - x * segment.along_y
+      block_spots[k] = block[k].pixel()
+    }
+
+    for k in 0..lanes {
+      (distance, is_inner) = (offsets[k].abs(), offsets[k] > 0.0)
+      fade = if is_inner { block_spots[k] ^ 255 } else { block_spots[k] }
 
       // On the contour itself, every falloff is at its largest.
-      is_beyond = fade - allowed > max_fade
-      is_missed = is_beyond | ((distance < 0.001) & (fade + allowed < max_fade))
-      is_sample = i32(k) < remaining
-      counted = if is_sample & (not is_missed) { distance } else { 0.0 }
-      outer[k] = larger(outer[k], if offset > 0.0 { 0.0 } else { counted })
-      inner[k] = larger(inner[k], if offset > 0.0 { counted } else { 0.0 })
+      is_beyond = (fade > most_gray) | (fade == hopeless)
+      is_missed = is_beyond | ((distance < 0.001) & ((fade < least_full) | (fade == 0)))
+      is_sample = F32(k) < remaining
+      counted = if is_sample & (not is_missed) { offsets[k] } else { 0.0 }
+      outer[k] = larger(outer[k], -counted)
+      inner[k] = larger(inner[k], counted)
       astray[k] = larger(astray[k], if is_sample & is_beyond { distance } else { 0.0 })
-      missed[k] += if is_sample & is_missed { 1 } else { 0 }
-      block_distances[k] = larger(distance, tiny)
-      block_spots[k] =
-        (if is_missed { hopeless } else { fade }) | (if offset > 0.0 { 256 } else { 0 })
+      missed[k] += if is_sample & is_missed { 1.0 } else { 0.0 }
+      block_spots[k] = (if is_missed { hopeless } else { fade }) | (if is_inner { 256 } else { 0 })
     }
 
     edit distances_out = distances[at..at + lanes]
     edit spots_out = spots[at..at + lanes]
-    for k in 0..lanes { distances_out[k] = block_distances[k] }
+    for k in 0..lanes { distances_out[k] = larger(offsets[k].abs(), tiny) }
     for k in 0..lanes { spots_out[k] = u16.wrap(block_spots[k]) }
   }
 
   var sure_misses = 0
-  for k in 0..lanes { sure_misses += missed[k] }
-  (@segment, @samples, @sure_misses) = (segment, samples.size, sure_misses)
+  for k in 0..lanes { sure_misses += missed[k].to_int_clamped(0, 1 << 24) }
+  (@segment, @samples, @sure_misses, @is_counted) = (segment, samples.size, sure_misses, false)
   @strays = largest(astray) > 1.0
   @longest_reaches[0] = u8(reach_within(largest(outer) * 1.1 + 0.5))
   @longest_reaches[1] = u8(reach_within(largest(inner) * 1.1 + 0.5))
@@ -173,7 +174,7 @@ inline fn larger(a: F32, b: F32) -> F32 {
 // Floats that aren't negative are in the same order as their bits.
 inline fn largest(row: [F32; lanes]) -> F32 {
   var most: u32 = 0
-  for k in 0..lanes { most = max(most, row[k].bits()) }
+  for k in 0..lanes { most = max(most, row[k].abs().bits()) }
   F32.from_bits(most)
 }
 
@@ -222,6 +223,7 @@ inline fn shortest_reach(distance: F32, limit: i32) -> i32 {
 
 // Has each sample vote for the falloffs that draw it well enough.
 pub simd fn Poll.count_votes(edit self) {
+  if replace(edit @is_counted, true) { return }
   for side in 0..2 { @ballots[side].clear(@longest_reaches[side]) }
   @for_each_spot(@samples, (edit ballot, reaches) => {
     for curve in 0..curve_count {
@@ -229,11 +231,11 @@ pub simd fn Poll.count_votes(edit self) {
       ballot.hits[reaches[too_much_lane + curve]][curve] -%= 1
     }
 
-    ballot.touched[reaches[touched_lane]] += 1
+    ballot.touched[reaches[touched_lane]] +%= 1
   })
 }
 
-const batch_size = 32
+const batch_size = 96
 
 // Calls `vote` with the reaches that matter to each of the first `count` spots. They're worked out
 // a batch ahead, so that the votes don't wait for them.
@@ -346,7 +348,7 @@ type Ballot {
   // The bystanders that get too much fade.
   spoiled: [[u32; curve_count]; 256] = [[0; curve_count]; 256],
   // The pixels that need some fade and are within reach. The first counts those that need none.
-  touched: [Int; 256] = [0; 256],
+  touched: [u32; 256] = [0; 256],
 }
 
 inline fn Ballot.clear(edit self, longest_reach: u8) {
@@ -365,32 +367,45 @@ inline fn change_cost(reach_change: Int, is_new_curve: Bool) -> Int {
 
 // Returns the best falloff, and how many pixels it draws well enough.
 inline fn Ballot.winner(self, previous: Falloff, longest_reach: u8) -> (Falloff, Int) {
-  var hits = [u32(0); curve_count], spoiled = [u32(0); curve_count], touched = -@touched[0]
-  var best_scores = [i32.min_value(); curve_count]
-  var best_reaches = [i32(0); curve_count], best_hits = [u32(0); curve_count]
+  var hits = [u32(0); curve_count], spoiled = [u32(0); curve_count], touched = 0 -% @touched[0]
+
+  // A rank is a score, and then a reach in its low bits so that a tie goes to the shortest.
+  var best_ranks = [Int.min_value(); curve_count], best_hits = [0; curve_count]
   for reach in 0..=Int(longest_reach) {
     // A falloff has to get most of what it touches right. A few lucky hits in glass or smoke would
     // only break one patch into many.
-    touched += @touched[reach]
-    cost = i32(vote_score * touched + change_cost(reach - previous.reach, false))
+    touched +%= @touched[reach]
+    cost =
+      (vote_score * Int(touched) + reach_change_costs[255 + reach - previous.reach]) * 256 + reach
     for curve in 0..curve_count {
       hits[curve] +%= @hits[reach][curve]
       spoiled[curve] +%= @spoiled[reach][curve]
-      score = i32.wrap(hits[curve] -% spoiled[curve]) * (2 * vote_score) - cost
-      is_better = score > best_scores[curve]
-      best_reaches[curve] = if is_better { i32(reach) } else { best_reaches[curve] }
-      best_hits[curve] = if is_better { hits[curve] } else { best_hits[curve] }
-      best_scores[curve] = max(best_scores[curve], score)
+    }
+
+    for curve in 0..curve_count {
+      rank = (Int(hits[curve]) - Int(spoiled[curve])) * (2 * vote_score * 256) - cost
+      is_better = rank > best_ranks[curve]
+      best_hits[curve] = if is_better { Int(hits[curve]) } else { best_hits[curve] }
+      best_ranks[curve] = if is_better { rank } else { best_ranks[curve] }
     }
   }
 
-  // A tie goes to the shortest reach, and then to the first curve.
-  var best = Int.min_value()
+  // After that, a tie goes to the first curve.
+  var best = 0, best_rank = Int.min_value()
   for curve in 0..curve_count {
-    score = Int(best_scores[curve]) - change_cost(0, curve != Int(previous.curve))
-    best = max(best, score * 1024 + 1023 - (Int(best_reaches[curve]) * curve_count + curve))
+    rank = best_ranks[curve] - 256 * change_cost(0, curve != Int(previous.curve))
+    best = if rank > best_rank { curve } else { best }
+    best_rank = max(best_rank, rank)
   }
 
-  curve = ~best & 3
-  (Falloff { reach: best_reaches[curve], curve: Curve.all[curve] }, best_hits[curve])
+  (Falloff { reach: -best_rank & 255, curve: Curve.all[best] }, best_hits[best])
+}
+
+// For each change from -255 up.
+const reach_change_costs: [u8; 511] = make_reach_change_costs()
+
+fn make_reach_change_costs() -> [u8; 511] {
+  var costs = [u8(0); 511]
+  for at in 0..511 { costs[at] = u8(change_cost(at - 255, false)) }
+  costs
 }
