@@ -8,7 +8,7 @@ import ./outline { Outline, Point, Stretch, fraction_bits, max_step, units_per_p
 import ./range_coder { Decoder, Encoder, Malformed, NumberOdds, Odds }
 import ./softness { Curve, Falloff, Profile, Reach, area_budget, hard_side }
 
-pub fn write_outlines(edit encoder: Encoder, outlines: [Outline]) {
+pub simd fn write_outlines(edit encoder: Encoder, outlines: [Outline]) {
   var model = Model {}
   for outline in outlines {
     encoder.put_bit(edit model.has_outline, true)
@@ -25,7 +25,8 @@ pub fn write_outlines(edit encoder: Encoder, outlines: [Outline]) {
   encoder.put_bit(edit model.has_outline, false)
 }
 
-pub fn read_outlines(edit decoder: Decoder, width: u16, height: u16) -> List<Outline> {
+pub simd fn read_outlines(edit source: Decoder, width: u16, height: u16) -> List<Outline> {
+  var decoder = source  // A local copy stays in registers.
   var model = Model {}, outlines = List<Outline>(), area_left = area_budget(width, height)
   var limits = Limits { width, height, cracks_left: 2 * (Int(width) + 1) * (Int(height) + 1) }
   while decoder.bit(edit model.has_outline) {
@@ -45,6 +46,7 @@ pub fn read_outlines(edit decoder: Decoder, width: u16, height: u16) -> List<Out
     outlines.push(Outline { stretches })
   }
 
+  source = decoder
   outlines
 }
 
@@ -52,7 +54,7 @@ pub fn read_outlines(edit decoder: Decoder, width: u16, height: u16) -> List<Out
 // file to that keeps its memory in proportion to its frame.
 data Limits { width: Int, height: Int, cracks_left: Int }
 
-fn Limits.admit(edit self, start: Point, end: Point) fails Malformed {
+inline fn Limits.admit(edit self, start: Point, end: Point) fails Malformed {
   span = max((end.x - start.x).abs(), (end.y - start.y).abs()).ceil_div(units_per_pixel)
   @cracks_left -= max(span, 1)
   is_in_frame = is_within(end.x, @width) and is_within(end.y, @height)
@@ -97,7 +99,7 @@ fn PathModel.write(edit self, edit encoder: Encoder, point: Point) {
   @y_fraction[Int(x_fraction == 0)].write(edit encoder, point.y - @row * units_per_pixel)
 }
 
-fn PathModel.read(edit self, edit decoder: Decoder) -> Point {
+inline fn PathModel.read(edit self, edit decoder: Decoder) -> Point {
   advance = decoder.number(edit @advance)
   veer = decoder.number(edit @veer)
   @move_by(@heading.after_turn(advance, veer))
@@ -107,7 +109,7 @@ fn PathModel.read(edit self, edit decoder: Decoder) -> Point {
   Point { x: @column * units_per_pixel + x_fraction, y: @row * units_per_pixel + y_fraction }
 }
 
-fn PathModel.move_by(edit self, step: Step) {
+inline fn PathModel.move_by(edit self, step: Step) {
   @column += step.x
   @row += step.y
   if step.x != 0 or step.y != 0 { @heading = step }
@@ -125,7 +127,7 @@ fn Step.turn_to(self, next: Step) -> (Int, Int) {
   }
 }
 
-fn Step.after_turn(self, advance: Int, veer: Int) -> Step {
+inline fn Step.after_turn(self, advance: Int, veer: Int) -> Step {
   if @x.abs() >= @y.abs() {
     x = advance * @x.sign()
     Step { x, y: veer + x * @y / @x }
@@ -149,13 +151,15 @@ fn FractionModel.write(edit self, edit encoder: Encoder, fraction: Int) {
   }
 }
 
-fn FractionModel.read(edit self, edit decoder: Decoder) -> Int {
-  var fraction = 0
-  for place in 0..fraction_bits {
-    bit = if fraction == 0 { decoder.bit(edit @is_lowest_one[place]) } else { decoder.even_bit() }
-    fraction += Int(bit) << place
+inline fn FractionModel.read(edit self, edit decoder: Decoder) -> Int {
+  var lowest = 0
+  while not decoder.bit(edit @is_lowest_one[lowest]) {
+    lowest += 1
+    if lowest == fraction_bits { return 0 }
   }
 
+  var fraction = 1 << lowest
+  for place in lowest + 1..fraction_bits { fraction |= Int(decoder.even_bit()) << place }
   fraction
 }
 
@@ -174,7 +178,7 @@ fn FalloffModel.write(edit self, edit encoder: Encoder, falloff: Falloff) {
   @last = falloff
 }
 
-fn FalloffModel.read(edit self, edit decoder: Decoder) -> Falloff {
+inline fn FalloffModel.read(edit self, edit decoder: Decoder) -> Falloff {
   reach = Reach.of(@last.reach + decoder.number(edit @reach)) else fail Malformed {}
   change = decoder.number(edit @curve[Int(reach == @last.reach)])
   curve = Curve.all.get(Int(@last.curve) + change) else fail Malformed {}

@@ -133,13 +133,25 @@ simd fn find_patched_block(
   start: Size,
   follows_patch: Bool,
 ) -> Size {
-  // A local copy stays in registers.
-  var decoder = source, number = start, follows = follows_patch
-  while number < contexts.size
-      and not decoder.bit(edit model.block_odds(contexts[number], follows)) {
-    (number, follows) = (number + 1, false)
+  // Local copies stay in registers. Most blocks have the first context.
+  var decoder = source, number = start
+  if follows_patch and number < contexts.size {
+    if source.bit(edit model.block_odds(contexts[number], true)) { return number }
+    (decoder, number) = (source, number + 1)
   }
 
+  var usual = model.block_odds(0, false)
+  while number < contexts.size {
+    if contexts[number] == 0 {
+      if decoder.bit(edit usual) { break }
+    } else if decoder.bit(edit model.block_odds(contexts[number], false)) {
+      break
+    }
+
+    number += 1
+  }
+
+  model.block_odds(0, false) = usual
   source = decoder
   number
 }

@@ -3,7 +3,7 @@
 
 import hint
 import ./blocks { load, store }
-import ./mask { clear, is_gray }
+import ./mask { clear }
 import ./patches { block_size }
 import ./range_coder { Decoder, NumberOdds, Odds }
 import ./raster { Raster }
@@ -105,16 +105,22 @@ pub fn Lines.start_row(edit self, raster: Raster, y: Int) {
 simd fn find_block_contexts(drawn: [u8], above: [Bool], edit contexts: [u8]) {
   require above.size == contexts.size + 2
 
-  for block in 0..contexts.size {
-    first = drawn[block * block_size]
-    last = drawn[min(block * block_size + block_size, drawn.size) - 1]
-    contexts[block] = u8((first != last) | is_gray(first))
+  for block, edit context in contexts[..drawn.size / block_size] {
+    pixels = drawn.chunk(block, block_size)
+    context = u8(has_edge(pixels[0], pixels[block_size - 1]))
+  }
+
+  if drawn.size % block_size != 0 {
+    contexts[contexts.size - 1] =
+      u8(has_edge(drawn[drawn.size.round_down(block_size)], drawn[drawn.size - 1]))
   }
 
   for block in 0..contexts.size {
     contexts[block] |= 8 * u8(above[block]) + 4 * u8(above[block + 1]) + 2 * u8(above[block + 2])
   }
 }
+
+inline fn has_edge(first: u8, last: u8) -> Bool { ((first & last) != 255) & ((first | last) != 0) }
 
 pub inline fn Model.row_odds(self, lines: Lines, y: Int) -> edit Odds {
   @rows[Int(lines.last_patched_row == y - 1)]

@@ -12,7 +12,9 @@ const least_range = 1 << 32
 pub data Malformed {}
 
 // What one kind of choice has been so far: the chance in 65,536 that the next is true.
-pub type Odds { chance: u16 = 1 << 15, seen: u16 = 0 }
+pub type Odds { chance: u16 = 1 << 15, seen: Seen = 0 }
+
+type Seen = u16 where it <= settled
 
 pub fn Odds.new() -> Odds { Odds {} }
 
@@ -135,13 +137,24 @@ pub inline fn Decoder.bit(edit self, edit odds: Odds) -> Bool fails Malformed {
   }
 }
 
-// It has no branch, since the processor couldn't guess the bit.
-pub inline fn Decoder.even_bit(edit self) -> Bool fails Malformed {
-  share = (@range >> 16) << 15
+// The same with no branch, for a bit that the processor couldn't guess.
+pub inline fn Decoder.uncertain_bit(edit self, edit odds: Odds) -> Bool fails Malformed {
+  bit = @split((@range >> 16) * odds.chance)
+  shift = (odds.seen + 1).bit_width()
+  (raised, lowered) = (odds.chance + (~odds.chance >> shift), odds.chance - (odds.chance >> shift))
+  odds = Odds { chance: if bit { raised } else { lowered }, seen: min(odds.seen + 1, settled) }
+  bit
+}
+
+pub inline fn Decoder.even_bit(edit self) -> Bool fails Malformed { @split((@range >> 16) << 15) }
+
+inline fn Decoder.split(edit self, share: u64) -> Bool fails Malformed {
+  require share <= @range
+
   bit = @code < share
-  other = u64(bit) -% 1
-  @code -= share & other
-  @range = share + ((@range - 2 * share) & other)
+  rest = @range - share
+  @code -= if bit { 0 } else { share }
+  @range = if bit { share } else { rest }
   @refill()
   bit
 }
@@ -166,7 +179,7 @@ pub inline fn Decoder.is_zero(edit self, edit odds: NumberOdds) -> Bool fails Ma
 }
 
 pub inline fn Decoder.nonzero(edit self, edit odds: NumberOdds) -> Int fails Malformed {
-  is_negative = @bit(edit odds.is_negative)
+  is_negative = @uncertain_bit(edit odds.is_negative)
   var width = 1, magnitude = 1
   while width < max_number_width and @bit(edit odds.is_wider[width]) { width += 1 }
   for _ in 1..width { magnitude = 2 * magnitude + Int(@even_bit()) }
