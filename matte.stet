@@ -20,7 +20,7 @@ import ./src/outline_fit { fit_outlines }
 import ./src/patch_coding { are_faithful, read_patches, write_patches }
 import ./src/patches { Patches }
 import ./src/range_coder { Decoder, Encoder, Malformed }
-import ./src/raster { Raster }
+import ./src/raster { Plan, Raster }
 
 const magic = "SMAT"
 const version: u8 = 1
@@ -100,8 +100,8 @@ pub fn decode(file: [u8], max_pixels: Size = system.default_decode_limit) -> Mat
 
 fn read_body(body: [u8], width: u16, height: u16, tolerance: u8) -> Matte fails Malformed {
   var decoder = Decoder(body)
-  raster = Raster(width, height, read_outlines(edit decoder, width, height))
-  patches = read_patches(edit decoder, raster, tolerance)
+  plan = Plan(width, height, read_outlines(edit decoder, width, height))
+  (raster, patches) = read_patches(edit decoder, plan, tolerance)
   if not decoder.is_at_end() { fail Malformed {} }
   Matte { raster, patches, tolerance }
 }

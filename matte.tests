@@ -87,6 +87,28 @@ test "the promises hold for flat masks and checkerboards, of any shape" {
   )
 }
 
+// A tall mask is drawn in several slabs, and with many patches it's read while they're drawn.
+test "the promises hold for tall masks, with few patches and with many" {
+  (height, grain) = (each(u16(256), 257, 530), each(1, 23))
+  mask = Mask.filled_by(21, height, (x, y) => {
+    u8((30 * (x - y % 97 / 8) + (x * y * y) % grain).clamp(0, 255))
+  })
+
+  expect_promises(mask, 3)
+}
+
+// A row is packed in blocks of 64 pixels, and patched in blocks of 32.
+test "the promises hold wherever an edge or a row's end falls in a block" (seed: u32) {
+  var rng = random.new(seed), pixels = List<u8>()
+  width = 64 * rng.between(1, 3) + rng.between(-2, 2) + 32 * rng.below(2)
+  while pixels.size < 3 * width {
+    run = if rng.chance(0.5) { rng.between(1, 3) } else { rng.between(60, 68) }
+    pixels.grow_by(run, u8(rng.between(-200, 455).clamp(0, 255)))
+  }
+
+  expect_promises(Mask.new(width, 3, pixels[..3 * width]), u8(rng.below(9)))
+}
+
 test "a scanline is the same in any order, whatever its buffer held" (seed: u32, ys: List<u8>) {
   matte = decode(encode(random_mask(seed), 5))
   whole = matte.render()

@@ -5,11 +5,12 @@
 // level and a guess.
 
 import masks { bitmask_x32 }
+import parallel
 import ./mask { Mask, clear }
 import ./patch_model { Lines, Model }
 import ./patches { Patches, block_size }
 import ./range_coder { Decoder, Encoder, Malformed }
-import ./raster { Raster }
+import ./raster { Plan, Raster, slab_height }
 import ./rounding { is_faithful, patch_level }
 
 pub simd fn write_patches(edit encoder: Encoder, mask: Mask, raster: Raster, tolerance: u8) {
@@ -92,37 +93,60 @@ simd fn write_block(
   lines.patch(x, block.shown)
 }
 
-pub simd fn read_patches(edit decoder: Decoder, raster: Raster, tolerance: u8) -> Patches {
-  var model = Model(tolerance), lines = Lines(raster.width), patches = Patches(raster.height)
-  for y in 0..Int(raster.height) {
-    if decoder.bit(edit model.row_odds(lines, y)) {
-      lines.start_row(raster, y)
-      var number = find_patched_block(edit decoder, edit model, lines.block_contexts(), 0, false)
+// Draws the outlines and reads their patches. Patches can only be read in order, on one core, so
+// the others draw the next slab meanwhile.
+pub fn read_patches(edit decoder: Decoder, plan: Plan, tolerance: u8) -> (Raster, Patches) {
+  var raster = plan.blank()
+  var reader = Reader {
+    model: Model(tolerance),
+    lines: Lines(raster.width),
+    patches: Patches(raster.height),
+  }
+
+  var done = 0
+  if decoder.bytes_left() < overlap_bytes {
+    for slab in take parallel.filled_by(plan.slab_count(), slab => plan.draw(slab)) {
+      raster.add_slab(slab)
+    }
+  } else {
+    if plan.slab_count() > 0 { raster.add_slab(plan.draw(0)) }
+    for next in 1..plan.slab_count() {
+      (_, slab) = parallel.both_complete(
+        () => reader.read_rows(edit decoder, raster, done, next * slab_height),
+        () => plan.draw(next),
+      )
+
+      raster.add_slab(slab)
+      done = next * slab_height
+    }
+  }
+
+  reader.read_rows(edit decoder, raster, done, raster.height)
+  var patches = take reader.patches
+  patches.finish()
+  (raster, patches)
+}
+
+// With fewer bytes of patches than this, it's quicker to have every core draw, and then read them.
+const overlap_bytes = 500
+
+data Reader { model: Model, lines: Lines, patches: Patches }
+
+simd fn Reader.read_rows(edit self, edit decoder: Decoder, raster: Raster, top: Int, bottom: Int) {
+  for y in top..bottom {
+    if decoder.bit(edit @model.row_odds(@lines, y)) {
+      @lines.start_row(raster, y)
+      var number = find_patched_block(edit decoder, edit @model, @lines.block_contexts(), 0, false)
       while number * block_size < raster.width {
         x = u16(number * block_size)
-        has_patch = read_block(
-          edit decoder,
-          edit model,
-          edit lines,
-          edit patches,
-          x,
-          min(raster.width - x, block_size),
-        )
-        number = find_patched_block(
-          edit decoder,
-          edit model,
-          lines.block_contexts(),
-          number + 1,
-          has_patch,
-        )
+        has_patch = @read_block(edit decoder, x, min(raster.width - x, block_size))
+        contexts = @lines.block_contexts()
+        number = find_patched_block(edit decoder, edit @model, contexts, number + 1, has_patch)
       }
     }
 
-    patches.end_row()
+    @patches.end_row()
   }
-
-  patches.finish()
-  patches
 }
 
 // Returns the first block from `start` on that's marked as patched, or the number of blocks.
@@ -157,58 +181,51 @@ simd fn find_patched_block(
 }
 
 // Returns whether any pixel was patched.
-simd fn read_block(
-  edit source: Decoder,
-  edit model: Model,
-  edit lines: Lines,
-  edit patches: Patches,
-  x: u16,
-  size: Size,
-) -> Bool {
+simd fn Reader.read_block(edit self, edit source: Decoder, x: u16, size: Size) -> Bool {
   require size <= block_size
 
-  var decoder = source, block = lines.block_at(x, model), left = lines.left_of(x, model)
-  repeats = lines.repeats_at(x, block, model)
+  var decoder = source, block = @lines.block_at(x, @model), left = @lines.left_of(x, @model)
+  repeats = @lines.repeats_at(x, block, @model)
   var k: Size = 0, patched: Size = 0
   while k < size {
     var level = 0
     if repeats.starts_at(block, k, left) {
-      (end, reason) = model.read_repeats(edit decoder, repeats, k)
-      if end > k { left = block.repeat(k, end, model) }
+      (end, reason) = @model.read_repeats(edit decoder, repeats, k)
+      if end > k { left = block.repeat(k, end, @model) }
       (patched, k) = (patched + (end - k), end)
       match reason {
         :unread => continue
         :unpatched => {
-          (left, k) = (model.unpatched(block, k), k + 1)
+          (left, k) = (@model.unpatched(block, k), k + 1)
           continue
         }
-        :different => level = model.read_difference(edit decoder, repeats, block, k)
+        :different => level = @model.read_difference(edit decoder, repeats, block, k)
       }
     } else {
       if left.correction == 0 {
         first = k
-        while k < size and not decoder.bit(edit model.quiet_odds(block, k)) { k += 1 }
+        while k < size and not decoder.bit(edit @model.quiet_odds(block, k)) { k += 1 }
         if k >= size { break }
-        if k > first { left = model.unpatched(block, k - 1) }
-      } else if not decoder.bit(edit model.busy_odds(block, k, left)) {
-        (left, k) = (model.unpatched(block, k), k + 1)
+        if k > first { left = @model.unpatched(block, k - 1) }
+      } else if not decoder.bit(edit @model.busy_odds(block, k, left)) {
+        (left, k) = (@model.unpatched(block, k), k + 1)
         continue
       }
 
-      (guess, context) = model.guess_level(block, k, left)
-      level = guess + decoder.number(edit model.error_odds(context))
+      (guess, context) = @model.guess_level(block, k, left)
+      level = guess + decoder.number(edit @model.error_odds(context))
     }
 
-    if not (0 <= level <= model.top_level) { fail Malformed {} }
-    left = block.patch(k, u8(level), model)
+    if not (0 <= level <= @model.top_level) { fail Malformed {} }
+    left = block.patch(k, u8(level), @model)
     patched += 1
     k += 1
   }
 
   source = decoder
   if patched == 0 { return false }
-  lines.patch(x, block.shown)
-  patches.add_block(x, block.shown, patched)
+  @lines.patch(x, block.shown)
+  @patches.add_block(x, block.shown, patched)
   true
 }
 

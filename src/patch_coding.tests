@@ -11,16 +11,16 @@ fn written(mask: Mask, raster: Raster, tolerance: u8) -> List<u8> {
   encoder.finish()
 }
 
-fn read_back(bytes: [u8], raster: Raster, tolerance: u8) -> Patches {
+fn read_back(bytes: [u8], plan: Plan, tolerance: u8) -> Patches {
   var decoder = Decoder(bytes)
-  read_patches(edit decoder, raster, tolerance)
+  read_patches(edit decoder, plan, tolerance).1
 }
 
 test "patches cover just the pixels that are too far off, and round them" {
   mask = Mask.new(7, 1, [0, 8, 9, 40, 3, 254, 255])
   blank = Raster(7, 1, [])
   var row = [u8(1); 7]
-  patches = read_back(written(mask, blank, 8), blank, 8)
+  patches = read_back(written(mask, blank, 8), Plan(7, 1, []), 8)
   patches.draw_row(0, edit row)
   expect row == [0, 0, 17, 34, 0, 255, 255] and patches.pixel_count() == 4
 }
@@ -28,7 +28,7 @@ test "patches cover just the pixels that are too far off, and round them" {
 test "a patch doesn't run on into the next row" {
   mask = Mask.new(2, 2, [50, 0, 0, 60])
   blank = Raster(2, 2, [])
-  patches = read_back(written(mask, blank, 0), blank, 0)
+  patches = read_back(written(mask, blank, 0), Plan(2, 2, []), 0)
   for y in 0..2 {
     var row = [u8(0); 2]
     patches.draw_row(y, edit row)
@@ -38,7 +38,8 @@ test "a patch doesn't run on into the next row" {
 
 test "patches mend specks on and around outlines" (seed: u32, tolerance: u8, specks: u8) {
   ramp = Mask.filled_by(70, 12, (x, y) => u8((20 * (x - y) - 500).clamp(0, 255)))
-  raster = Raster(70, 12, fit_outlines(ramp, 8))
+  outlines = fit_outlines(ramp, 8)
+  raster = Raster(70, 12, outlines)
   var rng = random.new(seed), pixels = ramp.pixels
   for _ in 0..Int(specks) {
     pixels[rng.below(840)] = u8(rng.between(-50, 300).clamp(0, 255))
@@ -46,7 +47,7 @@ test "patches mend specks on and around outlines" (seed: u32, tolerance: u8, spe
 
   mask = Mask.new(70, 12, pixels)
 
-  patches = read_back(written(mask, raster, tolerance), raster, tolerance)
+  patches = read_back(written(mask, raster, tolerance), Plan(70, 12, outlines), tolerance)
   var row = [u8(0); 70], misses = 0
   for y in 0..12 {
     raster.draw_row(y, edit row)
@@ -63,7 +64,7 @@ test "patches mend specks on and around outlines" (seed: u32, tolerance: u8, spe
 
 test "a level that's out of range is refused" {
   blank = Raster(1, 1, [])
-  expect read_back(written(Mask.new(1, 1, [16]), blank, 0), blank, 8) fails Malformed {}
+  expect read_back(written(Mask.new(1, 1, [16]), blank, 0), Plan(1, 1, []), 8) fails Malformed {}
 }
 
 // Gentle slopes make long runs that repeat the row above, and steep ones skip levels.
@@ -83,7 +84,7 @@ test "wide patches are the plain version's" (seed: u32, tolerance: u8) {
     bytes = encoder.finish()
     expect written(mask, raster, within) == bytes
 
-    patches = read_back(bytes, raster, within)
+    patches = read_back(bytes, Plan(width, 9, outlines), within)
     var row = List.filled(width, u8(0))
     for y in 0..9 {
       raster.draw_row(y, edit row)

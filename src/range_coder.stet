@@ -187,3 +187,5 @@ pub inline fn Decoder.nonzero(edit self, edit odds: NumberOdds) -> Int fails Mal
 }
 
 pub fn Decoder.is_at_end(self) -> Bool { @rest.is_empty() }
+
+pub fn Decoder.bytes_left(self) -> Size { @rest.size }

@@ -19,14 +19,27 @@ const rows_at_once = 2
 // A stretch softens whole, aligned groups of this many pixels. That's part of the format too.
 const group_size = 8
 
+// Strips are drawn at the same time, and kept together in slabs.
+const strips_per_slab = 8
+pub const slab_height = strips_per_slab * strip_height
+
+// It's built a slab at a time, from the top.
 pub type Raster {
   pub readonly width: u16,
   pub readonly height: u16,
   stretch_count: Size,
-  rows: PackedRows,
+  slabs: List<PackedRows>,
 }
 
+// Outlines that are ready to draw. Each strip has the stretches that may touch it.
+pub type Plan { width: u16, height: u16, stretch_count: Size, strips: List<List<Edge>> }
+
 pub fn Raster.new(width: u16, height: u16, outlines: [Outline]) -> Raster {
+  plan = Plan(width, height, outlines)
+  Raster { ..plan.blank(), slabs: parallel.filled_by(plan.slab_count(), slab => plan.draw(slab)) }
+}
+
+pub simd fn Plan.new(width: u16, height: u16, outlines: [Outline]) -> Plan {
   var strips = List.filled(Int(height).ceil_div(strip_height), List<Edge>())
   for outline in outlines {
     for index, stretch in outline.stretches {
@@ -37,21 +50,32 @@ pub fn Raster.new(width: u16, height: u16, outlines: [Outline]) -> Raster {
     }
   }
 
-  parts = parallel.filled_by(strips.size, strip => {
-    top = strip * strip_height
-    draw_strip(width, u16(top), u16(min(top + strip_height, height)), strips[strip])
-  })
-
-  stretch_count = outlines.sum(outline => outline.stretches.size)
-  Raster { width, height, stretch_count, rows: PackedRows.stacked(width, parts) }
+  Plan { width, height, stretch_count: outlines.sum(outline => outline.stretches.size), strips }
 }
+
+pub fn Plan.slab_count(self) -> Size { @strips.size.ceil_div(strips_per_slab) }
+
+// Returns a raster that has no slabs yet.
+pub fn Plan.blank(self) -> Raster {
+  Raster { width: @width, height: @height, stretch_count: @stretch_count, slabs: [] }
+}
+
+pub fn Plan.draw(self, slab: Size) -> PackedRows {
+  strips = @strips[slab * strips_per_slab..].first_items(strips_per_slab)
+  PackedRows.stacked(@width, parallel.filled_by(strips.size, strip => {
+    top = slab * slab_height + strip * strip_height
+    draw_strip(@width, u16(top), u16(min(top + strip_height, @height)), strips[strip])
+  }))
+}
+
+pub fn Raster.add_slab(edit self, take slab: PackedRows) { @slabs.push(slab) }
 
 pub fn Raster.stretch_count(self) -> Size { @stretch_count }
 
 pub inline fn Raster.draw_row(self, y: Int, edit row: [u8]) {
   require 0 <= y < @height, row.size == @width
 
-  @rows.unpack(y, edit row)
+  @slabs[y / slab_height].unpack(y % slab_height, edit row)
 }
 
 // A stretch, which touches only the pixels in left..right and top..bottom.
@@ -65,7 +89,7 @@ data Edge {
   bottom: u16,
 }
 
-fn Edge.new(start: Point, end: Point, profile: Profile, width: u16, height: u16) -> Edge {
+inline fn Edge.new(start: Point, end: Point, profile: Profile, width: u16, height: u16) -> Edge {
   margin = (profile.reach() * F32(units_per_pixel) + 1.0).to_int() else panic("a reach is finite")
   Edge {
     start,
