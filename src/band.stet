@@ -3,8 +3,9 @@
 
 import hint
 import masks { bitmask_x32, clear_first_set_bit, first_set_bit }
+import parallel
 import ./contour { Crack, Crossing }
-import ./mask { Mask, clear, is_gray, solid }
+import ./mask { Mask, clear, is_gray, is_inside, solid }
 import ./outline { units_per_pixel }
 import ./softness { max_fade }
 
@@ -39,13 +40,24 @@ pub type Band { samples: List<Sample>, starts: List<Size> }
 // goes to about the nearest crossing, as does the first solid or clear pixel beyond the gray. But
 // gray that's too far away to be part of that edge, such as smoke that drifts past, is left out.
 pub fn Band.new(mask: Mask, crossings: [Crossing]) -> Band {
-  var flood = Flood(mask, crossings)
-  flood.run(mask, crossings)
+  sources = crossings.map((Crossing { crack, point }) => Source {
+    x: i32(point.x),
+    y: i32(point.y),
+    squared_limit: i32(squared_reach_limit(mask, crack)),
+  })
 
-  // This is a counting sort by owner. Each count becomes an end, and is then moved to the start.
-  var starts = take flood.counts
-  for owner in 0..crossings.size { starts[owner + 1] += starts[owner] }
-  var samples = List.filled(starts[crossings.size] + sample_padding, Sample(0, 0, clear))
+  // A search can't cross the contour except through a crack, so each side gets its own.
+  floods = parallel.filled_by(2, side => Flood(mask, crossings, sources, inside: side == 1))
+
+  // This is a counting sort by owner. Each one's start begins at its end, and moves back.
+  var starts = List<Size>.filled(crossings.size + 1, 0), total: Size = 0
+  for owner in 0..crossings.size {
+    total += 2 + Int(floods[0].counts[owner]) + floods[1].counts[owner]
+    starts[owner] = total
+  }
+
+  starts[crossings.size] = total
+  var samples = List.filled(total + sample_padding, Sample(0, 0, clear))
   for owner, Crossing { crack, .. } in crossings {
     // The frame cuts a shape off sharply, and any gray beside it belongs to some other edge.
     (x, y) = (crack.x + crack.out_x, crack.y + crack.out_y)
@@ -60,10 +72,12 @@ pub fn Band.new(mask: Mask, crossings: [Crossing]) -> Band {
     samples[starts[owner] + 1] = Sample(x, y, outer)
   }
 
-  for number, slot in flood.tiles {
-    tile = slot else continue
-    (left, top) = (number % flood.tiles_across * tile_size, number / flood.tiles_across * tile_size)
-    collect(mask, tile, left, top, edit starts, edit samples)
+  for Flood { tiles, tiles_across, .. } in floods {
+    for number, slot in tiles {
+      tile = slot else continue
+      (left, top) = (number % tiles_across * tile_size, number / tiles_across * tile_size)
+      collect(mask, tile, left, top, edit starts, edit samples)
+    }
   }
 
   Band { samples, starts }
@@ -122,46 +136,36 @@ data Source { x: i32, y: i32, squared_limit: i32 }
 
 data Position { x: u16, y: u16 }
 
-// A breadth-first search from the cracks. It has tiles only where it has been.
+// A breadth-first search from the cracks, on one side. It has tiles only where it has been.
 data Flood {
   tiles_across: u16,
   tiles: List<Box<Tile>?>,
-  sources: List<Source>,
-  // How many samples each crossing has, and then a 0.
-  counts: List<Size>,
+  sources: [Source],
+  // How many samples it has found for each crossing.
+  counts: List<u32>,
 }
 
-fn Flood.new(mask: Mask, crossings: [Crossing]) -> Flood {
+simd fn Flood.new(mask: Mask, crossings: [Crossing], sources: [Source], inside: Bool) -> Flood {
   tiles_across = mask.width.ceil_div(tile_size)
-  var counts = List<Size>.filled(crossings.size + 1, 2)
-  counts[crossings.size] = 0
-  Flood {
-    tiles_across,
-    tiles: List.filled_by(Int(tiles_across) * mask.height.ceil_div(tile_size), _ => none),
-    sources: crossings.map((Crossing { crack, point }) => Source {
-      x: i32(point.x),
-      y: i32(point.y),
-      squared_limit: i32(squared_reach_limit(mask, crack)),
-    }),
-    counts,
-  }
-}
-
-simd fn Flood.run(edit self, mask: Mask, crossings: [Crossing]) {
+  tiles = List<Box<Tile>?>.filled_by(Int(tiles_across) * mask.height.ceil_div(tile_size), _ => none)
+  var flood = Flood { tiles_across, tiles, sources, counts: List.filled(sources.size, u32(0)) }
   var frontier = List<Position>(), next = List<Position>()
   for owner, Crossing { crack, .. } in crossings {
     if crack.is_on_frame(mask) { continue }
-    @offer(mask, crack.x, crack.y, owner, edit frontier)
-    @offer(mask, crack.x + crack.out_x, crack.y + crack.out_y, owner, edit frontier)
+    flood.offer(mask, crack.x, crack.y, owner, edit next)
+    flood.offer(mask, crack.x + crack.out_x, crack.y + crack.out_y, owner, edit next)
   }
 
-  var are_cracks = true
+  // A crack's pixel may be won from across the contour, so this visits those on both sides.
+  flood.visit(mask, next, true, edit frontier)
+  frontier.retain(position => is_inside(mask.at(position.x, position.y)) == inside)
   while not frontier.is_empty() {
-    @visit(mask, frontier, are_cracks, edit next)
-    swap(edit frontier, edit next)
     next.clear()
-    are_cracks = false
+    flood.visit(mask, frontier, false, edit next)
+    swap(edit frontier, edit next)
   }
+
+  flood
 }
 
 // Settles who owns each pixel of the frontier, and offers its neighbors to that crossing.
@@ -177,7 +181,7 @@ simd fn Flood.visit(
     at = cell_number(x, y)
     owner = Int(tile[at]) - first_offer
     tile[at] = if are_cracks { no_sample } else { i32(~owner) }
-    @counts[owner] += Int(not are_cracks)
+    @counts[owner] += u32(not are_cracks)
     source = @sources[owner]
     if not is_gray(mask.pixels[Int(y) * mask.width + x]) { continue }
     if source.squared_distance(x, y) > source.squared_limit { continue }
