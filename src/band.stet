@@ -33,54 +33,59 @@ pub data Samples { padded: [Sample], size: Size } where size + sample_padding <=
 
 pub const sample_padding = 16
 
-// The samples are in the order of their crossings, and `starts` says where each crossing's begin.
-pub type Band { samples: List<Sample>, starts: List<Size> }
+// The outer side is first.
+pub type Band { sides: List<Side> } where sides.size == 2
+
+// The samples on one side of the contour, in the order of their crossings. `starts` says where each
+// crossing's begin.
+data Side { samples: List<Sample>, starts: List<Size> }
 
 // Each crossing gets the two pixels of its crack. Any other gray pixel that's connected to those
 // goes to about the nearest crossing, as does the first solid or clear pixel beyond the gray. But
 // gray that's too far away to be part of that edge, such as smoke that drifts past, is left out.
 pub fn Band.new(mask: Mask, crossings: [Crossing]) -> Band {
-  sources = crossings.map((Crossing { crack, point }) => Source {
+  sources = parallel.map(crossings, (Crossing { crack, point }) => Source {
     x: i32(point.x),
     y: i32(point.y),
     squared_limit: i32(squared_reach_limit(mask, crack)),
   })
 
   // A search can't cross the contour except through a crack, so each side gets its own.
-  floods = parallel.filled_by(2, side => Flood(mask, crossings, sources, inside: side == 1))
+  Band { sides: parallel.filled_by(2, side => Side(mask, crossings, sources, inside: side == 1)) }
+}
+
+fn Side.new(mask: Mask, crossings: [Crossing], sources: [Source], inside: Bool) -> Side {
+  Flood { tiles, tiles_across, counts, .. } = take Flood(mask, crossings, sources, inside)
 
   // This is a counting sort by owner. Each one's start begins at its end, and moves back.
-  var starts = List<Size>.filled(crossings.size + 1, 0), total: Size = 0
-  for owner in 0..crossings.size {
-    total += 2 + Int(floods[0].counts[owner]) + floods[1].counts[owner]
-    starts[owner] = total
+  var starts = counts, total: Size = 0
+  for edit start in starts {
+    total += 1 + start
+    start = total
   }
 
-  starts[crossings.size] = total
+  starts.push(total)
   var samples = List.filled(total + sample_padding, Sample(0, 0, clear))
   for owner, Crossing { crack, .. } in crossings {
-    // The frame cuts a shape off sharply, and any gray beside it belongs to some other edge.
-    (x, y) = (crack.x + crack.out_x, crack.y + crack.out_y)
-    (inner, outer) = if crack.is_on_frame(mask) {
-      (solid, clear)
+    (x, y) = if inside {
+      (crack.x, crack.y)
     } else {
-      (mask.at(crack.x, crack.y), mask.at(x, y))
+      (crack.x + crack.out_x, crack.y + crack.out_y)
     }
 
-    starts[owner] -= 2
-    samples[starts[owner]] = Sample(crack.x, crack.y, inner)
-    samples[starts[owner] + 1] = Sample(x, y, outer)
+    // The frame cuts a shape off sharply, and any gray beside it belongs to some other edge.
+    pixel = if inside and crack.is_on_frame(mask) { solid } else { mask.at(x, y) }
+    starts[owner] -= 1
+    samples[starts[owner]] = Sample(x, y, pixel)
   }
 
-  for Flood { tiles, tiles_across, .. } in floods {
-    for number, slot in tiles {
-      tile = slot else continue
-      (left, top) = (number % tiles_across * tile_size, number / tiles_across * tile_size)
-      collect(mask, tile, left, top, edit starts, edit samples)
-    }
+  for number, slot in tiles {
+    tile = slot else continue
+    (left, top) = (number % tiles_across * tile_size, number / tiles_across * tile_size)
+    collect(mask, tile, left, top, edit starts, edit samples)
   }
 
-  Band { samples, starts }
+  Side { samples, starts }
 }
 
 // Puts each of a tile's samples just before the others of its owner.
@@ -106,10 +111,16 @@ simd fn collect(
   }
 }
 
-// The samples of the crossings in start..end.
-pub fn Band.between(self, start: Size, end: Size) -> Samples {
+// The samples of the crossings in start..end, from each side.
+pub inline fn Band.between(self, start: Size, end: Size) -> [Samples; 2] {
+  [@sides[0].between(start, end), @sides[1].between(start, end)]
+}
+
+inline fn Side.between(self, start: Size, end: Size) -> Samples {
   Samples { padded: @samples[@starts[start]..], size: @starts[end] - @starts[start] }
 }
+
+pub fn Band.count_before(self, end: Size) -> Int { @sides[0].starts[end] + @sides[1].starts[end] }
 
 // No curve reaches three times as far as a straight ramp would, with the same slope at the contour.
 fn squared_reach_limit(mask: Mask, crack: Crack) -> Int {
@@ -142,13 +153,13 @@ data Flood {
   tiles: List<Box<Tile>?>,
   sources: [Source],
   // How many samples it has found for each crossing.
-  counts: List<u32>,
+  counts: List<Size>,
 }
 
 simd fn Flood.new(mask: Mask, crossings: [Crossing], sources: [Source], inside: Bool) -> Flood {
   tiles_across = mask.width.ceil_div(tile_size)
   tiles = List<Box<Tile>?>.filled_by(Int(tiles_across) * mask.height.ceil_div(tile_size), _ => none)
-  var flood = Flood { tiles_across, tiles, sources, counts: List.filled(sources.size, u32(0)) }
+  var flood = Flood { tiles_across, tiles, sources, counts: List<Size>.filled(sources.size, 0) }
   var frontier = List<Position>(), next = List<Position>()
   for owner, Crossing { crack, .. } in crossings {
     if crack.is_on_frame(mask) { continue }
@@ -181,7 +192,7 @@ simd fn Flood.visit(
     at = cell_number(x, y)
     owner = Int(tile[at]) - first_offer
     tile[at] = if are_cracks { no_sample } else { i32(~owner) }
-    @counts[owner] += u32(not are_cracks)
+    @counts[owner] += Int(not are_cracks)
     source = @sources[owner]
     if not is_gray(mask.pixels[Int(y) * mask.width + x]) { continue }
     if source.squared_distance(x, y) > source.squared_limit { continue }

@@ -8,9 +8,11 @@ fn pixels_of(row: [u8], crack: Crack) -> List<u8> {
   mask = Mask.filled_by(u16(row.size), 5, (x, _) => row[x])
   crossings = trace_contour(mask, 0).crossings
   at = crossings.find_where(crossing => crossing.crack == crack) else panic("there's no such crack")
-  band = Band(mask, crossings)
-  samples = band.between(at, at + 1)
-  samples.padded[..samples.size].map(sample => sample.pixel()).sorted()
+  Band(mask, crossings).samples_of(at).map(sample => sample.pixel()).sorted()
+}
+
+fn Band.samples_of(self, crossing: Size) -> List<Sample> {
+  @between(crossing, crossing + 1).flat_map(run => run.padded[..run.size].list())
 }
 
 test "a crossing gets the gray pixels across from it, and one more at each end" {
@@ -46,11 +48,10 @@ test "each crossing has the plain version's samples" {
   band = Band(mask, crossings)
   plain = plain_band.Band(mask, plain_contour.trace_contour(mask, 4).crossings)
   for at in 0..crossings.size {
-    samples = band.between(at, at + 1)
     expected = plain.between(at, at + 1).map(sample => {
       Sample(sample.x.to_int_clamped(), sample.y.to_int_clamped(), sample.pixel).bits
     })
 
-    expect samples.padded[..samples.size].map(sample => sample.bits).sorted() == expected.sorted()
+    expect band.samples_of(at).map(sample => sample.bits).sorted() == expected.sorted()
   }
 }

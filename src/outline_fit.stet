@@ -24,7 +24,7 @@ const patience = 2
 const speck_crossings = 64
 
 // The contour is fitted in up to this many parts at once. A part's work is reckoned in samples.
-const most_parts = 12
+const most_parts = 8
 const crossing_work = 16
 const least_part_work = 8000
 
@@ -103,7 +103,7 @@ fn Fitter.part_bounds(self, part_work: Size) -> List<Size> {
   bounds
 }
 
-fn Fitter.work_before(self, end: Size) -> Int { @band.between(0, end).size + crossing_work * end }
+fn Fitter.work_before(self, end: Size) -> Int { @band.count_before(end) + crossing_work * end }
 
 // Returns the stretches from a place that start before `end`. `known` has choices that were made
 // before, in order.
@@ -203,7 +203,7 @@ fn Fitter.measure(self, edit poll: Poll, ring: Ring, start: Size, length: Size) 
   end = if start + length == ring.end { ring.first } else { start + length }
   samples = @band.between(start, start + length)
   poll.measure(Segment(@contour.crossings[start].point, @contour.crossings[end].point), samples)
-  samples.size
+  samples[0].size + samples[1].size
 }
 
 // No stretch with this many misses, or more, is charged less.

@@ -109,8 +109,9 @@ pub type Poll {
 pub fn Poll.new(ratios: Ratios) -> Poll { Poll { ratios } }
 
 // Turns to a new stretch, and measures where its samples are.
-pub simd fn Poll.measure(edit self, segment: Segment, samples: Samples) {
-  @make_room(samples.size)
+pub simd fn Poll.measure(edit self, segment: Segment, runs: [Samples; 2]) {
+  count = runs[0].size + runs[1].size
+  @make_room(count)
   (left, top) = (segment.x.floor(), segment.y.floor())
   origin = Sample(floor(left), floor(top), clear)
   (x_fraction, y_fraction) = (segment.x - left, segment.y - top)
@@ -119,42 +120,50 @@ pub simd fn Poll.measure(edit self, segment: Segment, samples: Samples) {
   var astray = [F32(0); lanes], missed = [F32(0); lanes]
   edit distances = @distances[..]
   edit spots = @spots[..]
-  for at in 0..samples.size by lanes {
-    block = samples.padded[at..at + lanes]
-    remaining = F32(samples.size - at)
-    var offsets = [F32(0); lanes], block_spots = [i32(0); lanes]
-    for k in 0..lanes {
-      x = F32(block[k].columns_from(origin)) - x_fraction
-      y = F32(block[k].rows_from(origin)) - y_fraction
-      offsets[k] = y * segment.along_x - x * segment.along_y
-      block_spots[k] = block[k].pixel()
+
+  // A block that runs past the end of a run is overwritten by the next run, or isn't counted.
+  var first: Size = 0
+  for samples in runs {
+    for at in 0..samples.size by lanes {
+      block = samples.padded[at..at + lanes]
+      remaining = F32(samples.size - at)
+      var offsets = [F32(0); lanes], block_spots = [i32(0); lanes]
+      for k in 0..lanes {
+        x = F32(block[k].columns_from(origin)) - x_fraction
+        y = F32(block[k].rows_from(origin)) - y_fraction
+        offsets[k] = y * segment.along_x - x * segment.along_y
+        block_spots[k] = block[k].pixel()
+      }
+
+      for k in 0..lanes {
+        (distance, is_inner) = (offsets[k].abs(), offsets[k] > 0.0)
+        fade = if is_inner { block_spots[k] ^ 255 } else { block_spots[k] }
+
+        // On the contour itself, every falloff is at its largest.
+        is_beyond = (fade > most_gray) | (fade == hopeless)
+        is_missed = is_beyond | ((distance < 0.001) & ((fade < least_full) | (fade == 0)))
+        is_sample = F32(k) < remaining
+        counted = if is_sample & (not is_missed) { offsets[k] } else { 0.0 }
+        outer[k] = larger(outer[k], -counted)
+        inner[k] = larger(inner[k], counted)
+        astray[k] = larger(astray[k], if is_sample & is_beyond { distance } else { 0.0 })
+        missed[k] += if is_sample & is_missed { 1.0 } else { 0.0 }
+        block_spots[k] =
+          (if is_missed { hopeless } else { fade }) | (if is_inner { 256 } else { 0 })
+      }
+
+      edit distances_out = distances[first + at..first + at + lanes]
+      edit spots_out = spots[first + at..first + at + lanes]
+      for k in 0..lanes { distances_out[k] = larger(offsets[k].abs(), tiny) }
+      for k in 0..lanes { spots_out[k] = u16.wrap(block_spots[k]) }
     }
 
-    for k in 0..lanes {
-      (distance, is_inner) = (offsets[k].abs(), offsets[k] > 0.0)
-      fade = if is_inner { block_spots[k] ^ 255 } else { block_spots[k] }
-
-      // On the contour itself, every falloff is at its largest.
-      is_beyond = (fade > most_gray) | (fade == hopeless)
-      is_missed = is_beyond | ((distance < 0.001) & ((fade < least_full) | (fade == 0)))
-      is_sample = F32(k) < remaining
-      counted = if is_sample & (not is_missed) { offsets[k] } else { 0.0 }
-      outer[k] = larger(outer[k], -counted)
-      inner[k] = larger(inner[k], counted)
-      astray[k] = larger(astray[k], if is_sample & is_beyond { distance } else { 0.0 })
-      missed[k] += if is_sample & is_missed { 1.0 } else { 0.0 }
-      block_spots[k] = (if is_missed { hopeless } else { fade }) | (if is_inner { 256 } else { 0 })
-    }
-
-    edit distances_out = distances[at..at + lanes]
-    edit spots_out = spots[at..at + lanes]
-    for k in 0..lanes { distances_out[k] = larger(offsets[k].abs(), tiny) }
-    for k in 0..lanes { spots_out[k] = u16.wrap(block_spots[k]) }
+    first += samples.size
   }
 
   var sure_misses = 0
   for k in 0..lanes { sure_misses += missed[k].to_int_clamped(0, 1 << 24) }
-  (@segment, @samples, @sure_misses, @is_counted) = (segment, samples.size, sure_misses, false)
+  (@segment, @samples, @sure_misses, @is_counted) = (segment, count, sure_misses, false)
   @strays = largest(astray) > 1.0
   @longest_reaches[0] = u8(reach_within(largest(outer) * 1.1 + 0.5))
   @longest_reaches[1] = u8(reach_within(largest(inner) * 1.1 + 0.5))

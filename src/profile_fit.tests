@@ -23,7 +23,11 @@ fn drawn_samples(profile: Profile) -> List<Sample> {
 fn counted(ratios: Ratios, segment: Segment, samples: [Sample]) -> Poll {
   padded = samples.list() + List.filled(sample_padding, Sample(9, 9, 99))
   var poll = Poll(ratios)
-  poll.measure(segment, Samples { padded, size: samples.size })
+  half = samples.size / 2
+  poll.measure(segment, [
+    Samples { padded, size: half },
+    Samples { padded: padded[half..], size: samples.size - half },
+  ])
   poll.count_votes()
   poll
 }
