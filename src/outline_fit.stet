@@ -9,7 +9,7 @@ import ./contour { Contour, trace_contour }
 import ./mask { Mask }
 import ./outline { Outline, Segment, Stretch, max_step }
 import ./profile_fit { Fit, Forecast, Poll, Ratios }
-import ./softness { Profile, area_budget, hard_edge }
+import ./softness { Profile, ShortProfile, area_budget, hard_edge }
 
 // What a stretch, a first miss and each miss are charged, in bits. A miss takes less than this to
 // store, but charging more keeps clean edges out of the patches.
@@ -56,9 +56,22 @@ data Fitter { mask: read Mask, contour: read Contour, band: Band, ratios: Ratios
 data Ring { first: Size, end: Size }
 
 // All that the choice of a stretch depends on.
-data Place { start: Size, previous: Profile }
+data Place { start: Size, previous: ShortProfile }
 
-data Choice { place: Place, next: Place, fit: Fit }
+data Choice {
+  start: Size,
+  previous: ShortProfile,
+  length: u8,
+  ends_ring: Bool,
+  profile: ShortProfile,
+  misses: u32,
+}
+
+fn Choice.place(self) -> Place { Place { start: @start, previous: @previous } }
+
+fn Choice.next(self) -> Place {
+  Place { start: @start + @length, previous: if @ends_ring { hard_edge.short() } else { @profile } }
+}
 
 // Each stretch starts where the last one ended, so they'd have to be chosen in turn. But a walk
 // that starts from a guess soon comes to a place that the true walk does, and is the same from
@@ -67,7 +80,7 @@ data Choice { place: Place, next: Place, fit: Fit }
 // own places.
 fn Fitter.choose_all(self, part_work: Size) -> List<Choice> {
   bounds = @part_bounds(part_work)
-  guesses = bounds.map(start => Place { start, previous: hard_edge })
+  guesses = bounds.map(start => Place { start, previous: hard_edge.short() })
   drafts = parallel.filled_by(bounds.size - 1, part => @walk(guesses[part], bounds[part + 1], []))
   bridged = parallel.filled_by(drafts.size, part => {
     place = if part == 0 { guesses[0] } else { end_of(drafts[part - 1]) }
@@ -84,7 +97,7 @@ fn Fitter.choose_all(self, part_work: Size) -> List<Choice> {
   choices
 }
 
-fn end_of(choices: [Choice]) -> Place { choices[choices.size - 1].next }
+fn end_of(choices: [Choice]) -> Place { choices[choices.size - 1].next() }
 
 // Cuts the crossings into parts with about the same work. None of them is empty.
 fn Fitter.part_bounds(self, part_work: Size) -> List<Size> {
@@ -110,15 +123,15 @@ fn Fitter.work_before(self, end: Size) -> Int { @band.count_before(end) + crossi
 fn Fitter.walk(self, from: Place, end: Size, known: [Choice]) -> List<Choice> {
   var choices = List<Choice>(), place = from, skipped = 0, polls = [Poll(@ratios), Poll(@ratios)]
   while place.start < end {
-    while skipped < known.size and known[skipped].place.start < place.start { skipped += 1 }
-    if skipped < known.size and known[skipped].place == place {
+    while skipped < known.size and known[skipped].start < place.start { skipped += 1 }
+    if skipped < known.size and known[skipped].place() == place {
       choices.extend(known[skipped..])
       break
     }
 
     choice = @choose(edit polls, place)
     choices.push(choice)
-    place = choice.next
+    place = choice.next()
   }
 
   choices
@@ -128,23 +141,30 @@ fn Fitter.choose(self, edit polls: [Poll; 2], place: Place) -> Choice {
   ends = @contour.loop_ends[..]
   number = ends.partition_point(end => end <= place.start)
   ring = Ring { first: if number == 0 { 0 } else { ends[number - 1] }, end: ends[number] }
-  (length, kept) = @cheapest_length(edit polls, ring, place.start, place.previous)
+  Place { start, previous } = place
+  (length, kept) = @cheapest_length(edit polls, ring, start, previous.full())
   edit poll = polls[kept]
   poll.count_votes()
   poll.hear_bystanders(@mask)
-  fit = poll.winner(place.previous)
-  start = place.start + length
-  previous = if start == ring.end { hard_edge } else { fit.profile }
-  Choice { place, next: Place { start, previous }, fit }
+  Fit { profile, misses } = poll.winner(previous.full())
+  ends_ring = start + length == ring.end
+  Choice {
+    start,
+    previous,
+    length: u8(length),
+    ends_ring,
+    profile: profile.short(),
+    misses: u32(misses),
+  }
 }
 
 // Leaves out any speck that would be patched anyway, such as a bright bit of a hair.
 fn Fitter.outlines_of(self, choices: [Choice]) -> List<Outline> {
   var outlines = List<Outline>(), first = 0, taken = 0
   for end in @contour.loop_ends {
-    count = choices[taken..].partition_point(choice => choice.place.start < end)
+    count = choices[taken..].partition_point(choice => choice.start < end)
     own = choices[taken..taken + count]
-    if end - first > speck_crossings or own.sum(choice => choice.fit.misses) <= count {
+    if end - first > speck_crossings or own.sum(choice => Int(choice.misses)) <= count {
       outlines.push(Outline { stretches: own.map(choice => @stretch_of(choice)) })
     }
 
@@ -155,7 +175,7 @@ fn Fitter.outlines_of(self, choices: [Choice]) -> List<Outline> {
 }
 
 fn Fitter.stretch_of(self, choice: Choice) -> Stretch {
-  Stretch { start: @contour.crossings[choice.place.start].point, profile: choice.fit.profile }
+  Stretch { start: @contour.crossings[choice.start].point, profile: choice.profile.full() }
 }
 
 // Tries longer and longer stretches from a crossing, to find the one that takes the fewest bits for

@@ -10,7 +10,7 @@ import ./blocks { load, store }
 import ./mask { clear, solid }
 import ./outline { Outline, Point, Segment, fraction_bits, units_per_pixel }
 import ./packed_rows { PackedRows, block_size, canvas_stride }
-import ./softness { Falloff, Profile, max_fade, reach_in_pixels, unlimited_fade_at }
+import ./softness { Falloff, Profile, ShortProfile, max_fade, reach_in_pixels, unlimited_fade_at }
 
 const strip_height = 32
 const lanes = 16
@@ -82,7 +82,7 @@ pub inline fn Raster.draw_row(self, y: Int, edit row: [u8]) {
 data Edge {
   start: Point,
   end: Point,
-  profile: Profile,
+  profile: ShortProfile,
   left: u16,
   right: u16,
   top: u16,
@@ -94,7 +94,7 @@ inline fn Edge.new(start: Point, end: Point, profile: Profile, width: u16, heigh
   Edge {
     start,
     end,
-    profile,
+    profile: profile.short(),
     left: first_pixel_from(min(start.x, end.x) - margin, width),
     right: first_pixel_from(max(start.x, end.x) + margin, width),
     top: first_pixel_from(min(start.y, end.y) - margin, height),
@@ -177,7 +177,7 @@ inline fn Brush.new(falloff: Falloff) -> Brush {
 // A pixel takes a long chain of arithmetic, so several rows are softened side by side.
 simd fn Canvas.soften(edit self, edge: Edge, width: u16) {
   segment = Segment(edge.start, edge.end)
-  (inner, outer) = (Brush(edge.profile.inner), Brush(edge.profile.outer))
+  (inner, outer) = (Brush(edge.profile.full().inner), Brush(edge.profile.full().outer))
   spans = edge.spans(segment, @top, width)
   (first, last) = (max(edge.top, @top) - @top, min(edge.bottom, @bottom) - @top)
   edit pixels = @pixels[..]
@@ -226,7 +226,8 @@ data Spans { starts: [i32; strip_height], ends: [i32; strip_height] }
 inline fn Edge.spans(self, segment: Segment, strip_top: u16, width: u16) -> Spans {
   is_level = @start.y == @end.y
   slope: F32 = if is_level { 0.0 } else { segment.along_x / segment.along_y }
-  half_run = 1.0 + if is_level { F32(width) } else { @profile.reach() / segment.along_y.abs() }
+  half_run = 1.0
+    + if is_level { F32(width) } else { @profile.full().reach() / segment.along_y.abs() }
   (left, right) = (i32(@left), i32(@right))
   var starts = [i32(0); strip_height], ends = [i32(0); strip_height]
   for row in 0..strip_height {

@@ -31,6 +31,32 @@ pub data Profile { inner: Falloff, outer: Falloff }
 pub const hard_side = Falloff { reach: 0, curve: :linear }
 pub const hard_edge = Profile { inner: hard_side, outer: hard_side }
 
+// A profile in four bytes, for long lists.
+pub data ShortProfile {
+  inner_reach: ShortReach,
+  outer_reach: ShortReach,
+  inner_curve: Curve,
+  outer_curve: Curve,
+}
+
+type ShortReach = u8 where it <= max_reach
+
+pub inline fn Profile.short(self) -> ShortProfile {
+  ShortProfile {
+    inner_reach: u8(@inner.reach),
+    outer_reach: u8(@outer.reach),
+    inner_curve: @inner.curve,
+    outer_curve: @outer.curve,
+  }
+}
+
+pub inline fn ShortProfile.full(self) -> Profile {
+  Profile {
+    inner: Falloff { reach: @inner_reach, curve: @inner_curve },
+    outer: Falloff { reach: @outer_reach, curve: @outer_curve },
+  }
+}
+
 // A hard edge's distance isn't quite 0, so that it can be divided by.
 pub fn reach_in_pixels(reach: Reach) -> F32 {
   if reach == 0 { 1.0 / 4096.0 } else { F32.from_bits(u32((reach + reach_bias) << reach_shift)) }
