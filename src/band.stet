@@ -1,7 +1,6 @@
 // Shares out the pixels around a contour among its crossings, so that a stretch can be fitted to
 // just the pixels that it's nearest to.
 
-import hint
 import masks { bitmask_x32, clear_first_set_bit, first_set_bit }
 import parallel
 import ./contour { Crack, Crossing }
@@ -228,10 +227,7 @@ inline fn Flood.offer(
   offer_cell(edit tile[cell_number(column, row)], @sources, column, row, owner, edit next)
 }
 
-fn new_tile() -> Box<Tile> {
-  hint.no_inline()
-  Box.of([i32(unseen); tile_size * tile_size])
-}
+fn new_tile() -> Box<Tile> { Box.of([i32(unseen); tile_size * tile_size]) }
 
 inline fn offer_cell(
   edit cell: i32,

@@ -3,7 +3,6 @@
 // A row is cut into blocks of 64 pixels. Each has a *side*, which is solid or clear, and a block
 // that isn't all on its side has a piece with the pixels that differ.
 
-import hint
 import masks { bitmask_x64 }
 import ./blocks { load, store }
 import ./mask { clear, solid }
@@ -143,14 +142,10 @@ pub inline fn PackedRows.unpack(self, y: Int, edit row: [u8]) {
   if done < pieces.size { unpack_exactly(pieces[done..], pixels[at..], edit row) }
 }
 
-fn fill_last_block(edit row: [u8], side: u8) {
-  hint.no_inline()
-  row[row.size.round_down(block_size)..].fill(side)
-}
+fn fill_last_block(edit row: [u8], side: u8) { row[row.size.round_down(block_size)..].fill(side) }
 
 // Near the end of a row, there's no room for any excess.
 fn unpack_exactly(pieces: [Piece], pixels: [u8], edit row: [u8]) {
-  hint.no_inline()
   var at: Size = 0
   for Piece { x, size, after } in pieces {
     row[x..Int(x) + size].copy_from(pixels[at..at + size])

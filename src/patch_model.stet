@@ -1,7 +1,6 @@
 // The odds and guesses by which patches are coded. They come from what's been drawn around a pixel,
 // so the writer and the reader work out the same ones.
 
-import hint
 import ./blocks { load, store }
 import ./mask { clear }
 import ./patches { block_size }
@@ -254,13 +253,11 @@ pub inline fn Model.read_repeats(
   var odds = @pixels[context], k: Size = start, end = RunEnd.unread
   loop {
     if not decoder.bit(edit odds) {
-      hint.cold_path()
       end = :unpatched
       break
     }
 
     if not decoder.is_zero(edit @errors[repeats.error_contexts[k]]) {
-      hint.cold_path()
       end = :different
       break
     }

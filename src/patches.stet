@@ -1,6 +1,5 @@
 // Blocks of pixels that have patches, which are laid over what the outlines draw.
 
-import hint
 import ./blocks { store }
 
 pub const block_size = 32
@@ -39,7 +38,6 @@ pub inline fn Patches.draw_row(self, y: Int, edit row: [u8]) {
     if Int(x) + block_size <= row.size {
       store(edit row, x, pixels)
     } else {
-      hint.cold_path()
       row[x..].copy_from(pixels[..row.size - x])
     }
   }

@@ -96,6 +96,7 @@ pub type Poll {
   samples: Size = 0,
   distances: List<F32> = [],
   spots: List<Spot> = [],
+  batch: List<[u8; lanes]> = [],
   // The samples say nothing about a reach that goes far beyond them.
   longest_reaches: [u8; 2] = [0; 2],
   ballots: [Ballot; 2] = [Ballot {}; 2],
@@ -244,16 +245,19 @@ pub simd fn Poll.count_votes(edit self) {
   })
 }
 
-const batch_size = 96
+// With 96 or fewer, the compiler unrolls a whole batch, into more code than a processor keeps
+// decoded.
+const batch_size = 512
 
 // Calls `vote` with the reaches that matter to each of the first `count` spots. They're worked out
 // a batch ahead, so that the votes don't wait for them.
 inline fn Poll.for_each_spot(edit self, count: Size, vote: fn(edit Ballot, [u8; lanes])) {
+  if @batch.size < min(count, batch_size) { @batch.grow_to(min(count, batch_size), [0; lanes]) }
   votes = @ratios.votes[..256]
-  var batch = [[u8(0); lanes]; batch_size]
   for start in 0..count by batch_size {
     end = min(start + batch_size, count)
     (distances, spots) = (@distances[start..end], @spots[start..end])
+    edit batch = @batch[..spots.size]
     for at, spot in spots {
       row = votes[spot & 255]
       var reaches = [i32(0); lanes]

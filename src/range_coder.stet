@@ -2,8 +2,6 @@
 //
 // The range is kept between 2^32 and 2^48, and moves through the stream two bytes at a time.
 
-import hint
-
 const window_bytes = 6
 const full_range = 1 << 48
 const least_range = 1 << 32
@@ -23,7 +21,6 @@ inline fn Odds.learn(edit self, bit: Bool) {
   if @seen >= settled {
     @move_toward(bit, (settled + 1).bit_width())
   } else {
-    hint.cold_path()
     @seen += 1
     @move_toward(bit, @seen.bit_width())
   }
@@ -161,7 +158,6 @@ inline fn Decoder.split(edit self, share: u64) -> Bool fails Malformed {
 
 inline fn Decoder.refill(edit self) fails Malformed {
   if @range < least_range {
-    hint.cold_path()
     next = @rest.be16(0) else fail Malformed {}
     @rest = @rest[2..]
     @code = (@code << 16) | next
