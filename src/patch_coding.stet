@@ -157,14 +157,14 @@ simd fn find_patched_block(
   start: Size,
   follows_patch: Bool,
 ) -> Size {
-  // Local copies stay in registers. Most blocks have the first context.
-  var decoder = source, number = start
+  var number = start
   if follows_patch and number < contexts.size {
     if source.bit(edit model.block_odds(contexts[number], true)) { return number }
-    (decoder, number) = (source, number + 1)
+    number += 1
   }
 
-  var usual = model.block_odds(0, false)
+  // Local copies stay in registers. Most blocks have the first context.
+  var decoder = source, usual = model.block_odds(0, false)
   while number < contexts.size {
     if contexts[number] == 0 {
       if decoder.bit(edit usual) { break }
@@ -180,7 +180,7 @@ simd fn find_patched_block(
   number
 }
 
-// Returns whether any pixel was patched.
+// Returns whether any pixel was patched. It's always so in a file that `write_patches` wrote.
 simd fn Reader.read_block(edit self, edit source: Decoder, x: u16, size: Size) -> Bool {
   require size <= block_size
 

@@ -1,6 +1,8 @@
 // The odds and guesses by which patches are coded. They come from what's been drawn around a pixel,
 // so the writer and the reader work out the same ones.
 
+part patch_repeats
+
 import ./blocks { load, store }
 import ./mask { clear }
 import ./patches { block_size }
@@ -13,6 +15,19 @@ pub type Correction = Int where -255 <= it <= 255
 
 // A column of a block.
 pub type Lane = Int where 0 <= it < block_size
+
+// A pixel's context is a sum of these, for each neighbor that has a correction, plus the `Strength`
+// of those to its left and above it, plus 1 if the outlines drew it gray.
+const left_weight = 48
+const up_left_weight = 24
+const up_weight = 12
+const up_right_weight = 6
+
+// An error's context is a sum of these times a bucket from 0 to 4, for how far its neighbors are
+// from the guess, plus 1 if it's within a patch.
+const sides_bucket_weight = 50
+const up_left_bucket_weight = 10
+const up_right_bucket_weight = 2
 
 // What's been learned so far, and the tables for one tolerance.
 pub type Model {
@@ -28,11 +43,11 @@ pub type Model {
   pixels_of_levels: [u8; 256] = [0; 256],
   // For each sum of two corrections from -510 up, what it adds to a pixel's context.
   strengths: [Strength; 1021] = [0; 1021],
-  // The least sums that have a strength of 1 and 2.
+  // The least sums that have each strength above 0.
   strength_steps: [i16; 2] = [511; 2],
 }
 
-type Strength = u8 where it <= 4
+type Strength = u8 where it <= 4  // It's 0, 2 or 4.
 
 pub fn Model.new(tolerance: u8) -> Model {
   var model = Model { top_level: top_level(tolerance), spacing: from_level(1, tolerance) }
@@ -119,6 +134,7 @@ simd fn find_block_contexts(drawn: [u8], above: [Bool], edit contexts: [u8]) {
   }
 }
 
+// Whether a block's first and last pixels are anything but both solid or both clear.
 inline fn has_edge(first: u8, last: u8) -> Bool { ((first & last) != 255) & ((first | last) != 0) }
 
 pub inline fn Model.row_odds(self, lines: Lines, y: Int) -> edit Odds {
@@ -146,7 +162,7 @@ pub type Block {
 }
 
 type ShortCorrection = i16 where -255 <= it <= 255
-type PartContext = u8 where it <= 43
+type PartContext = u8 where it < left_weight
 
 // The pixel before the one that's being coded.
 pub data Left { pixel: u8, level: u8, correction: Correction }
@@ -172,127 +188,28 @@ pub inline fn Lines.block_at(self, x: u16, model: Model) -> Block {
   }
 
   for k in 0..block_size {
-    block.contexts[k] = (if shown_above[k] != drawn_above[k] { u8(24) } else { 0 })
-      + (if shown_above[k + 1] != drawn_above[k + 1] { u8(12) } else { 0 })
-      + (if shown_above[k + 2] != drawn_above[k + 2] { u8(6) } else { 0 })
+    block.contexts[k] = (if shown_above[k] != drawn_above[k] { u8(up_left_weight) } else { 0 })
+      + (if shown_above[k + 1] != drawn_above[k + 1] { u8(up_weight) } else { 0 })
+      + (if shown_above[k + 2] != drawn_above[k + 2] { u8(up_right_weight) } else { 0 })
       + (if (drawn[k] != 0) & (drawn[k] != 255) { u8(1) } else { 0 })
   }
 
-  (weak, strong) = (model.strength_steps[0], model.strength_steps[1])
   for k in 0..block_size {
     correction = i16(shown_above[k + 1]) - i16(drawn_above[k + 1])
     block.up_corrections[k] = correction
-    size = max(correction, -correction)
-    block.quiet_contexts[k] = block.contexts[k]
-      + if size >= strong { u8(4) } else if size >= weak { 2 } else { 0 }
+    block.quiet_contexts[k] = block.contexts[k] + model.strength_of(correction)
   }
 
   block
 }
 
-// Inside a wide patch, most pixels *repeat* the one above. If the last pixel did, the next is
-// guessed to, and its contexts depend only on the row above. So these are worked out for a whole
-// block.
-pub type Repeats {
-  // Each is `no_repeat` unless the pixels around are patched. So is the last, which ends any run.
-  pixel_contexts: [u8; block_size + 1],
-  error_contexts: [u8; block_size],
-}
+// The same as looking in `strengths`, but for vector code.
+inline fn Model.strength_of(self, sum: i16) -> Strength {
+  require -510 <= sum <= 510
 
-const no_repeat = 255
-
-pub inline fn Lines.repeats_at(self, x: u16, block: Block, model: Model) -> Repeats {
-  drawn_left = load<block_size>(@current.drawn, margin + Int(x) - 1)
-  (weak, strong) = (model.strength_steps[0], model.strength_steps[1])
-  var pixel_contexts = [u8(0); block_size], error_contexts = [u8(0); block_size]
-  for k in 0..block_size {
-    sum = i16(block.up_left[k]) - i16(drawn_left[k]) + block.up_corrections[k]
-    size = max(sum, -sum)
-    strength = if size >= strong { u8(4) } else if size >= weak { 2 } else { 0 }
-    is_surrounded = (block.contexts[k] >= 42) & (block.up_left[k] != drawn_left[k])
-    pixel_contexts[k] = if is_surrounded { 48 + block.contexts[k] + strength } else { no_repeat }
-  }
-
-  for k in 0..block_size {
-    left = patched_bucket(block.up_left[k], block.up[k], model.spacing)
-    error_contexts[k] =
-      1 + 60 * left + 2 * patched_bucket(block.up_right[k], block.up[k], model.spacing)
-  }
-
-  var repeats = Repeats { pixel_contexts: [no_repeat; block_size + 1], error_contexts }
-  store(edit repeats.pixel_contexts, 0, pixel_contexts)
-  repeats
-}
-
-// The bucket for the difference between two patched pixels' levels.
-inline fn patched_bucket(a: u8, b: u8, spacing: u8) -> u8 {
-  is_far = max(a, b) - min(a, b) > spacing
-  if a > b {
-    if is_far { u8(4) } else { 3 }
-  } else if a < b {
-    if is_far { u8(0) } else { 1 }
-  } else {
-    2
-  }
-}
-
-// Whether pixel k is guessed to repeat the one above.
-pub inline fn Repeats.starts_at(self, block: Block, k: Lane, left: Left) -> Bool {
-  (@pixel_contexts[k] != no_repeat) & (left.pixel == block.up_left[k])
-}
-
-// Reads pixels from `start` on for as long as they repeat the row above with the same odds. Returns
-// the first that doesn't, and how far it has been read.
-pub inline fn Model.read_repeats(
-  edit self,
-  edit decoder: Decoder,
-  repeats: Repeats,
-  start: Lane,
-) -> (Size, RunEnd) {
-  context = repeats.pixel_contexts[start]
-  var odds = @pixels[context], k: Size = start, end = RunEnd.unread
-  loop {
-    if not decoder.bit(edit odds) {
-      end = :unpatched
-      break
-    }
-
-    if not decoder.is_zero(edit @errors[repeats.error_contexts[k]]) {
-      end = :different
-      break
-    }
-
-    k += 1
-    if repeats.pixel_contexts[k] != context { break }
-  }
-
-  @pixels[context] = odds
-  (k, end)
-}
-
-pub type RunEnd = unread | unpatched | different
-
-pub inline fn Model.read_difference(
-  edit self,
-  edit decoder: Decoder,
-  repeats: Repeats,
-  block: Block,
-  k: Lane,
-) -> Int {
-  @levels[block.up[k]] + decoder.nonzero(edit @errors[repeats.error_contexts[k]])
-}
-
-// Patches the pixels in start..end with those above them.
-pub inline fn Block.repeat(edit self, start: Size, end: Size, model: Model) -> Left {
-  require start < end <= block_size
-
-  (first, last) = (u8(start), u8(end))
-  for k in 0..block_size {
-    @shown[k] = if (first <= u8(k)) & (u8(k) < last) { @up[k] } else { @shown[k] }
-  }
-
-  pixel = @up[end - 1]
-  Left { pixel, level: model.levels[pixel], correction: Int(pixel) - @drawn[end - 1] }
+  size = max(sum, -sum)
+  (weak, strong) = (@strength_steps[0], @strength_steps[1])
+  if size >= strong { 4 } else if size >= weak { 2 } else { 0 }
 }
 
 pub inline fn Lines.left_of(self, x: u16, model: Model) -> Left {
@@ -327,7 +244,11 @@ pub inline fn Model.quiet_odds(self, block: Block, k: Lane) -> edit Odds {
 
 // The same, if it has one.
 pub inline fn Model.busy_odds(self, block: Block, k: Lane, left: Left) -> edit Odds {
-  @pixels[48 + Int(block.contexts[k]) + @strengths[510 + left.correction + block.up_corrections[k]]]
+  @pixels[
+    left_weight
+      + Int(block.contexts[k])
+      + @strengths[510 + left.correction + block.up_corrections[k]]
+  ]
 }
 
 // Returns a guess at a patched pixel's level, and the context for the guess's error.
@@ -358,7 +279,7 @@ const buckets = make_buckets()
 
 fn make_buckets() -> [[u8; 1021]; 3] {
   var all = [[u8(0); 1021]; 3]
-  for which, weight in [50, 10, 2] {
+  for which, weight in [sides_bucket_weight, up_left_bucket_weight, up_right_bucket_weight] {
     for at in 0..1021 { all[which][at] = u8(weight * ((at - 510).clamp(-2, 2) + 2)) }
   }
 

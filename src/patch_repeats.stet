@@ -1,0 +1,113 @@
+// A quicker way to read the inside of a wide patch, where most pixels *repeat* the one above.
+//
+// If the last pixel did, the next is guessed to, and its contexts depend only on the row above. So
+// they can be worked out for a whole block at once. The writer doesn't know of this.
+
+part of patch_model
+
+// Each pixel's contexts, if the one before it repeats.
+pub type Repeats {
+  // Each is `no_repeat` unless the pixels around are patched. So is the last, which ends any run.
+  pixel_contexts: [u8; block_size + 1],
+  error_contexts: [u8; block_size],
+}
+
+const no_repeat = 255
+const under_patch = up_left_weight + up_weight + up_right_weight
+
+pub inline fn Lines.repeats_at(self, x: u16, block: Block, model: Model) -> Repeats {
+  drawn_left = load<block_size>(@current.drawn, margin + Int(x) - 1)
+  var pixel_contexts = [u8(0); block_size], error_contexts = [u8(0); block_size]
+  for k in 0..block_size {
+    sum = i16(block.up_left[k]) - i16(drawn_left[k]) + block.up_corrections[k]
+    is_surrounded = (block.contexts[k] >= under_patch) & (block.up_left[k] != drawn_left[k])
+    pixel_contexts[k] = if is_surrounded {
+      left_weight + block.contexts[k] + model.strength_of(sum)
+    } else {
+      no_repeat
+    }
+  }
+
+  for k in 0..block_size {
+    left = patched_bucket(block.up_left[k], block.up[k], model.spacing)
+    right = patched_bucket(block.up_right[k], block.up[k], model.spacing)
+    error_contexts[k] =
+      1 + (sides_bucket_weight + up_left_bucket_weight) * left + up_right_bucket_weight * right
+  }
+
+  var repeats = Repeats { pixel_contexts: [no_repeat; block_size + 1], error_contexts }
+  store(edit repeats.pixel_contexts, 0, pixel_contexts)
+  repeats
+}
+
+// The bucket for the difference between two patched pixels' levels.
+inline fn patched_bucket(a: u8, b: u8, spacing: u8) -> u8 {
+  is_far = max(a, b) - min(a, b) > spacing
+  if a > b {
+    if is_far { u8(4) } else { 3 }
+  } else if a < b {
+    if is_far { u8(0) } else { 1 }
+  } else {
+    2
+  }
+}
+
+// Whether pixel k is guessed to repeat the one above.
+pub inline fn Repeats.starts_at(self, block: Block, k: Lane, left: Left) -> Bool {
+  (@pixel_contexts[k] != no_repeat) & (left.pixel == block.up_left[k])
+}
+
+// Reads pixels from `start` on for as long as they repeat the row above with the same odds. Returns
+// the first that doesn't, and how far it has been read.
+pub inline fn Model.read_repeats(
+  edit self,
+  edit decoder: Decoder,
+  repeats: Repeats,
+  start: Lane,
+) -> (Size, RunEnd) {
+  context = repeats.pixel_contexts[start]
+  var odds = @pixels[context], k: Size = start, end = RunEnd.unread
+  loop {
+    if not decoder.bit(edit odds) {
+      end = :unpatched
+      break
+    }
+
+    if not decoder.is_zero(edit @errors[repeats.error_contexts[k]]) {
+      end = :different
+      break
+    }
+
+    k += 1
+    if repeats.pixel_contexts[k] != context { break }
+  }
+
+  @pixels[context] = odds
+  (k, end)
+}
+
+pub type RunEnd = unread | unpatched | different
+
+// Returns the level of a pixel at which a run ended as `:different`.
+pub inline fn Model.read_difference(
+  edit self,
+  edit decoder: Decoder,
+  repeats: Repeats,
+  block: Block,
+  k: Lane,
+) -> Int {
+  @levels[block.up[k]] + decoder.nonzero(edit @errors[repeats.error_contexts[k]])
+}
+
+// Patches the pixels in start..end with those above them.
+pub inline fn Block.repeat(edit self, start: Size, end: Size, model: Model) -> Left {
+  require start < end <= block_size
+
+  (first, last) = (u8(start), u8(end))
+  for k in 0..block_size {
+    @shown[k] = if (first <= u8(k)) & (u8(k) < last) { @up[k] } else { @shown[k] }
+  }
+
+  pixel = @up[end - 1]
+  Left { pixel, level: model.levels[pixel], correction: Int(pixel) - @drawn[end - 1] }
+}
