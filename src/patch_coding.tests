@@ -97,3 +97,29 @@ test "wide patches are the plain version's" (seed: u32, tolerance: u8) {
     }
   }
 }
+
+// No encoder marks a block that has no patches, or patches a pixel with what's already there.
+test "any bytes are read as the plain version reads them" (seed: u32) {
+  var rng = random.new(seed)
+  outlines = fit_outlines(Mask.filled_by(40, 3, (x, _) => u8(30 + 5 * x)), 8)
+  (plan, drawn) = (Plan(40, 3, outlines), plain_raster.Raster(40, 3, outlines))
+  for _ in 0..30 {
+    (bytes, tolerance) = (rng.bytes(rng.between(6, 200)), u8(rng.below(3)))
+    var decoder = plain_coder.Decoder(bytes)
+    expected = plain.read_patches(edit decoder, drawn, tolerance) catch _ {
+      expect read_back(bytes, plan, tolerance) fails Malformed {}
+      continue
+    }
+
+    patches = read_back(bytes, plan, tolerance)
+    expect patches.pixel_count() == expected.pixel_count()
+    for y in 0..3 {
+      var row = [u8(0); 40]
+      drawn.draw_row(y, edit row)
+      var expected_row = copy row
+      patches.draw_row(y, edit row)
+      expected.draw_row(y, edit expected_row)
+      expect row == expected_row
+    }
+  }
+}

@@ -1,4 +1,5 @@
 import random
+import ../test/plain/raster as plain
 import ./outline { Stretch }
 import ./softness { Curve, hard_edge }
 
@@ -89,5 +90,30 @@ test "each pixel is the plain version's, rounded" (seed: u32, is_on_grid: Bool) 
     for x, pixel in raster.row(y) {
       expect (F64(pixel) - plain_pixel(outlines, x, y)).abs() < 0.51
     }
+  }
+}
+
+// A file may hold outlines that no mask has, such as those that cross or are very soft.
+test "any outlines give exactly the pixels that they did in the plain version" (seed: u32) {
+  var rng = random.new(seed), outlines = List<Outline>()
+  (width, height) = (u16(1 + rng.below(150)), u16(1 + rng.below(70)))
+  for _ in 0..rng.below(3) {
+    grid = 1 << rng.below(7)
+    outlines.push(Outline {
+      stretches: List.filled_by(1 + rng.below(4), _ => {
+        x = rng.below(64 * Int(width) + 1).round_down(grid) - 32
+        y = rng.below(64 * Int(height) + 1).round_down(grid) - 32
+        outer = Falloff { reach: rng.below(1 + rng.below(162)), curve: Curve.all[rng.below(4)] }
+        inner = if rng.chance(0.3) { hard_edge.inner } else { random_falloff(edit rng) }
+        Stretch { start: Point { x, y }, profile: Profile { inner, outer } }
+      }),
+    })
+  }
+
+  (raster, expected) = (Raster(width, height, outlines), plain.Raster(width, height, outlines))
+  var row = List.filled(width, u8(0))
+  for y in 0..Int(height) {
+    expected.draw_row(y, edit row)
+    expect raster.row(y) == row
   }
 }
