@@ -33,7 +33,7 @@ fn main() {
 | `Mask.new(width, height, pixels)` | Makes a mask from 8-bit pixels, row by row. Each side can be up to 65,535. |
 | `Mask.filled_by(width, height, (x, y) => …)` | Makes one from a function. |
 | `encode(mask, tolerance)` | Returns the bytes to store. |
-| `decode(file)` | Returns a `Matte`, or fails with a `DecodeError`. A small file can describe a huge matte, so pass `max_pixels` too if the file isn't yours. |
+| `decode(file)` | Returns a `Matte`, or fails with a `DecodeError`. It draws the whole matte, and a small file can describe a huge one, so pass `max_pixels` too if the file isn't yours. |
 | `render_row(y, edit row)` | Renders one scanline of a `Matte`. Rows can come in any order. |
 | `render()` | Renders all of them, as a `Mask`. |
 | `render_unpatched_row(y, edit row)`, `stretch_count()`, `patched_pixel_count()` | Show how much the outlines do by themselves. |
@@ -42,22 +42,31 @@ fn main() {
 
 ## Size and speed
 
+`decode` draws a matte once and keeps its rows packed, so rendering only copies. An open matte takes
+memory for its gray pixels: about 70 KB for a clean presenter at 1920 by 1080, and up to about a
+megabyte for a wide feather. `encode` and `decode` use several cores, and give the same answers on
+any number. `render_row` stays on the caller's thread.
+
 `stet build demo/main.stet -o tmp/demo && tmp/demo` prints this table, for made-up masks of 1920 by
-1080 (2,073,600 bytes) and a tolerance of 8. Times are for a whole matte, on one x86-64 core, and
-were half as long again in a slower run.
+1080 (2,073,600 bytes) and a tolerance of 8. Times are for a whole matte, on four x86-64 cores with
+AVX-512.
 
 ```
      scene  bytes  ratio  stretches  patched    encode   decode   render
- presenter  1,032  2,009        397       13  14.66 ms  0.11 ms  0.14 ms
- defocused  1,578  1,314        258    8,736  50.64 ms  0.90 ms  0.96 ms
-  hard_cut    728  2,848        639        0   7.35 ms  0.10 ms  0.09 ms
- noisy_key  1,224  1,694        448       31  11.42 ms  0.13 ms  0.15 ms
-loose_hair  9,854    210        984   11,438  23.62 ms  1.22 ms  0.22 ms
-     glass  2,640    785        639   36,105  23.27 ms  1.18 ms  0.28 ms
-     smoke  5,902    351        610  166,010  92.86 ms  6.04 ms  2.79 ms
+ presenter  1,032  2,009        397       13   2.61 ms  0.11 ms  0.02 ms
+ defocused  1,578  1,314        258    8,736   6.04 ms  0.35 ms  0.02 ms
+  hard_cut    728  2,848        639        0   1.25 ms  0.11 ms  0.02 ms
+ noisy_key  1,224  1,694        448       31   1.86 ms  0.12 ms  0.02 ms
+loose_hair  9,854    210        984   11,438   5.51 ms  0.89 ms  0.02 ms
+     glass  2,640    785        639   36,105   4.05 ms  0.43 ms  0.02 ms
+     smoke  5,902    351        610  166,010  15.43 ms  1.56 ms  0.03 ms
 ```
 
 Rounding the same masks to that tolerance and packing them with xz takes 2 to 11 times as much.
+
+`stet build demo/library.stet -o tmp/library && tmp/library tmp/masks` times a library of 100 mattes.
+It encodes each once, and then ten times over opens them all and renders each ten times. That takes
+1.4 s and 40 MB, or 2.0 s and 29 MB on one core. The first run saves 270 MB of masks in tmp/masks.
 
 ## How it works
 
@@ -66,11 +75,12 @@ Rounding the same masks to that tolerance and packing them with xz takes 2 to 11
 | Trace the halfway contour, to a 64th of a pixel | contour |
 | Give each pixel near the contour to the closest point on it | band |
 | Cut the contour into straight stretches, and fit a softness profile to each | outline_fit, profile_fit |
-| Draw the outlines, a row at a time | outline, softness, raster |
+| Draw the outlines in strips, and pack the rows | outline, softness, raster, packed_rows |
 | Store each stretch as a step from the last | outline_coding, range_coder |
-| Round and store the pixels that are still wrong | rounding, patch_coding, patches |
+| Round and store the pixels that are still wrong | rounding, patch_coding, patch_model, patch_repeats, patches |
 
-The file's layout is at the top of matte.stet.
+The file's layout is at the top of matte.stet. test/plain has a slow, simple version of the same
+steps, which is easier to read first. A change to what the package stores or shows goes there too.
 
 ## What's proved, checked and tested
 
@@ -87,5 +97,6 @@ panics instead of returning a file that breaks either of the first two promises.
   rule asked for.
 - That files are small, and that clean edges need next to no patches. No real studio's masks were at
   hand, so all the scenes are made up.
-- That the renderer agrees with a plain version, and gives the same rows in any order.
+- That the package writes the same bytes and shows the same pixels as the version in test/plain.
+- That the renderer agrees with the outline model, and gives the same rows in any order.
 - That a damaged file is refused, and that damage behind a valid checksum causes no panic.
