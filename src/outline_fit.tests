@@ -1,4 +1,5 @@
 import ../demo/scenes { Scene }
+import ../test/plain/compare { plain_outlines }
 import ../test/plain/outline_fit as plain
 import ./mask { is_gray }
 import ./raster { Raster }
@@ -76,11 +77,11 @@ test "the outlines are the plain version's, however the contour is cut into part
   (mask, tolerance) = (each(Scene.all).mask(72), each(u8(2), 8))
   expected = plain.fit_outlines(mask, tolerance)
   for part_work in [1, 2000, 1 << 40] {
-    expect fit_outlines(mask, tolerance, part_work) == expected
+    expect plain_outlines(fit_outlines(mask, tolerance, part_work)) == expected
   }
 }
 
 test "a part may be shorter than a stretch" {
   mask = Mask.filled_by(each(u16(1), 3, 40), 2, (_, _) => 255)
-  expect fit_outlines(mask, 0, part_work: 1) == plain.fit_outlines(mask, 0)
+  expect plain_outlines(fit_outlines(mask, 0, part_work: 1)) == plain.fit_outlines(mask, 0)
 }

@@ -1,4 +1,5 @@
 import random
+import ../test/plain/compare { plain_outlines }
 import ../test/plain/patch_coding as plain
 import ../test/plain/range_coder as plain_coder
 import ../test/plain/raster as plain_raster
@@ -80,7 +81,8 @@ test "wide patches are the plain version's" (seed: u32, tolerance: u8) {
     outlines = fit_outlines(mask, 8)
     raster = Raster(width, 9, outlines)
     var encoder = plain_coder.Encoder()
-    plain.write_patches(edit encoder, mask, plain_raster.Raster(width, 9, outlines), within)
+    plain_drawn = plain_raster.Raster(width, 9, plain_outlines(outlines))
+    plain.write_patches(edit encoder, mask, plain_drawn, within)
     bytes = encoder.finish()
     expect written(mask, raster, within) == bytes
 
@@ -102,7 +104,7 @@ test "wide patches are the plain version's" (seed: u32, tolerance: u8) {
 test "any bytes are read as the plain version reads them" (seed: u32) {
   var rng = random.new(seed)
   outlines = fit_outlines(Mask.filled_by(40, 3, (x, _) => u8(30 + 5 * x)), 8)
-  (plan, drawn) = (Plan(40, 3, outlines), plain_raster.Raster(40, 3, outlines))
+  (plan, drawn) = (Plan(40, 3, outlines), plain_raster.Raster(40, 3, plain_outlines(outlines)))
   for _ in 0..30 {
     (bytes, tolerance) = (rng.bytes(rng.between(6, 200)), u8(rng.below(3)))
     var decoder = plain_coder.Decoder(bytes)

@@ -1,4 +1,5 @@
 import random
+import ../test/plain/compare { plain_outlines }
 import ../test/plain/raster as plain
 import ./outline { Stretch }
 import ./softness { Curve, hard_edge }
@@ -110,7 +111,8 @@ test "any outlines give exactly the pixels that they did in the plain version" (
     })
   }
 
-  (raster, expected) = (Raster(width, height, outlines), plain.Raster(width, height, outlines))
+  raster = Raster(width, height, outlines)
+  expected = plain.Raster(width, height, plain_outlines(outlines))
   var row = List.filled(width, u8(0))
   for y in 0..Int(height) {
     expected.draw_row(y, edit row)

@@ -1,10 +1,11 @@
 // Shares out the pixels around a contour among its crossings, so that a stretch can be fitted to
 // just the pixels that it's nearest to.
 
+import /src/mask { Mask }
 import ./contour { Crack, Crossing }
-import /src/mask { Mask, clear, is_gray, solid }
-import /src/outline { Point, units_per_pixel }
-import /src/softness { max_fade }
+import ./outline { Point, units_per_pixel }
+import ./pixels { clear, is_gray, solid }
+import ./softness { max_fade }
 
 pub data Sample { x: F32, y: F32, pixel: u8 }
 

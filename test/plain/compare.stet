@@ -1,7 +1,11 @@
 // Compares the package with its plain version.
 
 import matte { Mask, Matte }
+import /src/outline as fast
+import /src/softness as fast_softness
+import ./outline { Outline, Point, Stretch }
 import ./plain { Picture }
+import ./softness { Curve, Falloff, Profile }
 
 pub fn picture_of(stored: Matte) -> Picture {
   shown = stored.render()
@@ -20,4 +24,21 @@ pub fn picture_of(stored: Matte) -> Picture {
 pub fn agrees_with_plain(mask: Mask, tolerance: u8) -> Bool {
   file = plain.encode(mask, tolerance)
   matte.encode(mask, tolerance) == file and picture_of(matte.decode(file)) == plain.decode(file)
+}
+
+// The package's outlines, in the plain version's types.
+pub fn plain_outlines(outlines: [fast.Outline]) -> List<Outline> {
+  outlines.map(outline => Outline { stretches: outline.stretches.map(plain_stretch) })
+}
+
+fn plain_stretch(stretch: fast.Stretch) -> Stretch {
+  fast.Stretch { start, profile } = stretch
+  Stretch {
+    start: Point { x: start.x, y: start.y },
+    profile: Profile { inner: plain_falloff(profile.inner), outer: plain_falloff(profile.outer) },
+  }
+}
+
+fn plain_falloff(falloff: fast_softness.Falloff) -> Falloff {
+  Falloff { reach: falloff.reach, curve: Curve.all[Int(falloff.curve)] }
 }

@@ -1,7 +1,8 @@
 // Traces the halfway contour of a mask, to a fraction of a pixel.
 
-import /src/mask { Mask, clear, is_inside, solid }
-import /src/outline { Point, units_per_pixel }
+import /src/mask { Mask }
+import ./outline { Point, units_per_pixel }
+import ./pixels { clear, is_inside, solid }
 
 // The border between the pixel at x and y, which is inside, and its neighbor that's outside.
 pub data Crack { x: Int, y: Int, out_x: Int, out_y: Int }

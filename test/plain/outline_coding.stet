@@ -4,9 +4,9 @@
 // has the step in whole pixels from the stretch before, which may be in another outline, then its
 // start's fractions of a pixel, and then how its profile differs from that stretch's.
 
-import /src/outline { Outline, Point, Stretch, fraction_bits, max_step, units_per_pixel }
+import ./outline { Outline, Point, Stretch, fraction_bits, max_step, units_per_pixel }
 import ./range_coder { Decoder, Encoder, Malformed, NumberOdds, Odds }
-import /src/softness { Curve, Falloff, Profile, Reach, area_budget, hard_side }
+import ./softness { Curve, Falloff, Profile, Reach, area_budget, hard_side }
 
 pub fn write_outlines(edit encoder: Encoder, outlines: [Outline]) {
   var model = Model {}

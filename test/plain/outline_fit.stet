@@ -3,12 +3,12 @@
 // Nothing here has to be right for the promises to hold, since patches mend whatever is left. It
 // only decides how small the file is.
 
+import /src/mask { Mask }
 import ./band { Band }
 import ./contour { Crossing, trace_contour }
-import /src/mask { Mask }
-import /src/outline { Outline, Segment, Stretch, max_step }
+import ./outline { Outline, Segment, Stretch, max_step }
 import ./profile_fit { Poll }
-import /src/softness { Profile, area_budget, hard_edge }
+import ./softness { Profile, area_budget, hard_edge }
 
 // What a stretch, a first miss and each miss are charged, in bits. A miss takes less than this to
 // store, but charging more keeps clean edges out of the patches.

@@ -4,11 +4,11 @@
 // row, and then one for each pixel of such a block. A patched pixel has the difference between its
 // level and a guess. The odds and the guess come from what's been drawn around it.
 
-import /src/mask { Mask, clear, is_gray }
+import /src/mask { Mask }
 import ./patches { Patches }
+import ./pixels { clear, from_level, is_faithful, is_gray, patch_level, to_level, top_level }
 import ./range_coder { Decoder, Encoder, Malformed, NumberOdds, Odds }
 import ./raster { Raster }
-import /src/rounding { from_level, is_faithful, patch_level, to_level, top_level }
 
 const block_size = 32
 

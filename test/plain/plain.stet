@@ -1,5 +1,6 @@
 // The plain version of the package, which the tests compare the fast one with. It has to give the
-// same bytes and the same pixels. Keep this folder simple, and don't share its code with src/.
+// same bytes and the same pixels. Keep this folder simple. It takes only the type Mask from src/,
+// since a slip in anything that the two shared would change both.
 
 import crc
 import /src/mask { Mask }

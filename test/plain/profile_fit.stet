@@ -3,10 +3,11 @@
 // For each curve, a pixel comes out well enough over one interval of reaches. Each pixel votes for
 // its intervals, so a single pass counts the misses of every falloff.
 
+import /src/mask { Mask }
 import ./band { Sample }
-import /src/mask { Mask, is_gray, is_inside, solid }
-import /src/outline { Segment }
-import /src/softness {
+import ./outline { Segment }
+import ./pixels { is_gray, is_inside, solid }
+import ./softness {
   Curve, Falloff, Profile, fade_at, hard_side, max_fade, max_reach, reach_in_pixels, reach_within,
 }
 

@@ -4,9 +4,9 @@
 // own part. Patches are coded against these exact pixels, so the order of the arithmetic here is
 // part of the file format.
 
-import /src/mask { clear, solid }
-import /src/outline { Outline, Point, Segment, units_per_pixel }
-import /src/softness { Falloff, Profile, fade_at, reach_in_pixels }
+import ./outline { Outline, Point, Segment, units_per_pixel }
+import ./pixels { clear, solid }
+import ./softness { Falloff, Profile, fade_at, reach_in_pixels }
 
 const lanes = 8
 const strip_height = 4
