@@ -53,6 +53,17 @@ test "outlines that no mask could have are refused" {
   expect round_trip([polygon(List.filled(201, (0, 0)))], 9, 9) fails Malformed {}
 }
 
+test "a stretch may span 255 pixels, and no more" {
+  (across, down) = each((1, 0), (0, 1))
+  (longest, longer) = (255 * 64, 255 * 64 + 1)
+  expect round_trip([polygon([(0, 0), (longest * across, longest * down)])], 300, 300) succeeds
+  expect round_trip(
+    [polygon([(0, 0), (longer * across, longer * down)])],
+    300,
+    300,
+  ) fails Malformed {}
+}
+
 test "a pile of wide stretches is refused" {
   widest = Falloff { reach: 161, curve: :linear }
   dot = Stretch {
