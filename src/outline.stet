@@ -12,7 +12,10 @@ pub const units_per_pixel = 1 << fraction_bits
 pub const max_step = 255
 
 // A position in 64ths of a pixel, from the center of the top left pixel. y grows downward.
-pub data Point { x: Int, y: Int }
+pub data Point { x: Position, y: Position }
+
+// There's room for the largest frame, and as much again on each side.
+pub type Position = Int where -65_536 * units_per_pixel <= it <= 2 * 65_536 * units_per_pixel
 
 // A straight piece of the contour, which ends where the next one starts.
 pub data Stretch { start: Point, profile: Profile }

@@ -4,8 +4,8 @@
 // has the step in whole pixels from the stretch before, which may be in another outline, then its
 // start's fractions of a pixel, and then how its profile differs from that stretch's.
 
-import ./outline { Outline, Point, Stretch, fraction_bits, max_step, units_per_pixel }
-import ./range_coder { Decoder, Encoder, Malformed, NumberOdds, Odds }
+import ./outline { Outline, Point, Position, Stretch, fraction_bits, max_step, units_per_pixel }
+import ./range_coder { Decoder, Encoder, Malformed, Number, NumberOdds, Odds }
 import ./softness { Curve, Falloff, Profile, Reach, area_budget, hard_side }
 
 pub simd fn write_outlines(edit encoder: Encoder, outlines: [Outline]) {
@@ -26,12 +26,27 @@ pub simd fn write_outlines(edit encoder: Encoder, outlines: [Outline]) {
 }
 
 pub simd fn read_outlines(edit source: Decoder, width: u16, height: u16) -> List<Outline> {
+  claim never panics
+  claim terminates
+  claim if succeeds {
+    result.sum(outline => outline.stretches.size) <= most_cracks(width, height)
+  }
+
   var decoder = source  // A local copy stays in registers.
   var model = Model {}, outlines = List<Outline>(), area_left = area_budget(width, height)
-  var limits = Limits { width, height, cracks_left: 2 * (Int(width) + 1) * (Int(height) + 1) }
+  var limits = Limits { width, height, cracks_left: most_cracks(width, height) }
   while decoder.bit(edit model.has_outline) {
+    invariant limits.cracks_left >= 0
+    invariant outlines.sum(outline => outline.stretches.size) + limits.cracks_left
+      <= most_cracks(width, height)
+    decreases limits.cracks_left
+
+    spec cracks_before = limits.cracks_left
     var stretches = List<Stretch>()
     while decoder.bit(edit model.has_stretch) {
+      invariant 0 <= limits.cracks_left <= cracks_before - max(stretches.size - 1, 0)
+      decreases limits.cracks_left + Int(stretches.is_empty())
+
       start = model.path.read(edit decoder)
       if stretches.last() is some(last) { limits.admit(last.start, start) }
       inner = model.inner.read(edit decoder)
@@ -52,7 +67,9 @@ pub simd fn read_outlines(edit source: Decoder, width: u16, height: u16) -> List
 
 // A traced contour stays in its frame, and passes between each two pixels at most once. Holding a
 // file to that keeps its memory in proportion to its frame.
-data Limits { width: Int, height: Int, cracks_left: Int }
+data Limits { width: u16, height: u16, cracks_left: Int }
+
+fn most_cracks(width: u16, height: u16) -> Int { 2 * (Int(width) + 1) * (Int(height) + 1) }
 
 inline fn Limits.admit(edit self, start: Point, end: Point) fails Malformed {
   span = max((end.x - start.x).abs(), (end.y - start.y).abs()).ceil_div(units_per_pixel)
@@ -61,8 +78,8 @@ inline fn Limits.admit(edit self, start: Point, end: Point) fails Malformed {
   if not is_in_frame or span > max_step or @cracks_left < 0 { fail Malformed {} }
 }
 
-fn is_within(position: Int, pixels: Int) -> Bool {
-  0 <= position + units_per_pixel / 2 <= pixels * units_per_pixel
+fn is_within(position: Position, pixels: u16) -> Bool {
+  0 <= position + units_per_pixel / 2 <= Int(pixels) * units_per_pixel
 }
 
 // What the writer and the reader have both learned so far.
@@ -77,9 +94,8 @@ data Model {
 // A step is coded as its advance along the axis that the last step mostly followed, and then as how
 // far it veers from that step's line.
 data PathModel {
-  column: Int = 0,
-  row: Int = 0,
-  heading: Step = Step { x: 1, y: 0 },
+  last: Point = Point { x: 0, y: 0 },
+  heading: Heading = Step { x: 1, y: 0 },
   advance: NumberOdds = NumberOdds(),
   veer: NumberOdds = NumberOdds(),
   x_fraction: FractionModel = FractionModel {},
@@ -88,35 +104,53 @@ data PathModel {
 }
 
 fn PathModel.write(edit self, edit encoder: Encoder, point: Point) {
-  step = Step { x: (point.x >> fraction_bits) - @column, y: (point.y >> fraction_bits) - @row }
+  step = step_between(@last, point)
   (advance, veer) = @heading.turn_to(step)
   encoder.put_number(edit @advance, advance)
   encoder.put_number(edit @veer, veer)
-  @move_by(step)
 
-  x_fraction = point.x - @column * units_per_pixel
+  x_fraction = point.x.floor_mod(units_per_pixel)
   @x_fraction.write(edit encoder, x_fraction)
-  @y_fraction[Int(x_fraction == 0)].write(edit encoder, point.y - @row * units_per_pixel)
+  @y_fraction[Int(x_fraction == 0)].write(edit encoder, point.y.floor_mod(units_per_pixel))
+  @move_to(point, step)
 }
 
 inline fn PathModel.read(edit self, edit decoder: Decoder) -> Point {
   advance = decoder.number(edit @advance)
   veer = decoder.number(edit @veer)
-  @move_by(@heading.after_turn(advance, veer))
+  step = @heading.after_turn(advance, veer)
 
   x_fraction = @x_fraction.read(edit decoder)
   y_fraction = @y_fraction[Int(x_fraction == 0)].read(edit decoder)
-  Point { x: @column * units_per_pixel + x_fraction, y: @row * units_per_pixel + y_fraction }
+  point = Point { x: moved(@last.x, step.x, x_fraction), y: moved(@last.y, step.y, y_fraction) }
+  @move_to(point, step)
+  point
 }
 
-inline fn PathModel.move_by(edit self, step: Step) {
-  @column += step.x
-  @row += step.y
+inline fn moved(from: Position, pixels: Distance, fraction: Fraction) -> Position {
+  Position.of(((from >> fraction_bits) + pixels) * units_per_pixel + fraction)
+    else fail Malformed {}
+}
+
+inline fn PathModel.move_to(edit self, point: Point, step: Step) {
+  @last = point
   if step.x != 0 or step.y != 0 { @heading = step }
 }
 
 // A move in whole pixels.
-data Step { x: Int, y: Int }
+data Step { x: Distance, y: Distance }
+
+// An advance and a veer together come to less than this.
+type Distance = Int where -(1 << 18) <= it <= 1 << 18
+
+type Heading = Step where it.x != 0 or it.y != 0
+
+fn step_between(from: Point, to: Point) -> Step {
+  Step {
+    x: (to.x >> fraction_bits) - (from.x >> fraction_bits),
+    y: (to.y >> fraction_bits) - (from.y >> fraction_bits),
+  }
+}
 
 // Returns the advance and the veer of the next step.
 fn Step.turn_to(self, next: Step) -> (Int, Int) {
@@ -127,7 +161,9 @@ fn Step.turn_to(self, next: Step) -> (Int, Int) {
   }
 }
 
-inline fn Step.after_turn(self, advance: Int, veer: Int) -> Step {
+inline fn Step.after_turn(self, advance: Number, veer: Number) -> Step {
+  require @x != 0 or @y != 0
+
   if @x.abs() >= @y.abs() {
     x = advance * @x.sign()
     Step { x, y: veer + x * @y / @x }
@@ -137,10 +173,12 @@ inline fn Step.after_turn(self, advance: Int, veer: Int) -> Step {
   }
 }
 
+type Fraction = Int where 0 <= it < units_per_pixel
+
 // A fraction is coded from its lowest bit up. Rounding leaves zeros there, which cost very little.
 data FractionModel { is_lowest_one: [Odds; fraction_bits] = [Odds(); fraction_bits] }
 
-fn FractionModel.write(edit self, edit encoder: Encoder, fraction: Int) {
+fn FractionModel.write(edit self, edit encoder: Encoder, fraction: Fraction) {
   for place in 0..fraction_bits {
     bit = (fraction >> place) & 1 == 1
     if fraction % (1 << place) == 0 {
@@ -151,7 +189,7 @@ fn FractionModel.write(edit self, edit encoder: Encoder, fraction: Int) {
   }
 }
 
-inline fn FractionModel.read(edit self, edit decoder: Decoder) -> Int {
+inline fn FractionModel.read(edit self, edit decoder: Decoder) -> Fraction {
   var lowest = 0
   while not decoder.bit(edit @is_lowest_one[lowest]) {
     lowest += 1

@@ -18,8 +18,8 @@ fn polygon(corners: [(Int, Int)]) -> Outline {
   }
 }
 
-type Position = Int where -32 <= it <= 200 * 64 - 32
-type Corners = List<(Position, Position, Profile)> where it.size > 0
+type InFrame = Int where -32 <= it <= 200 * 64 - 32
+type Corners = List<(InFrame, InFrame, Profile)> where it.size > 0
 
 test "outlines read back" (shapes: List<Corners>) {
   outlines = shapes.map(corners => Outline {

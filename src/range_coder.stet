@@ -36,6 +36,8 @@ inline fn Odds.move_toward(edit self, bit: Bool, shift: Int) {
 
 const max_number_width = 17
 
+pub type Number = Int where -(1 << max_number_width) < it < 1 << max_number_width
+
 // The odds for a signed number. It's coded as whether it's 0, its sign, its width in unary, and
 // then its lower bits as they are.
 pub type NumberOdds {
@@ -110,7 +112,7 @@ fn Encoder.shift_out(edit self) {
   @low = (@low % least_range) << 16
 }
 
-pub type Decoder { rest: [u8], code: u64, range: u64 } where range <= full_range
+pub type Decoder { rest: [u8], code: u64, range: u64 } where code < range <= full_range
 
 pub fn Decoder.new(bytes: [u8]) -> Decoder fails Malformed {
   if bytes.size < window_bytes { fail Malformed {} }
@@ -165,7 +167,7 @@ inline fn Decoder.refill(edit self) fails Malformed {
   }
 }
 
-pub inline fn Decoder.number(edit self, edit odds: NumberOdds) -> Int fails Malformed {
+pub inline fn Decoder.number(edit self, edit odds: NumberOdds) -> Number fails Malformed {
   if @is_zero(edit odds) { 0 } else { @nonzero(edit odds) }
 }
 
@@ -174,11 +176,16 @@ pub inline fn Decoder.is_zero(edit self, edit odds: NumberOdds) -> Bool fails Ma
   @bit(edit odds.is_zero)
 }
 
-pub inline fn Decoder.nonzero(edit self, edit odds: NumberOdds) -> Int fails Malformed {
+pub inline fn Decoder.nonzero(edit self, edit odds: NumberOdds) -> Number fails Malformed {
   is_negative = @uncertain_bit(edit odds.is_negative)
   var width = 1, magnitude = 1
   while width < max_number_width and @bit(edit odds.is_wider[width]) { width += 1 }
-  for _ in 1..width { magnitude = 2 * magnitude + Int(@even_bit()) }
+  for read in 1..width {
+    invariant 1 <= magnitude < 1 << read
+
+    magnitude = 2 * magnitude + Int(@even_bit())
+  }
+
   if is_negative { -magnitude } else { magnitude }
 }
 

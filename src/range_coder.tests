@@ -1,7 +1,5 @@
 import random
 
-type Number = Int where -131_071 <= it <= 131_071
-
 test "numbers read back, and use up the stream" (numbers: List<Number>) {
   var encoder = Encoder {}, odds = NumberOdds {}
   for number in numbers { encoder.put_number(edit odds, number) }

@@ -66,9 +66,17 @@ pub fn reach_in_pixels(reach: Reach) -> F32 {
 pub fn Profile.reach(self) -> F32 { reach_in_pixels(max(@inner.reach, @outer.reach)) }
 
 // How much of a matte's `area_budget` one stretch uses. A hard edge uses none.
-pub fn Profile.area(self) -> Int {
-  reach = @reach()
-  (reach * reach).to_int() else panic("a reach is finite")
+pub fn Profile.area(self) -> Int { areas[max(@inner.reach, @outer.reach)] }
+
+const areas = for_each_reach(pixels => pixels * pixels)
+
+fn for_each_reach(measure: fn(F32) -> F32) -> [u32; max_reach + 1] {
+  var all = [u32(0); max_reach + 1]
+  for reach, edit item in all {
+    item = u32(measure(reach_in_pixels(reach)).to_int() else panic("a reach is finite"))
+  }
+
+  all
 }
 
 // Without this limit, a tiny file could pile up wide stretches that take minutes to draw.
