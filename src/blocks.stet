@@ -3,6 +3,8 @@
 pub inline fn load<n>(pixels: [u8], at: Int) -> [u8; n] {
   require 0 <= at <= pixels.size - n
 
+  claim every k in 0..n { result[k] == pixels[at + k] }
+
   var block = [u8(0); n]
   for k in 0..n { block[k] = pixels[at + k] }
   block
@@ -10,6 +12,10 @@ pub inline fn load<n>(pixels: [u8], at: Int) -> [u8; n] {
 
 pub inline fn store<n>(edit pixels: [u8], at: Int, block: [u8; n]) {
   require 0 <= at <= pixels.size - n
+
+  claim every x in 0..pixels.size {
+    pixels[x] == if at <= x < at + n { block[x - at] } else { (old pixels)[x] }
+  }
 
   for k in 0..n { pixels[at + k] = block[k] }
 }

@@ -9,7 +9,7 @@ import parallel
 import ./blocks { load, store }
 import ./mask { clear, solid }
 import ./outline { Outline, Point, Segment, fraction_bits, units_per_pixel }
-import ./packed_rows { PackedRows, block_size, canvas_stride }
+import ./packed_rows { PackedRows, PackedStrip, block_size, canvas_stride }
 import ./softness { Falloff, Profile, ShortProfile, max_fade, reach_in_pixels, unlimited_fade_at }
 
 const strip_height = 32
@@ -62,7 +62,7 @@ pub fn Plan.blank(self) -> Raster {
 
 pub fn Plan.draw(self, slab: Size) -> PackedRows {
   strips = @strips[slab * strips_per_slab..].first_items(strips_per_slab)
-  PackedRows.stacked(@width, parallel.filled_by(strips.size, strip => {
+  PackedRows(@width, parallel.filled_by(strips.size, strip => {
     top = slab * slab_height + strip * strip_height
     draw_strip(@width, u16(top), u16(min(top + strip_height, @height)), strips[strip])
   }))
@@ -116,7 +116,7 @@ data Canvas {
   pixels: List<u8>,
 }
 
-fn draw_strip(width: u16, top: u16, bottom: u16, edges: [Edge]) -> PackedRows {
+fn draw_strip(width: u16, top: u16, bottom: u16, edges: [Edge]) -> PackedStrip {
   var left = width, right: u16 = 0
   for edge in edges {
     (left, right) = (min(left, edge.left), max(right, edge.right))
@@ -135,7 +135,7 @@ fn draw_strip(width: u16, top: u16, bottom: u16, edges: [Edge]) -> PackedRows {
 
   canvas.fill_inside(edges, width)
   for edge in edges { canvas.soften(edge, width) }
-  PackedRows(width, bottom - top, left, right, canvas.pixels)
+  PackedStrip(width, bottom - top, left, right, canvas.pixels)
 }
 
 // Marks each pixel at which a row changes between outside and inside, and then fills between them.
