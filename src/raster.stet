@@ -8,9 +8,11 @@ import masks { clear_first_set_bit, first_set_bit }
 import parallel
 import ./blocks { load, store }
 import ./mask { clear, solid }
-import ./outline { Outline, Point, Segment, fraction_bits, units_per_pixel }
+import ./outline { Outline, Point, Position, Segment, fraction_bits, units_per_pixel }
 import ./packed_rows { PackedRows, PackedStrip, block_size, canvas_stride }
-import ./softness { Falloff, Profile, ShortProfile, max_fade, reach_in_pixels, unlimited_fade_at }
+import ./softness {
+  Falloff, Profile, ShortProfile, for_each_reach, max_fade, reach_in_pixels, unlimited_fade_at,
+}
 
 const strip_height = 32
 const lanes = 16
@@ -30,21 +32,59 @@ pub type Raster {
   stretch_count: Size,
   slabs: List<PackedRows>,
 }
+  claim every number, slab in @slabs { is_slab(slab, number, @width, @height) }
+
+pub spec fn is_slab(slab: PackedRows, number: Int, width: u16, height: u16) -> Bool {
+  slab.width == width and slab.height() == min(height - number * slab_height, slab_height)
+}
+
+pub spec fn Raster.slab_count(self) -> Int { @slabs.size }
+
+// How many rows its slabs have so far.
+pub spec fn Raster.drawn_height(self) -> Int { min(@slabs.size * slab_height, @height) }
+
+pub spec fn Raster.pixel(self, x: Int, y: Int) -> u8 {
+  require 0 <= x < @width, 0 <= y < @drawn_height()
+
+  @slabs[y / slab_height].pixel(x, y % slab_height)
+}
 
 // Outlines that are ready to draw. Each strip has the stretches that may touch it.
-pub type Plan { width: u16, height: u16, stretch_count: Size, strips: List<List<Edge>> }
+pub type Plan {
+  pub readonly width: u16,
+  pub readonly height: u16,
+  stretch_count: Size,
+  strips: List<List<Edge>>,
+}
+  claim are_strips(@strips, @width, @height)
+
+spec fn are_strips(strips: [List<Edge>], width: u16, height: u16) -> Bool {
+  strips.size == Int(height).ceil_div(strip_height) and every number, edges in strips {
+    every edge in edges { edge.fits(width, number * strip_height) }
+  }
+}
 
 pub fn Raster.new(width: u16, height: u16, outlines: [Outline]) -> Raster {
+  claim result.width == width and result.height == height and result.drawn_height() == height
+
   plan = Plan(width, height, outlines)
   Raster { ..plan.blank(), slabs: parallel.filled_by(plan.slab_count(), slab => plan.draw(slab)) }
 }
 
 pub simd fn Plan.new(width: u16, height: u16, outlines: [Outline]) -> Plan {
+  claim result.width == width and result.height == height
+
   var strips = List.filled(Int(height).ceil_div(strip_height), List<Edge>())
   for outline in outlines {
+    invariant are_strips(strips, width, height)
+
     for index, stretch in outline.stretches {
+      invariant are_strips(strips, width, height)
+
       edge = Edge(stretch.start, outline.end_of(index), stretch.profile, width, height)
       for strip in edge.top / strip_height..Int(edge.bottom).ceil_div(strip_height) {
+        invariant are_strips(strips, width, height)
+
         strips[strip].push(edge)
       }
     }
@@ -61,6 +101,11 @@ pub fn Plan.blank(self) -> Raster {
 }
 
 pub fn Plan.draw(self, slab: Size) -> PackedRows {
+  require slab < @slab_count()
+
+  claim never panics
+  claim is_slab(result, slab, @width, @height)
+
   strips = @strips[slab * strips_per_slab..].first_items(strips_per_slab)
   PackedRows(@width, parallel.filled_by(strips.size, strip => {
     top = slab * slab_height + strip * strip_height
@@ -68,12 +113,20 @@ pub fn Plan.draw(self, slab: Size) -> PackedRows {
   }))
 }
 
-pub fn Raster.add_slab(edit self, take slab: PackedRows) { @slabs.push(slab) }
+pub fn Raster.add_slab(edit self, take slab: PackedRows) {
+  proved require is_slab(slab, @slab_count(), @width, @height)
+
+  @slabs.push(slab)
+}
 
 pub fn Raster.stretch_count(self) -> Size { @stretch_count }
 
 pub inline fn Raster.draw_row(self, y: Int, edit row: [u8]) {
   require 0 <= y < @height, row.size == @width
+  proved require y < @drawn_height()
+
+  claim never panics
+  claim every x in 0..row.size { row[x] == @pixel(x, y) }
 
   @slabs[y / slab_height].unpack(y % slab_height, edit row)
 }
@@ -89,8 +142,18 @@ data Edge {
   bottom: u16,
 }
 
+// Whether it's within the frame's columns, covers both of its ends and comes down to a strip's top.
+spec fn Edge.fits(self, width: u16, strip_top: Int) -> Bool {
+  @left <= first_pixel_from(min(@start.x, @end.x), width)
+    and first_pixel_from(max(@start.x, @end.x), width) <= @right <= width
+    and strip_top < @bottom
+}
+
+// How far beyond its ends a stretch may touch a pixel, for each reach.
+const margins = for_each_reach(pixels => pixels * F32(units_per_pixel) + 1.0)
+
 inline fn Edge.new(start: Point, end: Point, profile: Profile, width: u16, height: u16) -> Edge {
-  margin = (profile.reach() * F32(units_per_pixel) + 1.0).to_int() else panic("a reach is finite")
+  margin = Int(margins[max(profile.inner.reach, profile.outer.reach)])
   Edge {
     start,
     end,
@@ -116,9 +179,29 @@ data Canvas {
   pixels: List<u8>,
 }
 
+// Whether every pixel that an edge may touch is on the canvas, with a block to spare.
+spec fn Canvas.has_room(self, edge: Edge, width: u16) -> Bool {
+  edge.fits(width, @top) and @left <= edge.left and edge.right - @left + block_size <= @stride
+}
+
+spec fn Canvas.is_whole(self) -> Bool {
+  @left % block_size == 0
+    and @stride % block_size == 0
+    and @top < @bottom <= @top + strip_height
+    and @pixels.size == @stride * (@bottom - @top).round_up(rows_at_once)
+}
+
 fn draw_strip(width: u16, top: u16, bottom: u16, edges: [Edge]) -> PackedStrip {
+  proved require top < bottom <= top + strip_height
+  proved require every edge in edges { edge.fits(width, top) }
+
+  claim never panics
+  claim result.width == width and result.height() == bottom - top
+
   var left = width, right: u16 = 0
-  for edge in edges {
+  for done, edge in edges {
+    invariant every each in edges[..done] { left <= each.left and each.right <= right }
+
     (left, right) = (min(left, edge.left), max(right, edge.right))
   }
 
@@ -140,15 +223,25 @@ fn draw_strip(width: u16, top: u16, bottom: u16, edges: [Edge]) -> PackedStrip {
 
 // Marks each pixel at which a row changes between outside and inside, and then fills between them.
 simd fn Canvas.fill_inside(edit self, edges: [Edge], width: u16) {
+  proved require @is_whole() and every edge in edges { @has_room(edge, width) }
+
+  claim never panics
+
   var flips = List.filled(@pixels.size / block_size, u64(0))
   for Edge { start, end, .. } in edges {
+    invariant flips.is_empty() or flips[flips.size - 1] <= 1
+
     // A row through a stretch's upper end counts and one through its lower end doesn't, so a
     // closed outline gives each row an even number of flips.
     (upper, lower) = if start.y < end.y { (start, end) } else { (end, start) }
     rise = lower.y - upper.y
     for y in max(first_pixel_from(upper.y, @bottom), @top)..first_pixel_from(lower.y, @bottom) {
+      invariant flips.is_empty() or flips[flips.size - 1] <= 1
+
       x = upper.x + ((Int(y) * units_per_pixel - upper.y) * (lower.x - upper.x)).ceil_div(rise)
+      prove min(start.x, end.x) <= x <= max(start.x, end.x)
       at = Int(y - @top) * @stride + (first_pixel_from(x, width) - @left)
+      prove 0 <= at <= @pixels.size - block_size
       flips[at >> 6] ^= u64(1) << (at & 63)
     }
   }
@@ -160,6 +253,8 @@ simd fn Canvas.fill_inside(edit self, edges: [Edge], width: u16) {
     store(edit pixels, number * block_size, [side; block_size])
     var rest = word
     while rest != 0 {
+      invariant rest <= word
+
       side = ~side
       at = number * block_size + first_set_bit(rest)
       store(edit pixels, at, [side; block_size])
@@ -176,6 +271,10 @@ inline fn Brush.new(falloff: Falloff) -> Brush {
 
 // A pixel takes a long chain of arithmetic, so several rows are softened side by side.
 simd fn Canvas.soften(edit self, edge: Edge, width: u16) {
+  proved require @is_whole() and @has_room(edge, width)
+
+  claim never panics
+
   segment = Segment(edge.start, edge.end)
   (inner, outer) = (Brush(edge.profile.full().inner), Brush(edge.profile.full().outer))
   spans = edge.spans(segment, @top, width)
@@ -224,6 +323,13 @@ data Spans { starts: [i32; strip_height], ends: [i32; strip_height] }
 
 // In each row, a stretch touches only the groups within `half_run` of its line.
 inline fn Edge.spans(self, segment: Segment, strip_top: u16, width: u16) -> Spans {
+  proved require @left <= @right
+
+  claim every row in 0..strip_height {
+    result.starts[row] >= Int(@left).round_down(group_size)
+      and result.ends[row] <= Int(@right).round_up(group_size)
+  }
+
   is_level = @start.y == @end.y
   slope: F32 = if is_level { 0.0 } else { segment.along_x / segment.along_y }
   half_run = 1.0

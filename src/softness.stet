@@ -70,7 +70,9 @@ pub fn Profile.area(self) -> Int { areas[max(@inner.reach, @outer.reach)] }
 
 const areas = for_each_reach(pixels => pixels * pixels)
 
-fn for_each_reach(measure: fn(F32) -> F32) -> [u32; max_reach + 1] {
+// Makes a table of whole numbers from each reach in pixels. The build works it out, so that reading
+// a file converts no float that could be out of range.
+pub fn for_each_reach(measure: fn(F32) -> F32) -> [u32; max_reach + 1] {
   var all = [u32(0); max_reach + 1]
   for reach, edit item in all {
     item = u32(measure(reach_in_pixels(reach)).to_int() else panic("a reach is finite"))
