@@ -17,8 +17,8 @@ import system
 import ./src/mask as masks
 import ./src/outline_coding { read_outlines, write_outlines }
 import ./src/outline_fit { fit_outlines }
-import ./src/patch_coding { are_faithful, read_patches, write_patches }
-import ./src/patches { Patches }
+import ./src/patch_coding { are_faithful, are_whole, read_patches, write_patches }
+import ./src/patches { Patches, covered }
 import ./src/range_coder { Decoder, Encoder, Malformed }
 import ./src/raster { Plan, Raster }
 
@@ -33,6 +33,7 @@ pub type BadMask = masks.BadMask
 
 // A stored matte that's ready to render.
 pub type Matte { raster: Raster, patches: Patches, pub readonly tolerance: u8 }
+  claim are_whole(@raster, @patches, @raster.width, @raster.height)
 
 pub type DecodeError = not_a_matte | unknown_version(u8) | damaged | too_many_pixels(Int)
 
@@ -86,6 +87,9 @@ fn reads_back(file: [u8], mask: Mask, tolerance: u8) -> Bool {
 // comes from someone else.
 pub fn decode(file: [u8], max_pixels: Size = system.default_decode_limit) -> Matte
     fails DecodeError {
+  claim never panics
+  claim terminates
+
   if not file.starts_with(magic) { fail :not_a_matte }
   if file.size < header_size + checksum_size { fail :damaged }
   if file[4] != version { fail :unknown_version(file[4]) }
@@ -110,11 +114,28 @@ pub fn Matte.width(self) -> Size { @raster.width }
 
 pub fn Matte.height(self) -> Size { @raster.height }
 
+// The pixel that a matte shows. It's only for claims.
+pub spec fn Matte.pixel(self, x: Int, y: Int) -> u8 {
+  require 0 <= x < @width(), 0 <= y < @height()
+
+  covered(@raster.pixel(x, y), x, @patches.rows()[y])
+}
+
+// The pixel that its outlines draw by themselves.
+pub spec fn Matte.unpatched_pixel(self, x: Int, y: Int) -> u8 {
+  require 0 <= x < @width(), 0 <= y < @height()
+
+  @raster.pixel(x, y)
+}
+
 // Fills `row` with scanline y. Rows can be rendered in any order.
 pub simd fn Matte.render_row(self, y: Int, edit row: [u8]) {
   require 0 <= y < @height(), row.size == @width()
 
+  claim never panics
+  claim terminates
   claim never allocates
+  claim every x in 0..row.size { row[x] == @pixel(x, y) }
 
   @raster.draw_row(y, edit row)
   @patches.draw_row(y, edit row)
@@ -124,15 +145,22 @@ pub simd fn Matte.render_row(self, y: Int, edit row: [u8]) {
 pub simd fn Matte.render_unpatched_row(self, y: Int, edit row: [u8]) {
   require 0 <= y < @height(), row.size == @width()
 
+  claim never panics
+  claim terminates
+  claim every x in 0..row.size { row[x] == @unpatched_pixel(x, y) }
+
   @raster.draw_row(y, edit row)
 }
 
 // Renders every scanline.
 pub fn Matte.render(self) -> Mask {
+  claim never panics
+  claim terminates
+
   Mask.filled_by_row(@raster.width, @raster.height, (y, edit row) => @render_row(y, edit row))
 }
 
 // How many straight stretches the outlines have.
 pub fn Matte.stretch_count(self) -> Size { @raster.stretch_count() }
 
-pub fn Matte.patched_pixel_count(self) -> Size { @patches.pixel_count() }
+pub fn Matte.patched_pixel_count(self) -> Size { @patches.pixel_count }

@@ -7,13 +7,15 @@
 import masks { bitmask_x32 }
 import parallel
 import ./mask { Mask, clear }
-import ./patch_model { Lines, Model }
+import ./patch_model { BlockContext, Lines, Model }
 import ./patches { Patches, block_size }
 import ./range_coder { Decoder, Encoder, Malformed }
 import ./raster { Plan, Raster, slab_height }
 import ./rounding { is_faithful, patch_level }
 
 pub simd fn write_patches(edit encoder: Encoder, mask: Mask, raster: Raster, tolerance: u8) {
+  proved require raster.width == mask.width and raster.drawn_height() == mask.height
+
   var model = Model(tolerance), lines = Lines(raster.width)
   for y, is_patched in unfaithful_rows(mask, raster, tolerance) {
     encoder.put_bit(edit model.row_odds(lines, y), is_patched)
@@ -41,6 +43,10 @@ pub simd fn write_patches(edit encoder: Encoder, mask: Mask, raster: Raster, tol
 const rows_per_pass = 32
 
 simd fn unfaithful_rows(mask: Mask, raster: Raster, tolerance: u8) -> List<Bool> {
+  proved require raster.width == mask.width and raster.drawn_height() == mask.height
+
+  claim never panics
+
   var found = List.filled(mask.height, false)
   found.parallel_chunks(rows_per_pass, (top, edit rows) => {
     var drawn = List.filled(mask.width, clear)
@@ -96,21 +102,28 @@ simd fn write_block(
 // Draws the outlines and reads their patches. Patches can only be read in order, on one core, so
 // the others draw the next slab meanwhile.
 pub fn read_patches(edit decoder: Decoder, plan: Plan, tolerance: u8) -> (Raster, Patches) {
+  claim never panics
+  claim terminates
+  claim if succeeds { are_whole(result.0, result.1, plan.width, plan.height) }
+
   var raster = plan.blank()
   var reader = Reader {
     model: Model(tolerance),
     lines: Lines(raster.width),
-    patches: Patches(raster.height),
+    patches: Patches(raster.width, raster.height),
   }
 
   var done = 0
-  if decoder.bytes_left() < overlap_bytes {
-    for slab in take parallel.filled_by(plan.slab_count(), slab => plan.draw(slab)) {
-      raster.add_slab(slab)
-    }
+  if decoder.bytes_left() < overlap_bytes or plan.slab_count() == 0 {
+    raster = plan.raster()
   } else {
-    if plan.slab_count() > 0 { raster.add_slab(plan.draw(0)) }
+    raster.add_slab(plan.draw(0))
     for next in 1..plan.slab_count() {
+      invariant raster.width == plan.width
+        and raster.height == plan.height
+        and raster.slab_count() == next
+      invariant done == (next - 1) * slab_height and reader.is_at(raster, done)
+
       (_, slab) = parallel.both_complete(
         () => reader.read_rows(edit decoder, raster, done, next * slab_height),
         () => plan.draw(next),
@@ -127,17 +140,48 @@ pub fn read_patches(edit decoder: Decoder, plan: Plan, tolerance: u8) -> (Raster
   (raster, patches)
 }
 
+pub spec fn are_whole(raster: Raster, patches: Patches, width: u16, height: u16) -> Bool {
+  raster.width == width
+    and raster.height == height
+    and raster.drawn_height() == height
+    and patches.width == width
+    and patches.rows().size == height
+}
+
 // With fewer bytes of patches than this, it's quicker to have every core draw, and then read them.
 const overlap_bytes = 500
 
 data Reader { model: Model, lines: Lines, patches: Patches }
 
+spec fn Reader.is_at(self, raster: Raster, y: Int) -> Bool {
+  @is_in(raster, y)
+    and @patches.open_row() == []
+    and @lines.last_patched_row < y
+    and (y > 0 or @lines.last_patched_row == -1)
+}
+
+spec fn Reader.is_in(self, raster: Raster, y: Int) -> Bool {
+  @lines.width == raster.width and @patches.width == raster.width and @patches.rows().size == y
+}
+
 simd fn Reader.read_rows(edit self, edit decoder: Decoder, raster: Raster, top: Int, bottom: Int) {
+  proved require @is_at(raster, top) and top <= bottom <= raster.drawn_height()
+
+  claim never panics
+  claim terminates
+  claim if succeeds { @is_at(raster, bottom) }
+
   for y in top..bottom {
+    invariant @is_at(raster, y)
+
     if decoder.bit(edit @model.row_odds(@lines, y)) {
       @lines.start_row(raster, y)
       var number = find_patched_block(edit decoder, edit @model, @lines.block_contexts(), 0, false)
       while number * block_size < raster.width {
+        invariant @is_in(raster, y) and @lines.last_patched_row == y
+        invariant @patches.open_row().size <= number <= @lines.block_contexts().size
+        decreases @lines.block_contexts().size - number
+
         x = u16(number * block_size)
         has_patch = @read_block(edit decoder, x, min(raster.width - x, block_size))
         contexts = @lines.block_contexts()
@@ -153,10 +197,16 @@ simd fn Reader.read_rows(edit self, edit decoder: Decoder, raster: Raster, top: 
 simd fn find_patched_block(
   edit source: Decoder,
   edit model: Model,
-  contexts: [u8],
+  contexts: [BlockContext],
   start: Size,
   follows_patch: Bool,
 ) -> Size {
+  proved require start <= contexts.size
+
+  claim never panics
+  claim terminates
+  claim if succeeds { start <= result <= contexts.size }
+
   var number = start
   if follows_patch and number < contexts.size {
     if source.bit(edit model.block_odds(contexts[number], true)) { return number }
@@ -183,11 +233,20 @@ simd fn find_patched_block(
 // Returns whether any pixel was patched. It's always so in a file that `write_patches` wrote.
 simd fn Reader.read_block(edit self, edit source: Decoder, x: u16, size: Size) -> Bool {
   require size <= block_size
+  proved require x < @lines.width and @patches.width == @lines.width
+
+  claim never panics
+  claim terminates
+  claim @patches.rows() == (old @patches).rows()
+    and @patches.open_row().size <= (old @patches).open_row().size + 1
 
   var decoder = source, block = @lines.block_at(x, @model), left = @lines.left_of(x, @model)
   repeats = @lines.repeats_at(x, block, @model)
   var k: Size = 0, patched: Size = 0
   while k < size {
+    invariant patched <= k <= block_size
+    decreases block_size - k
+
     var level = 0
     if repeats.starts_at(block, k, left) {
       (end, reason) = @model.read_repeats(edit decoder, repeats, k)

@@ -23,7 +23,7 @@ test "patches cover just the pixels that are too far off, and round them" {
   var row = [u8(1); 7]
   patches = read_back(written(mask, blank, 8), Plan(7, 1, []), 8)
   patches.draw_row(0, edit row)
-  expect row == [0, 0, 17, 34, 0, 255, 255] and patches.pixel_count() == 4
+  expect row == [0, 0, 17, 34, 0, 255, 255] and patches.pixel_count == 4
 }
 
 test "a patch doesn't run on into the next row" {
@@ -60,7 +60,7 @@ test "patches mend specks on and around outlines" (seed: u32, tolerance: u8, spe
     expect are_faithful(mask.row(y), row, tolerance)
   }
 
-  expect patches.pixel_count() == misses
+  expect patches.pixel_count == misses
 }
 
 test "a level that's out of range is refused" {
@@ -114,7 +114,7 @@ test "any bytes are read as the plain version reads them" (seed: u32) {
     }
 
     patches = read_back(bytes, plan, tolerance)
-    expect patches.pixel_count() == expected.pixel_count()
+    expect patches.pixel_count == expected.pixel_count()
     for y in 0..3 {
       var row = [u8(0); 40]
       drawn.draw_row(y, edit row)

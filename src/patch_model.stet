@@ -73,6 +73,12 @@ pub fn Model.new(tolerance: u8) -> Model {
 // lists have spare items at both ends, so that everything has neighbors.
 data Line { drawn: List<u8>, shown: List<u8>, has_patch: List<Bool> }
 
+spec fn Line.has_width(self, width: u16) -> Bool {
+  @drawn.size == margin + width + margin
+    and @shown.size == @drawn.size
+    and @has_patch.size == Int(width).ceil_div(block_size) + 2
+}
+
 const margin = 64
 
 fn Line.new(width: u16) -> Line {
@@ -85,21 +91,41 @@ fn Line.new(width: u16) -> Line {
 }
 
 simd fn Line.draw(edit self, raster: Raster, y: Int) {
+  proved require @has_width(raster.width) and 0 <= y < raster.drawn_height()
+
+  claim never panics
+  claim @has_width(raster.width)
+
   raster.draw_row(y, edit @drawn[margin..margin + Int(raster.width)])
   @shown.copy_from(@drawn)
   @has_patch.fill(false)
 }
 
 // The row that's being coded, and the one above it.
-pub type Lines { last_patched_row: Int = -1, above: Line, current: Line, block_contexts: List<u8> }
+pub type Lines {
+  pub readonly width: u16,
+  pub readonly last_patched_row: Int = -1,
+  above: Line,
+  current: Line,
+  block_contexts: List<BlockContext>,
+}
+  claim @above.has_width(@width) and @current.has_width(@width)
+  claim @block_contexts.size == Int(@width).ceil_div(block_size)
+
+pub type BlockContext = u8 where it < 16
 
 pub fn Lines.new(width: u16) -> Lines {
-  block_contexts = List.filled(Int(width).ceil_div(block_size), u8(0))
-  Lines { above: Line(width), current: Line(width), block_contexts }
+  block_contexts = List<BlockContext>.filled(Int(width).ceil_div(block_size), 0)
+  Lines { width, above: Line(width), current: Line(width), block_contexts }
 }
 
 // Rows with no patches are skipped, so the one above may have to be drawn too.
 pub fn Lines.start_row(edit self, raster: Raster, y: Int) {
+  proved require raster.width == @width and 0 <= y < raster.drawn_height()
+  proved require y > 0 or @last_patched_row == -1
+
+  claim never panics
+
   if @last_patched_row == y - 1 {
     swap(edit @above, edit @current)
   } else {
@@ -116,8 +142,11 @@ pub fn Lines.start_row(edit self, raster: Raster, y: Int) {
 }
 
 // Patches are likely near other patches, and where the outlines pass.
-simd fn find_block_contexts(drawn: [u8], above: [Bool], edit contexts: [u8]) {
+simd fn find_block_contexts(drawn: [u8], above: [Bool], edit contexts: [BlockContext]) {
   require above.size == contexts.size + 2
+  proved require contexts.size == drawn.size.ceil_div(block_size)
+
+  claim never panics
 
   for block, edit context in contexts[..drawn.size / block_size] {
     pixels = drawn.chunk(block, block_size)
@@ -142,9 +171,9 @@ pub inline fn Model.row_odds(self, lines: Lines, y: Int) -> edit Odds {
 }
 
 // Each block's context for `block_odds`.
-pub inline fn Lines.block_contexts(self) -> [u8] { @block_contexts }
+pub inline fn Lines.block_contexts(self) -> [BlockContext] { @block_contexts }
 
-pub inline fn Model.block_odds(self, context: u8, follows_patch: Bool) -> edit Odds {
+pub inline fn Model.block_odds(self, context: BlockContext, follows_patch: Bool) -> edit Odds {
   @blocks[16 * Int(follows_patch) + context]
 }
 

@@ -65,10 +65,15 @@ spec fn are_strips(strips: [List<Edge>], width: u16, height: u16) -> Bool {
 }
 
 pub fn Raster.new(width: u16, height: u16, outlines: [Outline]) -> Raster {
-  claim result.width == width and result.height == height and result.drawn_height() == height
+  Plan(width, height, outlines).raster()
+}
 
-  plan = Plan(width, height, outlines)
-  Raster { ..plan.blank(), slabs: parallel.filled_by(plan.slab_count(), slab => plan.draw(slab)) }
+pub fn Plan.raster(self) -> Raster {
+  claim never panics
+  claim terminates
+  claim result.width == @width and result.height == @height and result.drawn_height() == @height
+
+  Raster { ..@blank(), slabs: parallel.filled_by(@slab_count(), slab => @draw(slab)) }
 }
 
 pub simd fn Plan.new(width: u16, height: u16, outlines: [Outline]) -> Plan {
