@@ -89,6 +89,9 @@ pub fn decode(file: [u8], max_pixels: Size = system.default_decode_limit) -> Mat
     fails DecodeError {
   claim never panics
   claim terminates
+  claim if succeeds {
+    is_sealed(file) and result.width() * result.height() <= max_pixels
+  }
 
   if not file.starts_with(magic) { fail :not_a_matte }
   if file.size < header_size + checksum_size { fail :damaged }
@@ -100,6 +103,31 @@ pub fn decode(file: [u8], max_pixels: Size = system.default_decode_limit) -> Mat
   pixel_count = Int(width) * Int(height)
   if pixel_count > max_pixels { fail :too_many_pixels(pixel_count) }
   read_body(file[header_size..body_end], width, height, tolerance) catch _ { fail :damaged }
+}
+
+// Whether a file ends with the checksum of the rest.
+pub spec fn is_sealed(file: [u8]) -> Bool {
+  file.size >= header_size + checksum_size
+    and crc.crc32_of(0, file[..file.size - 4]) == little_endian(file[file.size - 4..])
+}
+
+// If any one byte of a sound file is changed, the file is refused.
+pub proof fn a_changed_byte_is_refused(file: [u8], damaged: [u8], at: Int, byte: u8, limit: Size) {
+  require is_sealed(file), 0 <= at < file.size, byte != file[at]
+  require damaged == file.with_item_at(at, byte)
+
+  claim decode(damaged, limit) fails _
+
+  body_end = file.size - checksum_size
+  if at < body_end {
+    crc.crc32_shows_change(0, file[..body_end], at, byte)
+    prove damaged[..body_end] == file[..body_end].with_item_at(at, byte)
+    prove damaged[body_end..] == file[body_end..]
+  } else {
+    prove damaged[..body_end] == file[..body_end]
+  }
+
+  prove not is_sealed(damaged)
 }
 
 fn read_body(body: [u8], width: u16, height: u16, tolerance: u8) -> Matte fails Malformed {
