@@ -2,6 +2,8 @@
 //
 // The range is kept between 2^32 and 2^48, and moves through the stream two bytes at a time.
 
+part range_reading
+
 const window_bytes = 6
 const full_range = 1 << 48
 const least_range = 1 << 32
@@ -10,14 +12,17 @@ const least_range = 1 << 32
 pub data Malformed {}
 
 // What one kind of choice has been so far: the chance in 65,536 that the next is true.
-pub type Odds { chance: u16 = 1 << 15, seen: Seen = 0 }
+pub type Odds { chance: Chance = 1 << 15, seen: Seen = 0 }
 
+type Chance = u16 where it > 0
 type Seen = u16 where it <= settled
 
 pub fn Odds.new() -> Odds { Odds {} }
 
 // It learns quickly at first, since a file is short, and then settles.
 inline fn Odds.learn(edit self, bit: Bool) {
+  claim self == (old self).after(bit)
+
   if @seen >= settled {
     @move_toward(bit, (settled + 1).bit_width())
   } else {
@@ -29,7 +34,7 @@ inline fn Odds.learn(edit self, bit: Bool) {
 const settled = 63
 
 inline fn Odds.move_toward(edit self, bit: Bool, shift: Int) {
-  require 0 <= shift <= 8
+  require 1 <= shift <= 8
 
   @chance = if bit { @chance + (~@chance >> shift) } else { @chance - (@chance >> shift) }
 }
@@ -49,10 +54,26 @@ pub type NumberOdds {
 pub fn NumberOdds.new() -> NumberOdds { NumberOdds {} }
 
 pub type Encoder { bytes: List<u8> = [], low: Int = 0, range: Int = full_range }
+  claim least_range <= @range <= full_range and has_room_to_carry(@bytes, @low, @range)
+
+// Whether all of low..low + range carries at most 1 into the bytes, and never out of the first.
+spec fn has_room_to_carry(bytes: [u8], low: Int, range: Int) -> Bool {
+  0 <= low
+    and low + range <= 2 * full_range
+    and (low + range <= full_range or big_endian(bytes) + 1 < pow256(bytes.size))
+}
 
 pub fn Encoder.new() -> Encoder { Encoder {} }
 
 pub inline fn Encoder.put_bit(edit self, edit odds: Odds, bit: Bool) {
+  claim never panics
+  claim every stream: [u8] {
+    if @leads_to(stream) {
+      (old self).leads_to(stream)
+        and (old self).reader(stream).plain_bit(old odds) == (bit, odds, @reader(stream))
+    }
+  }
+
   share = (@range >> 16) * odds.chance
   if bit {
     odds.learn(true)
@@ -64,7 +85,7 @@ pub inline fn Encoder.put_bit(edit self, edit odds: Odds, bit: Bool) {
   }
 
   if @range < least_range {
-    @shift_out()
+    @low = shift_out(edit @bytes, @low)
     @range <<= 16
   }
 }
@@ -95,32 +116,79 @@ simd fn Encoder.put_nonzero(edit self, edit odds: NumberOdds, number: Int) {
 }
 
 pub fn Encoder.finish(take self) -> List<u8> {
-  for _ in 0..window_bytes / 2 { @shift_out() }
-  @bytes
+  claim never panics
+  claim (old self).leads_to(result) and (old self).reader(result).is_at_end()
+
+  var bytes = take @bytes, low = @low
+  for _ in 0..window_bytes / 2 { low = shift_out(edit bytes, low) }
+  bytes
 }
 
 // Writes the top two bytes of `low`, after carrying into the bytes that are already written.
-fn Encoder.shift_out(edit self) {
-  if @low >= full_range {
-    for at in reverse 0..@bytes.size {
-      @bytes[at] +%= 1
-      if @bytes[at] != 0 { break }
+// Returns the rest of it, moved up.
+fn shift_out(edit bytes: List<u8>, low: Int) -> Int {
+  proved require has_room_to_carry(bytes, low, 1)
+
+  claim never panics
+  claim bytes.size == old bytes.size + 2 and result == low % least_range * 65_536
+  claim big_endian(bytes) == big_endian(old bytes) * 65_536 + low / least_range
+
+  if low >= full_range { carry_into(edit bytes) }
+  bytes.put_be16(u16.wrap(low >> 32))
+  (low % least_range) << 16
+}
+
+inline fn carry_into(edit bytes: [u8]) {
+  proved require big_endian(bytes) + 1 < pow256(bytes.size)
+
+  claim big_endian(bytes) == big_endian(old bytes) + 1
+
+  for at in reverse 0..bytes.size {
+    invariant bytes[..at] == (old bytes)[..at]
+    invariant every k in at..bytes.size { (old bytes)[k] == 255 and bytes[k] == 0 }
+
+    bytes[at] +%= 1
+    if bytes[at] != 0 {
+      proof carried(old bytes, bytes, at)
+      return
     }
   }
 
-  @bytes.put_be16(u16.wrap(@low >> 32))
-  @low = (@low % least_range) << 16
+  proof all_ones(old bytes)
+}
+
+proof fn carried(before: [u8], after: [u8], at: Int) {
+  require after.size == before.size, 0 <= at < before.size
+  require after[..at] == before[..at], after[at] == before[at] + 1
+  require every k in at + 1..before.size { before[k] == 255 and after[k] == 0 }
+  decreases before.size
+
+  claim big_endian(after) == big_endian(before) + 1
+
+  if at < before.size - 1 {
+    carried(before[..before.size - 1], after[..after.size - 1], at)
+  }
+}
+
+proof fn all_ones(bytes: [u8]) {
+  require every byte in bytes { byte == 255 }
+
+  claim big_endian(bytes) + 1 == pow256(bytes.size)
 }
 
 pub type Decoder { rest: [u8], code: u64, range: u64 } where code < range <= full_range
 
 pub fn Decoder.new(bytes: [u8]) -> Decoder fails Malformed {
+  claim if Encoder().leads_to(bytes) { succeeds and result == Encoder().reader(bytes) }
+
   if bytes.size < window_bytes { fail Malformed {} }
   code = (u64(bytes.load_be32(0)) << 16) | bytes.load_be16(4)
   Decoder { rest: bytes[window_bytes..], code, range: full_range }
 }
 
 pub inline fn Decoder.bit(edit self, edit odds: Odds) -> Bool fails Malformed {
+  claim (old self).plain_bit(old odds) == if succeeds { some((result, odds, self)) } else { none }
+
   share = (@range >> 16) * odds.chance
   if @code < share {
     odds.learn(true)
@@ -138,6 +206,8 @@ pub inline fn Decoder.bit(edit self, edit odds: Odds) -> Bool fails Malformed {
 
 // The same with no branch, for a bit that the processor couldn't guess.
 pub inline fn Decoder.uncertain_bit(edit self, edit odds: Odds) -> Bool fails Malformed {
+  claim (old self).plain_bit(old odds) == if succeeds { some((result, odds, self)) } else { none }
+
   bit = @split((@range >> 16) * odds.chance)
   shift = (odds.seen + 1).bit_width()
   (raised, lowered) = (odds.chance + (~odds.chance >> shift), odds.chance - (odds.chance >> shift))
@@ -145,7 +215,11 @@ pub inline fn Decoder.uncertain_bit(edit self, edit odds: Odds) -> Bool fails Ma
   bit
 }
 
-pub inline fn Decoder.even_bit(edit self) -> Bool fails Malformed { @split((@range >> 16) << 15) }
+pub inline fn Decoder.even_bit(edit self) -> Bool fails Malformed {
+  claim (old self).plain_even_bit() == if succeeds { some((result, self)) } else { none }
+
+  @split((@range >> 16) << 15)
+}
 
 inline fn Decoder.split(edit self, share: u64) -> Bool fails Malformed {
   require share <= @range
