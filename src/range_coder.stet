@@ -92,27 +92,98 @@ pub inline fn Encoder.put_bit(edit self, edit odds: Odds, bit: Bool) {
 
 // Writes a bit that's as likely to be true as false.
 pub fn Encoder.put_even_bit(edit self, bit: Bool) {
+  claim never panics
+  claim every stream: [u8] {
+    if @leads_to(stream) {
+      (old self).leads_to(stream)
+        and (old self).reader(stream).plain_even_bit() == (bit, @reader(stream))
+    }
+  }
+
   var even = Odds {}
   @put_bit(edit even, bit)
 }
 
-pub inline fn Encoder.put_number(edit self, edit odds: NumberOdds, number: Int) {
-  require -(1 << max_number_width) < number < 1 << max_number_width
+pub inline fn Encoder.put_number(edit self, edit odds: NumberOdds, number: Number) {
+  claim never panics
+  claim every stream: [u8] {
+    if @leads_to(stream) {
+      (old self).leads_to(stream)
+        and (old self).reader(stream).plain_number(old odds) == (number, odds, @reader(stream))
+    }
+  }
 
   @put_bit(edit odds.is_zero, number == 0)
   if number != 0 { @put_nonzero(edit odds, number) }
 }
 
-simd fn Encoder.put_nonzero(edit self, edit odds: NumberOdds, number: Int) {
-  require -(1 << max_number_width) < number < 1 << max_number_width
+simd fn Encoder.put_nonzero(edit self, edit odds: NumberOdds, number: Number) {
+  proved require number != 0
+
+  claim never panics
+  claim every stream: [u8] {
+    if @leads_to(stream) {
+      (old self).leads_to(stream)
+        and (old self).reader(stream).plain_nonzero(old odds) == (number, odds, @reader(stream))
+    }
+  }
 
   @put_bit(edit odds.is_negative, number < 0)
   width = number.abs().bit_width()
-  for tried in 1..=min(width, max_number_width - 1) {
-    @put_bit(edit odds.is_wider[tried], tried < width)
+  @put_width(edit odds, width)
+  @put_digits(number.abs(), width - 1)
+}
+
+inline fn Encoder.put_width(edit self, edit odds: NumberOdds, width: Int) {
+  require 0 < width <= max_number_width
+
+  claim never panics
+  claim every stream: [u8] {
+    if @leads_to(stream) {
+      (old self).leads_to(stream)
+        and (old self).reader(stream).plain_width(old odds, 1) == (width, odds, @reader(stream))
+    }
   }
 
-  for place in reverse 0..width - 1 { @put_even_bit((number.abs() >> place) & 1 == 1) }
+  for tried in 1..width {
+    invariant every stream: [u8] {
+      if @leads_to(stream) {
+        (old self).leads_to(stream)
+          and (old self).reader(stream).plain_width(old odds, 1)
+            == @reader(stream).plain_width(odds, tried)
+      }
+    }
+
+    @put_bit(edit odds.is_wider[tried], true)
+  }
+
+  if width < max_number_width { @put_bit(edit odds.is_wider[width], false) }
+}
+
+// Writes all of a number's bits but the highest.
+inline fn Encoder.put_digits(edit self, number: Size, count: Int) {
+  require 0 <= count < max_number_width
+  proved require number >> count == 1
+
+  claim never panics
+  claim every stream: [u8] {
+    if @leads_to(stream) {
+      (old self).leads_to(stream)
+        and (old self).reader(stream).plain_digits(1, count) == (number, @reader(stream))
+    }
+  }
+
+  for place in reverse 0..count {
+    invariant every stream: [u8] {
+      if @leads_to(stream) {
+        (old self).leads_to(stream)
+          and (old self).reader(stream).plain_digits(1, count)
+            == @reader(stream).plain_digits(number >> place, place)
+      }
+    }
+
+    @put_even_bit((number >> place) & 1 == 1)
+  }
 }
 
 pub fn Encoder.finish(take self) -> List<u8> {
@@ -242,20 +313,36 @@ inline fn Decoder.refill(edit self) fails Malformed {
 }
 
 pub inline fn Decoder.number(edit self, edit odds: NumberOdds) -> Number fails Malformed {
+  claim (old self).plain_number(old odds)
+    == if succeeds { some((result, odds, self)) } else { none }
+
   if @is_zero(edit odds) { 0 } else { @nonzero(edit odds) }
 }
 
 // Reads the first part of a number. If it's false, `nonzero` reads the rest.
 pub inline fn Decoder.is_zero(edit self, edit odds: NumberOdds) -> Bool fails Malformed {
+  claim (old self).plain_is_zero(old odds)
+    == if succeeds { some((result, odds, self)) } else { none }
+
   @bit(edit odds.is_zero)
 }
 
 pub inline fn Decoder.nonzero(edit self, edit odds: NumberOdds) -> Number fails Malformed {
+  claim (old self).plain_nonzero(old odds)
+    == if succeeds { some((result, odds, self)) } else { none }
+
   is_negative = @uncertain_bit(edit odds.is_negative)
   var width = 1, magnitude = 1
-  while width < max_number_width and @bit(edit odds.is_wider[width]) { width += 1 }
+  spec whole_width = @plain_width(odds, 1)
+  while width < max_number_width and @bit(edit odds.is_wider[width]) {
+    invariant @plain_width(odds, width) == whole_width
+
+    width += 1
+  }
+
+  spec whole_digits = @plain_digits(1, width - 1)
   for read in 1..width {
-    invariant 1 <= magnitude < 1 << read
+    invariant 1 <= magnitude < 1 << read and @plain_digits(magnitude, width - read) == whole_digits
 
     magnitude = 2 * magnitude + Int(@even_bit())
   }
