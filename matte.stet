@@ -55,7 +55,10 @@ pub fn encode(mask: Mask, tolerance: u8) -> List<u8> {
 
   outlines = fit_outlines(mask, tolerance)
   var encoder = Encoder()
-  write_outlines(edit encoder, outlines)
+  write_outlines(edit encoder, outlines, mask.width, mask.height) catch _ {
+    panic("the fitted outlines are beyond the format's limits")
+  }
+
   write_patches(edit encoder, mask, Raster(mask.width, mask.height, outlines), tolerance)
 
   var file = copy magic.bytes

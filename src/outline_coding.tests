@@ -1,15 +1,28 @@
+import ../test/plain/compare
+import ../test/plain/outline_coding as plain
+import ../test/plain/range_coder as plain_coder
 import ./softness { hard_edge }
 
-fn written(outlines: [Outline]) -> List<u8> {
+fn written(outlines: [Outline], width: u16, height: u16) -> List<u8> {
   var encoder = Encoder()
-  write_outlines(edit encoder, outlines)
+  write_outlines(edit encoder, outlines, width, height)
   encoder.finish()
 }
 
+// The plain writer takes any outlines, so the reader gets to see those that ours refuses.
 fn round_trip(outlines: [Outline], width: u16, height: u16) -> List<Outline> {
-  bytes = written(outlines)
+  var encoder = plain_coder.Encoder()
+  plain.write_outlines(edit encoder, compare.plain_outlines(outlines))
+  bytes = encoder.finish()
   var decoder = Decoder(bytes)
-  read_outlines(edit decoder, width, height)
+  found = read_outlines(edit decoder, width, height) catch e {
+    expect written(outlines, width, height) fails Malformed {}
+    fail e
+  }
+
+  ours = written(outlines, width, height) catch _ { panic("only the writer refused them") }
+  expect ours == bytes
+  found
 }
 
 fn polygon(corners: [(Int, Int)]) -> Outline {
@@ -42,7 +55,7 @@ test "a step around a circle takes under a byte" {
     (64 * x, 64 * (500.0 + 400.0 * angle.sin()).to_int_clamped(0, 999))
   }))
 
-  expect written([circle]).size < 200
+  expect written([circle], 999, 999).size < 200
 }
 
 test "outlines that no mask could have are refused" {
