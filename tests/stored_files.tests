@@ -55,6 +55,10 @@ test "it gives them in the plain version too" {
   stored.expect_picture(plain.decode(stored.file()))
 }
 
+test "the plain version refuses a file that has no room for a body" {
+  expect plain.decode(Stored.box.file()[..each(0..=14)]) fails _
+}
+
 test "the stored box is still a solid box" {
   shown = matte.decode(Stored.box.file()).render()
   for y in 0..1080 {

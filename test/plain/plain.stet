@@ -25,8 +25,9 @@ pub fn encode(mask: Mask, tolerance: u8) -> List<u8> {
   file
 }
 
-// Reads a file whose header and checksum are known to be sound.
+// Reads a file, without looking at its name, its version or its checksum.
 pub fn decode(file: [u8]) -> Picture fails Malformed {
+  if file.size < 14 { fail Malformed {} }
   (width, height, tolerance) = (file.load_le16(5), file.load_le16(7), file[9])
   var decoder = Decoder(file[10..file.size - 4])
   raster = Raster(width, height, read_outlines(edit decoder, width, height))
