@@ -77,6 +77,7 @@ simd fn write_block(
   tolerance: u8,
 ) {
   require original.size <= block_size
+  proved require x < lines.width
 
   var block = lines.block_at(x, model), left = lines.left_of(x, model)
   for k, pixel in original {
@@ -275,7 +276,7 @@ simd fn Reader.read_block(edit self, edit source: Decoder, x: u16, size: Size) -
       level = guess + decoder.number(edit @model.error_odds(context))
     }
 
-    if not (0 <= level <= @model.top_level) { fail Malformed {} }
+    if not (0 <= level <= @model.tables.top_level) { fail Malformed {} }
     left = block.patch(k, u8(level), @model)
     patched += 1
     k += 1

@@ -1,11 +1,11 @@
 // The odds and guesses by which patches are coded. They come from what's been drawn around a pixel,
 // so the writer and the reader work out the same ones.
 
-part patch_repeats
+part patch_reading, patch_repeats
 
 import ./blocks { load, store }
 import ./mask { clear }
-import ./patches { block_size }
+import ./patches { Patch, block_size, most_blocks }
 import ./range_coder { Decoder, NumberOdds, Odds }
 import ./raster { Raster }
 import ./rounding { from_level, to_level, top_level }
@@ -29,44 +29,80 @@ const sides_bucket_weight = 50
 const up_left_bucket_weight = 10
 const up_right_bucket_weight = 2
 
-// What's been learned so far, and the tables for one tolerance.
+// What's been learned so far.
 pub type Model {
   rows: [Odds; 2] = [Odds(); 2],
   blocks: [Odds; 32] = [Odds(); 32],
   // Only 96 of these are used, and 250 of the next, but a u8 needs no guard as their index.
   pixels: [Odds; 256] = [Odds(); 256],
   errors: [NumberOdds; 256] = [NumberOdds(); 256],
+  pub readonly tables: Tables,
+}
+
+pub fn Model.new(tolerance: u8) -> Model {
+  claim never panics
+  claim terminates
+  claim result.tables.tolerance == tolerance
+
+  Model { tables: Tables(tolerance) }
+}
+
+// What's worked out once for a tolerance.
+pub type Tables {
+  pub readonly tolerance: u8,
   pub readonly top_level: u8,
   // How far apart the levels are, or else 255.
   spacing: u8,
-  levels: [u8; 256] = [0; 256],
-  pixels_of_levels: [u8; 256] = [0; 256],
-  // For each sum of two corrections from -510 up, what it adds to a pixel's context.
-  strengths: [Strength; 1021] = [0; 1021],
-  // The least sums that have each strength above 0.
-  strength_steps: [i16; 2] = [511; 2],
+  levels: [u8; 256],
+  pixels_of_levels: [u8; 256],
+  // The least sums of two corrections that have each strength above 0.
+  strength_steps: [i16; 2],
+  // For each sum from -510 up, what it adds to a pixel's context.
+  strengths: [Strength; 1021],
 }
+  claim @top_level == top_level(@tolerance) and @spacing == from_level(1, @tolerance)
+  claim every pixel in 0..256 { @levels[pixel] == to_level(u8(pixel), @tolerance) }
+  claim every level in 0..256 {
+    @pixels_of_levels[level] == from_level(u8(level), @tolerance)
+  }
+  claim every at in 0..1021 {
+    @strengths[at] == strength_of(i16(at - 510), @strength_steps)
+  }
 
 type Strength = u8 where it <= 4  // It's 0, 2 or 4.
 
-pub fn Model.new(tolerance: u8) -> Model {
-  var model = Model { top_level: top_level(tolerance), spacing: from_level(1, tolerance) }
-  for level in 0..=Int(model.top_level) {
-    model.pixels_of_levels[level] = from_level(u8(level), tolerance)
-  }
+simd fn Tables.new(tolerance: u8) -> Tables {
+  claim result.tolerance == tolerance
+
+  var levels = [u8(0); 256], pixels_of_levels = [u8(0); 256], strength_steps = [i16(511); 2]
+  for level in 0..256 { pixels_of_levels[level] = from_level(u8(level), tolerance) }
+  for pixel in 0..256 { levels[pixel] = to_level(u8(pixel), tolerance) }
 
   // A patch is about to end where the corrections have become small.
   for pixel in reverse 0..256 {
-    level = to_level(u8(pixel), tolerance)
-    model.levels[pixel] = level
-    for step in 0..min(level, 2) { model.strength_steps[step] = i16(2 * pixel) }
-    for sum in 2 * pixel..=min(2 * pixel + 1, 510) {
-      model.strengths[510 - sum] = 2 * min(level, 2)
-      model.strengths[510 + sum] = 2 * min(level, 2)
-    }
+    for step in 0..min(levels[pixel], 2) { strength_steps[step] = i16(2 * pixel) }
   }
 
-  model
+  var strengths: [Strength; 1021] = [0; 1021]
+  for at in 0..1021 { strengths[at] = strength_of(i16(at - 510), strength_steps) }
+  Tables {
+    tolerance,
+    top_level: top_level(tolerance),
+    spacing: from_level(1, tolerance),
+    levels,
+    pixels_of_levels,
+    strength_steps,
+    strengths,
+  }
+}
+
+// Vector code works a strength out, instead of looking in `strengths`.
+inline fn strength_of(sum: i16, steps: [i16; 2]) -> Strength {
+  require -510 <= sum <= 510
+
+  size = max(sum, -sum)
+  [weak, strong] = steps
+  if size >= strong { 4 } else if size >= weak { 2 } else { 0 }
 }
 
 // One row as the outlines draw it and as it's shown, and which of its blocks have patches. The
@@ -77,6 +113,7 @@ spec fn Line.has_width(self, width: u16) -> Bool {
   @drawn.size == margin + width + margin
     and @shown.size == @drawn.size
     and @has_patch.size == Int(width).ceil_div(block_size) + 2
+    and every at in 0..@drawn.size { margin <= at < margin + width or @drawn[at] == clear }
 }
 
 const margin = 64
@@ -94,7 +131,7 @@ simd fn Line.draw(edit self, raster: Raster, y: Int) {
   proved require @has_width(raster.width) and 0 <= y < raster.drawn_height()
 
   claim never panics
-  claim @has_width(raster.width)
+  claim @has_width(raster.width) and self == plain_line(raster.row(y))
 
   raster.draw_row(y, edit @drawn[margin..margin + Int(raster.width)])
   @shown.copy_from(@drawn)
@@ -125,6 +162,7 @@ pub fn Lines.start_row(edit self, raster: Raster, y: Int) {
   proved require y > 0 or @last_patched_row == -1
 
   claim never panics
+  claim self == (old self).at_row(raster, y)
 
   if @last_patched_row == y - 1 {
     swap(edit @above, edit @current)
@@ -147,6 +185,7 @@ simd fn find_block_contexts(drawn: [u8], above: [Bool], edit contexts: [BlockCon
   proved require contexts.size == drawn.size.ceil_div(block_size)
 
   claim never panics
+  claim every number, context in contexts { context == block_context(drawn, above, number) }
 
   for block, edit context in contexts[..drawn.size / block_size] {
     pixels = drawn.chunk(block, block_size)
@@ -201,6 +240,11 @@ pub inline fn Lines.drawn_at(self, x: u16) -> [u8; block_size] {
 }
 
 pub inline fn Lines.block_at(self, x: u16, model: Model) -> Block {
+  proved require x < @width
+
+  claim never panics
+  claim result.drawn == @drawn_at(x) and result.shown == result.drawn
+
   at = margin + Int(x)
   drawn = @drawn_at(x)
   (drawn_above, shown_above) =
@@ -226,44 +270,41 @@ pub inline fn Lines.block_at(self, x: u16, model: Model) -> Block {
   for k in 0..block_size {
     correction = i16(shown_above[k + 1]) - i16(drawn_above[k + 1])
     block.up_corrections[k] = correction
-    block.quiet_contexts[k] = block.contexts[k] + model.strength_of(correction)
+    block.quiet_contexts[k] =
+      block.contexts[k] + strength_of(correction, model.tables.strength_steps)
   }
 
   block
-}
-
-// The same as looking in `strengths`, but for vector code.
-inline fn Model.strength_of(self, sum: i16) -> Strength {
-  require -510 <= sum <= 510
-
-  size = max(sum, -sum)
-  (weak, strong) = (@strength_steps[0], @strength_steps[1])
-  if size >= strong { 4 } else if size >= weak { 2 } else { 0 }
 }
 
 pub inline fn Lines.left_of(self, x: u16, model: Model) -> Left {
   at = margin + Int(x) - 1
   Left {
     pixel: @current.shown[at],
-    level: model.levels[@current.shown[at]],
+    level: model.tables.levels[@current.shown[at]],
     correction: Int(@current.shown[at]) - @current.drawn[at],
   }
 }
 
 // Takes in a block that has patches.
 pub inline fn Lines.patch(edit self, x: u16, shown: [u8; block_size]) {
+  proved require x < @width
+
+  claim never panics
+  claim self == (old self).with_patch(x, shown)
+
   store(edit @current.shown, margin + Int(x), shown)
   @current.has_patch[x / block_size + 1] = true
 }
 
 pub inline fn Block.patch(edit self, k: Lane, level: u8, model: Model) -> Left {
-  pixel = model.pixels_of_levels[level]
+  pixel = model.tables.pixels_of_levels[level]
   @shown[k] = pixel
   Left { pixel, level, correction: Int(pixel) - @drawn[k] }
 }
 
 pub inline fn Model.unpatched(self, block: Block, k: Lane) -> Left {
-  Left { pixel: block.drawn[k], level: @levels[block.drawn[k]], correction: 0 }
+  Left { pixel: block.drawn[k], level: @tables.levels[block.drawn[k]], correction: 0 }
 }
 
 // The odds that a pixel is patched, if the one to its left has no correction.
@@ -273,17 +314,21 @@ pub inline fn Model.quiet_odds(self, block: Block, k: Lane) -> edit Odds {
 
 // The same, if it has one.
 pub inline fn Model.busy_odds(self, block: Block, k: Lane, left: Left) -> edit Odds {
-  @pixels[
-    left_weight
-      + Int(block.contexts[k])
-      + @strengths[510 + left.correction + block.up_corrections[k]]
-  ]
+  @pixels[@busy_context(block, k, left)]
+}
+
+inline fn Model.busy_context(self, block: Block, k: Lane, left: Left) -> Int {
+  strength = @tables.strengths[510 + left.correction + block.up_corrections[k]]
+  left_weight + Int(block.contexts[k]) + strength
 }
 
 // Returns a guess at a patched pixel's level, and the context for the guess's error.
 pub inline fn Model.guess_level(self, block: Block, k: Lane, left: Left) -> (u8, u8) {
-  (up_left, up, up_right) =
-    (@levels[block.up_left[k]], @levels[block.up[k]], @levels[block.up_right[k]])
+  (up_left, up, up_right) = (
+    @tables.levels[block.up_left[k]],
+    @tables.levels[block.up[k]],
+    @tables.levels[block.up_right[k]],
+  )
   up_correction = Int(block.up_corrections[k])
 
   // Within a patch the outlines are no help. At its border, they're off by about as much as nearby.
@@ -292,7 +337,7 @@ pub inline fn Model.guess_level(self, block: Block, k: Lane, left: Left) -> (u8,
   if left.correction != 0 and up_correction != 0 {
     (guess, context) = (max(min(sum - up_left, max(left.level, up)), min(left.level, up)), 1)
   } else {
-    guess = @levels[(left.correction + up_correction + block.drawn[k]).clamp(0, 255)]
+    guess = @tables.levels[(left.correction + up_correction + block.drawn[k]).clamp(0, 255)]
   }
 
   context += Int(buckets[0][510 + sum - 2 * guess])

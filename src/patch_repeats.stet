@@ -22,15 +22,15 @@ pub inline fn Lines.repeats_at(self, x: u16, block: Block, model: Model) -> Repe
     sum = i16(block.up_left[k]) - i16(drawn_left[k]) + block.up_corrections[k]
     is_surrounded = (block.contexts[k] >= under_patch) & (block.up_left[k] != drawn_left[k])
     pixel_contexts[k] = if is_surrounded {
-      left_weight + block.contexts[k] + model.strength_of(sum)
+      left_weight + block.contexts[k] + strength_of(sum, model.tables.strength_steps)
     } else {
       no_repeat
     }
   }
 
   for k in 0..block_size {
-    left = patched_bucket(block.up_left[k], block.up[k], model.spacing)
-    right = patched_bucket(block.up_right[k], block.up[k], model.spacing)
+    left = patched_bucket(block.up_left[k], block.up[k], model.tables.spacing)
+    right = patched_bucket(block.up_right[k], block.up[k], model.tables.spacing)
     error_contexts[k] =
       1 + (sides_bucket_weight + up_left_bucket_weight) * left + up_right_bucket_weight * right
   }
@@ -96,7 +96,7 @@ pub inline fn Model.read_difference(
   block: Block,
   k: Lane,
 ) -> Int {
-  @levels[block.up[k]] + decoder.nonzero(edit @errors[repeats.error_contexts[k]])
+  @tables.levels[block.up[k]] + decoder.nonzero(edit @errors[repeats.error_contexts[k]])
 }
 
 // Patches the pixels in start..end with those above them.
@@ -109,5 +109,5 @@ pub inline fn Block.repeat(edit self, start: Size, end: Size, model: Model) -> L
   }
 
   pixel = @up[end - 1]
-  Left { pixel, level: model.levels[pixel], correction: Int(pixel) - @drawn[end - 1] }
+  Left { pixel, level: model.tables.levels[pixel], correction: Int(pixel) - @drawn[end - 1] }
 }

@@ -49,6 +49,16 @@ pub spec fn Raster.pixel(self, x: Int, y: Int) -> u8 {
   @slabs[y / slab_height].pixel(x, y % slab_height)
 }
 
+pub spec fn Raster.row(self, y: Int) -> [u8] {
+  opaque
+
+  require 0 <= y < @drawn_height()
+
+  claim result.size == @width and every x in 0..Int(@width) { result[x] == @pixel(x, y) }
+
+  range_list(0, @width).map(x => @pixel(x, y))
+}
+
 // Outlines that are ready to draw. Each strip has the stretches that may touch it.
 pub type Plan {
   pub readonly width: u16,
@@ -131,7 +141,7 @@ pub inline fn Raster.draw_row(self, y: Int, edit row: [u8]) {
   proved require y < @drawn_height()
 
   claim never panics
-  claim every x in 0..row.size { row[x] == @pixel(x, y) }
+  claim row == @row(y)
 
   @slabs[y / slab_height].unpack(y % slab_height, edit row)
 }

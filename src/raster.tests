@@ -8,7 +8,7 @@ fn polygon(corners: [(Int, Int)], profile: Profile) -> Outline {
   Outline { stretches: corners.map(((x, y)) => Stretch { start: Point { x, y }, profile }) }
 }
 
-fn Raster.row(self, y: Int) -> List<u8> {
+fn Raster.drawn_row(self, y: Int) -> List<u8> {
   var row = List.filled(@width, u8(77))
   @draw_row(y, edit row)
   row
@@ -18,9 +18,9 @@ test "a hard outline is filled, apart from its hole" {
   box = polygon([(32, 32), (352, 32), (352, 224), (32, 224)], hard_edge)
   hole = polygon([(160, 96), (160, 160), (224, 160), (224, 96)], hard_edge)
   raster = Raster(7, 4, [box, hole])
-  expect raster.row(0) == [0, 0, 0, 0, 0, 0, 0]
-  expect raster.row(1) == [0, 255, 255, 255, 255, 255, 0]
-  expect raster.row(2) == [0, 255, 255, 0, 255, 255, 0]
+  expect raster.drawn_row(0) == [0, 0, 0, 0, 0, 0, 0]
+  expect raster.drawn_row(1) == [0, 255, 255, 255, 255, 255, 0]
+  expect raster.drawn_row(2) == [0, 255, 255, 0, 255, 255, 0]
 }
 
 test "each side of an edge has its own softness" {
@@ -28,7 +28,7 @@ test "each side of an edge has its own softness" {
   four_pixels = Falloff { reach: 65, curve: :linear }
   profile = Profile { inner: two_pixels, outer: four_pixels }
   box = polygon([(352, -999), (999, -999), (999, 999), (352, 999)], profile)
-  expect Raster(10, 1, [box]).row(0) == [0, 0, 16, 48, 80, 112, 159, 223, 255, 255]
+  expect Raster(10, 1, [box]).drawn_row(0) == [0, 0, 16, 48, 80, 112, 159, 223, 255, 255]
 }
 
 // The model as outline.stet describes it, for one pixel, with no index and no rounding.
@@ -88,7 +88,7 @@ test "each pixel is the plain version's, rounded" (seed: u32, is_on_grid: Bool) 
 
   raster = Raster(u16(width), u16(height), outlines)
   for y in 0..height {
-    for x, pixel in raster.row(y) {
+    for x, pixel in raster.drawn_row(y) {
       expect (F64(pixel) - plain_pixel(outlines, x, y)).abs() < 0.51
     }
   }
@@ -116,6 +116,6 @@ test "any outlines give exactly the pixels that they did in the plain version" (
   var row = List.filled(width, u8(0))
   for y in 0..Int(height) {
     expected.draw_row(y, edit row)
-    expect raster.row(y) == row
+    expect raster.drawn_row(y) == row
   }
 }

@@ -1,0 +1,220 @@
+// What the patches' part of a stream means, for proofs. See range_reading.stet.
+//
+// This reads one pixel at a time, with none of the real reader's shortcuts. Each function returns
+// none if the stream runs out, or holds a level that's out of range.
+
+part of patch_model
+
+// Returns each row's blocks, how many pixels are patched, and the decoder that follows them.
+pub spec fn plain_patches(
+  decoder: Decoder,
+  raster: Raster,
+  tolerance: u8,
+) -> ([[Patch]], Int, Decoder)? {
+  require raster.drawn_height() == raster.height
+
+  Reading { decoder, model: Model(tolerance), lines: Lines(raster.width) }.rows(raster, [], 0)
+}
+
+pub spec data Reading { decoder: Decoder, model: Model, lines: Lines }
+
+// Reads the rows that follow those in `done`, which have `count` patched pixels.
+pub spec fn Reading.rows(
+  self,
+  raster: Raster,
+  done: [[Patch]],
+  count: Int,
+) -> ([[Patch]], Int, Decoder)? {
+  require raster.drawn_height() == raster.height
+  decreases raster.height - done.size
+
+  if done.size >= raster.height { return (done, count, @decoder) }
+  (blocks, patched, rest) = try @row(raster, done.size)
+  rest.rows(raster, done + [blocks], count + patched)
+}
+
+pub spec fn Reading.row(self, raster: Raster, y: Int) -> ([Patch], Int, Reading)? {
+  opaque
+
+  require 0 <= y < raster.drawn_height()
+
+  var model = @model
+  context = Int(@lines.last_patched_row == y - 1)
+  (is_patched, odds, decoder) = try @decoder.plain_bit(model.rows[context])
+  model.rows[context] = odds
+  if not is_patched { return ([], 0, Reading { decoder, model, lines: @lines }) }
+  if raster.width != @lines.width { return none }
+  Reading { decoder, model, lines: @lines.at_row(raster, y) }.blocks_after(0, false, [], 0)
+}
+
+// Reads the rest of a row, from the mark of block `number` on.
+pub spec fn Reading.blocks_after(
+  self,
+  number: Int,
+  follows_patch: Bool,
+  done: [Patch],
+  count: Int,
+) -> ([Patch], Int, Reading)? {
+  (found, model, decoder) =
+    try @model.next_marked(@decoder, @lines.block_contexts, number, follows_patch)
+  Reading { decoder, model, lines: @lines }.blocks(found, done, count)
+}
+
+// The same, once that block is known to be marked.
+pub spec fn Reading.blocks(
+  self,
+  number: Int,
+  done: [Patch],
+  count: Int,
+) -> ([Patch], Int, Reading)? {
+  decreases most_blocks - number
+
+  if not (0 <= number < @lines.block_contexts.size) { return (done, count, self) }
+  (added, patched, rest) = try @block(u16(number * block_size))
+  (found, model, decoder) =
+    try rest.model.next_marked(rest.decoder, rest.lines.block_contexts, number + 1, patched > 0)
+  Reading { decoder, model, lines: rest.lines }.blocks(found, done + added, count + patched)
+}
+
+// Finds the first block from `number` on that's marked as patched, or else the number of blocks.
+pub spec fn Model.next_marked(
+  self,
+  decoder: Decoder,
+  contexts: [BlockContext],
+  number: Int,
+  follows_patch: Bool,
+) -> (Int, Model, Decoder)? {
+  decreases contexts.size - number
+
+  claim if result is some((found, _, _)) { found >= number }
+
+  if not (0 <= number < contexts.size) { return (number, self, decoder) }
+  var model = self
+  context = 16 * Int(follows_patch) + contexts[number]
+  (is_marked, odds, rest) = try decoder.plain_bit(@blocks[context])
+  model.blocks[context] = odds
+  if is_marked {
+    (number, model, rest)
+  } else {
+    model.next_marked(rest, contexts, number + 1, false)
+  }
+}
+
+// Reads the marked block at column x, which is only kept if it has a patched pixel.
+pub spec fn Reading.block(self, x: u16) -> ([Patch], Int, Reading)? {
+  opaque
+
+  require x < @lines.width
+
+  block = @lines.block_at(x, @model)
+  first = PixelReading {
+    decoder: @decoder,
+    model: @model,
+    shown: block.drawn,
+    left: @lines.left_of(x, @model),
+    patched: 0,
+  }
+
+  (pixels, patched, model, decoder) = try first.pixels(block, 0, min(@lines.width - x, block_size))
+  if patched == 0 { return ([], 0, Reading { decoder, model, lines: @lines }) }
+  ([Patch { x, pixels }], patched, Reading { decoder, model, lines: @lines.with_patch(x, pixels) })
+}
+
+pub spec data PixelReading {
+  decoder: Decoder,
+  model: Model,
+  shown: [u8; block_size],
+  left: Left,
+  patched: Int,
+}
+
+// Reads a block's pixels in k..size. Returns what the block shows, and how many are patched.
+pub spec fn PixelReading.pixels(
+  self,
+  block: Block,
+  k: Int,
+  size: Int,
+) -> ([u8; block_size], Int, Model, Decoder)? {
+  decreases size - k
+
+  if not (0 <= k < min(size, block_size)) { return (@shown, @patched, @model, @decoder) }
+  (try @pixel(block, k)).pixels(block, k + 1, size)
+}
+
+pub spec fn PixelReading.pixel(self, block: Block, k: Lane) -> PixelReading? {
+  var model = @model
+  context = if @left.correction == 0 {
+    Int(block.quiet_contexts[k])
+  } else {
+    model.busy_context(block, k, @left)
+  }
+
+  (is_patched, odds, decoder) = try @decoder.plain_bit(model.pixels[context])
+  model.pixels[context] = odds
+  if not is_patched {
+    return PixelReading { ..self, decoder, model, left: model.unpatched(block, k) }
+  }
+
+  (guess, error_context) = model.guess_level(block, k, @left)
+  (error, error_odds, rest) = try decoder.plain_number(model.errors[error_context])
+  model.errors[error_context] = error_odds
+  PixelReading { ..self, decoder: rest, model }.with_level(block, k, guess + error)
+}
+
+spec fn PixelReading.with_level(self, block: Block, k: Lane, level: Int) -> PixelReading? {
+  if not (0 <= level <= @model.tables.top_level) { return none }
+  var shown = @shown
+  shown[k] = @model.tables.pixels_of_levels[level]
+  left = Left { pixel: shown[k], level: u8(level), correction: Int(shown[k]) - block.drawn[k] }
+  PixelReading { ..self, shown, left, patched: @patched + 1 }
+}
+
+pub spec fn Lines.at_row(self, raster: Raster, y: Int) -> Lines {
+  opaque
+
+  require raster.width == @width, 0 <= y < raster.drawn_height()
+
+  above = if @last_patched_row == y - 1 or y == 0 {
+    @current
+  } else {
+    plain_line(raster.row(y - 1))
+  }
+
+  block_contexts = range_list(0, @block_contexts.size)
+    .map(number => block_context(raster.row(y), above.has_patch, number))
+  Lines {
+    width: @width,
+    last_patched_row: y,
+    above,
+    current: plain_line(raster.row(y)),
+    block_contexts,
+  }
+}
+
+spec fn plain_line(row: [u8]) -> Line {
+  require row.size <= 65_535
+
+  drawn = repeated_byte(clear, margin) + row + repeated_byte(clear, margin)
+  has_patch = range_list(0, row.size.ceil_div(block_size) + 2).map(_ => false)
+  Line { drawn, shown: drawn, has_patch }
+}
+
+spec fn block_context(drawn: [u8], above: [Bool], number: Int) -> BlockContext {
+  if not (0 <= number < min(drawn.size.ceil_div(block_size), above.size - 2)) { return 0 }
+  (first, end) = (number * block_size, min((number + 1) * block_size, drawn.size))
+  u8(
+    8 * Int(above[number])
+      + 4 * Int(above[number + 1])
+      + 2 * Int(above[number + 2])
+      + Int(has_edge(drawn[first], drawn[end - 1]))
+  )
+}
+
+pub spec fn Lines.with_patch(self, x: u16, pixels: [u8; block_size]) -> Lines {
+  require x < @width
+
+  at = margin + Int(x)
+  shown = @current.shown[..at] + pixels[..] + @current.shown[at + block_size..]
+  has_patch = @current.has_patch.with_item_at(x / block_size + 1, true)
+  Lines { ..self, current: Line { drawn: @current.drawn, shown, has_patch } }
+}
