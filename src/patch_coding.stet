@@ -4,39 +4,150 @@
 // row, and then one for each pixel of such a block. A patched pixel has the difference between its
 // level and a guess.
 
+part patch_needs
+
 import masks { bitmask_x32 }
 import parallel
 import ./mask { Mask, clear }
-import ./patch_model { BlockContext, Lines, Model }
-import ./patches { Patches, block_size }
+import ./patch_model {
+  Block, BlockContext, Lane, Left, Lines, Model, PixelReading, Reading, plain_patches,
+}
+import ./patches { Patch, Patches, block_size, most_blocks }
 import ./range_coder { Decoder, Encoder, Malformed }
 import ./raster { Plan, Raster, slab_height }
-import ./rounding { is_faithful, patch_level }
+import ./rounding { from_level, is_faithful, patch_level, to_level }
 
 pub simd fn write_patches(edit encoder: Encoder, mask: Mask, raster: Raster, tolerance: u8) {
-  proved require raster.width == mask.width and raster.drawn_height() == mask.height
+  proved require raster.width == mask.width
+    and raster.drawn_height() == raster.height == mask.height
+
+  claim never panics
+  claim every stream: [u8] {
+    if encoder.leads_to(stream) {
+      (old encoder).leads_to(stream)
+        and plain_patches((old encoder).reader(stream), raster, tolerance)
+          == (
+            needed_rows(mask, raster, tolerance, mask.height),
+            miss_count(mask, raster, tolerance, mask.height),
+            encoder.reader(stream),
+          )
+    }
+  }
 
   var model = Model(tolerance), lines = Lines(raster.width)
   for y, is_patched in unfaithful_rows(mask, raster, tolerance) {
-    encoder.put_bit(edit model.row_odds(lines, y), is_patched)
-    if not is_patched { continue }
-
-    lines.start_row(raster, y)
-    row = mask.row(y)
-    var follows_patch = false
-    for x in 0..row.size by block_size {
-      original = row[x..].first_items(block_size)
-      has_patch = not is_faithful_at(lines, u16(x), original, tolerance)
-      encoder.put_bit(
-        edit model.block_odds(lines.block_contexts()[x / block_size], follows_patch),
-        has_patch,
-      )
-      if has_patch {
-        write_block(edit encoder, edit model, edit lines, u16(x), original, tolerance)
+    invariant model.tables.tolerance == tolerance and lines.width == raster.width
+    invariant y > 0 or lines.last_patched_row == -1
+    invariant every stream: [u8] {
+      if encoder.leads_to(stream) {
+        (old encoder).leads_to(stream)
+          and plain_patches((old encoder).reader(stream), raster, tolerance)
+            == reading(encoder, model, lines, stream).rows(
+              raster,
+              needed_rows(mask, raster, tolerance, y),
+              miss_count(mask, raster, tolerance, y),
+            )
       }
-
-      follows_patch = has_patch
     }
+
+    write_row(edit encoder, edit model, edit lines, mask, raster, y, is_patched)
+    spec need = need_of(mask, raster, y, tolerance)
+    prove needed_rows(mask, raster, tolerance, y + 1)
+      == needed_rows(mask, raster, tolerance, y) + [need.patches()]
+    prove miss_count(mask, raster, tolerance, y + 1)
+      == miss_count(mask, raster, tolerance, y) + need.misses(0, mask.width)
+  }
+}
+
+inline fn write_row(
+  edit encoder: Encoder,
+  edit model: Model,
+  edit lines: Lines,
+  mask: Mask,
+  raster: Raster,
+  y: Int,
+  is_patched: Bool,
+) {
+  spec need = need_of(mask, raster, y, old model.tables.tolerance)
+
+  proved require raster.width == mask.width == lines.width
+    and 0 <= y < raster.drawn_height() == mask.height
+  proved require y > 0 or lines.last_patched_row == -1
+  proved require is_patched
+    == need_of(mask, raster, y, model.tables.tolerance).has_miss(0, mask.width)
+
+  claim never panics
+  claim model.tables == old model.tables and lines.width == mask.width
+  claim every stream: [u8] {
+    if encoder.leads_to(stream) {
+      (old encoder).leads_to(stream)
+        and reading(old encoder, old model, old lines, stream).row(raster, y)
+          == (need.patches(), need.misses(0, mask.width), reading(encoder, model, lines, stream))
+    }
+  }
+
+  prove need.original == mask.row(y)
+    and need.drawn == raster.row(y)
+    and need.original.size == mask.width
+  encoder.put_bit(edit model.row_odds(lines, y), is_patched)
+  if is_patched {
+    lines.start_row(raster, y)
+    write_blocks(edit encoder, edit model, edit lines, mask.row(y), model.tables.tolerance)
+  } else {
+    proof a_sound_row_needs_nothing(need, Int(mask.width).ceil_div(block_size))
+  }
+}
+
+inline fn write_blocks(
+  edit encoder: Encoder,
+  edit model: Model,
+  edit lines: Lines,
+  row: [u8],
+  tolerance: u8,
+) {
+  proved require row.size == lines.width and model.tables.tolerance == tolerance
+
+  spec need = Need { original: row, drawn: (old lines).drawn_row(), tolerance }
+
+  claim never panics
+  claim model.tables == old model.tables and lines.width == row.size
+  claim every stream: [u8] {
+    if encoder.leads_to(stream) {
+      (old encoder).leads_to(stream)
+        and reading(old encoder, old model, old lines, stream).blocks_after(0, false, [], 0)
+          == (need.patches(), need.misses(0, row.size), reading(encoder, model, lines, stream))
+    }
+  }
+
+  var follows_patch = false
+  for number in 0..row.size.ceil_div(block_size) {
+    invariant model.tables == old model.tables
+      and lines.width == row.size
+      and lines.drawn_row() == need.drawn
+    invariant every stream: [u8] {
+      if encoder.leads_to(stream) {
+        (old encoder).leads_to(stream)
+          and reading(old encoder, old model, old lines, stream).blocks_after(0, false, [], 0)
+            == reading(encoder, model, lines, stream).blocks_after(
+              number,
+              follows_patch,
+              need.blocks(number),
+              need.misses(0, min(number * block_size, row.size)),
+            )
+      }
+    }
+
+    x = u16(number * block_size)
+    has_patch = not is_faithful_at(lines, row, x, tolerance)
+    spec end = min(x + block_size, row.size)
+    prove has_patch == (need.misses(x, end) > 0) by { a_miss_is_counted(need, x, end) }
+    prove need.misses(0, end) == need.misses(0, x) + need.misses(x, end)
+    encoder.put_bit(edit model.block_odds(lines.block_contexts()[number], follows_patch), has_patch)
+    if has_patch {
+      write_block(edit encoder, edit model, edit lines, row, x, tolerance)
+    }
+
+    follows_patch = has_patch
   }
 }
 
@@ -46,6 +157,9 @@ simd fn unfaithful_rows(mask: Mask, raster: Raster, tolerance: u8) -> List<Bool>
   proved require raster.width == mask.width and raster.drawn_height() == mask.height
 
   claim never panics
+  claim result.size == mask.height and every y, is_unfaithful in result {
+    is_unfaithful == need_of(mask, raster, y, tolerance).has_miss(0, mask.width)
+  }
 
   var found = List.filled(mask.height, false)
   found.parallel_chunks(rows_per_pass, (top, edit rows) => {
@@ -59,8 +173,19 @@ simd fn unfaithful_rows(mask: Mask, raster: Raster, tolerance: u8) -> List<Bool>
   found
 }
 
-inline fn is_faithful_at(lines: Lines, x: u16, original: [u8], tolerance: u8) -> Bool {
-  drawn = lines.drawn_at(x)
+inline fn is_faithful_at(lines: Lines, row: [u8], x: u16, tolerance: u8) -> Bool {
+  proved require x < row.size == lines.width
+
+  spec need = Need { original: row, drawn: lines.drawn_row(), tolerance }
+
+  claim never panics
+  claim result == not need.has_miss(x, x + block_size)
+
+  (original, drawn) = (row[x..].first_items(block_size), lines.drawn_at(x))
+  prove every k in 0..block_size {
+    need.is_miss(x + k) == (k < original.size and not is_faithful(original[k], drawn[k], tolerance))
+  }
+
   if original.size < block_size {
     return are_faithful(original, drawn[..original.size], tolerance)
   }
@@ -72,32 +197,104 @@ simd fn write_block(
   edit encoder: Encoder,
   edit model: Model,
   edit lines: Lines,
+  row: [u8],
   x: u16,
-  original: [u8],
   tolerance: u8,
 ) {
-  require original.size <= block_size
-  proved require x < lines.width
+  proved require x < row.size == lines.width and model.tables.tolerance == tolerance
 
-  var block = lines.block_at(x, model), left = lines.left_of(x, model)
-  for k, pixel in original {
-    patch = patch_level(pixel, block.drawn[k], tolerance)
-    if left.correction == 0 {
-      encoder.put_bit(edit model.quiet_odds(block, k), patch is not none)
-    } else {
-      encoder.put_bit(edit model.busy_odds(block, k, left), patch is not none)
-    }
+  spec need = Need { original: row, drawn: (old lines).drawn_row(), tolerance }
+  spec patched = need.misses(x, min(x + block_size, row.size))
 
-    if patch is some(level) {
-      (guess, context) = model.guess_level(block, k, left)
-      encoder.put_number(edit model.error_odds(context), Int(level) - guess)
-      left = block.patch(k, level, model)
-    } else {
-      left = model.unpatched(block, k)
+  claim never panics
+  claim lines == (old lines).with_patch(x, need.block(x)) and model.tables == old model.tables
+  claim every stream: [u8] {
+    if encoder.leads_to(stream) and patched > 0 {
+      (old encoder).leads_to(stream)
+        and reading(old encoder, old model, old lines, stream).block(x)
+          == ([Patch { x, pixels: need.block(x) }], patched, reading(encoder, model, lines, stream))
     }
   }
 
-  lines.patch(x, block.shown)
+  block = lines.block_at(x, model)
+  original = row[x..].first_items(block_size)
+  var shown = copy block.drawn, left = lines.left_of(x, model)
+  spec first = left
+  for k, pixel in original {
+    invariant model.tables == old model.tables
+    invariant every j in 0..block_size {
+      shown[j] == if j < k { need.shown(x + j) } else { block.drawn[j] }
+    }
+
+    invariant every stream: [u8] {
+      if encoder.leads_to(stream) {
+        (old encoder).leads_to(stream)
+          and PixelReading {
+            decoder: (old encoder).reader(stream),
+            model: old model,
+            shown: block.drawn,
+            left: first,
+            patched: 0,
+          }.pixels(block, 0, original.size)
+            == PixelReading {
+              decoder: encoder.reader(stream),
+              model,
+              shown,
+              left,
+              patched: need.misses(x, x + k),
+            }.pixels(block, k, original.size)
+      }
+    }
+
+    patch = patch_level(pixel, block.drawn[k], tolerance)
+    prove (patch is not none) == need.is_miss(x + k)
+    prove need.misses(x, x + k + 1) == need.misses(x, x + k) + Int(patch is not none)
+    left = write_pixel(edit encoder, edit model, block, k, left, patch)
+    prove left.pixel == need.shown(x + k)
+    shown[k] = left.pixel
+  }
+
+  prove shown == need.block(x)
+  lines.patch(x, shown)
+}
+
+inline fn write_pixel(
+  edit encoder: Encoder,
+  edit model: Model,
+  block: Block,
+  k: Lane,
+  left: Left,
+  patch: u8?,
+) -> Left {
+  proved require (patch else 0) <= model.tables.top_level
+
+  claim never panics
+  claim model.tables == old model.tables
+  claim result.pixel
+    == if patch is some(level) { from_level(level, model.tables.tolerance) } else { block.drawn[k] }
+  claim every stream: [u8] {
+    if encoder.leads_to(stream) {
+      (old encoder).leads_to(stream)
+        and (old model).plain_pixel((old encoder).reader(stream), block, k, left)
+          == (patch is not none, result, model, encoder.reader(stream))
+    }
+  }
+
+  if left.correction == 0 {
+    encoder.put_bit(edit model.quiet_odds(block, k), patch is not none)
+  } else {
+    encoder.put_bit(edit model.busy_odds(block, k, left), patch is not none)
+  }
+
+  level = patch else return model.unpatched(block, k)
+  (guess, context) = model.guess_level(block, k, left)
+  encoder.put_number(edit model.error_odds(context), Int(level) - guess)
+  model.patched(block, k, level)
+}
+
+// Where a reader of a stream is, once it has read all that's been written so far.
+spec fn reading(encoder: Encoder, model: Model, lines: Lines, stream: [u8]) -> Reading {
+  Reading { decoder: encoder.reader(stream), model, lines }
 }
 
 // Draws the outlines and reads their patches. Patches can only be read in order, on one core, so
@@ -243,7 +440,7 @@ simd fn Reader.read_block(edit self, edit source: Decoder, x: u16, size: Size) -
 
   var decoder = source, block = @lines.block_at(x, @model), left = @lines.left_of(x, @model)
   repeats = @lines.repeats_at(x, block, @model)
-  var k: Size = 0, patched: Size = 0
+  var shown = copy block.drawn, k: Size = 0, patched: Size = 0
   while k < size {
     invariant patched <= k <= block_size
     decreases block_size - k
@@ -251,7 +448,7 @@ simd fn Reader.read_block(edit self, edit source: Decoder, x: u16, size: Size) -
     var level = 0
     if repeats.starts_at(block, k, left) {
       (end, reason) = @model.read_repeats(edit decoder, repeats, k)
-      if end > k { left = block.repeat(k, end, @model) }
+      if end > k { left = block.repeat(edit shown, k, end, @model) }
       (patched, k) = (patched + (end - k), end)
       match reason {
         :unread => continue
@@ -277,15 +474,16 @@ simd fn Reader.read_block(edit self, edit source: Decoder, x: u16, size: Size) -
     }
 
     if not (0 <= level <= @model.tables.top_level) { fail Malformed {} }
-    left = block.patch(k, u8(level), @model)
+    left = @model.patched(block, k, u8(level))
+    shown[k] = left.pixel
     patched += 1
     k += 1
   }
 
   source = decoder
   if patched == 0 { return false }
-  @lines.patch(x, block.shown)
-  @patches.add_block(x, block.shown, patched)
+  @lines.patch(x, shown)
+  @patches.add_block(x, shown, patched)
   true
 }
 

@@ -162,7 +162,7 @@ pub fn Lines.start_row(edit self, raster: Raster, y: Int) {
   proved require y > 0 or @last_patched_row == -1
 
   claim never panics
-  claim self == (old self).at_row(raster, y)
+  claim self == (old self).at_row(raster, y) and @drawn_row() == raster.row(y)
 
   if @last_patched_row == y - 1 {
     swap(edit @above, edit @current)
@@ -219,7 +219,6 @@ pub inline fn Model.block_odds(self, context: BlockContext, follows_patch: Bool)
 // A block, with all that its pixels' odds owe to the outlines and the row above.
 pub type Block {
   pub readonly drawn: [u8; block_size],
-  pub readonly shown: [u8; block_size],
   up_left: [u8; block_size],
   up: [u8; block_size],
   up_right: [u8; block_size],
@@ -235,7 +234,15 @@ type PartContext = u8 where it < left_weight
 // The pixel before the one that's being coded.
 pub data Left { pixel: u8, level: u8, correction: Correction }
 
+// What the outlines draw in the row that's being coded.
+pub spec fn Lines.drawn_row(self) -> [u8] { @current.drawn[margin..margin + @width] }
+
 pub inline fn Lines.drawn_at(self, x: u16) -> [u8; block_size] {
+  proved require x < @width
+
+  claim never panics
+  claim every k in 0..block_size { result[k] == (@drawn_row().get(x + k) else clear) }
+
   load<block_size>(@current.drawn, margin + Int(x))
 }
 
@@ -243,7 +250,7 @@ pub inline fn Lines.block_at(self, x: u16, model: Model) -> Block {
   proved require x < @width
 
   claim never panics
-  claim result.drawn == @drawn_at(x) and result.shown == result.drawn
+  claim every k in 0..block_size { result.drawn[k] == (@drawn_row().get(x + k) else clear) }
 
   at = margin + Int(x)
   drawn = @drawn_at(x)
@@ -251,7 +258,6 @@ pub inline fn Lines.block_at(self, x: u16, model: Model) -> Block {
     (@above.drawn[at - 1..at + block_size + 1], @above.shown[at - 1..at + block_size + 1])
   var block = Block {
     drawn,
-    shown: drawn,
     up_left: load<block_size>(shown_above, 0),
     up: load<block_size>(shown_above, 1),
     up_right: load<block_size>(shown_above, 2),
@@ -278,6 +284,10 @@ pub inline fn Lines.block_at(self, x: u16, model: Model) -> Block {
 }
 
 pub inline fn Lines.left_of(self, x: u16, model: Model) -> Left {
+  proved require x < @width
+
+  claim never panics
+
   at = margin + Int(x) - 1
   Left {
     pixel: @current.shown[at],
@@ -297,10 +307,9 @@ pub inline fn Lines.patch(edit self, x: u16, shown: [u8; block_size]) {
   @current.has_patch[x / block_size + 1] = true
 }
 
-pub inline fn Block.patch(edit self, k: Lane, level: u8, model: Model) -> Left {
-  pixel = model.tables.pixels_of_levels[level]
-  @shown[k] = pixel
-  Left { pixel, level, correction: Int(pixel) - @drawn[k] }
+pub inline fn Model.patched(self, block: Block, k: Lane, level: u8) -> Left {
+  pixel = @tables.pixels_of_levels[level]
+  Left { pixel, level, correction: Int(pixel) - block.drawn[k] }
 }
 
 pub inline fn Model.unpatched(self, block: Block, k: Lane) -> Left {

@@ -138,35 +138,39 @@ pub spec fn PixelReading.pixels(
   decreases size - k
 
   if not (0 <= k < min(size, block_size)) { return (@shown, @patched, @model, @decoder) }
-  (try @pixel(block, k)).pixels(block, k + 1, size)
+  (is_patched, left, model, decoder) = try @model.plain_pixel(@decoder, block, k, @left)
+  var shown = @shown
+  shown[k] = left.pixel
+  patched = @patched + Int(is_patched)
+  PixelReading { decoder, model, shown, left, patched }.pixels(block, k + 1, size)
 }
 
-pub spec fn PixelReading.pixel(self, block: Block, k: Lane) -> PixelReading? {
-  var model = @model
-  context = if @left.correction == 0 {
+// Reads whether a pixel is patched, and what it shows.
+pub spec fn Model.plain_pixel(
+  self,
+  source: Decoder,
+  block: Block,
+  k: Lane,
+  left: Left,
+) -> (Bool, Left, Model, Decoder)? {
+  opaque
+
+  var model = self
+  context = if left.correction == 0 {
     Int(block.quiet_contexts[k])
   } else {
-    model.busy_context(block, k, @left)
+    @busy_context(block, k, left)
   }
 
-  (is_patched, odds, decoder) = try @decoder.plain_bit(model.pixels[context])
+  (is_patched, odds, decoder) = try source.plain_bit(@pixels[context])
   model.pixels[context] = odds
-  if not is_patched {
-    return PixelReading { ..self, decoder, model, left: model.unpatched(block, k) }
-  }
+  if not is_patched { return (false, @unpatched(block, k), model, decoder) }
 
-  (guess, error_context) = model.guess_level(block, k, @left)
-  (error, error_odds, rest) = try decoder.plain_number(model.errors[error_context])
+  (guess, error_context) = @guess_level(block, k, left)
+  (error, error_odds, rest) = try decoder.plain_number(@errors[error_context])
   model.errors[error_context] = error_odds
-  PixelReading { ..self, decoder: rest, model }.with_level(block, k, guess + error)
-}
-
-spec fn PixelReading.with_level(self, block: Block, k: Lane, level: Int) -> PixelReading? {
-  if not (0 <= level <= @model.tables.top_level) { return none }
-  var shown = @shown
-  shown[k] = @model.tables.pixels_of_levels[level]
-  left = Left { pixel: shown[k], level: u8(level), correction: Int(shown[k]) - block.drawn[k] }
-  PixelReading { ..self, shown, left, patched: @patched + 1 }
+  if not (0 <= guess + error <= @tables.top_level) { return none }
+  (true, @patched(block, k, u8(guess + error)), model, rest)
 }
 
 pub spec fn Lines.at_row(self, raster: Raster, y: Int) -> Lines {

@@ -100,12 +100,18 @@ pub inline fn Model.read_difference(
 }
 
 // Patches the pixels in start..end with those above them.
-pub inline fn Block.repeat(edit self, start: Size, end: Size, model: Model) -> Left {
+pub inline fn Block.repeat(
+  self,
+  edit shown: [u8; block_size],
+  start: Size,
+  end: Size,
+  model: Model,
+) -> Left {
   require start < end <= block_size
 
   (first, last) = (u8(start), u8(end))
   for k in 0..block_size {
-    @shown[k] = if (first <= u8(k)) & (u8(k) < last) { @up[k] } else { @shown[k] }
+    shown[k] = if (first <= u8(k)) & (u8(k) < last) { @up[k] } else { shown[k] }
   }
 
   pixel = @up[end - 1]

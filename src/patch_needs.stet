@@ -1,0 +1,81 @@
+// Which patches a mask needs, for proofs. The writer is proved to store just these.
+
+part of patch_coding
+
+// A row of a mask, and what the outlines draw for it.
+pub spec data Need { original: [u8], drawn: [u8], tolerance: u8 }
+
+pub spec fn need_of(mask: Mask, raster: Raster, y: Int, tolerance: u8) -> Need {
+  opaque
+
+  if not (0 <= y < min(mask.height, raster.drawn_height())) {
+    return Need { original: [], drawn: [], tolerance }
+  }
+
+  Need { original: mask.row(y), drawn: raster.row(y), tolerance }
+}
+
+pub spec fn Need.is_miss(self, x: Int) -> Bool {
+  0 <= x < min(@original.size, @drawn.size) and not is_faithful(@original[x], @drawn[x], @tolerance)
+}
+
+pub spec fn Need.misses(self, start: Int, end: Int) -> Int {
+  range_list(start, end).count(x => @is_miss(x))
+}
+
+spec fn Need.has_miss(self, start: Int, end: Int) -> Bool {
+  any x in start..end { @is_miss(x) }
+}
+
+// A miss is shown rounded, and any other pixel as it's drawn.
+pub spec fn Need.shown(self, x: Int) -> u8 {
+  if not @is_miss(x) { return @drawn.get(x) else clear }
+  from_level(to_level(@original[x], @tolerance), @tolerance)
+}
+
+spec fn Need.block(self, x: Int) -> [u8; block_size] {
+  opaque
+
+  claim every k in 0..block_size { result[k] == @shown(x + k) }
+
+  var pixels = [clear; block_size]
+  for k in 0..block_size { pixels[k] = @shown(x + k) }
+  pixels
+}
+
+// Those of the first `count` blocks that have a miss.
+spec fn Need.blocks(self, count: Int) -> [Patch] {
+  if not (0 < count <= most_blocks) { return [] }
+  x = (count - 1) * block_size
+  if not @has_miss(x, x + block_size) { return @blocks(count - 1) }
+  @blocks(count - 1) + [Patch { x: u16(x), pixels: @block(x) }]
+}
+
+pub spec fn Need.patches(self) -> [Patch] { @blocks(@original.size.ceil_div(block_size)) }
+
+// The blocks that each of a mask's first rows needs.
+pub spec fn needed_rows(mask: Mask, raster: Raster, tolerance: u8, height: Int) -> [[Patch]] {
+  range_list(0, height).map(y => need_of(mask, raster, y, tolerance).patches())
+}
+
+// How many misses those rows have.
+pub spec fn miss_count(mask: Mask, raster: Raster, tolerance: u8, height: Int) -> Int {
+  range_list(0, height).sum(y => need_of(mask, raster, y, tolerance).misses(0, mask.width))
+}
+
+proof fn a_sound_row_needs_nothing(need: Need, count: Int) {
+  require not need.has_miss(0, need.original.size)
+
+  claim need.blocks(count) == []
+}
+
+proof fn a_miss_is_counted(need: Need, start: Int, end: Int) {
+  decreases end - start
+
+  claim need.has_miss(start, end) == (need.misses(start, end) > 0)
+
+  if start < end {
+    a_miss_is_counted(need, start, end - 1)
+    prove need.misses(start, end) == need.misses(start, end - 1) + Int(need.is_miss(end - 1))
+  }
+}
