@@ -216,9 +216,9 @@ simd fn write_block(
     }
   }
 
-  block = lines.block_at(x, model)
+  block = lines.block_at(x, model.tables)
   original = row[x..].first_items(block_size)
-  var shown = copy block.drawn, left = lines.left_of(x, model)
+  var shown = copy block.drawn, left = lines.left_of(x, model.tables)
   spec first = left
   for k, pixel in original {
     invariant model.tables == old model.tables
@@ -286,10 +286,10 @@ inline fn write_pixel(
     encoder.put_bit(edit model.busy_odds(block, k, left), patch is not none)
   }
 
-  level = patch else return model.unpatched(block, k)
-  (guess, context) = model.guess_level(block, k, left)
+  level = patch else return model.tables.unpatched(block, k)
+  (guess, context) = model.tables.guess_level(block, k, left)
   encoder.put_number(edit model.error_odds(context), Int(level) - guess)
-  model.patched(block, k, level)
+  model.tables.patched(block, k, level)
 }
 
 // Where a reader of a stream is, once it has read all that's been written so far.
@@ -438,8 +438,10 @@ simd fn Reader.read_block(edit self, edit source: Decoder, x: u16, size: Size) -
   claim @patches.rows() == (old @patches).rows()
     and @patches.open_row().size <= (old @patches).open_row().size + 1
 
-  var decoder = source, block = @lines.block_at(x, @model), left = @lines.left_of(x, @model)
-  repeats = @lines.repeats_at(x, block, @model)
+  var decoder = source
+  var block = @lines.block_at(x, @model.tables)
+  var left = @lines.left_of(x, @model.tables)
+  repeats = @lines.repeats_at(x, block, @model.tables)
   var shown = copy block.drawn, k: Size = 0, patched: Size = 0
   while k < size {
     invariant patched <= k <= block_size
@@ -448,12 +450,12 @@ simd fn Reader.read_block(edit self, edit source: Decoder, x: u16, size: Size) -
     var level = 0
     if repeats.starts_at(block, k, left) {
       (end, reason) = @model.read_repeats(edit decoder, repeats, k)
-      if end > k { left = block.repeat(edit shown, k, end, @model) }
+      if end > k { left = block.repeat(edit shown, k, end, @model.tables) }
       (patched, k) = (patched + (end - k), end)
       match reason {
         :unread => continue
         :unpatched => {
-          (left, k) = (@model.unpatched(block, k), k + 1)
+          (left, k) = (@model.tables.unpatched(block, k), k + 1)
           continue
         }
         :different => level = @model.read_difference(edit decoder, repeats, block, k)
@@ -463,18 +465,18 @@ simd fn Reader.read_block(edit self, edit source: Decoder, x: u16, size: Size) -
         first = k
         while k < size and not decoder.bit(edit @model.quiet_odds(block, k)) { k += 1 }
         if k >= size { break }
-        if k > first { left = @model.unpatched(block, k - 1) }
+        if k > first { left = @model.tables.unpatched(block, k - 1) }
       } else if not decoder.bit(edit @model.busy_odds(block, k, left)) {
-        (left, k) = (@model.unpatched(block, k), k + 1)
+        (left, k) = (@model.tables.unpatched(block, k), k + 1)
         continue
       }
 
-      (guess, context) = @model.guess_level(block, k, left)
+      (guess, context) = @model.tables.guess_level(block, k, left)
       level = guess + decoder.number(edit @model.error_odds(context))
     }
 
     if not (0 <= level <= @model.tables.top_level) { fail Malformed {} }
-    left = @model.patched(block, k, u8(level))
+    left = @model.tables.patched(block, k, u8(level))
     shown[k] = left.pixel
     patched += 1
     k += 1

@@ -1,7 +1,7 @@
 // The odds and guesses by which patches are coded. They come from what's been drawn around a pixel,
 // so the writer and the reader work out the same ones.
 
-part patch_reading, patch_repeats
+part patch_reading, patch_repeats, repeat_reading
 
 import ./blocks { load, store }
 import ./mask { clear }
@@ -228,6 +228,18 @@ pub type Block {
   quiet_contexts: [u8; block_size],
 }
 
+// Whether pixel k is below the one that a line has at `at`.
+spec fn Block.is_below(self, line: Line, at: Int, k: Lane) -> Bool {
+  require 0 < at < line.shown.size - 1, line.drawn.size == line.shown.size
+
+  (shown, drawn) = (line.shown, line.drawn)
+  is_under_patch =
+    shown[at - 1] != drawn[at - 1] and shown[at] != drawn[at] and shown[at + 1] != drawn[at + 1]
+  (@up_left[k], @up[k], @up_right[k]) == (shown[at - 1], shown[at], shown[at + 1])
+    and @up_corrections[k] == shown[at] - drawn[at]
+    and (@contexts[k] >= under_patch) == is_under_patch
+}
+
 type ShortCorrection = i16 where -255 <= it <= 255
 type PartContext = u8 where it < left_weight
 
@@ -246,11 +258,12 @@ pub inline fn Lines.drawn_at(self, x: u16) -> [u8; block_size] {
   load<block_size>(@current.drawn, margin + Int(x))
 }
 
-pub inline fn Lines.block_at(self, x: u16, model: Model) -> Block {
+pub inline fn Lines.block_at(self, x: u16, tables: Tables) -> Block {
   proved require x < @width
 
   claim never panics
   claim every k in 0..block_size { result.drawn[k] == (@drawn_row().get(x + k) else clear) }
+  claim every k in 0..block_size { result.is_below(@above, margin + x + k, k) }
 
   at = margin + Int(x)
   drawn = @drawn_at(x)
@@ -276,24 +289,23 @@ pub inline fn Lines.block_at(self, x: u16, model: Model) -> Block {
   for k in 0..block_size {
     correction = i16(shown_above[k + 1]) - i16(drawn_above[k + 1])
     block.up_corrections[k] = correction
-    block.quiet_contexts[k] =
-      block.contexts[k] + strength_of(correction, model.tables.strength_steps)
+    block.quiet_contexts[k] = block.contexts[k] + strength_of(correction, tables.strength_steps)
   }
 
   block
 }
 
-pub inline fn Lines.left_of(self, x: u16, model: Model) -> Left {
+pub inline fn Lines.left_of(self, x: u16, tables: Tables) -> Left {
   proved require x < @width
 
   claim never panics
 
   at = margin + Int(x) - 1
-  Left {
-    pixel: @current.shown[at],
-    level: model.tables.levels[@current.shown[at]],
-    correction: Int(@current.shown[at]) - @current.drawn[at],
-  }
+  tables.left(@current.shown[at], @current.drawn[at])
+}
+
+pub inline fn Tables.left(self, shown: u8, drawn: u8) -> Left {
+  Left { pixel: shown, level: @levels[shown], correction: Int(shown) - drawn }
 }
 
 // Takes in a block that has patches.
@@ -307,13 +319,13 @@ pub inline fn Lines.patch(edit self, x: u16, shown: [u8; block_size]) {
   @current.has_patch[x / block_size + 1] = true
 }
 
-pub inline fn Model.patched(self, block: Block, k: Lane, level: u8) -> Left {
-  pixel = @tables.pixels_of_levels[level]
+pub inline fn Tables.patched(self, block: Block, k: Lane, level: u8) -> Left {
+  pixel = @pixels_of_levels[level]
   Left { pixel, level, correction: Int(pixel) - block.drawn[k] }
 }
 
-pub inline fn Model.unpatched(self, block: Block, k: Lane) -> Left {
-  Left { pixel: block.drawn[k], level: @tables.levels[block.drawn[k]], correction: 0 }
+pub inline fn Tables.unpatched(self, block: Block, k: Lane) -> Left {
+  @left(block.drawn[k], block.drawn[k])
 }
 
 // The odds that a pixel is patched, if the one to its left has no correction.
@@ -323,21 +335,18 @@ pub inline fn Model.quiet_odds(self, block: Block, k: Lane) -> edit Odds {
 
 // The same, if it has one.
 pub inline fn Model.busy_odds(self, block: Block, k: Lane, left: Left) -> edit Odds {
-  @pixels[@busy_context(block, k, left)]
+  @pixels[@tables.busy_context(block, k, left)]
 }
 
-inline fn Model.busy_context(self, block: Block, k: Lane, left: Left) -> Int {
-  strength = @tables.strengths[510 + left.correction + block.up_corrections[k]]
+inline fn Tables.busy_context(self, block: Block, k: Lane, left: Left) -> Int {
+  strength = @strengths[510 + left.correction + block.up_corrections[k]]
   left_weight + Int(block.contexts[k]) + strength
 }
 
 // Returns a guess at a patched pixel's level, and the context for the guess's error.
-pub inline fn Model.guess_level(self, block: Block, k: Lane, left: Left) -> (u8, u8) {
-  (up_left, up, up_right) = (
-    @tables.levels[block.up_left[k]],
-    @tables.levels[block.up[k]],
-    @tables.levels[block.up_right[k]],
-  )
+pub inline fn Tables.guess_level(self, block: Block, k: Lane, left: Left) -> (u8, u8) {
+  (up_left, up, up_right) =
+    (@levels[block.up_left[k]], @levels[block.up[k]], @levels[block.up_right[k]])
   up_correction = Int(block.up_corrections[k])
 
   // Within a patch the outlines are no help. At its border, they're off by about as much as nearby.
@@ -346,25 +355,29 @@ pub inline fn Model.guess_level(self, block: Block, k: Lane, left: Left) -> (u8,
   if left.correction != 0 and up_correction != 0 {
     (guess, context) = (max(min(sum - up_left, max(left.level, up)), min(left.level, up)), 1)
   } else {
-    guess = @tables.levels[(left.correction + up_correction + block.drawn[k]).clamp(0, 255)]
+    guess = @levels[(left.correction + up_correction + block.drawn[k]).clamp(0, 255)]
   }
 
-  context += Int(buckets[0][510 + sum - 2 * guess])
-    + buckets[1][510 + Int(up_left) - guess]
-    + buckets[2][510 + Int(up_right) - guess]
+  context += Int(sides_buckets.shares[510 + sum - 2 * guess])
+    + up_left_buckets.shares[510 + Int(up_left) - guess]
+    + up_right_buckets.shares[510 + Int(up_right) - guess]
   (u8(guess), u8(context))
 }
 
 pub inline fn Model.error_odds(self, context: u8) -> edit NumberOdds { @errors[context] }
 
-// What each of three differences, from -510 up, adds to an error's context.
-const buckets = make_buckets()
+const sides_buckets = Buckets(sides_bucket_weight)
+const up_left_buckets = Buckets(up_left_bucket_weight)
+const up_right_buckets = Buckets(up_right_bucket_weight)
 
-fn make_buckets() -> [[u8; 1021]; 3] {
-  var all = [[u8(0); 1021]; 3]
-  for which, weight in [sides_bucket_weight, up_left_bucket_weight, up_right_bucket_weight] {
-    for at in 0..1021 { all[which][at] = u8(weight * ((at - 510).clamp(-2, 2) + 2)) }
-  }
+// What each difference, from -510 up, adds to an error's context.
+type Buckets { weight: u8, shares: [u8; 1021] }
+  claim every at in 0..1021 { @shares[at] == @weight * bucket(at - 510) }
 
-  all
+fn Buckets.new(weight: u8) -> Buckets {
+  var shares = [u8(0); 1021]
+  for at in 0..1021 { shares[at] = u8(weight * bucket(at - 510)) }
+  Buckets { weight, shares }
 }
+
+fn bucket(difference: Int) -> Int { difference.clamp(-2, 2) + 2 }

@@ -106,12 +106,12 @@ pub spec fn Reading.block(self, x: u16) -> ([Patch], Int, Reading)? {
 
   require x < @lines.width
 
-  block = @lines.block_at(x, @model)
+  block = @lines.block_at(x, @model.tables)
   first = PixelReading {
     decoder: @decoder,
     model: @model,
     shown: block.drawn,
-    left: @lines.left_of(x, @model),
+    left: @lines.left_of(x, @model.tables),
     patched: 0,
   }
 
@@ -159,18 +159,18 @@ pub spec fn Model.plain_pixel(
   context = if left.correction == 0 {
     Int(block.quiet_contexts[k])
   } else {
-    @busy_context(block, k, left)
+    @tables.busy_context(block, k, left)
   }
 
   (is_patched, odds, decoder) = try source.plain_bit(@pixels[context])
   model.pixels[context] = odds
-  if not is_patched { return (false, @unpatched(block, k), model, decoder) }
+  if not is_patched { return (false, @tables.unpatched(block, k), model, decoder) }
 
-  (guess, error_context) = @guess_level(block, k, left)
+  (guess, error_context) = @tables.guess_level(block, k, left)
   (error, error_odds, rest) = try decoder.plain_number(@errors[error_context])
   model.errors[error_context] = error_odds
   if not (0 <= guess + error <= @tables.top_level) { return none }
-  (true, @patched(block, k, u8(guess + error)), model, rest)
+  (true, @tables.patched(block, k, u8(guess + error)), model, rest)
 }
 
 pub spec fn Lines.at_row(self, raster: Raster, y: Int) -> Lines {

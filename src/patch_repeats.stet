@@ -10,33 +10,63 @@ pub type Repeats {
   // Each is `no_repeat` unless the pixels around are patched. So is the last, which ends any run.
   pixel_contexts: [u8; block_size + 1],
   error_contexts: [u8; block_size],
+  // The block, how much of it is in the frame, and what's drawn to the left of each pixel.
+  pub readonly block: ProofOnly<Block>,
+  pub readonly size: ProofOnly<Int>,
+  drawn_left: ProofOnly<[u8; block_size]>,
 }
+  claim @pixel_contexts[block_size] == no_repeat
 
 const no_repeat = 255
 const under_patch = up_left_weight + up_weight + up_right_weight
 
-pub inline fn Lines.repeats_at(self, x: u16, block: Block, model: Model) -> Repeats {
+pub inline fn Lines.repeats_at(self, x: u16, block: Block, tables: Tables) -> Repeats {
+  proved require x < @width and block == @block_at(x, tables)
+
+  claim never panics
+  claim result.block == block and result.size == min(@width - x, block_size)
+  claim result.follows(0, @left_of(x, tables), tables)
+  claim if @are_rounded(tables) { result.are_right(tables) }
+
   drawn_left = load<block_size>(@current.drawn, margin + Int(x) - 1)
   var pixel_contexts = [u8(0); block_size], error_contexts = [u8(0); block_size]
   for k in 0..block_size {
     sum = i16(block.up_left[k]) - i16(drawn_left[k]) + block.up_corrections[k]
     is_surrounded = (block.contexts[k] >= under_patch) & (block.up_left[k] != drawn_left[k])
     pixel_contexts[k] = if is_surrounded {
-      left_weight + block.contexts[k] + strength_of(sum, model.tables.strength_steps)
+      left_weight + block.contexts[k] + strength_of(sum, tables.strength_steps)
     } else {
       no_repeat
     }
   }
 
   for k in 0..block_size {
-    left = patched_bucket(block.up_left[k], block.up[k], model.tables.spacing)
-    right = patched_bucket(block.up_right[k], block.up[k], model.tables.spacing)
+    left = patched_bucket(block.up_left[k], block.up[k], tables.spacing)
+    right = patched_bucket(block.up_right[k], block.up[k], tables.spacing)
     error_contexts[k] =
       1 + (sides_bucket_weight + up_left_bucket_weight) * left + up_right_bucket_weight * right
   }
 
-  var repeats = Repeats { pixel_contexts: [no_repeat; block_size + 1], error_contexts }
+  var repeats = Repeats {
+    pixel_contexts: [no_repeat; block_size + 1],
+    error_contexts,
+    block: proof_only(block),
+    size: proof_only(min(@width - x, block_size)),
+    drawn_left: proof_only(drawn_left),
+  }
+
   store(edit repeats.pixel_contexts, 0, pixel_contexts)
+  prove every k in 0..block_size {
+    if @are_rounded(tables) and pixel_contexts[k] != no_repeat { repeats.is_right_at(k, tables) }
+  } by {
+    prove block.is_below(@above, margin + x + k, k)
+    prove tables.is_rounded(block.up_left[k])
+      and tables.is_rounded(block.up[k])
+      and tables.is_rounded(block.up_right[k])
+    buckets_follow_levels(block.up_left[k], block.up[k], tables)
+    buckets_follow_levels(block.up_right[k], block.up[k], tables)
+  }
+
   repeats
 }
 
@@ -105,7 +135,7 @@ pub inline fn Block.repeat(
   edit shown: [u8; block_size],
   start: Size,
   end: Size,
-  model: Model,
+  tables: Tables,
 ) -> Left {
   require start < end <= block_size
 
@@ -114,6 +144,5 @@ pub inline fn Block.repeat(
     shown[k] = if (first <= u8(k)) & (u8(k) < last) { @up[k] } else { shown[k] }
   }
 
-  pixel = @up[end - 1]
-  Left { pixel, level: model.tables.levels[pixel], correction: Int(pixel) - @drawn[end - 1] }
+  tables.left(@up[end - 1], @drawn[end - 1])
 }
