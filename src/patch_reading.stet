@@ -138,11 +138,18 @@ pub spec fn PixelReading.pixels(
   decreases size - k
 
   if not (0 <= k < min(size, block_size)) { return (@shown, @patched, @model, @decoder) }
-  (is_patched, left, model, decoder) = try @model.plain_pixel(@decoder, block, k, @left)
+  @with_pixel(k, try @model.plain_pixel(@decoder, block, k, @left)).pixels(block, k + 1, size)
+}
+
+pub spec fn PixelReading.with_pixel(
+  self,
+  k: Lane,
+  pixel: (Bool, Left, Model, Decoder),
+) -> PixelReading {
+  (is_patched, left, model, decoder) = pixel
   var shown = @shown
   shown[k] = left.pixel
-  patched = @patched + Int(is_patched)
-  PixelReading { decoder, model, shown, left, patched }.pixels(block, k + 1, size)
+  PixelReading { decoder, model, shown, left, patched: @patched + Int(is_patched) }
 }
 
 // Reads whether a pixel is patched, and what it shows.

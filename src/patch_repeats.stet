@@ -95,9 +95,20 @@ pub inline fn Model.read_repeats(
   repeats: Repeats,
   start: Lane,
 ) -> (Size, RunEnd) {
+  proved require repeats.pixel_contexts[start] != no_repeat
+
+  spec whole = (old self).plain_run(old decoder, repeats, start)
+
+  claim never panics
+  claim terminates
+  claim whole == if succeeds { some((result.0, result.1, self, decoder)) } else { none }
+
   context = repeats.pixel_contexts[start]
   var odds = @pixels[context], k: Size = start, end = RunEnd.unread
   loop {
+    invariant k < block_size and repeats.pixel_contexts[k] == context and end is :unread
+    invariant @with_pixel_odds(context, odds).plain_run(decoder, repeats, k) == whole
+
     if not decoder.bit(edit odds) {
       end = :unpatched
       break
@@ -138,6 +149,8 @@ pub inline fn Block.repeat(
   tables: Tables,
 ) -> Left {
   require start < end <= block_size
+
+  claim shown == @repeated(old shown, start, end)
 
   (first, last) = (u8(start), u8(end))
   for k in 0..block_size {

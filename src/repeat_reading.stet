@@ -46,3 +46,161 @@ proof fn buckets_follow_levels(a: u8, b: u8, tables: Tables) {
 
   claim patched_bucket(a, b, tables.spacing) == bucket(tables.levels[a] - tables.levels[b])
 }
+
+// Reads as much of pixel k as a run does. It's `:unread` if the pixel repeats.
+spec fn Model.plain_repeat(
+  self,
+  source: Decoder,
+  repeats: Repeats,
+  k: Lane,
+) -> (RunEnd, Model, Decoder)? {
+  (context, error_context) = (repeats.pixel_contexts[k], repeats.error_contexts[k])
+  (is_patched, odds, decoder) = try source.plain_bit(@pixels[context])
+  var model = @with_pixel_odds(context, odds)
+  if not is_patched { return (:unpatched, model, decoder) }
+  (is_same, error_odds, rest) = try decoder.plain_is_zero(@errors[error_context])
+  model.errors[error_context] = error_odds
+  (if is_same { :unread } else { :different }, model, rest)
+}
+
+spec fn Model.with_pixel_odds(self, context: u8, odds: Odds) -> Model {
+  var model = self
+  model.pixels[context] = odds
+  model
+}
+
+// Reads a run from pixel k on, as `read_repeats` does.
+pub spec fn Model.plain_run(
+  self,
+  source: Decoder,
+  repeats: Repeats,
+  k: Int,
+) -> (Int, RunEnd, Model, Decoder)? {
+  decreases block_size - k
+
+  claim if result is some((end, reason, model, _)) {
+    0 <= k <= end - Int(reason is :unread) < block_size and model.tables == @tables
+  }
+
+  if not (0 <= k < block_size) { return none }
+  (reason, model, decoder) = try @plain_repeat(source, repeats, k)
+  if reason is not :unread { return (k, reason, model, decoder) }
+  if repeats.pixel_contexts[k + 1] != repeats.pixel_contexts[k] {
+    return (k + 1, :unread, model, decoder)
+  }
+
+  model.plain_run(decoder, repeats, k + 1)
+}
+
+// Reads the rest of the pixel at which a run ended.
+pub spec fn Model.plain_rest(
+  self,
+  source: Decoder,
+  repeats: Repeats,
+  k: Lane,
+  reason: RunEnd,
+) -> (Bool, Left, Model, Decoder)? {
+  block = repeats.block
+  if reason is :unpatched { return (false, @tables.unpatched(block, k), self, source) }
+  var model = self
+  (error, odds, decoder) = try source.plain_nonzero(@errors[repeats.error_contexts[k]])
+  model.errors[repeats.error_contexts[k]] = odds
+  level = @tables.levels[block.up[k]] + error
+  if not (0 <= level <= @tables.top_level) { return none }
+  (true, @tables.patched(block, k, u8(level)), model, decoder)
+}
+
+proof fn a_repeat_is_a_pixel(
+  before: Model,
+  source: Decoder,
+  repeats: Repeats,
+  k: Lane,
+  left: Left,
+) {
+  require repeats.is_right_at(k, before.tables), repeats.follows(k, left, before.tables)
+  require left.pixel == repeats.block.up_left[k]
+
+  claim before.plain_pixel(source, repeats.block, k, left)
+    == match before.plain_repeat(source, repeats, k) {
+      some((:unread, model, decoder)) => some(
+        (true, before.tables.left(repeats.block.up[k], repeats.block.drawn[k]), model, decoder)
+      )
+      some((reason, model, decoder)) => model.plain_rest(decoder, repeats, k, reason)
+      none => none
+    }
+}
+
+// What a block shows once the pixels in start..end repeat those above them.
+pub spec fn Block.repeated(
+  self,
+  shown: [u8; block_size],
+  start: Int,
+  end: Int,
+) -> [u8; block_size] {
+  opaque
+
+  claim every k in 0..block_size {
+    result[k] == if start <= k < end { @up[k] } else { shown[k] }
+  }
+
+  var pixels = shown
+  for k in 0..block_size {
+    pixels[k] = if start <= k < end { @up[k] } else { shown[k] }
+  }
+
+  pixels
+}
+
+// Reads the rest of a block, starting with a run at pixel `start`.
+pub spec fn PixelReading.pixels_by_run(
+  self,
+  repeats: Repeats,
+  start: Int,
+) -> ([u8; block_size], Int, Model, Decoder)? {
+  block = repeats.block
+  (end, reason, model, decoder) = try @model.plain_run(@decoder, repeats, start)
+  rest = PixelReading {
+    decoder,
+    model,
+    shown: block.repeated(@shown, start, end),
+    left: if end > start {
+      @model.tables.left(block.up[end - 1], block.drawn[end - 1])
+    } else {
+      @left
+    },
+    patched: @patched + end - start,
+  }
+
+  if reason is :unread { return rest.pixels(block, end, repeats.size) }
+  rest.with_pixel(end, try model.plain_rest(decoder, repeats, end, reason))
+    .pixels(block, end + 1, repeats.size)
+}
+
+pub proof fn a_run_is_its_pixels(from: PixelReading, repeats: Repeats, k: Lane) {
+  require repeats.are_right(from.model.tables), repeats.follows(k, from.left, from.model.tables)
+  require repeats.starts_at(repeats.block, k, from.left)
+  decreases block_size - k
+
+  claim from.pixels(repeats.block, k, repeats.size) == from.pixels_by_run(repeats, k)
+
+  block = repeats.block
+  prove repeats.is_right_at(k, from.model.tables) and k < repeats.size
+  a_repeat_is_a_pixel(from.model, from.decoder, repeats, k, from.left)
+  prove block.repeated(from.shown, k, k) == from.shown
+  if from.model.plain_repeat(from.decoder, repeats, k) is some((:unread, model, decoder)) {
+    next = from.with_pixel(
+      k,
+      (true, from.model.tables.left(block.up[k], block.drawn[k]), model, decoder),
+    )
+    prove from.pixels(block, k, repeats.size) == next.pixels(block, k + 1, repeats.size)
+    prove block.repeated(from.shown, k, k + 1) == next.shown
+    if repeats.pixel_contexts[k + 1] == repeats.pixel_contexts[k] {
+      a_run_is_its_pixels(next, repeats, k + 1)
+      prove from.model.plain_run(from.decoder, repeats, k)
+        == model.plain_run(decoder, repeats, k + 1)
+      if model.plain_run(decoder, repeats, k + 1) is some((end, _, _, _)) {
+        prove block.repeated(next.shown, k + 1, end) == block.repeated(from.shown, k, end)
+      }
+    }
+  }
+}
