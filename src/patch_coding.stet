@@ -4,15 +4,16 @@
 // row, and then one for each pixel of such a block. A patched pixel has the difference between its
 // level and a guess.
 
-part patch_needs
+part block_reader, patch_needs
 
 import masks { bitmask_x32 }
 import parallel
 import ./mask { Mask, clear }
 import ./patch_model {
-  Block, BlockContext, Lane, Left, Lines, Model, PixelReading, Reading, plain_patches,
+  Block, BlockContext, Lane, Left, Lines, Model, PixelReading, Reading, Repeats, Tables,
+  a_run_is_its_pixels, plain_patches,
 }
-import ./patches { Patch, Patches, block_size, most_blocks }
+import ./patches { Patch, Patches, Pixels, block_size, most_blocks }
 import ./range_coder { Decoder, Encoder, Malformed }
 import ./raster { Plan, Raster, slab_height }
 import ./rounding { from_level, is_faithful, patch_level, to_level }
@@ -142,13 +143,51 @@ inline fn write_blocks(
     spec end = min(x + block_size, row.size)
     prove has_patch == (need.misses(x, end) > 0) by { a_miss_is_counted(need, x, end) }
     prove need.misses(0, end) == need.misses(0, x) + need.misses(x, end)
-    encoder.put_bit(edit model.block_odds(lines.block_contexts()[number], follows_patch), has_patch)
+    prove need.blocks(number + 1)
+      == need.blocks(number) + if has_patch { [Patch { x, pixels: need.block(x) }] } else { [] }
+    write_mark(edit encoder, edit model, lines.block_contexts(), number, follows_patch, has_patch)
     if has_patch {
+      spec marked = (encoder, model, lines)
       write_block(edit encoder, edit model, edit lines, row, x, tolerance)
+      prove every stream: [u8] {
+        if encoder.leads_to(stream) {
+          reading(marked.0, marked.1, marked.2, stream)
+              .blocks(number, need.blocks(number), need.misses(0, x))
+            == reading(encoder, model, lines, stream)
+              .blocks_after(number + 1, true, need.blocks(number + 1), need.misses(0, end))
+        }
+      }
     }
 
     follows_patch = has_patch
   }
+}
+
+inline fn write_mark(
+  edit encoder: Encoder,
+  edit model: Model,
+  contexts: [BlockContext],
+  number: Size,
+  follows_patch: Bool,
+  has_patch: Bool,
+) {
+  proved require number < contexts.size
+
+  claim never panics
+  claim model.tables == old model.tables
+  claim every stream: [u8] {
+    if encoder.leads_to(stream) {
+      (old encoder).leads_to(stream)
+        and (old model).next_marked((old encoder).reader(stream), contexts, number, follows_patch)
+          == if has_patch {
+            some((number, model, encoder.reader(stream)))
+          } else {
+            model.next_marked(encoder.reader(stream), contexts, number + 1, false)
+          }
+    }
+  }
+
+  encoder.put_bit(edit model.block_odds(contexts[number], follows_patch), has_patch)
 }
 
 const rows_per_pass = 32
@@ -351,6 +390,10 @@ const overlap_bytes = 500
 
 data Reader { model: Model, lines: Lines, patches: Patches }
 
+spec fn Reader.reading(self, decoder: Decoder) -> Reading {
+  Reading { decoder, model: @model, lines: @lines }
+}
+
 spec fn Reader.is_at(self, raster: Raster, y: Int) -> Bool {
   @is_in(raster, y)
     and @patches.open_row() == []
@@ -359,7 +402,10 @@ spec fn Reader.is_at(self, raster: Raster, y: Int) -> Bool {
 }
 
 spec fn Reader.is_in(self, raster: Raster, y: Int) -> Bool {
-  @lines.width == raster.width and @patches.width == raster.width and @patches.rows().size == y
+  @lines.width == raster.width
+    and @patches.width == raster.width
+    and @patches.rows().size == y
+    and @lines.are_rounded(@model.tables)
 }
 
 simd fn Reader.read_rows(edit self, edit decoder: Decoder, raster: Raster, top: Int, bottom: Int) {
@@ -401,9 +447,13 @@ simd fn find_patched_block(
 ) -> Size {
   proved require start <= contexts.size
 
+  spec whole = (old model).next_marked(old source, contexts, start, follows_patch)
+
   claim never panics
   claim terminates
   claim if succeeds { start <= result <= contexts.size }
+  claim whole == if succeeds { some((result, model, source)) } else { none }
+  claim model.tables == old model.tables
 
   var number = start
   if follows_patch and number < contexts.size {
@@ -414,6 +464,8 @@ simd fn find_patched_block(
   // Local copies stay in registers. Most blocks have the first context.
   var decoder = source, usual = model.block_odds(0, false)
   while number < contexts.size {
+    invariant model.with_block_odds(0, usual).next_marked(decoder, contexts, number, false) == whole
+
     if contexts[number] == 0 {
       if decoder.bit(edit usual) { break }
     } else if decoder.bit(edit model.block_odds(contexts[number], false)) {
@@ -432,57 +484,24 @@ simd fn find_patched_block(
 simd fn Reader.read_block(edit self, edit source: Decoder, x: u16, size: Size) -> Bool {
   require size <= block_size
   proved require x < @lines.width and @patches.width == @lines.width
+  proved require size == min(@lines.width - x, block_size) and @lines.are_rounded(@model.tables)
+
+  spec whole = (old self).reading(old source).block(x)
 
   claim never panics
   claim terminates
   claim @patches.rows() == (old @patches).rows()
     and @patches.open_row().size <= (old @patches).open_row().size + 1
-
-  var decoder = source
-  var block = @lines.block_at(x, @model.tables)
-  var left = @lines.left_of(x, @model.tables)
-  repeats = @lines.repeats_at(x, block, @model.tables)
-  var shown = copy block.drawn, k: Size = 0, patched: Size = 0
-  while k < size {
-    invariant patched <= k <= block_size
-    decreases block_size - k
-
-    var level = 0
-    if repeats.starts_at(block, k, left) {
-      (end, reason) = @model.read_repeats(edit decoder, repeats, k)
-      if end > k { left = block.repeat(edit shown, k, end, @model.tables) }
-      (patched, k) = (patched + (end - k), end)
-      match reason {
-        :unread => continue
-        :unpatched => {
-          (left, k) = (@model.tables.unpatched(block, k), k + 1)
-          continue
-        }
-        :different => level = @model.read_difference(edit decoder, repeats, block, k)
-      }
-    } else {
-      if left.correction == 0 {
-        first = k
-        while k < size and not decoder.bit(edit @model.quiet_odds(block, k)) { k += 1 }
-        if k >= size { break }
-        if k > first { left = @model.tables.unpatched(block, k - 1) }
-      } else if not decoder.bit(edit @model.busy_odds(block, k, left)) {
-        (left, k) = (@model.tables.unpatched(block, k), k + 1)
-        continue
-      }
-
-      (guess, context) = @model.tables.guess_level(block, k, left)
-      level = guess + decoder.number(edit @model.error_odds(context))
-    }
-
-    if not (0 <= level <= @model.tables.top_level) { fail Malformed {} }
-    left = @model.tables.patched(block, k, u8(level))
-    shown[k] = left.pixel
-    patched += 1
-    k += 1
+  claim succeeds == (whole is not none)
+  claim if succeeds and whole is some((added, count, rest)) {
+    rest == @reading(source)
+      and result == (count > 0)
+      and @patches.open_row() == (old @patches).open_row() + added
+      and @patches.pixel_count == old @patches.pixel_count + count
+      and @lines.are_rounded(@model.tables)
   }
 
-  source = decoder
+  (shown, patched) = read_pixels(edit source, edit @model, @lines, x, size)
   if patched == 0 { return false }
   @lines.patch(x, shown)
   @patches.add_block(x, shown, patched)

@@ -163,6 +163,9 @@ pub fn Lines.start_row(edit self, raster: Raster, y: Int) {
 
   claim never panics
   claim self == (old self).at_row(raster, y) and @drawn_row() == raster.row(y)
+  claim every tables: Tables {
+    if (old self).are_rounded(tables) { @are_rounded(tables) }
+  }
 
   if @last_patched_row == y - 1 {
     swap(edit @above, edit @current)
@@ -220,7 +223,7 @@ pub inline fn Model.block_odds(self, context: BlockContext, follows_patch: Bool)
 pub type Block {
   pub readonly drawn: [u8; block_size],
   up_left: [u8; block_size],
-  up: [u8; block_size],
+  pub readonly up: [u8; block_size],
   up_right: [u8; block_size],
   up_corrections: [ShortCorrection; block_size],
   contexts: [PartContext; block_size],
@@ -314,12 +317,21 @@ pub inline fn Lines.patch(edit self, x: u16, shown: [u8; block_size]) {
 
   claim never panics
   claim self == (old self).with_patch(x, shown)
+  claim every tables: Tables {
+    if (old self).are_rounded(tables) and (old self).can_show(x, shown, tables) {
+      @are_rounded(tables)
+    }
+  }
 
   store(edit @current.shown, margin + Int(x), shown)
   @current.has_patch[x / block_size + 1] = true
 }
 
 pub inline fn Tables.patched(self, block: Block, k: Lane, level: u8) -> Left {
+  claim if level <= @top_level {
+    result == @left(result.pixel, block.drawn[k]) and @is_rounded(result.pixel)
+  }
+
   pixel = @pixels_of_levels[level]
   Left { pixel, level, correction: Int(pixel) - block.drawn[k] }
 }

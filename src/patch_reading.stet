@@ -89,15 +89,22 @@ pub spec fn Model.next_marked(
   claim if result is some((found, _, _)) { found >= number }
 
   if not (0 <= number < contexts.size) { return (number, self, decoder) }
-  var model = self
   context = 16 * Int(follows_patch) + contexts[number]
   (is_marked, odds, rest) = try decoder.plain_bit(@blocks[context])
-  model.blocks[context] = odds
+  model = @with_block_odds(context, odds)
   if is_marked {
     (number, model, rest)
   } else {
     model.next_marked(rest, contexts, number + 1, false)
   }
+}
+
+pub spec fn Model.with_block_odds(self, context: Int, odds: Odds) -> Model {
+  require 0 <= context < @blocks.size
+
+  var model = self
+  model.blocks[context] = odds
+  model
 }
 
 // Reads the marked block at column x, which is only kept if it has a patched pixel.
@@ -106,18 +113,17 @@ pub spec fn Reading.block(self, x: u16) -> ([Patch], Int, Reading)? {
 
   require x < @lines.width
 
-  block = @lines.block_at(x, @model.tables)
-  first = PixelReading {
-    decoder: @decoder,
-    model: @model,
-    shown: block.drawn,
-    left: @lines.left_of(x, @model.tables),
-    patched: 0,
-  }
-
-  (pixels, patched, model, decoder) = try first.pixels(block, 0, min(@lines.width - x, block_size))
+  (pixels, patched, model, decoder) = try @block_pixels(x)
   if patched == 0 { return ([], 0, Reading { decoder, model, lines: @lines }) }
   ([Patch { x, pixels }], patched, Reading { decoder, model, lines: @lines.with_patch(x, pixels) })
+}
+
+pub spec fn Reading.block_pixels(self, x: u16) -> ([u8; block_size], Int, Model, Decoder)? {
+  require x < @lines.width
+
+  (block, left) = (@lines.block_at(x, @model.tables), @lines.left_of(x, @model.tables))
+  first = PixelReading { decoder: @decoder, model: @model, shown: block.drawn, left, patched: 0 }
+  first.pixels(block, 0, min(@lines.width - x, block_size))
 }
 
 pub spec data PixelReading {

@@ -102,6 +102,11 @@ pub inline fn Model.read_repeats(
   claim never panics
   claim terminates
   claim whole == if succeeds { some((result.0, result.1, self, decoder)) } else { none }
+  claim if succeeds {
+    every k in start..result.0 + Int(result.1 is not :unread) {
+      repeats.pixel_contexts[k] != no_repeat
+    }
+  }
 
   context = repeats.pixel_contexts[start]
   var odds = @pixels[context], k: Size = start, end = RunEnd.unread

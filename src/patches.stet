@@ -7,8 +7,10 @@ pub const block_size = 32
 // No row has more blocks than this.
 pub const most_blocks = 65_536 / block_size
 
+pub type Pixels = [u8; block_size]
+
 // A block as it's shown, so its pixels that aren't patched are as the outlines draw them.
-pub data Patch { x: u16, pixels: [u8; block_size] }
+pub data Patch { x: u16, pixels: Pixels }
 
 // It's built a row at a time, from the top. `row_starts` says where each row's blocks begin.
 pub type Patches {
@@ -48,7 +50,7 @@ pub fn Patches.new(width: u16, height: u16) -> Patches {
 }
 
 // Adds a block to the row that's being built. `patched` is how many of its pixels are patched.
-pub inline fn Patches.add_block(edit self, x: u16, pixels: [u8; block_size], patched: Size) {
+pub inline fn Patches.add_block(edit self, x: u16, pixels: Pixels, patched: Size) {
   proved require x < @width and patched <= block_size
 
   claim never panics

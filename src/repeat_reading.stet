@@ -18,6 +18,14 @@ spec fn Line.is_rounded(self, width: u16, tables: Tables) -> Bool {
   }
 }
 
+// The same, for a block that's about to be laid at column x.
+pub spec fn Lines.can_show(self, x: u16, shown: [u8; block_size], tables: Tables) -> Bool {
+  every k in 0..block_size {
+    shown[k] == (@drawn_row().get(x + k) else clear)
+      or (x + k < @width and tables.is_rounded(shown[k]))
+  }
+}
+
 // Whether `left` describes some pixel that's shown just before pixel k.
 pub spec fn Repeats.follows(self, k: Int, left: Left, tables: Tables) -> Bool {
   not (0 <= k < block_size) or left == tables.left(left.pixel, @drawn_left[k])
