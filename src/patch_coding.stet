@@ -15,7 +15,7 @@ import ./patch_model {
 }
 import ./patches { Patch, Patches, Pixels, block_size, most_blocks }
 import ./range_coder { Decoder, Encoder, Malformed }
-import ./raster { Plan, Raster, slab_height }
+import ./raster { Plan, Raster, a_plan_draws_one_picture, slab_height }
 import ./rounding { from_level, is_faithful, patch_level, to_level }
 
 pub simd fn write_patches(edit encoder: Encoder, mask: Mask, raster: Raster, tolerance: u8) {
@@ -339,9 +339,17 @@ spec fn reading(encoder: Encoder, model: Model, lines: Lines, stream: [u8]) -> R
 // Draws the outlines and reads their patches. Patches can only be read in order, on one core, so
 // the others draw the next slab meanwhile.
 pub fn read_patches(edit decoder: Decoder, plan: Plan, tolerance: u8) -> (Raster, Patches) {
+  spec whole = plan.raster()
+  spec outcome = plain_patches(old decoder, whole, tolerance)
+
   claim never panics
   claim terminates
-  claim if succeeds { are_whole(result.0, result.1, plan.width, plan.height) }
+  claim if succeeds {
+    are_whole(result.0, result.1, plan.width, plan.height) and result.0 == whole
+  }
+
+  claim outcome
+    == if succeeds { some((result.1.rows(), result.1.pixel_count, decoder)) } else { none }
 
   var raster = plan.blank()
   var reader = Reader {
@@ -350,19 +358,20 @@ pub fn read_patches(edit decoder: Decoder, plan: Plan, tolerance: u8) -> (Raster
     patches: Patches(raster.width, raster.height),
   }
 
+  finished: ProofOnly<Raster> = proof_only(whole)
   var done = 0
   if decoder.bytes_left() < overlap_bytes or plan.slab_count() == 0 {
     raster = plan.raster()
   } else {
     raster.add_slab(plan.draw(0))
     for next in 1..plan.slab_count() {
-      invariant raster.width == plan.width
-        and raster.height == plan.height
-        and raster.slab_count() == next
+      invariant plan.has_drawn(raster) and raster.slab_count() == next
       invariant done == (next - 1) * slab_height and reader.is_at(raster, done)
+      invariant reader.outcome(decoder, whole) == outcome
 
+      proof a_plan_draws_one_picture(plan, raster, whole)
       (_, slab) = parallel.both_complete(
-        () => reader.read_rows(edit decoder, raster, done, next * slab_height),
+        () => reader.read_rows(edit decoder, raster, finished, done, next * slab_height),
         () => plan.draw(next),
       )
 
@@ -371,7 +380,8 @@ pub fn read_patches(edit decoder: Decoder, plan: Plan, tolerance: u8) -> (Raster
     }
   }
 
-  reader.read_rows(edit decoder, raster, done, raster.height)
+  proof a_plan_draws_one_picture(plan, raster, whole)
+  reader.read_rows(edit decoder, raster, finished, done, raster.height)
   var patches = take reader.patches
   patches.finish()
   (raster, patches)
@@ -408,32 +418,78 @@ spec fn Reader.is_in(self, raster: Raster, y: Int) -> Bool {
     and @lines.are_rounded(@model.tables)
 }
 
-simd fn Reader.read_rows(edit self, edit decoder: Decoder, raster: Raster, top: Int, bottom: Int) {
-  proved require @is_at(raster, top) and top <= bottom <= raster.drawn_height()
+// What all the patches come to, if the remaining rows are read plainly.
+spec fn Reader.outcome(self, decoder: Decoder, whole: Raster) -> ([[Patch]], Int, Decoder)? {
+  require whole.drawn_height() == whole.height
+
+  @reading(decoder).rows(whole, @patches.rows(), @patches.pixel_count)
+}
+
+// `whole` is what the raster will be once it has all its slabs.
+simd fn Reader.read_rows(
+  edit self,
+  edit decoder: Decoder,
+  raster: Raster,
+  whole: ProofOnly<Raster>,
+  top: Int,
+  bottom: Int,
+) {
+  proved require @is_at(raster, top)
+    and top <= bottom <= raster.drawn_height()
+    and raster.is_top_of(whole)
+
+  spec outcome = (old self).outcome(old decoder, whole)
 
   claim never panics
   claim terminates
   claim if succeeds { @is_at(raster, bottom) }
+  claim outcome == if succeeds { @outcome(decoder, whole) } else { none }
 
   for y in top..bottom {
-    invariant @is_at(raster, y)
+    invariant @is_at(raster, y) and @outcome(decoder, whole) == outcome
 
-    if decoder.bit(edit @model.row_odds(@lines, y)) {
-      @lines.start_row(raster, y)
-      var number = find_patched_block(edit decoder, edit @model, @lines.block_contexts(), 0, false)
-      while number * block_size < raster.width {
-        invariant @is_in(raster, y) and @lines.last_patched_row == y
-        invariant @patches.open_row().size <= number <= @lines.block_contexts().size
-        decreases @lines.block_contexts().size - number
-
-        x = u16(number * block_size)
-        has_patch = @read_block(edit decoder, x, min(raster.width - x, block_size))
-        contexts = @lines.block_contexts()
-        number = find_patched_block(edit decoder, edit @model, contexts, number + 1, has_patch)
-      }
+    prove @reading(decoder).row(whole, y) == @reading(decoder).row(raster, y) by {
+      prove @lines.at_row(whole, y) == @lines.at_row(raster, y)
     }
 
+    @read_row(edit decoder, raster, y)
     @patches.end_row()
+  }
+}
+
+inline fn Reader.read_row(edit self, edit decoder: Decoder, raster: Raster, y: Int) {
+  proved require @is_at(raster, y) and y < raster.drawn_height()
+
+  spec whole = (old self).reading(old decoder).row(raster, y)
+  spec above = old @patches.pixel_count
+
+  claim never panics
+  claim terminates
+  claim if succeeds {
+    @is_in(raster, y) and @lines.last_patched_row <= y and @patches.open_row().size <= most_blocks
+  }
+
+  claim whole
+    == if succeeds {
+      some((@patches.open_row(), @patches.pixel_count - above, @reading(decoder)))
+    } else {
+      none
+    }
+
+  if not decoder.bit(edit @model.row_odds(@lines, y)) { return }
+  @lines.start_row(raster, y)
+  var number = find_patched_block(edit decoder, edit @model, @lines.block_contexts(), 0, false)
+  while number * block_size < raster.width {
+    invariant @is_in(raster, y) and @lines.last_patched_row == y
+    invariant @patches.open_row().size <= number <= @lines.block_contexts().size
+    invariant @reading(decoder).blocks(number, @patches.open_row(), @patches.pixel_count - above)
+      == whole
+    decreases @lines.block_contexts().size - number
+
+    x = u16(number * block_size)
+    has_patch = @read_block(edit decoder, x, min(raster.width - x, block_size))
+    contexts = @lines.block_contexts()
+    number = find_patched_block(edit decoder, edit @model, contexts, number + 1, has_patch)
   }
 }
 

@@ -59,6 +59,12 @@ pub spec fn Raster.row(self, y: Int) -> [u8] {
   range_list(0, @width).map(x => @pixel(x, y))
 }
 
+pub spec fn Raster.is_top_of(self, whole: Raster) -> Bool {
+  whole.width == @width
+    and whole.drawn_height() == whole.height == @height
+    and every y in 0..@drawn_height() { @row(y) == whole.row(y) }
+}
+
 // Outlines that are ready to draw. Each strip has the stretches that may touch it.
 pub type Plan {
   pub readonly width: u16,
@@ -74,6 +80,20 @@ spec fn are_strips(strips: [List<Edge>], width: u16, height: u16) -> Bool {
   }
 }
 
+// Whether a raster's slabs so far are those that this plan draws.
+pub spec fn Plan.has_drawn(self, raster: Raster) -> Bool {
+  (raster.width, raster.height, raster.stretch_count) == (@width, @height, @stretch_count)
+    and raster.slabs.size <= @slab_count()
+    and every number, slab in raster.slabs { slab == @draw(number) }
+}
+
+pub proof fn a_plan_draws_one_picture(plan: Plan, part: Raster, whole: Raster) {
+  require plan.has_drawn(part), plan.has_drawn(whole), whole.drawn_height() == whole.height
+
+  claim part.is_top_of(whole)
+  claim if part.drawn_height() == part.height { part == whole }
+}
+
 pub fn Raster.new(width: u16, height: u16, outlines: [Outline]) -> Raster {
   Plan(width, height, outlines).raster()
 }
@@ -82,6 +102,7 @@ pub fn Plan.raster(self) -> Raster {
   claim never panics
   claim terminates
   claim result.width == @width and result.height == @height and result.drawn_height() == @height
+  claim @has_drawn(result)
 
   Raster { ..@blank(), slabs: parallel.filled_by(@slab_count(), slab => @draw(slab)) }
 }
@@ -119,6 +140,7 @@ pub fn Plan.draw(self, slab: Size) -> PackedRows {
   require slab < @slab_count()
 
   claim never panics
+  claim terminates
   claim is_slab(result, slab, @width, @height)
 
   strips = @strips[slab * strips_per_slab..].first_items(strips_per_slab)
