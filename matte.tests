@@ -87,6 +87,23 @@ test "the promises hold for flat masks and checkerboards, of any shape" {
   )
 }
 
+test "the promises hold for any mask that Stet generates" (mask: Mask, tolerance: u8) {
+  expect_promises(mask, tolerance)
+}
+
+test "a mask with no pixels can be as long as any other" {
+  side = each(u16(65), 65_535)
+  (width, height) = each((u16(0), side), (side, 0))
+  expect_promises(Mask.new(width, height, []), 0)
+}
+
+// The work is split into blocks, strips, passes and slabs of 32, 64 and 256 pixels.
+test "the promises hold for every pair of sides near where the work is split" {
+  sides: [u16; 8] = [0, 1, 32, 33, 64, 65, 256, 257]
+  mask = Mask.filled_by(each(sides), each(sides), (x, y) => u8(((x + y) % 150 * 9).clamp(0, 255)))
+  expect_promises(mask, 3)
+}
+
 // A tall mask is drawn in several slabs, and with many patches it's read while they're drawn.
 test "the promises hold for tall masks, with few patches and with many" {
   (height, grain) = (each(u16(256), 257, 530), each(1, 23))

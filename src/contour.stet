@@ -19,6 +19,8 @@ pub data Contour { crossings: List<Crossing>, loop_ends: List<Size> }
 // A shape that reaches the frame is closed along it. Points are only as exact as the tolerance
 // needs them to be, since round ones take fewer bits.
 pub fn trace_contour(mask: Mask, tolerance: u8) -> Contour {
+  if mask.pixels.is_empty() { return Contour { crossings: [], loop_ends: [] } }
+
   // Every loop passes the left side of some pixel, so only those cracks are searched and marked.
   words = Int(mask.width).ceil_div(64)
   var untraced = List.filled(words * mask.height, u64(0))
