@@ -12,13 +12,20 @@
 
 pub module
 
+part src/round_trip
+
 import crc
 import system
 import ./src/mask as masks
-import ./src/outline_coding { read_outlines, write_outlines }
+import ./src/outline { Outline }
+import ./src/outline_coding { plain_outlines, read_outlines, stretches_of, write_outlines }
 import ./src/outline_fit { fit_outlines }
-import ./src/patch_coding { are_faithful, are_whole, read_patches, write_patches }
-import ./src/patches { Patches, covered }
+import ./src/patch_coding {
+  are_faithful, are_whole, blocks_mend_their_row, miss_count, need_of, needed_rows, read_patches,
+  write_patches,
+}
+import ./src/patch_model { plain_patches }
+import ./src/patches { Patches, block_size, covered }
 import ./src/range_coder { Decoder, Encoder, Malformed }
 import ./src/raster { Plan, Raster }
 
@@ -52,29 +59,103 @@ DecodeError is Shown {
 // other within `tolerance` gray levels.
 pub fn encode(mask: Mask, tolerance: u8) -> List<u8> {
   claim reads_back(result, mask, tolerance)
+  claim decode(result, mask.pixels.size).stands_for(mask, tolerance)
 
-  outlines = fit_outlines(mask, tolerance)
-  var encoder = Encoder()
-  write_outlines(edit encoder, outlines, mask.width, mask.height) catch _ {
+  file = write_file(mask, fit_outlines(mask, tolerance), tolerance) catch _ {
     panic("the fitted outlines are beyond the format's limits")
   }
 
-  write_patches(edit encoder, mask, Raster(mask.width, mask.height, outlines), tolerance)
+  // The caller may delete the mask next, so even a fault in the machine mustn't go unnoticed.
+  is_sound = reads_back(file, mask, tolerance)
+  prove is_sound  // No proof needs this step, but README.md says that the check always passes.
+  if not is_sound { panic("an encoded matte doesn't match its mask") }
+  file
+}
+
+// The same is true with any `max_pixels` that has room for the mask.
+pub proof fn a_mask_comes_back(mask: Mask, tolerance: u8, max_pixels: Size) {
+  require mask.pixels.size <= max_pixels
+
+  claim if encode(mask, tolerance) returns file {
+    decode(file, max_pixels).stands_for(mask, tolerance)
+  }
+}
+
+// The spec's three promises. They're only for claims, and share no rule with the encoder.
+pub spec fn Matte.stands_for(self, mask: Mask, tolerance: u8) -> Bool {
+  opaque
+
+  (@width(), @height(), @tolerance) == (mask.width, mask.height, tolerance)
+    and (every y in 0..@height() { @row_stands_for(mask, y) })
+    and @patched_pixel_count() == range_list(0, @height()).sum(y => @broken_count(mask, y))
+}
+
+// Whether each pixel of a row will do, and is as the outlines draw it wherever that would do.
+spec fn Matte.row_stands_for(self, mask: Mask, y: Int) -> Bool {
+  require 0 <= y < @height()
+
+  every x in 0..@width() {
+    will_do(mask.at(x, y), @pixel(x, y), @tolerance)
+      and (@pixel(x, y) == @unpatched_pixel(x, y) or @is_broken(mask, x, y))
+  }
+}
+
+spec fn Matte.broken_count(self, mask: Mask, y: Int) -> Int {
+  range_list(0, @width()).count(x => @is_broken(mask, x, y))
+}
+
+// Whether the outlines alone would break a promise at a pixel.
+spec fn Matte.is_broken(self, mask: Mask, x: Int, y: Int) -> Bool {
+  0 <= x < @width()
+    and 0 <= y < @height()
+    and not will_do(mask.at(x, y), @unpatched_pixel(x, y), @tolerance)
+}
+
+spec fn will_do(original: u8, shown: u8, tolerance: u8) -> Bool {
+  if original is 0 | 255 {
+    shown == original
+  } else {
+    original - tolerance <= shown <= original + tolerance
+  }
+}
+
+// The promises hold for any outlines at all. It fails if they're beyond the format's limits.
+fn write_file(mask: Mask, outlines: [Outline], tolerance: u8) -> List<u8> fails Malformed {
+  claim never panics
+  claim terminates
+  claim if succeeds { decode(result, mask.pixels.size).stands_for(mask, tolerance) }
+
+  var encoder = Encoder()
+  write_outlines(edit encoder, outlines, mask.width, mask.height)
+  raster = Raster(mask.width, mask.height, outlines)
+  write_patches(edit encoder, mask, raster, tolerance)
+  body = encoder.finish()
+  file = wrap(body, mask.width, mask.height, tolerance)
+  proof a_file_is_read_back(file, body, mask, outlines, raster, tolerance)
+  file
+}
+
+// Puts the header before a body, and the checksum after it.
+fn wrap(body: [u8], width: u16, height: u16, tolerance: u8) -> List<u8> {
+  claim never panics
+  claim wraps(result, body, width, height, tolerance)
 
   var file = copy magic.bytes
   file.push(version)
-  file.put_le16(mask.width)
-  file.put_le16(mask.height)
+  file.put_le16(width)
+  file.put_le16(height)
   file.push(tolerance)
-  file.append(encoder.finish())
+  file.extend(body)
   file.put_le32(crc.crc32(0, file))
-
-  // The caller may delete the mask next, so a bug here mustn't go unnoticed.
-  if not reads_back(file, mask, tolerance) { panic("an encoded matte doesn't match its mask") }
   file
 }
 
 fn reads_back(file: [u8], mask: Mask, tolerance: u8) -> Bool {
+  claim if decode(file, mask.pixels.size) succeeds
+      and decode(file, mask.pixels.size).stands_for(mask, tolerance) {
+    result
+  }
+
   matte = decode(file, mask.pixels.size) catch _ { return false }
   if matte.width() != mask.width or matte.height() != mask.height { return false }
   var row = List.filled(mask.width, masks.clear)

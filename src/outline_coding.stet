@@ -24,8 +24,14 @@ pub simd fn write_outlines(edit encoder: Encoder, outlines: [Outline], width: u1
     }
   }
 
+  claim if succeeds {
+    outlines.sum(outline => outline.stretches.size) <= most_cracks(width, height)
+  }
+
   var model = Model {}, limits = Limits(width, height)
   for done, outline in outlines {
+    invariant outlines[..done].sum(each => each.stretches.size) + limits.cracks_left
+      <= most_cracks(width, height)
     invariant is_within(model.path.last, 65_535, 65_535)
     invariant every stream: [u8] {
       if encoder.leads_to(stream) {
@@ -57,6 +63,10 @@ inline fn write_stretches(
   claim never panics
   claim is_within(model.path.last, 65_535, 65_535)
   claim if succeeds {
+    stretches.size <= old limits.cracks_left - limits.cracks_left
+  }
+
+  claim if succeeds {
     every stream: [u8] {
       if encoder.leads_to(stream) {
         (old encoder).leads_to(stream)
@@ -70,6 +80,7 @@ inline fn write_stretches(
   }
 
   for done, stretch in stretches {
+    invariant limits.cracks_left <= old limits.cracks_left - max(done - 1, 0)
     invariant is_within(model.path.last, 65_535, 65_535)
     invariant every stream: [u8] {
       if encoder.leads_to(stream) {

@@ -13,7 +13,7 @@ import ./patch_model {
   Block, BlockContext, Lane, Left, Lines, Model, PixelReading, Reading, Repeats, Tables,
   a_run_is_its_pixels, plain_patches,
 }
-import ./patches { Patch, Patches, Pixels, block_size, most_blocks }
+import ./patches { Patch, Patches, Pixels, block_size, covered, most_blocks }
 import ./range_coder { Decoder, Encoder, Malformed }
 import ./raster { Plan, Raster, a_plan_draws_one_picture, slab_height }
 import ./rounding { from_level, is_faithful, patch_level, to_level }

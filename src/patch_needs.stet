@@ -79,3 +79,13 @@ proof fn a_miss_is_counted(need: Need, start: Int, end: Int) {
     prove need.misses(start, end) == need.misses(start, end - 1) + Int(need.is_miss(end - 1))
   }
 }
+
+pub proof fn blocks_mend_their_row(need: Need, x: Int, count: Int) {
+  require 0 <= x < need.drawn.size, 0 <= count <= most_blocks
+  decreases count
+
+  claim covered(need.drawn[x], x, need.blocks(count))
+    == if x < count * block_size { need.shown(x) } else { need.drawn[x] }
+
+  if count > 0 { blocks_mend_their_row(need, x, count - 1) }
+}
