@@ -268,6 +268,10 @@ pub simd fn Matte.render_unpatched_row(self, y: Int, edit row: [u8]) {
 pub fn Matte.render(self) -> Mask {
   claim never panics
   claim terminates
+  claim result.width == @width() and result.height == @height()
+  claim every y in 0..@height() {
+    every x in 0..@width() { result.at(x, y) == @pixel(x, y) }
+  }
 
   Mask.filled_by_row(@raster.width, @raster.height, (y, edit row) => @render_row(y, edit row))
 }
