@@ -203,15 +203,7 @@ pub proof fn a_changed_byte_is_refused(file: [u8], damaged: [u8], at: Int, byte:
   claim decode(damaged, limit) fails _
 
   body_end = file.size - checksum_size
-  if at < body_end {
-    crc.crc32_shows_change(0, file[..body_end], at, byte)
-    prove damaged[..body_end] == file[..body_end].with_item_at(at, byte)
-    prove damaged[body_end..] == file[body_end..]
-  } else {
-    prove damaged[..body_end] == file[..body_end]
-  }
-
-  prove not is_sealed(damaged)
+  if at < body_end { crc.crc32_shows_change(0, file[..body_end], at, byte) }
 }
 
 fn read_body(body: [u8], width: u16, height: u16, tolerance: u8) -> Matte fails Malformed {

@@ -52,7 +52,10 @@ inline fn read_pixels(
   var decoder = source, shown = copy block.drawn
   var at = Place { k: 0, patched: 0, left: lines.left_of(x, model.tables) }
   while at.k < size {
+    // The next row's repeats rely on every patched pixel being rounded.
     invariant model.tables == tables and at.is_sound(shown, repeats, tables)
+
+    // No shortcut changes what the block comes to.
     invariant at.outcome(decoder, model, shown, repeats) == whole
     decreases block_size - at.k
 

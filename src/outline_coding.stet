@@ -32,7 +32,6 @@ pub simd fn write_outlines(edit encoder: Encoder, outlines: [Outline], width: u1
   for done, outline in outlines {
     invariant outlines[..done].sum(each => each.stretches.size) + limits.cracks_left
       <= most_cracks(width, height)
-    invariant is_within(model.path.last, 65_535, 65_535)
     invariant every stream: [u8] {
       if encoder.leads_to(stream) {
         (old encoder).leads_to(stream)
@@ -81,7 +80,6 @@ inline fn write_stretches(
 
   for done, stretch in stretches {
     invariant limits.cracks_left <= old limits.cracks_left - max(done - 1, 0)
-    invariant is_within(model.path.last, 65_535, 65_535)
     invariant every stream: [u8] {
       if encoder.leads_to(stream) {
         (old encoder).leads_to(stream)
@@ -99,7 +97,6 @@ inline fn write_stretches(
     limits = limits.after_stretch(stretches[..done].last(), stretch) else fail Malformed {}
     encoder.put_bit(edit model.has_stretch, true)
     model.write(edit encoder, stretch)
-    prove stretches[..done + 1] == stretches[..done] + [stretch]
   }
 
   last = stretches.last() else fail Malformed {}

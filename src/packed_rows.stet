@@ -90,11 +90,8 @@ pub simd fn PackedStrip.new(
 
     row = canvas.chunk(y, stride)
     (piece, pixel) = (u32(pieces.size), u32(pixels.size))
-    spec earlier = pieces
     var changed: u8 = 0
     for x in Int(left)..right by block_size {
-      invariant earlier.is_prefix_of(pieces) and pieces.size <= piece + min(x / block_size, 1024)
-      invariant every each in pieces { each.x + each.size <= width }
       invariant pixels.size == size_of(pieces) <= block_size * pieces.size
 
       block = load<block_size>(row, x - left)
@@ -111,7 +108,7 @@ pub simd fn PackedStrip.new(
 
       // Either the first pixel that differs isn't `after`, or the one before it isn't.
       proof set_bits_are_within(differs)
-      proof set_bits_are_within(unlike_after)
+      proof set_bits_are_within(unlike_after)  // So the piece doesn't end before it starts.
       prove start == 0 or has_bit(unlike_after, if after == side { start } else { start - 1 })
 
       pieces.push(Piece { x: u16(x + start), size: u8(end - start), after })
@@ -238,7 +235,6 @@ pub inline fn PackedRows.unpack(self, y: Int, edit row: [u8]) {
   pixels = @pixels[..]
   var at = Int(first.pixel), done: Size = 0
   while done < pieces.size {
-    invariant done <= pieces.size and at == first.pixel + size_of(pieces[..done])
     invariant at + size_of(pieces[done..]) + block_size <= pixels.size
     invariant every x in 0..row.size {
       overlaid(row[x], x, pieces[done..], pixels, at) == @pixel(x, y)

@@ -37,8 +37,6 @@ pub simd fn write_patches(edit encoder: Encoder, mask: Mask, raster: Raster, tol
 
   var model = Model(tolerance), lines = Lines(raster.width)
   for y, is_patched in unfaithful_rows(mask, raster, tolerance) {
-    invariant model.tables.tolerance == tolerance and lines.width == raster.width
-    invariant y > 0 or lines.last_patched_row == -1
     invariant every stream: [u8] {
       if encoder.leads_to(stream) {
         (old encoder).leads_to(stream)
@@ -55,8 +53,6 @@ pub simd fn write_patches(edit encoder: Encoder, mask: Mask, raster: Raster, tol
     spec need = need_of(mask, raster, y, tolerance)
     prove needed_rows(mask, raster, tolerance, y + 1)
       == needed_rows(mask, raster, tolerance, y) + [need.patches()]
-    prove miss_count(mask, raster, tolerance, y + 1)
-      == miss_count(mask, raster, tolerance, y) + need.misses(0, mask.width)
   }
 }
 
@@ -87,9 +83,6 @@ inline fn write_row(
     }
   }
 
-  prove need.original == mask.row(y)
-    and need.drawn == raster.row(y)
-    and need.original.size == mask.width
   encoder.put_bit(edit model.row_odds(lines, y), is_patched)
   if is_patched {
     lines.start_row(raster, y)
@@ -122,9 +115,6 @@ inline fn write_blocks(
 
   var follows_patch = false
   for number in 0..row.size.ceil_div(block_size) {
-    invariant model.tables == old model.tables
-      and lines.width == row.size
-      and lines.drawn_row() == need.drawn
     invariant every stream: [u8] {
       if encoder.leads_to(stream) {
         (old encoder).leads_to(stream)
@@ -142,9 +132,6 @@ inline fn write_blocks(
     has_patch = not is_faithful_at(lines, row, x, tolerance)
     spec end = min(x + block_size, row.size)
     prove has_patch == (need.misses(x, end) > 0) by { a_miss_is_counted(need, x, end) }
-    prove need.misses(0, end) == need.misses(0, x) + need.misses(x, end)
-    prove need.blocks(number + 1)
-      == need.blocks(number) + if has_patch { [Patch { x, pixels: need.block(x) }] } else { [] }
     write_mark(edit encoder, edit model, lines.block_contexts(), number, follows_patch, has_patch)
     if has_patch {
       spec marked = (encoder, model, lines)
@@ -221,9 +208,6 @@ inline fn is_faithful_at(lines: Lines, row: [u8], x: u16, tolerance: u8) -> Bool
   claim result == not need.has_miss(x, x + block_size)
 
   (original, drawn) = (row[x..].first_items(block_size), lines.drawn_at(x))
-  prove every k in 0..block_size {
-    need.is_miss(x + k) == (k < original.size and not is_faithful(original[k], drawn[k], tolerance))
-  }
 
   if original.size < block_size {
     return are_faithful(original, drawn[..original.size], tolerance)

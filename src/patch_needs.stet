@@ -74,10 +74,7 @@ proof fn a_miss_is_counted(need: Need, start: Int, end: Int) {
 
   claim need.has_miss(start, end) == (need.misses(start, end) > 0)
 
-  if start < end {
-    a_miss_is_counted(need, start, end - 1)
-    prove need.misses(start, end) == need.misses(start, end - 1) + Int(need.is_miss(end - 1))
-  }
+  if start < end { a_miss_is_counted(need, start, end - 1) }
 }
 
 pub proof fn blocks_mend_their_row(need: Need, x: Int, count: Int) {

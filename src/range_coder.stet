@@ -215,7 +215,7 @@ inline fn carry_into(edit bytes: [u8]) {
   claim big_endian(bytes) == big_endian(old bytes) + 1
 
   for at in reverse 0..bytes.size {
-    invariant bytes[..at] == (old bytes)[..at]
+    // The carry has only passed through bytes of 255.
     invariant every k in at..bytes.size { (old bytes)[k] == 255 and bytes[k] == 0 }
 
     bytes[at] +%= 1

@@ -273,8 +273,6 @@ simd fn Canvas.fill_inside(edit self, edges: [Edge], width: u16) {
     (upper, lower) = if start.y < end.y { (start, end) } else { (end, start) }
     rise = lower.y - upper.y
     for y in max(first_pixel_from(upper.y, @bottom), @top)..first_pixel_from(lower.y, @bottom) {
-      invariant flips.is_empty() or flips[flips.size - 1] <= 1
-
       x = upper.x + ((Int(y) * units_per_pixel - upper.y) * (lower.x - upper.x)).ceil_div(rise)
       prove min(start.x, end.x) <= x <= max(start.x, end.x)
       at = Int(y - @top) * @stride + (first_pixel_from(x, width) - @left)
@@ -290,8 +288,6 @@ simd fn Canvas.fill_inside(edit self, edges: [Edge], width: u16) {
     store(edit pixels, number * block_size, [side; block_size])
     var rest = word
     while rest != 0 {
-      invariant rest <= word
-
       side = ~side
       at = number * block_size + first_set_bit(rest)
       store(edit pixels, at, [side; block_size])

@@ -192,9 +192,7 @@ pub proof fn a_run_is_its_pixels(from: PixelReading, repeats: Repeats, k: Lane) 
   claim from.pixels(repeats.block, k, repeats.size) == from.pixels_by_run(repeats, k)
 
   block = repeats.block
-  prove repeats.is_right_at(k, from.model.tables) and k < repeats.size
   a_repeat_is_a_pixel(from.model, from.decoder, repeats, k, from.left)
-  prove block.repeated(from.shown, k, k) == from.shown
   if from.model.plain_repeat(from.decoder, repeats, k) is some((:unread, model, decoder)) {
     next = from.with_pixel(
       k,
@@ -204,8 +202,6 @@ pub proof fn a_run_is_its_pixels(from: PixelReading, repeats: Repeats, k: Lane) 
     prove block.repeated(from.shown, k, k + 1) == next.shown
     if repeats.pixel_contexts[k + 1] == repeats.pixel_contexts[k] {
       a_run_is_its_pixels(next, repeats, k + 1)
-      prove from.model.plain_run(from.decoder, repeats, k)
-        == model.plain_run(decoder, repeats, k + 1)
       if model.plain_run(decoder, repeats, k + 1) is some((end, _, _, _)) {
         prove block.repeated(next.shown, k + 1, end) == block.repeated(from.shown, k, end)
       }
