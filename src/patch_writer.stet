@@ -1,0 +1,305 @@
+// Writes patches. Each function claims what the reading in patch_reading.stet will find there,
+// however the stream goes on.
+
+part of patch_coding
+
+pub simd fn write_patches(edit encoder: Encoder, mask: Mask, raster: Raster, tolerance: u8) {
+  proved require raster.width == mask.width
+    and raster.drawn_height() == raster.height == mask.height
+
+  claim never panics
+  claim every stream: [u8] {
+    if encoder.leads_to(stream) {
+      (old encoder).leads_to(stream)
+        and plain_patches((old encoder).reader(stream), raster, tolerance)
+          == (
+            needed_rows(mask, raster, tolerance, mask.height),
+            miss_count(mask, raster, tolerance, mask.height),
+            encoder.reader(stream),
+          )
+    }
+  }
+
+  var model = Model(tolerance), lines = Lines(raster.width)
+  for y, is_patched in unfaithful_rows(mask, raster, tolerance) {
+    invariant every stream: [u8] {
+      if encoder.leads_to(stream) {
+        (old encoder).leads_to(stream)
+          and plain_patches((old encoder).reader(stream), raster, tolerance)
+            == reading(encoder, model, lines, stream).rows(
+              raster,
+              needed_rows(mask, raster, tolerance, y),
+              miss_count(mask, raster, tolerance, y),
+            )
+      }
+    }
+
+    write_row(edit encoder, edit model, edit lines, mask, raster, y, is_patched)
+    spec need = need_of(mask, raster, y, tolerance)
+    prove needed_rows(mask, raster, tolerance, y + 1)
+      == needed_rows(mask, raster, tolerance, y) + [need.patches()]
+  }
+}
+
+inline fn write_row(
+  edit encoder: Encoder,
+  edit model: Model,
+  edit lines: Lines,
+  mask: Mask,
+  raster: Raster,
+  y: Int,
+  is_patched: Bool,
+) {
+  spec need = need_of(mask, raster, y, old model.tables.tolerance)
+
+  proved require raster.width == mask.width == lines.width
+    and 0 <= y < raster.drawn_height() == mask.height
+  proved require y > 0 or lines.last_patched_row == -1
+  proved require is_patched
+    == need_of(mask, raster, y, model.tables.tolerance).has_miss(0, mask.width)
+
+  claim never panics
+  claim model.tables == old model.tables and lines.width == mask.width
+  claim every stream: [u8] {
+    if encoder.leads_to(stream) {
+      (old encoder).leads_to(stream)
+        and reading(old encoder, old model, old lines, stream).row(raster, y)
+          == (need.patches(), need.misses(0, mask.width), reading(encoder, model, lines, stream))
+    }
+  }
+
+  encoder.put_bit(edit model.row_odds(lines, y), is_patched)
+  if is_patched {
+    lines.start_row(raster, y)
+    write_blocks(edit encoder, edit model, edit lines, mask.row(y), model.tables.tolerance)
+  } else {
+    proof a_sound_row_needs_nothing(need, Int(mask.width).ceil_div(block_size))
+  }
+}
+
+inline fn write_blocks(
+  edit encoder: Encoder,
+  edit model: Model,
+  edit lines: Lines,
+  row: [u8],
+  tolerance: u8,
+) {
+  proved require row.size == lines.width and model.tables.tolerance == tolerance
+
+  spec need = Need { original: row, drawn: (old lines).drawn_row(), tolerance }
+
+  claim never panics
+  claim model.tables == old model.tables and lines.width == row.size
+  claim every stream: [u8] {
+    if encoder.leads_to(stream) {
+      (old encoder).leads_to(stream)
+        and reading(old encoder, old model, old lines, stream).blocks_after(0, false, [], 0)
+          == (need.patches(), need.misses(0, row.size), reading(encoder, model, lines, stream))
+    }
+  }
+
+  var follows_patch = false
+  for number in 0..row.size.ceil_div(block_size) {
+    invariant every stream: [u8] {
+      if encoder.leads_to(stream) {
+        (old encoder).leads_to(stream)
+          and reading(old encoder, old model, old lines, stream).blocks_after(0, false, [], 0)
+            == reading(encoder, model, lines, stream).blocks_after(
+              number,
+              follows_patch,
+              need.blocks(number),
+              need.misses(0, min(number * block_size, row.size)),
+            )
+      }
+    }
+
+    x = u16(number * block_size)
+    has_patch = not is_faithful_at(lines, row, x, tolerance)
+    spec end = min(x + block_size, row.size)
+    prove has_patch == (need.misses(x, end) > 0) by { a_miss_is_counted(need, x, end) }
+    write_mark(edit encoder, edit model, lines.block_contexts(), number, follows_patch, has_patch)
+    if has_patch {
+      spec marked = (encoder, model, lines)
+      write_block(edit encoder, edit model, edit lines, row, x, tolerance)
+      prove every stream: [u8] {
+        if encoder.leads_to(stream) {
+          reading(marked.0, marked.1, marked.2, stream)
+              .blocks(number, need.blocks(number), need.misses(0, x))
+            == reading(encoder, model, lines, stream)
+              .blocks_after(number + 1, true, need.blocks(number + 1), need.misses(0, end))
+        }
+      }
+    }
+
+    follows_patch = has_patch
+  }
+}
+
+inline fn write_mark(
+  edit encoder: Encoder,
+  edit model: Model,
+  contexts: [BlockContext],
+  number: Size,
+  follows_patch: Bool,
+  has_patch: Bool,
+) {
+  proved require number < contexts.size
+
+  claim never panics
+  claim model.tables == old model.tables
+  claim every stream: [u8] {
+    if encoder.leads_to(stream) {
+      (old encoder).leads_to(stream)
+        and (old model).next_marked((old encoder).reader(stream), contexts, number, follows_patch)
+          == if has_patch {
+            some((number, model, encoder.reader(stream)))
+          } else {
+            model.next_marked(encoder.reader(stream), contexts, number + 1, false)
+          }
+    }
+  }
+
+  encoder.put_bit(edit model.block_odds(contexts[number], follows_patch), has_patch)
+}
+
+const rows_per_pass = 32
+
+simd fn unfaithful_rows(mask: Mask, raster: Raster, tolerance: u8) -> List<Bool> {
+  proved require raster.width == mask.width and raster.drawn_height() == mask.height
+
+  claim never panics
+  claim result.size == mask.height and every y, is_unfaithful in result {
+    is_unfaithful == need_of(mask, raster, y, tolerance).has_miss(0, mask.width)
+  }
+
+  var found = List.filled(mask.height, false)
+  found.parallel_chunks(rows_per_pass, (top, edit rows) => {
+    var drawn = List.filled(mask.width, clear)
+    for at, edit is_unfaithful in rows {
+      raster.draw_row(top + at, edit drawn)
+      is_unfaithful = not are_faithful(mask.row(top + at), drawn, tolerance)
+    }
+  })
+
+  found
+}
+
+inline fn is_faithful_at(lines: Lines, row: [u8], x: u16, tolerance: u8) -> Bool {
+  proved require x < row.size == lines.width
+
+  spec need = Need { original: row, drawn: lines.drawn_row(), tolerance }
+
+  claim never panics
+  claim result == not need.has_miss(x, x + block_size)
+
+  (original, drawn) = (row[x..].first_items(block_size), lines.drawn_at(x))
+  if original.size < block_size {
+    return are_faithful(original, drawn[..original.size], tolerance)
+  }
+
+  bitmask_x32(k => not is_faithful(original[k], drawn[k], tolerance)) == 0
+}
+
+simd fn write_block(
+  edit encoder: Encoder,
+  edit model: Model,
+  edit lines: Lines,
+  row: [u8],
+  x: u16,
+  tolerance: u8,
+) {
+  proved require x < row.size == lines.width and model.tables.tolerance == tolerance
+
+  spec need = Need { original: row, drawn: (old lines).drawn_row(), tolerance }
+  spec patched = need.misses(x, min(x + block_size, row.size))
+
+  claim never panics
+  claim lines == (old lines).with_patch(x, need.block(x)) and model.tables == old model.tables
+  claim every stream: [u8] {
+    if encoder.leads_to(stream) and patched > 0 {
+      (old encoder).leads_to(stream)
+        and reading(old encoder, old model, old lines, stream).block(x)
+          == ([Patch { x, pixels: need.block(x) }], patched, reading(encoder, model, lines, stream))
+    }
+  }
+
+  block = lines.block_at(x, model.tables)
+  original = row[x..].first_items(block_size)
+  var shown = copy block.drawn, left = lines.left_of(x, model.tables)
+  spec first = left
+  for k, pixel in original {
+    invariant model.tables == old model.tables
+    invariant every j in 0..block_size {
+      shown[j] == if j < k { need.shown(x + j) } else { block.drawn[j] }
+    }
+
+    invariant every stream: [u8] {
+      if encoder.leads_to(stream) {
+        (old encoder).leads_to(stream)
+          and PixelReading {
+            decoder: (old encoder).reader(stream),
+            model: old model,
+            shown: block.drawn,
+            left: first,
+            patched: 0,
+          }.pixels(block, 0, original.size)
+            == PixelReading {
+              decoder: encoder.reader(stream),
+              model,
+              shown,
+              left,
+              patched: need.misses(x, x + k),
+            }.pixels(block, k, original.size)
+      }
+    }
+
+    patch = patch_level(pixel, block.drawn[k], tolerance)
+    prove (patch is not none) == need.is_miss(x + k)
+    prove need.misses(x, x + k + 1) == need.misses(x, x + k) + Int(patch is not none)
+    left = write_pixel(edit encoder, edit model, block, k, left, patch)
+    prove left.pixel == need.shown(x + k)
+    shown[k] = left.pixel
+  }
+
+  prove shown == need.block(x)
+  lines.patch(x, shown)
+}
+
+inline fn write_pixel(
+  edit encoder: Encoder,
+  edit model: Model,
+  block: Block,
+  k: Lane,
+  left: Left,
+  patch: u8?,
+) -> Left {
+  proved require (patch else 0) <= model.tables.top_level
+
+  claim never panics
+  claim model.tables == old model.tables
+  claim result.pixel
+    == if patch is some(level) { from_level(level, model.tables.tolerance) } else { block.drawn[k] }
+  claim every stream: [u8] {
+    if encoder.leads_to(stream) {
+      (old encoder).leads_to(stream)
+        and (old model).plain_pixel((old encoder).reader(stream), block, k, left)
+          == (patch is not none, result, model, encoder.reader(stream))
+    }
+  }
+
+  if left.correction == 0 {
+    encoder.put_bit(edit model.quiet_odds(block, k), patch is not none)
+  } else {
+    encoder.put_bit(edit model.busy_odds(block, k, left), patch is not none)
+  }
+
+  level = patch else return model.tables.unpatched(block, k)
+  (guess, context) = model.tables.guess_level(block, k, left)
+  encoder.put_number(edit model.error_odds(context), Int(level) - guess)
+  model.tables.patched(block, k, level)
+}
+
+// Where a reader of a stream is, once it has read all that's been written so far.
+spec fn reading(encoder: Encoder, model: Model, lines: Lines, stream: [u8]) -> Reading {
+  Reading { decoder: encoder.reader(stream), model, lines }
+}
