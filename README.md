@@ -77,26 +77,49 @@ It encodes each once, and then ten times over opens them all and renders each te
 | Cut the contour into straight stretches, and fit a softness profile to each | outline_fit, profile_fit |
 | Draw the outlines in strips, and pack the rows | outline, softness, raster, packed_rows |
 | Store each stretch as a step from the last | outline_coding, range_coder |
-| Round and store the pixels that are still wrong | rounding, patch_coding, patch_model, patch_repeats, patches |
+| Round and store the pixels that are still wrong | rounding, patch_coding, patch_writer, block_reader, patch_model, patch_repeats, patches |
+| Only for proofs: what a stream means, and why it's read back | range_reading, outline_reading, patch_reading, repeat_reading, patch_needs, round_trip |
 
 The file's layout is at the top of matte.stet. test/plain has a slow, simple version of the same
 steps, which is easier to read first. A change to what the package stores or shows goes there too.
 
 ## What's proved, checked and tested
 
-**Proved**
-- For any one pixel, whatever the outlines drew there, the encoder's rule asks for a patch exactly
-  when a promise would be broken, and the rounded value that it chooses keeps the promises.
-- Rendering a scanline never allocates.
+**Proved.** The claims are in matte.stet. None covers running out of memory, or how long a call takes.
+- Whenever `encode` returns a file, `decode` accepts it, with any `max_pixels` that has room for the
+  mask. The matte has the mask's size and your tolerance. Every solid or clear pixel is exact, and
+  every other is within the tolerance. The proof doesn't rely on the check below.
+- In that matte, a pixel that the outlines draw well enough is left as they draw it, and the number
+  of patched pixels is exactly the number that they don't.
+- `decode` never panics and always ends, whatever bytes it's given. So does rendering any matte that
+  it accepted, if you ask for a row that's there and pass a buffer of the matte's width.
+- `decode` refuses a file whose checksum is wrong, as it is if any one byte has changed, and a matte
+  that has more than `max_pixels`.
+- A scanline depends only on the matte and its row number, and not on what the buffer held or which
+  rows came before. Rendering one never allocates, and `render` gives the same pixels.
 
-**Checked on every call.** `encode` decodes its own result and compares each pixel with the mask. It
-panics instead of returning a file that breaks either of the first two promises.
+The first two hold for any outlines that the format can store, and whatever is drawn for them. So
+they don't say that the outlines are good ones, or that `encode` gets as far as writing them.
+
+**Checked on every call**
+- `encode` holds its outlines to the limits that `decode` has, and panics if they're beyond them.
+- It also decodes its own result, and panics if a pixel breaks a promise. That's proved not to
+  happen, and is kept in case of a fault in the machine.
+- `render_row` and `render_unpatched_row` panic on a row number or a buffer size that's wrong.
 
 **Only tested**
-- That `encode` always passes that check, and that a file has no patched pixels but those that the
-  rule asked for.
+- That tracing and fitting the outlines ends, doesn't panic and stays within the format's limits.
+  Writing the file after that is proved to end with no panic.
 - That files are small, and that clean edges need next to no patches. No real studio's masks were at
   hand, so all the scenes are made up.
-- That the package writes the same bytes and shows the same pixels as the version in test/plain.
-- That the renderer agrees with the outline model, and gives the same rows in any order.
-- That a damaged file is refused, and that damage behind a valid checksum causes no panic.
+- That the renderer draws what the outline model describes.
+- That a stored file goes on giving the same pixels. test/golden has 15 files in version 1 of the
+  format, some of them exactly at its limits. Never rewrite them.
+- That the package writes the same bytes and shows the same pixels as the version in test/plain,
+  which shares only the type `Mask` with it.
+- That the answers are the same on 1, 2, 3, 4 and 16 cores.
+- That a file that's cut short is refused. Damage that leaves a valid checksum may be accepted, and
+  show other pixels.
+
+`stet add` reports about 160 unproved guards and 4 loops, since it doesn't use the claims to count
+them. None of those can make `decode` or rendering panic or hang.
