@@ -85,7 +85,8 @@ steps, which is easier to read first. A change to what the package stores or sho
 
 ## What's proved, checked and tested
 
-**Proved.** The claims are in matte.stet. None covers running out of memory, or how long a call takes.
+**Proved.** The claims are in matte.stet. They assume that memory doesn't run out, and that parallel
+work gives a plain loop's result. None says how long a call takes.
 - Whenever `encode` returns a file, `decode` accepts it, with any `max_pixels` that has room for the
   mask. The matte has the mask's size and your tolerance. Every solid or clear pixel is exact, and
   every other is within the tolerance. The proof doesn't rely on the check below.
