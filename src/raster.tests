@@ -31,8 +31,9 @@ test "each side of an edge has its own softness" {
   expect Raster(10, 1, [box]).drawn_row(0) == [0, 0, 16, 48, 80, 112, 159, 223, 255, 255]
 }
 
-// The model as outline.stet describes it, for one pixel, with no index and no rounding.
-fn plain_pixel(outlines: [Outline], x: Int, y: Int) -> F64 {
+// The model as outline.stet describes it, for one pixel, with no index and no rounding. `slip` is
+// added to the pixel's distance from each hard side of a slanting stretch.
+fn plain_pixel(outlines: [Outline], x: Int, y: Int, slip: F64) -> F64 {
   var inside = false, inner_fade = 0.0, outer_fade = 0.0
   for outline in outlines {
     for index, Stretch { start, profile } in outline.stretches {
@@ -48,16 +49,18 @@ fn plain_pixel(outlines: [Outline], x: Int, y: Int) -> F64 {
       }
 
       distance = (px - t * dx).hypot(py - t * dy) / 64.0
-      inner_fade = max(inner_fade, plain_fade(profile.inner, distance))
-      outer_fade = max(outer_fade, plain_fade(profile.outer, distance))
+      hard_slip = if start.x != end.x and start.y != end.y { slip } else { 0.0 }
+      inner_fade = max(inner_fade, plain_fade(profile.inner, distance, hard_slip))
+      outer_fade = max(outer_fade, plain_fade(profile.outer, distance, hard_slip))
     }
   }
 
   if inside { 255.0 - inner_fade } else { outer_fade }
 }
 
-fn plain_fade(falloff: Falloff, distance: F64) -> F64 {
-  nearness = max(1.0 - distance / F64(reach_in_pixels(falloff.reach)), 0.0)
+fn plain_fade(falloff: Falloff, distance: F64, hard_slip: F64) -> F64 {
+  slipped = if falloff.reach == 0 { max(distance + hard_slip, 0.0) } else { distance }
+  nearness = max(1.0 - slipped / F64(reach_in_pixels(falloff.reach)), 0.0)
   var fade = 0.0
   for index, factor in falloff.curve.factors { fade += F64(factor) * nearness.powi(index + 1) }
   127.5 * fade
@@ -67,7 +70,11 @@ fn random_falloff(edit rng: random.Rng) -> Falloff {
   Falloff { reach: rng.below(80), curve: Curve.all[rng.below(4)] }
 }
 
-test "each pixel is the plain version's, rounded" (seed: u32, is_on_grid: Bool) {
+// In these frames, an F32 distance is off by less than this many pixels. That only shows on a hard
+// side, whose whole fade is within a 4096th of a pixel.
+const float_error = 1e-5
+
+fn expect_rounded_model(seed: u32, is_on_grid: Bool) {
   var rng = random.new(seed), outlines = List<Outline>()
   (width, height) = (1 + rng.below(40), 1 + rng.below(24))
 
@@ -89,9 +96,19 @@ test "each pixel is the plain version's, rounded" (seed: u32, is_on_grid: Bool) 
   raster = Raster(u16(width), u16(height), outlines)
   for y in 0..height {
     for x, pixel in raster.drawn_row(y) {
-      expect (F64(pixel) - plain_pixel(outlines, x, y)).abs() < 0.51
+      nearer = plain_pixel(outlines, x, y, -float_error)
+      farther = plain_pixel(outlines, x, y, float_error)
+      expect min(nearer, farther) - 0.51 < F64(pixel) < max(nearer, farther) + 0.51
     }
   }
+}
+
+test "each pixel is the plain version's, rounded" (seed: u32, is_on_grid: Bool) {
+  expect_rounded_model(seed, is_on_grid)
+}
+
+test "so is a pixel whose center is on a slanting hard edge" {
+  expect_rounded_model(813_571_802, true)
 }
 
 // A file may hold outlines that no mask has, such as those that cross or are very soft.
