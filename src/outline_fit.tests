@@ -67,6 +67,17 @@ test "a bright spot on a faint hair is left to the patches" {
   expect fit_outlines(mask, 8).is_empty()
 }
 
+test "the hole in a small ring isn't drawn solid when the ring is left to the patches" {
+  mask = Mask.filled_by(20, 20, (x, y) => {
+    radius = (F64(x) - 10.3).hypot(F64(y) - 9.6)
+    u8((128.0 + 255.0 * min(6.0 - radius, radius - 2.0)).to_int_clamped(0, 255))
+  })
+
+  var row = List.filled(20, u8(77))
+  Raster(20, 20, fit_outlines(mask, 2)).draw_row(10, edit row)
+  expect mask.at(10, 10) == 0 and row[10] == 0
+}
+
 test "softness is kept within its budget" {
   var outlines = fit_outlines(disk(20.0), 8)
   harden_beyond(edit outlines, 500)
