@@ -1,6 +1,8 @@
+import random
 import ../demo/scenes { Scene }
 import ../test/plain/compare { plain_outlines }
 import ../test/plain/outline_fit as plain
+import ./contour { Crack }
 import ./mask { is_gray }
 import ./raster { Raster }
 import ./rounding { is_faithful }
@@ -76,6 +78,51 @@ test "the hole in a small ring isn't drawn solid when the ring is left to the pa
   var row = List.filled(20, u8(77))
   Raster(20, 20, fit_outlines(mask, 2)).draw_row(10, edit row)
   expect mask.at(10, 10) == 0 and row[10] == 0
+}
+
+// Rings within rings, side by side and cut by the frame, on a solid or a clear ground, with grain.
+fn nested_rings(edit rng: random.Rng) -> Mask {
+  (pitch, radius) = (8.0 + 12.0 * rng.float(), 2.0 + 7.0 * rng.float())
+  (thickness, ramp) = (1.0 + 3.0 * rng.float(), 0.5 + 2.0 * rng.float())
+  (sign, grain) = (if rng.chance(0.5) { 1.0 } else { -1.0 }, 200.0 * rng.float().powi(4))
+  Mask.filled_by(40, 30, (x, y) => {
+    inward = radius - (F64(x) % pitch - pitch / 2.0).hypot(F64(y) % pitch - pitch / 2.0)
+    depth = min(inward, thickness * (3.0 * inward / thickness).sin() / 3.0)
+    u8((128.0 + sign * 255.0 * depth / ramp + grain * (rng.float() - 0.5)).to_int_clamped(0, 255))
+  })
+}
+
+// The cracks of the loops that get an outline.
+fn outlined_cracks(mask: Mask, tolerance: u8) -> List<Crack> {
+  starts = fit_outlines(mask, tolerance).map(outline => outline.stretches[0].start)
+  contour = trace_contour(mask, tolerance)
+  var cracks = List<Crack>(), first = 0, found = 0
+  for end in contour.loop_ends {
+    if starts.has(contour.crossings[first].point) {
+      cracks.extend(contour.crossings[first..end].map(crossing => crossing.crack))
+      found += 1
+    }
+
+    first = end
+  }
+
+  expect found == starts.size
+  cracks
+}
+
+// A row is drawn clear up to its first outline, and changes sides at each.
+test "whichever loops are left out, no outline is drawn inside out" (seed: u32) {
+  var rng = random.new(seed)
+  (mask, tolerance) = (nested_rings(edit rng), u8(rng.below(20)))
+  cracks = outlined_cracks(mask, tolerance).sorted_by(crack => (crack.x, crack.out_x))
+  for y in 0..Int(mask.height) {
+    for passed, crack in cracks.filter(crack => crack.y == y and crack.out_x != 0) {
+      is_solid_after = crack.out_x == -1
+      expect is_solid_after == (passed % 2 == 0)
+    }
+  }
+
+  expect plain_outlines(fit_outlines(mask, tolerance)) == plain.fit_outlines(mask, tolerance)
 }
 
 test "softness is kept within its budget" {
