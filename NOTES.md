@@ -19,7 +19,7 @@
 ## Other rules
 - A mask's sides go from 0 to 65,535 pixels, since the file holds each in two bytes.
 - A small loop of the contour whose outline would still need many patches, such as a bright spot on
-  a hair, gets no outline and is left to the patches.
+  a hair, gets no outline and is left to the patches. So is any loop within it.
 - A speck that an outline can draw keeps its outline, even if a patch would be smaller. So dithered
   masks store badly, and a checkerboard or lossless noise can be half as large again as its mask.
 - An outline's softness reaches at most 256 pixels to each side, and the squares of all the reaches

@@ -61,6 +61,33 @@ pub fn trace_contour(mask: Mask, tolerance: u8) -> Contour {
   contour
 }
 
+fn Contour.crossings_of(self, number: Size) -> [Crossing] {
+  @crossings[(if number == 0 { 0 } else { @loop_ends[number - 1] })..@loop_ends[number]]
+}
+
+// The numbers of the loops that one surrounds. Loops are in the reading order of their first
+// cracks, so those all come after it.
+pub fn Contour.loops_within(self, number: Size) -> List<Size> {
+  borders = @crossings_of(number).filter_map(crossing => crossing.crack.reading_place()).sorted()
+  var within = List<Size>()
+  for span in borders.chunks(2) {
+    for inner in @loops_before(span[0] + 1)..@loops_before(span[1]) { within.push(inner) }
+  }
+
+  within
+}
+
+fn Contour.loops_before(self, place: Int) -> Size {
+  @loop_ends.size.partition_point(number => {
+    (@crossings_of(number)[0].crack.reading_place() else panic("a loop starts at a side")) < place
+  })
+}
+
+// Where a crack comes in reading order, if it's at the left or the right side of its pixel.
+fn Crack.reading_place(self) -> Int? {
+  if @out_x == 0 { none } else { @y * 65_536 + max(@x, @x + @out_x) }
+}
+
 const rows_per_pass = 64
 
 // Sets a bit for each pixel that's inside while the one to its left isn't, in rows from `top` on.

@@ -158,13 +158,17 @@ fn Fitter.choose(self, edit polls: [Poll; 2], place: Place) -> Choice {
   }
 }
 
-// Leaves out any speck that would be patched anyway, such as a bright bit of a hair.
+// Leaves out any speck that would be patched anyway, such as a bright bit of a hair. The loops
+// within it go too, since they'd be drawn inside out without it.
 fn Fitter.outlines_of(self, choices: [Choice]) -> List<Outline> {
   var outlines = List<Outline>(), first = 0, taken = 0
-  for end in @contour.loop_ends {
+  var is_in_speck = List.filled(@contour.loop_ends.size, false)
+  for number, end in @contour.loop_ends {
     count = choices[taken..].partition_point(choice => choice.start < end)
     own = choices[taken..taken + count]
-    if end - first > speck_crossings or own.sum(choice => Int(choice.misses)) <= count {
+    if end - first <= speck_crossings and own.sum(choice => Int(choice.misses)) > count {
+      for inner in @contour.loops_within(number) { is_in_speck[inner] = true }
+    } else if not is_in_speck[number] {
       outlines.push(Outline { stretches: own.map(choice => @stretch_of(choice)) })
     }
 

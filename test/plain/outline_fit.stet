@@ -5,7 +5,7 @@
 
 import /src/mask { Mask }
 import ./band { Band }
-import ./contour { Crossing, trace_contour }
+import ./contour { Crack, Crossing, trace_contour }
 import ./outline { Outline, Segment, Stretch, max_step }
 import ./profile_fit { Poll }
 import ./softness { Profile, area_budget, hard_edge }
@@ -27,9 +27,22 @@ pub fn fit_outlines(mask: Mask, tolerance: u8) -> List<Outline> {
   band = Band(mask, contour.crossings)
   fitter = Fitter { mask, crossings: contour.crossings, band, tolerance }
   var outlines = List<Outline>(), first = 0
+
+  // For each row, the cracks by which it enters or leaves a speck that has no outline.
+  var speck_sides = List.filled(mask.height, List<Crack>())
   for end in contour.loop_ends {
-    if fitter.fit_ring(Ring { first, end }) is some(outline) { outlines.push(outline) }
+    (ring, start) = (Ring { first, end }, contour.crossings[first].crack)
     first = end
+
+    // A loop within such a speck would be drawn inside out.
+    if speck_sides[start.y].count(side => side.x < start.x) % 2 == 1 { continue }
+    if fitter.fit_ring(ring) is some(outline) {
+      outlines.push(outline)
+    } else {
+      for Crossing { crack, .. } in contour.crossings[ring.first..ring.end] {
+        if crack.out_x != 0 { speck_sides[crack.y].push(crack) }
+      }
+    }
   }
 
   harden_beyond(edit outlines, area_budget(mask.width, mask.height))
