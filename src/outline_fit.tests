@@ -36,6 +36,17 @@ test "a hard box is drawn exactly, even where it meets the frame" {
   expect stretches <= 9 and misses == 0
 }
 
+test "an antialiased box has no side left to the patches" {
+  mask = Mask.filled_by(300, 200, (x, y) => {
+    across = min(F64(x) - 20.3, 280.6 - F64(x)).clamp(0.0, 1.0)
+    down = min(F64(y) - 20.5, 180.2 - F64(y)).clamp(0.0, 1.0)
+    u8((255.0 * across * down + 0.5).to_int_clamped(0, 255))
+  })
+
+  // Each corner may miss a pixel or two.
+  expect stretches_and_misses(mask, 8).1 <= 8
+}
+
 test "a lone pixel and a pinhole are drawn exactly" {
   background = each(u8(0), 255)
   mask =
