@@ -1,3 +1,4 @@
+import math { tau }
 import random
 import ../demo/scenes { Scene }
 import ../test/plain/compare { plain_outlines }
@@ -45,6 +46,43 @@ test "an antialiased box has no side left to the patches" {
 
   // Each corner may miss a pixel or two.
   expect stretches_and_misses(mask, 8).1 <= 8
+}
+
+// A regular polygon or a hole of that shape, upright or turned, with an edge of 1 to 4 pixels.
+fn random_polygon(edit rng: random.Rng, corners: Int) -> Mask {
+  turn = if rng.chance(0.5) { 0.0 } else { tau * rng.float() }
+  angles = List.filled_by(corners, side => turn + tau * F64(side) / F64(corners))
+  normals = angles.map(angle => (angle.cos(), angle.sin()))
+  (center_x, center_y) = (65.0 + rng.float(), 65.0 + rng.float())
+  radius = (50.0 + 8.0 * rng.float()) * (tau / 2.0 / F64(corners)).cos()
+  slope = (if rng.chance(0.5) { 255.0 } else { -255.0 }) / (1.0 + 3.0 * rng.float().powi(2))
+  Mask.filled_by(130, 130, (x, y) => {
+    var depth = radius
+    for (across, down) in normals {
+      depth = min(depth, radius - (F64(x) - center_x) * across - (F64(y) - center_y) * down)
+    }
+
+    u8((128.0 + slope * depth).to_int_clamped(0, 255))
+  })
+}
+
+// Outlines can draw a straight side, and only round off its corners. The search for them isn't
+// exact, so this takes an average.
+test "shapes with straight sides miss only a few pixels for each corner" (seed: u32) {
+  var rng = random.new(seed), corners = 0, misses = 0
+  for count in [3, 3, 4, 4, 4, 4, 5, 6] {
+    (mask, tolerance) = (random_polygon(edit rng, count), u8(rng.between(8, 16)))
+    misses += stretches_and_misses(mask, tolerance).1
+    corners += count
+  }
+
+  expect misses <= 7 * corners
+}
+
+test "such a shape gets the plain version's outlines" (seed: u32, tolerance: u8) {
+  var rng = random.new(seed)
+  mask = random_polygon(edit rng, rng.between(3, 6))
+  expect plain_outlines(fit_outlines(mask, tolerance)) == plain.fit_outlines(mask, tolerance)
 }
 
 test "a lone pixel and a pinhole are drawn exactly" {
