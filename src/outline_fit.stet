@@ -20,6 +20,12 @@ const miss_bits = 10.0
 // How many longer stretches in a row may turn out worse before the search gives up.
 const patience = 2
 
+// A stretch that starts just before a corner misses pixels all along the next side. So it's cut
+// short to one of these lengths, if that lead and a stretch after it are this many times cheaper
+// for each crossing. They stop three quarters of the way, since its end may be past a corner too.
+const leads = [1, 2, 4, 8, 16]
+const lead_gain = 1.25
+
 // The longest loop that counts as a speck.
 const speck_crossings = 64
 
@@ -219,7 +225,38 @@ fn Fitter.cheapest_length(
     }
   }
 
+  // The lead is measured last, so that the poll is left on it.
+  edit spare = polls[1 - kept]
+  span = best * 3 / 4
+  limit = best_rate * F64(span) / lead_gain
+  for lead in leads {
+    if lead >= span { break }
+    rest = @bits_below(limit - stretch_bits, edit spare, ring, start + lead, span - lead, previous)
+      else continue
+    if @bits_below(limit - rest, edit spare, ring, start, lead, previous) is not none {
+      return (lead, 1 - kept)
+    }
+  }
+
   (best, kept)
+}
+
+// What a stretch is charged, if it keeps to the contour and that's less than `limit`.
+fn Fitter.bits_below(
+  self,
+  limit: F64,
+  edit poll: Poll,
+  ring: Ring,
+  start: Size,
+  length: Size,
+  previous: Profile,
+) -> F64? {
+  if stretch_bits >= limit { return none }
+  samples = @measure(edit poll, ring, start, length)
+  if poll.strays or least_bits(poll.sure_misses) >= limit { return none }
+  poll.count_votes()
+  bits = stretch_bits + bits_to_patch(poll.winner(previous).misses, samples)
+  if bits < limit { bits } else { none }
 }
 
 // Turns a poll to a stretch, and returns how many samples that has.

@@ -19,6 +19,12 @@ const miss_bits = 10.0
 // How many longer stretches in a row may turn out worse before the search gives up.
 const patience = 2
 
+// A stretch that starts just before a corner misses pixels all along the next side. So it's cut
+// short to one of these lengths, if that lead and a stretch after it are this many times cheaper
+// for each crossing. They stop three quarters of the way, since its end may be past a corner too.
+const leads = [1, 2, 4, 8, 16]
+const lead_gain = 1.25
+
 // The longest loop that counts as a speck.
 const speck_crossings = 64
 
@@ -91,10 +97,7 @@ fn Fitter.cheapest_length(self, ring: Ring, start: Size, previous: Profile) -> S
   var best = 1, best_rate = F64.infinity(), length = 0, setbacks = 0
   while length < longest and setbacks < patience {
     length = min(length + 1 + length / 4, longest)
-    poll = @poll(ring, start, length)
-    if poll.strays { break }
-    misses = poll.winner(previous).misses
-    bits = stretch_bits + bits_to_patch(misses, @band.between(start, start + length).size)
+    bits = @bits(ring, start, length, previous) else break
     if bits / F64(length) < best_rate {
       (best, best_rate, setbacks) = (length, bits / F64(length), 0)
     } else {
@@ -102,7 +105,23 @@ fn Fitter.cheapest_length(self, ring: Ring, start: Size, previous: Profile) -> S
     }
   }
 
+  span = best * 3 / 4
+  for lead in leads {
+    if lead >= span { break }
+    first = @bits(ring, start, lead, previous) else continue
+    rest = @bits(ring, start + lead, span - lead, previous) else continue
+    if first < best_rate * F64(span) / lead_gain - rest { return lead }
+  }
+
   best
+}
+
+// What a stretch is charged, or none if it strays from the contour.
+fn Fitter.bits(self, ring: Ring, start: Size, length: Size, previous: Profile) -> F64? {
+  poll = @poll(ring, start, length)
+  if poll.strays { return none }
+  misses = poll.winner(previous).misses
+  stretch_bits + bits_to_patch(misses, @band.between(start, start + length).size)
 }
 
 fn Fitter.poll(self, ring: Ring, start: Size, length: Size) -> Poll {
