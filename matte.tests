@@ -159,6 +159,18 @@ test "a refusal says why" {
   expect decode(with_checksum(file)) fails :damaged
 }
 
+// The claim about `max_pixels` would also hold if the matte were drawn first and refused after.
+test "a matte that's too large is refused before its body is read" {
+  file = with_checksum(concat(["SMAT", [1, 255, 255, 255, 255, 8]]))
+  expect decode(file) fails :damaged
+  expect decode(file, max_pixels: 1920 * 1080) fails :too_many_pixels(4_294_836_225)
+}
+
+test "a file that's cut short is refused even if its checksum is right" {
+  file = encode(each(Scene.presenter, :loose_hair).mask(45), 8)
+  for at in 5..file.size - checksum_size { expect decode(with_checksum(file[..at])) fails :damaged }
+}
+
 test "a file that's cut short or has a flipped bit is refused" {
   file = encode(Scene.loose_hair.mask(45), 8)
   for at in 5..file.size {
