@@ -7,6 +7,19 @@
   tolerance, so it may. The same goes for a nearly solid one.
 - **How narrow is "only where"?** It's taken pixel by pixel: a patch never covers a pixel that the
   stored outlines already draw well enough, even between two that they don't.
+- **Should a grainy area lose its outlines where patches alone are smaller?** Today it keeps them,
+  which favors "only where" over "far smaller". A disk of half-clear glass, 800 pixels across with
+  a little grain, takes 62 KB at a tolerance of 4, and would take 1 KB as patches alone. `encode`
+  could try both and keep the smaller, which would take longer.
+- **Does rule 4 have to hold for every clean cutout?** Today it doesn't in these cases, though most
+  such files are still small. Closing them would probably take a richer model, and a new format.
+  - At a tolerance of 0, most of a soft edge is patched. At 2, a straight side sometimes is.
+  - A feather of 100 pixels or more can have a tenth of its gray patched at a tolerance of 4, and a
+    quarter at 2.
+  - An antialiased shape that's under about 16 pixels across can have a third of its gray patched,
+    or all of it.
+  - A ground that's neither solid nor clear to within the tolerance, as in video's range of 16 to
+    235, is all patches.
 
 ## Rules that must always hold
 1. A fully solid pixel comes back solid, and a fully clear one comes back clear.
@@ -21,7 +34,8 @@
 - A small loop of the contour whose outline would still need many patches, such as a bright spot on
   a hair, gets no outline and is left to the patches. So is any loop within it.
 - A speck that an outline can draw keeps its outline, even if a patch would be smaller. So dithered
-  masks store badly, and a checkerboard or lossless noise can be half as large again as its mask.
+  masks store badly. A checkerboard or lossless noise can be half as large again as its mask, and a
+  checkerboard of uneven grays three times as large.
 - An outline's softness reaches at most 256 pixels to each side, and the squares of all the reaches
   add up to at most 16 times the frame's area. Patches hold whatever is softer than that.
 - A stored file always renders to the same pixels. Any change to the renderer's arithmetic or to a

@@ -47,26 +47,30 @@ memory for its gray pixels: about 70 KB for a clean presenter at 1920 by 1080, a
 megabyte for a wide feather. `encode` and `decode` use several cores, and give the same answers on
 any number. `render_row` stays on the caller's thread.
 
+At worst, a call takes about 350 bytes for each pixel while it runs, so allow for that when you
+choose `max_pixels`. At 1920 by 1080, encoding a checkerboard takes 600 MB, and a file of 28 KB that
+was made to do harm takes 550 MB to open.
+
 `stet build demo/main.stet -o tmp/demo && tmp/demo` prints this table, for made-up masks of 1920 by
 1080 (2,073,600 bytes) and a tolerance of 8. Times are for a whole matte, on four x86-64 cores with
 AVX-512.
 
 ```
      scene  bytes  ratio  stretches  patched    encode   decode   render
- presenter  1,032  2,009        397       13   2.61 ms  0.11 ms  0.02 ms
- defocused  1,578  1,314        258    8,736   6.04 ms  0.35 ms  0.02 ms
-  hard_cut    728  2,848        639        0   1.25 ms  0.11 ms  0.02 ms
- noisy_key  1,224  1,694        448       31   1.86 ms  0.12 ms  0.02 ms
-loose_hair  9,854    210        984   11,438   5.51 ms  0.89 ms  0.02 ms
-     glass  2,640    785        639   36,105   4.05 ms  0.43 ms  0.02 ms
-     smoke  5,902    351        610  166,010  15.43 ms  1.56 ms  0.03 ms
+ presenter  1,034  2,005        397       13   4.94 ms  0.17 ms  0.03 ms
+ defocused  1,562  1,327        262    8,250  11.92 ms  0.68 ms  0.05 ms
+  hard_cut    728  2,848        639        0   2.52 ms  0.17 ms  0.03 ms
+ noisy_key  1,226  1,691        448       31   4.20 ms  0.19 ms  0.03 ms
+loose_hair  9,864    210        993   11,398  10.59 ms  1.27 ms  0.04 ms
+     glass  2,628    789        644   36,061   7.61 ms  0.60 ms  0.03 ms
+     smoke  5,974    347        617  165,300  32.62 ms  2.57 ms  0.07 ms
 ```
 
 Rounding the same masks to that tolerance and packing them with xz takes 2 to 11 times as much.
 
 `stet build demo/library.stet -o tmp/library && tmp/library tmp/masks` times a library of 100 mattes.
 It encodes each once, and then ten times over opens them all and renders each ten times. That takes
-1.4 s and 40 MB, or 2.0 s and 29 MB on one core. The first run saves 270 MB of masks in tmp/masks.
+2.4 s and 40 MB, or 4.2 s and 29 MB on one core. The first run saves 270 MB of masks in tmp/masks.
 
 ## How it works
 
@@ -111,9 +115,10 @@ they don't say that the outlines are good ones, or that `encode` gets as far as 
 **Only tested**
 - That tracing and fitting the outlines ends, doesn't panic and stays within the format's limits.
   Writing the file after that is proved to end with no panic.
-- That files are small, and that clean edges need next to no patches. No real studio's masks were at
-  hand, so all the scenes are made up.
-- That the renderer draws what the outline model describes.
+- That files are small, and that clean edges need next to no patches. NOTES.md lists the masks for
+  which that isn't so. No real studio's masks were at hand, so all the scenes are made up.
+- That `decode` refuses a matte with more than `max_pixels` before it spends memory on it.
+- That the renderer draws what the outline model describes, and that no outline is inside out.
 - That a stored file goes on giving the same pixels. test/golden has 15 files in version 1 of the
   format, some of them exactly at its limits. Never rewrite them.
 - That the package writes the same bytes and shows the same pixels as the version in test/plain,
@@ -122,5 +127,5 @@ they don't say that the outlines are good ones, or that `encode` gets as far as 
 - That a file that's cut short is refused. Damage that leaves a valid checksum may be accepted, and
   show other pixels.
 
-`stet add` reports about 160 unproved guards and 4 loops, since it doesn't use the claims to count
+`stet add` reports about 170 unproved guards and 4 loops, since it doesn't use the claims to count
 them. None of those can make `decode` or rendering panic or hang.
