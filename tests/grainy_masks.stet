@@ -1,0 +1,40 @@
+// Made-up masks with grain in them, for the tests of how large a file may be.
+
+import matte { Mask }
+
+pub table Sample | width: u16 | height: u16 | tolerance: u8 {
+  glass          | 1920       | 1080        | 4
+  clean_disk     | 1920       | 1080        | 4
+  disk_and_glass | 1920       | 1080        | 4
+  checkerboard   | 256        | 256         | 8
+  dithered_ramp  | 256        | 256         | 0
+  noise          | 256        | 256         | 8
+}
+
+pub fn Sample.mask(self) -> Mask {
+  var chance = 1
+  Mask.filled_by(@width, @height, (x, y) => {
+    chance = chance * 48_271 % 2_147_483_647
+    level = match self {
+      :glass => glass_level(x, y, chance)
+      :clean_disk => disk_level(x, y)
+      :disk_and_glass => disk_level(x, y) + glass_level(x, y, chance)
+      :checkerboard => F64((x + y) % 2 * 255)
+      :dithered_ramp => if chance % 256 < x { 255.0 } else { 0.0 }
+      :noise => F64(chance % 256)
+    }
+
+    u8((level + 0.5).to_int_clamped(0, 255))
+  })
+}
+
+fn glass_level(x: Int, y: Int, chance: Int) -> F64 {
+  F64(122 + chance % 9) * cover(x - 1400, y - 540)
+}
+
+fn disk_level(x: Int, y: Int) -> F64 { 255.0 * cover(x - 480, y - 540) }
+
+// How much a disk covers of the pixel that's this far from its center.
+fn cover(across: Int, down: Int) -> F64 {
+  (400.5 - F64(across * across + down * down).sqrt()).clamp(0.0, 1.0)
+}
