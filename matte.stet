@@ -60,6 +60,7 @@ DecodeError is Shown {
 pub fn encode(mask: Mask, tolerance: u8) -> List<u8> {
   claim reads_back(result, mask, tolerance)
   claim decode(result, mask.pixels.size).stands_for(mask, tolerance)
+  claim result.size <= 4096 or 4 * result.size <= 5 * write_file(mask, [], tolerance).size
 
   file = write_file(mask, fit_outlines(mask, tolerance), tolerance) catch _ {
     panic("the fitted outlines are beyond the format's limits")

@@ -4,6 +4,7 @@
 
 import crc
 import /src/mask { Mask }
+import ./outline { Outline }
 import ./outline_coding { read_outlines, write_outlines }
 import ./outline_fit { fit_outlines }
 import ./patch_coding { read_patches, write_patches }
@@ -14,7 +15,12 @@ import ./raster { Raster }
 pub data Picture { shown: Mask, unpatched: Mask, stretch_count: Size, patched_pixel_count: Size }
 
 pub fn encode(mask: Mask, tolerance: u8) -> List<u8> {
-  outlines = fit_outlines(mask, tolerance)
+  write_file(mask, fit_outlines(mask, tolerance), tolerance)
+}
+
+pub fn patches_alone(mask: Mask, tolerance: u8) -> List<u8> { write_file(mask, [], tolerance) }
+
+fn write_file(mask: Mask, outlines: [Outline], tolerance: u8) -> List<u8> {
   var encoder = Encoder()
   write_outlines(edit encoder, outlines)
   write_patches(edit encoder, mask, Raster(mask.width, mask.height, outlines), tolerance)
