@@ -34,6 +34,9 @@ const version: u8 = 1
 const header_size = 10
 const checksum_size = 4
 
+// A file of up to this many bytes is small enough, whatever patches alone would take.
+const small_file_size = 4096
+
 // A matte as plain pixels, from 0 for clear to 255 for solid. Make one with `Mask.new`.
 pub type Mask = masks.Mask
 pub type BadMask = masks.BadMask
@@ -56,13 +59,14 @@ DecodeError is Shown {
 }
 
 // Returns the bytes to store for a mask. Solid and clear pixels will come back exactly, and every
-// other within `tolerance` gray levels.
+// other within `tolerance` gray levels. A file of over 4,096 bytes is at most a quarter larger than
+// it would be with no outlines.
 pub fn encode(mask: Mask, tolerance: u8) -> List<u8> {
   claim reads_back(result, mask, tolerance)
   claim decode(result, mask.pixels.size).stands_for(mask, tolerance)
   claim result.size <= 4096 or 4 * result.size <= 5 * write_file(mask, [], tolerance).size
 
-  file = write_file(mask, fit_outlines(mask, tolerance), tolerance) catch _ {
+  file = choose_file(mask, tolerance) catch _ {
     panic("the fitted outlines are beyond the format's limits")
   }
 
@@ -118,6 +122,17 @@ spec fn will_do(original: u8, shown: u8, tolerance: u8) -> Bool {
   } else {
     original - tolerance <= shown <= original + tolerance
   }
+}
+
+// Stores the outlines unless they make the file too large, as those of grain do.
+fn choose_file(mask: Mask, tolerance: u8) -> List<u8> fails Malformed {
+  outlined = write_file(mask, fit_outlines(mask, tolerance), tolerance)
+
+  // Patches alone take longer to write than all the rest of a clean cutout's work.
+  if outlined.size <= small_file_size { return outlined }
+  patches_alone = write_file(mask, [], tolerance)
+  if outlined.size <= patches_alone.size * 5 / 4 { return outlined }
+  patches_alone
 }
 
 // The promises hold for any outlines at all. It fails if they're beyond the format's limits.

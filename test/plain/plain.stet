@@ -15,7 +15,9 @@ import ./raster { Raster }
 pub data Picture { shown: Mask, unpatched: Mask, stretch_count: Size, patched_pixel_count: Size }
 
 pub fn encode(mask: Mask, tolerance: u8) -> List<u8> {
-  write_file(mask, fit_outlines(mask, tolerance), tolerance)
+  alone = patches_alone(mask, tolerance)
+  file = write_file(mask, fit_outlines(mask, tolerance), tolerance)
+  if file.size <= max(alone.size + alone.size / 4, 4096) { file } else { alone }
 }
 
 pub fn patches_alone(mask: Mask, tolerance: u8) -> List<u8> { write_file(mask, [], tolerance) }
