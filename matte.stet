@@ -19,7 +19,7 @@ import system
 import ./src/mask as masks
 import ./src/outline { Outline }
 import ./src/outline_coding { plain_outlines, read_outlines, stretches_of, write_outlines }
-import ./src/outline_fit { fit_outlines }
+import ./src/outline_fit { fit_clean_outlines, fit_outlines }
 import ./src/patch_coding {
   are_faithful, are_whole, blocks_mend_their_row, miss_count, need_of, needed_rows, read_patches,
   write_patches,
@@ -36,6 +36,9 @@ const checksum_size = 4
 
 // A file of up to this many bytes is small enough, whatever patches alone would take.
 const small_file_size = 4096
+
+// How deep a shape has to be to keep its outlines, in each try at making a file small enough.
+const clean_depths: [u8; 4] = [2, 8, 32, 128]
 
 // A matte as plain pixels, from 0 for clear to 255 for solid. Make one with `Mask.new`.
 pub type Mask = masks.Mask
@@ -124,14 +127,20 @@ spec fn will_do(original: u8, shown: u8, tolerance: u8) -> Bool {
   }
 }
 
-// Stores the outlines unless they make the file too large, as those of grain do.
+// Leaves out more and more outlines, finest grain first, until the file is small enough.
 fn choose_file(mask: Mask, tolerance: u8) -> List<u8> fails Malformed {
   outlined = write_file(mask, fit_outlines(mask, tolerance), tolerance)
 
-  // Patches alone take longer to write than all the rest of a clean cutout's work.
+  // This comes first, since writing patches alone would slow a clean cutout down several times.
   if outlined.size <= small_file_size { return outlined }
   patches_alone = write_file(mask, [], tolerance)
-  if outlined.size <= patches_alone.size * 5 / 4 { return outlined }
+  most_bytes = max(patches_alone.size * 5 / 4, small_file_size)
+  if outlined.size <= most_bytes { return outlined }
+  for depth in clean_depths {
+    file = write_file(mask, fit_clean_outlines(mask, tolerance, depth), tolerance)
+    if file.size <= most_bytes { return file }
+  }
+
   patches_alone
 }
 

@@ -166,9 +166,14 @@ simd fn Flood.new(mask: Mask, crossings: [Crossing], sources: [Source], inside: 
     flood.offer(mask, crack.x + crack.out_x, crack.y + crack.out_y, owner, edit next)
   }
 
-  // A crack's pixel may be won from across the contour, so this visits those on both sides.
-  flood.visit(mask, next, true, edit frontier)
-  frontier.retain(position => is_inside(mask.at(position.x, position.y)) == inside)
+  // A crack's pixel may be won from across the contour, so this visits those on both sides. Its
+  // neighbors are on its side whatever their gray, since they may be grain that has been left out.
+  for at, Position { x, y } in next {
+    reached = frontier.size
+    flood.visit(mask, next[at..at + 1], true, edit frontier)
+    if is_inside(mask.at(x, y)) != inside { frontier.truncate(reached) }
+  }
+
   while not frontier.is_empty() {
     next.clear()
     flood.visit(mask, frontier, false, edit next)

@@ -61,7 +61,7 @@ pub fn trace_contour(mask: Mask, tolerance: u8) -> Contour {
   contour
 }
 
-fn Contour.crossings_of(self, number: Size) -> [Crossing] {
+pub fn Contour.crossings_of(self, number: Size) -> [Crossing] {
   @crossings[(if number == 0 { 0 } else { @loop_ends[number - 1] })..@loop_ends[number]]
 }
 
@@ -75,6 +75,21 @@ pub fn Contour.loops_within(self, number: Size) -> List<Size> {
   }
 
   within
+}
+
+// A shape has one outer loop, and a loop for each of its holes. For each loop, this gives the
+// number of its shape's outer one.
+pub fn Contour.shapes(self) -> List<Size> {
+  var shapes = List<Size>.filled_by(@loop_ends.size, number => number)
+  for number in 0..shapes.size {
+    // The last loop to reach an inner one is the one that's just around it.
+    is_outer = shapes[number] == number
+    for inner in @loops_within(number) {
+      shapes[inner] = if is_outer { number } else { inner }
+    }
+  }
+
+  shapes
 }
 
 fn Contour.loops_before(self, place: Int) -> Size {
@@ -119,7 +134,7 @@ inline fn Crack.next(self, mask: Mask) -> Crack {
   }
 }
 
-inline fn Crack.pixel(self, mask: Mask, steps_out: Int) -> Int {
+pub inline fn Crack.pixel(self, mask: Mask, steps_out: Int) -> Int {
   mask.at(@x + steps_out * @out_x, @y + steps_out * @out_y)
 }
 

@@ -6,6 +6,7 @@
 import parallel
 import ./band { Band }
 import ./contour { Contour, trace_contour }
+import ./grain { without_grain }
 import ./mask { Mask }
 import ./outline { Outline, Segment, Stretch, max_step }
 import ./profile_fit { Fit, Forecast, Poll, Ratios }
@@ -35,9 +36,18 @@ const crossing_work = 16
 const least_part_work = 8000
 
 pub fn fit_outlines(mask: Mask, tolerance: u8, part_work: Size = least_part_work) -> List<Outline> {
+  fit_contour(mask, trace_contour(mask, tolerance), tolerance, part_work)
+}
+
+// The same, but leaves out the shapes that lack this depth. grain.stet says what that is.
+pub fn fit_clean_outlines(mask: Mask, tolerance: u8, depth: u8) -> List<Outline> {
+  contour = without_grain(trace_contour(mask, tolerance), mask, depth)
+  fit_contour(mask, contour, tolerance, least_part_work)
+}
+
+fn fit_contour(mask: Mask, contour: Contour, tolerance: u8, part_work: Size) -> List<Outline> {
   require part_work > 0
 
-  contour = trace_contour(mask, tolerance)
   if contour.crossings.is_empty() { return [] }
   fitter = Fitter { mask, contour, band: Band(mask, contour.crossings), ratios: Ratios(tolerance) }
   var outlines = fitter.outlines_of(fitter.choose_all(part_work))

@@ -2,6 +2,8 @@ import math { tau }
 import random
 import ../demo/scenes { Scene }
 import ../test/plain/compare { plain_outlines }
+import ../test/plain/contour as plain_contour
+import ../test/plain/grain as plain_grain
 import ../test/plain/outline_fit as plain
 import ./contour { Crack }
 import ./mask { is_gray }
@@ -191,4 +193,16 @@ test "the outlines are the plain version's, however the contour is cut into part
 test "a part may be shorter than a stretch" {
   mask = Mask.filled_by(each(u16(1), 3, 40), 2, (_, _) => 255)
   expect plain_outlines(fit_outlines(mask, 0, part_work: 1)) == plain.fit_outlines(mask, 0)
+}
+
+// The pixels around a shape that's kept may belong to shapes that aren't.
+test "a shape that grain comes right up to gets the plain version's outlines" (seed: u32) {
+  var rng = random.new(seed)
+  (shape, tone, grain) = (disk(0.5 + 9.0 * rng.float()), rng.between(60, 130), rng.below(60))
+  mask =
+    Mask.filled_by(60, 60, (x, y) => max(shape.at(x, y), u8(tone + rng.between(-grain, grain))))
+  (tolerance, depth) = (u8(rng.below(12)), u8(rng.below(4)))
+  contour = plain_grain.without_grain(plain_contour.trace_contour(mask, tolerance), mask, depth)
+  expect plain_outlines(fit_clean_outlines(mask, tolerance, depth))
+    == plain.fit_contour(mask, contour, tolerance)
 }

@@ -1,7 +1,9 @@
 // How large a file may be, when its mask has grain.
 
-import matte
+import matte { Mask, Matte }
 import random
+import /demo/scenes { Scene }
+import /test/plain/compare { picture_of }
 import /test/plain/plain
 import ./grainy_masks { Grain, Sample }
 
@@ -49,4 +51,56 @@ test "no grain makes a file over a quarter larger than patches alone, unless it'
   file = matte.encode(mask, tolerance)
   expect file.size <= max(plain.patches_alone(mask, tolerance).size * 5 / 4, 4096)
   expect file == plain.encode(mask, tolerance)
+}
+
+fn patched_left_of(stored: Matte, column: Size) -> Int {
+  picture = picture_of(stored)
+  var count = 0
+  for y in 0..stored.height() {
+    for x in 0..column {
+      count += Int(picture.shown.at(x, y) != picture.unpatched.at(x, y))
+    }
+  }
+
+  count
+}
+
+test "a clean disk beside grainy glass keeps its outline" {
+  set_time_limit(120s)
+  expect patched_left_of(matte.decode(matte.encode(Sample.disk_and_glass.mask(), 4)), 960) <= 100
+}
+
+test "no grain beside a presenter adds to the presenter's patches" (seed: u32) {
+  set_time_limit(120s)
+  var rng = random.new(seed)
+  presenter = Scene.presenter.mask(126)
+  grain = Grain.all[rng.below(Grain.all.size)].mask(edit rng, presenter.height)
+  both = Mask.filled_by(presenter.width + grain.width, presenter.height, (x, y) => {
+    presenter.at(x, y) + grain.at(x - presenter.width, y)
+  })
+
+  // The presenter ends before column 190, and a grainy edge's softness may reach into the gap.
+  tolerance = u8(rng.below(12))
+  expect patched_left_of(matte.decode(matte.encode(both, tolerance)), 190)
+    == matte.decode(matte.encode(presenter, tolerance)).patched_pixel_count()
+}
+
+test "a box in the middle of grain keeps its outline, even if a solid border goes around both" {
+  set_time_limit(120s)
+  var rng = random.new(each(0..3))
+  (grain, border) = (each(Grain.all).mask(edit rng, 200), each(0, 10))
+  mask = Mask.filled_by(200, 200, (x, y) => {
+    inward = min(min(x, y), 199 - max(x, y))
+    if inward < border or inward >= 80 { 255 } else if inward < 60 { grain.at(x, y) } else { 0 }
+  })
+
+  drawn = picture_of(matte.decode(matte.encode(mask, 4))).unpatched
+  for y in 70..130 { expect drawn.row(y)[70..130] == mask.row(y)[70..130] }
+}
+
+test "the bound wins over clean shapes too, where patches alone suit them better" {
+  set_time_limit(120s)
+  mask = Mask.filled_by(1200, 1200, (x, y) => u8(255 * Int(x % 16 < 8 and y % 16 < 8)))
+  expect matte.encode(mask, 8).size <= max(plain.patches_alone(mask, 8).size * 5 / 4, 4096)
+  expect matte.decode(matte.encode(mask, 8)).stretch_count() == 0
 }

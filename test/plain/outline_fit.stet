@@ -5,7 +5,7 @@
 
 import /src/mask { Mask }
 import ./band { Band }
-import ./contour { Crack, Crossing, trace_contour }
+import ./contour { Contour, Crack, Crossing, trace_contour }
 import ./outline { Outline, Segment, Stretch, max_step }
 import ./profile_fit { Poll }
 import ./softness { Profile, area_budget, hard_edge }
@@ -29,7 +29,10 @@ const lead_gain = 1.25
 const speck_crossings = 64
 
 pub fn fit_outlines(mask: Mask, tolerance: u8) -> List<Outline> {
-  contour = trace_contour(mask, tolerance)
+  fit_contour(mask, trace_contour(mask, tolerance), tolerance)
+}
+
+pub fn fit_contour(mask: Mask, contour: Contour, tolerance: u8) -> List<Outline> {
   band = Band(mask, contour.crossings)
   fitter = Fitter { mask, crossings: contour.crossings, band, tolerance }
   var outlines = List<Outline>(), first = 0

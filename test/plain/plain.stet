@@ -4,9 +4,11 @@
 
 import crc
 import /src/mask { Mask }
+import ./contour { trace_contour }
+import ./grain { without_grain }
 import ./outline { Outline }
 import ./outline_coding { read_outlines, write_outlines }
-import ./outline_fit { fit_outlines }
+import ./outline_fit { fit_contour, fit_outlines }
 import ./patch_coding { read_patches, write_patches }
 import ./range_coder { Decoder, Encoder, Malformed }
 import ./raster { Raster }
@@ -16,8 +18,16 @@ pub data Picture { shown: Mask, unpatched: Mask, stretch_count: Size, patched_pi
 
 pub fn encode(mask: Mask, tolerance: u8) -> List<u8> {
   alone = patches_alone(mask, tolerance)
-  file = write_file(mask, fit_outlines(mask, tolerance), tolerance)
-  if file.size <= max(alone.size + alone.size / 4, 4096) { file } else { alone }
+  bound = max(alone.size + alone.size / 4, 4096)
+  outlined = write_file(mask, fit_outlines(mask, tolerance), tolerance)
+  if outlined.size <= bound { return outlined }
+  for depth in [2, 8, 32, 128] {
+    contour = without_grain(trace_contour(mask, tolerance), mask, depth)
+    file = write_file(mask, fit_contour(mask, contour, tolerance), tolerance)
+    if file.size <= bound { return file }
+  }
+
+  alone
 }
 
 pub fn patches_alone(mask: Mask, tolerance: u8) -> List<u8> { write_file(mask, [], tolerance) }

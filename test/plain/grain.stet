@@ -1,0 +1,64 @@
+// Tells a cutout from grain, by how much lies on each side of its edge.
+
+import /src/mask { Mask }
+import ./contour { Contour, Crack, Crossing }
+import ./pixels { is_inside }
+
+// Keeps the shapes that have this depth on both sides of most of their cracks.
+pub fn without_grain(contour: Contour, mask: Mask, depth: Int) -> Contour {
+  shapes = number_shapes(mask)
+  var cracks = List.filled(shapes.size, 0), deep_cracks = List.filled(shapes.size, 0)
+  for Crossing { crack, .. } in contour.crossings {
+    Crack { x, y, out_x, out_y } = crack
+    shape = shapes[y * mask.width + x]
+    cracks[shape] += 1
+    if has_depth(mask, x, y, -out_x, -out_y, depth)
+        and has_depth(mask, x + out_x, y + out_y, out_x, out_y, depth) {
+      deep_cracks[shape] += 1
+    }
+  }
+
+  var kept = Contour { crossings: [], loop_ends: [] }, first = 0
+  for end in contour.loop_ends {
+    Crack { x, y, .. } = contour.crossings[first].crack
+    shape = shapes[y * mask.width + x]
+    if 2 * deep_cracks[shape] > cracks[shape] {
+      kept.crossings.extend(contour.crossings[first..end])
+      kept.loop_ends.push(kept.crossings.size)
+    }
+
+    first = end
+  }
+
+  kept
+}
+
+// Gives each pixel that's inside the position of the first that it's joined to, by sides or
+// corners.
+fn number_shapes(mask: Mask) -> List<Int> {
+  var shapes = List.filled(mask.pixels.size, -1)
+  for first in 0..shapes.size {
+    var waiting: List<(Int, Int)> = [(first % mask.width, first / mask.width)]
+    while waiting.pop() is some((x, y)) {
+      if not is_inside(mask.at(x, y)) or shapes[y * mask.width + x] != -1 { continue }
+      shapes[y * mask.width + x] = first
+      for near in 0..9 { waiting.push((x + near % 3 - 1, y + near / 3 - 1)) }
+    }
+  }
+
+  shapes
+}
+
+// Whether the pixels in a line from x and y, for as long as they stay on one side, are as far from
+// halfway in all as `depth` solid ones would be.
+fn has_depth(mask: Mask, x: Int, y: Int, step_x: Int, step_y: Int, depth: Int) -> Bool {
+  var total = 0.0, steps = 0
+  while total < F64(depth) * 127.5 {
+    pixel = mask.at(x + steps * step_x, y + steps * step_y)
+    if is_inside(pixel) != is_inside(mask.at(x, y)) { return false }
+    total += (F64(pixel) - 127.5).abs()
+    steps += 1
+  }
+
+  true
+}
