@@ -1,6 +1,7 @@
 import random
 import ./demo/scenes { Scene }
 import ./test/plain/compare { agrees_with_plain, picture_of }
+import ./test/plain/outline_fit as plain_fit
 import ./test/plain/plain
 
 // The spec's three promises, in its own words and with none of the package's helpers. The plain
@@ -124,6 +125,20 @@ test "the promises hold wherever an edge or a row's end falls in a block" (seed:
   }
 
   expect_promises(Mask.new(width, 3, pixels[..3 * width]), u8(rng.below(9)))
+}
+
+// `encode` leaves these outlines out, but files that have them all may be in a studio's library.
+test "noise and a checkerboard with all their outlines are the plain version's" {
+  set_time_limit(120s)
+  var rng = random.new(1)
+  (mask, tolerance) = each(
+    (Mask.new(301, 301, rng.bytes(301 * 301)), u8(0)),
+    (Mask.filled_by(301, 301, (x, y) => u8((x + y) % 2 * 255)), u8(8)),
+  )
+
+  file = write_file(mask, fit_outlines(mask, tolerance), tolerance)
+  expect file == plain.write_file(mask, plain_fit.fit_outlines(mask, tolerance), tolerance)
+  expect picture_of(decode(file)) == plain.decode(file) and decode(file).render() == mask
 }
 
 test "a scanline is the same in any order, whatever its buffer held" (seed: u32, ys: List<u8>) {

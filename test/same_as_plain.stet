@@ -4,6 +4,7 @@ import matte { Mask }
 import parallel
 import random
 import ../demo/shots { Shot }
+import ../tests/grainy_masks { Sample }
 import ./plain/compare { agrees_with_plain }
 
 fn main() {
@@ -15,6 +16,8 @@ fn main() {
       expect_same("{shots[at]}", mask, shots[at].tolerance)
     }
   }
+
+  for sample in Sample.all { expect_same(sample.name, sample.mask(), sample.tolerance) }
 
   // Floats are coarsest at the far end of the longest frame.
   for ramp in [0.01, 1.5, 9.0] {

@@ -3,15 +3,15 @@
 import matte { Mask }
 import ../demo/scenes { Scene }
 
-// These are about a tenth above what each scene takes today.
+// These are the sizes in README.md's table.
 table most_bytes(scene: Scene) -> Int {
-  :presenter  => 1150
-  :defocused  => 1750
-  :hard_cut   => 800
-  :noisy_key  => 1350
-  :loose_hair => 10_800
-  :glass      => 2900
-  :smoke      => 6500
+  :presenter  => 1034
+  :defocused  => 1562
+  :hard_cut   => 728
+  :noisy_key  => 1226
+  :loose_hair => 9864
+  :glass      => 2628
+  :smoke      => 5974
 }
 
 fn main() {

@@ -7,10 +7,12 @@ import matte { Mask }
 import random
 import /demo/scenes { Scene }
 import /test/plain/compare { picture_of }
+import ./grainy_masks { Sample }
 
 fn main() {
   Console.print("{cores.count()} cores")
   for scene in Scene.all { report(scene.name, scene.mask(810), 4) }
+  for sample in Sample.all { report(sample.name, sample.mask(), sample.tolerance) }
   report("a tall mask", Mask.filled_by(40, 9000, (x, y) => u8((x * 6 + y / 9) % 256)), 2)
   var rng = random.new(1)
   report("noise", Mask.new(150, 600, rng.bytes(150 * 600)), 0)

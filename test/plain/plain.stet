@@ -32,7 +32,7 @@ pub fn encode(mask: Mask, tolerance: u8) -> List<u8> {
 
 pub fn patches_alone(mask: Mask, tolerance: u8) -> List<u8> { write_file(mask, [], tolerance) }
 
-fn write_file(mask: Mask, outlines: [Outline], tolerance: u8) -> List<u8> {
+pub fn write_file(mask: Mask, outlines: [Outline], tolerance: u8) -> List<u8> {
   var encoder = Encoder()
   write_outlines(edit encoder, outlines)
   write_patches(edit encoder, mask, Raster(mask.width, mask.height, outlines), tolerance)
