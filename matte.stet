@@ -21,8 +21,8 @@ import ./src/outline { Outline }
 import ./src/outline_coding { plain_outlines, read_outlines, stretches_of, write_outlines }
 import ./src/outline_fit { fit_clean_outlines, fit_outlines }
 import ./src/patch_coding {
-  are_faithful, are_whole, blocks_mend_their_row, miss_count, need_of, needed_rows, read_patches,
-  write_patches,
+  are_faithful, are_whole, blocks_mend_their_row, miss_count, need_of, needed_rows, patches_reach,
+  read_patches, write_patches,
 }
 import ./src/patch_model { plain_patches }
 import ./src/patches { Patches, block_size, covered }
@@ -67,7 +67,9 @@ DecodeError is Shown {
 pub fn encode(mask: Mask, tolerance: u8) -> List<u8> {
   claim reads_back(result, mask, tolerance)
   claim decode(result, mask.pixels.size).stands_for(mask, tolerance)
-  claim result.size <= 4096 or 4 * result.size <= 5 * write_file(mask, [], tolerance).size
+  claim if write_file(mask, [], tolerance) returns patches_alone {
+    result.size <= 4096 or 4 * result.size <= 5 * patches_alone.size
+  }
 
   file = choose_file(mask, tolerance) catch _ {
     panic("the fitted outlines are beyond the format's limits")
@@ -130,12 +132,11 @@ spec fn will_do(original: u8, shown: u8, tolerance: u8) -> Bool {
 // Leaves out more and more outlines, finest grain first, until the file is small enough.
 fn choose_file(mask: Mask, tolerance: u8) -> List<u8> fails Malformed {
   outlined = write_file(mask, fit_outlines(mask, tolerance), tolerance)
-
-  // This comes first, since writing patches alone would slow a clean cutout down several times.
   if outlined.size <= small_file_size { return outlined }
+  if patches_alone_reach((outlined.size * 4).ceil_div(5), mask, tolerance) { return outlined }
+
   patches_alone = write_file(mask, [], tolerance)
   most_bytes = max(patches_alone.size * 5 / 4, small_file_size)
-  if outlined.size <= most_bytes { return outlined }
   for depth in clean_depths {
     file = write_file(mask, fit_clean_outlines(mask, tolerance, depth), tolerance)
     if file.size <= most_bytes { return file }
@@ -144,10 +145,22 @@ fn choose_file(mask: Mask, tolerance: u8) -> List<u8> fails Malformed {
   patches_alone
 }
 
+// Whether a file with no outlines takes at least `size` bytes. Writing all of it to find out would
+// take a large cutout many times as long as its outlines do.
+fn patches_alone_reach(size: Int, mask: Mask, tolerance: u8) -> Bool fails Malformed {
+  claim if succeeds and result { write_file(mask, [], tolerance).size >= size }
+
+  var encoder = Encoder()
+  write_outlines(edit encoder, [], mask.width, mask.height)
+  blank = Raster(mask.width, mask.height, [])
+  patches_reach(size - header_size - checksum_size, encoder, mask, blank, tolerance)
+}
+
 // The promises hold for any outlines at all. It fails if they're beyond the format's limits.
 fn write_file(mask: Mask, outlines: [Outline], tolerance: u8) -> List<u8> fails Malformed {
   claim never panics
   claim terminates
+  claim if outlines.is_empty() { succeeds }
   claim if succeeds { decode(result, mask.pixels.size).stands_for(mask, tolerance) }
 
   var encoder = Encoder()

@@ -156,6 +156,14 @@ test "even a small presenter takes under a hundredth of its mask" {
   expect encode(mask, 8).size < mask.pixels.size / 100
 }
 
+// Its claim would let it always say no, and then outlines that fit the bound would be left out.
+test "the size of patches alone is judged to the byte" (seed: u32, tolerance: u8) {
+  mask = random_mask(seed)
+  size = plain.patches_alone(mask, tolerance).size
+  expect patches_alone_reach(size, mask, tolerance)
+  expect not patches_alone_reach(size + 1, mask, tolerance)
+}
+
 test "the final check notices a pinhole, a pixel that's too far off and a wrong size" {
   file = encode(Mask.new(2, 1, [254, 100]), 0)
   expect reads_back(file, Mask.new(2, 1, [254, 108]), 8)

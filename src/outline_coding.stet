@@ -14,6 +14,7 @@ import ./softness { Curve, Falloff, Profile, Reach, area_budget, hard_side }
 pub simd fn write_outlines(edit encoder: Encoder, outlines: [Outline], width: u16, height: u16)
     fails Malformed {
   claim never panics
+  claim if outlines.is_empty() { succeeds }
   claim if succeeds {
     every stream: [u8] {
       if encoder.leads_to(stream) {

@@ -7,7 +7,10 @@ pub simd fn write_patches(edit encoder: Encoder, mask: Mask, raster: Raster, tol
   proved require raster.width == mask.width
     and raster.drawn_height() == raster.height == mask.height
 
+  spec whole = with_patches(old encoder, mask, raster, tolerance)
+
   claim never panics
+  claim whole == encoder
   claim every stream: [u8] {
     if encoder.leads_to(stream) {
       (old encoder).leads_to(stream)
@@ -22,6 +25,7 @@ pub simd fn write_patches(edit encoder: Encoder, mask: Mask, raster: Raster, tol
 
   var model = Model(tolerance), lines = Lines(raster.width)
   for y, is_patched in unfaithful_rows(mask, raster, tolerance) {
+    invariant with_rows(encoder, model, lines, mask, raster, y) == whole
     invariant every stream: [u8] {
       if encoder.leads_to(stream) {
         (old encoder).leads_to(stream)
@@ -39,6 +43,90 @@ pub simd fn write_patches(edit encoder: Encoder, mask: Mask, raster: Raster, tol
     prove needed_rows(mask, raster, tolerance, y + 1)
       == needed_rows(mask, raster, tolerance, y) + [need.patches()]
   }
+}
+
+// Whether the patches would bring a stream to `size` bytes. It only writes until they have.
+pub simd fn patches_reach(
+  size: Int,
+  take encoder: Encoder,
+  mask: Mask,
+  raster: Raster,
+  tolerance: u8,
+) -> Bool {
+  proved require raster.width == mask.width
+    and raster.drawn_height() == raster.height == mask.height
+
+  spec whole = with_patches(old encoder, mask, raster, tolerance)
+
+  claim every stream: [u8] {
+    if result and whole is some(last) and last.leads_to(stream) { stream.size >= size }
+  }
+
+  var model = Model(tolerance), lines = Lines(raster.width)
+  for y, is_patched in unfaithful_rows(mask, raster, tolerance) {
+    invariant with_rows(encoder, model, lines, mask, raster, y) == whole
+
+    if encoder.size() >= size { return true }
+    write_row(edit encoder, edit model, edit lines, mask, raster, y, is_patched)
+  }
+
+  encoder.size() >= size
+}
+
+// An encoder, once a mask's patches have been written to it.
+pub spec fn with_patches(encoder: Encoder, mask: Mask, raster: Raster, tolerance: u8) -> Encoder? {
+  with_rows(encoder, Model(tolerance), Lines(raster.width), mask, raster, 0)
+}
+
+// The same, for the rows from y on.
+spec fn with_rows(
+  encoder: Encoder,
+  model: Model,
+  lines: Lines,
+  mask: Mask,
+  raster: Raster,
+  y: Int,
+) -> Encoder? {
+  decreases mask.height - y
+
+  claim every stream: [u8] {
+    if result is some(last) and last.leads_to(stream) { encoder.leads_to(stream) }
+  }
+
+  has_row = raster.width == mask.width == lines.width
+    and 0 <= y < raster.drawn_height() == mask.height
+    and (y > 0 or lines.last_patched_row == -1)
+  if not has_row { return encoder }
+  is_patched = need_of(mask, raster, y, model.tables.tolerance).has_miss(0, mask.width)
+  (written, learned, next) = try with_row(encoder, model, lines, mask, raster, y, is_patched)
+  with_rows(written, learned, next, mask, raster, y + 1)
+}
+
+// It's only for `with_rows`, since a spec function can't call one that edits its arguments. A proof
+// takes its result as none if memory runs out.
+fn with_row(
+  take encoder: Encoder,
+  take model: Model,
+  take lines: Lines,
+  mask: Mask,
+  raster: Raster,
+  y: Int,
+  is_patched: Bool,
+) -> (Encoder, Model, Lines)? {
+  proved require raster.width == mask.width == lines.width
+    and 0 <= y < raster.drawn_height() == mask.height
+  proved require y > 0 or lines.last_patched_row == -1
+  proved require is_patched
+    == need_of(mask, raster, y, model.tables.tolerance).has_miss(0, mask.width)
+
+  claim every stream: [u8] {
+    if result is some((written, _, _)) and written.leads_to(stream) {
+      (old encoder).leads_to(stream)
+    }
+  }
+
+  write_row(edit encoder, edit model, edit lines, mask, raster, y, is_patched)
+  (encoder, model, lines)
 }
 
 inline fn write_row(

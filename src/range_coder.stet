@@ -186,6 +186,15 @@ inline fn Encoder.put_digits(edit self, number: Size, count: Int) {
   }
 }
 
+// How many bytes the stream would have, if it were finished now.
+pub fn Encoder.size(self) -> Int {
+  claim every stream: [u8] {
+    if @leads_to(stream) { result <= stream.size }
+  }
+
+  @bytes.size + window_bytes
+}
+
 pub fn Encoder.finish(take self) -> List<u8> {
   claim never panics
   claim (old self).leads_to(result) and (old self).reader(result).is_at_end()
