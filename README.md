@@ -6,7 +6,10 @@ a time.
 
 - Solid (255) and clear (0) pixels come back exactly.
 - Every other pixel comes back within the tolerance that you choose, in gray levels. 0 is lossless.
+  Within it, a nearly clear or nearly solid pixel may come back fully so.
 - A pixel is patched only if the stored outlines alone would break one of those two promises.
+- A file is at most a quarter larger than *patches alone*, which is the same file with no outlines,
+  unless it takes 4,096 bytes or fewer.
 
 ## Using it
 
@@ -72,11 +75,32 @@ Rounding the same masks to that tolerance and packing them with xz takes 2 to 11
 It encodes each once, and then ten times over opens them all and renders each ten times. That takes
 2.4 s and 40 MB, or 4.2 s and 29 MB on one core. The first run saves 270 MB of masks in tmp/masks.
 
+## Grain and dither
+
+Grain on half-clear glass, dither and noise have far too many outlines to store. If they would break
+the bound on size, `encode` keeps just the outlines of the clean shapes, so a presenter who stands
+apart from the glass still has them.
+
+A *shape* is a joined area of pixels that are over halfway. It's *clean* if most of its edge, holes
+included, has 2 pixels' worth of solid just inside it and as much clear just outside. A gray pixel
+is worth less the nearer it is to halfway. If the file is still too large, `encode` asks for 8
+pixels, then 32 and 128, and at last stores patches alone.
+
+That rule has limits, which only matter in a file that would be too large:
+- A shape is judged as a whole. A cutout that touches grain, or has it in its holes, may be left to
+  the patches with it.
+- A thin or faint shape, such as a wire, counts as grain. So does a small prop beside grain that's
+  as coarse as it is.
+
+Such a mask is also slow to encode, since all its outlines are tried first. At 1920 by 1080, a large
+grainy glass takes about 0.2 s, and a frame of noise about 1 s.
+
 ## How it works
 
 | Step | In src/ |
 |-|-|
 | Trace the halfway contour, to a 64th of a pixel | contour |
+| If the file has come out too large, leave out the contour's grain | grain |
 | Give each pixel near the contour to the closest point on it | band |
 | Cut the contour into straight stretches, and fit a softness profile to each | outline_fit, profile_fit |
 | Draw the outlines in strips, and pack the rows | outline, softness, raster, packed_rows |
@@ -96,6 +120,8 @@ work gives a plain loop's result. None says how long a call takes.
   every other is within the tolerance. The proof doesn't rely on the check below.
 - In that matte, a pixel that the outlines draw well enough is left as they draw it, and the number
   of patched pixels is exactly the number that they don't.
+- That file takes 4,096 bytes or fewer, or else at most a quarter more than the package's own writer
+  takes for patches alone.
 - `decode` never panics and always ends, whatever bytes it's given. So does rendering any matte that
   it accepted, if you ask for a row that's there and pass a buffer of the matte's width.
 - `decode` refuses a file whose checksum is wrong, as it is if any one byte has changed, and a matte
@@ -103,8 +129,8 @@ work gives a plain loop's result. None says how long a call takes.
 - A scanline depends only on the matte and its row number, and not on what the buffer held or which
   rows came before. Rendering one never allocates, and `render` gives the same pixels.
 
-The first two hold for any outlines that the format can store, and whatever is drawn for them. So
-they don't say that the outlines are good ones, or that `encode` gets as far as writing them.
+The first three hold whatever outlines are fitted, and whatever is drawn for them. So they don't say
+that the outlines are good ones, that any are kept, or that `encode` gets as far as writing them.
 
 **Checked on every call**
 - `encode` holds its outlines to the limits that `decode` has, and panics if they're beyond them.
@@ -113,10 +139,11 @@ they don't say that the outlines are good ones, or that `encode` gets as far as 
 - `render_row` and `render_unpatched_row` panic on a row number or a buffer size that's wrong.
 
 **Only tested**
-- That tracing and fitting the outlines ends, doesn't panic and stays within the format's limits.
-  Writing the file after that is proved to end with no panic.
-- That files are small, and that clean edges need next to no patches. NOTES.md lists the masks for
-  which that isn't so. No real studio's masks were at hand, so all the scenes are made up.
+- That tracing, fitting and choosing the outlines ends, doesn't panic and stays within the format's
+  limits. Writing the file after that is proved to end with no panic.
+- That a clean cutout's file is small, and that its edges need next to no patches, even beside
+  grain. NOTES.md lists the masks for which that isn't so. No real studio's masks were at hand, so
+  all the scenes are made up.
 - That `decode` refuses a matte with more than `max_pixels` before it spends memory on it.
 - That the renderer draws what the outline model describes, and that no outline is inside out.
 - That a stored file goes on giving the same pixels. test/golden has 15 files in version 1 of the
