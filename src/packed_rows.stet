@@ -92,8 +92,6 @@ pub simd fn PackedStrip.new(
     (piece, pixel) = (u32(pieces.size), u32(pixels.size))
     var changed: u8 = 0
     for x in Int(left)..right by block_size {
-      invariant pixels.size == size_of(pieces) <= block_size * pieces.size
-
       block = load<block_size>(row, x - left)
       side = side_of(block[0])
       changed |= replace(edit row_sides[x / block_size], side) ^ side

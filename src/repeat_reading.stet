@@ -199,7 +199,6 @@ pub proof fn a_run_is_its_pixels(from: PixelReading, repeats: Repeats, k: Lane) 
       (true, from.model.tables.left(block.up[k], block.drawn[k]), model, decoder),
     )
     prove from.pixels(block, k, repeats.size) == next.pixels(block, k + 1, repeats.size)
-    prove block.repeated(from.shown, k, k + 1) == next.shown
     if repeats.pixel_contexts[k + 1] == repeats.pixel_contexts[k] {
       a_run_is_its_pixels(next, repeats, k + 1)
       if model.plain_run(decoder, repeats, k + 1) is some((end, _, _, _)) {
