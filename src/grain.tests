@@ -1,4 +1,3 @@
-import arrays
 import random
 import ../test/plain/contour as plain_contour
 import ../test/plain/grain as plain
@@ -47,7 +46,8 @@ test "a shape in another's hole is judged by itself" {
 fn random_boxes(edit rng: random.Rng) -> Mask {
   var pixels = List.filled(32 * 32, u8(0))
   for box in 0..rng.between(1, 7) {
-    [left, right, top, bottom] = arrays.map([2 * box; 4], margin => margin + rng.below(3))
+    (left, right) = (2 * box + rng.below(3), 2 * box + rng.below(3))
+    (top, bottom) = (2 * box + rng.below(3), 2 * box + rng.below(3))
     (tone, grain) =
       (if box % 2 == 0 { rng.between(128, 400) } else { rng.between(-150, 127) }, rng.below(150))
     for y in top..32 - bottom {
