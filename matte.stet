@@ -12,7 +12,7 @@
 
 pub module
 
-part src/round_trip
+part src/bounds, src/round_trip
 
 import crc
 import system
