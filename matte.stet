@@ -12,10 +12,11 @@
 
 pub module
 
-part src/bounds, src/round_trip
+part src/bounds, src/round_trip, src/view
 
 import crc
 import system
+import ./src/axis { Axis, WindowEdge, subpixels }
 import ./src/mask as masks
 import ./src/outline { Outline }
 import ./src/outline_coding { plain_outlines, read_outlines, stretches_of, write_outlines }
@@ -28,6 +29,7 @@ import ./src/patch_model { plain_patches }
 import ./src/patches { Patches, block_size, covered }
 import ./src/range_coder { Decoder, Encoder, Malformed }
 import ./src/raster { Plan, Raster }
+import ./src/scaling { Columns, add_row, row_whole }
 
 const magic = "SMAT"
 const version: u8 = 1
