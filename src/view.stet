@@ -21,7 +21,14 @@ ViewError is Shown {
 
 // A window that's stretched to a size. It borrows its matte, and has its own room to work in, so
 // rendering edits the view and only reads the matte.
-pub type View { matte: read Matte, columns: Columns, rows: Axis, scratch: Scratch }
+pub type View {
+  matte: read Matte,
+  columns: Columns,
+  rows: Axis,
+  is_mirrored: Bool,
+  is_flipped: Bool,
+  scratch: Scratch,
+}
 
 // A scanline of the matte, and the sums of several.
 data Scratch { pixels: List<u8>, sums: List<u32> }
@@ -31,8 +38,16 @@ pub fn Matte.whole_frame(self) -> Window {
   Window { left: 0, top: 0, width: subpixels * @width(), height: subpixels * @height() }
 }
 
-// Makes a view of `width` by `height` pixels, which the window is stretched to fill.
-pub fn Matte.view(self, window: Window, width: Int, height: Int) -> View fails ViewError {
+// Makes a view of `width` by `height` pixels, which the window is stretched to fill. `mirror`
+// reverses it from left to right, and `flip` from top to bottom.
+pub fn Matte.view(
+  self,
+  window: Window,
+  width: Int,
+  height: Int,
+  mirror: Bool = false,
+  flip: Bool = false,
+) -> View fails ViewError {
   if window.width <= 0 { fail :window_side_not_positive(window.width) }
   if window.height <= 0 { fail :window_side_not_positive(window.height) }
   left = WindowEdge.of(window.left) else fail :edge_too_far(:left)
@@ -45,6 +60,8 @@ pub fn Matte.view(self, window: Window, width: Int, height: Int) -> View fails V
     matte: self,
     columns: Columns(Axis { start: left, end: right, frame: @raster.width, size: columns }),
     rows: Axis { start: top, end: bottom, frame: @raster.height, size: rows },
+    is_mirrored: mirror,
+    is_flipped: flip,
     scratch: Scratch { pixels: List.filled(@width(), u8(0)), sums: List.filled(@width(), u32(0)) },
   }
 }
@@ -61,7 +78,7 @@ pub fn View.height(self) -> Size { @rows.size }
 pub fn View.render_row(edit self, y: Int, edit row: [u8]) {
   require 0 <= y < @height(), row.size == @width()
 
-  span = @rows.span(u16(y))
+  span = @rows.span(u16(if @is_flipped { @height() - 1 - y } else { y }))
   @scratch.sums.fill(0)
   for source in span.first()..span.stop() {
     @matte.render_row(source, edit @scratch.pixels)
@@ -69,6 +86,7 @@ pub fn View.render_row(edit self, y: Int, edit row: [u8]) {
   }
 
   @columns.draw_row(@scratch.sums, edit row)
+  if @is_mirrored { row.reverse() }
 }
 
 // Renders every scanline.

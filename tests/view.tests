@@ -57,6 +57,18 @@ test "a window can cut a pixel" {
   expect scaled(matte_of("200 200"), 3, 1, in_pixels(-0.25, 0.0, 3.0, 1.0)) == mask_of("150 200 50")
 }
 
+test "a view can be mirrored, flipped or both" {
+  square = matte_of("0 160 / 80 240")
+  var both = square.view(square.whole_frame(), 4, 4, mirror: true, flip: true)
+  expect both.render().row(0) == [240, 200, 120, 80]
+  var flipped = square.view(square.whole_frame(), 2, 2, flip: true)
+  expect flipped.render() == mask_of("80 240 / 0 160")
+
+  pair = matte_of("200 200")
+  var mirrored = pair.view(in_pixels(-0.25, 0.0, 3.0, 1.0), 3, 1, mirror: true)
+  expect mirrored.render() == mask_of("50 200 150")
+}
+
 test "shrinking loses no hair" {
   mask = Mask.filled_by(1920, 1080, (x, _) => if x == 1000 { 255 } else { 0 })
   expect scaled(matte.decode(matte.encode(mask, 8)), 640, 360)
