@@ -1,11 +1,12 @@
 // Compares the package with its plain version.
 
-import matte { Mask, Matte }
+import matte { Mask, Matte, Window }
 import /src/outline as fast
 import /src/softness as fast_softness
 import ./outline { Outline, Point, Stretch }
 import ./plain { Picture }
 import ./softness { Curve, Falloff, Profile }
+import ./view { Cut, allowed_grays }
 
 pub fn picture_of(stored: Matte) -> Picture {
   shown = stored.render()
@@ -24,6 +25,20 @@ pub fn picture_of(stored: Matte) -> Picture {
 pub fn agrees_with_plain(mask: Mask, tolerance: u8) -> Bool {
   file = plain.encode(mask, tolerance)
   matte.encode(mask, tolerance) == file and picture_of(matte.decode(file)) == plain.decode(file)
+}
+
+// The first pixel of a view that isn't its exact value, rounded up or down. `shown` is the matte.
+pub fn wrong_view_pixel(view: Mask, shown: Mask, window: Window) -> (Int, Int)? {
+  across = Cut { start: window.left, length: window.width, count: view.width }
+  down = Cut { start: window.top, length: window.height, count: view.height }
+  for y in 0..Int(view.height) {
+    for x, pixel in view.row(y) {
+      (low, high) = allowed_grays(shown, across, down, x, y)
+      if pixel != low and pixel != high { return (x, y) }
+    }
+  }
+
+  none
 }
 
 // The package's outlines, in the plain version's types.
