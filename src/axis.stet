@@ -47,6 +47,23 @@ pub fn Axis.span(self, at: u16) -> Span {
   }
 }
 
+// How many footprints end at or before a position.
+fn Axis.ended_by(self, position: Int) -> Size {
+  (position - @footprint_start(0)).floor_div(@footprint()).clamp(0, @size)
+}
+
+// The first footprint that has some share within the frame, and the one after the last.
+pub fn Axis.visible(self) -> (Size, Size) {
+  if @frame == 0 { return (0, 0) }
+  (@ended_by(0), @ended_by(@frame * @pixel() + @footprint() - 1))
+}
+
+// From `at` up to the result, each footprint is within the frame, and its span ends by `column`.
+pub fn Axis.whole_until(self, at: u16, column: u16) -> Size {
+  if @footprint_start(at) < 0 { return at }
+  max(at, @ended_by(column * @pixel() - if column < @frame { @margin() } else { 0 }))
+}
+
 // The columns from `first` up to `stop` are the ones that the span touches.
 pub fn Span.first(self) -> Int { @start / @pixel }
 
