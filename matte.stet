@@ -16,7 +16,9 @@ part src/bounds, src/round_trip, src/view
 
 import crc
 import system
-import ./src/axis { Axis, WindowEdge, subpixels }
+import ./src/axis {
+  Axis, Span, WindowEdge, a_blend_is_within_its_values, only_taps_count, subpixels,
+}
 import ./src/mask as masks
 import ./src/outline { Outline }
 import ./src/outline_coding { plain_outlines, read_outlines, stretches_of, write_outlines }
@@ -29,7 +31,7 @@ import ./src/patch_model { plain_patches }
 import ./src/patches { Patches, block_size, covered }
 import ./src/range_coder { Decoder, Encoder, Malformed }
 import ./src/raster { Plan, Raster }
-import ./src/scaling { Columns, add_row, row_whole }
+import ./src/scaling { Columns, add_row, as_numbers, gray_under, row_whole, solid_sum }
 
 const magic = "SMAT"
 const version: u8 = 1

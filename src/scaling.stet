@@ -3,7 +3,9 @@
 
 import masks { bitmask_x64 }
 import cpu/simd512
-import ./axis { Axis, Taps }
+import ./axis {
+  Axis, Span, Taps, a_blend_is_within_its_values, only_taps_count, totals_are_level_outside,
+}
 import ./blocks { load }
 import ./mask { clear }
 
@@ -11,7 +13,9 @@ import ./mask { clear }
 // Neither can be smaller: under a box of 65,535 by 65,535, the weights' rounding can add up to very
 // nearly half a gray level.
 pub const row_whole = 1 << 24
-const column_whole = 1 << 32
+pub const column_whole = 1 << 32
+
+pub const solid_sum = 255 * row_whole
 
 const block_size = 64
 
@@ -20,17 +24,39 @@ const blended_at_once = 8
 
 // The taps of each of a view's columns.
 pub type Columns { pub readonly axis: Axis, taps: List<Taps> }
+  claim @taps.size == @axis.size
+  claim every x, taps in @taps { @axis.span(u16(x)).has_taps(taps, column_whole) }
 
 pub fn Columns.new(axis: Axis) -> Columns {
+  claim never panics
+  claim result.axis == axis
+
   Columns { axis, taps: List.filled_by(axis.size, x => axis.span(u16(x)).taps(column_whole)) }
 }
+
+// The gray that some sums come to under a span.
+pub spec fn gray_under(span: Span, sums: [Int]) -> Int {
+  opaque
+
+  (span.blended(sums, sums.size, column_whole) + (1 << 55)) / (1 << 56)
+}
+
+pub spec fn as_numbers(sums: [u32]) -> [Int] { sums.map(sum => Int(sum)) }
 
 // Adds a row of the matte to the sums, passing over its clear blocks.
 pub simd fn add_row(edit sums: [u32], pixels: [u8], weight: u32) {
   require sums.size == pixels.size, weight <= row_whole
+  proved require every x in 0..sums.size { sums[x] + pixels[x] * weight <= solid_sum }
+
+  claim never panics
+  claim every x in 0..sums.size { sums[x] == (old sums)[x] + pixels[x] * weight }
 
   blocks_end = sums.size.round_down(block_size)
   for start in 0..blocks_end by block_size {
+    invariant every x in 0..sums.size {
+      sums[x] == (old sums)[x] + if x < start { pixels[x] * weight } else { 0 }
+    }
+
     block = load<block_size>(pixels, start)
     if bitmask_x64(k => block[k] != clear) == 0 { continue }
     add_pixels(edit sums[start..start + block_size], block, weight)
@@ -40,37 +66,126 @@ pub simd fn add_row(edit sums: [u32], pixels: [u8], weight: u32) {
 }
 
 inline fn add_pixels(edit sums: [u32], pixels: [u8], weight: u32) {
+  proved require sums.size == pixels.size
+  proved require every x in 0..sums.size { sums[x] + pixels[x] * weight <= solid_sum }
+
+  claim never panics
+  claim every x in 0..sums.size { sums[x] == (old sums)[x] + pixels[x] * weight }
+
   for x in 0..sums.size { sums[x] += pixels[x] * weight }
 }
 
 // Most of a matte is flat, and a run of equal sums gives equal pixels with no need to blend them.
 pub simd fn Columns.draw_row(self, sums: [u32], edit row: [u8]) {
   require sums.size == @axis.frame, row.size == @axis.size
+  proved require every sum in sums { sum <= solid_sum }
+
+  claim never panics
+  claim terminates
+  claim every x in 0..row.size { row[x] == gray_under(@axis.span(u16(x)), as_numbers(sums)) }
 
   simd512.enable()
   (start, end) = @axis.visible()
   row[..start].fill(clear)
   row[end..].fill(clear)
+  prove every x in 0..row.size {
+    start <= x < end or gray_under(@axis.span(u16(x)), as_numbers(sums)) == 0
+  } by {
+    only_taps_count(@axis.span(u16(x)), as_numbers(sums), sums.size, column_whole)
+  }
+
   var x = start
   while x < end {
-    first = @taps[x].first
-    sum = sums[first]
-    run = sums[first..].find_where(other => other != sum) else (sums.size - first)
-    flat_end = @axis.whole_until(u16(x), u16(first + run))
-    row[x..flat_end].fill(nearest_gray(u64(sum) * column_whole))
+    invariant start <= x <= end
+    invariant every k in 0..row.size {
+      x <= k < end or row[k] == gray_under(@axis.span(u16(k)), as_numbers(sums))
+    }
+
+    decreases end - x
+
+    flat_end = @draw_run(sums, u16(x), edit row)
     x = min(flat_end + blended_at_once, end)
-    for at in flat_end..x { row[at] = blend(@taps[at], sums) }
+    for at in flat_end..x {
+      invariant every k in 0..row.size {
+        at <= k < end or row[k] == gray_under(@axis.span(u16(k)), as_numbers(sums))
+      }
+
+      row[at] = @blend(sums, u16(at))
+    }
   }
 }
 
-inline fn blend(taps: Taps, sums: [u32]) -> u8 {
+// Fills in the pixels from x on that have only one sum under them, and returns where they end.
+inline fn Columns.draw_run(self, sums: [u32], x: u16, edit row: [u8]) -> Size {
+  proved require sums.size == @axis.frame and x < row.size == @axis.size
+  proved require @axis.span(x).inside > 0 and every sum in sums { sum <= solid_sum }
+
+  claim never panics
+  claim x <= result <= row.size
+  claim every k in 0..row.size {
+    row[k]
+      == if x <= k < result {
+        gray_under(@axis.span(u16(k)), as_numbers(sums))
+      } else {
+        (old row)[k]
+      }
+  }
+
+  first = @taps[x].first
+  sum = sums[first]
+  run = sums[first..].find_where(other => other != sum) else (sums.size - first)
+  end = @axis.whole_until(x, u16(first + run))
+  gray = nearest_gray(u64(sum) * column_whole)
+  prove every k in Int(x)..end { gray_under(@axis.span(u16(k)), as_numbers(sums)) == gray } by {
+    a_blend_is_within_its_values(
+      @axis.span(u16(k)),
+      as_numbers(sums),
+      sums.size,
+      column_whole,
+      sum,
+      sum,
+    )
+    totals_are_level_outside(@axis.span(u16(k)), sums.size, column_whole)
+  }
+
+  row[x..end].fill(gray)
+  end
+}
+
+inline fn Columns.blend(self, sums: [u32], x: u16) -> u8 {
+  proved require sums.size == @axis.frame and x < @axis.size
+  proved require every sum in sums { sum <= solid_sum }
+
+  claim never panics
+  claim result == gray_under(@axis.span(x), as_numbers(sums))
+
+  Taps { first, weights } = @taps[x]
+  spec span = @axis.span(x)
+  spec values = as_numbers(sums)
+  proof only_taps_count(span, values, first, column_whole)
+  proof only_taps_count(span, values, sums.size, column_whole)
+  prove every count in 0..=sums.size {
+    span.blended(values, count, column_whole) <= solid_sum * column_whole
+  } by {
+    a_blend_is_within_its_values(span, values, count, column_whole, 0, solid_sum)
+  }
+
   // When enlarging, nearly every pixel has two taps.
-  if taps.weights is [left, right] {
-    return nearest_gray(left * sums[taps.first] + right * sums[Int(taps.first) + 1])
+  if weights is [left, right] {
+    prove span.blended(values, first + 1, column_whole) == left * sums[first]
+    prove span.blended(values, first + 2, column_whole)
+      == left * sums[first] + right * sums[first + 1]
+    return nearest_gray(left * sums[first] + right * sums[Int(first) + 1])
   }
 
   var total: u64 = 0
-  for tap, weight in taps.weights { total += weight * sums[taps.first + tap] }
+  for tap, weight in weights {
+    invariant total == span.blended(values, first + tap, column_whole)
+
+    prove span.blended(values, first + tap + 1, column_whole) == total + weight * sums[first + tap]
+    total += weight * sums[first + tap]
+  }
+
   nearest_gray(total)
 }
 

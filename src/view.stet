@@ -21,17 +21,25 @@ ViewError is Shown {
 
 // A window that's stretched to a size. It borrows its matte, and has its own room to work in, so
 // rendering edits the view and only reads the matte.
-pub type View {
+pub type View { framing: Framing, scratch: Scratch }
+  claim @scratch.sums.size == @framing.matte.width()
+
+// All that decides a view's pixels.
+type Framing {
   matte: read Matte,
   columns: Columns,
   rows: Axis,
   is_mirrored: Bool,
   is_flipped: Bool,
-  scratch: Scratch,
 }
+  claim @columns.axis.frame == @matte.width() and @rows.frame == @matte.height()
 
 // A scanline of the matte, and the sums of several.
-data Scratch { pixels: List<u8>, sums: List<u32> }
+type Scratch { pixels: List<u8>, sums: List<u32> } where pixels.size == sums.size
+
+fn Scratch.new(width: u16) -> Scratch {
+  Scratch { pixels: List.filled(width, masks.clear), sums: List.filled(width, u32(0)) }
+}
 
 // The window that's just the frame.
 pub fn Matte.whole_frame(self) -> Window {
@@ -48,6 +56,11 @@ pub fn Matte.view(
   mirror: Bool = false,
   flip: Bool = false,
 ) -> View fails ViewError {
+  claim never panics
+  claim terminates
+  claim succeeds == (window.is_allowed() and 0 <= width <= 65_535 and 0 <= height <= 65_535)
+  claim if succeeds { result.width() == width and result.height() == height }
+
   if window.width <= 0 { fail :window_side_not_positive(window.width) }
   if window.height <= 0 { fail :window_side_not_positive(window.height) }
   left = WindowEdge.of(window.left) else fail :edge_too_far(:left)
@@ -56,40 +69,137 @@ pub fn Matte.view(
   bottom = far_edge(top, window.height) else fail :edge_too_far(:bottom)
   columns = u16.of(width) else fail :side_out_of_range(width)
   rows = u16.of(height) else fail :side_out_of_range(height)
-  View {
+  framing = Framing {
     matte: self,
     columns: Columns(Axis { start: left, end: right, frame: @raster.width, size: columns }),
     rows: Axis { start: top, end: bottom, frame: @raster.height, size: rows },
     is_mirrored: mirror,
     is_flipped: flip,
-    scratch: Scratch { pixels: List.filled(@width(), u8(0)), sums: List.filled(@width(), u32(0)) },
   }
+
+  View { framing, scratch: Scratch(@raster.width) }
+}
+
+pub spec fn Window.is_allowed(self) -> Bool {
+  -256_000_000 <= @left < @left + @width <= 256_000_000
+    and -256_000_000 <= @top < @top + @height <= 256_000_000
 }
 
 fn far_edge(near: WindowEdge, side: Int) -> WindowEdge? {
   WindowEdge.of(try side.checked_add(near))
 }
 
-pub fn View.width(self) -> Size { @columns.axis.size }
+pub fn View.width(self) -> Size { @framing.columns.axis.size }
 
-pub fn View.height(self) -> Size { @rows.size }
+pub fn View.height(self) -> Size { @framing.rows.size }
+
+// The pixel that a view shows. It's only for claims.
+pub spec fn View.pixel(self, x: Int, y: Int) -> Int {
+  require 0 <= x < @width(), 0 <= y < @height()
+
+  @framing.pixel(x, y)
+}
 
 // Fills `row` with scanline y. Rows can be rendered in any order.
 pub fn View.render_row(edit self, y: Int, edit row: [u8]) {
   require 0 <= y < @height(), row.size == @width()
 
-  span = @rows.span(u16(if @is_flipped { @height() - 1 - y } else { y }))
-  @scratch.sums.fill(0)
-  for source in span.first()..span.stop() {
-    @matte.render_row(source, edit @scratch.pixels)
-    add_row(edit @scratch.sums, @scratch.pixels, u32(span.weight(u16(source), row_whole)))
+  claim never panics
+  claim terminates
+  claim never allocates
+  claim every x in 0..row.size { row[x] == (old self).pixel(x, y) }
+  claim @width() == (old self).width() and @height() == (old self).height()
+  claim every any_y in 0..@height() {
+    every x in 0..@width() { @pixel(x, any_y) == (old self).pixel(x, any_y) }
   }
 
-  @columns.draw_row(@scratch.sums, edit row)
-  if @is_mirrored { row.reverse() }
+  @framing.draw_row(y, edit @scratch, edit row)
 }
 
 // Renders every scanline.
-pub fn View.render(edit self) -> Mask {
-  Mask.filled_by_row(@columns.axis.size, @rows.size, (y, edit row) => @render_row(y, edit row))
+pub fn View.render(self) -> Mask {
+  claim never panics
+  claim terminates
+  claim result.width == @width() and result.height == @height()
+  claim every y in 0..@height() {
+    every x in 0..@width() { result.at(x, y) == @pixel(x, y) }
+  }
+
+  var scratch = Scratch(@framing.columns.axis.frame)
+  Mask.filled_by_row(@framing.columns.axis.size, @framing.rows.size, (y, edit row) => {
+    @framing.draw_row(y, edit scratch, edit row)
+  })
+}
+
+spec fn Framing.pixel(self, x: Int, y: Int) -> Int {
+  require 0 <= x < @columns.axis.size, 0 <= y < @rows.size
+
+  across = @columns.axis.span(u16(if @is_mirrored { @columns.axis.size - 1 - x } else { x }))
+  down = @rows.span(u16(if @is_flipped { @rows.size - 1 - y } else { y }))
+  gray_under(across, @matte.sums_under(down))
+}
+
+fn Framing.draw_row(self, y: Int, edit scratch: Scratch, edit row: [u8]) {
+  require 0 <= y < @rows.size, row.size == @columns.axis.size, scratch.sums.size == @matte.width()
+
+  claim never panics
+  claim terminates
+  claim scratch.sums.size == @matte.width()
+  claim every x in 0..row.size { row[x] == @pixel(x, y) }
+
+  span = @rows.span(u16(if @is_flipped { @rows.size - 1 - y } else { y }))
+  @matte.add_up_rows(span, edit scratch.pixels, edit scratch.sums)
+  @columns.draw_row(scratch.sums, edit row)
+  if @is_mirrored { row.reverse() }
+}
+
+spec fn Matte.column(self, x: Int) -> [Int] {
+  opaque
+
+  require 0 <= x < @width()
+
+  claim result.size == @height() and every y in 0..@height() { result[y] == @pixel(x, y) }
+
+  range_list(0, @height()).map(y => Int(@pixel(x, y)))
+}
+
+spec fn Matte.sums_under(self, span: Span) -> [Int] {
+  opaque
+
+  claim result.size == @width()
+  claim every x in 0..@width() { result[x] == span.blended(@column(x), @height(), row_whole) }
+
+  range_list(0, @width()).map(x => span.blended(@column(x), @height(), row_whole))
+}
+
+fn Matte.add_up_rows(self, span: Span, edit pixels: [u8], edit sums: [u32]) {
+  require span.stop() <= @height(), pixels.size == sums.size == @width()
+
+  claim never panics
+  claim terminates
+  claim as_numbers(sums) == @sums_under(span) and every sum in sums { sum <= solid_sum }
+
+  prove every x in 0..@width() {
+    span.blended(@column(x), span.first(), row_whole) == 0
+      and span.blended(@column(x), span.stop(), row_whole) == @sums_under(span)[x] <= solid_sum
+  } by {
+    only_taps_count(span, @column(x), span.first(), row_whole)
+    only_taps_count(span, @column(x), @height(), row_whole)
+    a_blend_is_within_its_values(span, @column(x), @height(), row_whole, 0, 255)
+  }
+
+  sums.fill(0)
+  for y in Int(span.first())..span.stop() {
+    invariant every x in 0..sums.size { sums[x] == span.blended(@column(x), y, row_whole) }
+
+    @render_row(y, edit pixels)
+    weight = u32(span.weight(u16(y), row_whole))
+    prove every x in 0..sums.size {
+      sums[x] + pixels[x] * weight == span.blended(@column(x), y + 1, row_whole) <= solid_sum
+    } by {
+      a_blend_is_within_its_values(span, @column(x), y + 1, row_whole, 0, 255)
+    }
+
+    add_row(edit sums, pixels, weight)
+  }
 }
