@@ -12,12 +12,13 @@
 
 pub module
 
-part src/bounds, src/round_trip, src/view
+part src/bounds, src/round_trip, src/view, src/view_accuracy, src/view_value
 
 import crc
 import system
 import ./src/axis {
-  Axis, Span, WindowEdge, a_blend_is_within_its_values, only_taps_count, subpixels,
+  Axis, Span, WindowEdge, a_blend_is_nearly_exact, a_blend_is_within_its_values,
+  a_product_is_within, only_taps_count, subpixels, totals_keep_proportion,
 }
 import ./src/mask as masks
 import ./src/outline { Outline }
@@ -31,7 +32,9 @@ import ./src/patch_model { plain_patches }
 import ./src/patches { Patches, block_size, covered }
 import ./src/range_coder { Decoder, Encoder, Malformed }
 import ./src/raster { Plan, Raster }
-import ./src/scaling { Columns, add_row, as_numbers, gray_under, row_whole, solid_sum }
+import ./src/scaling {
+  Columns, add_row, as_numbers, column_whole, gray_under, row_whole, solid_sum,
+}
 
 const magic = "SMAT"
 const version: u8 = 1

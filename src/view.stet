@@ -60,6 +60,19 @@ pub fn Matte.view(
   claim terminates
   claim succeeds == (window.is_allowed() and 0 <= width <= 65_535 and 0 <= height <= 65_535)
   claim if succeeds { result.width() == width and result.height() == height }
+  claim if succeeds {
+    every y in 0..height {
+      every x in 0..width {
+        @is_near_value(
+          result.pixel(x, y),
+          @cut_across(window, width),
+          @cut_down(window, height),
+          if mirror { width - 1 - x } else { x },
+          if flip { height - 1 - y } else { y },
+        )
+      }
+    }
+  }
 
   if window.width <= 0 { fail :window_side_not_positive(window.width) }
   if window.height <= 0 { fail :window_side_not_positive(window.height) }
@@ -75,6 +88,25 @@ pub fn Matte.view(
     rows: Axis { start: top, end: bottom, frame: @raster.height, size: rows },
     is_mirrored: mirror,
     is_flipped: flip,
+  }
+
+  prove every y in 0..height {
+    every x in 0..width {
+      @is_near_value(
+        framing.pixel(x, y),
+        @cut_across(window, width),
+        @cut_down(window, height),
+        if mirror { width - 1 - x } else { x },
+        if flip { height - 1 - y } else { y },
+      )
+    }
+  } by {
+    a_row_is_near_its_values(
+      self,
+      framing.columns.axis,
+      framing.rows,
+      u16(if flip { height - 1 - y } else { y }),
+    )
   }
 
   View { framing, scratch: Scratch(@raster.width) }

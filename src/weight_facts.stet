@@ -58,3 +58,92 @@ pub proof fn only_taps_count(span: Span, values: [Int], count: Int, whole: Whole
     totals_are_level_outside(span, count - 1, whole)
   }
 }
+
+// The first `count` values, each times how much of the span it covers.
+pub spec fn Span.exact_total(self, values: [Int], count: Int) -> Int {
+  require count <= values.size
+
+  if count <= 0 { return 0 }
+  @exact_total(values, count - 1) + (@covered(count) - @covered(count - 1)) * values[count - 1]
+}
+
+// What's lost in rounding a running total, times the divisor.
+spec fn Span.remainder(self, column: Int, whole: Whole) -> Int {
+  whole * (@inside * @covered(column)) - @total_before(column, whole) * @divisor()
+}
+
+proof fn a_remainder_is_small(span: Span, column: Int, whole: Whole) {
+  require span.inside > 0
+
+  claim 0 <= span.remainder(column, whole) < span.divisor()
+}
+
+// How far a blend is below its exact total, times the divisor.
+pub spec fn Span.shortfall(self, values: [Int], count: Int, whole: Whole) -> Int {
+  require count <= values.size
+
+  whole * @inside * @exact_total(values, count) - @blended(values, count, whole) * @divisor()
+}
+
+// What one weight loses the next gains, so each value adds at most half of `most` to the error.
+proof fn errors_mostly_cancel(span: Span, values: [Int], count: Int, whole: Whole, most: Int) {
+  require span.inside > 0, 0 <= count <= values.size, every value in values { 0 <= value <= most }
+
+  claim (2 * span.shortfall(values, count, whole) - most * span.remainder(count, whole)).abs()
+    <= count * (most * span.divisor())
+
+  if count == 0 {
+    totals_are_level_outside(span, 0, whole)
+  } else {
+    errors_mostly_cancel(span, values, count - 1, whole, most)
+    a_remainder_is_small(span, count, whole)
+    a_remainder_is_small(span, count - 1, whole)
+    change = span.remainder(count, whole) - span.remainder(count - 1, whole)
+    prove span.shortfall(values, count, whole)
+      == span.shortfall(values, count - 1, whole) + change * values[count - 1]
+    a_product_is_within(change, 2 * values[count - 1] - most, span.divisor(), most)
+  }
+}
+
+pub proof fn a_product_is_within(a: Int, b: Int, most_a: Int, most_b: Int) {
+  require a.abs() <= most_a, b.abs() <= most_b
+
+  claim (a * b).abs() <= most_a * most_b
+
+  product_grows(a.abs(), b.abs(), most_a, most_b)
+}
+
+pub proof fn a_blend_is_nearly_exact(span: Span, values: [Int], whole: Whole, most: Int) {
+  require span.inside > 0, values.size <= 65_535, most >= 0
+  require every value in values { 0 <= value <= most }
+
+  claim span.shortfall(values, values.size, whole).abs() <= 32_768 * (most * span.divisor())
+
+  errors_mostly_cancel(span, values, values.size, whole, most)
+  a_remainder_is_small(span, values.size, whole)
+  product_grows(most, span.remainder(values.size, whole), most, span.divisor())
+  mul_monotonic(values.size, 65_535, most * span.divisor())
+}
+
+// If two lists are nearly in proportion, so are their exact totals.
+pub proof fn totals_keep_proportion(
+  span: Span,
+  xs: [Int],
+  ys: [Int],
+  count: Int,
+  a: Int,
+  b: Int,
+  error: Int,
+) {
+  require 0 <= count <= xs.size == ys.size
+  require every k in 0..xs.size { (a * xs[k] - b * ys[k]).abs() <= error }
+
+  claim (a * span.exact_total(xs, count) - b * span.exact_total(ys, count)).abs()
+    <= span.covered(count) * error
+
+  if count > 0 {
+    totals_keep_proportion(span, xs, ys, count - 1, a, b, error)
+    length = span.covered(count) - span.covered(count - 1)
+    a_product_is_within(length, a * xs[count - 1] - b * ys[count - 1], length, error)
+  }
+}

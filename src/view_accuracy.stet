@@ -1,0 +1,202 @@
+// Why each pixel of a view is less than one gray level from its value.
+
+part of matte
+
+spec fn cut_of(axis: Axis) -> Cut {
+  Cut { start: axis.start, length: axis.end - axis.start, count: axis.size, frame: axis.frame }
+}
+
+// Whether a span has the measures that the definition gives.
+spec fn is_span_of(span: Span, cut: Cut, at: Int) -> Bool {
+  span.pixel == 512 * cut.count
+    and span.inside == cut.footprint_in_frame(at).length()
+    and span.footprint == cut.footprint(at).length()
+    and (span.inside == 0 or cut.box_in_frame(at) == Interval { from: span.start, to: span.end })
+}
+
+proof fn a_span_is_as_defined(axis: Axis, at: u16) {
+  require at < axis.size
+
+  claim is_span_of(axis.span(at), cut_of(axis), at)
+}
+
+proof fn a_total_is_as_defined(span: Span, cut: Cut, at: Int, values: [Int], count: Int) {
+  require is_span_of(span, cut, at), span.inside > 0, 0 <= count <= values.size
+
+  claim span.exact_total(values, count)
+    == range_list(0, count).sum(k => cut.overlap(at, k) * values[k])
+
+  if count > 0 {
+    a_total_is_as_defined(span, cut, at, values, count - 1)
+    prove cut.overlap(at, count - 1) == span.covered(count) - span.covered(count - 1)
+  }
+}
+
+spec fn Matte.exact_sums(self, down: Span) -> [Int] {
+  opaque
+
+  claim result.size == @width()
+  claim every x in 0..@width() { result[x] == down.exact_total(@column(x), @height()) }
+
+  range_list(0, @width()).map(x => down.exact_total(@column(x), @height()))
+}
+
+proof fn the_area_total_is_as_defined(
+  matte: Matte,
+  across: Span,
+  down: Span,
+  columns: Cut,
+  rows: Cut,
+  x: Int,
+  y: Int,
+) {
+  require is_span_of(across, columns, x),
+    is_span_of(down, rows, y),
+    across.inside > 0,
+    down.inside > 0
+
+  claim across.exact_total(matte.exact_sums(down), matte.width())
+    == matte.gray_by_area(columns, rows, x, y)
+
+  prove every column in 0..matte.width() {
+    matte.exact_sums(down)[column] == matte.column_by_area(column, rows, y)
+  } by {
+    a_total_is_as_defined(down, rows, y, matte.column(column), matte.height())
+  }
+
+  a_total_is_as_defined(across, columns, x, matte.exact_sums(down), matte.width())
+}
+
+// The two directions' errors add up to 255 * 257 / 2^17 of a level, which is just under a half.
+proof fn two_errors_are_under_half(
+  shown: Int,
+  blend: Int,
+  middle: Int,
+  total: Int,
+  inside_x: Int,
+  inside_y: Int,
+  length_x: Int,
+  divisor_x: Int,
+  divisor_y: Int,
+) {
+  require inside_x > 0, divisor_x > 0, divisor_y > 0, inside_x * length_x <= divisor_x
+  require shown == (blend + (1 << 55)) / (1 << 56), blend >= 0
+  require (column_whole * inside_x * middle - blend * divisor_x).abs()
+    <= 32_768 * (solid_sum * divisor_x)
+  require (row_whole * inside_y * total - divisor_y * middle).abs()
+    <= length_x * (32_768 * (255 * divisor_y))
+
+  claim (shown - 1) * (divisor_x * divisor_y)
+    < total * (inside_x * inside_y)
+    < (shown + 1) * (divisor_x * divisor_y)
+
+  divisor = divisor_x * divisor_y
+  prove divisor > 0
+  a_product_is_within(
+    column_whole * inside_x * middle - blend * divisor_x,
+    divisor_y,
+    32_768 * (solid_sum * divisor_x),
+    divisor_y,
+  )
+  a_product_is_within(
+    row_whole * inside_y * total - divisor_y * middle,
+    inside_x,
+    length_x * (32_768 * (255 * divisor_y)),
+    inside_x,
+  )
+  mul_monotonic(inside_x * length_x, divisor_x, divisor_y)
+  prove ((1 << 56) * (total * (inside_x * inside_y)) - blend * divisor).abs() < (1 << 55) * divisor
+  a_product_is_within((1 << 56) * shown - blend, divisor, 1 << 55, divisor)
+}
+
+proof fn a_gray_is_near_its_value(
+  matte: Matte,
+  across: Span,
+  down: Span,
+  columns: Cut,
+  rows: Cut,
+  x: Int,
+  y: Int,
+) {
+  require is_span_of(across, columns, x), is_span_of(down, rows, y), across.stop() <= matte.width()
+
+  claim matte.is_near_value(gray_under(across, matte.sums_under(down)), columns, rows, x, y)
+
+  (sums, exact) = (matte.sums_under(down), matte.exact_sums(down))
+  (width, height) = (matte.width(), matte.height())
+  if across.inside == 0 {
+    only_taps_count(across, sums, width, column_whole)
+  } else if down.inside == 0 {
+    prove every k in 0..width { sums[k] == 0 } by {
+      only_taps_count(down, matte.column(k), height, row_whole)
+    }
+
+    a_blend_is_within_its_values(across, sums, width, column_whole, 0, 0)
+  } else {
+    error = 32_768 * (255 * down.divisor())
+    prove every k in 0..width {
+      0 <= sums[k] <= solid_sum
+        and (row_whole * down.inside * exact[k] - down.divisor() * sums[k]).abs() <= error
+    } by {
+      a_blend_is_within_its_values(down, matte.column(k), height, row_whole, 0, 255)
+      a_blend_is_nearly_exact(down, matte.column(k), row_whole, 255)
+    }
+
+    totals_keep_proportion(
+      across,
+      exact,
+      sums,
+      width,
+      row_whole * down.inside,
+      down.divisor(),
+      error,
+    )
+    prove across.covered(width) == across.end - across.start
+    a_blend_is_within_its_values(across, sums, width, column_whole, 0, solid_sum)
+    a_blend_is_nearly_exact(across, sums, column_whole, solid_sum)
+    mul_monotonic(across.inside, across.footprint, across.end - across.start)
+    two_errors_are_under_half(
+      gray_under(across, sums),
+      across.blended(sums, width, column_whole),
+      across.exact_total(sums, width),
+      across.exact_total(exact, width),
+      across.inside,
+      down.inside,
+      across.end - across.start,
+      across.divisor(),
+      down.divisor(),
+    )
+    the_area_total_is_as_defined(matte, across, down, columns, rows, x, y)
+    prove columns.box_in_frame(x).length() == across.end - across.start
+    prove rows.box_in_frame(y).length() == down.end - down.start
+    prove across.divisor() * down.divisor()
+      == (columns.box_in_frame(x).length() * rows.box_in_frame(y).length())
+        * (columns.footprint(x).length() * rows.footprint(y).length())
+  }
+}
+
+proof fn a_row_is_near_its_values(matte: Matte, columns: Axis, rows: Axis, y: u16) {
+  require columns.frame == matte.width(), y < rows.size
+
+  claim every x in 0..Int(columns.size) {
+    matte.is_near_value(
+      gray_under(columns.span(u16(x)), matte.sums_under(rows.span(y))),
+      cut_of(columns),
+      cut_of(rows),
+      x,
+      y,
+    )
+  } by {
+    a_span_is_as_defined(columns, u16(x))
+    a_span_is_as_defined(rows, y)
+    a_gray_is_near_its_value(
+      matte,
+      columns.span(u16(x)),
+      rows.span(y),
+      cut_of(columns),
+      cut_of(rows),
+      x,
+      y,
+    )
+  }
+}
