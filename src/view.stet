@@ -112,6 +112,66 @@ pub fn Matte.view(
   View { framing, scratch: Scratch(@raster.width) }
 }
 
+// Mirroring and flipping give exactly the same pixels in reverse order.
+pub proof fn reversing_keeps_the_pixels(
+  matte: Matte,
+  window: Window,
+  width: Int,
+  height: Int,
+  mirror: Bool,
+  flip: Bool,
+) {
+  claim if matte.view(window, width, height) returns upright
+      and matte.view(window, width, height, mirror, flip) returns turned {
+    every y in 0..height {
+      every x in 0..width {
+        turned.pixel(x, y) == upright.pixel(
+          if mirror { width - 1 - x } else { x },
+          if flip { height - 1 - y } else { y },
+        )
+      }
+    }
+  }
+}
+
+// Scaling makes no pinholes and no haze in the mask that a matte was encoded from.
+pub proof fn solid_and_clear_stay_so(
+  matte: Matte,
+  mask: Mask,
+  window: Window,
+  width: Int,
+  height: Int,
+  x: Int,
+  y: Int,
+  gray: u8,
+) {
+  require matte.stands_for(mask, matte.tolerance), gray is 0 | 255
+  require 0 <= x < width, 0 <= y < height
+  require is_flat_under(
+    mask,
+    gray,
+    matte.cut_across(window, width),
+    matte.cut_down(window, height),
+    x,
+    y,
+  )
+
+  claim if matte.view(window, width, height) returns view { view.pixel(x, y) == gray }
+
+  if matte.view(window, width, height) returns view {
+    a_flat_box_has_its_gray(
+      view.pixel(x, y),
+      matte,
+      mask,
+      gray,
+      matte.cut_across(window, width),
+      matte.cut_down(window, height),
+      x,
+      y,
+    )
+  }
+}
+
 pub spec fn Window.is_allowed(self) -> Bool {
   -256_000_000 <= @left < @left + @width <= 256_000_000
     and -256_000_000 <= @top < @top + @height <= 256_000_000

@@ -200,3 +200,61 @@ proof fn a_row_is_near_its_values(matte: Matte, columns: Axis, rows: Axis, y: u1
     )
   }
 }
+
+proof fn overlaps_fill_the_box(cut: Cut, at: Int, values: [Int], count: Int, value: Int) {
+  require cut.count > 0, 0 <= count <= values.size
+  require every k in 0..values.size { cut.overlap(at, k) == 0 or values[k] == value }
+
+  claim range_list(0, count).sum(k => cut.overlap(at, k) * values[k])
+    == cut.box_in_frame(at).within(cut.pixels(0, count)).length() * value
+
+  if count > 0 {
+    overlaps_fill_the_box(cut, at, values, count - 1, value)
+    mul_nonnegative(count - 1, cut.count)
+    prove cut.box_in_frame(at).within(cut.pixels(0, count)).length()
+      == cut.box_in_frame(at).within(cut.pixels(0, count - 1)).length() + cut.overlap(at, count - 1)
+  }
+}
+
+proof fn a_flat_box_has_its_gray(
+  shown: Int,
+  matte: Matte,
+  mask: Mask,
+  gray: u8,
+  across: Cut,
+  down: Cut,
+  x: Int,
+  y: Int,
+) {
+  require matte.stands_for(mask, matte.tolerance), gray is 0 | 255
+  require across.frame == matte.width(), across.count > 0, across.length > 0
+  require down.frame == matte.height(), down.count > 0, down.length > 0
+  require is_flat_under(mask, gray, across, down, x, y)
+  require matte.is_near_value(shown, across, down, x, y)
+
+  claim shown == gray
+
+  (box_width, box_height) = (across.box_in_frame(x).length(), down.box_in_frame(y).length())
+  columns = range_list(0, matte.width()).map(column => matte.column_by_area(column, down, y))
+  prove every column in 0..matte.width() {
+    across.overlap(x, column) == 0 or columns[column] == box_height * gray
+  } by {
+    if across.overlap(x, column) != 0 {
+      prove every row in 0..matte.height() {
+        down.overlap(y, row) == 0 or matte.column(column)[row] == gray
+      } by {
+        prove matte.row_stands_for(mask, row)
+      }
+
+      overlaps_fill_the_box(down, y, matte.column(column), matte.height(), gray)
+    }
+  }
+
+  overlaps_fill_the_box(across, x, columns, matte.width(), box_height * gray)
+  prove matte.gray_by_area(across, down, x, y) == box_width * (box_height * gray)
+  inside = across.footprint(x).length() * down.footprint(y).length()
+  prove box_width > 0 and box_height > 0 and inside > 0
+  divisor = (box_width * box_height) * inside
+  prove divisor > 0 and matte.gray_by_area(across, down, x, y) * inside == gray * divisor
+  scaling_keeps_order(shown, gray, divisor)
+}

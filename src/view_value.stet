@@ -77,3 +77,15 @@ spec fn Matte.column_by_area(self, column: Int, down: Cut, y: Int) -> Int {
   if column < 0 or column >= @width() { return 0 }
   range_list(0, @height()).sum(row => down.overlap(y, row) * @pixel(column, row))
 }
+
+// Whether a footprint is within the frame, and a mask is one gray throughout the frame's part of
+// its box.
+pub spec fn is_flat_under(mask: Mask, gray: u8, across: Cut, down: Cut, x: Int, y: Int) -> Bool {
+  across.footprint_in_frame(x) == across.footprint(x)
+    and down.footprint_in_frame(y) == down.footprint(y)
+    and every row in 0..Int(mask.height) {
+      every column in 0..Int(mask.width) {
+        across.overlap(x, column) == 0 or down.overlap(y, row) == 0 or mask.at(column, row) == gray
+      }
+    }
+}
