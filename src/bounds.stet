@@ -5,6 +5,16 @@ part of matte
 // A rectangle of whole pixels.
 pub data Bounds { left: u16, top: u16, width: u16, height: u16 }
 
+// The same rectangle, as a window for a view.
+pub fn Bounds.window(self) -> Window {
+  Window {
+    left: subpixels * Int(@left),
+    top: subpixels * Int(@top),
+    width: subpixels * Int(@width),
+    height: subpixels * Int(@height),
+  }
+}
+
 // Returns the smallest rectangle that holds every pixel that's shown above `level`, or none if no
 // pixel is.
 pub simd fn Matte.bounds(self, level: u8) -> Bounds? {

@@ -65,3 +65,13 @@ test "the bounds of any specks are the plain version's" (specks: List<(u8, u8, u
   mask = Mask.new(200, 9, pixels)
   expect matte.decode(matte.encode(mask, 0)).bounds(level) == plain_bounds(mask, level)
 }
+
+test "a view of the bounds at their own size is the subject, cut out" {
+  stored = matte.decode(matte.encode(Scene.glass.mask(90), 8))
+  (bounds, shown) = (try stored.bounds(0), stored.render())
+  expect stored.view(bounds.window(), bounds.width, bounds.height).render() == Mask.filled_by(
+    bounds.width,
+    bounds.height,
+    (x, y) => shown.at(bounds.left + x, bounds.top + y),
+  )
+}

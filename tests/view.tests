@@ -17,7 +17,7 @@ fn in_pixels(left: F64, top: F64, width: F64, height: F64) -> Window {
 }
 
 fn scaled(stored: Matte, width: Int, height: Int, window: Window? = none) -> Mask {
-  var view = stored.view(window else stored.whole_frame(), width, height)
+  view = stored.view(window else stored.whole_frame(), width, height)
   expect (view.width(), view.height()) == (width, height)
   view.render()
 }
@@ -59,13 +59,13 @@ test "a window can cut a pixel" {
 
 test "a view can be mirrored, flipped or both" {
   square = matte_of("0 160 / 80 240")
-  var both = square.view(square.whole_frame(), 4, 4, mirror: true, flip: true)
+  both = square.view(square.whole_frame(), 4, 4, mirror: true, flip: true)
   expect both.render().row(0) == [240, 200, 120, 80]
-  var flipped = square.view(square.whole_frame(), 2, 2, flip: true)
+  flipped = square.view(square.whole_frame(), 2, 2, flip: true)
   expect flipped.render() == mask_of("80 240 / 0 160")
 
   pair = matte_of("200 200")
-  var mirrored = pair.view(in_pixels(-0.25, 0.0, 3.0, 1.0), 3, 1, mirror: true)
+  mirrored = pair.view(in_pixels(-0.25, 0.0, 3.0, 1.0), 3, 1, mirror: true)
   expect mirrored.render() == mask_of("50 200 150")
 }
 

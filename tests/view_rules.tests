@@ -30,8 +30,7 @@ fn Shot.view(self, mirror: Bool = false, flip: Bool = false) -> View {
 }
 
 fn Shot.render(self, mirror: Bool = false, flip: Bool = false) -> Mask {
-  var view = @view(mirror, flip)
-  view.render()
+  @view(mirror, flip).render()
 }
 
 // Boxes of solid, clear and gray over each other, from specks to most of the frame.
@@ -76,7 +75,7 @@ test "that's so for every scene, patches included" {
     (Window { left: -90_000, top: -50_000, width: 150_000, height: 80_000 }, 160, 90),
   )
 
-  var view = stored.view(window, width, height)
+  view = stored.view(window, width, height)
   expect wrong_view_pixel(view.render(), stored.render(), window) is none
 }
 
@@ -160,6 +159,6 @@ test "a box as long as the longest matte is still within a level" {
 
   mask = if each(true, false) { Mask.new(1, length, pixels) } else { Mask.new(length, 1, pixels) }
   stored = matte.decode(matte.encode(mask, 0))
-  var view = stored.view(stored.whole_frame(), 1, 1)
+  view = stored.view(stored.whole_frame(), 1, 1)
   expect wrong_view_pixel(view.render(), mask, stored.whole_frame()) is none
 }
