@@ -1,6 +1,8 @@
 // The owner's cases for views.
 
 import matte { Mask, Matte, Window }
+import sim
+import tasks
 
 // Reads rows of numbers that are parted by slashes.
 fn mask_of(text: Str) -> Mask {
@@ -110,4 +112,15 @@ test "each edge can be a million pixels from 0, and no further" {
 test "a view can have no pixels" {
   (width, height) = each((0, 5), (5, 0), (0, 0))
   expect scaled(matte_of("255"), width, height) == Mask.new(width, height, [])
+}
+
+test "a wrong row number or buffer size is a panic, as it is for a matte" {
+  (y, size) = each((-1, 3), (2, 3), (0, 2), (0, 4))
+  sim.allow_panics(1)
+  expect tasks.isolated(() => {
+    stored = matte_of("255") catch _ { return }
+    var view = stored.view(stored.whole_frame(), 3, 2) catch _ { return }
+    var row = List.filled(size, u8(0))
+    view.render_row(y, edit row)
+  }) fails _
 }
