@@ -93,8 +93,6 @@ pub fn Axis.whole_until(self, at: u16, column: u16) -> Size {
     @footprint_start(at) <= @footprint_start(u16(later))
       and @span(at).first() <= @span(u16(later)).first()
   } by {
-    mul_monotonic(at, later, @footprint())
-    prove @span(at).start <= @span(u16(later)).start
     scaling_keeps_order(@span(at).first(), @span(u16(later)).first() + 1, @pixel())
   }
 
@@ -127,7 +125,6 @@ pub fn Span.weight(self, column: u16, whole: Whole) -> Int {
   claim never panics
   claim result == @rounded_weight(column, whole) and 0 <= result <= whole
 
-  proof totals_rise(self, column, whole)
   @weight_before(Int(column) + 1, whole) - @weight_before(column, whole)
 }
 
@@ -139,7 +136,6 @@ fn Span.weight_before(self, column: Int, whole: Whole) -> Int {
 
   if @inside == 0 { return 0 }
   covered = (column * @pixel).clamp(@start, @end) - @start
-  proof product_grows(@inside, @footprint, covered, @end - @start)
   whole.mul_div(@inside * covered, @footprint * (@end - @start), :floor) else never
 }
 

@@ -33,7 +33,6 @@ pub simd fn Matte.bounds(self, level: u8) -> Bounds? {
     @render_row(y, edit row)
     first = row.find_where(pixel => pixel > level) else continue
     last = row.find_last_where(pixel => pixel > level) else never
-    prove @is_above(level, first, y) and @is_above(level, last, y)
     (left, right) = (min(left, first), max(right, last + 1))
     (top, bottom) = (min(top, y), y + 1)
   }

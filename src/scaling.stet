@@ -10,8 +10,8 @@ import ./blocks { load }
 import ./mask { clear }
 
 // What the weights add up to, down and across. A sum just fits in a u32, and a total in a u64.
-// Neither can be smaller: under a box of 65,535 by 65,535, the weights' rounding can add up to very
-// nearly half a gray level.
+// The proof that a pixel is within a level of its value needs every bit of both, for a box of
+// 65,535 by 65,535.
 pub const row_whole = 1 << 24
 pub const column_whole = 1 << 32
 
@@ -105,13 +105,7 @@ pub simd fn Columns.draw_row(self, sums: [u32], edit row: [u8]) {
 
     flat_end = @draw_run(sums, u16(x), edit row)
     x = min(flat_end + blended_at_once, end)
-    for at in flat_end..x {
-      invariant every k in 0..row.size {
-        at <= k < end or row[k] == gray_under(@axis.span(u16(k)), as_numbers(sums))
-      }
-
-      row[at] = @blend(sums, u16(at))
-    }
+    for at in flat_end..x { row[at] = @blend(sums, u16(at)) }
   }
 }
 
@@ -172,9 +166,6 @@ inline fn Columns.blend(self, sums: [u32], x: u16) -> u8 {
 
   // When enlarging, nearly every pixel has two taps.
   if weights is [left, right] {
-    prove span.blended(values, first + 1, column_whole) == left * sums[first]
-    prove span.blended(values, first + 2, column_whole)
-      == left * sums[first] + right * sums[first + 1]
     return nearest_gray(left * sums[first] + right * sums[Int(first) + 1])
   }
 

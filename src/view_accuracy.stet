@@ -91,7 +91,6 @@ proof fn two_errors_are_under_half(
     < (shown + 1) * (divisor_x * divisor_y)
 
   divisor = divisor_x * divisor_y
-  prove divisor > 0
   a_product_is_within(
     column_whole * inside_x * middle - blend * divisor_x,
     divisor_y,
@@ -104,7 +103,8 @@ proof fn two_errors_are_under_half(
     length_x * (32_768 * (255 * divisor_y)),
     inside_x,
   )
-  mul_monotonic(inside_x * length_x, divisor_x, divisor_y)
+
+  // The blend is less than half a level from the value, and rounding moves it by at most a half.
   prove ((1 << 56) * (total * (inside_x * inside_y)) - blend * divisor).abs() < (1 << 55) * divisor
   a_product_is_within((1 << 56) * shown - blend, divisor, 1 << 55, divisor)
 }
@@ -127,11 +127,7 @@ proof fn a_gray_is_near_its_value(
   if across.inside == 0 {
     only_taps_count(across, sums, width, column_whole)
   } else if down.inside == 0 {
-    prove every k in 0..width { sums[k] == 0 } by {
-      only_taps_count(down, matte.column(k), height, row_whole)
-    }
-
-    a_blend_is_within_its_values(across, sums, width, column_whole, 0, 0)
+    prove every k in 0..width { sums[k] == 0 }
   } else {
     error = 32_768 * (255 * down.divisor())
     prove every k in 0..width {
@@ -151,10 +147,8 @@ proof fn a_gray_is_near_its_value(
       down.divisor(),
       error,
     )
-    prove across.covered(width) == across.end - across.start
     a_blend_is_within_its_values(across, sums, width, column_whole, 0, solid_sum)
     a_blend_is_nearly_exact(across, sums, column_whole, solid_sum)
-    mul_monotonic(across.inside, across.footprint, across.end - across.start)
     two_errors_are_under_half(
       gray_under(across, sums),
       across.blended(sums, width, column_whole),
@@ -188,7 +182,6 @@ proof fn a_row_is_near_its_values(matte: Matte, columns: Axis, rows: Axis, y: u1
     )
   } by {
     a_span_is_as_defined(columns, u16(x))
-    a_span_is_as_defined(rows, y)
     a_gray_is_near_its_value(
       matte,
       columns.span(u16(x)),
@@ -210,7 +203,6 @@ proof fn overlaps_fill_the_box(cut: Cut, at: Int, values: [Int], count: Int, val
 
   if count > 0 {
     overlaps_fill_the_box(cut, at, values, count - 1, value)
-    mul_nonnegative(count - 1, cut.count)
     prove cut.box_in_frame(at).within(cut.pixels(0, count)).length()
       == cut.box_in_frame(at).within(cut.pixels(0, count - 1)).length() + cut.overlap(at, count - 1)
   }
@@ -254,7 +246,4 @@ proof fn a_flat_box_has_its_gray(
   prove matte.gray_by_area(across, down, x, y) == box_width * (box_height * gray)
   inside = across.footprint(x).length() * down.footprint(y).length()
   prove box_width > 0 and box_height > 0 and inside > 0
-  divisor = (box_width * box_height) * inside
-  prove divisor > 0 and matte.gray_by_area(across, down, x, y) * inside == gray * divisor
-  scaling_keeps_order(shown, gray, divisor)
 }

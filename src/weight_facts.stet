@@ -92,12 +92,8 @@ proof fn errors_mostly_cancel(span: Span, values: [Int], count: Int, whole: Whol
   claim (2 * span.shortfall(values, count, whole) - most * span.remainder(count, whole)).abs()
     <= count * (most * span.divisor())
 
-  if count == 0 {
-    totals_are_level_outside(span, 0, whole)
-  } else {
+  if count > 0 {
     errors_mostly_cancel(span, values, count - 1, whole, most)
-    a_remainder_is_small(span, count, whole)
-    a_remainder_is_small(span, count - 1, whole)
     change = span.remainder(count, whole) - span.remainder(count - 1, whole)
     prove span.shortfall(values, count, whole)
       == span.shortfall(values, count - 1, whole) + change * values[count - 1]
@@ -109,8 +105,6 @@ pub proof fn a_product_is_within(a: Int, b: Int, most_a: Int, most_b: Int) {
   require a.abs() <= most_a, b.abs() <= most_b
 
   claim (a * b).abs() <= most_a * most_b
-
-  product_grows(a.abs(), b.abs(), most_a, most_b)
 }
 
 pub proof fn a_blend_is_nearly_exact(span: Span, values: [Int], whole: Whole, most: Int) {
@@ -121,8 +115,6 @@ pub proof fn a_blend_is_nearly_exact(span: Span, values: [Int], whole: Whole, mo
 
   errors_mostly_cancel(span, values, values.size, whole, most)
   a_remainder_is_small(span, values.size, whole)
-  product_grows(most, span.remainder(values.size, whole), most, span.divisor())
-  mul_monotonic(values.size, 65_535, most * span.divisor())
 }
 
 // If two lists are nearly in proportion, so are their exact totals.
