@@ -2,7 +2,7 @@
 
 Stores a studio's cutout masks as outlines with edge softness, and falls back to pixel patches for
 hair, glass and smoke. A presenter at 1920 by 1080 takes about a kilobyte, and renders a scanline at
-a time.
+a time, at its own size or any other.
 
 - Solid (255) and clear (0) pixels come back exactly.
 - Every other pixel comes back within the tolerance that you choose, in gray levels. 0 is lossless.
@@ -40,8 +40,63 @@ fn main() {
 | `render_row(y, edit row)` | Renders one scanline of a `Matte`. Rows can come in any order. |
 | `render()` | Renders all of them, as a `Mask`. |
 | `render_unpatched_row(y, edit row)`, `stretch_count()`, `patched_pixel_count()` | Show how much the outlines do by themselves. |
+| `bounds(level)` | Returns the smallest rectangle of whole pixels that holds every pixel shown above a gray level, or none. Patches count. |
+| `view(window, width, height)` | Returns a `View` of any part of the matte at any size, or fails with a `ViewError`. Add `mirror: true`, `flip: true` or both to reverse it. |
+| `whole_frame()`, a `Bounds`' `window()` | Return a `Window` for a view. |
+| A view's `width()`, `height()`, `render_row(y, edit row)` and `render()` | Work as a matte's do. |
 
 `stet run demo/first.stet` stores a soft disk and draws it as text.
+
+## Views
+
+```
+import studio/matte { Mask, Matte }
+
+// Fills a thumbnail with the subject. Its longer side has `side` pixels, and it keeps its shape.
+fn thumbnail(stored: Matte, side: Int) -> Mask? {
+  subject = try stored.bounds(level: 0)
+  longer = max(subject.width, subject.height)
+  width = (side * subject.width).ceil_div(longer)
+  height = (side * subject.height).ceil_div(longer)
+  stored.view(subject.window(), width, height).render()
+}
+```
+
+`stet run demo/thumbnail.stet` runs that on a presenter.
+
+A `Window { left, top, width, height }` is in 256ths of a matte pixel, and is stretched to fill the
+view. It may lie partly or wholly beyond the frame. It's refused if its width or height is 0 or
+less, or an edge is over 1,000,000 pixels from 0. A view's sides go from 0 to 65,535 pixels.
+
+Matte pixel (x, y) is the square from (x, y) to (x + 1, y + 1), with the gray that the matte shows.
+1. Cut the window into equal rectangles, one for each view pixel. That's the pixel's *footprint*.
+2. Its *box* is the footprint, widened about its center to one matte pixel in each direction in
+   which it's narrower.
+3. Its *value* is the average gray, by area, over the part of the box that's within the frame, times
+   the share of the footprint that's within the frame. With no such share, it's 0.
+4. The view shows that value, rounded either up or down. A whole number is shown exactly.
+
+A view borrows its matte, and any number can share one. `render_row` works in the view's own
+buffers, so keep the view in a `var`, and make one for each thread. A view's memory grows only with
+its width and the matte's, and is under 10 MB at the most.
+
+`stet build demo/views.stet -o tmp/views && tmp/views` prints these times, for the scenes below on
+one x86-64 core with AVX-512. Each is for making a view of the whole frame and rendering every row,
+apart from the last column, which is for `bounds`.
+
+```
+     scene  3840 by 2160  1280 by 720   bounds
+ presenter       1.28 ms      0.40 ms  0.06 ms
+ defocused       3.38 ms      0.63 ms  0.06 ms
+  hard_cut       1.14 ms      0.38 ms  0.06 ms
+ noisy_key       1.33 ms      0.40 ms  0.06 ms
+loose_hair       1.73 ms      0.45 ms  0.07 ms
+     glass       1.59 ms      0.46 ms  0.06 ms
+     smoke       3.69 ms      0.89 ms  0.07 ms
+```
+
+They're quick because most of a matte is flat. A frame of noise takes up to about 30 ms at 3840 by
+2160.
 
 ## Size and speed
 
@@ -106,6 +161,8 @@ grainy glass takes about 0.2 s, and a frame of noise about 1 s.
 | Draw the outlines in strips, and pack the rows | outline, softness, raster, packed_rows |
 | Store each stretch as a step from the last | outline_coding, range_coder |
 | Round and store the pixels that are still wrong | rounding, patch_coding, patch_writer, block_reader, patch_model, patch_repeats, patches |
+| Scale the rows for a view, and find the subject | view, axis, scaling, bounds |
+| Only for proofs: a view's exact values, and why it's near them | view_value, view_accuracy, weight_facts |
 | Only for proofs: what a stream means, and why it's read back | range_reading, outline_reading, patch_reading, repeat_reading, patch_needs, round_trip |
 
 The file's layout is at the top of matte.stet. test/plain has a slow, simple version of the same
@@ -113,8 +170,9 @@ steps, which is easier to read first. A change to what the package stores or sho
 
 ## What's proved, checked and tested
 
-**Proved.** The claims are in matte.stet. They assume that memory doesn't run out, and that parallel
-work gives a plain loop's result. None says how long a call takes.
+**Proved.** The claims are in matte.stet, src/view.stet and src/bounds.stet. They assume that memory
+doesn't run out, and that parallel work gives a plain loop's result. None says how long a call
+takes.
 - Whenever `encode` returns a file, `decode` accepts it, with any `max_pixels` that has room for the
   mask. The matte has the mask's size and your tolerance. Every solid or clear pixel is exact, and
   every other is within the tolerance. The proof doesn't rely on the check below.
@@ -128,6 +186,16 @@ work gives a plain loop's result. None says how long a call takes.
   that has more than `max_pixels`.
 - A scanline depends only on the matte and its row number, and not on what the buffer held or which
   rows came before. Rendering one never allocates, and `render` gives the same pixels.
+- A view is refused exactly when its window or a side is out of range. Otherwise it has the size
+  that you asked for, and each of its pixels is less than one gray level from its value.
+- Mirroring and flipping give exactly the same pixels in reverse order.
+- Where a footprint is within the frame, and the mask that you encoded is solid throughout the
+  frame's part of the box, the view is solid. Where that part is all clear, so is the view.
+- A view's scanline doesn't depend on what the buffer held or which rows came before. Rendering one
+  never allocates, and `render` gives the same pixels. Making and rendering a view never panic and
+  always end, if you ask for a row that's there and pass a buffer of the view's width.
+- `bounds` returns the smallest rectangle that holds every pixel shown above the level, and none
+  only if there's no such pixel. It never panics and always ends.
 
 The first three hold whatever outlines are fitted, and whatever is drawn for them. So they don't say
 that the outlines are good ones, that any are kept, or that `encode` gets as far as writing them.
@@ -136,7 +204,8 @@ that the outlines are good ones, that any are kept, or that `encode` gets as far
 - `encode` holds its outlines to the limits that `decode` has, and panics if they're beyond them.
 - It also decodes its own result, and panics if a pixel breaks a promise. That's proved not to
   happen, and is kept in case of a fault in the machine.
-- `render_row` and `render_unpatched_row` panic on a row number or a buffer size that's wrong.
+- `render_row` and `render_unpatched_row` panic on a row number or a buffer size that's wrong. So does
+  a view's `render_row`.
 
 **Only tested**
 - That tracing, fitting and choosing the outlines ends, doesn't panic and stays within the format's
@@ -150,9 +219,12 @@ that the outlines are good ones, that any are kept, or that `encode` gets as far
   format, some of them exactly at its limits. Never rewrite them.
 - That the package writes the same bytes and shows the same pixels as the version in test/plain,
   which shares only the type `Mask` with it.
+- That a view's error names the right fault, and that `whole_frame` and `window` give the right
+  windows. A view's time and memory were measured by hand, and no test holds them.
 - That the answers are the same on 1, 2, 3, 4 and 16 cores.
 - That a file that's cut short is refused. Damage that leaves a valid checksum may be accepted, and
   show other pixels.
 
-`stet add` reports about 170 unproved guards and 4 loops, since it doesn't use the claims to count
-them. None of those can make `decode` or rendering panic or hang.
+`stet add` reports about 190 unproved guards and 4 loops, since it doesn't use the claims to count
+them. None of those can make `decode`, `bounds`, a view or rendering panic or
+hang.
