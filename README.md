@@ -204,8 +204,8 @@ that the outlines are good ones, that any are kept, or that `encode` gets as far
 - `encode` holds its outlines to the limits that `decode` has, and panics if they're beyond them.
 - It also decodes its own result, and panics if a pixel breaks a promise. That's proved not to
   happen, and is kept in case of a fault in the machine.
-- `render_row` and `render_unpatched_row` panic on a row number or a buffer size that's wrong. So does
-  a view's `render_row`.
+- `render_row` and `render_unpatched_row` panic on a row number or a buffer size that's wrong. So
+  does a view's `render_row`.
 
 **Only tested**
 - That tracing, fitting and choosing the outlines ends, doesn't panic and stays within the format's
@@ -226,5 +226,4 @@ that the outlines are good ones, that any are kept, or that `encode` gets as far
   show other pixels.
 
 `stet add` reports about 190 unproved guards and 4 loops, since it doesn't use the claims to count
-them. None of those can make `decode`, `bounds`, a view or rendering panic or
-hang.
+them. None of those can make `decode`, `bounds`, a view or rendering panic or hang.
