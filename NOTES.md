@@ -22,12 +22,17 @@ None.
 6. A damaged file is refused. It never crashes my program. This is about accidents, and not forgery.
 7. No file is more than a quarter larger than patches alone, unless it takes 4,096 bytes or fewer.
    "Patches alone" is the file for the same mask and tolerance with no outlines.
-8. Every pixel of a view is less than one gray level from its value, which README.md defines.
+8. Every pixel of a view is less than one gray level from its value, which README.md defines. With a
+   black or a white point, that's the new value, which they make from the exact one, unrounded.
 9. Scaling makes no pinholes and no haze. Where a footprint is within the frame and my original mask
    is solid throughout the frame's part of the box, the view is solid. Where that part is all clear,
    so is the view.
 10. A view's scanlines come in any order, with the same pixels and no allocation. No view of any
     matte that opened crashes or hangs.
+11. With points of 0 and 255, or none, a view shows exactly the pixels that it did before there were
+    points.
+12. The points make no pinholes and no haze: a value of 255 stays solid, and a value of 0 stays
+    clear.
 
 ## Other rules
 - A mask's sides go from 0 to 65,535 pixels, since the file holds each in two bytes.
@@ -41,6 +46,7 @@ None.
   coding model needs a new version of the format.
 - A view's memory may grow with its sides and the matte's, but not with their areas.
 - For the README's scenes, making a view of the whole frame at 3840 by 2160 or 1280 by 720 and
-  rendering every row on one core should take under 12 ms, and under 4 ms for the presenter.
-- If several things are wrong with a view, the error names the first of the window's size, its edges
-  and the view's sides.
+  rendering every row on one core should take under 12 ms, and under 4 ms for the presenter. That's
+  with points or without.
+- If several things are wrong with a view, the error names the first of the window's size, its
+  edges, the view's sides and its points.
