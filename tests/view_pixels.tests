@@ -1,0 +1,29 @@
+// What views showed before they had points. A value may be rounded either way, so only these
+// numbers would notice if a view without points began to round differently. Never rewrite them.
+
+import crc
+import matte { Mask, Matte, Window }
+
+const files = embed "../test/golden/"
+
+fn golden(name: Str) -> Matte {
+  (_, file) = files.first_where(((file_name, _)) => file_name == "{name}.smat") else panic("{name}")
+  matte.decode(file)
+}
+
+// The last column is the CRC-32 of the pixels.
+table Shot   | file: Str   | width: Int | height: Int | shown: u32 {
+  enlarged   | "glass"     | 333        | 200         | 0xacf8e117
+  halved     | "smoke"     | 480        | 270         | 0xc370c76c
+  shrunk     | "presenter" | 201        | 113         | 0xc377b6eb
+  long_boxes | "widest"    | 7          | 11          | 0x8ae774c6
+  tall_boxes | "tallest"   | 900        | 7           | 0x324db3cc
+}
+
+test "a view without points shows the pixels that it always has" {
+  shot = each(Shot.all)
+  stored = golden(shot.file)
+  whole = stored.whole_frame()
+  window = Window { ..whole, left: -77, top: 30 }
+  expect crc.crc32(0, stored.view(window, shot.width, shot.height).render().pixels) == shot.shown
+}
