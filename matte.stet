@@ -30,6 +30,7 @@ import ./src/patch_coding {
 }
 import ./src/patch_model { plain_patches }
 import ./src/patches { Patches, block_size, covered }
+import ./src/points { Points }
 import ./src/range_coder { Decoder, Encoder, Malformed }
 import ./src/raster { Plan, Raster }
 import ./src/scaling {

@@ -8,6 +8,7 @@ import ./axis {
 }
 import ./blocks { load }
 import ./mask { clear }
+import ./points { Points, gray_of, nearest_gray }
 
 // What the weights add up to, down and across. A sum just fits in a u32, and a total in a u64.
 // The proof that a pixel is within a level of its value needs every bit of both, for a box of
@@ -35,10 +36,10 @@ pub fn Columns.new(axis: Axis) -> Columns {
 }
 
 // The gray that some sums come to under a span.
-pub spec fn gray_under(span: Span, sums: [Int]) -> Int {
+pub spec fn gray_under(span: Span, sums: [Int], points: Points?) -> Int {
   opaque
 
-  (span.blended(sums, sums.size, column_whole) + (1 << 55)) / (1 << 56)
+  gray_of(span.blended(sums, sums.size, column_whole), points)
 }
 
 pub spec fn as_numbers(sums: [u32]) -> [Int] { sums.map(sum => Int(sum)) }
@@ -75,21 +76,41 @@ inline fn add_pixels(edit sums: [u32], pixels: [u8], weight: u32) {
   for x in 0..sums.size { sums[x] += pixels[x] * weight }
 }
 
-// Most of a matte is flat, and a run of equal sums gives equal pixels with no need to blend them.
-pub simd fn Columns.draw_row(self, sums: [u32], edit row: [u8]) {
+pub simd fn Columns.draw_row(self, sums: [u32], points: Points?, edit row: [u8]) {
   require sums.size == @axis.frame, row.size == @axis.size
   proved require every sum in sums { sum <= solid_sum }
 
   claim never panics
   claim terminates
-  claim every x in 0..row.size { row[x] == gray_under(@axis.span(u16(x)), as_numbers(sums)) }
+  claim every x in 0..row.size {
+    row[x] == gray_under(@axis.span(u16(x)), as_numbers(sums), points)
+  }
 
   simd512.enable()
+
+  // Each call gets its own copy of the loops, so a view without points doesn't pay for them.
+  match points {
+    some(given) => @draw_pixels(sums, given, edit row)
+    none => @draw_pixels(sums, none, edit row)
+  }
+}
+
+// Most of a matte is flat, and a run of equal sums gives equal pixels with no need to blend them.
+inline fn Columns.draw_pixels(self, sums: [u32], points: Points?, edit row: [u8]) {
+  proved require sums.size == @axis.frame and row.size == @axis.size
+  proved require every sum in sums { sum <= solid_sum }
+
+  claim never panics
+  claim terminates
+  claim every x in 0..row.size {
+    row[x] == gray_under(@axis.span(u16(x)), as_numbers(sums), points)
+  }
+
   (start, end) = @axis.visible()
   row[..start].fill(clear)
   row[end..].fill(clear)
   prove every x in 0..row.size {
-    start <= x < end or gray_under(@axis.span(u16(x)), as_numbers(sums)) == 0
+    start <= x < end or gray_under(@axis.span(u16(x)), as_numbers(sums), points) == 0
   } by {
     only_taps_count(@axis.span(u16(x)), as_numbers(sums), sums.size, column_whole)
   }
@@ -98,19 +119,19 @@ pub simd fn Columns.draw_row(self, sums: [u32], edit row: [u8]) {
   while x < end {
     invariant start <= x <= end
     invariant every k in 0..row.size {
-      x <= k < end or row[k] == gray_under(@axis.span(u16(k)), as_numbers(sums))
+      x <= k < end or row[k] == gray_under(@axis.span(u16(k)), as_numbers(sums), points)
     }
 
     decreases end - x
 
-    flat_end = @draw_run(sums, u16(x), edit row)
+    flat_end = @draw_run(sums, points, u16(x), edit row)
     x = min(flat_end + blended_at_once, end)
-    for at in flat_end..x { row[at] = @blend(sums, u16(at)) }
+    for at in flat_end..x { row[at] = @blend(sums, points, u16(at)) }
   }
 }
 
 // Fills in the pixels from x on that have only one sum under them, and returns where they end.
-inline fn Columns.draw_run(self, sums: [u32], x: u16, edit row: [u8]) -> Size {
+inline fn Columns.draw_run(self, sums: [u32], points: Points?, x: u16, edit row: [u8]) -> Size {
   proved require sums.size == @axis.frame and x < row.size == @axis.size
   proved require @axis.span(x).inside > 0 and every sum in sums { sum <= solid_sum }
 
@@ -119,7 +140,7 @@ inline fn Columns.draw_run(self, sums: [u32], x: u16, edit row: [u8]) -> Size {
   claim every k in 0..row.size {
     row[k]
       == if x <= k < result {
-        gray_under(@axis.span(u16(k)), as_numbers(sums))
+        gray_under(@axis.span(u16(k)), as_numbers(sums), points)
       } else {
         (old row)[k]
       }
@@ -129,8 +150,10 @@ inline fn Columns.draw_run(self, sums: [u32], x: u16, edit row: [u8]) -> Size {
   sum = sums[first]
   run = sums[first..].find_where(other => other != sum) else (sums.size - first)
   end = @axis.whole_until(x, u16(first + run))
-  gray = nearest_gray(u64(sum) * column_whole)
-  prove every k in Int(x)..end { gray_under(@axis.span(u16(k)), as_numbers(sums)) == gray } by {
+  gray = nearest_gray(u64(sum) * column_whole, points)
+  prove every k in Int(x)..end {
+    gray_under(@axis.span(u16(k)), as_numbers(sums), points) == gray
+  } by {
     a_blend_is_within_its_values(
       @axis.span(u16(k)),
       as_numbers(sums),
@@ -146,12 +169,12 @@ inline fn Columns.draw_run(self, sums: [u32], x: u16, edit row: [u8]) -> Size {
   end
 }
 
-inline fn Columns.blend(self, sums: [u32], x: u16) -> u8 {
+inline fn Columns.blend(self, sums: [u32], points: Points?, x: u16) -> u8 {
   proved require sums.size == @axis.frame and x < @axis.size
   proved require every sum in sums { sum <= solid_sum }
 
   claim never panics
-  claim result == gray_under(@axis.span(x), as_numbers(sums))
+  claim result == gray_under(@axis.span(x), as_numbers(sums), points)
 
   Taps { first, weights } = @taps[x]
   spec span = @axis.span(x)
@@ -166,7 +189,7 @@ inline fn Columns.blend(self, sums: [u32], x: u16) -> u8 {
 
   // When enlarging, nearly every pixel has two taps.
   if weights is [left, right] {
-    return nearest_gray(left * sums[first] + right * sums[Int(first) + 1])
+    return nearest_gray(left * sums[first] + right * sums[Int(first) + 1], points)
   }
 
   var total: u64 = 0
@@ -177,7 +200,5 @@ inline fn Columns.blend(self, sums: [u32], x: u16) -> u8 {
     total += weight * sums[first + tap]
   }
 
-  nearest_gray(total)
+  nearest_gray(total, points)
 }
-
-inline fn nearest_gray(total: u64) -> u8 { u8((total + (1 << 55)) >> 56) }

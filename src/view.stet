@@ -7,7 +7,11 @@ pub data Window { left: Int, top: Int, width: Int, height: Int }
 
 pub type Edge = left | top | right | bottom
 
-pub type ViewError = window_side_not_positive(Int) | edge_too_far(Edge) | side_out_of_range(Int)
+pub type ViewError =
+  | window_side_not_positive(Int)
+  | edge_too_far(Edge)
+  | side_out_of_range(Int)
+  | black_not_below_white(u8, u8)
 
 ViewError is Shown {
   fn text(self) -> Text {
@@ -15,6 +19,8 @@ ViewError is Shown {
       :window_side_not_positive(side) => "a window's sides have to be over 0, and one is {side}"
       :edge_too_far(edge) => "the window's {edge.name} edge is over 1000000 pixels from 0"
       :side_out_of_range(side) => "a view's sides go from 0 to 65535 pixels, and one is {side}"
+      :black_not_below_white(black, white) =>
+        "the black point has to be below the white point, and they're {black} and {white}"
     }
   }
 }
@@ -31,6 +37,7 @@ type Framing {
   rows: Axis,
   is_mirrored: Bool,
   is_flipped: Bool,
+  points: Points?,
 }
   claim @columns.axis.frame == @matte.width() and @rows.frame == @matte.height()
 
@@ -47,7 +54,9 @@ pub fn Matte.whole_frame(self) -> Window {
 }
 
 // Makes a view of `width` by `height` pixels, which the window is stretched to fill. `mirror`
-// reverses it from left to right, and `flip` from top to bottom.
+// reverses it from left to right, and `flip` from top to bottom. Last of all, values up to
+// `black_point` become clear, those from `white_point` on become solid, and the rest are stretched
+// between the two.
 pub fn Matte.view(
   self,
   window: Window,
@@ -55,10 +64,16 @@ pub fn Matte.view(
   height: Int,
   mirror: Bool = false,
   flip: Bool = false,
+  black_point: u8 = 0,
+  white_point: u8 = 255,
 ) -> View fails ViewError {
   claim never panics
   claim terminates
-  claim succeeds == (window.is_allowed() and 0 <= width <= 65_535 and 0 <= height <= 65_535)
+  claim succeeds
+    == (window.is_allowed()
+      and 0 <= width <= 65_535
+      and 0 <= height <= 65_535
+      and black_point < white_point)
   claim if succeeds { result.width() == width and result.height() == height }
   claim if succeeds {
     every y in 0..height {
@@ -69,6 +84,8 @@ pub fn Matte.view(
           @cut_down(window, height),
           if mirror { width - 1 - x } else { x },
           if flip { height - 1 - y } else { y },
+          black_point,
+          white_point,
         )
       }
     }
@@ -82,12 +99,14 @@ pub fn Matte.view(
   bottom = far_edge(top, window.height) else fail :edge_too_far(:bottom)
   columns = u16.of(width) else fail :side_out_of_range(width)
   rows = u16.of(height) else fail :side_out_of_range(height)
+  if black_point >= white_point { fail :black_not_below_white(black_point, white_point) }
   framing = Framing {
     matte: self,
     columns: Columns(Axis { start: left, end: right, frame: @raster.width, size: columns }),
     rows: Axis { start: top, end: bottom, frame: @raster.height, size: rows },
     is_mirrored: mirror,
     is_flipped: flip,
+    points: Points.of(black_point, white_point),
   }
 
   prove every y in 0..height {
@@ -98,6 +117,8 @@ pub fn Matte.view(
         @cut_down(window, height),
         if mirror { width - 1 - x } else { x },
         if flip { height - 1 - y } else { y },
+        black_point,
+        white_point,
       )
     }
   } by {
@@ -228,7 +249,7 @@ spec fn Framing.pixel(self, x: Int, y: Int) -> Int {
 
   across = @columns.axis.span(u16(if @is_mirrored { @columns.axis.size - 1 - x } else { x }))
   down = @rows.span(u16(if @is_flipped { @rows.size - 1 - y } else { y }))
-  gray_under(across, @matte.sums_under(down))
+  gray_under(across, @matte.sums_under(down), @points)
 }
 
 fn Framing.draw_row(self, y: Int, edit scratch: Scratch, edit row: [u8]) {
@@ -241,7 +262,7 @@ fn Framing.draw_row(self, y: Int, edit scratch: Scratch, edit row: [u8]) {
 
   span = @rows.span(u16(if @is_flipped { @rows.size - 1 - y } else { y }))
   @matte.add_up_rows(span, edit scratch.pixels, edit scratch.sums)
-  @columns.draw_row(scratch.sums, edit row)
+  @columns.draw_row(scratch.sums, @points, edit row)
   if @is_mirrored { row.reverse() }
 }
 

@@ -120,7 +120,15 @@ proof fn a_gray_is_near_its_value(
 ) {
   require is_span_of(across, columns, x), is_span_of(down, rows, y), across.stop() <= matte.width()
 
-  claim matte.is_near_value(gray_under(across, matte.sums_under(down)), columns, rows, x, y)
+  claim matte.is_near_value(
+    gray_under(across, matte.sums_under(down), none),
+    columns,
+    rows,
+    x,
+    y,
+    0,
+    255,
+  )
 
   (sums, exact) = (matte.sums_under(down), matte.exact_sums(down))
   (width, height) = (matte.width(), matte.height())
@@ -150,7 +158,7 @@ proof fn a_gray_is_near_its_value(
     a_blend_is_within_its_values(across, sums, width, column_whole, 0, solid_sum)
     a_blend_is_nearly_exact(across, sums, column_whole, solid_sum)
     two_errors_are_under_half(
-      gray_under(across, sums),
+      gray_under(across, sums, none),
       across.blended(sums, width, column_whole),
       across.exact_total(sums, width),
       across.exact_total(exact, width),
@@ -174,11 +182,13 @@ proof fn a_row_is_near_its_values(matte: Matte, columns: Axis, rows: Axis, y: u1
 
   claim every x in 0..Int(columns.size) {
     matte.is_near_value(
-      gray_under(columns.span(u16(x)), matte.sums_under(rows.span(y))),
+      gray_under(columns.span(u16(x)), matte.sums_under(rows.span(y)), none),
       cut_of(columns),
       cut_of(rows),
       x,
       y,
+      0,
+      255,
     )
   } by {
     a_span_is_as_defined(columns, u16(x))
@@ -222,7 +232,7 @@ proof fn a_flat_box_has_its_gray(
   require across.frame == matte.width(), across.count > 0, across.length > 0
   require down.frame == matte.height(), down.count > 0, down.length > 0
   require is_flat_under(mask, gray, across, down, x, y)
-  require matte.is_near_value(shown, across, down, x, y)
+  require matte.is_near_value(shown, across, down, x, y, 0, 255)
 
   claim shown == gray
 

@@ -1,4 +1,4 @@
-// What a view's pixel should be, in the four steps that README.md gives. It's only for claims, and
+// What a view's pixel should be, in the steps that README.md gives. It's only for claims, and
 // shares no arithmetic with the code.
 
 part of matte
@@ -48,19 +48,42 @@ pub spec fn Matte.cut_down(self, window: Window, height: Int) -> Cut {
   Cut { start: window.top, length: window.height, count: height, frame: @height() }
 }
 
-// Whether `shown` is less than one level from the value of pixel (x, y). So it's the value rounded
-// up or down, and a whole value is exact.
-pub spec fn Matte.is_near_value(self, shown: Int, across: Cut, down: Cut, x: Int, y: Int) -> Bool {
+// Whether `shown` is less than one level from the value of pixel (x, y), with a black and a white
+// point. So it's the value rounded up or down, and a whole value is exact.
+pub spec fn Matte.is_near_value(
+  self,
+  shown: Int,
+  across: Cut,
+  down: Cut,
+  x: Int,
+  y: Int,
+  black: u8,
+  white: u8,
+) -> Bool {
   opaque
 
   inside = across.footprint_in_frame(x).length() * down.footprint_in_frame(y).length()
   if inside == 0 { return shown == 0 }
 
-  // The value is total / box * inside / footprint.
+  // Before the points, the value is total / box * inside / footprint.
   total = @gray_by_area(across, down, x, y)
   box = across.box_in_frame(x).length() * down.box_in_frame(y).length()
   footprint = across.footprint(x).length() * down.footprint(y).length()
-  (shown - 1) * (box * footprint) < total * inside < (shown + 1) * (box * footprint)
+  is_near_new_value(shown, total * inside, box * footprint, black, white)
+}
+
+// The same for what the points make of the value `numerator` / `denominator`.
+spec fn is_near_new_value(
+  shown: Int,
+  numerator: Int,
+  denominator: Int,
+  black: Int,
+  white: Int,
+) -> Bool {
+  if numerator <= black * denominator { return shown == 0 }
+  if numerator >= white * denominator { return shown == 255 }
+  divisor = (white - black) * denominator
+  (shown - 1) * divisor < (numerator - black * denominator) * 255 < (shown + 1) * divisor
 }
 
 // Each pixel's gray, times its area under the box.

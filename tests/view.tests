@@ -114,6 +114,94 @@ test "a view can have no pixels" {
   expect scaled(matte_of("255"), width, height) == Mask.new(width, height, [])
 }
 
+fn keyed(text: Str, width: Int, height: Int, black: u8, white: u8, window: Window? = none) -> Mask {
+  stored = matte_of(text)
+  stored.view(
+    window else stored.whole_frame(),
+    width,
+    height,
+    black_point: black,
+    white_point: white,
+  ).render()
+}
+
+test "the points stretch the levels between them" {
+  expect keyed("0 20 40 57 91 125 200 255", 8, 1, 40, 125) == mask_of("0 0 0 51 153 255 255 255")
+  expect keyed("0 127 128 255", 4, 1, 127, 128) == mask_of("0 0 255 255")
+}
+
+test "the points mend video's range, and leave the matte and its other views alone" {
+  stored = matte_of("16 89 162 235")
+  earlier = stored.view(stored.whole_frame(), 4, 1)
+  mended = stored.view(stored.whole_frame(), 4, 1, black_point: 16, white_point: 235)
+  expect mended.render() == mask_of("0 85 170 255")
+  expect stored.render() == mask_of("16 89 162 235")
+  expect earlier.render() == mask_of("16 89 162 235")
+  expect stored.bounds(0)?.window() == stored.whole_frame()
+}
+
+test "the points act after enlarging" {
+  expect keyed("0 160 / 80 240", 4, 4, 60, 145)
+    == mask_of("0 0 180 255 / 0 0 240 255 / 0 120 255 255 / 60 180 255 255")
+
+  stored = matte_of("0 160 / 80 240")
+  turned = stored.view(
+    stored.whole_frame(),
+    4,
+    4,
+    mirror: true,
+    flip: true,
+    black_point: 60,
+    white_point: 145,
+  )
+  expect turned.render().row(0) == [255, 255, 180, 60]
+}
+
+test "either point can be left out" {
+  text = "0 0 100 200 / 0 40 255 245"
+  stored = matte_of(text)
+  expect stored.view(stored.whole_frame(), 2, 1, white_point: 51).render() == mask_of("50 255")
+  expect stored.view(stored.whole_frame(), 2, 1, black_point: 170).render() == mask_of("0 90")
+  expect keyed(text, 2, 1, 0, 255) == mask_of("10 200")
+}
+
+test "the points act after the frame's edge" {
+  expect keyed("200 200", 3, 1, 115, 200, in_pixels(-0.25, 0.0, 3.0, 1.0)) == mask_of("105 255 0")
+  expect keyed("200 200", 2, 1, 0, 1, in_pixels(5.0, 0.0, 1.0, 1.0)) == mask_of("0 0")
+}
+
+test "the points act on a value before it's rounded" {
+  expect keyed("127 127 127 127 128", 1, 1, 127, 128) == mask_of("51")
+  expect keyed("0 / 1 / 1", 1, 1, 0, 1) == mask_of("170")
+}
+
+test "a black point has to be below the white point" {
+  stored = matte_of("0 254 255")
+  whole = stored.whole_frame()
+  expect keyed("255", 1, 1, 100, 100) fails :black_not_below_white(100, 100)
+  expect keyed("255", 1, 1, 200, 100) fails :black_not_below_white(200, 100)
+  expect stored.view(whole, 1, 1, black_point: 255) fails :black_not_below_white(255, 255)
+  expect stored.view(whole, 1, 1, white_point: 0) fails :black_not_below_white(0, 0)
+  expect keyed("0 254 255", 3, 1, 254, 255) == mask_of("0 0 255")
+  expect "{matte.ViewError.black_not_below_white(200, 100)}"
+    == "the black point has to be below the white point, and they're 200 and 100"
+}
+
+test "any other fault is named before the points" {
+  expect keyed(
+    "255",
+    1,
+    1,
+    200,
+    100,
+    in_pixels(0.0, 0.0, 0.0, 1.0),
+  ) fails :window_side_not_positive(0)
+  expect keyed("255", 1, 1, 200, 100, in_pixels(0.0, 999_999.0, 1.0, 2.0)) fails :edge_too_far(
+    :bottom
+  )
+  expect keyed("255", 1, -1, 200, 100) fails :side_out_of_range(-1)
+}
+
 test "a wrong row number or buffer size is a panic, as it is for a matte" {
   (y, size) = each((-1, 3), (2, 3), (0, 2), (0, 4))
   sim.allow_panics(1)

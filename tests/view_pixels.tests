@@ -20,10 +20,13 @@ table Shot   | file: Str   | width: Int | height: Int | shown: u32 {
   tall_boxes | "tallest"   | 900        | 7           | 0x324db3cc
 }
 
-test "a view without points shows the pixels that it always has" {
+test "a view without points, or with 0 and 255, shows the pixels that it always has" {
   shot = each(Shot.all)
   stored = golden(shot.file)
   whole = stored.whole_frame()
   window = Window { ..whole, left: -77, top: 30 }
-  expect crc.crc32(0, stored.view(window, shot.width, shot.height).render().pixels) == shot.shown
+  plain = stored.view(window, shot.width, shot.height).render()
+  expect crc.crc32(0, plain.pixels) == shot.shown
+  expect stored.view(window, shot.width, shot.height, black_point: 0, white_point: 255).render()
+    == plain
 }
