@@ -34,7 +34,8 @@ import ./src/points { Points }
 import ./src/range_coder { Decoder, Encoder, Malformed }
 import ./src/raster { Plan, Raster }
 import ./src/scaling {
-  Columns, add_row, as_numbers, column_whole, gray_under, row_whole, solid_sum,
+  Columns, add_fine_row, add_row, coarsen, fine_whole, as_numbers, column_whole, gray_under,
+  row_whole, solid_sum,
 }
 
 const magic = "SMAT"

@@ -7,13 +7,17 @@ import ./scenes { Scene }
 const repeats = 100
 
 fn main() {
-  var rows: List<List<Text>> = [["scene", "3840 by 2160", "1280 by 720", "bounds"]]
+  var rows: List<List<Text>> = [
+    ["scene", "3840 by 2160", "with points", "1280 by 720", "with points", "bounds"],
+  ]
   for scene in Scene.all {
     stored = matte.decode(matte.encode(scene.mask(1080), tolerance: 8))
     rows.push([
       scene.name,
       usual_time(() => show(stored, 3840, 2160)),
+      usual_time(() => show(stored, 3840, 2160, black_point: 16, white_point: 235)),
       usual_time(() => show(stored, 1280, 720)),
+      usual_time(() => show(stored, 1280, 720, black_point: 16, white_point: 235)),
       usual_time(() => { _ = stored.bounds(0) else panic("the scene is empty") }),
     ])
   }
@@ -21,8 +25,17 @@ fn main() {
   Console.print(unicode.format_table(rows, List.filled(rows[0].size, unicode.Align.right)))
 }
 
-fn show(stored: Matte, width: Size, height: Size) {
-  var view = stored.view(stored.whole_frame(), width, height) catch e { panic("{e}") }
+fn show(stored: Matte, width: Size, height: Size, black_point: u8 = 0, white_point: u8 = 255) {
+  var view = stored.view(
+    stored.whole_frame(),
+    width,
+    height,
+    black_point: black_point,
+    white_point: white_point,
+  ) catch e {
+    panic("{e}")
+  }
+
   var row = List.filled(width, u8(0))
   for y in 0..height { view.render_row(y, edit row) }
 }

@@ -17,7 +17,7 @@ pub type WindowEdge = Int where -farthest_edge <= it <= farthest_edge
 pub data Axis { start: WindowEdge, end: WindowEdge, frame: u16, size: u16 } where start < end
 
 // What the weights of a footprint that's within the frame add up to.
-pub type Whole = Int where 1 <= it <= 1 << 32
+pub type Whole = Int where 1 <= it <= 1 << 48
 
 // The part of a box that's within the frame, and how much of its footprint is.
 pub data Span { start: Int, end: Int, inside: Int, footprint: Int, pixel: Int }

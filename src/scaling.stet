@@ -16,6 +16,10 @@ import ./points { Points, gray_of, nearest_gray }
 pub const row_whole = 1 << 24
 pub const column_whole = 1 << 32
 
+// Points make a sum's error up to 255 times as large, so a view that has them weighs its rows more
+// finely. Such a sum fits in a u64.
+pub const fine_whole = row_whole << 24
+
 pub const solid_sum = 255 * row_whole
 
 const block_size = 64
@@ -74,6 +78,27 @@ inline fn add_pixels(edit sums: [u32], pixels: [u8], weight: u32) {
   claim every x in 0..sums.size { sums[x] == (old sums)[x] + pixels[x] * weight }
 
   for x in 0..sums.size { sums[x] += pixels[x] * weight }
+}
+
+pub simd fn add_fine_row(edit sums: [u64], pixels: [u8], weight: u64) {
+  require sums.size == pixels.size, weight <= fine_whole
+  proved require every x in 0..sums.size { sums[x] + pixels[x] * weight <= 255 * fine_whole }
+
+  claim never panics
+  claim every x in 0..sums.size { sums[x] == (old sums)[x] + pixels[x] * weight }
+
+  for x in 0..sums.size { sums[x] += pixels[x] * weight }
+}
+
+// Drops the extra bits of fine sums, once they're complete.
+pub simd fn coarsen(edit sums: [u32], fine_sums: [u64]) {
+  require sums.size == fine_sums.size
+  proved require every sum in fine_sums { sum <= 255 * fine_whole }
+
+  claim never panics
+  claim every x in 0..sums.size { sums[x] == fine_sums[x] / (1 << 24) }
+
+  for x in 0..sums.size { sums[x] = u32(fine_sums[x] >> 24) }
 }
 
 pub simd fn Columns.draw_row(self, sums: [u32], points: Points?, edit row: [u8]) {

@@ -28,7 +28,7 @@ ViewError is Shown {
 // A window that's stretched to a size. It borrows its matte, and has its own room to work in, so
 // rendering edits the view and only reads the matte.
 pub type View { framing: Framing, scratch: Scratch }
-  claim @scratch.sums.size == @framing.matte.width()
+  claim @scratch.suits(@framing)
 
 // All that decides a view's pixels.
 type Framing {
@@ -41,11 +41,21 @@ type Framing {
 }
   claim @columns.axis.frame == @matte.width() and @rows.frame == @matte.height()
 
-// A scanline of the matte, and the sums of several.
-type Scratch { pixels: List<u8>, sums: List<u32> } where pixels.size == sums.size
+// A scanline of the matte, and the sums of several. Only a view with points has fine sums.
+type Scratch { pixels: List<u8>, sums: List<u32>, fine_sums: List<u64> }
+  where pixels.size == sums.size
 
-fn Scratch.new(width: u16) -> Scratch {
-  Scratch { pixels: List.filled(width, masks.clear), sums: List.filled(width, u32(0)) }
+fn Scratch.new(framing: Framing) -> Scratch {
+  width = framing.matte.width()
+  Scratch {
+    pixels: List.filled(width, masks.clear),
+    sums: List.filled(width, u32(0)),
+    fine_sums: List.filled(if framing.points is none { 0 } else { width }, u64(0)),
+  }
+}
+
+fn Scratch.suits(self, framing: Framing) -> Bool {
+  @sums.size == framing.matte.width() and (framing.points is none or @fine_sums.size == @sums.size)
 }
 
 // The window that's just the frame.
@@ -130,7 +140,8 @@ pub fn Matte.view(
     )
   }
 
-  View { framing, scratch: Scratch(@raster.width) }
+  scratch = Scratch(framing)
+  View { framing, scratch }
 }
 
 // Mirroring and flipping give exactly the same pixels in reverse order.
@@ -238,7 +249,7 @@ pub fn View.render(self) -> Mask {
     every x in 0..@width() { result.at(x, y) == @pixel(x, y) }
   }
 
-  var scratch = Scratch(@framing.columns.axis.frame)
+  var scratch = Scratch(@framing)
   Mask.filled_by_row(@framing.columns.axis.size, @framing.rows.size, (y, edit row) => {
     @framing.draw_row(y, edit scratch, edit row)
   })
@@ -249,21 +260,33 @@ spec fn Framing.pixel(self, x: Int, y: Int) -> Int {
 
   across = @columns.axis.span(u16(if @is_mirrored { @columns.axis.size - 1 - x } else { x }))
   down = @rows.span(u16(if @is_flipped { @rows.size - 1 - y } else { y }))
-  gray_under(across, @matte.sums_under(down), @points)
+  gray_under(across, @matte.sums_for(down, @points), @points)
 }
 
 fn Framing.draw_row(self, y: Int, edit scratch: Scratch, edit row: [u8]) {
-  require 0 <= y < @rows.size, row.size == @columns.axis.size, scratch.sums.size == @matte.width()
+  require 0 <= y < @rows.size, row.size == @columns.axis.size, scratch.suits(self)
 
   claim never panics
   claim terminates
-  claim scratch.sums.size == @matte.width()
+  claim scratch.suits(self)
   claim every x in 0..row.size { row[x] == @pixel(x, y) }
 
   span = @rows.span(u16(if @is_flipped { @rows.size - 1 - y } else { y }))
-  @matte.add_up_rows(span, edit scratch.pixels, edit scratch.sums)
+  if needs_fine_sums(span, @points) {
+    @matte.add_up_rows_finely(span, edit scratch.pixels, edit scratch.fine_sums)
+    coarsen(edit scratch.sums, scratch.fine_sums)
+  } else {
+    @matte.add_up_rows(span, edit scratch.pixels, edit scratch.sums)
+  }
+
   @columns.draw_row(scratch.sums, @points, edit row)
   if @is_mirrored { row.reverse() }
+}
+
+// The quicker sums are near enough for any points if they're of two rows at most, as they are
+// whenever a view enlarges.
+fn needs_fine_sums(span: Span, points: Points?) -> Bool {
+  points is not none and span.stop() - span.first() > 2
 }
 
 spec fn Matte.column(self, x: Int) -> [Int] {
@@ -283,6 +306,13 @@ spec fn Matte.sums_under(self, span: Span) -> [Int] {
   claim every x in 0..@width() { result[x] == span.blended(@column(x), @height(), row_whole) }
 
   range_list(0, @width()).map(x => span.blended(@column(x), @height(), row_whole))
+}
+
+spec fn Matte.sums_for(self, span: Span, points: Points?) -> [Int] {
+  claim result.size == @width()
+
+  if not needs_fine_sums(span, points) { return @sums_under(span) }
+  range_list(0, @width()).map(x => span.blended(@column(x), @height(), fine_whole) / (1 << 24))
 }
 
 fn Matte.add_up_rows(self, span: Span, edit pixels: [u8], edit sums: [u32]) {
@@ -314,5 +344,21 @@ fn Matte.add_up_rows(self, span: Span, edit pixels: [u8], edit sums: [u32]) {
     }
 
     add_row(edit sums, pixels, weight)
+  }
+}
+
+fn Matte.add_up_rows_finely(self, span: Span, edit pixels: [u8], edit sums: [u64]) {
+  require span.stop() <= @height(), pixels.size == sums.size == @width()
+
+  claim never panics
+  claim terminates
+  claim every x in 0..sums.size {
+    sums[x] == span.blended(@column(x), @height(), fine_whole) <= 255 * fine_whole
+  }
+
+  sums.fill(0)
+  for y in Int(span.first())..span.stop() {
+    @render_row(y, edit pixels)
+    add_fine_row(edit sums, pixels, u64(span.weight(u16(y), fine_whole)))
   }
 }

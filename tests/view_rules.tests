@@ -9,7 +9,15 @@ import /test/plain/compare { wrong_view_pixel }
 const farthest = 256_000_000
 
 // A mask, and a view of it.
-data Shot { mask: Mask, stored: Matte, window: Window, width: Int, height: Int }
+data Shot {
+  mask: Mask,
+  stored: Matte,
+  window: Window,
+  width: Int,
+  height: Int,
+  black: u8 = 0,
+  white: u8 = 255,
+}
 
 fn Shot.new(seed: u32) -> Shot {
   var rng = random.new(seed)
@@ -25,8 +33,22 @@ fn Shot.new(seed: u32) -> Shot {
   }
 }
 
+// The same shot with points. They're often close together, and around one of the mask's grays.
+fn Shot.with_points(seed: u32) -> Shot {
+  shot = Shot(seed)
+  var rng = random.new(~seed)
+  gap = 1 + rng.below(if rng.chance(0.5) { 3 } else { 255 })
+  gray = shot.mask.pixels[rng.below(shot.mask.pixels.size)]
+  black = (gray - rng.between(0, gap)).clamp(0, 255 - gap)
+  Shot { ..shot, black: u8(black), white: u8(black + gap) }
+}
+
+fn each_shot(seed: u32) -> Shot {
+  if each(false, true) { Shot.with_points(seed) } else { Shot(seed) }
+}
+
 fn Shot.view(self, mirror: Bool = false, flip: Bool = false) -> View {
-  @stored.view(@window, @width, @height, mirror, flip)
+  @stored.view(@window, @width, @height, mirror, flip, @black, @white)
 }
 
 fn Shot.render(self, mirror: Bool = false, flip: Bool = false) -> Mask {
@@ -62,8 +84,9 @@ fn random_extent(edit rng: Rng, frame: u16) -> (Int, Int) {
 }
 
 test "every pixel is its value, rounded up or down" (seed: u32) {
-  shot = Shot(seed)
-  expect wrong_view_pixel(shot.render(), shot.stored.render(), shot.window) is none
+  shot = each_shot(seed)
+  expect wrong_view_pixel(shot.render(), shot.stored.render(), shot.window, shot.black, shot.white)
+    is none
 }
 
 test "that's so for every scene, patches included" {
@@ -75,8 +98,10 @@ test "that's so for every scene, patches included" {
     (Window { left: -90_000, top: -50_000, width: 150_000, height: 80_000 }, 160, 90),
   )
 
-  view = stored.view(window, width, height)
-  expect wrong_view_pixel(view.render(), stored.render(), window) is none
+  for (black, white) in [(u8(0), u8(255)), (127, 128)] {
+    view = stored.view(window, width, height, black_point: black, white_point: white)
+    expect wrong_view_pixel(view.render(), stored.render(), window, black, white) is none
+  }
 }
 
 test "the plain version notices a pixel that's one level off a whole value" {
@@ -96,8 +121,8 @@ fn under_box(start: Int, length: Int, count: Int, at: Int, frame: Int) -> (Int, 
   (max(center - reach, 0) / pixel, min((center + reach).ceil_div(pixel), frame))
 }
 
-test "scaling makes no pinholes and no haze in the original mask" (seed: u32) {
-  shot = Shot(seed)
+test "scaling and points make no pinholes and no haze in the original mask" (seed: u32) {
+  shot = each_shot(seed)
   (shown, mask, window) = (shot.render(), shot.mask, shot.window)
   for y in 0..shot.height {
     (top, bottom) = under_box(window.top, window.height, shot.height, y, mask.height) else continue
@@ -117,7 +142,7 @@ test "mirroring and flipping give the same pixels in reverse" (
   mirror: Bool,
   flip: Bool,
 ) {
-  shot = Shot(seed)
+  shot = each_shot(seed)
   upright = shot.render()
   expect shot.render(mirror, flip) == Mask.filled_by(upright.width, upright.height, (x, y) => {
     upright.at(
@@ -128,7 +153,7 @@ test "mirroring and flipping give the same pixels in reverse" (
 }
 
 test "scanlines are the same in any order, with two views taking turns" (seed: u32, ys: List<u8>) {
-  shot = Shot(seed)
+  shot = each_shot(seed)
   var views = [shot.view(), shot.stored.view(shot.stored.whole_frame(), 33, 7, mirror: true)]
   wholes = [views[0].render(), views[1].render()]
   for y in ys {
@@ -141,7 +166,7 @@ test "scanlines are the same in any order, with two views taking turns" (seed: u
 }
 
 test "views of one matte can render at the same time" (seed: u32) {
-  shot = Shot(seed)
+  shot = each_shot(seed)
   ways = [(false, false), (false, true), (true, false), (true, true)]
   expect parallel.map(ways, ((mirror, flip)) => shot.render(mirror, flip) catch _ {
     panic("refused")
@@ -161,4 +186,21 @@ test "a box as long as the longest matte is still within a level" {
   stored = matte.decode(matte.encode(mask, 0))
   view = stored.view(stored.whole_frame(), 1, 1)
   expect wrong_view_pixel(view.render(), mask, stored.whole_frame()) is none
+}
+
+// Points that are one level apart make that rounding 255 times as large. At each of these lengths,
+// about half of the weights are rounded up, down a column (24 bits) or along a row (32 bits).
+test "a long box is within a level with the hardest points too" {
+  (length, bits) = each((65_408, 24), (1080, 24), (65_355, 32))
+  is_solid_if_up = each(true, false)
+  pixels = List.filled_by(length, at => {
+    is_rounded_up = ((at + 1) << bits) / length - (at << bits) / length > (1 << bits) / length
+    255 * u8(is_rounded_up == is_solid_if_up)
+  })
+
+  black = u8(pixels.sum(pixel => Int(pixel)) / length)
+  mask = if bits == 24 { Mask.new(1, length, pixels) } else { Mask.new(length, 1, pixels) }
+  stored = matte.decode(matte.encode(mask, 0))
+  view = stored.view(stored.whole_frame(), 1, 1, black_point: black, white_point: black + 1)
+  expect wrong_view_pixel(view.render(), mask, stored.whole_frame(), black, black + 1) is none
 }

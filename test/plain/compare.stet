@@ -28,12 +28,18 @@ pub fn agrees_with_plain(mask: Mask, tolerance: u8) -> Bool {
 }
 
 // The first pixel of a view that isn't its exact value, rounded up or down. `shown` is the matte.
-pub fn wrong_view_pixel(view: Mask, shown: Mask, window: Window) -> (Int, Int)? {
+pub fn wrong_view_pixel(
+  view: Mask,
+  shown: Mask,
+  window: Window,
+  black: u8 = 0,
+  white: u8 = 255,
+) -> (Int, Int)? {
   across = Cut { start: window.left, length: window.width, count: view.width }
   down = Cut { start: window.top, length: window.height, count: view.height }
   for y in 0..Int(view.height) {
     for x, pixel in view.row(y) {
-      (low, high) = allowed_grays(shown, across, down, x, y)
+      (low, high) = allowed_grays(shown, across, down, x, y, black, white)
       if pixel != low and pixel != high { return (x, y) }
     }
   }

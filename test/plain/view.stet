@@ -1,4 +1,4 @@
-// The exact value of a view's pixel, in the four steps that README.md gives.
+// The exact value of a view's pixel, in the steps that README.md gives.
 
 import /src/mask { Mask }
 
@@ -11,7 +11,15 @@ data Interval { from: i128, to: i128 }
 data Weighing { lengths: List<(Int, i128)>, numerator: i128, denominator: i128 }
 
 // Returns the value rounded down and rounded up, which are the same for a whole number.
-pub fn allowed_grays(shown: Mask, across: Cut, down: Cut, x: Int, y: Int) -> (u8, u8) {
+pub fn allowed_grays(
+  shown: Mask,
+  across: Cut,
+  down: Cut,
+  x: Int,
+  y: Int,
+  black: u8,
+  white: u8,
+) -> (u8, u8) {
   columns = weighing(across, x, shown.width) else return (0, 0)
   rows = weighing(down, y, shown.height) else return (0, 0)
   var total: i128 = 0
@@ -21,6 +29,12 @@ pub fn allowed_grays(shown: Mask, across: Cut, down: Cut, x: Int, y: Int) -> (u8
 
   numerator = total * columns.numerator * rows.numerator
   denominator = columns.denominator * rows.denominator
+  if numerator <= black * denominator { return (0, 0) }
+  if numerator >= white * denominator { return (255, 255) }
+  down_and_up((numerator - black * denominator) * 255, (white - black) * denominator)
+}
+
+fn down_and_up(numerator: i128, denominator: i128) -> (u8, u8) {
   (u8(numerator / denominator), u8((numerator + denominator - 1) / denominator))
 }
 
