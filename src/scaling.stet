@@ -101,7 +101,7 @@ pub simd fn coarsen(edit sums: [u32], fine_sums: [u64]) {
   for x in 0..sums.size { sums[x] = u32(fine_sums[x] >> 24) }
 }
 
-pub simd fn Columns.draw_row(self, sums: [u32], points: Points?, edit row: [u8]) {
+pub fn Columns.draw_row(self, sums: [u32], points: Points?, edit row: [u8]) {
   require sums.size == @axis.frame, row.size == @axis.size
   proved require every sum in sums { sum <= solid_sum }
 
@@ -111,13 +111,27 @@ pub simd fn Columns.draw_row(self, sums: [u32], points: Points?, edit row: [u8])
     row[x] == gray_under(@axis.span(u16(x)), as_numbers(sums), points)
   }
 
-  simd512.enable()
-
-  // Each call gets its own copy of the loops, so a view without points doesn't pay for them.
   match points {
-    some(given) => @draw_pixels(sums, given, edit row)
-    none => @draw_pixels(sums, none, edit row)
+    some(given) => @draw_with_points(sums, given, edit row)
+    none => @draw_without_points(sums, edit row)
   }
+}
+
+// These two each get their own copy of the loops, so a view without points doesn't pay for them.
+simd fn Columns.draw_with_points(self, sums: [u32], points: Points, edit row: [u8]) {
+  require sums.size == @axis.frame, row.size == @axis.size
+  proved require every sum in sums { sum <= solid_sum }
+
+  simd512.enable()
+  @draw_pixels(sums, points, edit row)
+}
+
+simd fn Columns.draw_without_points(self, sums: [u32], edit row: [u8]) {
+  require sums.size == @axis.frame, row.size == @axis.size
+  proved require every sum in sums { sum <= solid_sum }
+
+  simd512.enable()
+  @draw_pixels(sums, none, edit row)
 }
 
 // Most of a matte is flat, and a run of equal sums gives equal pixels with no need to blend them.
