@@ -6,16 +6,23 @@ import ./plain/compare { wrong_view_pixel }
 
 fn main() {
   one_pixel = open(Mask.new(1, 1, [255]), 0)
-  var largest = one_pixel.view(one_pixel.whole_frame(), 65_535, 65_535)
   var row = List.filled(65_535, u8(0))
-  for y in [0, 65_534] {
-    row.fill(7)
-    largest.render_row(y, edit row)
-    if row.any(pixel => pixel != 255) { panic("row {y} of the largest view isn't solid") }
+  for black_point in [u8(0), 254] {
+    var largest = one_pixel.view(one_pixel.whole_frame(), 65_535, 65_535, black_point: black_point)
+    for y in [0, 65_534] {
+      row.fill(7)
+      largest.render_row(y, edit row)
+      if row.any(pixel => pixel != 255) { panic("row {y} of the largest view isn't solid") }
+    }
   }
 
   fifth = open(Mask.filled_by_row(8000, 8000, (_, edit pixels) => pixels[..1600].fill(255)), 0)
   if fifth.view(fifth.whole_frame(), 1, 1).render().pixels != [51] { panic("a fifth isn't 51") }
+  if fifth.view(fifth.whole_frame(), 1, 1, black_point: 50, white_point: 53).render().pixels
+      != [85] {
+    panic("a fifth isn't a third of the way from 50 to 53")
+  }
+
   if fifth.bounds(0) != Bounds { left: 0, top: 0, width: 1600, height: 8000 } {
     panic("the fifth has the wrong bounds")
   }
@@ -55,8 +62,10 @@ fn open(mask: Mask, tolerance: u8) -> Matte { matte.decode(matte.encode(mask, to
 fn stripes(x: Int, y: Int) -> u8 { u8((((x + y) % 700 - 350) * 9 + 100).clamp(0, 255)) }
 
 fn check(name: Str, stored: Matte, window: Window, width: Int, height: Int) {
-  view = stored.view(window, width, height).render()
-  if wrong_view_pixel(view, stored.render(), window) is some(at) {
-    panic("{name} at {width} by {height} is wrong at {at}, with {window}")
+  for (black, white) in [(u8(0), u8(255)), (16, 235), (124, 125)] {
+    view = stored.view(window, width, height, black_point: black, white_point: white).render()
+    if wrong_view_pixel(view, stored.render(), window, black, white) is some(at) {
+      panic("{name} at {width} by {height} is wrong at {at}, with {window}, {black} and {white}")
+    }
   }
 }
