@@ -18,7 +18,7 @@ import crc
 import system
 import ./src/axis {
   Axis, Span, WindowEdge, a_blend_is_nearly_exact, a_blend_is_within_its_values,
-  a_product_is_within, only_taps_count, subpixels, totals_keep_proportion,
+  a_product_is_within, a_short_blend_is_nearer, only_taps_count, subpixels, totals_keep_proportion,
 }
 import ./src/mask as masks
 import ./src/outline { Outline }
@@ -30,7 +30,7 @@ import ./src/patch_coding {
 }
 import ./src/patch_model { plain_patches }
 import ./src/patches { Patches, block_size, covered }
-import ./src/points { Points }
+import ./src/points { Points, a_stretch_is_nearly_exact, gray_of }
 import ./src/range_coder { Decoder, Encoder, Malformed }
 import ./src/raster { Plan, Raster }
 import ./src/scaling {

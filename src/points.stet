@@ -20,7 +20,9 @@ pub spec fn gray_of(total: Int, points: Points?) -> Int {
   (stretched + (1 << 55)) / (1 << 56)
 }
 
-spec fn Points.stretched(self, total: Int) -> Int {
+pub spec fn Points.stretched(self, total: Int) -> Int {
+  claim 0 <= result <= 255 << 56
+
   min(max(total / (1 << 24) - @black * (1 << 32), 0), (@white - @black) * (1 << 32)) * @gain
 }
 
@@ -37,4 +39,43 @@ pub inline fn nearest_gray(total: u64, points: Points?) -> u8 {
 inline fn Points.stretch(self, total: u64) -> u64 {
   (black, white) = (u64(@black) << 32, u64(@white) << 32)
   ((total >> 24).clamp(black, white) - black) * @gain
+}
+
+// Say that a total is within `error` of the value `numerator` / `denominator`. Its stretch is then
+// within the error times the gain, and a little for the stretch's own rounding, of the new value.
+pub proof fn a_stretch_is_nearly_exact(
+  points: Points,
+  total: Int,
+  numerator: Int,
+  denominator: Int,
+  error: Int,
+) {
+  require total >= 0,
+    denominator > 0,
+    ((1 << 56) * numerator - total * denominator).abs() <= error * denominator
+
+  spec gap = Int(points.white) - points.black
+  spec above = min(max(numerator - points.black * denominator, 0), gap * denominator)
+
+  claim ((255 << 56) * above - points.stretched(total) * (gap * denominator)).abs()
+    <= 255 * (error + (1 << 24) + (1 << 32)) * (gap * denominator)
+
+  top = total / (1 << 24)
+  kept = min(max(top - points.black * (1 << 32), 0), gap * (1 << 32))
+  prove ((1 << 56) * numerator - (1 << 24) * (top * denominator)).abs()
+    <= (error + (1 << 24)) * denominator
+  prove kept * denominator == min(
+    max(top * denominator - (1 << 32) * (points.black * denominator), 0),
+    (1 << 32) * (gap * denominator),
+  )
+  prove ((1 << 56) * above - (1 << 24) * (kept * denominator)).abs()
+    <= (error + (1 << 24)) * denominator
+  prove error >= 0
+  prove (error + (1 << 24)) * denominator <= (error + (1 << 24)) * (gap * denominator)
+  lost = (255 << 24) - points.gain * gap
+  prove 0 <= lost <= 255
+  prove 0 <= kept * denominator <= (1 << 32) * (gap * denominator)
+  prove 0 <= lost * (kept * denominator) <= (255 << 32) * (gap * denominator)
+  prove points.stretched(total) * (gap * denominator)
+    == (255 << 24) * (kept * denominator) - lost * (kept * denominator)
 }

@@ -136,6 +136,7 @@ pub fn Matte.view(
       self,
       framing.columns.axis,
       framing.rows,
+      framing.points,
       u16(if flip { height - 1 - y } else { y }),
     )
   }
@@ -152,9 +153,11 @@ pub proof fn reversing_keeps_the_pixels(
   height: Int,
   mirror: Bool,
   flip: Bool,
+  black: u8,
+  white: u8,
 ) {
-  claim if matte.view(window, width, height) returns upright
-      and matte.view(window, width, height, mirror, flip) returns turned {
+  claim if matte.view(window, width, height, false, false, black, white) returns upright
+      and matte.view(window, width, height, mirror, flip, black, white) returns turned {
     every y in 0..height {
       every x in 0..width {
         turned.pixel(x, y) == upright.pixel(
@@ -166,7 +169,7 @@ pub proof fn reversing_keeps_the_pixels(
   }
 }
 
-// Scaling makes no pinholes and no haze in the mask that a matte was encoded from.
+// Neither scaling nor any points make pinholes or haze in the mask that a matte was encoded from.
 pub proof fn solid_and_clear_stay_so(
   matte: Matte,
   mask: Mask,
@@ -176,6 +179,8 @@ pub proof fn solid_and_clear_stay_so(
   x: Int,
   y: Int,
   gray: u8,
+  black: u8,
+  white: u8,
 ) {
   require matte.stands_for(mask, matte.tolerance), gray is 0 | 255
   require 0 <= x < width, 0 <= y < height
@@ -188,9 +193,11 @@ pub proof fn solid_and_clear_stay_so(
     y,
   )
 
-  claim if matte.view(window, width, height) returns view { view.pixel(x, y) == gray }
+  claim if matte.view(window, width, height, false, false, black, white) returns view {
+    view.pixel(x, y) == gray
+  }
 
-  if matte.view(window, width, height) returns view {
+  if matte.view(window, width, height, false, false, black, white) returns view {
     a_flat_box_has_its_gray(
       view.pixel(x, y),
       matte,
@@ -200,6 +207,8 @@ pub proof fn solid_and_clear_stay_so(
       matte.cut_down(window, height),
       x,
       y,
+      black,
+      white,
     )
   }
 }
@@ -356,9 +365,31 @@ fn Matte.add_up_rows_finely(self, span: Span, edit pixels: [u8], edit sums: [u64
     sums[x] == span.blended(@column(x), @height(), fine_whole) <= 255 * fine_whole
   }
 
+  prove every x in 0..@width() {
+    span.blended(@column(x), span.first(), fine_whole) == 0
+      and span.blended(@column(x), span.stop(), fine_whole)
+        == span.blended(@column(x), @height(), fine_whole)
+        <= 255 * fine_whole
+  } by {
+    only_taps_count(span, @column(x), span.first(), fine_whole)
+    only_taps_count(span, @column(x), @height(), fine_whole)
+    a_blend_is_within_its_values(span, @column(x), @height(), fine_whole, 0, 255)
+  }
+
   sums.fill(0)
   for y in Int(span.first())..span.stop() {
+    invariant every x in 0..sums.size { sums[x] == span.blended(@column(x), y, fine_whole) }
+
     @render_row(y, edit pixels)
-    add_fine_row(edit sums, pixels, u64(span.weight(u16(y), fine_whole)))
+    weight = u64(span.weight(u16(y), fine_whole))
+    prove every x in 0..sums.size {
+      sums[x] + pixels[x] * weight
+        == span.blended(@column(x), y + 1, fine_whole)
+        <= 255 * fine_whole
+    } by {
+      a_blend_is_within_its_values(span, @column(x), y + 1, fine_whole, 0, 255)
+    }
+
+    add_fine_row(edit sums, pixels, weight)
   }
 }

@@ -67,9 +67,43 @@ proof fn the_area_total_is_as_defined(
   a_total_is_as_defined(across, columns, x, matte.exact_sums(down), matte.width())
 }
 
-// The two directions' errors add up to 255 * 257 / 2^17 of a level, which is just under a half.
-proof fn two_errors_are_under_half(
-  shown: Int,
+// How far a sum can be from exact, in 2^24ths of a level.
+spec fn row_error(points: Points?) -> Int {
+  if points is none { 32_768 * 255 } else { 255 }
+}
+
+// The same for a blend of sums, in 2^56ths. Without points it's 255 * 257 / 2^17 of a level, which
+// is just under a half. With them it's just under a 255th of that half.
+spec fn blend_error(points: Points?) -> Int {
+  column_whole * row_error(points) + 32_768 * solid_sum
+}
+
+proof fn a_sum_is_nearly_exact(matte: Matte, down: Span, points: Points?, x: Int) {
+  require down.inside > 0, down.stop() <= matte.height(), 0 <= x < matte.width()
+
+  spec sum = matte.sums_for(down, points)[x]
+  spec exact = down.inside * matte.exact_sums(down)[x]
+
+  claim 0 <= sum <= solid_sum
+  claim (row_whole * exact - down.divisor() * sum).abs() <= row_error(points) * down.divisor()
+
+  if needs_fine_sums(down, points) {
+    a_blend_is_within_its_values(down, matte.column(x), matte.height(), fine_whole, 0, 255)
+    a_blend_is_nearly_exact(down, matte.column(x), fine_whole, 255)
+    fine = down.blended(matte.column(x), matte.height(), fine_whole)
+    prove (fine_whole * exact - fine * down.divisor()).abs() <= 32_768 * 255 * down.divisor()
+    a_product_is_within(fine - (1 << 24) * sum, down.divisor(), 1 << 24, down.divisor())
+  } else {
+    a_blend_is_within_its_values(down, matte.column(x), matte.height(), row_whole, 0, 255)
+    a_blend_is_nearly_exact(down, matte.column(x), row_whole, 255)
+    if points is not none {
+      a_short_blend_is_nearer(down, matte.column(x), row_whole, 255)
+    }
+  }
+}
+
+proof fn two_errors_add_up(
+  points: Points?,
   blend: Int,
   middle: Int,
   total: Int,
@@ -80,17 +114,14 @@ proof fn two_errors_are_under_half(
   divisor_y: Int,
 ) {
   require inside_x > 0, divisor_x > 0, divisor_y > 0, inside_x * length_x <= divisor_x
-  require shown == (blend + (1 << 55)) / (1 << 56), blend >= 0
   require (column_whole * inside_x * middle - blend * divisor_x).abs()
     <= 32_768 * (solid_sum * divisor_x)
   require (row_whole * inside_y * total - divisor_y * middle).abs()
-    <= length_x * (32_768 * (255 * divisor_y))
+    <= length_x * (row_error(points) * divisor_y)
 
-  claim (shown - 1) * (divisor_x * divisor_y)
-    < total * (inside_x * inside_y)
-    < (shown + 1) * (divisor_x * divisor_y)
+  claim ((1 << 56) * (total * (inside_x * inside_y)) - blend * (divisor_x * divisor_y)).abs()
+    <= blend_error(points) * (divisor_x * divisor_y)
 
-  divisor = divisor_x * divisor_y
   a_product_is_within(
     column_whole * inside_x * middle - blend * divisor_x,
     divisor_y,
@@ -100,50 +131,92 @@ proof fn two_errors_are_under_half(
   a_product_is_within(
     row_whole * inside_y * total - divisor_y * middle,
     inside_x,
-    length_x * (32_768 * (255 * divisor_y)),
+    length_x * (row_error(points) * divisor_y),
     inside_x,
   )
+  mul_monotonic(inside_x * length_x, divisor_x, row_error(points) * divisor_y)
+}
 
-  // The blend is less than half a level from the value, and rounding moves it by at most a half.
-  prove ((1 << 56) * (total * (inside_x * inside_y)) - blend * divisor).abs() < (1 << 55) * divisor
-  a_product_is_within((1 << 56) * shown - blend, divisor, 1 << 55, divisor)
+spec fn black_of(points: Points?) -> u8 { points?.black else 0 }
+
+spec fn white_of(points: Points?) -> u8 { points?.white else 255 }
+
+// With the points, the blend is still less than half a level from the value, and rounding moves it
+// by at most a half.
+proof fn a_blend_rounds_near_its_value(
+  points: Points?,
+  blend: Int,
+  numerator: Int,
+  denominator: Int,
+) {
+  require 0 <= blend <= 255 << 56, denominator > 0
+  require ((1 << 56) * numerator - blend * denominator).abs() <= blend_error(points) * denominator
+
+  claim is_near_new_value(
+    gray_of(blend, points),
+    numerator,
+    denominator,
+    black_of(points),
+    white_of(points),
+  )
+
+  shown = gray_of(blend, points)
+  prove 0 <= shown <= 255
+  if points is some(given) {
+    divisor = (Int(given.white) - given.black) * denominator
+    above = min(max(numerator - given.black * denominator, 0), divisor)
+    prove divisor > 0
+    a_stretch_is_nearly_exact(given, blend, numerator, denominator, blend_error(points))
+    prove ((255 << 56) * above - given.stretched(blend) * divisor).abs() < (1 << 55) * divisor
+    a_product_is_within((1 << 56) * shown - given.stretched(blend), divisor, 1 << 55, divisor)
+    prove (shown - 1) * divisor < 255 * above < (shown + 1) * divisor
+  } else {
+    a_product_is_within((1 << 56) * shown - blend, denominator, 1 << 55, denominator)
+    prove (shown - 1) * denominator < numerator < (shown + 1) * denominator
+  }
 }
 
 proof fn a_gray_is_near_its_value(
   matte: Matte,
   across: Span,
   down: Span,
+  points: Points?,
   columns: Cut,
   rows: Cut,
   x: Int,
   y: Int,
 ) {
-  require is_span_of(across, columns, x), is_span_of(down, rows, y), across.stop() <= matte.width()
+  require is_span_of(across, columns, x), is_span_of(down, rows, y)
+  require across.stop() <= matte.width(), down.stop() <= matte.height()
 
   claim matte.is_near_value(
-    gray_under(across, matte.sums_under(down), none),
+    gray_under(across, matte.sums_for(down, points), points),
     columns,
     rows,
     x,
     y,
-    0,
-    255,
+    black_of(points),
+    white_of(points),
   )
 
-  (sums, exact) = (matte.sums_under(down), matte.exact_sums(down))
+  (sums, exact) = (matte.sums_for(down, points), matte.exact_sums(down))
   (width, height) = (matte.width(), matte.height())
   if across.inside == 0 {
     only_taps_count(across, sums, width, column_whole)
   } else if down.inside == 0 {
-    prove every k in 0..width { sums[k] == 0 }
+    prove every k in 0..width { sums[k] == 0 } by {
+      only_taps_count(down, matte.column(k), height, row_whole)
+      only_taps_count(down, matte.column(k), height, fine_whole)
+    }
+
+    a_blend_is_within_its_values(across, sums, width, column_whole, 0, 0)
   } else {
-    error = 32_768 * (255 * down.divisor())
+    error = row_error(points) * down.divisor()
     prove every k in 0..width {
       0 <= sums[k] <= solid_sum
         and (row_whole * down.inside * exact[k] - down.divisor() * sums[k]).abs() <= error
     } by {
-      a_blend_is_within_its_values(down, matte.column(k), height, row_whole, 0, 255)
-      a_blend_is_nearly_exact(down, matte.column(k), row_whole, 255)
+      a_sum_is_nearly_exact(matte, down, points, k)
     }
 
     totals_keep_proportion(
@@ -157,8 +230,8 @@ proof fn a_gray_is_near_its_value(
     )
     a_blend_is_within_its_values(across, sums, width, column_whole, 0, solid_sum)
     a_blend_is_nearly_exact(across, sums, column_whole, solid_sum)
-    two_errors_are_under_half(
-      gray_under(across, sums, none),
+    two_errors_add_up(
+      points,
       across.blended(sums, width, column_whole),
       across.exact_total(sums, width),
       across.exact_total(exact, width),
@@ -167,6 +240,12 @@ proof fn a_gray_is_near_its_value(
       across.end - across.start,
       across.divisor(),
       down.divisor(),
+    )
+    a_blend_rounds_near_its_value(
+      points,
+      across.blended(sums, width, column_whole),
+      across.exact_total(exact, width) * (across.inside * down.inside),
+      across.divisor() * down.divisor(),
     )
     the_area_total_is_as_defined(matte, across, down, columns, rows, x, y)
     prove columns.box_in_frame(x).length() == across.end - across.start
@@ -177,18 +256,24 @@ proof fn a_gray_is_near_its_value(
   }
 }
 
-proof fn a_row_is_near_its_values(matte: Matte, columns: Axis, rows: Axis, y: u16) {
-  require columns.frame == matte.width(), y < rows.size
+proof fn a_row_is_near_its_values(
+  matte: Matte,
+  columns: Axis,
+  rows: Axis,
+  points: Points?,
+  y: u16,
+) {
+  require columns.frame == matte.width(), rows.frame == matte.height(), y < rows.size
 
   claim every x in 0..Int(columns.size) {
     matte.is_near_value(
-      gray_under(columns.span(u16(x)), matte.sums_under(rows.span(y)), none),
+      gray_under(columns.span(u16(x)), matte.sums_for(rows.span(y), points), points),
       cut_of(columns),
       cut_of(rows),
       x,
       y,
-      0,
-      255,
+      black_of(points),
+      white_of(points),
     )
   } by {
     a_span_is_as_defined(columns, u16(x))
@@ -196,6 +281,7 @@ proof fn a_row_is_near_its_values(matte: Matte, columns: Axis, rows: Axis, y: u1
       matte,
       columns.span(u16(x)),
       rows.span(y),
+      points,
       cut_of(columns),
       cut_of(rows),
       x,
@@ -227,12 +313,14 @@ proof fn a_flat_box_has_its_gray(
   down: Cut,
   x: Int,
   y: Int,
+  black: u8,
+  white: u8,
 ) {
-  require matte.stands_for(mask, matte.tolerance), gray is 0 | 255
+  require matte.stands_for(mask, matte.tolerance), gray is 0 | 255, black < white
   require across.frame == matte.width(), across.count > 0, across.length > 0
   require down.frame == matte.height(), down.count > 0, down.length > 0
   require is_flat_under(mask, gray, across, down, x, y)
-  require matte.is_near_value(shown, across, down, x, y, 0, 255)
+  require matte.is_near_value(shown, across, down, x, y, black, white)
 
   claim shown == gray
 

@@ -95,8 +95,7 @@ proof fn errors_mostly_cancel(span: Span, values: [Int], count: Int, whole: Whol
   if count > 0 {
     errors_mostly_cancel(span, values, count - 1, whole, most)
     change = span.remainder(count, whole) - span.remainder(count - 1, whole)
-    prove span.shortfall(values, count, whole)
-      == span.shortfall(values, count - 1, whole) + change * values[count - 1]
+    a_shortfall_grows(span, values, count, whole)
     a_product_is_within(change, 2 * values[count - 1] - most, span.divisor(), most)
   }
 }
@@ -115,6 +114,66 @@ pub proof fn a_blend_is_nearly_exact(span: Span, values: [Int], whole: Whole, mo
 
   errors_mostly_cancel(span, values, values.size, whole, most)
   a_remainder_is_small(span, values.size, whole)
+}
+
+// A span of one or two columns has hardly any weights to round.
+pub proof fn a_short_blend_is_nearer(span: Span, values: [Int], whole: Whole, most: Int) {
+  require span.inside > 0, span.stop() <= values.size, span.stop() - span.first() <= 2
+  require every value in values { 0 <= value <= most }
+
+  claim span.shortfall(values, values.size, whole).abs() <= most * span.divisor()
+
+  (first, stop) = (Int(span.first()), Int(span.stop()))
+  only_taps_fall_short(span, values, first, whole)
+  only_taps_fall_short(span, values, values.size, whole)
+  totals_are_level_outside(span, first, whole)
+  prove span.remainder(first, whole) == 0
+  a_remainder_is_small(span, first + 1, whole)
+  a_remainder_is_small(span, stop, whole)
+  a_shortfall_grows(span, values, first + 1, whole)
+  a_shortfall_grows(span, values, stop, whole)
+  two_remainders_are_within(
+    span.remainder(first + 1, whole),
+    span.remainder(stop, whole),
+    values[first],
+    values[stop - 1],
+    span.divisor(),
+    most,
+  )
+}
+
+proof fn two_remainders_are_within(r: Int, s: Int, a: Int, b: Int, divisor: Int, most: Int) {
+  require 0 <= r < divisor, 0 <= s < divisor, 0 <= a <= most, 0 <= b <= most
+
+  claim (r * a + (s - r) * b).abs() <= most * divisor
+}
+
+proof fn a_shortfall_grows(span: Span, values: [Int], count: Int, whole: Whole) {
+  require 0 < count <= values.size
+
+  claim span.shortfall(values, count, whole)
+    == span.shortfall(values, count - 1, whole)
+      + (span.remainder(count, whole) - span.remainder(count - 1, whole)) * values[count - 1]
+}
+
+proof fn only_taps_fall_short(span: Span, values: [Int], count: Int, whole: Whole) {
+  require 0 <= count <= values.size
+
+  claim if count <= span.first() { span.shortfall(values, count, whole) == 0 }
+  claim if count >= span.stop() {
+    span.shortfall(values, count, whole) == span.shortfall(values, span.stop(), whole)
+  }
+
+  if count > 0 {
+    only_taps_fall_short(span, values, count - 1, whole)
+    a_shortfall_grows(span, values, count, whole)
+    totals_are_level_outside(span, count, whole)
+    totals_are_level_outside(span, count - 1, whole)
+    if count <= span.first() or count > span.stop() {
+      prove span.covered(count) == span.covered(count - 1)
+      prove span.remainder(count, whole) == span.remainder(count - 1, whole)
+    }
+  }
 }
 
 // If two lists are nearly in proportion, so are their exact totals.
