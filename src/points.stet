@@ -68,14 +68,7 @@ pub proof fn a_stretch_is_nearly_exact(
     max(top * denominator - (1 << 32) * (points.black * denominator), 0),
     (1 << 32) * (gap * denominator),
   )
-  prove ((1 << 56) * above - (1 << 24) * (kept * denominator)).abs()
-    <= (error + (1 << 24)) * denominator
-  prove error >= 0
-  prove (error + (1 << 24)) * denominator <= (error + (1 << 24)) * (gap * denominator)
   lost = (255 << 24) - points.gain * gap
   prove 0 <= lost <= 255
   prove 0 <= kept * denominator <= (1 << 32) * (gap * denominator)
-  prove 0 <= lost * (kept * denominator) <= (255 << 32) * (gap * denominator)
-  prove points.stretched(total) * (gap * denominator)
-    == (255 << 24) * (kept * denominator) - lost * (kept * denominator)
 }

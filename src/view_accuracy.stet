@@ -123,18 +123,11 @@ proof fn two_errors_add_up(
     <= blend_error(points) * (divisor_x * divisor_y)
 
   a_product_is_within(
-    column_whole * inside_x * middle - blend * divisor_x,
-    divisor_y,
-    32_768 * (solid_sum * divisor_x),
-    divisor_y,
-  )
-  a_product_is_within(
     row_whole * inside_y * total - divisor_y * middle,
     inside_x,
     length_x * (row_error(points) * divisor_y),
     inside_x,
   )
-  mul_monotonic(inside_x * length_x, divisor_x, row_error(points) * divisor_y)
 }
 
 spec fn black_of(points: Points?) -> u8 { points?.black else 0 }
@@ -161,18 +154,17 @@ proof fn a_blend_rounds_near_its_value(
   )
 
   shown = gray_of(blend, points)
-  prove 0 <= shown <= 255
   if points is some(given) {
     divisor = (Int(given.white) - given.black) * denominator
     above = min(max(numerator - given.black * denominator, 0), divisor)
-    prove divisor > 0
     a_stretch_is_nearly_exact(given, blend, numerator, denominator, blend_error(points))
+
+    // The points have stretched the error, and it's still under half a level.
     prove ((255 << 56) * above - given.stretched(blend) * divisor).abs() < (1 << 55) * divisor
     a_product_is_within((1 << 56) * shown - given.stretched(blend), divisor, 1 << 55, divisor)
     prove (shown - 1) * divisor < 255 * above < (shown + 1) * divisor
   } else {
     a_product_is_within((1 << 56) * shown - blend, denominator, 1 << 55, denominator)
-    prove (shown - 1) * denominator < numerator < (shown + 1) * denominator
   }
 }
 

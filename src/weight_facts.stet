@@ -127,9 +127,6 @@ pub proof fn a_short_blend_is_nearer(span: Span, values: [Int], whole: Whole, mo
   only_taps_fall_short(span, values, first, whole)
   only_taps_fall_short(span, values, values.size, whole)
   totals_are_level_outside(span, first, whole)
-  prove span.remainder(first, whole) == 0
-  a_remainder_is_small(span, first + 1, whole)
-  a_remainder_is_small(span, stop, whole)
   a_shortfall_grows(span, values, first + 1, whole)
   a_shortfall_grows(span, values, stop, whole)
   two_remainders_are_within(
@@ -167,11 +164,8 @@ proof fn only_taps_fall_short(span: Span, values: [Int], count: Int, whole: Whol
   if count > 0 {
     only_taps_fall_short(span, values, count - 1, whole)
     a_shortfall_grows(span, values, count, whole)
-    totals_are_level_outside(span, count, whole)
-    totals_are_level_outside(span, count - 1, whole)
     if count <= span.first() or count > span.stop() {
       prove span.covered(count) == span.covered(count - 1)
-      prove span.remainder(count, whole) == span.remainder(count - 1, whole)
     }
   }
 }
