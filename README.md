@@ -41,7 +41,7 @@ fn main() {
 | `render()` | Renders all of them, as a `Mask`. |
 | `render_unpatched_row(y, edit row)`, `stretch_count()`, `patched_pixel_count()` | Show how much the outlines do by themselves. |
 | `bounds(level)` | Returns the smallest rectangle of whole pixels that holds every pixel shown above a gray level, or none. Patches count. |
-| `view(window, width, height)` | Returns a `View` of any part of the matte at any size, or fails with a `ViewError`. Add `mirror: true`, `flip: true` or both to reverse it. |
+| `view(window, width, height)` | Returns a `View` of any part of the matte at any size, or fails with a `ViewError`. Add `mirror: true`, `flip: true` or both to reverse it, and `black_point`, `white_point` or both to mend its edge. |
 | `whole_frame()`, a `Bounds`' `window()` | Return a `Window` for a view. |
 | A view's `width()`, `height()`, `render_row(y, edit row)` and `render()` | Work as a matte's do. |
 
@@ -74,7 +74,22 @@ Matte pixel (x, y) is the square from (x, y) to (x + 1, y + 1), with the gray th
    which it's narrower.
 3. Its *value* is the average gray, by area, over the part of the box that's within the frame, times
    the share of the footprint that's within the frame. With no such share, it's 0.
-4. The view shows that value, rounded either up or down. A whole number is shown exactly.
+4. The black and white points give it a new value. One at or below the black point becomes 0, one at
+   or above the white point becomes 255, and one between becomes
+   (value - black) × 255 / (white - black).
+5. The view shows that value, rounded either up or down. A whole number is shown exactly.
+
+Each point is a gray level. If left out, the black point is 0 and the white point is 255, which
+change nothing. Raising the black point chokes the edge, lowering the white point spreads it, and
+bringing them together hardens it. A black point that isn't below the white point is refused.
+
+```
+choked = stored.view(window, 1920, 1080, black_point: 64)
+from_video = stored.view(window, 1920, 1080, black_point: 16, white_point: 235)
+```
+
+The points belong to the view alone, and don't change the matte or its bounds. They act on the value
+before it's rounded, so hardening a soft edge doesn't band it.
 
 A view borrows its matte, and any number can share one. `render_row` works in the view's own
 buffers, so keep the view in a `var`, and make one for each thread. A view's memory grows only with
@@ -82,21 +97,23 @@ its width and the matte's, and is under 10 MB at the most.
 
 `stet build demo/views.stet -o tmp/views && tmp/views` prints these times, for the scenes below on
 one x86-64 core with AVX-512. Each is for making a view of the whole frame and rendering every row,
-apart from the last column, which is for `bounds`.
+apart from the last column, which is for `bounds`. The points are 16 and 235. These are the best of
+ten runs on a shared machine, where other work can nearly double them.
 
 ```
-     scene  3840 by 2160  1280 by 720   bounds
- presenter       1.28 ms      0.40 ms  0.06 ms
- defocused       3.38 ms      0.63 ms  0.06 ms
-  hard_cut       1.14 ms      0.38 ms  0.06 ms
- noisy_key       1.33 ms      0.40 ms  0.06 ms
-loose_hair       1.73 ms      0.45 ms  0.07 ms
-     glass       1.59 ms      0.46 ms  0.06 ms
-     smoke       3.69 ms      0.89 ms  0.07 ms
+     scene  3840 by 2160  with points  1280 by 720  with points   bounds
+ presenter       2.35 ms      2.50 ms      0.67 ms      0.73 ms  0.11 ms
+ defocused       6.81 ms      7.41 ms      1.15 ms      1.27 ms  0.11 ms
+  hard_cut       2.02 ms      2.11 ms      0.76 ms      0.69 ms  0.11 ms
+ noisy_key       2.41 ms      2.48 ms      0.69 ms      0.72 ms  0.11 ms
+loose_hair       2.97 ms      3.19 ms      0.81 ms      0.85 ms  0.12 ms
+     glass       2.79 ms      2.97 ms      0.78 ms      0.83 ms  0.11 ms
+     smoke       6.79 ms      7.69 ms      1.54 ms      1.71 ms  0.11 ms
 ```
 
-They're quick because most of a matte is flat. A frame of noise takes up to about 30 ms at 3840 by
-2160.
+They're quick because most of a matte is flat. A frame of noise takes about 45 ms at 3840 by 2160,
+or 60 ms with points. Where a box is over two of the matte's rows, points need finer sums, so the
+presenter at 640 by 360 takes 1.8 ms with them and 0.4 ms without.
 
 ## Size and speed
 
@@ -161,7 +178,7 @@ grainy glass takes about 0.2 s, and a frame of noise about 1 s.
 | Draw the outlines in strips, and pack the rows | outline, softness, raster, packed_rows |
 | Store each stretch as a step from the last | outline_coding, range_coder |
 | Round and store the pixels that are still wrong | rounding, patch_coding, patch_writer, block_reader, patch_model, patch_repeats, patches |
-| Scale the rows for a view, and find the subject | view, axis, scaling, bounds |
+| Scale the rows for a view, give it its points, and find the subject | view, axis, scaling, points, bounds |
 | Only for proofs: a view's exact values, and why it's near them | view_value, view_accuracy, weight_facts |
 | Only for proofs: what a stream means, and why it's read back | range_reading, outline_reading, patch_reading, repeat_reading, patch_needs, round_trip |
 
@@ -186,11 +203,14 @@ takes.
   that has more than `max_pixels`.
 - A scanline depends only on the matte and its row number, and not on what the buffer held or which
   rows came before. Rendering one never allocates, and `render` gives the same pixels.
-- A view is refused exactly when its window or a side is out of range. Otherwise it has the size
-  that you asked for, and each of its pixels is less than one gray level from its value.
-- Mirroring and flipping give exactly the same pixels in reverse order.
+- A view is refused exactly when its window or a side is out of range, or its black point isn't
+  below its white point. Otherwise it has the size that you asked for, and each of its pixels is
+  less than one gray level from its value, after the points. So with any points, a value of 255
+  stays solid and a value of 0 stays clear.
+- Mirroring and flipping give exactly the same pixels in reverse order, with any points.
 - Where a footprint is within the frame, and the mask that you encoded is solid throughout the
   frame's part of the box, the view is solid. Where that part is all clear, so is the view.
+  That's with any points too.
 - A view's scanline doesn't depend on what the buffer held or which rows came before. Rendering one
   never allocates, and `render` gives the same pixels. Making and rendering a view never panic and
   always end, if you ask for a row that's there and pass a buffer of the view's width.
@@ -219,6 +239,8 @@ that the outlines are good ones, that any are kept, or that `encode` gets as far
   format, some of them exactly at its limits. Never rewrite them.
 - That the package writes the same bytes and shows the same pixels as the version in test/plain,
   which shares only the type `Mask` with it.
+- That a view with no points, or with 0 and 255, rounds each value the way that it did before there
+  were points.
 - That a view's error names the right fault, and that `whole_frame` and `window` give the right
   windows. A view's time and memory were measured by hand, and no test holds them.
 - That the answers are the same on 1, 2, 3, 4 and 16 cores.
