@@ -98,7 +98,8 @@ its width and the matte's, and is under 10 MB at the most.
 `stet build demo/views.stet -o tmp/views && tmp/views` prints these times, for the scenes below on
 one x86-64 core with AVX-512. Each is for making a view of the whole frame and rendering every row,
 apart from the last column, which is for `bounds`. The points are 16 and 235. These are the best of
-ten runs on a shared machine, where other work can nearly double them.
+ten runs on a shared machine, where other work can nearly double them. It's slower than the one that
+the next section's times are from.
 
 ```
      scene  3840 by 2160  with points  1280 by 720  with points   bounds

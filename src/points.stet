@@ -42,7 +42,7 @@ inline fn Points.stretch(self, total: u64) -> u64 {
 }
 
 // Say that a total is within `error` of the value `numerator` / `denominator`. Its stretch is then
-// within the error times the gain, and a little for the stretch's own rounding, of the new value.
+// within 255 times the error, and a little for the stretch's own rounding, of the new value.
 pub proof fn a_stretch_is_nearly_exact(
   points: Points,
   total: Int,
