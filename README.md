@@ -189,37 +189,49 @@ steps, which is easier to read first. A change to what the package stores or sho
 ## What's proved, checked and tested
 
 **Proved.** The claims are in matte.stet, src/view.stet and src/bounds.stet. They assume that memory
-doesn't run out, and that parallel work gives a plain loop's result. None says how long a call
-takes.
-- Whenever `encode` returns a file, `decode` accepts it, with any `max_pixels` that has room for the
-  mask. The matte has the mask's size and your tolerance. Every solid or clear pixel is exact, and
-  every other is within the tolerance. The proof doesn't rely on the check below.
-- In that matte, a pixel that the outlines draw well enough is left as they draw it, and the number
-  of patched pixels is exactly the number that they don't.
-- That file takes 4,096 bytes or fewer, or else at most a quarter more than the package's own writer
-  takes for patches alone.
-- `decode` never panics and always ends, whatever bytes it's given. So does rendering any matte that
-  it accepted, if you ask for a row that's there and pass a buffer of the matte's width.
-- `decode` refuses a file whose checksum is wrong, as it is if any one byte has changed, and a matte
-  that has more than `max_pixels`.
-- A scanline depends only on the matte and its row number, and not on what the buffer held or which
-  rows came before. Rendering one never allocates, and `render` gives the same pixels.
-- A view is refused exactly when its window or a side is out of range, or its black point isn't
-  below its white point. Otherwise it has the size that you asked for, and each of its pixels is
-  less than one gray level from its value, after the points. So with any points, a value of 255
-  stays solid and a value of 0 stays clear.
-- Mirroring and flipping give exactly the same pixels in reverse order, with any points.
-- Where a footprint is within the frame, and the mask that you encoded is solid throughout the
-  frame's part of the box, the view is solid. Where that part is all clear, so is the view.
-  That's with any points too.
-- A view's scanline doesn't depend on what the buffer held or which rows came before. Rendering one
-  never allocates, and `render` gives the same pixels. Making and rendering a view never panic and
-  always end, if you ask for a row that's there and pass a buffer of the view's width.
-- `bounds` returns the smallest rectangle that holds every pixel shown above the level, and none
-  only if there's no such pixel. It never panics and always ends.
+doesn't run out, that the caller's task isn't canceled, and that work on several cores gives the
+same result as on one. None says how much time or memory a call takes.
 
-The first three hold whatever outlines are fitted, and whatever is drawn for them. So they don't say
-that the outlines are good ones, that any are kept, or that `encode` gets as far as writing them.
+*Storing a mask.* These hold whenever `encode` returns a file. That it always does, and that it
+keeps any good outlines, is only tested.
+- `decode` accepts the file, with any `max_pixels` that has room for the mask. The matte has the
+  mask's size and your tolerance. Every solid or clear pixel is exact, and every other is within the
+  tolerance.
+- A pixel that the outlines draw well enough is left as they draw it, and `patched_pixel_count` is
+  exactly the number that they don't.
+- The file takes 4,096 bytes or fewer, or else at most a quarter more than this package would write
+  for patches alone.
+
+*Opening a file*
+- `decode` never panics and always ends, whatever bytes it's given.
+- It refuses a file whose checksum is wrong, as it is if any one byte has changed.
+- It refuses a matte that has more than `max_pixels`.
+
+*Rendering a matte or a view*
+- Rendering never panics and always ends, if you ask for a row that's there and pass a buffer of the
+  right width.
+- A scanline doesn't depend on what the buffer held or which rows came before, and `render` gives
+  the same pixels.
+- `render_row` never allocates. The compiler checks that in this package's own build, but not in
+  your program's or in JavaScript.
+
+*Views and bounds*
+- `view` and `bounds` never panic and always end.
+- A view is refused exactly when its window or a side is out of range, or its black point isn't
+  below its white point. Otherwise it has the size that you asked for.
+- Each of its pixels is less than one gray level from the value that "Views" defines, after the
+  points. So with any points, a value of 255 stays solid and a value of 0 stays clear.
+- Mirroring and flipping give exactly the same pixels in reverse order, with any points.
+- Scaling makes no pinholes or haze, with any points. A view's pixel is solid if the mask that you
+  encoded is all solid under its box, and clear if it's all clear there. That's for a pixel whose
+  footprint is within the frame.
+- `bounds` returns the smallest rectangle that holds every pixel shown above the level, and none
+  only if there's no such pixel.
+
+Values and bounds come from the stored matte, whose grays may differ from your mask's by the
+tolerance. The points stretch that difference. So if a mask's ground is 16 and you store it at a
+tolerance of 4, it can take a black point of 20 to clear it, and a white point of 231 to make its
+235 solid.
 
 **Checked on every call**
 - `encode` holds its outlines to the limits that `decode` has, and panics if they're beyond them.
@@ -232,8 +244,8 @@ that the outlines are good ones, that any are kept, or that `encode` gets as far
 - That tracing, fitting and choosing the outlines ends, doesn't panic and stays within the format's
   limits. Writing the file after that is proved to end with no panic.
 - That a clean cutout's file is small, and that its edges need next to no patches, even beside
-  grain. NOTES.md lists the masks for which that isn't so. No real studio's masks were at hand, so
-  all the scenes are made up.
+  grain. NOTES.md and REVIEWS.md list masks for which that isn't so. No real studio's masks were at
+  hand, so all the scenes are made up.
 - That `decode` refuses a matte with more than `max_pixels` before it spends memory on it.
 - That the renderer draws what the outline model describes, and that no outline is inside out.
 - That a stored file goes on giving the same pixels. test/golden has 15 files in version 1 of the
@@ -248,5 +260,5 @@ that the outlines are good ones, that any are kept, or that `encode` gets as far
 - That a file that's cut short is refused. Damage that leaves a valid checksum may be accepted, and
   show other pixels.
 
-`stet add` reports about 190 unproved guards and 4 loops, since it doesn't use the claims to count
+`stet add` reports about 200 unproved guards and 4 loops, since it doesn't use the claims to count
 them. None of those can make `decode`, `bounds`, a view or rendering panic or hang.
