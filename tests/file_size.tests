@@ -1,11 +1,11 @@
 // How large a file may be, when its mask has grain.
 
-import matte { Mask, Matte }
+import matte { Mask }
 import random
 import /demo/scenes { Scene }
 import /test/plain/compare { picture_of }
 import /test/plain/plain
-import ./grainy_masks { Grain, Sample }
+import ./grainy_masks { Grain, Sample, patched_left_of }
 
 table most_bytes(sample: Sample) -> Int {
   :glass          => 4096
@@ -51,18 +51,6 @@ test "no grain makes a file over a quarter larger than patches alone, unless it'
   file = matte.encode(mask, tolerance)
   expect file.size <= max(plain.patches_alone(mask, tolerance).size * 5 / 4, 4096)
   expect file == plain.encode(mask, tolerance)
-}
-
-fn patched_left_of(stored: Matte, column: Size) -> Int {
-  picture = picture_of(stored)
-  var count = 0
-  for y in 0..stored.height() {
-    for x in 0..column {
-      count += Int(picture.shown.at(x, y) != picture.unpatched.at(x, y))
-    }
-  }
-
-  count
 }
 
 test "a clean disk beside grainy glass keeps its outline" {

@@ -1,7 +1,8 @@
 // Made-up masks with grain in them, for the tests of how large a file may be.
 
-import matte { Mask }
+import matte { Mask, Matte }
 import random
+import /test/plain/compare { picture_of }
 
 pub table Sample | width: u16 | height: u16 | tolerance: u8 {
   glass          | 1920       | 1080        | 4
@@ -13,10 +14,8 @@ pub table Sample | width: u16 | height: u16 | tolerance: u8 {
 }
 
 pub fn Sample.mask(self) -> Mask {
-  var chance = 1
-  Mask.filled_by(@width, @height, (x, y) => {
-    chance = chance * 48_271 % 2_147_483_647
-    level = match self {
+  rounded_mask(@width, @height, (x, y, chance) => {
+    match self {
       :glass => glass_level(x, y, chance)
       :clean_disk => disk_level(x, y)
       :disk_and_glass => disk_level(x, y) + glass_level(x, y, chance)
@@ -24,16 +23,24 @@ pub fn Sample.mask(self) -> Mask {
       :dithered_ramp => if chance % 256 < x { 255.0 } else { 0.0 }
       :noise => F64(chance % 256)
     }
-
-    u8((level + 0.5).to_int_clamped(0, 255))
   })
 }
 
-fn glass_level(x: Int, y: Int, chance: Int) -> F64 {
-  F64(122 + chance % 9) * cover(x - 1400, y - 540)
+// Asks for the level at each x and y, with a new random number each time, and rounds it.
+pub fn rounded_mask(width: u16, height: u16, level_at: fn(Int, Int, Int) -> F64) -> Mask {
+  var chance = 1
+  Mask.filled_by(width, height, (x, y) => {
+    chance = chance * 48_271 % 2_147_483_647
+    u8((level_at(x, y, chance) + 0.5).to_int_clamped(0, 255))
+  })
 }
 
-fn disk_level(x: Int, y: Int) -> F64 { 255.0 * cover(x - 480, y - 540) }
+// A disk of glass with nine grays, from `darkest` up.
+pub fn glass_level(x: Int, y: Int, chance: Int, darkest: Int = 122) -> F64 {
+  F64(darkest + chance % 9) * cover(x - 1400, y - 540)
+}
+
+pub fn disk_level(x: Int, y: Int) -> F64 { 255.0 * cover(x - 480, y - 540) }
 
 // How much a disk covers of the pixel that's this far from its center.
 fn cover(across: Int, down: Int) -> F64 {
@@ -63,3 +70,15 @@ pub fn Grain.mask(self, edit rng: random.Rng, side: u16) -> Mask {
 
 const scattered_order = [[0, 8, 2, 10], [12, 4, 14, 6], [3, 11, 1, 9], [15, 7, 13, 5]]
 const clustered_order = [[12, 5, 6, 13], [4, 0, 1, 7], [11, 3, 2, 8], [15, 10, 9, 14]]
+
+pub fn patched_left_of(stored: Matte, column: Size) -> Int {
+  picture = picture_of(stored)
+  var count = 0
+  for y in 0..stored.height() {
+    for x in 0..column {
+      count += Int(picture.shown.at(x, y) != picture.unpatched.at(x, y))
+    }
+  }
+
+  count
+}
