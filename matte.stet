@@ -3,10 +3,11 @@
 // A file has these parts. Its numbers are little-endian.
 //
 //   4 bytes   "SMAT"
-//   1 byte    the format's version, which is 1
+//   1 byte    the format's version, which is 1 or 2
 //   2 bytes   the width
 //   2 bytes   the height
 //   1 byte    the tolerance
+//   1 byte    only in version 2, the anchor of src/rounding.stet, which is 0 in version 1
 //   the body  one range-coded stream, of src/outline_coding.stet and then src/patch_coding.stet
 //   4 bytes   the CRC-32 of all that
 
@@ -33,15 +34,23 @@ import ./src/patches { Patches, block_size, covered }
 import ./src/points { Points, a_stretch_is_nearly_exact, gray_of }
 import ./src/range_coder { Decoder, Encoder, Malformed }
 import ./src/raster { Plan, Raster }
+import ./src/rounding { Rounding }
 import ./src/scaling {
   Columns, add_fine_row, add_row, coarsen, fine_whole, as_numbers, column_whole, gray_under,
   row_whole, solid_sum,
 }
 
 const magic = "SMAT"
-const version: u8 = 1
-const header_size = 10
 const checksum_size = 4
+
+// A file stays in version 1 if it can, so that older programs open it too.
+fn version_for(rounding: Rounding) -> u8 {
+  if rounding.anchor == 0 { 1 } else { 2 }
+}
+
+fn header_size(version: u8) -> Size {
+  if version == 1 { 10 } else { 11 }
+}
 
 // A file of up to this many bytes is small enough, whatever patches alone would take.
 const small_file_size = 4096
@@ -63,7 +72,7 @@ DecodeError is Shown {
   fn text(self) -> Text {
     match self {
       :not_a_matte => "this isn't a stored matte"
-      :unknown_version(found) => "the matte is in version {found} of the format, and not {version}"
+      :unknown_version(found) => "the matte is in version {found} of the format, and not 1 or 2"
       :damaged => "the matte is damaged or incomplete"
       :too_many_pixels(count) => "the matte has {count} pixels, which is more than max_pixels"
     }
@@ -76,7 +85,7 @@ DecodeError is Shown {
 pub fn encode(mask: Mask, tolerance: u8) -> List<u8> {
   claim reads_back(result, mask, tolerance)
   claim decode(result, mask.pixels.size).stands_for(mask, tolerance)
-  claim if write_file(mask, [], tolerance) returns patches_alone {
+  claim if write_file(mask, [], Rounding { tolerance }) returns patches_alone {
     result.size <= 4096 or 4 * result.size <= 5 * patches_alone.size
   }
 
@@ -140,14 +149,15 @@ spec fn will_do(original: u8, shown: u8, tolerance: u8) -> Bool {
 
 // Leaves out more and more outlines, finest grain first, until the file is small enough.
 fn choose_file(mask: Mask, tolerance: u8) -> List<u8> fails Malformed {
-  outlined = write_file(mask, fit_outlines(mask, tolerance), tolerance)
+  rounding = Rounding { tolerance }
+  outlined = write_file(mask, fit_outlines(mask, tolerance), rounding)
   if outlined.size <= small_file_size { return outlined }
-  if patches_alone_reach((outlined.size * 4).ceil_div(5), mask, tolerance) { return outlined }
+  if patches_alone_reach((outlined.size * 4).ceil_div(5), mask, rounding) { return outlined }
 
-  patches_alone = write_file(mask, [], tolerance)
+  patches_alone = write_file(mask, [], rounding)
   most_bytes = max(patches_alone.size * 5 / 4, small_file_size)
   for depth in clean_depths {
-    file = write_file(mask, fit_clean_outlines(mask, tolerance, depth), tolerance)
+    file = write_file(mask, fit_clean_outlines(mask, tolerance, depth), rounding)
     if file.size <= most_bytes { return file }
   }
 
@@ -156,42 +166,47 @@ fn choose_file(mask: Mask, tolerance: u8) -> List<u8> fails Malformed {
 
 // Whether a file with no outlines takes at least `size` bytes. Writing all of it to find out would
 // take a large cutout many times as long as its outlines do.
-fn patches_alone_reach(size: Int, mask: Mask, tolerance: u8) -> Bool fails Malformed {
-  claim if succeeds and result { write_file(mask, [], tolerance).size >= size }
+fn patches_alone_reach(size: Int, mask: Mask, rounding: Rounding) -> Bool fails Malformed {
+  claim if succeeds and result { write_file(mask, [], rounding).size >= size }
 
   var encoder = Encoder()
   write_outlines(edit encoder, [], mask.width, mask.height)
   blank = Raster(mask.width, mask.height, [])
-  patches_reach(size - header_size - checksum_size, encoder, mask, blank, tolerance)
+  body_size = size - header_size(version_for(rounding)) - checksum_size
+  patches_reach(body_size, encoder, mask, blank, rounding)
 }
 
 // The promises hold for any outlines at all. It fails if they're beyond the format's limits.
-fn write_file(mask: Mask, outlines: [Outline], tolerance: u8) -> List<u8> fails Malformed {
+fn write_file(mask: Mask, outlines: [Outline], rounding: Rounding) -> List<u8> fails Malformed {
   claim never panics
   claim terminates
   claim if outlines.is_empty() { succeeds }
-  claim if succeeds { decode(result, mask.pixels.size).stands_for(mask, tolerance) }
+  claim if succeeds {
+    decode(result, mask.pixels.size).stands_for(mask, rounding.tolerance)
+  }
 
   var encoder = Encoder()
   write_outlines(edit encoder, outlines, mask.width, mask.height)
   raster = Raster(mask.width, mask.height, outlines)
-  write_patches(edit encoder, mask, raster, tolerance)
+  write_patches(edit encoder, mask, raster, rounding)
   body = encoder.finish()
-  file = wrap(body, mask.width, mask.height, tolerance)
-  proof a_file_is_read_back(file, body, mask, outlines, raster, tolerance)
+  file = wrap(body, mask.width, mask.height, rounding)
+  proof a_file_is_read_back(file, body, mask, outlines, raster, rounding)
   file
 }
 
 // Puts the header before a body, and the checksum after it.
-fn wrap(body: [u8], width: u16, height: u16, tolerance: u8) -> List<u8> {
+fn wrap(body: [u8], width: u16, height: u16, rounding: Rounding) -> List<u8> {
   claim never panics
-  claim wraps(result, body, width, height, tolerance)
+  claim wraps(result, body, width, height, rounding)
 
+  version = version_for(rounding)
   var file = copy magic.bytes
   file.push(version)
   file.put_le16(width)
   file.put_le16(height)
-  file.push(tolerance)
+  file.push(rounding.tolerance)
+  if version == 2 { file.push(rounding.anchor) }
   file.extend(body)
   file.put_le32(crc.crc32(0, file))
   file
@@ -225,20 +240,23 @@ pub fn decode(file: [u8], max_pixels: Size = system.default_decode_limit) -> Mat
   }
 
   if not file.starts_with(magic) { fail :not_a_matte }
-  if file.size < header_size + checksum_size { fail :damaged }
-  if file[4] != version { fail :unknown_version(file[4]) }
-  body_end = file.size - checksum_size
+  if file.size < header_size(1) + checksum_size { fail :damaged }
+  version = file[4]
+  if version is not 1 | 2 { fail :unknown_version(version) }
+  (body_start, body_end) = (header_size(version), file.size - checksum_size)
+  if body_end < body_start { fail :damaged }
   if crc.crc32(0, file[..body_end]) != file.load_le32(body_end) { fail :damaged }
 
-  (width, height, tolerance) = (file.load_le16(5), file.load_le16(7), file[9])
+  (width, height) = (file.load_le16(5), file.load_le16(7))
+  rounding = Rounding { tolerance: file[9], anchor: if version == 2 { file[10] } else { 0 } }
   pixel_count = Int(width) * Int(height)
   if pixel_count > max_pixels { fail :too_many_pixels(pixel_count) }
-  read_body(file[header_size..body_end], width, height, tolerance) catch _ { fail :damaged }
+  read_body(file[body_start..body_end], width, height, rounding) catch _ { fail :damaged }
 }
 
 // Whether a file ends with the checksum of the rest.
 pub spec fn is_sealed(file: [u8]) -> Bool {
-  file.size >= header_size + checksum_size
+  file.size >= header_size(1) + checksum_size
     and crc.crc32_of(0, file[..file.size - 4]) == little_endian(file[file.size - 4..])
 }
 
@@ -253,12 +271,12 @@ pub proof fn a_changed_byte_is_refused(file: [u8], damaged: [u8], at: Int, byte:
   if at < body_end { crc.crc32_shows_change(0, file[..body_end], at, byte) }
 }
 
-fn read_body(body: [u8], width: u16, height: u16, tolerance: u8) -> Matte fails Malformed {
+fn read_body(body: [u8], width: u16, height: u16, rounding: Rounding) -> Matte fails Malformed {
   var decoder = Decoder(body)
   plan = Plan(width, height, read_outlines(edit decoder, width, height))
-  (raster, patches) = read_patches(edit decoder, plan, tolerance)
+  (raster, patches) = read_patches(edit decoder, plan, rounding)
   if not decoder.is_at_end() { fail Malformed {} }
-  Matte { raster, patches, tolerance }
+  Matte { raster, patches, tolerance: rounding.tolerance }
 }
 
 pub fn Matte.width(self) -> Size { @raster.width }

@@ -4,10 +4,14 @@ import ./test/plain/compare { agrees_with_plain, picture_of }
 import ./test/plain/outline_fit as plain_fit
 import ./test/plain/plain
 
-// The spec's three promises, in its own words and with none of the package's helpers. The plain
-// version has to give the same answers too.
+// The plain version has to give the same answers too.
 fn expect_promises(mask: Mask, tolerance: u8) {
-  matte = decode(encode(mask, tolerance))
+  expect_promises_of(decode(encode(mask, tolerance)), mask, tolerance)
+  expect agrees_with_plain(mask, tolerance)
+}
+
+// The spec's three promises, in its own words and with none of the package's helpers.
+fn expect_promises_of(matte: Matte, mask: Mask, tolerance: u8) {
   expect matte.width() == mask.width and matte.height() == mask.height
   expect matte.tolerance == tolerance
 
@@ -24,7 +28,6 @@ fn expect_promises(mask: Mask, tolerance: u8) {
 
   // Each broken pixel was mended, so if the counts agree, no other pixel has a patch.
   expect matte.patched_pixel_count() == broken
-  expect agrees_with_plain(mask, tolerance)
 }
 
 // Disks of any softness and strength, which overlap each other and the frame, and some specks.
@@ -55,6 +58,14 @@ test "the promises hold for every scene" {
 
 test "the promises hold for overlapping shapes" (seed: u32, tolerance: u8) {
   expect_promises(random_mask(seed), tolerance)
+}
+
+test "the promises hold with any anchor" (seed: u32, rounding: Rounding) {
+  (mask, Rounding { tolerance, anchor }) = (random_mask(seed), rounding)
+  file = write_file(mask, fit_outlines(mask, tolerance), rounding)
+  expect_promises_of(decode(file), mask, tolerance)
+  expect file == plain.write_file(mask, plain_fit.fit_outlines(mask, tolerance), tolerance, anchor)
+  expect picture_of(decode(file)) == plain.decode(file)
 }
 
 type Side = u16 where it <= 12
@@ -136,7 +147,7 @@ test "noise and a checkerboard with all their outlines are the plain version's" 
     (Mask.filled_by(301, 301, (x, y) => u8((x + y) % 2 * 255)), u8(8)),
   )
 
-  file = write_file(mask, fit_outlines(mask, tolerance), tolerance)
+  file = write_file(mask, fit_outlines(mask, tolerance), Rounding { tolerance })
   expect file == plain.write_file(mask, plain_fit.fit_outlines(mask, tolerance), tolerance)
   expect picture_of(decode(file)) == plain.decode(file) and decode(file).render() == mask
 }
@@ -157,11 +168,13 @@ test "even a small presenter takes under a hundredth of its mask" {
 }
 
 // Its claim would let it always say no, and then outlines that fit the bound would be left out.
-test "the size of patches alone is judged to the byte" (seed: u32, tolerance: u8) {
+test "the size of patches alone is judged to the byte" (seed: u32, tolerance: u8, gray: u8) {
   mask = random_mask(seed)
-  size = plain.patches_alone(mask, tolerance).size
-  expect patches_alone_reach(size, mask, tolerance)
-  expect not patches_alone_reach(size + 1, mask, tolerance)
+  for anchor in [0, gray] {
+    size = plain.patches_alone(mask, tolerance, anchor).size
+    expect patches_alone_reach(size, mask, Rounding { tolerance, anchor })
+    expect not patches_alone_reach(size + 1, mask, Rounding { tolerance, anchor })
+  }
 }
 
 test "the final check notices a pinhole, a pixel that's too far off and a wrong size" {
@@ -176,7 +189,8 @@ test "the final check notices a pinhole, a pixel that's too far off and a wrong 
 test "a refusal says why" {
   file = encode(Mask.filled_by(20, 10, (x, _) => u8(13 * x)), 4)
   expect decode("P5 20 10 255") fails :not_a_matte
-  expect decode(concat([file[..4], [2], file[5..]])) fails :unknown_version(2)
+  expect decode(concat([file[..4], [3], file[5..]])) fails :unknown_version(3)
+  expect decode(concat([file[..4], [0], file[5..]])) fails :unknown_version(0)
   expect decode(file, max_pixels: 199) fails :too_many_pixels(200)
   expect decode(file, max_pixels: 200) succeeds
   expect decode(with_checksum(file)) fails :damaged
@@ -191,6 +205,11 @@ test "a matte that's too large is refused before its body is read" {
 
 test "a file that's cut short is refused even if its checksum is right" {
   file = encode(each(Scene.presenter, :loose_hair).mask(45), 8)
+  for at in 5..file.size - checksum_size { expect decode(with_checksum(file[..at])) fails :damaged }
+}
+
+test "so is one in version 2, whose header is longer" {
+  file = write_file(Scene.glass.mask(18), [], Rounding { tolerance: 8, anchor: 5 })
   for at in 5..file.size - checksum_size { expect decode(with_checksum(file[..at])) fails :damaged }
 }
 

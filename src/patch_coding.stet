@@ -16,13 +16,13 @@ import ./patch_model {
 import ./patches { Patch, Patches, Pixels, block_size, covered, most_blocks }
 import ./range_coder { Decoder, Encoder, Malformed }
 import ./raster { Plan, Raster, a_plan_draws_one_picture, slab_height }
-import ./rounding { from_level, is_faithful, patch_level, to_level }
+import ./rounding { Rounding, from_level, is_faithful, patch_level, to_level }
 
 // Draws the outlines and reads their patches. Patches can only be read in order, on one core, so
 // the others draw the next slab meanwhile.
-pub fn read_patches(edit decoder: Decoder, plan: Plan, tolerance: u8) -> (Raster, Patches) {
+pub fn read_patches(edit decoder: Decoder, plan: Plan, rounding: Rounding) -> (Raster, Patches) {
   spec whole = plan.raster()
-  spec outcome = plain_patches(old decoder, whole, tolerance)
+  spec outcome = plain_patches(old decoder, whole, rounding)
 
   claim never panics
   claim terminates
@@ -35,7 +35,7 @@ pub fn read_patches(edit decoder: Decoder, plan: Plan, tolerance: u8) -> (Raster
 
   var raster = plan.blank()
   var reader = Reader {
-    model: Model(tolerance),
+    model: Model(rounding),
     lines: Lines(raster.width),
     patches: Patches(raster.width, raster.height),
   }

@@ -8,7 +8,7 @@ import ./mask { clear }
 import ./patches { Patch, block_size, most_blocks }
 import ./range_coder { Decoder, NumberOdds, Odds }
 import ./raster { Raster }
-import ./rounding { from_level, to_level, top_level }
+import ./rounding { Rounding, from_level, to_level, top_level, widest_step }
 
 // What a patch has added to a pixel, which is 0 just if there's none.
 pub type Correction = Int where -255 <= it <= 255
@@ -39,20 +39,19 @@ pub type Model {
   pub readonly tables: Tables,
 }
 
-pub fn Model.new(tolerance: u8) -> Model {
+pub fn Model.new(rounding: Rounding) -> Model {
   claim never panics
   claim terminates
-  claim result.tables.tolerance == tolerance
+  claim result.tables.rounding == rounding
 
-  Model { tables: Tables(tolerance) }
+  Model { tables: Tables(rounding) }
 }
 
-// What's worked out once for a tolerance.
+// What's worked out once for a rounding.
 pub type Tables {
-  pub readonly tolerance: u8,
+  pub readonly rounding: Rounding,
   pub readonly top_level: u8,
-  // How far apart the levels are, or else 255.
-  spacing: u8,
+  widest_step: u8,
   levels: [u8; 256],
   pixels_of_levels: [u8; 256],
   // The least sums of two corrections that have each strength above 0.
@@ -60,35 +59,35 @@ pub type Tables {
   // For each sum from -510 up, what it adds to a pixel's context.
   strengths: [Strength; 1021],
 }
-  claim @top_level == top_level(@tolerance) and @spacing == from_level(1, @tolerance)
-  claim every pixel in 0..256 { @levels[pixel] == to_level(u8(pixel), @tolerance) }
-  claim every level in 0..256 {
-    @pixels_of_levels[level] == from_level(u8(level), @tolerance)
-  }
+  claim @top_level == top_level(@rounding) and @widest_step == widest_step(@rounding)
+  claim every pixel in 0..256 { @levels[pixel] == to_level(u8(pixel), @rounding) }
+  claim every level in 0..256 { @pixels_of_levels[level] == from_level(u8(level), @rounding) }
   claim every at in 0..1021 {
     @strengths[at] == strength_of(i16(at - 510), @strength_steps)
   }
 
 type Strength = u8 where it <= 4  // It's 0, 2 or 4.
 
-simd fn Tables.new(tolerance: u8) -> Tables {
-  claim result.tolerance == tolerance
+simd fn Tables.new(rounding: Rounding) -> Tables {
+  claim result.rounding == rounding
 
   var levels = [u8(0); 256], pixels_of_levels = [u8(0); 256], strength_steps = [i16(511); 2]
-  for level in 0..256 { pixels_of_levels[level] = from_level(u8(level), tolerance) }
-  for pixel in 0..256 { levels[pixel] = to_level(u8(pixel), tolerance) }
+  for level in 0..256 { pixels_of_levels[level] = from_level(u8(level), rounding) }
+  for pixel in 0..256 { levels[pixel] = to_level(u8(pixel), rounding) }
 
-  // A patch is about to end where the corrections have become small.
-  for pixel in reverse 0..256 {
-    for step in 0..min(levels[pixel], 2) { strength_steps[step] = i16(2 * pixel) }
+  // A patch is about to end where the corrections have become small. They're differences, so the
+  // anchor has no bearing on them.
+  for size in reverse 0..256 {
+    level = to_level(u8(size), Rounding { tolerance: rounding.tolerance })
+    for step in 0..min(level, 2) { strength_steps[step] = i16(2 * size) }
   }
 
   var strengths: [Strength; 1021] = [0; 1021]
   for at in 0..1021 { strengths[at] = strength_of(i16(at - 510), strength_steps) }
   Tables {
-    tolerance,
-    top_level: top_level(tolerance),
-    spacing: from_level(1, tolerance),
+    rounding,
+    top_level: top_level(rounding),
+    widest_step: widest_step(rounding),
     levels,
     pixels_of_levels,
     strength_steps,

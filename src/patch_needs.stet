@@ -3,20 +3,21 @@
 part of patch_coding
 
 // A row of a mask, and what the outlines draw for it.
-pub spec data Need { original: [u8], drawn: [u8], tolerance: u8 }
+pub spec data Need { original: [u8], drawn: [u8], rounding: Rounding }
 
-pub spec fn need_of(mask: Mask, raster: Raster, y: Int, tolerance: u8) -> Need {
+pub spec fn need_of(mask: Mask, raster: Raster, y: Int, rounding: Rounding) -> Need {
   opaque
 
   if not (0 <= y < min(mask.height, raster.drawn_height())) {
-    return Need { original: [], drawn: [], tolerance }
+    return Need { original: [], drawn: [], rounding }
   }
 
-  Need { original: mask.row(y), drawn: raster.row(y), tolerance }
+  Need { original: mask.row(y), drawn: raster.row(y), rounding }
 }
 
 pub spec fn Need.is_miss(self, x: Int) -> Bool {
-  0 <= x < min(@original.size, @drawn.size) and not is_faithful(@original[x], @drawn[x], @tolerance)
+  0 <= x < min(@original.size, @drawn.size)
+    and not is_faithful(@original[x], @drawn[x], @rounding.tolerance)
 }
 
 pub spec fn Need.misses(self, start: Int, end: Int) -> Int {
@@ -30,7 +31,7 @@ spec fn Need.has_miss(self, start: Int, end: Int) -> Bool {
 // A miss is shown rounded, and any other pixel as it's drawn.
 pub spec fn Need.shown(self, x: Int) -> u8 {
   if not @is_miss(x) { return @drawn.get(x) else clear }
-  from_level(to_level(@original[x], @tolerance), @tolerance)
+  from_level(to_level(@original[x], @rounding), @rounding)
 }
 
 spec fn Need.block(self, x: Int) -> [u8; block_size] {
@@ -54,13 +55,13 @@ spec fn Need.blocks(self, count: Int) -> [Patch] {
 pub spec fn Need.patches(self) -> [Patch] { @blocks(@original.size.ceil_div(block_size)) }
 
 // The blocks that each of a mask's first rows needs.
-pub spec fn needed_rows(mask: Mask, raster: Raster, tolerance: u8, height: Int) -> [[Patch]] {
-  range_list(0, height).map(y => need_of(mask, raster, y, tolerance).patches())
+pub spec fn needed_rows(mask: Mask, raster: Raster, rounding: Rounding, height: Int) -> [[Patch]] {
+  range_list(0, height).map(y => need_of(mask, raster, y, rounding).patches())
 }
 
 // How many misses those rows have.
-pub spec fn miss_count(mask: Mask, raster: Raster, tolerance: u8, height: Int) -> Int {
-  range_list(0, height).sum(y => need_of(mask, raster, y, tolerance).misses(0, mask.width))
+pub spec fn miss_count(mask: Mask, raster: Raster, rounding: Rounding, height: Int) -> Int {
+  range_list(0, height).sum(y => need_of(mask, raster, y, rounding).misses(0, mask.width))
 }
 
 proof fn a_sound_row_needs_nothing(need: Need, count: Int) {

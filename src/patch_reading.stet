@@ -9,11 +9,11 @@ part of patch_model
 pub spec fn plain_patches(
   decoder: Decoder,
   raster: Raster,
-  tolerance: u8,
+  rounding: Rounding,
 ) -> ([[Patch]], Int, Decoder)? {
   require raster.drawn_height() == raster.height
 
-  Reading { decoder, model: Model(tolerance), lines: Lines(raster.width) }.rows(raster, [], 0)
+  Reading { decoder, model: Model(rounding), lines: Lines(raster.width) }.rows(raster, [], 0)
 }
 
 pub spec data Reading { decoder: Decoder, model: Model, lines: Lines }

@@ -41,8 +41,8 @@ pub inline fn Lines.repeats_at(self, x: u16, block: Block, tables: Tables) -> Re
   }
 
   for k in 0..block_size {
-    left = patched_bucket(block.up_left[k], block.up[k], tables.spacing)
-    right = patched_bucket(block.up_right[k], block.up[k], tables.spacing)
+    left = patched_bucket(block.up_left[k], block.up[k], tables.widest_step)
+    right = patched_bucket(block.up_right[k], block.up[k], tables.widest_step)
     error_contexts[k] =
       1 + (sides_bucket_weight + up_left_bucket_weight) * left + up_right_bucket_weight * right
   }
@@ -71,8 +71,8 @@ pub inline fn Lines.repeats_at(self, x: u16, block: Block, tables: Tables) -> Re
 }
 
 // The bucket for the difference between two patched pixels' levels.
-inline fn patched_bucket(a: u8, b: u8, spacing: u8) -> u8 {
-  is_far = max(a, b) - min(a, b) > spacing
+inline fn patched_bucket(a: u8, b: u8, widest_step: u8) -> u8 {
+  is_far = max(a, b) - min(a, b) > widest_step
   if a > b {
     if is_far { u8(4) } else { 3 }
   } else if a < b {

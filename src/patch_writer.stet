@@ -3,45 +3,45 @@
 
 part of patch_coding
 
-pub simd fn write_patches(edit encoder: Encoder, mask: Mask, raster: Raster, tolerance: u8) {
+pub simd fn write_patches(edit encoder: Encoder, mask: Mask, raster: Raster, rounding: Rounding) {
   proved require raster.width == mask.width
     and raster.drawn_height() == raster.height == mask.height
 
-  spec whole = with_patches(old encoder, mask, raster, tolerance)
+  spec whole = with_patches(old encoder, mask, raster, rounding)
 
   claim never panics
   claim whole == encoder
   claim every stream: [u8] {
     if encoder.leads_to(stream) {
       (old encoder).leads_to(stream)
-        and plain_patches((old encoder).reader(stream), raster, tolerance)
+        and plain_patches((old encoder).reader(stream), raster, rounding)
           == (
-            needed_rows(mask, raster, tolerance, mask.height),
-            miss_count(mask, raster, tolerance, mask.height),
+            needed_rows(mask, raster, rounding, mask.height),
+            miss_count(mask, raster, rounding, mask.height),
             encoder.reader(stream),
           )
     }
   }
 
-  var model = Model(tolerance), lines = Lines(raster.width)
-  for y, is_patched in unfaithful_rows(mask, raster, tolerance) {
+  var model = Model(rounding), lines = Lines(raster.width)
+  for y, is_patched in unfaithful_rows(mask, raster, rounding) {
     invariant with_rows(encoder, model, lines, mask, raster, y) == whole
     invariant every stream: [u8] {
       if encoder.leads_to(stream) {
         (old encoder).leads_to(stream)
-          and plain_patches((old encoder).reader(stream), raster, tolerance)
+          and plain_patches((old encoder).reader(stream), raster, rounding)
             == reading(encoder, model, lines, stream).rows(
               raster,
-              needed_rows(mask, raster, tolerance, y),
-              miss_count(mask, raster, tolerance, y),
+              needed_rows(mask, raster, rounding, y),
+              miss_count(mask, raster, rounding, y),
             )
       }
     }
 
     write_row(edit encoder, edit model, edit lines, mask, raster, y, is_patched)
-    spec need = need_of(mask, raster, y, tolerance)
-    prove needed_rows(mask, raster, tolerance, y + 1)
-      == needed_rows(mask, raster, tolerance, y) + [need.patches()]
+    spec need = need_of(mask, raster, y, rounding)
+    prove needed_rows(mask, raster, rounding, y + 1)
+      == needed_rows(mask, raster, rounding, y) + [need.patches()]
   }
 }
 
@@ -51,19 +51,19 @@ pub simd fn patches_reach(
   take encoder: Encoder,
   mask: Mask,
   raster: Raster,
-  tolerance: u8,
+  rounding: Rounding,
 ) -> Bool {
   proved require raster.width == mask.width
     and raster.drawn_height() == raster.height == mask.height
 
-  spec whole = with_patches(old encoder, mask, raster, tolerance)
+  spec whole = with_patches(old encoder, mask, raster, rounding)
 
   claim every stream: [u8] {
     if result and whole is some(last) and last.leads_to(stream) { stream.size >= size }
   }
 
-  var model = Model(tolerance), lines = Lines(raster.width)
-  for y, is_patched in unfaithful_rows(mask, raster, tolerance) {
+  var model = Model(rounding), lines = Lines(raster.width)
+  for y, is_patched in unfaithful_rows(mask, raster, rounding) {
     invariant with_rows(encoder, model, lines, mask, raster, y) == whole
 
     if encoder.size() >= size { return true }
@@ -74,8 +74,13 @@ pub simd fn patches_reach(
 }
 
 // An encoder, once a mask's patches have been written to it.
-pub spec fn with_patches(encoder: Encoder, mask: Mask, raster: Raster, tolerance: u8) -> Encoder? {
-  with_rows(encoder, Model(tolerance), Lines(raster.width), mask, raster, 0)
+pub spec fn with_patches(
+  encoder: Encoder,
+  mask: Mask,
+  raster: Raster,
+  rounding: Rounding,
+) -> Encoder? {
+  with_rows(encoder, Model(rounding), Lines(raster.width), mask, raster, 0)
 }
 
 // The same, for the rows from y on.
@@ -97,7 +102,7 @@ spec fn with_rows(
     and 0 <= y < raster.drawn_height() == mask.height
     and (y > 0 or lines.last_patched_row == -1)
   if not has_row { return encoder }
-  is_patched = need_of(mask, raster, y, model.tables.tolerance).has_miss(0, mask.width)
+  is_patched = need_of(mask, raster, y, model.tables.rounding).has_miss(0, mask.width)
   (written, learned, next) = try with_row(encoder, model, lines, mask, raster, y, is_patched)
   with_rows(written, learned, next, mask, raster, y + 1)
 }
@@ -117,7 +122,7 @@ fn with_row(
     and 0 <= y < raster.drawn_height() == mask.height
   proved require y > 0 or lines.last_patched_row == -1
   proved require is_patched
-    == need_of(mask, raster, y, model.tables.tolerance).has_miss(0, mask.width)
+    == need_of(mask, raster, y, model.tables.rounding).has_miss(0, mask.width)
 
   claim every stream: [u8] {
     if result is some((written, _, _)) and written.leads_to(stream) {
@@ -138,13 +143,13 @@ inline fn write_row(
   y: Int,
   is_patched: Bool,
 ) {
-  spec need = need_of(mask, raster, y, old model.tables.tolerance)
+  spec need = need_of(mask, raster, y, old model.tables.rounding)
 
   proved require raster.width == mask.width == lines.width
     and 0 <= y < raster.drawn_height() == mask.height
   proved require y > 0 or lines.last_patched_row == -1
   proved require is_patched
-    == need_of(mask, raster, y, model.tables.tolerance).has_miss(0, mask.width)
+    == need_of(mask, raster, y, model.tables.rounding).has_miss(0, mask.width)
 
   claim never panics
   claim model.tables == old model.tables and lines.width == mask.width
@@ -159,7 +164,7 @@ inline fn write_row(
   encoder.put_bit(edit model.row_odds(lines, y), is_patched)
   if is_patched {
     lines.start_row(raster, y)
-    write_blocks(edit encoder, edit model, edit lines, mask.row(y), model.tables.tolerance)
+    write_blocks(edit encoder, edit model, edit lines, mask.row(y), model.tables.rounding)
   } else {
     proof a_sound_row_needs_nothing(need, Int(mask.width).ceil_div(block_size))
   }
@@ -170,11 +175,11 @@ inline fn write_blocks(
   edit model: Model,
   edit lines: Lines,
   row: [u8],
-  tolerance: u8,
+  rounding: Rounding,
 ) {
-  proved require row.size == lines.width and model.tables.tolerance == tolerance
+  proved require row.size == lines.width and model.tables.rounding == rounding
 
-  spec need = Need { original: row, drawn: (old lines).drawn_row(), tolerance }
+  spec need = Need { original: row, drawn: (old lines).drawn_row(), rounding }
 
   claim never panics
   claim model.tables == old model.tables and lines.width == row.size
@@ -202,13 +207,13 @@ inline fn write_blocks(
     }
 
     x = u16(number * block_size)
-    has_patch = not is_faithful_at(lines, row, x, tolerance)
+    has_patch = not is_faithful_at(lines, row, x, rounding)
     spec end = min(x + block_size, row.size)
     prove has_patch == (need.misses(x, end) > 0) by { a_miss_is_counted(need, x, end) }
     write_mark(edit encoder, edit model, lines.block_contexts(), number, follows_patch, has_patch)
     if has_patch {
       spec marked = (encoder, model, lines)
-      write_block(edit encoder, edit model, edit lines, row, x, tolerance)
+      write_block(edit encoder, edit model, edit lines, row, x, rounding)
       prove every stream: [u8] {
         if encoder.leads_to(stream) {
           reading(marked.0, marked.1, marked.2, stream)
@@ -252,12 +257,12 @@ inline fn write_mark(
 
 const rows_per_pass = 32
 
-simd fn unfaithful_rows(mask: Mask, raster: Raster, tolerance: u8) -> List<Bool> {
+simd fn unfaithful_rows(mask: Mask, raster: Raster, rounding: Rounding) -> List<Bool> {
   proved require raster.width == mask.width and raster.drawn_height() == mask.height
 
   claim never panics
   claim result.size == mask.height and every y, is_unfaithful in result {
-    is_unfaithful == need_of(mask, raster, y, tolerance).has_miss(0, mask.width)
+    is_unfaithful == need_of(mask, raster, y, rounding).has_miss(0, mask.width)
   }
 
   var found = List.filled(mask.height, false)
@@ -265,27 +270,27 @@ simd fn unfaithful_rows(mask: Mask, raster: Raster, tolerance: u8) -> List<Bool>
     var drawn = List.filled(mask.width, clear)
     for at, edit is_unfaithful in rows {
       raster.draw_row(top + at, edit drawn)
-      is_unfaithful = not are_faithful(mask.row(top + at), drawn, tolerance)
+      is_unfaithful = not are_faithful(mask.row(top + at), drawn, rounding.tolerance)
     }
   })
 
   found
 }
 
-inline fn is_faithful_at(lines: Lines, row: [u8], x: u16, tolerance: u8) -> Bool {
+inline fn is_faithful_at(lines: Lines, row: [u8], x: u16, rounding: Rounding) -> Bool {
   proved require x < row.size == lines.width
 
-  spec need = Need { original: row, drawn: lines.drawn_row(), tolerance }
+  spec need = Need { original: row, drawn: lines.drawn_row(), rounding }
 
   claim never panics
   claim result == not need.has_miss(x, x + block_size)
 
   (original, drawn) = (row[x..].first_items(block_size), lines.drawn_at(x))
   if original.size < block_size {
-    return are_faithful(original, drawn[..original.size], tolerance)
+    return are_faithful(original, drawn[..original.size], rounding.tolerance)
   }
 
-  bitmask_x32(k => not is_faithful(original[k], drawn[k], tolerance)) == 0
+  bitmask_x32(k => not is_faithful(original[k], drawn[k], rounding.tolerance)) == 0
 }
 
 simd fn write_block(
@@ -294,11 +299,11 @@ simd fn write_block(
   edit lines: Lines,
   row: [u8],
   x: u16,
-  tolerance: u8,
+  rounding: Rounding,
 ) {
-  proved require x < row.size == lines.width and model.tables.tolerance == tolerance
+  proved require x < row.size == lines.width and model.tables.rounding == rounding
 
-  spec need = Need { original: row, drawn: (old lines).drawn_row(), tolerance }
+  spec need = Need { original: row, drawn: (old lines).drawn_row(), rounding }
   spec patched = need.misses(x, min(x + block_size, row.size))
 
   claim never panics
@@ -341,7 +346,7 @@ simd fn write_block(
       }
     }
 
-    patch = patch_level(pixel, block.drawn[k], tolerance)
+    patch = patch_level(pixel, block.drawn[k], rounding)
     prove (patch is not none) == need.is_miss(x + k)
     prove need.misses(x, x + k + 1) == need.misses(x, x + k) + Int(patch is not none)
     left = write_pixel(edit encoder, edit model, block, k, left, patch)
@@ -366,7 +371,7 @@ inline fn write_pixel(
   claim never panics
   claim model.tables == old model.tables
   claim result.pixel
-    == if patch is some(level) { from_level(level, model.tables.tolerance) } else { block.drawn[k] }
+    == if patch is some(level) { from_level(level, model.tables.rounding) } else { block.drawn[k] }
   claim every stream: [u8] {
     if encoder.leads_to(stream) {
       (old encoder).leads_to(stream)

@@ -52,7 +52,7 @@ spec fn Repeats.is_right_at(self, k: Lane, tables: Tables) -> Bool {
 proof fn buckets_follow_levels(a: u8, b: u8, tables: Tables) {
   require tables.is_rounded(a), tables.is_rounded(b)
 
-  claim patched_bucket(a, b, tables.spacing) == bucket(tables.levels[a] - tables.levels[b])
+  claim patched_bucket(a, b, tables.widest_step) == bucket(tables.levels[a] - tables.levels[b])
 }
 
 // Reads as much of pixel k as a run does. It's `:unread` if the pixel repeats.

@@ -9,25 +9,27 @@ spec fn body_holds(
   mask: Mask,
   outlines: [Outline],
   raster: Raster,
-  tolerance: u8,
+  rounding: Rounding,
 ) -> Bool {
   Encoder().leads_to(body)
     and plain_outlines(Encoder().reader(body), mask.width, mask.height) is some((stretches, rest))
     and stretches == stretches_of(outlines)
     and raster.drawn_height() == raster.height
-    and plain_patches(rest, raster, tolerance) is some((rows, count, end))
-    and rows == needed_rows(mask, raster, tolerance, mask.height)
-    and count == miss_count(mask, raster, tolerance, mask.height)
+    and plain_patches(rest, raster, rounding) is some((rows, count, end))
+    and rows == needed_rows(mask, raster, rounding, mask.height)
+    and count == miss_count(mask, raster, rounding, mask.height)
     and end.is_at_end()
 }
 
-spec fn wraps(file: [u8], body: [u8], width: u16, height: u16, tolerance: u8) -> Bool {
+spec fn wraps(file: [u8], body: [u8], width: u16, height: u16, rounding: Rounding) -> Bool {
   is_sealed(file)
     and file[..4] == magic.bytes
-    and file[4] == version
+    and file[4] == version_for(rounding)
+    and file.size >= header_size(file[4]) + checksum_size
     and (little_endian(file[5..7]), little_endian(file[7..9]), file[9])
-      == (width, height, tolerance)
-    and file[header_size..file.size - checksum_size] == body
+      == (width, height, rounding.tolerance)
+    and (file[4] == 1 or file[10] == rounding.anchor)
+    and file[header_size(file[4])..file.size - checksum_size] == body
 }
 
 proof fn a_file_is_read_back(
@@ -36,13 +38,13 @@ proof fn a_file_is_read_back(
   mask: Mask,
   outlines: [Outline],
   raster: Raster,
-  tolerance: u8,
+  rounding: Rounding,
 ) {
   require raster == Raster(mask.width, mask.height, outlines)
-  require wraps(file, body, mask.width, mask.height, tolerance)
-  require body_holds(body, mask, outlines, raster, tolerance)
+  require wraps(file, body, mask.width, mask.height, rounding)
+  require body_holds(body, mask, outlines, raster, rounding)
 
-  claim decode(file, mask.pixels.size).stands_for(mask, tolerance)
+  claim decode(file, mask.pixels.size).stands_for(mask, rounding.tolerance)
 
   prove every others: [Outline] {
     if stretches_of(others) == stretches_of(outlines) { others == outlines }
@@ -50,22 +52,23 @@ proof fn a_file_is_read_back(
 
   matte = decode(file, mask.pixels.size)
   prove matte.raster == raster
-  needed_patches_keep_the_promises(matte, mask)
+  needed_patches_keep_the_promises(matte, mask, rounding)
 }
 
-proof fn needed_patches_keep_the_promises(matte: Matte, mask: Mask) {
+proof fn needed_patches_keep_the_promises(matte: Matte, mask: Mask, rounding: Rounding) {
+  require matte.tolerance == rounding.tolerance
   require matte.width() == mask.width, matte.height() == mask.height
-  require matte.patches.rows() == needed_rows(mask, matte.raster, matte.tolerance, mask.height)
-  require matte.patches.pixel_count == miss_count(mask, matte.raster, matte.tolerance, mask.height)
+  require matte.patches.rows() == needed_rows(mask, matte.raster, rounding, mask.height)
+  require matte.patches.pixel_count == miss_count(mask, matte.raster, rounding, mask.height)
 
   claim matte.stands_for(mask, matte.tolerance)
 
   prove every y in 0..matte.height() {
     matte.row_stands_for(mask, y)
       and matte.broken_count(mask, y)
-        == need_of(mask, matte.raster, y, matte.tolerance).misses(0, mask.width)
+        == need_of(mask, matte.raster, y, rounding).misses(0, mask.width)
   } by {
-    need = need_of(mask, matte.raster, y, matte.tolerance)
+    need = need_of(mask, matte.raster, y, rounding)
     prove need.original == mask.row(y)
       and need.drawn == matte.raster.row(y)
       and need.original.size == mask.width

@@ -1,4 +1,4 @@
-// Files in version 1 of the format, with what the package showed for them when that was new.
+// Files in each version of the format, with what the package showed for them when that was new.
 //
 // A studio may have deleted its masks, so never rewrite one of these files or numbers. If a test
 // here fails, the change needs a new version of the format, and has to go on reading this one.
@@ -29,6 +29,9 @@ table Stored     | width: u16 | height: u16 | stretches: Int | patched: Int | sh
   longest_steps  | 255        | 255         | 4              | 255          | 0x819f9fd1 | 0x9d40b4ee
   most_softness  | 128        | 128         | 4              | 128          | 0x290d2cb0 | 0x3833b92a
   most_stretches | 9          | 9           | 200            | 9            | 0x931914e6 | 0xa9fe2607
+  // These are in version 2, with anchors that were chosen by hand.
+  anchored_smoke | 320        | 180         | 300            | 7486         | 0x0b39c527 | 0xfae402aa
+  anchored_hair  | 320        | 180         | 183            | 515          | 0xcb1805f5 | 0xd8d31d4d
 }
 
 fn Stored.file(self) -> [u8] {

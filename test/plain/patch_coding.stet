@@ -6,15 +6,16 @@
 
 import /src/mask { Mask }
 import ./patches { Patches }
-import ./pixels { clear, from_level, is_faithful, is_gray, patch_level, to_level, top_level }
+import ./pixels { Levels, clear, is_faithful, is_gray }
 import ./range_coder { Decoder, Encoder, Malformed, NumberOdds, Odds }
 import ./raster { Raster }
 
 const block_size = 32
 
-pub fn write_patches(edit encoder: Encoder, mask: Mask, raster: Raster, tolerance: u8) {
-  var model = Model(raster.width, tolerance)
+pub fn write_patches(edit encoder: Encoder, mask: Mask, raster: Raster, tolerance: u8, anchor: u8) {
+  var model = Model(raster.width, tolerance, anchor)
   var drawn = List.filled(raster.width, clear)
+  levels = Levels(tolerance, anchor)
   for y in 0..Int(mask.height) {
     original = mask.row(y)
     raster.draw_row(y, edit drawn)
@@ -30,20 +31,21 @@ pub fn write_patches(edit encoder: Encoder, mask: Mask, raster: Raster, toleranc
       if not has_patch { continue }
 
       for x in start..end {
-        patch = patch_level(original[x], drawn[x], tolerance)
-        encoder.put_bit(edit model.pixel_odds(x), patch is not none)
-        level = patch else continue
+        is_miss = not is_faithful(original[x], drawn[x], tolerance)
+        encoder.put_bit(edit model.pixel_odds(x), is_miss)
+        if not is_miss { continue }
+        level = model.levels[original[x]]
         (guess, context) = model.guess_level(x)
         encoder.put_number(edit model.level_odds[context], level - guess)
-        model.patch(x, from_level(level, tolerance))
+        model.patch(x, levels.pixel_of(level))
       }
     }
   }
 }
 
-pub fn read_patches(edit decoder: Decoder, raster: Raster, tolerance: u8) -> Patches {
-  var model = Model(raster.width, tolerance), patches = Patches()
-  top = top_level(tolerance)
+pub fn read_patches(edit decoder: Decoder, raster: Raster, tolerance: u8, anchor: u8) -> Patches {
+  var model = Model(raster.width, tolerance, anchor), patches = Patches()
+  levels = Levels(tolerance, anchor)
   for y in 0..Int(raster.height) {
     if decoder.bit(edit model.row_odds(y)) {
       model.start_row(raster, y)
@@ -54,8 +56,8 @@ pub fn read_patches(edit decoder: Decoder, raster: Raster, tolerance: u8) -> Pat
           if not decoder.bit(edit model.pixel_odds(x)) { continue }
           (guess, context) = model.guess_level(x)
           level = guess + decoder.number(edit model.level_odds[context])
-          if not (0 <= level <= top) { fail Malformed {} }
-          pixel = from_level(u8(level), tolerance)
+          if not (0 <= level <= levels.top()) { fail Malformed {} }
+          pixel = levels.pixel_of(u8(level))
           model.patch(x, pixel)
           patches.add_pixel(u16(x), pixel)
         }
@@ -107,6 +109,7 @@ inline fn Line.correction(self, at: Int) -> Int { Int(@shown[at]) - @drawn[at] }
 // What the writer and the reader have both seen and learned so far.
 data Model {
   levels: [u8; 256],
+  unanchored_levels: [u8; 256],
   last_patched_row: Int = -1,
   above: Line,
   current: Line,
@@ -116,10 +119,19 @@ data Model {
   level_odds: [NumberOdds; 250] = [NumberOdds(); 250],
 }
 
-fn Model.new(width: Size, tolerance: u8) -> Model {
-  var levels = [u8(0); 256]
-  for pixel in 0..256 { levels[pixel] = to_level(u8(pixel), tolerance) }
-  Model { levels, above: Line(width), current: Line(width) }
+fn Model.new(width: Size, tolerance: u8, anchor: u8) -> Model {
+  Model {
+    levels: level_of_each_pixel(Levels(tolerance, anchor)),
+    unanchored_levels: level_of_each_pixel(Levels(tolerance, 0)),
+    above: Line(width),
+    current: Line(width),
+  }
+}
+
+fn level_of_each_pixel(levels: Levels) -> [u8; 256] {
+  var found = [u8(0); 256]
+  for pixel in 0..256 { found[pixel] = levels.level_of(u8(pixel)) }
+  found
 }
 
 // Rows with no patches are skipped, so the one above may have to be drawn too.
@@ -156,7 +168,7 @@ inline fn Model.pixel_odds(self, x: Int) -> edit Odds {
   near = as_bits(left != 0, @above.correction(x) != 0, up != 0, @above.correction(x + 2) != 0)
 
   // A patch is about to end where the corrections have become small.
-  strength = min(@levels[(left + up).abs() / 2], 2)
+  strength = min(@unanchored_levels[(left + up).abs() / 2], 2)
   @pixels[(3 * near + strength) * 2 + Int(is_gray(@current.drawn[x + 1]))]
 }
 

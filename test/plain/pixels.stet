@@ -11,17 +11,24 @@ pub fn is_faithful(original: u8, shown: u8, tolerance: u8) -> Bool {
   (Int(shown) - original).abs() <= if is_gray(original) { Int(tolerance) } else { 0 }
 }
 
-pub fn to_level(pixel: u8, tolerance: u8) -> u8 {
-  if pixel == solid { return top_level(tolerance) }
-  u8((Int(pixel) + tolerance) / spacing(tolerance))
+// The grays that patches round to, in order. They're evenly spaced through the anchor, from the
+// last that isn't above clear to the first that isn't below solid.
+pub type Levels { grays: List<Int> }
+
+pub fn Levels.new(tolerance: u8, anchor: u8) -> Levels {
+  spacing = 2 * Int(tolerance) + 1
+  var grays: List<Int> = [anchor]
+  while grays[0] > clear { grays.insert(0, grays[0] - spacing) }
+  while grays[grays.size - 1] < solid { grays.push(grays[grays.size - 1] + spacing) }
+  Levels { grays }
 }
 
-pub fn from_level(level: u8, tolerance: u8) -> u8 { u8(min(level * spacing(tolerance), 255)) }
+pub fn Levels.top(self) -> u8 { u8(@grays.size - 1) }
 
-pub fn top_level(tolerance: u8) -> u8 { u8(Int(solid).ceil_div(spacing(tolerance))) }
-
-fn spacing(tolerance: u8) -> Int { 2 * Int(tolerance) + 1 }
-
-pub fn patch_level(original: u8, drawn: u8, tolerance: u8) -> u8? {
-  if is_faithful(original, drawn, tolerance) { none } else { to_level(original, tolerance) }
+pub fn Levels.level_of(self, pixel: u8) -> u8 {
+  if pixel == clear { return 0 }
+  if pixel == solid { return @top() }
+  u8(@grays.find_min_by(gray => (gray - pixel).abs()) else panic("the anchor is there"))
 }
+
+pub fn Levels.pixel_of(self, level: u8) -> u8 { u8(@grays[level].clamp(0, 255)) }

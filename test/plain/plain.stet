@@ -30,26 +30,34 @@ pub fn encode(mask: Mask, tolerance: u8) -> List<u8> {
   alone
 }
 
-pub fn patches_alone(mask: Mask, tolerance: u8) -> List<u8> { write_file(mask, [], tolerance) }
+pub fn patches_alone(mask: Mask, tolerance: u8, anchor: u8 = 0) -> List<u8> {
+  write_file(mask, [], tolerance, anchor)
+}
 
-pub fn write_file(mask: Mask, outlines: [Outline], tolerance: u8) -> List<u8> {
+pub fn write_file(mask: Mask, outlines: [Outline], tolerance: u8, anchor: u8 = 0) -> List<u8> {
   var encoder = Encoder()
   write_outlines(edit encoder, outlines)
-  write_patches(edit encoder, mask, Raster(mask.width, mask.height, outlines), tolerance)
+  write_patches(edit encoder, mask, Raster(mask.width, mask.height, outlines), tolerance, anchor)
 
   var file = concat(["SMAT", [1], mask.width.le_bytes(), mask.height.le_bytes(), [tolerance]])
+  if anchor != 0 {
+    file[4] = 2
+    file.push(anchor)
+  }
+
   file.append(encoder.finish())
   file.put_le32(crc.crc32(0, file))
   file
 }
 
-// Reads a file, without looking at its name, its version or its checksum.
+// Reads a file, without checking its name, its version or its checksum.
 pub fn decode(file: [u8]) -> Picture fails Malformed {
-  if file.size < 14 { fail Malformed {} }
+  if file.size < 15 { fail Malformed {} }
   (width, height, tolerance) = (file.load_le16(5), file.load_le16(7), file[9])
-  var decoder = Decoder(file[10..file.size - 4])
+  (anchor, body_start) = if file[4] == 2 { (file[10], 11) } else { (u8(0), 10) }
+  var decoder = Decoder(file[body_start..file.size - 4])
   raster = Raster(width, height, read_outlines(edit decoder, width, height))
-  patches = read_patches(edit decoder, raster, tolerance)
+  patches = read_patches(edit decoder, raster, tolerance, anchor)
   if not decoder.is_at_end() { fail Malformed {} }
   Picture {
     shown: Mask.filled_by_row(width, height, (y, edit row) => {
