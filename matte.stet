@@ -21,10 +21,11 @@ import ./src/axis {
   Axis, Span, WindowEdge, a_blend_is_nearly_exact, a_blend_is_within_its_values,
   a_product_is_within, a_short_blend_is_nearer, only_taps_count, subpixels, totals_keep_proportion,
 }
+import ./src/flicker { Flicker }
 import ./src/mask as masks
 import ./src/outline { Outline }
 import ./src/outline_coding { plain_outlines, read_outlines, stretches_of, write_outlines }
-import ./src/outline_fit { fit_clean_outlines, fit_outlines }
+import ./src/outline_fit { fit_clean_outlines, fit_outlines, fit_solid_outlines }
 import ./src/patch_coding {
   are_faithful, are_whole, blocks_mend_their_row, miss_count, need_of, needed_rows, patches_reach,
   read_patches, write_patches,
@@ -89,6 +90,11 @@ pub fn encode(mask: Mask, tolerance: u8) -> List<u8> {
     result.size <= 4096 or 4 * result.size <= 5 * patches_alone.size
   }
 
+  claim if result[4] == 2
+      and write_file(mask, [], Rounding { tolerance, anchor: result[10] }) returns anchored_alone {
+    result.size <= 4096 or 4 * result.size <= 5 * anchored_alone.size
+  }
+
   file = choose_file(mask, tolerance) catch _ {
     panic("the fitted outlines are beyond the format's limits")
   }
@@ -147,17 +153,41 @@ spec fn will_do(original: u8, shown: u8, tolerance: u8) -> Bool {
   }
 }
 
-// Leaves out more and more outlines, finest grain first, until the file is small enough.
+// Where there's grainy glass, this also tries levels that suit it, and leaving out its outlines.
 fn choose_file(mask: Mask, tolerance: u8) -> List<u8> fails Malformed {
-  rounding = Rounding { tolerance }
-  outlined = write_file(mask, fit_outlines(mask, tolerance), rounding)
+  (outlines, flicker) = (fit_outlines(mask, tolerance), Flicker(mask, tolerance))
+  var file = file_within_bound(mask, outlines, Rounding { tolerance })
+  (anchor, saved) = flicker.best_anchor()
+  rounding = Rounding { tolerance, anchor }
+  if is_worth_a_try(saved, file) {
+    file = smaller(file, file_within_bound(mask, outlines, rounding))
+  }
+
+  if is_worth_a_try(flicker.most_from_halfway_up(), file) {
+    file = smaller(file, file_within_bound(mask, fit_solid_outlines(mask, tolerance), rounding))
+  }
+
+  file
+}
+
+// Whether losing this much flicker might shrink a file by enough to pay for writing it again.
+fn is_worth_a_try(flicker: Int, file: [u8]) -> Bool { flicker > file.size / 24 }
+
+fn smaller(take first: List<u8>, take second: List<u8>) -> List<u8> {
+  if second.size < first.size { second } else { first }
+}
+
+// Leaves out more and more outlines, finest grain first, until the file is small enough.
+fn file_within_bound(mask: Mask, outlines: [Outline], rounding: Rounding) -> List<u8>
+    fails Malformed {
+  outlined = write_file(mask, outlines, rounding)
   if outlined.size <= small_file_size { return outlined }
   if patches_alone_reach((outlined.size * 4).ceil_div(5), mask, rounding) { return outlined }
 
   patches_alone = write_file(mask, [], rounding)
   most_bytes = max(patches_alone.size * 5 / 4, small_file_size)
   for depth in clean_depths {
-    file = write_file(mask, fit_clean_outlines(mask, tolerance, depth), rounding)
+    file = write_file(mask, fit_clean_outlines(mask, rounding.tolerance, depth), rounding)
     if file.size <= most_bytes { return file }
   }
 

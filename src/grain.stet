@@ -5,18 +5,28 @@
 // because it's fine, as dither is, or because it's faint, as on half-clear glass.
 
 import ./contour { Contour, Crack, Crossing }
-import ./mask { Mask, solid }
+import ./mask { Mask, is_inside, solid }
 
-// Keeps the shapes that have this depth on both sides of most of their cracks. A shape's holes are
-// counted with it and go with it, so whatever is left is never drawn inside out.
+// Keeps the shapes that have this depth on both sides of most of their cracks.
 pub fn without_grain(contour: Contour, mask: Mask, depth: u8) -> Contour {
+  shapes_mostly(contour, crack => {
+    has_depth(crack, mask, depth, inside: true) and has_depth(crack, mask, depth, inside: false)
+  })
+}
+
+// Keeps the shapes that come within the tolerance of solid behind most of their cracks.
+pub fn without_glass(contour: Contour, mask: Mask, tolerance: u8) -> Contour {
+  shapes_mostly(contour, crack => leads_to_solid(crack, mask, tolerance))
+}
+
+// A shape's holes are counted with it and go with it, so whatever is left is never drawn inside
+// out.
+fn shapes_mostly(contour: Contour, is_good: fn(Crack) -> Bool) -> Contour {
   shapes = contour.shapes()
   var majorities = List.filled(shapes.size, 0)
   for number, shape in shapes {
     for Crossing { crack, .. } in contour.crossings_of(number) {
-      is_deep =
-        has_depth(crack, mask, depth, inside: true) and has_depth(crack, mask, depth, inside: false)
-      majorities[shape] += if is_deep { 1 } else { -1 }
+      majorities[shape] += if is_good(crack) { 1 } else { -1 }
     }
   }
 
@@ -41,4 +51,14 @@ fn has_depth(crack: Crack, mask: Mask, depth: u8, inside: Bool) -> Bool {
   }
 
   true
+}
+
+fn leads_to_solid(crack: Crack, mask: Mask, tolerance: u8) -> Bool {
+  var steps = 0
+  loop {
+    pixel = u8(crack.pixel(mask, -steps))
+    if not is_inside(pixel) { return false }
+    if pixel >= solid - tolerance { return true }
+    steps += 1
+  }
 }

@@ -42,6 +42,16 @@ test "a shape in another's hole is judged by itself" {
   expect kept_contour(squares([255, 255, 0, 0, 130]), 2).loop_ends == [40, 40 + 24]
 }
 
+fn is_glass(mask: Mask, tolerance: u8) -> Bool {
+  without_glass(trace_contour(mask, tolerance), mask, tolerance).crossings.is_empty()
+}
+
+test "a shape is glass if it stays short of solid, and not if it's only thin or soft" {
+  expect is_glass(stripes([246, 246, 246]), 8)
+  expect not is_glass(stripes([247]), 8)
+  expect not is_glass(stripes([130, 190, 250, 190, 130]), 8)
+}
+
 // Boxes within and across each other, some of them grainy.
 fn random_boxes(edit rng: random.Rng) -> Mask {
   var pixels = List.filled(32 * 32, u8(0))

@@ -6,7 +6,7 @@
 import parallel
 import ./band { Band }
 import ./contour { Contour, trace_contour }
-import ./grain { without_grain }
+import ./grain { without_glass, without_grain }
 import ./mask { Mask }
 import ./outline { Outline, Segment, Stretch, max_step }
 import ./profile_fit { Fit, Forecast, Poll, Ratios }
@@ -42,6 +42,12 @@ pub fn fit_outlines(mask: Mask, tolerance: u8, part_work: Size = least_part_work
 // The same, but leaves out the shapes that lack this depth. grain.stet says what that is.
 pub fn fit_clean_outlines(mask: Mask, tolerance: u8, depth: u8) -> List<Outline> {
   contour = without_grain(trace_contour(mask, tolerance), mask, depth)
+  fit_contour(mask, contour, tolerance, least_part_work)
+}
+
+// The same, but leaves out the shapes that are glass.
+pub fn fit_solid_outlines(mask: Mask, tolerance: u8) -> List<Outline> {
+  contour = without_glass(trace_contour(mask, tolerance), mask, tolerance)
   fit_contour(mask, contour, tolerance, least_part_work)
 }
 

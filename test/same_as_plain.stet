@@ -18,6 +18,7 @@ fn main() {
   }
 
   for sample in Sample.all { expect_same(sample.name, sample.mask(), sample.tolerance) }
+  expect_same("glass that needs an anchor", Sample.disk_and_glass.mask(), 8)
 
   // Floats are coarsest at the far end of the longest frame.
   for ramp in [0.01, 1.5, 9.0] {

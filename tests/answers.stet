@@ -13,6 +13,7 @@ fn main() {
   Console.print("{cores.count()} cores")
   for scene in Scene.all { report(scene.name, scene.mask(810), 4) }
   for sample in Sample.all { report(sample.name, sample.mask(), sample.tolerance) }
+  report("glass that needs an anchor", Sample.disk_and_glass.mask(), 8)
   report("a tall mask", Mask.filled_by(40, 9000, (x, y) => u8((x * 6 + y / 9) % 256)), 2)
   var rng = random.new(1)
   report("noise", Mask.new(150, 600, rng.bytes(150 * 600)), 0)

@@ -30,14 +30,20 @@ test "a cutout beside such glass is small, and keeps its outline" {
   expect patched_left_of(matte.decode(file), 960) <= 100
 }
 
-// A pane of glass in a square of 120 pixels, with another mask to its right.
+// A pane of glass in a square of 120 pixels, with another mask to its right. A round pane is
+// antialiased, and a square one is hard.
 data Pane { gray: Int, radius: F64, is_round: Bool, beside: Mask }
 
 fn Pane.mask(self, grain_at: fn(Int, Int) -> Int) -> Mask {
   rounded_mask(120 + @beside.width, 120, (x, y, _) => {
     if x >= 120 { return F64(@beside.at(x - 120, y)) }
     (across, down) = (F64(x - 60).abs(), F64(y - 60).abs())
-    depth = @radius - if @is_round { across.hypot(down) } else { max(across, down) }
+    depth = if @is_round {
+      @radius - across.hypot(down)
+    } else {
+      @radius.floor() - max(across, down)
+    }
+
     F64(@gray + grain_at(x, y)) * depth.clamp(0.0, 1.0)
   })
 }
@@ -57,10 +63,28 @@ test "grain that's within the tolerance adds little to a pane of any gray" (seed
     beside: Scene.presenter.mask(if rng.chance(0.3) { 120 } else { 0 }),
   }
 
-  cell = rng.between(1, 3)
-  grain = List.filled_by(120 * 120, _ => rng.between(-strength, strength))
+  // An average of several draws seldom gets to the ends of its range, like a camera's grain.
+  (cell, draws) = (rng.between(1, 3), rng.between(1, 3))
+  grain = List.filled_by(120 * 120, _ => {
+    var total = draws / 2
+    for _ in 0..draws { total += rng.between(-strength, strength) }
+    total.floor_div(draws)
+  })
+
   grainy = pane.mask((x, y) => grain[y / cell * 120 + x / cell])
   flat_size = matte.encode(pane.mask((_, _) => 0), u8(tolerance)).size
   expect matte.encode(grainy, u8(tolerance)).size <= flat_size * 5 / 4 + 100
   expect agrees_with_plain(grainy, u8(tolerance))
+}
+
+test "a wire keeps its outline when a small pane beside it loses its own" {
+  wire = Mask.filled_by(9, 120, (x, _) => if x == 4 { 255 } else { 0 })
+  var rng = random.new(1)
+  pane = Pane { gray: each(126, 132, 200), radius: 30.0, is_round: true, beside: wire }
+  both = matte.decode(matte.encode(pane.mask((_, _) => rng.between(-4, 4)), 4))
+  expect both.stretch_count() == matte.decode(matte.encode(wire, 4)).stretch_count() > 0
+}
+
+test "a mask with no grainy glass is still stored in version 1" {
+  expect matte.encode(each(Scene.all).mask(270), each(2, 8))[4] == 1
 }

@@ -6,23 +6,39 @@ import ./pixels { is_inside }
 
 // Keeps the shapes that have this depth on both sides of most of their cracks.
 pub fn without_grain(contour: Contour, mask: Mask, depth: Int) -> Contour {
-  shapes = number_shapes(mask)
-  var cracks = List.filled(shapes.size, 0), deep_cracks = List.filled(shapes.size, 0)
-  for Crossing { crack, .. } in contour.crossings {
-    Crack { x, y, out_x, out_y } = crack
-    shape = shapes[y * mask.width + x]
-    cracks[shape] += 1
-    if has_depth(mask, x, y, -out_x, -out_y, depth)
-        and has_depth(mask, x + out_x, y + out_y, out_x, out_y, depth) {
-      deep_cracks[shape] += 1
+  shapes_mostly(contour, mask, (Crack { x, y, out_x, out_y }) => {
+    has_depth(mask, x, y, -out_x, -out_y, depth)
+      and has_depth(mask, x + out_x, y + out_y, out_x, out_y, depth)
+  })
+}
+
+// Keeps the shapes that come within the tolerance of solid behind most of their cracks.
+pub fn without_glass(contour: Contour, mask: Mask, tolerance: u8) -> Contour {
+  shapes_mostly(contour, mask, crack => {
+    var x = crack.x, y = crack.y, lightest = 0
+    while is_inside(mask.at(x, y)) {
+      lightest = max(lightest, mask.at(x, y))
+      (x, y) = (x - crack.out_x, y - crack.out_y)
     }
+
+    lightest + tolerance >= 255
+  })
+}
+
+fn shapes_mostly(contour: Contour, mask: Mask, is_good: fn(Crack) -> Bool) -> Contour {
+  shapes = number_shapes(mask)
+  var cracks = List.filled(shapes.size, 0), good_cracks = List.filled(shapes.size, 0)
+  for Crossing { crack, .. } in contour.crossings {
+    shape = shapes[crack.y * mask.width + crack.x]
+    cracks[shape] += 1
+    if is_good(crack) { good_cracks[shape] += 1 }
   }
 
   var kept = Contour { crossings: [], loop_ends: [] }, first = 0
   for end in contour.loop_ends {
     Crack { x, y, .. } = contour.crossings[first].crack
     shape = shapes[y * mask.width + x]
-    if 2 * deep_cracks[shape] > cracks[shape] {
+    if 2 * good_cracks[shape] > cracks[shape] {
       kept.crossings.extend(contour.crossings[first..end])
       kept.loop_ends.push(kept.crossings.size)
     }

@@ -5,11 +5,13 @@
 import crc
 import /src/mask { Mask }
 import ./contour { trace_contour }
-import ./grain { without_grain }
+import ./flicker { cost_of_levels, count_passes, measure_flicker }
+import ./grain { without_glass, without_grain }
 import ./outline { Outline }
 import ./outline_coding { read_outlines, write_outlines }
 import ./outline_fit { fit_contour, fit_outlines }
 import ./patch_coding { read_patches, write_patches }
+import ./pixels { Levels }
 import ./range_coder { Decoder, Encoder, Malformed }
 import ./raster { Raster }
 
@@ -17,17 +19,46 @@ import ./raster { Raster }
 pub data Picture { shown: Mask, unpatched: Mask, stretch_count: Size, patched_pixel_count: Size }
 
 pub fn encode(mask: Mask, tolerance: u8) -> List<u8> {
-  alone = patches_alone(mask, tolerance)
+  outlines = fit_outlines(mask, tolerance)
+  var file = file_within_bound(mask, outlines, tolerance, 0)
+  passes = count_passes(mask)
+  flicker = measure_flicker(passes, tolerance)
+  if flicker.all(amount => 24 * amount <= file.size) { return file }
+
+  costs = List.filled_by(min(2 * Int(tolerance) + 1, 256), gray => {
+    cost_of_levels(Levels(tolerance, u8(gray)), passes, flicker)
+  })
+
+  anchor = u8(costs.find_min_by(cost => cost) else panic("0 is an anchor"))
+  if 24 * (costs[0] - costs[anchor]) > file.size {
+    anchored = file_within_bound(mask, outlines, tolerance, anchor)
+    if anchored.size < file.size { file = anchored }
+  }
+
+  if flicker[127..].any(amount => 24 * amount > file.size) {
+    contour = without_glass(trace_contour(mask, tolerance), mask, tolerance)
+    solid = file_within_bound(mask, fit_contour(mask, contour, tolerance), tolerance, anchor)
+    if solid.size < file.size { file = solid }
+  }
+
+  file
+}
+
+fn file_within_bound(mask: Mask, outlines: [Outline], tolerance: u8, anchor: u8) -> List<u8> {
+  alone = patches_alone(mask, tolerance, anchor)
   bound = max(alone.size + alone.size / 4, 4096)
-  outlined = write_file(mask, fit_outlines(mask, tolerance), tolerance)
+  outlined = write_file(mask, outlines, tolerance, anchor)
   if outlined.size <= bound { return outlined }
   for depth in [2, 8, 32, 128] {
-    contour = without_grain(trace_contour(mask, tolerance), mask, depth)
-    file = write_file(mask, fit_contour(mask, contour, tolerance), tolerance)
+    file = write_file(mask, clean_outlines(mask, tolerance, depth), tolerance, anchor)
     if file.size <= bound { return file }
   }
 
   alone
+}
+
+fn clean_outlines(mask: Mask, tolerance: u8, depth: Int) -> List<Outline> {
+  fit_contour(mask, without_grain(trace_contour(mask, tolerance), mask, depth), tolerance)
 }
 
 pub fn patches_alone(mask: Mask, tolerance: u8, anchor: u8 = 0) -> List<u8> {
