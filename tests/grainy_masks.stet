@@ -43,8 +43,14 @@ pub fn glass_level(x: Int, y: Int, chance: Int, darkest: Int = 122) -> F64 {
 pub fn disk_level(x: Int, y: Int) -> F64 { 255.0 * cover(x - 480, y - 540) }
 
 // How much a disk covers of the pixel that's this far from its center.
-fn cover(across: Int, down: Int) -> F64 {
-  (400.5 - F64(across * across + down * down).sqrt()).clamp(0.0, 1.0)
+fn cover(across: Int, down: Int) -> F64 { (400.5 - distance(across, down)).clamp(0.0, 1.0) }
+
+pub fn distance(across: Int, down: Int) -> F64 { F64(across * across + down * down).sqrt() }
+
+// The level at a depth inside an edge, which fades straight from clear to solid over `feather`
+// pixels.
+pub fn edge_level(depth: F64, feather: F64) -> F64 {
+  255.0 * (0.5 + depth / feather).clamp(0.0, 1.0)
 }
 
 pub type Grain = glass | noise | dither | ordered_dither | halftone
