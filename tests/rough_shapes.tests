@@ -1,6 +1,8 @@
 // A clean cutout has to keep its outlines when a rough shape stands apart from it.
 
-import matte
+import matte { Mask }
+import random
+import /test/plain/plain
 import ./grainy_masks { distance, edge_level, patched_left_of, rounded_mask }
 
 test "a hard disk keeps its outline beside a rough-edged one" {
@@ -25,4 +27,48 @@ test "an antialiased disk keeps its outline beside one whose pixels were doubled
   file = matte.encode(mask, 8)
   expect file.size <= 4052
   expect patched_left_of(matte.decode(file), 960) <= 100
+}
+
+// A disk or a box of any softness, in a frame of 160 by 160.
+fn clean_cutout(edit rng: random.Rng) -> Mask {
+  (radius, feather) = (10.0 + 55.0 * rng.float(), 0.01 + 8.0 * rng.float().powi(2))
+  is_round = rng.chance(0.7)
+  rounded_mask(160, 160, (x, y, _) => {
+    (across, down) = ((x - 80).abs(), (y - 80).abs())
+    edge_level(
+      radius - if is_round { distance(across, down) } else { F64(max(across, down)) },
+      feather,
+    )
+  })
+}
+
+type Roughness = ragged | wavy | doubled | tripled
+
+// A row of twelve disks, which are too many for a small file.
+fn Roughness.mask(self, edit rng: random.Rng) -> Mask {
+  (radius, amount) = (60.0 + 10.0 * rng.float(), 1.0 + rng.float())
+  rounded_mask(12 * 160, 160, (x, y, _) => {
+    (across, down) = (x % 160 - 80, y - 80)
+    own_radius = radius - F64(x / 160) / 3.0
+    depth = own_radius - distance(across, down)
+    match self {
+      :ragged => edge_level(depth + amount * (2.0 * rng.float() - 1.0), 1.0)
+      :wavy => edge_level(depth + amount * (80.0 * F64(down).atan2(F64(across))).sin(), 1.0)
+      :doubled => edge_level(own_radius - distance(across - x % 2, down - y % 2), 3.0 * amount)
+      :tripled => edge_level(own_radius - distance(across - x % 3, down - y % 3), 3.0 * amount)
+    }
+  })
+}
+
+test "no rough shapes beside a cutout add to its patches" {
+  set_time_limit(120s)
+  var rng = random.new(each(0..24))
+  cutout = clean_cutout(edit rng)
+  rough = Roughness.all[rng.below(Roughness.all.size)].mask(edit rng)
+  both = Mask.filled_by(160 + rough.width, 160, (x, y) => cutout.at(x, y) + rough.at(x - 160, y))
+  tolerance = u8(rng.between(2, 20))
+  file = matte.encode(both, tolerance)
+  expect patched_left_of(matte.decode(file), 160)
+    == matte.decode(matte.encode(cutout, tolerance)).patched_pixel_count()
+  expect file == plain.encode(both, tolerance)
 }
