@@ -25,7 +25,9 @@ import ./src/flicker { Flicker }
 import ./src/mask as masks
 import ./src/outline { Outline }
 import ./src/outline_coding { plain_outlines, read_outlines, stretches_of, write_outlines }
-import ./src/outline_fit { fit_clean_outlines, fit_outlines, fit_solid_outlines }
+import ./src/outline_fit {
+  fit_clean_outlines, fit_outlines, fit_smooth_outlines, fit_solid_outlines,
+}
 import ./src/patch_coding {
   are_faithful, are_whole, blocks_mend_their_row, miss_count, need_of, needed_rows, patches_reach,
   read_patches, write_patches,
@@ -187,8 +189,11 @@ fn file_within_bound(mask: Mask, outlines: [Outline], rounding: Rounding) -> Lis
   patches_alone = write_file(mask, [], rounding)
   most_bytes = max(patches_alone.size * 5 / 4, small_file_size)
   for depth in clean_depths {
-    file = write_file(mask, fit_clean_outlines(mask, rounding.tolerance, depth), rounding)
-    if file.size <= most_bytes { return file }
+    clean = write_file(mask, fit_clean_outlines(mask, rounding.tolerance, depth), rounding)
+    if clean.size <= most_bytes { return clean }
+    smooth_outlines = fit_smooth_outlines(mask, rounding.tolerance, depth) else continue
+    smooth = write_file(mask, smooth_outlines, rounding)
+    if smooth.size <= most_bytes { return smooth }
   }
 
   patches_alone

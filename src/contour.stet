@@ -79,7 +79,7 @@ pub fn Contour.loops_within(self, number: Size) -> List<Size> {
 
 // A shape has one outer loop, and a loop for each of its holes. For each loop, this gives the
 // number of its shape's outer one.
-pub fn Contour.shapes(self) -> List<Size> {
+fn Contour.shapes(self) -> List<Size> {
   var shapes = List<Size>.filled_by(@loop_ends.size, number => number)
   for number in 0..shapes.size {
     // The last loop to reach an inner one is the one that's just around it.
@@ -90,6 +90,23 @@ pub fn Contour.shapes(self) -> List<Size> {
   }
 
   shapes
+}
+
+// Keeps the shapes whose loops' scores add up to `least` or more. A shape's holes are counted with
+// it and go with it, so whatever is left is never drawn inside out.
+pub fn Contour.shapes_scoring(self, least: Int, score_of: fn(Size) -> Int) -> Contour {
+  shapes = @shapes()
+  var scores = List.filled(shapes.size, 0)
+  for number, shape in shapes { scores[shape] += score_of(number) }
+
+  var kept = Contour { crossings: [], loop_ends: [] }
+  for number, shape in shapes {
+    if scores[shape] < least { continue }
+    kept.crossings.extend(@crossings_of(number))
+    kept.loop_ends.push(kept.crossings.size)
+  }
+
+  kept
 }
 
 fn Contour.loops_before(self, place: Int) -> Size {

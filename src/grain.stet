@@ -4,7 +4,7 @@
 // until the contour comes again. A solid or a clear pixel counts as 1. Grain has little depth,
 // because it's fine, as dither is, or because it's faint, as on half-clear glass.
 
-import ./contour { Contour, Crack, Crossing }
+import ./contour { Contour, Crack }
 import ./mask { Mask, is_inside, solid }
 
 // Keeps the shapes that have this depth on both sides of most of their cracks.
@@ -19,25 +19,10 @@ pub fn without_glass(contour: Contour, mask: Mask, tolerance: u8) -> Contour {
   shapes_mostly(contour, crack => leads_to_solid(crack, mask, tolerance))
 }
 
-// A shape's holes are counted with it and go with it, so whatever is left is never drawn inside
-// out.
 fn shapes_mostly(contour: Contour, is_good: fn(Crack) -> Bool) -> Contour {
-  shapes = contour.shapes()
-  var majorities = List.filled(shapes.size, 0)
-  for number, shape in shapes {
-    for Crossing { crack, .. } in contour.crossings_of(number) {
-      majorities[shape] += if is_good(crack) { 1 } else { -1 }
-    }
-  }
-
-  var kept = Contour { crossings: [], loop_ends: [] }
-  for number, shape in shapes {
-    if majorities[shape] <= 0 { continue }
-    kept.crossings.extend(contour.crossings_of(number))
-    kept.loop_ends.push(kept.crossings.size)
-  }
-
-  kept
+  contour.shapes_scoring(least: 1, score_of: number => {
+    contour.crossings_of(number).sum(crossing => if is_good(crossing.crack) { 1 } else { -1 })
+  })
 }
 
 fn has_depth(crack: Crack, mask: Mask, depth: u8, inside: Bool) -> Bool {

@@ -30,6 +30,12 @@ const lead_gain = 1.25
 // The longest loop that counts as a speck.
 const speck_crossings = 64
 
+// A shape is rough if its misses plus twice its stretches are over a quarter of its samples, with
+// some to spare for its corners. That's judged at one tolerance whatever the file's is, since every
+// edge has misses at a tight one, and a loose one hides them.
+const roughness_tolerance: u8 = 8
+const spare_flaws = 32
+
 // The contour is fitted in up to this many parts at once. A part's work is reckoned in samples.
 const most_parts = 8
 const crossing_work = 16
@@ -45,7 +51,21 @@ pub fn fit_clean_outlines(mask: Mask, tolerance: u8, depth: u8) -> List<Outline>
   fit_contour(mask, contour, tolerance, least_part_work)
 }
 
-// The same, but leaves out the shapes that are glass.
+// The same, and leaves out the rough shapes too. It returns none if no shape is rough.
+pub fn fit_smooth_outlines(mask: Mask, tolerance: u8, depth: u8) -> List<Outline>? {
+  judged = without_grain(trace_contour(mask, roughness_tolerance), mask, depth)
+  if judged.crossings.is_empty() { return none }
+  judge = Fitter(mask, judged, roughness_tolerance)
+  choices = judge.choose_all(least_part_work)
+
+  // A contour has the same loops at any tolerance.
+  smooth = without_grain(trace_contour(mask, tolerance), mask, depth)
+    .shapes_scoring(-4 * spare_flaws, number => judge.smoothness(choices, number))
+  if smooth.loop_ends.size == judged.loop_ends.size { return none }
+  fit_contour(mask, smooth, tolerance, least_part_work)
+}
+
+// Leaves out just the shapes that are glass.
 pub fn fit_solid_outlines(mask: Mask, tolerance: u8) -> List<Outline> {
   contour = without_glass(trace_contour(mask, tolerance), mask, tolerance)
   fit_contour(mask, contour, tolerance, least_part_work)
@@ -55,7 +75,7 @@ fn fit_contour(mask: Mask, contour: Contour, tolerance: u8, part_work: Size) -> 
   require part_work > 0
 
   if contour.crossings.is_empty() { return [] }
-  fitter = Fitter { mask, contour, band: Band(mask, contour.crossings), ratios: Ratios(tolerance) }
+  fitter = Fitter(mask, contour, tolerance)
   var outlines = fitter.outlines_of(fitter.choose_all(part_work))
   harden_beyond(edit outlines, area_budget(mask.width, mask.height))
   outlines
@@ -74,8 +94,17 @@ fn harden_beyond(edit outlines: [Outline], budget: Int) {
 
 data Fitter { mask: read Mask, contour: read Contour, band: Band, ratios: Ratios }
 
+fn Fitter.new(mask: Mask, contour: Contour, tolerance: u8) -> Fitter {
+  Fitter { mask, contour, band: Band(mask, contour.crossings), ratios: Ratios(tolerance) }
+}
+
 // The loop whose crossings are those in first..end.
 data Ring { first: Size, end: Size }
+
+fn Fitter.ring(self, number: Size) -> Ring {
+  ends = @contour.loop_ends[..]
+  Ring { first: if number == 0 { 0 } else { ends[number - 1] }, end: ends[number] }
+}
 
 // All that the choice of a stretch depends on.
 data Place { start: Size, previous: ShortProfile }
@@ -160,9 +189,7 @@ fn Fitter.walk(self, from: Place, end: Size, known: [Choice]) -> List<Choice> {
 }
 
 fn Fitter.choose(self, edit polls: [Poll; 2], place: Place) -> Choice {
-  ends = @contour.loop_ends[..]
-  number = ends.partition_point(end => end <= place.start)
-  ring = Ring { first: if number == 0 { 0 } else { ends[number - 1] }, end: ends[number] }
+  ring = @ring(@contour.loop_ends.partition_point(end => end <= place.start))
   Place { start, previous } = place
   (length, kept) = @cheapest_length(edit polls, ring, start, previous.full())
   edit poll = polls[kept]
@@ -198,6 +225,15 @@ fn Fitter.outlines_of(self, choices: [Choice]) -> List<Outline> {
   }
 
   outlines
+}
+
+// A loop's samples, less four for each flaw. A miss is one flaw, and a stretch is two.
+fn Fitter.smoothness(self, choices: [Choice], number: Size) -> Int {
+  Ring { first, end } = @ring(number)
+  rest = choices[choices.partition_point(choice => choice.start < first)..]
+  own = rest[..rest.partition_point(choice => choice.start < end)]
+  flaws = own.sum(choice => 2 + Int(choice.misses))
+  @band.count_before(end) - @band.count_before(first) - 4 * flaws
 }
 
 fn Fitter.stretch_of(self, choice: Choice) -> Stretch {

@@ -1,7 +1,7 @@
 // Tells a cutout from grain, by how much lies on each side of its edge.
 
 import /src/mask { Mask }
-import ./contour { Contour, Crack, Crossing }
+import ./contour { Contour, Crack }
 import ./pixels { is_inside }
 
 // Keeps the shapes that have this depth on both sides of most of their cracks.
@@ -26,24 +26,35 @@ pub fn without_glass(contour: Contour, mask: Mask, tolerance: u8) -> Contour {
 }
 
 fn shapes_mostly(contour: Contour, mask: Mask, is_good: fn(Crack) -> Bool) -> Contour {
+  shapes_scoring(contour, mask, 1, (first, end) => {
+    2 * contour.crossings[first..end].count(crossing => is_good(crossing.crack)) - (end - first)
+  })
+}
+
+// Keeps the shapes whose loops score `least` or more in all. A loop is given as a range of
+// crossings.
+pub fn shapes_scoring(
+  contour: Contour,
+  mask: Mask,
+  least: Int,
+  score_of: fn(Size, Size) -> Int,
+) -> Contour {
   shapes = number_shapes(mask)
-  var cracks = List.filled(shapes.size, 0), good_cracks = List.filled(shapes.size, 0)
-  for Crossing { crack, .. } in contour.crossings {
-    shape = shapes[crack.y * mask.width + crack.x]
-    cracks[shape] += 1
-    if is_good(crack) { good_cracks[shape] += 1 }
+  var scores = List.filled(shapes.size, 0), loops = List<(Size, Size, Int)>(), start: Size = 0
+  for end in contour.loop_ends {
+    Crack { x, y, .. } = contour.crossings[start].crack
+    shape = shapes[y * mask.width + x]
+    scores[shape] += score_of(start, end)
+    loops.push((start, end, shape))
+    start = end
   }
 
-  var kept = Contour { crossings: [], loop_ends: [] }, first = 0
-  for end in contour.loop_ends {
-    Crack { x, y, .. } = contour.crossings[first].crack
-    shape = shapes[y * mask.width + x]
-    if 2 * good_cracks[shape] > cracks[shape] {
+  var kept = Contour { crossings: [], loop_ends: [] }
+  for (first, end, shape) in loops {
+    if scores[shape] >= least {
       kept.crossings.extend(contour.crossings[first..end])
       kept.loop_ends.push(kept.crossings.size)
     }
-
-    first = end
   }
 
   kept

@@ -6,6 +6,7 @@
 import /src/mask { Mask }
 import ./band { Band }
 import ./contour { Contour, Crack, Crossing, trace_contour }
+import ./grain { shapes_scoring, without_grain }
 import ./outline { Outline, Segment, Stretch, max_step }
 import ./profile_fit { Poll }
 import ./softness { Profile, area_budget, hard_edge }
@@ -58,6 +59,18 @@ pub fn fit_contour(mask: Mask, contour: Contour, tolerance: u8) -> List<Outline>
   outlines
 }
 
+// Keeps the shapes that have this depth and aren't rough. At a tolerance of 8, a rough one's misses
+// plus twice its stretches are more than 32 plus a quarter of its samples.
+pub fn smooth_contour(mask: Mask, tolerance: u8, depth: Int) -> Contour {
+  crossings = without_grain(trace_contour(mask, 8), mask, depth).crossings
+  fitter = Fitter { mask, crossings, band: Band(mask, crossings), tolerance: 8 }
+  contour = without_grain(trace_contour(mask, tolerance), mask, depth)
+  shapes_scoring(contour, mask, -4 * 32, (first, end) => {
+    (stretches, misses) = fitter.stretches_and_misses(Ring { first, end })
+    fitter.band.between(first, end).size - 4 * (misses + 2 * stretches.size)
+  })
+}
+
 // Takes the softness from any stretch that the budget has no room for, and so leaves it to patches.
 fn harden_beyond(edit outlines: [Outline], budget: Int) {
   var area_left = budget
@@ -76,6 +89,12 @@ data Ring { first: Size, end: Size }
 
 // Returns none for a speck that would be patched anyway, such as a bright bit of a hair.
 fn Fitter.fit_ring(self, ring: Ring) -> Outline? {
+  (stretches, misses) = @stretches_and_misses(ring)
+  if ring.end - ring.first <= speck_crossings and misses > stretches.size { return none }
+  Outline { stretches }
+}
+
+fn Fitter.stretches_and_misses(self, ring: Ring) -> (List<Stretch>, Int) {
   var stretches = List<Stretch>(), profile = hard_edge, start = ring.first, misses = 0
   while start < ring.end {
     length = @cheapest_length(ring, start, profile)
@@ -88,8 +107,7 @@ fn Fitter.fit_ring(self, ring: Ring) -> Outline? {
     start += length
   }
 
-  if ring.end - ring.first <= speck_crossings and misses > stretches.size { return none }
-  Outline { stretches }
+  (stretches, misses)
 }
 
 // Tries longer and longer stretches from a crossing, to find the one that takes the fewest bits for

@@ -9,7 +9,7 @@ import ./flicker { cost_of_levels, count_passes, measure_flicker }
 import ./grain { without_glass, without_grain }
 import ./outline { Outline }
 import ./outline_coding { read_outlines, write_outlines }
-import ./outline_fit { fit_contour, fit_outlines }
+import ./outline_fit { fit_contour, fit_outlines, smooth_contour }
 import ./patch_coding { read_patches, write_patches }
 import ./pixels { Levels }
 import ./range_coder { Decoder, Encoder, Malformed }
@@ -50,15 +50,19 @@ fn file_within_bound(mask: Mask, outlines: [Outline], tolerance: u8, anchor: u8)
   outlined = write_file(mask, outlines, tolerance, anchor)
   if outlined.size <= bound { return outlined }
   for depth in [2, 8, 32, 128] {
-    file = write_file(mask, clean_outlines(mask, tolerance, depth), tolerance, anchor)
-    if file.size <= bound { return file }
+    for keeps_rough in [true, false] {
+      contour = if keeps_rough {
+        without_grain(trace_contour(mask, tolerance), mask, depth)
+      } else {
+        smooth_contour(mask, tolerance, depth)
+      }
+
+      file = write_file(mask, fit_contour(mask, contour, tolerance), tolerance, anchor)
+      if file.size <= bound { return file }
+    }
   }
 
   alone
-}
-
-fn clean_outlines(mask: Mask, tolerance: u8, depth: Int) -> List<Outline> {
-  fit_contour(mask, without_grain(trace_contour(mask, tolerance), mask, depth), tolerance)
 }
 
 pub fn patches_alone(mask: Mask, tolerance: u8, anchor: u8 = 0) -> List<u8> {
