@@ -1,8 +1,37 @@
 // A soft edge along the frame has to need next to no patches, as it does anywhere else.
 
 import matte { Mask }
+import random
+import /demo/scenes { smoothstep }
+import /test/plain/compare { agrees_with_plain }
+import ./grainy_masks { rounded_mask }
+
+fn patched(mask: Mask, tolerance: u8) -> Size {
+  matte.decode(matte.encode(mask, tolerance)).patched_pixel_count()
+}
 
 test "a solid prop whose outermost pixels are gray has next to no patches" {
   mask = Mask.filled_by(300, 200, (x, y) => if 0 < x < 299 and 0 < y < 199 { 255 } else { 180 })
-  expect matte.decode(matte.encode(mask, 8)).patched_pixel_count() <= 50
+  expect patched(mask, 8) <= 50
+}
+
+// A box with a straight or a smooth feather of 1 to 8 pixels. Each side is halfway somewhere from
+// the frame to a pixel within it.
+fn cropped_box(edit rng: random.Rng) -> Mask {
+  (feather, is_smooth) = (1.0 + 7.0 * rng.float().powi(2), rng.chance(0.5))
+  insets = List.filled_by(4, _ => rng.float() - 0.5)
+  rounded_mask(200, 150, (x, y, _) => {
+    across = min(F64(x) - insets[0], F64(199 - x) - insets[1])
+    down = min(F64(y) - insets[2], F64(149 - y) - insets[3])
+    cover = (0.5 + min(across, down) / feather).clamp(0.0, 1.0)
+    255.0 * if is_smooth { smoothstep(cover) } else { cover }
+  })
+}
+
+// Its shortest side has 150 pixels, so only its corners can be patched.
+test "no side of a tightly cropped box is left to the patches" (seed: u32) {
+  var rng = random.new(seed)
+  (mask, tolerance) = (cropped_box(edit rng), u8(rng.between(8, 16)))
+  expect patched(mask, tolerance) <= 100
+  expect agrees_with_plain(mask, tolerance)
 }
