@@ -72,8 +72,7 @@ fn Side.new(mask: Mask, crossings: [Crossing], sources: [Source], inside: Bool) 
       (crack.x + crack.out_x, crack.y + crack.out_y)
     }
 
-    // The frame cuts a shape off sharply, and any gray beside it belongs to some other edge.
-    pixel = if inside and crack.is_on_frame(mask) { solid } else { mask.at(x, y) }
+    pixel = if inside and crack.is_cut_off(mask) { solid } else { mask.at(x, y) }
     starts[owner] -= 1
     samples[starts[owner]] = Sample(x, y, pixel)
   }
@@ -124,7 +123,7 @@ pub fn Band.count_before(self, end: Size) -> Int { @sides[0].starts[end] + @side
 // No curve reaches three times as far as a straight ramp would, with the same slope at the contour.
 fn squared_reach_limit(mask: Mask, crack: Crack) -> Int {
   Crack { x, y, out_x, out_y } = crack
-  drop = Int(mask.at(x, y)) - mask.at(x + out_x, y + out_y)
+  drop = crack.slope(mask)
   sideways = (Int(mask.at(x + out_y, y + out_x)) - mask.at(x - out_y, y - out_x)) / 2
   (3 * max_fade * units_per_pixel).pow(2) / (drop * drop + sideways * sideways)
 }
@@ -161,7 +160,7 @@ simd fn Flood.new(mask: Mask, crossings: [Crossing], sources: [Source], inside: 
   var flood = Flood { tiles_across, tiles, sources, counts: List<Size>.filled(sources.size, 0) }
   var frontier = List<Position>(), next = List<Position>()
   for owner, Crossing { crack, .. } in crossings {
-    if crack.is_on_frame(mask) { continue }
+    if crack.is_cut_off(mask) { continue }
     flood.offer(mask, crack.x, crack.y, owner, edit next)
     flood.offer(mask, crack.x + crack.out_x, crack.y + crack.out_y, owner, edit next)
   }

@@ -30,6 +30,11 @@ test "the frame is a hard edge, even beside gray pixels" {
   expect pixels_of([0, 200, 200, 200, 0], Crack { x: 2, y: 0, out_x: 0, out_y: -1 }) == [0, 255]
 }
 
+test "but gray that rises from the frame is that edge's own" {
+  expect pixels_of([150, 200, 255, 255], Crack { x: 0, y: 2, out_x: -1, out_y: 0 })
+    == [0, 150, 200, 255]
+}
+
 test "a sharp edge doesn't get the haze beside it" {
   row: List<u8> = [9, 9, 9, 9, 9, 9, 9, 9, 255, 255]
   expect pixels_of(row, Crack { x: 8, y: 2, out_x: -1, out_y: 0 }) == [9, 9, 9, 255]

@@ -155,8 +155,23 @@ pub inline fn Crack.pixel(self, mask: Mask, steps_out: Int) -> Int {
   mask.at(@x + steps_out * @out_x, @y + steps_out * @out_y)
 }
 
-pub fn Crack.is_on_frame(self, mask: Mask) -> Bool {
+fn Crack.is_on_frame(self, mask: Mask) -> Bool {
   not (0 <= @x + @out_x < mask.width and 0 <= @y + @out_y < mask.height)
+}
+
+// Whether the frame cuts a shape off sharply here, so that any gray belongs to some other edge.
+// It's a soft edge instead if the gray rises inward over twice as fast as it changes along the
+// frame.
+pub fn Crack.is_cut_off(self, mask: Mask) -> Bool {
+  if not @is_on_frame(mask) { return false }
+  sideways = Int(mask.at(@x + @out_y, @y + @out_x)) - mask.at(@x - @out_y, @y - @out_x)
+  @pixel(mask, -1) - @pixel(mask, 0) <= sideways.abs()
+}
+
+// How much darker an edge gets for each pixel outward. One along the frame is measured within it.
+pub fn Crack.slope(self, mask: Mask) -> Int {
+  inner = if @is_on_frame(mask) and not @is_cut_off(mask) { -1 } else { 0 }
+  @pixel(mask, inner) - @pixel(mask, inner + 1)
 }
 
 fn Crack.halfway_point(self, mask: Mask, tolerance: u8) -> Point {
@@ -167,7 +182,7 @@ fn Crack.halfway_point(self, mask: Mask, tolerance: u8) -> Point {
 // How far the contour is from the center of the inner pixel, toward the outer one.
 fn Crack.halfway_offset(self, mask: Mask, tolerance: u8) -> Int {
   half = units_per_pixel / 2
-  if @is_on_frame(mask) { return half }
+  if @is_cut_off(mask) { return half }
   (inner, outer) = (@pixel(mask, 0), @pixel(mask, 1))
   drop = inner - outer
 
@@ -176,6 +191,9 @@ fn Crack.halfway_offset(self, mask: Mask, tolerance: u8) -> Int {
   is_sharp = @pixel(mask, -1) == solid and @pixel(mask, 2) == clear
   exact = if is_sharp {
     ((inner + outer) * units_per_pixel + solid / 2) / solid - half
+  } else if @is_on_frame(mask) {
+    // The fade would go on at the same slope, but an outline can't leave the frame.
+    min((2 * inner - solid) * half / @slope(mask), half)
   } else {
     ((2 * inner - solid) * half + drop / 2) / drop
   }

@@ -24,6 +24,16 @@ test "a sharp edge is placed by the area that it covers" {
   expect points(Mask.new(4, 1, [255, 255, 64, 0])).has((64 + 32 + 16, 0))
 }
 
+test "gray along the frame is a soft edge, if it rises inward" {
+  (row, left) = each(
+    ([u8(191), 255, 255], -16),
+    ([u8(140), 190, 240], -16),
+    ([u8(200), 210, 220], -32),
+    ([u8(140), 130, 120], -32),
+  )
+  expect points(Mask.filled_by(3, 3, (x, _) => row[x])).has((left, 64))
+}
+
 test "each crack is crossed once, between its two pixels" (pixels: [u8; 57], tolerance: u8) {
   mask = Mask.filled_by(19, 3, (x, y) => pixels[y * 19 + x])
   crossings = trace_contour(mask, tolerance).crossings

@@ -316,6 +316,7 @@ fn Fitter.measure(self, edit poll: Poll, ring: Ring, start: Size, length: Size) 
   end = if start + length == ring.end { ring.first } else { start + length }
   samples = @band.between(start, start + length)
   poll.measure(Segment(@contour.crossings[start].point, @contour.crossings[end].point), samples)
+  poll.allow_for_frame(@mask)
   samples[0].size + samples[1].size
 }
 

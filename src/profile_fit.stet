@@ -170,6 +170,19 @@ pub simd fn Poll.measure(edit self, segment: Segment, runs: [Samples; 2]) {
   @longest_reaches[1] = u8(reach_within(largest(inner) * 1.1 + 0.5))
 }
 
+// The frame may cut one side's samples short. That side may then reach as far as the other does.
+pub fn Poll.allow_for_frame(edit self, mask: Mask) {
+  longest = max(@longest_reaches[0], @longest_reaches[1])
+  is_inner_shorter = @longest_reaches[1] < longest
+  across = if is_inner_shorter { reach_in_pixels(longest) } else { -reach_in_pixels(longest) }
+  along = @segment.length * 0.5
+  x = @segment.x + along * @segment.along_x - across * @segment.along_y + 0.5
+  y = @segment.y + along * @segment.along_y + across * @segment.along_x + 0.5
+  if not (0.0 <= x < F32(mask.width) and 0.0 <= y < F32(mask.height)) {
+    @longest_reaches = [longest; 2]
+  }
+}
+
 inline fn Poll.make_room(edit self, count: Size) {
   if @spots.size < count + lanes {
     @distances.grow_to(count + lanes, 0.0)

@@ -21,10 +21,9 @@ pub fn Band.new(mask: Mask, crossings: [Crossing]) -> Band {
   for owner, Crossing { crack, .. } in crossings {
     sides = [(crack.x, crack.y, solid), (crack.x + crack.out_x, crack.y + crack.out_y, clear)]
     for (x, y, hard_pixel) in sides {
-      // The frame cuts a shape off sharply, and any gray beside it belongs to some other edge.
-      pixel = if crack.is_on_frame(mask) { hard_pixel } else { mask.at(x, y) }
+      pixel = if crack.is_cut_off(mask) { hard_pixel } else { mask.at(x, y) }
       owned.push((owner, Sample { x: F32(x), y: F32(y), pixel }))
-      if not crack.is_on_frame(mask) { flood.offer(mask, crossings, x, y, owner) }
+      if not crack.is_cut_off(mask) { flood.offer(mask, crossings, x, y, owner) }
     }
   }
 
@@ -56,7 +55,7 @@ pub fn Band.between(self, start: Size, end: Size) -> [Sample] {
 // No curve reaches three times as far as a straight ramp would, with the same slope at the contour.
 fn squared_reach_limit(mask: Mask, crack: Crack) -> Int {
   Crack { x, y, out_x, out_y } = crack
-  drop = Int(mask.at(x, y)) - mask.at(x + out_x, y + out_y)
+  drop = crack.slope(mask)
   sideways = (Int(mask.at(x + out_y, y + out_x)) - mask.at(x - out_y, y - out_x)) / 2
   (3 * max_fade * units_per_pixel).pow(2) / (drop * drop + sideways * sideways)
 }

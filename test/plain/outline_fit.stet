@@ -148,7 +148,9 @@ fn Fitter.bits(self, ring: Ring, start: Size, length: Size, previous: Profile) -
 fn Fitter.poll(self, ring: Ring, start: Size, length: Size) -> Poll {
   end = if start + length == ring.end { ring.first } else { start + length }
   segment = Segment(@crossings[start].point, @crossings[end].point)
-  Poll(segment, @band.between(start, start + length), @tolerance)
+  var poll = Poll(segment, @band.between(start, start + length), @tolerance)
+  poll.allow_for_frame(@mask)
+  poll
 }
 
 // Scattered misses take more bits each than those that are close together.

@@ -56,6 +56,19 @@ pub fn Poll.new(segment: Segment, samples: [Sample], tolerance: u8) -> Poll {
   poll
 }
 
+// The frame may cut one side's samples short. That side may then reach as far as the other does.
+pub fn Poll.allow_for_frame(edit self, mask: Mask) {
+  for side, sign in [F32(-1), F32(1)] {
+    (along, across) =
+      (@segment.length * 0.5, sign * reach_in_pixels(@ballots[1 - side].longest_reach()))
+    x = floor(@segment.x + along * @segment.along_x - across * @segment.along_y + 0.5)
+    y = floor(@segment.y + along * @segment.along_y + across * @segment.along_x + 0.5)
+    if not (0 <= x < mask.width and 0 <= y < mask.height) {
+      @ballots[side].farthest = max(@ballots[0].farthest, @ballots[1].farthest)
+    }
+  }
+}
+
 // Softness also spreads around a stretch's ends and across thin shapes, onto pixels that belong to
 // other stretches. This lets every pixel in reach vote against the falloffs that would spoil it.
 pub fn Poll.hear_bystanders(edit self, mask: Mask) {
