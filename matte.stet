@@ -16,6 +16,7 @@ pub module
 part src/bounds, src/round_trip, src/view, src/view_accuracy, src/view_value
 
 import crc
+import parallel
 import system
 import ./src/axis {
   Axis, Span, WindowEdge, a_blend_is_nearly_exact, a_blend_is_within_its_values,
@@ -157,7 +158,9 @@ spec fn will_do(original: u8, shown: u8, tolerance: u8) -> Bool {
 
 // Where there's grainy glass, this also tries levels that suit it, and leaving out its outlines.
 fn choose_file(mask: Mask, tolerance: u8) -> List<u8> fails Malformed {
-  (outlines, flicker) = (fit_outlines(mask, tolerance), Flicker(mask, tolerance))
+  // Some steps of the fit leave a core idle.
+  (outlines, flicker) =
+    parallel.both_complete(() => fit_outlines(mask, tolerance), () => Flicker(mask, tolerance))
   var file = file_within_bound(mask, outlines, Rounding { tolerance })
   (anchor, saved) = flicker.best_anchor()
   rounding = Rounding { tolerance, anchor }
@@ -182,6 +185,15 @@ fn smaller(take first: List<u8>, take second: List<u8>) -> List<u8> {
 // Leaves out more and more outlines, finest grain first, until the file is small enough.
 fn file_within_bound(mask: Mask, outlines: [Outline], rounding: Rounding) -> List<u8>
     fails Malformed {
+  claim if succeeds {
+    decode(result, mask.pixels.size).stands_for(mask, rounding.tolerance)
+      and (result[4] == 1 or result[10] == rounding.anchor)
+  }
+
+  claim if succeeds and write_file(mask, [], rounding) returns alone {
+    result.size <= 4096 or 4 * result.size <= 5 * alone.size
+  }
+
   outlined = write_file(mask, outlines, rounding)
   if outlined.size <= small_file_size { return outlined }
   if patches_alone_reach((outlined.size * 4).ceil_div(5), mask, rounding) { return outlined }
@@ -255,9 +267,23 @@ fn reads_back(file: [u8], mask: Mask, tolerance: u8) -> Bool {
 
   matte = decode(file, mask.pixels.size) catch _ { return false }
   if matte.width() != mask.width or matte.height() != mask.height { return false }
+  parts = parallel.filled_by(Int(mask.height).ceil_div(rows_per_check), part => {
+    matte.rows_match(mask, part * rows_per_check, tolerance)
+  })
+
+  parts.all(is_sound => is_sound)
+}
+
+const rows_per_check = 64
+
+fn Matte.rows_match(self, mask: Mask, top: Size, tolerance: u8) -> Bool {
+  require @width() == mask.width, @height() == mask.height
+
+  claim if @stands_for(mask, tolerance) { result }
+
   var row = List.filled(mask.width, masks.clear)
-  for y in 0..Int(mask.height) {
-    matte.render_row(y, edit row)
+  for y in top..min(top + rows_per_check, mask.height) {
+    @render_row(y, edit row)
     if not are_faithful(mask.row(y), row, tolerance) { return false }
   }
 

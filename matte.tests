@@ -186,6 +186,12 @@ test "the final check notices a pinhole, a pixel that's too far off and a wrong 
   expect not reads_back(file[1..], Mask.new(2, 1, [254, 100]), 8)
 }
 
+test "the final check looks at every row" {
+  file = encode(Mask.filled_by(1, 130, (_, _) => 0), 0)
+  wrong = each(0..130)
+  expect not reads_back(file, Mask.filled_by(1, 130, (_, y) => u8(y == wrong)), 0)
+}
+
 test "a refusal says why" {
   file = encode(Mask.filled_by(20, 10, (x, _) => u8(13 * x)), 4)
   expect decode("P5 20 10 255") fails :not_a_matte

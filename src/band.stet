@@ -168,9 +168,12 @@ simd fn Flood.new(mask: Mask, crossings: [Crossing], sources: [Source], inside: 
   // A crack's pixel may be won from across the contour, so this visits those on both sides. Its
   // neighbors are on its side whatever their gray, since they may be grain that has been left out.
   for at, Position { x, y } in next {
+    // The search goes on only from gray, and any other pixel of a crack can stay as an offer.
+    pixel = mask.at(x, y)
+    if not is_gray(pixel) { continue }
     reached = frontier.size
     flood.visit(mask, next[at..at + 1], true, edit frontier)
-    if is_inside(mask.at(x, y)) != inside { frontier.truncate(reached) }
+    if is_inside(pixel) != inside { frontier.truncate(reached) }
   }
 
   while not frontier.is_empty() {
@@ -183,7 +186,7 @@ simd fn Flood.new(mask: Mask, crossings: [Crossing], sources: [Source], inside: 
 }
 
 // Settles who owns each pixel of the frontier, and offers its neighbors to that crossing.
-simd fn Flood.visit(
+inline fn Flood.visit(
   edit self,
   mask: Mask,
   frontier: [Position],

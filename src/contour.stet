@@ -162,14 +162,14 @@ fn Crack.is_on_frame(self, mask: Mask) -> Bool {
 // Whether the frame cuts a shape off sharply here, so that any gray belongs to some other edge.
 // It's a soft edge instead if the gray rises inward over twice as fast as it changes along the
 // frame.
-pub fn Crack.is_cut_off(self, mask: Mask) -> Bool {
+pub inline fn Crack.is_cut_off(self, mask: Mask) -> Bool {
   if not @is_on_frame(mask) { return false }
   sideways = Int(mask.at(@x + @out_y, @y + @out_x)) - mask.at(@x - @out_y, @y - @out_x)
   @pixel(mask, -1) - @pixel(mask, 0) <= sideways.abs()
 }
 
 // How much darker an edge gets for each pixel outward. One along the frame is measured within it.
-pub fn Crack.slope(self, mask: Mask) -> Int {
+pub inline fn Crack.slope(self, mask: Mask) -> Int {
   inner = if @is_on_frame(mask) and not @is_cut_off(mask) { -1 } else { 0 }
   @pixel(mask, inner) - @pixel(mask, inner + 1)
 }

@@ -6,7 +6,7 @@
 // takes bytes if two of the patches' levels meet there.
 
 import masks { bitmask_x64, clear_first_set_bit, first_set_bit }
-import ./blocks { load }
+import ./blocks { load, load_padded }
 import ./mask { Mask }
 
 // Each item is for the step from that gray to the next. `peak` is the gray with the most flicker.
@@ -64,21 +64,15 @@ simd fn count_passes(mask: Mask) -> [Int; 255] {
   var changes = [0; 256]
   for y in 0..Int(mask.height) by row_step {
     row = mask.row(y)
-    var x: Size = 0
-    while x + 64 < row.size {
-      (left, right) = (load<64>(row, x), load<64>(row, x + 1))
+    for x in 0..row.size - 1 by 64 {
+      (left, right) = (block_at(row[..row.size - 1], x), block_at(row[1..], x))
       var steps = bitmask_x64(k => left[k] != right[k])
       while steps != 0 {
         at = x + first_set_bit(steps)
-        add_step(edit changes, row[at], row[at + 1])
+        changes[min(row[at], row[at + 1])] += 1
+        changes[max(row[at], row[at + 1])] -= 1
         steps = clear_first_set_bit(steps)
       }
-
-      x += 64
-    }
-
-    for at in x..row.size - 1 {
-      if row[at] != row[at + 1] { add_step(edit changes, row[at], row[at + 1]) }
     }
   }
 
@@ -91,7 +85,6 @@ simd fn count_passes(mask: Mask) -> [Int; 255] {
   passes
 }
 
-inline fn add_step(edit changes: [Int; 256], from: u8, to: u8) {
-  changes[min(from, to)] += 1
-  changes[max(from, to)] -= 1
+inline fn block_at(pixels: [u8], x: Size) -> [u8; 64] {
+  if x + 64 <= pixels.size { load<64>(pixels, x) } else { load_padded<64>(pixels[x..]) }
 }

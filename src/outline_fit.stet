@@ -312,7 +312,7 @@ fn Fitter.bits_below(
 }
 
 // Turns a poll to a stretch, and returns how many samples that has.
-fn Fitter.measure(self, edit poll: Poll, ring: Ring, start: Size, length: Size) -> Size {
+inline fn Fitter.measure(self, edit poll: Poll, ring: Ring, start: Size, length: Size) -> Size {
   end = if start + length == ring.end { ring.first } else { start + length }
   samples = @band.between(start, start + length)
   poll.measure(Segment(@contour.crossings[start].point, @contour.crossings[end].point), samples)

@@ -77,9 +77,10 @@ simd fn Tables.new(rounding: Rounding) -> Tables {
 
   // A patch is about to end where the corrections have become small. They're differences, so the
   // anchor has no bearing on them.
-  for size in reverse 0..256 {
-    level = to_level(u8(size), Rounding { tolerance: rounding.tolerance })
-    for step in 0..min(level, 2) { strength_steps[step] = i16(2 * size) }
+  unanchored = Rounding { tolerance: rounding.tolerance }
+  for step in 0..2 {
+    least = 256.partition_point(size => to_level(u8(size), unanchored) <= step)
+    if least < 256 { strength_steps[step] = i16(2 * least) }
   }
 
   var strengths: [Strength; 1021] = [0; 1021]
