@@ -11,8 +11,8 @@ None.
 4. A clean cutout is stored as outlines, with next to no patches, and is far smaller than its mask.
    That's so even with grain elsewhere in its frame. These are the rule's limits:
    - At a tolerance of 0, most of a soft edge is patched. At 2, a straight side sometimes is.
-   - A feather of 100 pixels or more can have a tenth of its gray patched at a tolerance of 4, and a
-     quarter at 2.
+   - Some straight feathers, and edges that were saved with a gamma, can have much of their gray
+     patched, or get no outlines. The table below has the figures.
    - An antialiased shape that's under about 16 pixels across can have a third of its gray patched,
      or all of it.
    - A ground that's neither solid nor clear to within the tolerance, as in video's range of 16 to
@@ -33,6 +33,40 @@ None.
     points.
 12. The points make no pinholes and no haze: a value of 255 stays solid, and a value of 0 stays
     clear.
+
+### Rule 4's limit on fades
+An outline's softness comes in 16 widths for each doubling. So it can match a straight feather of
+any whole width up to 32 pixels, an even one up to 64, and a multiple of 4 up to 128. A width between
+those is off by up to 4 levels. And none of its curves is steepest at its end, as a gamma's is.
+
+Each row is the worst of several disks at 1920 by 1080, whose radius is 280 for a feather and 400
+for a gamma. A mask with no outlines has its solid patched too, and is left out of "Gray patched".
+
+| Fade | Tolerance | No outlines | Gray patched | Bytes |
+|-|-:|-|-:|-:|
+| The 56 whole feathers from 1 to 99 that match | 1 | | 13% | 2,514 |
+| | 2 | | 3% | 1,760 |
+| | 3 | | 2% | 1,318 |
+| | 4 | | 2% | 1,228 |
+| | 8 | | 1% | 524 |
+| The other 43 | 1 | 34 of them | 82% | 8,464 |
+| | 2 | 33, 35, 66, 70 and 74 | 15% | 8,528 |
+| | 3 | | 5% | 3,460 |
+| | 4 | | 2% | 2,352 |
+| | 8 | | 1% | 522 |
+| Whole feathers from 100 to 512 | 1 | 141 of 413 | 48% | 27,532 |
+| | 2 | 18, such as 132 and 264 | 21% | 15,958 |
+| | 3 | | 10% | 9,218 |
+| | 4 | | 9% | 8,466 |
+| | 8 | | 2% | 1,790 |
+| Ten feathers from 1 to 90, to the power 1/1.8, 1/2.2 or 1/2.4 | 2 | | 98% | 14,492 |
+| | 4 | 3 of 30, at 2 or 3 pixels | 54% | 10,406 |
+| | 8 | | 31% | 3,842 |
+| | 16 | | 24% | 3,870 |
+| | 32 | | 7% | 1,760 |
+| The same, to the power 1.8 or 2.2 | 2 | | 82% | 11,968 |
+| | 4 | | 14% | 9,046 |
+| | 8 | | 2% | 1,112 |
 
 ## Other rules
 - A mask's sides go from 0 to 65,535 pixels, since the file holds each in two bytes.
