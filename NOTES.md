@@ -9,7 +9,8 @@ None.
 3. No pixel is patched unless the outlines alone would break rule 1 or 2 there. That's judged pixel
    by pixel, against the outlines that are stored, whichever were left out.
 4. A clean cutout is stored as outlines, with next to no patches, and is far smaller than its mask.
-   That's so even with grain elsewhere in its frame. These are the rule's limits:
+   That's so even with grain or a rough shape elsewhere in its frame, or with its edge along the
+   frame. These are the rule's limits:
    - At a tolerance of 0, most of a soft edge is patched. At 2, a straight side sometimes is.
    - Some straight feathers, and edges that were saved with a gamma, can have much of their gray
      patched, or get no outlines. The table below has the figures.
@@ -17,11 +18,14 @@ None.
      or all of it.
    - A ground that's neither solid nor clear to within the tolerance, as in video's range of 16 to
      235, is all patches.
+   - A mask that was enlarged from a smaller one isn't a clean cutout, and may get no outlines.
+   - A fade along the frame is patched if its halfway point was cropped off.
    - Rule 7 comes first. README.md says which shapes lose their outlines to it.
 5. I can render any scanline by itself, in any order, and get the same pixels, with no allocation.
 6. A damaged file is refused. It never crashes my program. This is about accidents, and not forgery.
 7. No file is more than a quarter larger than patches alone, unless it takes 4,096 bytes or fewer.
-   "Patches alone" is the file for the same mask and tolerance with no outlines.
+   "Patches alone" is the file for the same mask and tolerance with no outlines. The rule holds
+   whether that has the usual levels or those that this file's patches have.
 8. Every pixel of a view is less than one gray level from its value, which README.md defines. With a
    black or a white point, that's the new value, which they make from the exact one, unrounded.
 9. Scaling makes no pinholes and no haze. Where a footprint is within the frame and my original mask
@@ -33,6 +37,8 @@ None.
     points.
 12. The points make no pinholes and no haze: a value of 255 stays solid, and a value of 0 stays
     clear.
+13. Glass that's all within the tolerance of one gray is about as small whichever gray that is,
+    unless it's within the tolerance of clear or solid. README.md has the limits.
 
 ### Rule 4's limit on fades
 An outline's softness comes in 16 widths for each doubling. So it can match a straight feather of
@@ -72,8 +78,9 @@ for a gamma. A mask with no outlines has its solid patched too, and is left out 
 - A mask's sides go from 0 to 65,535 pixels, since the file holds each in two bytes.
 - A small loop of the contour whose outline would still need many patches, such as a bright spot on
   a hair, gets no outline and is left to the patches. So is any loop within it.
-- `encode` stops at the first file that keeps rule 7, which may not be the smallest. So grain keeps
-  its outlines in a file that's within the bound anyway.
+- `encode` stops at the first file that keeps rule 7, which may not be the smallest. So dither and
+  rough shapes keep their outlines in a file that's within the bound anyway. Only grainy glass makes
+  it look for a smaller one.
 - An outline's softness reaches at most 256 pixels to each side, and the squares of all the reaches
   add up to at most 16 times the frame's area. Patches hold whatever is softer than that.
 - A stored file always renders to the same pixels. Any change to the renderer's arithmetic or to a

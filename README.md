@@ -11,6 +11,9 @@ a time, at its own size or any other.
 - A file is at most a quarter larger than *patches alone*, which is the same file with no outlines,
   unless it takes 4,096 bytes or fewer.
 
+**Keep the stored file, and don't store a rendered matte again.** The tolerance is from the mask that
+`encode` is given, so each round can add that much error to the last one's.
+
 ## Using it
 
 Add the package with `stet add DIR studio/matte`, where DIR is this folder.
@@ -85,8 +88,11 @@ bringing them together hardens it. A black point that isn't below the white poin
 
 ```
 choked = stored.view(window, 1920, 1080, black_point: 64)
-from_video = stored.view(window, 1920, 1080, black_point: 16, white_point: 235)
+from_video = stored.view(window, 1920, 1080, black_point: 16 + 4, white_point: 235 - 4)
 ```
+
+The points act on the stored matte, so **move each one inward by the tolerance.** `from_video` is for
+a mask in video's range of 16 to 235 that was stored at a tolerance of 4.
 
 The points belong to the view alone, and don't change the matte or its bounds. They act on the value
 before it's rounded, so hardening a soft edge doesn't band it.
@@ -134,7 +140,7 @@ AVX-512.
 ```
      scene  bytes  ratio  stretches  patched    encode   decode   render
  presenter  1,034  2,005        397       13   4.94 ms  0.17 ms  0.03 ms
- defocused  1,562  1,327        262    8,250  11.92 ms  0.68 ms  0.05 ms
+ defocused  1,536  1,350        261    8,087  11.92 ms  0.68 ms  0.05 ms
   hard_cut    728  2,848        639        0   2.52 ms  0.17 ms  0.03 ms
  noisy_key  1,226  1,691        448       31   4.20 ms  0.19 ms  0.03 ms
 loose_hair  9,864    210        993   11,398  10.59 ms  1.27 ms  0.04 ms
@@ -148,7 +154,26 @@ Rounding the same masks to that tolerance and packing them with xz takes 2 to 11
 It encodes each once, and then ten times over opens them all and renders each ten times. That takes
 2.4 s and 40 MB, or 4.2 s and 29 MB on one core. The first run saves 270 MB of masks in tmp/masks.
 
-## Grain and dither
+## Glass
+
+Patches round to levels that are as far apart as the tolerance allows. Grain that lies across two
+levels would take a bit for each pixel. So `encode` looks for a narrow range of grays that the mask
+keeps going back and forth in, and moves the levels to put one in its middle. It also leaves out the
+outlines of glass, which is any shape that stays short of solid behind most of its edge. Each is done
+only if it makes the file smaller. A grainy disk that's 800 pixels across takes at most about 3 KB,
+whatever its gray, at a tolerance of 4 or more that covers its grain.
+
+A file whose levels were moved is in version 2 of the format, which older copies of this package
+refuse. Every other file is in version 1.
+
+That has limits:
+- A file has one set of levels, which suits the pane with the most grain. A pane of another gray may
+  still take a bit for each pixel, and so may the grain on a pane's soft edge.
+- Grain that's wider than the tolerance, or partly within the tolerance of clear or solid, can take
+  as much.
+- The search goes along every third row, so it can miss a pane that's only a pixel or two thick.
+
+## Grain, dither and rough edges
 
 Grain on half-clear glass, dither and noise have far too many outlines to store. If they would break
 the bound on size, `encode` keeps just the outlines of the clean shapes, so a presenter who stands
@@ -159,21 +184,40 @@ included, has 2 pixels' worth of solid just inside it and as much clear just out
 is worth less the nearer it is to halfway. If the file is still too large, `encode` asks for 8
 pixels, then 32 and 128, and at last stores patches alone.
 
-That rule has limits, which only matter in a file that would be too large:
+Before it asks for more, it tries leaving out the *rough* shapes, such as one with a ragged edge or
+doubled pixels. To tell, it fits a shape at a tolerance of 8, and counts one for each pixel that the
+outline misses and two for each stretch. The shape is rough if that's more than 32 plus a quarter of
+the pixels along its edge.
+
+Those rules have limits, which only matter in a file that would be too large:
 - A shape is judged as a whole. A cutout that touches grain, or has it in its holes, may be left to
   the patches with it.
 - A thin or faint shape, such as a wire, counts as grain. So does a small prop beside grain that's
   as coarse as it is.
+- A clean shape that's mostly tight curves, such as a seven-lobed star 60 pixels across, counts as
+  rough. So may an edge with a gamma.
+- A mask that was enlarged from a smaller one may count as rough, and get no outlines.
 
 Such a mask is also slow to encode, since all its outlines are tried first. At 1920 by 1080, a large
-grainy glass takes about 0.2 s, and a frame of noise about 1 s.
+grainy glass takes about 0.4 s, and a frame of noise 1 or 2 s.
+
+## Edges along the frame
+
+Gray beside the frame is a soft edge of its own if it rises inward over twice as fast as it changes
+along the frame. So a tightly cropped prop needs next to no patches. Any other gray there is taken to
+belong to an edge that crosses the frame, and the shape is cut off sharply.
+
+An outline can't leave the frame. So if a crop has cut off a fade's halfway point, as in
+`200 210 220 …`, the rest of that fade may be patched. So is a border of one gray that's two or more
+pixels wide.
 
 ## How it works
 
 | Step | In src/ |
 |-|-|
 | Trace the halfway contour, to a 64th of a pixel | contour |
-| If the file has come out too large, leave out the contour's grain | grain |
+| Find the gray of any grainy glass | flicker |
+| Leave out its contour, or if the file has come out too large, that of grain and rough shapes | grain, outline_fit |
 | Give each pixel near the contour to the closest point on it | band |
 | Cut the contour into straight stretches, and fit a softness profile to each | outline_fit, profile_fit |
 | Draw the outlines in strips, and pack the rows | outline, softness, raster, packed_rows |
@@ -200,7 +244,7 @@ keeps any good outlines, is only tested.
 - A pixel that the outlines draw well enough is left as they draw it, and `patched_pixel_count` is
   exactly the number that they don't.
 - The file takes 4,096 bytes or fewer, or else at most a quarter more than this package would write
-  for patches alone.
+  for patches alone, both with the usual levels and with the file's own.
 
 *Opening a file*
 - `decode` never panics and always ends, whatever bytes it's given.
@@ -229,9 +273,7 @@ keeps any good outlines, is only tested.
   only if there's no such pixel.
 
 Values and bounds come from the stored matte, whose grays may differ from your mask's by the
-tolerance. The points stretch that difference. So if a mask's ground is 16 and you store it at a
-tolerance of 4, it can take a black point of 20 to clear it, and a white point of 231 to make its
-235 solid.
+tolerance. The points stretch that difference.
 
 **Checked on every call**
 - `encode` holds its outlines to the limits that `decode` has, and panics if they're beyond them.
@@ -244,12 +286,15 @@ tolerance of 4, it can take a black point of 20 to clear it, and a white point o
 - That tracing, fitting and choosing the outlines ends, doesn't panic and stays within the format's
   limits. Writing the file after that is proved to end with no panic.
 - That a clean cutout's file is small, and that its edges need next to no patches, even beside
-  grain. NOTES.md and REVIEWS.md list masks for which that isn't so. No real studio's masks were at
-  hand, so all the scenes are made up.
+  grain, rough shapes or the frame. NOTES.md lists masks for which that isn't so. No real studio's
+  masks were at hand, so all the scenes are made up.
+- NOTES.md's figures for feathers and gammas. test/fade_limits.stet holds most of them. Those for
+  wide feathers take minutes, so build and run slow/wide_feathers.stet by hand.
+- That `encode` finds the gray of grainy glass, and that its file is small.
 - That `decode` refuses a matte with more than `max_pixels` before it spends memory on it.
 - That the renderer draws what the outline model describes, and that no outline is inside out.
 - That a stored file goes on giving the same pixels. test/golden has 15 files in version 1 of the
-  format, some of them exactly at its limits. Never rewrite them.
+  format, some of them exactly at its limits, and 2 in version 2. Never rewrite them.
 - That the package writes the same bytes and shows the same pixels as the version in test/plain,
   which shares only the type `Mask` with it.
 - That a view with no points, or with 0 and 255, rounds each value the way that it did before there

@@ -6,7 +6,7 @@ import ../demo/scenes { Scene }
 // These are the sizes in README.md's table.
 table most_bytes(scene: Scene) -> Int {
   :presenter  => 1034
-  :defocused  => 1562
+  :defocused  => 1536
   :hard_cut   => 728
   :noisy_key  => 1226
   :loose_hair => 9864
