@@ -305,5 +305,5 @@ tolerance. The points stretch that difference.
 - That a file that's cut short is refused. Damage that leaves a valid checksum may be accepted, and
   show other pixels.
 
-`stet add` reports about 200 unproved guards and 4 loops, since it doesn't use the claims to count
+`stet add` reports about 200 unproved guards and 5 loops, since it doesn't use the claims to count
 them. None of those can make `decode`, `bounds`, a view or rendering panic or hang.

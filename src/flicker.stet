@@ -49,8 +49,9 @@ pub fn Flicker.best_anchor(self) -> (u8, Int) {
 fn Flicker.cost(self, anchor: Int) -> Int {
   spacing = 2 * Int(@tolerance) + 1
   var total = 0
-  for gray in (anchor + @tolerance) % spacing..255 by spacing {
-    total += if -spacing <= gray - @peak < spacing { @passes[gray] } else { @amounts[gray] }
+  for border in (anchor + @tolerance) % spacing - spacing..255 + spacing by spacing {
+    gray = border.clamp(0, 254)  // Clear and solid always have levels of their own.
+    total += if -spacing <= border - @peak < spacing { @passes[gray] } else { @amounts[gray] }
   }
 
   total

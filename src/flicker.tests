@@ -1,5 +1,6 @@
 import random
 import ../test/plain/flicker as plain
+import ../test/plain/pixels { Levels }
 
 fn flicker_of(row: [u8], tolerance: u8) -> Flicker {
   Flicker(Mask.filled_by(u16(row.size), 1, (x, _) => row[x]), tolerance)
@@ -26,4 +27,14 @@ test "flicker is the plain version's, wherever a row ends in a block" (seed: u32
   mask = Mask.filled_by(u16(width), 7, (_, _) => u8((gray + rng.between(-5, 5)).clamp(0, 255)))
   expect Flicker(mask, tolerance).amounts
     == plain.measure_flicker(plain.count_passes(mask), tolerance)
+}
+
+test "each anchor costs what it does in the plain version, even for grain near clear or solid" {
+  (tolerance, gray) = (each(u8(1), 4), each(u8(2), 5, 8, 130, 246, 249, 252))
+  flicker = flicker_of([0, gray, gray + 1, gray, gray + 1, 255], tolerance)
+  if flicker.amounts == [0; 255] { return }
+  for anchor in 0..=2 * tolerance {
+    expect flicker.cost(anchor)
+      == plain.cost_of_levels(Levels(tolerance, anchor), flicker.passes, flicker.amounts)
+  }
 }
