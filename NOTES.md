@@ -4,43 +4,31 @@
 None.
 
 ## Rules that must always hold
-1. A fully solid pixel comes back solid, and a fully clear one comes back clear.
-2. Every other pixel comes back within the tolerance that I asked for.
-3. No pixel is patched unless the outlines alone would break rule 1 or 2 there. That's judged pixel
-   by pixel, against the outlines that are stored, whichever were left out.
-4. A clean cutout is stored as outlines, with next to no patches, and is far smaller than its mask.
+1. A fully solid pixel comes back solid, and a fully clear one comes back clear. Every other pixel
+   comes back within the tolerance that I asked for.
+2. No pixel is patched unless the outlines alone would break rule 1 there. That's judged pixel by
+   pixel, against the outlines that are stored, whichever were left out.
+3. A clean cutout is stored as outlines, with next to no patches, and is far smaller than its mask.
    That's so even with grain or a rough shape elsewhere in its frame, or with its edge along the
-   frame. These are the rule's limits:
-   - At a tolerance of 0, most of a soft edge is patched. At 2, a straight side sometimes is.
-   - Some straight feathers, and edges that were saved with a gamma, can have much of their gray
-     patched, or get no outlines. The table below has the figures.
-   - An antialiased shape that's under about 16 pixels across can have a third of its gray patched,
-     or all of it.
-   - A ground that's neither solid nor clear to within the tolerance, as in video's range of 16 to
-     235, is all patches.
-   - A mask that was enlarged from a smaller one isn't a clean cutout, and may get no outlines.
-   - A fade along the frame is patched if its halfway point was cropped off.
-   - Rule 7 comes first. README.md says which shapes lose their outlines to it.
-5. I can render any scanline by itself, in any order, and get the same pixels, with no allocation.
-6. A damaged file is refused. It never crashes my program. This is about accidents, and not forgery.
-7. No file is more than a quarter larger than patches alone, unless it takes 4,096 bytes or fewer.
+   frame. Rule 4 comes first. README.md lists the limits, apart from those on fades, which are
+   below.
+4. No file is more than a quarter larger than patches alone, unless it takes 4,096 bytes or fewer.
    "Patches alone" is the file for the same mask and tolerance with no outlines. The rule holds
    whether that has the usual levels or those that this file's patches have.
-8. Every pixel of a view is less than one gray level from its value, which README.md defines. With a
+5. Glass that's all within the tolerance of one gray is about as small whichever gray that is,
+   unless it's within the tolerance of clear or solid. README.md has the limits.
+6. A damaged file is refused. It never crashes my program. This is about accidents, and not forgery.
+7. A stored file always renders to the same pixels. Any change to the renderer's arithmetic or to a
+   coding model needs a new version of the format.
+8. I can render any scanline of a matte or a view by itself, in any order, and get the same pixels,
+   with no allocation. No view of any matte that opened crashes or hangs.
+9. Every pixel of a view is less than one gray level from its value, which README.md defines. With a
    black or a white point, that's the new value, which they make from the exact one, unrounded.
-9. Scaling makes no pinholes and no haze. Where a footprint is within the frame and my original mask
-   is solid throughout the frame's part of the box, the view is solid. Where that part is all clear,
-   so is the view.
-10. A view's scanlines come in any order, with the same pixels and no allocation. No view of any
-    matte that opened crashes or hangs.
-11. With points of 0 and 255, or none, a view shows exactly the pixels that it did before there were
-    points.
-12. The points make no pinholes and no haze: a value of 255 stays solid, and a value of 0 stays
-    clear.
-13. Glass that's all within the tolerance of one gray is about as small whichever gray that is,
-    unless it's within the tolerance of clear or solid. README.md has the limits.
+10. Neither scaling nor the points make pinholes or haze. A value of 255 stays solid, and a value of
+    0 stays clear. Where a footprint is within the frame and my original mask is solid throughout
+    the frame's part of the box, the view is solid. Where that part is all clear, so is the view.
 
-### Rule 4's limit on fades
+### Rule 3's limit on fades
 An outline's softness comes in 16 widths for each doubling. So it can match a straight feather of
 any whole width up to 32 pixels, an even one up to 64, and a multiple of 4 up to 128. A width between
 those is off by up to 4 levels. And none of its curves is steepest at its end, as a gamma's is.
@@ -75,19 +63,19 @@ for a gamma. A mask with no outlines has its solid patched too, and is left out 
 | | 8 | | 2% | 1,112 |
 
 ## Other rules
-- A mask's sides go from 0 to 65,535 pixels, since the file holds each in two bytes.
 - A small loop of the contour whose outline would still need many patches, such as a bright spot on
   a hair, gets no outline and is left to the patches. So is any loop within it.
-- `encode` stops at the first file that keeps rule 7, which may not be the smallest. So dither and
+- `encode` stops at the first file that keeps rule 4, which may not be the smallest. So dither and
   rough shapes keep their outlines in a file that's within the bound anyway. Only grainy glass makes
   it look for a smaller one.
 - An outline's softness reaches at most 256 pixels to each side, and the squares of all the reaches
   add up to at most 16 times the frame's area. Patches hold whatever is softer than that.
-- A stored file always renders to the same pixels. Any change to the renderer's arithmetic or to a
-  coding model needs a new version of the format.
-- A view's memory may grow with its sides and the matte's, but not with their areas.
 - For the README's scenes, making a view of the whole frame at 3840 by 2160 or 1280 by 720 and
   rendering every row on one core should take under 12 ms, and under 4 ms for the presenter. That's
   with points or without.
-- If several things are wrong with a view, the error names the first of the window's size, its
-  edges, the view's sides and its points.
+- A file in version 2 may have an anchor of 0. It opens, though `encode` never writes one.
+- If several things are wrong, the error names the first of these:
+  - For a mask: its width, its height and its number of pixels.
+  - For a file: its first four bytes, a size under 14 bytes, its version, its checksum, `max_pixels`
+    and its body.
+  - For a view: the window's size, its edges, the view's sides and its points.

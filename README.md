@@ -154,6 +154,17 @@ Rounding the same masks to that tolerance and packing them with xz takes 2 to 11
 It encodes each once, and then ten times over opens them all and renders each ten times. That takes
 2.4 s and 40 MB, or 4.2 s and 29 MB on one core. The first run saves 270 MB of masks in tmp/masks.
 
+## Clean cutouts
+
+A clean cutout needs next to no patches, apart from these:
+- At a tolerance of 0, most of a soft edge is patched. At 2, a straight side sometimes is.
+- Some straight feathers, and edges that were saved with a gamma, can have much of their gray
+  patched, or get no outlines. NOTES.md has the measured figures.
+- An antialiased shape that's under about 16 pixels across can have a third of its gray patched, or
+  all of it.
+- A ground that's neither solid nor clear to within the tolerance, as in video's range of 16 to 235,
+  is all patches.
+
 ## Glass
 
 Patches round to levels that are as far apart as the tolerance allows. Grain that lies across two
@@ -196,7 +207,8 @@ Those rules have limits, which only matter in a file that would be too large:
   as coarse as it is.
 - A clean shape that's mostly tight curves, such as a seven-lobed star 60 pixels across, counts as
   rough. So may an edge with a gamma.
-- A mask that was enlarged from a smaller one may count as rough, and get no outlines.
+- A mask that was enlarged from a smaller one isn't a clean cutout. It may count as rough, and get
+  no outlines.
 
 Such a mask is also slow to encode, since all its outlines are tried first. At 1920 by 1080, a large
 grainy glass takes about 0.4 s, and a frame of noise 1 or 2 s.
@@ -286,7 +298,7 @@ tolerance. The points stretch that difference.
 - That tracing, fitting and choosing the outlines ends, doesn't panic and stays within the format's
   limits. Writing the file after that is proved to end with no panic.
 - That a clean cutout's file is small, and that its edges need next to no patches, even beside
-  grain, rough shapes or the frame. NOTES.md lists masks for which that isn't so. No real studio's
+  grain, rough shapes or the frame. The sections above have the limits. No real studio's
   masks were at hand, so all the scenes are made up.
 - NOTES.md's figures for feathers and gammas. test/fade_limits.stet holds most of them. Those for
   wide feathers take minutes, so build and run slow/wide_feathers.stet by hand.
