@@ -1,6 +1,6 @@
 // Glass that's all within the tolerance of one gray has to be small, whichever gray that is.
 
-import matte { Mask }
+import matte { Bounds, Mask }
 import random
 import /demo/scenes { Scene }
 import /test/plain/compare { agrees_with_plain }
@@ -87,4 +87,20 @@ test "a wire keeps its outline when a small pane beside it loses its own" {
 
 test "a mask with no grainy glass is still stored in version 1" {
   expect matte.encode(each(Scene.all).mask(270), each(2, 8))[4] == 1
+}
+
+test "glass in version 2 has views and bounds like any other matte" {
+  mask = rounded_mask(100, 60, (x, y, chance) => {
+    if 20 <= x < 80 and 10 <= y < 50 { F64(72 + chance % 9) } else { 0.0 }
+  })
+
+  file = matte.encode(mask, 4)
+  stored = matte.decode(file)
+  expect file[4] == 2 and stored.tolerance == 4
+  expect stored.render()
+    == Mask.filled_by(100, 60, (x, y) => if mask.at(x, y) > 0 { 76 } else { 0 })
+  expect stored.bounds(75) == Bounds { left: 20, top: 10, width: 60, height: 40 }
+  expect stored.bounds(76) is none
+  expect stored.view(stored.whole_frame(), 5, 3).render()
+    == Mask.new(5, 3, [0, 38, 38, 38, 0, 0, 76, 76, 76, 0, 0, 38, 38, 38, 0])
 }
