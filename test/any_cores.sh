@@ -3,7 +3,7 @@
 set -eu
 work=$(mktemp -d)
 trap 'rm -rf "$work"' EXIT
-stet build tests/answers.stet -o "$work/answers"
+stet build tests/helpers/answers.stet -o "$work/answers"
 
 for cores in 1 2 3 4 16; do
   STET_CORES=$cores "$work/answers" > "$work/printed"

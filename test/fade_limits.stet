@@ -1,7 +1,7 @@
 // Holds the fades to their figures in NOTES.md. The wide feathers are in slow/wide_feathers.stet.
 
 import matte
-import ../tests/fades { Fade, feathered, with_gamma }
+import ../tests/helpers/fades { Fade, feathered, with_gamma }
 
 fn main() {
   for fade in Fade.all {

@@ -2,7 +2,8 @@
 
 import matte
 import parallel
-import ../tests/grainy_masks { glass_level, rounded_mask }
+import ../tests/helpers/drawing { rounded_mask }
+import ../tests/helpers/grainy_masks { glass_level }
 
 fn main() {
   var cases = List.filled_by(29, at => (122, u8(4 + at)))

@@ -4,7 +4,7 @@ import matte { Mask }
 import parallel
 import random
 import ../demo/shots { Shot }
-import ../tests/grainy_masks { Sample }
+import ../tests/helpers/grainy_masks { Sample }
 import ./plain/compare { agrees_with_plain }
 
 fn main() {

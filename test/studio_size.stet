@@ -2,6 +2,7 @@
 
 import matte { Mask }
 import ../demo/scenes { Scene }
+import ../tests/helpers/drawing { stripes }
 
 // These are the sizes in README.md's table.
 table most_bytes(scene: Scene) -> Int {
@@ -30,8 +31,6 @@ fn main() {
   _ = store_and_check(Mask.filled_by(6, 65_535, stripes), 2)
   _ = store_and_check(Mask.filled_by(65_535, 2, (_, _) => 100), 2)
 }
-
-fn stripes(x: Int, y: Int) -> u8 { u8((((x + y) % 700 - 350) * 9).clamp(0, 255)) }
 
 // Returns the size of a mask's file, and how many of its pixels are patched.
 fn store_and_check(mask: Mask, tolerance: u8) -> (Size, Size) {

@@ -2,6 +2,7 @@
 
 import matte { Bounds, Mask, Matte, Window }
 import ../demo/scenes { Scene }
+import ../tests/helpers/drawing { stripes }
 import ./plain/compare { wrong_view_pixel }
 
 fn main() {
@@ -58,8 +59,6 @@ fn main() {
 }
 
 fn open(mask: Mask, tolerance: u8) -> Matte { matte.decode(matte.encode(mask, tolerance)) }
-
-fn stripes(x: Int, y: Int) -> u8 { u8((((x + y) % 700 - 350) * 9 + 100).clamp(0, 255)) }
 
 fn check(name: Str, stored: Matte, window: Window, width: Int, height: Int) {
   for (black, white) in [(u8(0), u8(255)), (16, 235), (124, 125)] {

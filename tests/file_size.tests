@@ -5,7 +5,7 @@ import random
 import /demo/scenes { Scene }
 import /test/plain/compare { picture_of }
 import /test/plain/plain
-import ./grainy_masks { Grain, Sample, patched_left_of }
+import ./helpers/grainy_masks { Grain, Sample, patched_left_of }
 
 table most_bytes(sample: Sample) -> Int {
   :glass          => 4096

@@ -4,7 +4,8 @@ import matte { Bounds, Mask }
 import random
 import /demo/scenes { Scene }
 import /test/plain/compare { agrees_with_plain }
-import ./grainy_masks { disk_level, glass_level, patched_left_of, rounded_mask }
+import ./helpers/drawing { rounded_mask }
+import ./helpers/grainy_masks { disk_level, glass_level, patched_left_of }
 
 fn glass(darkest: Int) -> Mask {
   rounded_mask(1920, 1080, (x, y, chance) => glass_level(x, y, chance, darkest))

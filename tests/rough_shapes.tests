@@ -3,7 +3,8 @@
 import matte { Mask }
 import random
 import /test/plain/plain
-import ./grainy_masks { distance, edge_level, patched_left_of, rounded_mask }
+import ./helpers/drawing { distance, edge_level, rounded_mask }
+import ./helpers/grainy_masks { patched_left_of }
 
 test "a hard disk keeps its outline beside a rough-edged one" {
   set_time_limit(120s)

@@ -4,7 +4,7 @@ import matte { Mask }
 import random
 import /demo/scenes { smoothstep }
 import /test/plain/compare { agrees_with_plain }
-import ./grainy_masks { rounded_mask }
+import ./helpers/drawing { rounded_mask }
 
 fn patched(mask: Mask, tolerance: u8) -> Size {
   matte.decode(matte.encode(mask, tolerance)).patched_pixel_count()

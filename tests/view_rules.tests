@@ -9,7 +9,7 @@ import /test/plain/compare { wrong_view_pixel }
 const farthest = 256_000_000
 
 // A mask, and a view of it.
-data Shot {
+data Trial {
   mask: Mask,
   stored: Matte,
   window: Window,
@@ -19,12 +19,12 @@ data Shot {
   white: u8 = 255,
 }
 
-fn Shot.new(seed: u32) -> Shot {
+fn Trial.new(seed: u32) -> Trial {
   var rng = random.new(seed)
   mask = random_mask(edit rng)
   (left, width) = random_extent(edit rng, mask.width)
   (top, height) = random_extent(edit rng, mask.height)
-  Shot {
+  Trial {
     mask,
     stored: matte.decode(matte.encode(mask, u8(8 * rng.below(3)))),
     window: Window { left, top, width, height },
@@ -33,25 +33,25 @@ fn Shot.new(seed: u32) -> Shot {
   }
 }
 
-// The same shot with points. They're often close together, and around one of the mask's grays.
-fn Shot.with_points(seed: u32) -> Shot {
-  shot = Shot(seed)
+// The same trial with points. They're often close together, and around one of the mask's grays.
+fn Trial.with_points(seed: u32) -> Trial {
+  trial = Trial(seed)
   var rng = random.new(~seed)
   gap = 1 + rng.below(if rng.chance(0.5) { 3 } else { 255 })
-  gray = shot.mask.pixels[rng.below(shot.mask.pixels.size)]
+  gray = trial.mask.pixels[rng.below(trial.mask.pixels.size)]
   black = (gray - rng.between(0, gap)).clamp(0, 255 - gap)
-  Shot { ..shot, black: u8(black), white: u8(black + gap) }
+  Trial { ..trial, black: u8(black), white: u8(black + gap) }
 }
 
-fn each_shot(seed: u32) -> Shot {
-  if each(false, true) { Shot.with_points(seed) } else { Shot(seed) }
+fn each_trial(seed: u32) -> Trial {
+  if each(false, true) { Trial.with_points(seed) } else { Trial(seed) }
 }
 
-fn Shot.view(self, mirror: Bool = false, flip: Bool = false) -> View {
+fn Trial.view(self, mirror: Bool = false, flip: Bool = false) -> View {
   @stored.view(@window, @width, @height, mirror, flip, @black, @white)
 }
 
-fn Shot.render(self, mirror: Bool = false, flip: Bool = false) -> Mask {
+fn Trial.render(self, mirror: Bool = false, flip: Bool = false) -> Mask {
   @view(mirror, flip).render()
 }
 
@@ -84,9 +84,14 @@ fn random_extent(edit rng: Rng, frame: u16) -> (Int, Int) {
 }
 
 test "every pixel is its value, rounded up or down" (seed: u32) {
-  shot = each_shot(seed)
-  expect wrong_view_pixel(shot.render(), shot.stored.render(), shot.window, shot.black, shot.white)
-    is none
+  trial = each_trial(seed)
+  expect wrong_view_pixel(
+    trial.render(),
+    trial.stored.render(),
+    trial.window,
+    trial.black,
+    trial.white,
+  ) is none
 }
 
 test "that's so for every scene, patches included" {
@@ -122,12 +127,12 @@ fn under_box(start: Int, length: Int, count: Int, at: Int, frame: Int) -> (Int, 
 }
 
 test "scaling and points make no pinholes and no haze in the original mask" (seed: u32) {
-  shot = each_shot(seed)
-  (shown, mask, window) = (shot.render(), shot.mask, shot.window)
-  for y in 0..shot.height {
-    (top, bottom) = under_box(window.top, window.height, shot.height, y, mask.height) else continue
-    for x in 0..shot.width {
-      (left, right) = under_box(window.left, window.width, shot.width, x, mask.width) else continue
+  trial = each_trial(seed)
+  (shown, mask, window) = (trial.render(), trial.mask, trial.window)
+  for y in 0..trial.height {
+    (top, bottom) = under_box(window.top, window.height, trial.height, y, mask.height) else continue
+    for x in 0..trial.width {
+      (left, right) = under_box(window.left, window.width, trial.width, x, mask.width) else continue
       gray = mask.at(left, top)
       rows = List.filled_by(bottom - top, row => mask.row(top + row)[left..right])
       if gray is 0 | 255 and rows.all(row => row.all(pixel => pixel == gray)) {
@@ -142,19 +147,19 @@ test "mirroring and flipping give the same pixels in reverse" (
   mirror: Bool,
   flip: Bool,
 ) {
-  shot = each_shot(seed)
-  upright = shot.render()
-  expect shot.render(mirror, flip) == Mask.filled_by(upright.width, upright.height, (x, y) => {
+  trial = each_trial(seed)
+  upright = trial.render()
+  expect trial.render(mirror, flip) == Mask.filled_by(upright.width, upright.height, (x, y) => {
     upright.at(
-      if mirror { shot.width - 1 - x } else { x },
-      if flip { shot.height - 1 - y } else { y },
+      if mirror { trial.width - 1 - x } else { x },
+      if flip { trial.height - 1 - y } else { y },
     )
   })
 }
 
 test "scanlines are the same in any order, with two views taking turns" (seed: u32, ys: List<u8>) {
-  shot = each_shot(seed)
-  var views = [shot.view(), shot.stored.view(shot.stored.whole_frame(), 33, 7, mirror: true)]
+  trial = each_trial(seed)
+  var views = [trial.view(), trial.stored.view(trial.stored.whole_frame(), 33, 7, mirror: true)]
   wholes = [views[0].render(), views[1].render()]
   for y in ys {
     for at, whole in wholes {
@@ -166,11 +171,11 @@ test "scanlines are the same in any order, with two views taking turns" (seed: u
 }
 
 test "views of one matte can render at the same time" (seed: u32) {
-  shot = each_shot(seed)
+  trial = each_trial(seed)
   ways = [(false, false), (false, true), (true, false), (true, true)]
-  expect parallel.map(ways, ((mirror, flip)) => shot.render(mirror, flip) catch _ {
+  expect parallel.map(ways, ((mirror, flip)) => trial.render(mirror, flip) catch _ {
     panic("refused")
-  }) == ways.map(((mirror, flip)) => shot.render(mirror, flip))
+  }) == ways.map(((mirror, flip)) => trial.render(mirror, flip))
 }
 
 // The weights' rounding adds up over a long box, and most of all if the pixels follow it.

@@ -2,7 +2,7 @@
 
 import matte { Mask }
 import parallel
-import ./grainy_masks { distance, edge_level, rounded_mask }
+import ./drawing { distance, edge_level, rounded_mask }
 
 pub type Fade = exact_feather | other_feather | wide_feather | gamma | inverse_gamma
 

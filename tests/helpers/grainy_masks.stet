@@ -3,6 +3,7 @@
 import matte { Mask, Matte }
 import random
 import /test/plain/compare { picture_of }
+import ./drawing { distance, rounded_mask }
 
 pub table Sample | width: u16 | height: u16 | tolerance: u8 {
   glass          | 1920       | 1080        | 4
@@ -26,15 +27,6 @@ pub fn Sample.mask(self) -> Mask {
   })
 }
 
-// Asks for the level at each x and y, with a new random number each time, and rounds it.
-pub fn rounded_mask(width: u16, height: u16, level_at: fn(Int, Int, Int) -> F64) -> Mask {
-  var chance = 1
-  Mask.filled_by(width, height, (x, y) => {
-    chance = chance * 48_271 % 2_147_483_647
-    u8((level_at(x, y, chance) + 0.5).to_int_clamped(0, 255))
-  })
-}
-
 // A disk of glass with nine grays, from `darkest` up.
 pub fn glass_level(x: Int, y: Int, chance: Int, darkest: Int = 122) -> F64 {
   F64(darkest + chance % 9) * cover(x - 1400, y - 540)
@@ -44,14 +36,6 @@ pub fn disk_level(x: Int, y: Int) -> F64 { 255.0 * cover(x - 480, y - 540) }
 
 // How much a disk covers of the pixel that's this far from its center.
 fn cover(across: Int, down: Int) -> F64 { (400.5 - distance(across, down)).clamp(0.0, 1.0) }
-
-pub fn distance(across: Int, down: Int) -> F64 { F64(across * across + down * down).sqrt() }
-
-// The level at a depth inside an edge, which fades straight from clear to solid over `feather`
-// pixels.
-pub fn edge_level(depth: F64, feather: F64) -> F64 {
-  255.0 * (0.5 + depth / feather).clamp(0.0, 1.0)
-}
 
 pub type Grain = glass | noise | dither | ordered_dither | halftone
 
