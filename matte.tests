@@ -3,31 +3,13 @@ import ./demo/scenes { Scene }
 import ./test/plain/compare { agrees_with_plain, picture_of }
 import ./test/plain/outline_fit as plain_fit
 import ./test/plain/plain
+import ./tests/helpers/golden { golden_file }
+import ./tests/helpers/storing { broken_promise, store_and_open, with_checksum }
 
 // The plain version has to give the same answers too.
 fn expect_promises(mask: Mask, tolerance: u8) {
-  expect_promises_of(decode(encode(mask, tolerance)), mask, tolerance)
+  expect broken_promise(store_and_open(mask, tolerance), mask, tolerance) is none
   expect agrees_with_plain(mask, tolerance)
-}
-
-// The spec's three promises, in its own words and with none of the package's helpers.
-fn expect_promises_of(matte: Matte, mask: Mask, tolerance: u8) {
-  expect matte.width() == mask.width and matte.height() == mask.height
-  expect matte.tolerance == tolerance
-
-  shown = matte.render()
-  var unpatched = List.filled(mask.width, u8(0)), broken = 0
-  for y in 0..Int(mask.height) {
-    matte.render_unpatched_row(y, edit unpatched)
-    for x, original in mask.row(y) {
-      allowed = if original is 0 | 255 { 0 } else { Int(tolerance) }
-      expect (Int(shown.at(x, y)) - original).abs() <= allowed
-      broken += Int((Int(unpatched[x]) - original).abs() > allowed)
-    }
-  }
-
-  // Each broken pixel was mended, so if the counts agree, no other pixel has a patch.
-  expect matte.patched_pixel_count() == broken
 }
 
 // Disks of any softness and strength, which overlap each other and the frame, and some specks.
@@ -50,8 +32,6 @@ fn random_mask(seed: u32) -> Mask {
   Mask.filled_by(u16(width), u16(height), (x, y) => pixels[y * width + x])
 }
 
-fn with_checksum(bytes: [u8]) -> List<u8> { concat([bytes, crc.crc32(0, bytes).le_bytes()]) }
-
 test "the promises hold for every scene" {
   expect_promises(each(Scene.all).mask(90), each(0, 2, 8, 127, 255))
 }
@@ -63,7 +43,7 @@ test "the promises hold for overlapping shapes" (seed: u32, tolerance: u8) {
 test "the promises hold with any anchor" (seed: u32, rounding: Rounding) {
   (mask, Rounding { tolerance, anchor }) = (random_mask(seed), rounding)
   file = write_file(mask, fit_outlines(mask, tolerance), rounding)
-  expect_promises_of(decode(file), mask, tolerance)
+  expect broken_promise(decode(file), mask, tolerance) is none
   expect file == plain.write_file(mask, plain_fit.fit_outlines(mask, tolerance), tolerance, anchor)
   expect picture_of(decode(file)) == plain.decode(file)
 }
@@ -153,7 +133,7 @@ test "noise and a checkerboard with all their outlines are the plain version's" 
 }
 
 test "a scanline is the same in any order, whatever its buffer held" (seed: u32, ys: List<u8>) {
-  matte = decode(encode(random_mask(seed), 5))
+  matte = store_and_open(random_mask(seed), 5)
   whole = matte.render()
   for y in ys {
     var row = List.filled(matte.width(), y)
@@ -258,10 +238,8 @@ test "the plain version accepts the same damaged files, and shows the same" (see
 
 // Patches are coded against the renderer's exact pixels, so a small change to its arithmetic would
 // garble every stored matte. If this fails, the format needs a new version.
-const stored_glass: [u8] = embed "test/golden/glass.smat"
-
 test "a file from version 1 still gives the same pixels" {
-  shown = decode(stored_glass).render()
+  shown = decode(golden_file("glass")).render()
   expect are_faithful(Scene.glass.mask(72).pixels, shown.pixels, 6)
   expect crc.crc32(0, shown.pixels) == 3_116_076_902
 }

@@ -3,6 +3,7 @@
 import matte { Mask }
 import ../demo/scenes { Scene }
 import ../tests/helpers/drawing { stripes }
+import ../tests/helpers/storing { broken_promise }
 
 // These are the sizes in README.md's table.
 table most_bytes(scene: Scene) -> Int {
@@ -36,17 +37,6 @@ fn main() {
 fn store_and_check(mask: Mask, tolerance: u8) -> (Size, Size) {
   file = matte.encode(mask, tolerance)
   stored = matte.decode(file)
-  var shown = List.filled(mask.width, u8(0)), unpatched = List.filled(mask.width, u8(0)), broken = 0
-  for y in 0..stored.height() {
-    stored.render_row(y, edit shown)
-    stored.render_unpatched_row(y, edit unpatched)
-    for x, original in mask.row(y) {
-      allowed = if original is 0 | 255 { 0 } else { Int(tolerance) }
-      if (Int(shown[x]) - original).abs() > allowed { panic("the pixel at {x}, {y} is wrong") }
-      broken += Int((Int(unpatched[x]) - original).abs() > allowed)
-    }
-  }
-
-  if stored.patched_pixel_count() != broken { panic("a pixel has a patch that it doesn't need") }
-  (file.size, broken)
+  if broken_promise(stored, mask, tolerance) is some(fault) { panic("{fault}") }
+  (file.size, stored.patched_pixel_count())
 }

@@ -3,10 +3,11 @@
 import matte { Bounds, Mask, Matte, Window }
 import ../demo/scenes { Scene }
 import ../tests/helpers/drawing { stripes }
+import ../tests/helpers/storing { store_and_open }
 import ./plain/compare { wrong_view_pixel }
 
 fn main() {
-  one_pixel = open(Mask.new(1, 1, [255]), 0)
+  one_pixel = store_and_open(Mask.new(1, 1, [255]), 0)
   var row = List.filled(65_535, u8(0))
   for black_point in [u8(0), 254] {
     var largest = one_pixel.view(one_pixel.whole_frame(), 65_535, 65_535, black_point: black_point)
@@ -17,7 +18,8 @@ fn main() {
     }
   }
 
-  fifth = open(Mask.filled_by_row(8000, 8000, (_, edit pixels) => pixels[..1600].fill(255)), 0)
+  fifth =
+    store_and_open(Mask.filled_by_row(8000, 8000, (_, edit pixels) => pixels[..1600].fill(255)), 0)
   if fifth.view(fifth.whole_frame(), 1, 1).render().pixels != [51] { panic("a fifth isn't 51") }
   if fifth.view(fifth.whole_frame(), 1, 1, black_point: 50, white_point: 53).render().pixels
       != [85] {
@@ -29,14 +31,14 @@ fn main() {
   }
 
   for scene in Scene.all {
-    stored = open(scene.mask(1080), 8)
+    stored = store_and_open(scene.mask(1080), 8)
     check(scene.name, stored, stored.whole_frame(), 1280, 720)
     if scene is :presenter | :smoke { check(scene.name, stored, stored.whole_frame(), 3840, 2160) }
   }
 
   // Each of these windows is across a wide matte, and then down a tall one.
-  wide = open(Mask.filled_by(65_535, 2, stripes), 2)
-  tall = open(Mask.filled_by(2, 65_535, stripes), 2)
+  wide = store_and_open(Mask.filled_by(65_535, 2, stripes), 2)
+  tall = store_and_open(Mask.filled_by(2, 65_535, stripes), 2)
   end = 256 * 65_535
   for (start, length) in [(0, end), (-256_000_000, 512_000_000), (end - 1, 2), (77, 1)] {
     for size in [1, 3, 65_535] {
@@ -57,8 +59,6 @@ fn main() {
     }
   }
 }
-
-fn open(mask: Mask, tolerance: u8) -> Matte { matte.decode(matte.encode(mask, tolerance)) }
 
 fn check(name: Str, stored: Matte, window: Window, width: Int, height: Int) {
   for (black, white) in [(u8(0), u8(255)), (16, 235), (124, 125)] {

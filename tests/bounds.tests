@@ -1,5 +1,6 @@
 import matte { Bounds, Mask }
 import /demo/scenes { Scene }
+import ./helpers/storing { store_and_open }
 
 // Looks at one pixel at a time.
 fn plain_bounds(shown: Mask, level: u8) -> Bounds? {
@@ -18,18 +19,14 @@ fn plain_bounds(shown: Mask, level: u8) -> Bounds? {
 }
 
 test "the bounds hold just the pixels that are above the level" {
-  stored = matte.decode(
-    matte.encode(
-      Mask.filled_by(8, 6, (x, y) => match (x, y) {
-        (1, 4) => 3
-        (5, 2) => 255
-        (6, 3) => 90
-        else => 0
-      }),
-      0,
-    )
-  )
+  mask = Mask.filled_by(8, 6, (x, y) => match (x, y) {
+    (1, 4) => 3
+    (5, 2) => 255
+    (6, 3) => 90
+    else => 0
+  })
 
+  stored = store_and_open(mask, 0)
   expect stored.bounds(0) == Bounds { left: 1, top: 2, width: 6, height: 3 }
   expect stored.bounds(3) == Bounds { left: 5, top: 2, width: 2, height: 2 }
   expect stored.bounds(90) == Bounds { left: 5, top: 2, width: 1, height: 1 }
@@ -38,13 +35,12 @@ test "the bounds hold just the pixels that are above the level" {
 
 test "one hair has bounds" {
   mask = Mask.filled_by(1920, 1080, (x, _) => if x == 1000 { 255 } else { 0 })
-  expect matte.decode(matte.encode(mask, 8)).bounds(0)
-    == Bounds { left: 1000, top: 0, width: 1, height: 1080 }
+  expect store_and_open(mask, 8).bounds(0) == Bounds { left: 1000, top: 0, width: 1, height: 1080 }
 }
 
 test "a matte with no pixels has no bounds, and a solid one has its frame" {
   (width, height) = each((u16(0), u16(0)), (0, 3), (3, 0), (1, 1), (65_535, 1), (1, 65_535))
-  bounds = matte.decode(matte.encode(Mask.filled_by(width, height, (_, _) => 255), 0)).bounds(254)
+  bounds = store_and_open(Mask.filled_by(width, height, (_, _) => 255), 0).bounds(254)
   if width == 0 or height == 0 {
     expect bounds is none
   } else {
@@ -53,7 +49,7 @@ test "a matte with no pixels has no bounds, and a solid one has its frame" {
 }
 
 test "a scene's bounds go by what's shown, patches included" {
-  stored = matte.decode(matte.encode(each(Scene.all).mask(90), 8))
+  stored = store_and_open(each(Scene.all).mask(90), 8)
   for level in [u8(0), 16, 17, 128, 254] {
     expect stored.bounds(level) == plain_bounds(stored.render(), level)
   }
@@ -63,11 +59,11 @@ test "the bounds of any specks are the plain version's" (specks: List<(u8, u8, u
   var pixels = List.filled(200 * 9, u8(0))
   for (x, y, gray) in specks { pixels[Int(y % 9) * 200 + x % 200] = gray }
   mask = Mask.new(200, 9, pixels)
-  expect matte.decode(matte.encode(mask, 0)).bounds(level) == plain_bounds(mask, level)
+  expect store_and_open(mask, 0).bounds(level) == plain_bounds(mask, level)
 }
 
 test "a view of the bounds at their own size is the subject, cut out" {
-  stored = matte.decode(matte.encode(Scene.glass.mask(90), 8))
+  stored = store_and_open(Scene.glass.mask(90), 8)
   (bounds, shown) = (try stored.bounds(0), stored.render())
   expect stored.view(bounds.window(), bounds.width, bounds.height).render() == Mask.filled_by(
     bounds.width,

@@ -5,7 +5,8 @@ import random
 import /demo/scenes { Scene }
 import /test/plain/compare { picture_of }
 import /test/plain/plain
-import ./helpers/grainy_masks { Grain, Sample, patched_left_of }
+import ./helpers/grainy_masks { Grain, Sample }
+import ./helpers/storing { patched_left_of, store_and_open }
 
 table most_bytes(sample: Sample) -> Int {
   :glass          => 4096
@@ -55,7 +56,7 @@ test "no grain makes a file over a quarter larger than patches alone, unless it'
 
 test "a clean disk beside grainy glass keeps its outline" {
   set_time_limit(120s)
-  expect patched_left_of(matte.decode(matte.encode(Sample.disk_and_glass.mask(), 4)), 960) <= 100
+  expect patched_left_of(store_and_open(Sample.disk_and_glass.mask(), 4), 960) <= 100
 }
 
 test "no grain beside a presenter adds to the presenter's patches" (seed: u32) {
@@ -69,8 +70,8 @@ test "no grain beside a presenter adds to the presenter's patches" (seed: u32) {
 
   // The presenter ends before column 190, and a grainy edge's softness may reach into the gap.
   tolerance = u8(rng.below(12))
-  expect patched_left_of(matte.decode(matte.encode(both, tolerance)), 190)
-    == matte.decode(matte.encode(presenter, tolerance)).patched_pixel_count()
+  expect patched_left_of(store_and_open(both, tolerance), 190)
+    == store_and_open(presenter, tolerance).patched_pixel_count()
 }
 
 test "a box in the middle of grain keeps its outline, even if a solid border goes around both" {
@@ -82,7 +83,7 @@ test "a box in the middle of grain keeps its outline, even if a solid border goe
     if inward < border or inward >= 80 { 255 } else if inward < 60 { grain.at(x, y) } else { 0 }
   })
 
-  drawn = picture_of(matte.decode(matte.encode(mask, 4))).unpatched
+  drawn = picture_of(store_and_open(mask, 4)).unpatched
   for y in 70..130 { expect drawn.row(y)[70..130] == mask.row(y)[70..130] }
 }
 
@@ -90,5 +91,5 @@ test "the bound wins over clean shapes too, where patches alone suit them better
   set_time_limit(120s)
   mask = Mask.filled_by(1200, 1200, (x, y) => u8(255 * Int(x % 16 < 8 and y % 16 < 8)))
   expect matte.encode(mask, 8).size <= max(plain.patches_alone(mask, 8).size * 5 / 4, 4096)
-  expect matte.decode(matte.encode(mask, 8)).stretch_count() == 0
+  expect store_and_open(mask, 8).stretch_count() == 0
 }

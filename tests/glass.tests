@@ -5,7 +5,8 @@ import random
 import /demo/scenes { Scene }
 import /test/plain/compare { agrees_with_plain }
 import ./helpers/drawing { rounded_mask }
-import ./helpers/grainy_masks { disk_level, glass_level, patched_left_of }
+import ./helpers/grainy_masks { disk_level, glass_level }
+import ./helpers/storing { patched_left_of, store_and_open }
 
 fn glass(darkest: Int) -> Mask {
   rounded_mask(1920, 1080, (x, y, chance) => glass_level(x, y, chance, darkest))
@@ -82,8 +83,8 @@ test "a wire keeps its outline when a small pane beside it loses its own" {
   wire = Mask.filled_by(9, 120, (x, _) => if x == 4 { 255 } else { 0 })
   var rng = random.new(1)
   pane = Pane { gray: each(126, 132, 200), radius: 30.0, is_round: true, beside: wire }
-  both = matte.decode(matte.encode(pane.mask((_, _) => rng.between(-4, 4)), 4))
-  expect both.stretch_count() == matte.decode(matte.encode(wire, 4)).stretch_count() > 0
+  both = store_and_open(pane.mask((_, _) => rng.between(-4, 4)), 4)
+  expect both.stretch_count() == store_and_open(wire, 4).stretch_count() > 0
 }
 
 test "a mask with no grainy glass is still stored in version 1" {

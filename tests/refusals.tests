@@ -1,7 +1,7 @@
 // What a refused mask, file or view says, and which fault it names if there are several.
 
-import crc
 import matte { Mask, Window }
+import ./helpers/storing { with_checksum }
 
 fn small_file() -> List<u8> { matte.encode(Mask.new(3, 1, [0, 90, 255]), 0) }
 
@@ -47,7 +47,7 @@ test "a wrong checksum is named before too many pixels" {
 test "a file in version 2 isn't refused for an anchor of 0" {
   file = in_version(small_file(), 2)
   bytes = concat([file[..10], [0], file[10..file.size - 4]])
-  stored = matte.decode(concat([bytes, crc.crc32(0, bytes).le_bytes()]))
+  stored = matte.decode(with_checksum(bytes))
   expect stored.tolerance == 0
   expect stored.render() == Mask.new(3, 1, [0, 90, 255])
 }

@@ -4,7 +4,7 @@ import matte { Mask }
 import random
 import /test/plain/plain
 import ./helpers/drawing { distance, edge_level, rounded_mask }
-import ./helpers/grainy_masks { patched_left_of }
+import ./helpers/storing { patched_left_of, store_and_open }
 
 test "a hard disk keeps its outline beside a rough-edged one" {
   set_time_limit(120s)
@@ -70,6 +70,6 @@ test "no rough shapes beside a cutout add to its patches" {
   tolerance = u8(rng.between(2, 20))
   file = matte.encode(both, tolerance)
   expect patched_left_of(matte.decode(file), 160)
-    == matte.decode(matte.encode(cutout, tolerance)).patched_pixel_count()
+    == store_and_open(cutout, tolerance).patched_pixel_count()
   expect file == plain.encode(both, tolerance)
 }

@@ -7,8 +7,7 @@ import crc
 import matte
 import /test/plain/compare { picture_of }
 import /test/plain/plain
-
-const files = embed "../test/golden/"
+import ./helpers/golden { golden_count, golden_file }
 
 // The last two are the CRC-32 of the pixels, with the patches and without.
 table Stored     | width: u16 | height: u16 | stretches: Int | patched: Int | shown: u32 | drawn: u32 {
@@ -34,10 +33,7 @@ table Stored     | width: u16 | height: u16 | stretches: Int | patched: Int | sh
   anchored_hair  | 320        | 180         | 183            | 515          | 0xcb1805f5 | 0xd8d31d4d
 }
 
-fn Stored.file(self) -> [u8] {
-  (_, file) = files.first_where(((name, _)) => name == "{@name}.smat") else panic("it's missing")
-  file
-}
+fn Stored.file(self) -> [u8] { golden_file(@name) }
 
 fn Stored.expect_picture(self, picture: plain.Picture) {
   expect (picture.shown.width, picture.shown.height) == (@width, @height)
@@ -46,7 +42,7 @@ fn Stored.expect_picture(self, picture: plain.Picture) {
   expect crc.crc32(0, picture.unpatched.pixels) == @drawn
 }
 
-expect files.size == Stored.all.size
+expect golden_count == Stored.all.size
 
 test "a stored file still gives the same pixels" {
   stored = each(Stored.all)

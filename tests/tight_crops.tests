@@ -5,9 +5,10 @@ import random
 import /demo/scenes { smoothstep }
 import /test/plain/compare { agrees_with_plain }
 import ./helpers/drawing { rounded_mask }
+import ./helpers/storing { store_and_open }
 
 fn patched(mask: Mask, tolerance: u8) -> Size {
-  matte.decode(matte.encode(mask, tolerance)).patched_pixel_count()
+  store_and_open(mask, tolerance).patched_pixel_count()
 }
 
 test "a solid prop whose outermost pixels are gray has next to no patches" {

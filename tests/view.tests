@@ -3,6 +3,7 @@
 import matte { Mask, Matte, Window }
 import sim
 import tasks
+import ./helpers/storing { store_and_open }
 
 // Reads rows of numbers that are parted by slashes.
 fn mask_of(text: Str) -> Mask {
@@ -11,7 +12,7 @@ fn mask_of(text: Str) -> Mask {
   Mask.filled_by(u16(rows[0].size), u16(rows.size), (x, y) => rows[y][x])
 }
 
-fn matte_of(text: Str) -> Matte { matte.decode(matte.encode(mask_of(text), 0)) }
+fn matte_of(text: Str) -> Matte { store_and_open(mask_of(text), 0) }
 
 fn in_pixels(left: F64, top: F64, width: F64, height: F64) -> Window {
   sides = [left, top, width, height].map(side => (256.0 * side).to_int() else panic("{side}?"))
@@ -49,7 +50,7 @@ test "a view is solid up to the frame's edge, and clear beyond it" {
   expect scaled(matte_of("255"), 6, 6, in_pixels(5.0, 0.0, 1.0, 1.0))
     == Mask.filled_by(6, 6, (_, _) => 0)
 
-  empty = matte.decode(matte.encode(Mask.new(0, 0, []), 0))
+  empty = store_and_open(Mask.new(0, 0, []), 0)
   expect scaled(empty, 2, 2, in_pixels(0.0, 0.0, 1.0, 1.0)) == mask_of("0 0 / 0 0")
 }
 
@@ -73,7 +74,7 @@ test "a view can be mirrored, flipped or both" {
 
 test "shrinking loses no hair" {
   mask = Mask.filled_by(1920, 1080, (x, _) => if x == 1000 { 255 } else { 0 })
-  expect scaled(matte.decode(matte.encode(mask, 8)), 640, 360)
+  expect scaled(store_and_open(mask, 8), 640, 360)
     == Mask.filled_by(640, 360, (x, _) => if x == 333 { 85 } else { 0 })
 }
 

@@ -2,14 +2,8 @@
 // numbers would notice if a view without points began to round differently. Never rewrite them.
 
 import crc
-import matte { Mask, Matte, Window }
-
-const files = embed "../test/golden/"
-
-fn golden(name: Str) -> Matte {
-  (_, file) = files.first_where(((file_name, _)) => file_name == "{name}.smat") else panic("{name}")
-  matte.decode(file)
-}
+import matte { Window }
+import ./helpers/golden { golden_file }
 
 // The last column is the CRC-32 of the pixels.
 table PinnedView | file: Str   | width: Int | height: Int | shown: u32 {
@@ -22,7 +16,7 @@ table PinnedView | file: Str   | width: Int | height: Int | shown: u32 {
 
 test "a view without points, or with 0 and 255, shows the pixels that it always has" {
   pinned = each(PinnedView.all)
-  stored = golden(pinned.file)
+  stored = matte.decode(golden_file(pinned.file))
   whole = stored.whole_frame()
   window = Window { ..whole, left: -77, top: 30 }
   plain = stored.view(window, pinned.width, pinned.height).render()

@@ -5,6 +5,7 @@ import parallel
 import random { Rng }
 import /demo/scenes { Scene }
 import /test/plain/compare { wrong_view_pixel }
+import ./helpers/storing { store_and_open }
 
 const farthest = 256_000_000
 
@@ -26,7 +27,7 @@ fn Trial.new(seed: u32) -> Trial {
   (top, height) = random_extent(edit rng, mask.height)
   Trial {
     mask,
-    stored: matte.decode(matte.encode(mask, u8(8 * rng.below(3)))),
+    stored: store_and_open(mask, u8(8 * rng.below(3))),
     window: Window { left, top, width, height },
     width: 1 + rng.below(if rng.chance(0.5) { 20 } else { 300 }),
     height: 1 + rng.below(12),
@@ -95,7 +96,7 @@ test "every pixel is its value, rounded up or down" (seed: u32) {
 }
 
 test "that's so for every scene, patches included" {
-  stored = matte.decode(matte.encode(each(Scene.all).mask(90), 8))
+  stored = store_and_open(each(Scene.all).mask(90), 8)
   (window, width, height) = each(
     (stored.whole_frame(), 320, 180),
     (stored.whole_frame(), 107, 60),
@@ -188,7 +189,7 @@ test "a box as long as the longest matte is still within a level" {
   })
 
   mask = if each(true, false) { Mask.new(1, length, pixels) } else { Mask.new(length, 1, pixels) }
-  stored = matte.decode(matte.encode(mask, 0))
+  stored = store_and_open(mask, 0)
   view = stored.view(stored.whole_frame(), 1, 1)
   expect wrong_view_pixel(view.render(), mask, stored.whole_frame()) is none
 }
@@ -205,7 +206,7 @@ test "a long box is within a level with the hardest points too" {
 
   black = u8(pixels.sum(pixel => Int(pixel)) / length)
   mask = if bits == 24 { Mask.new(1, length, pixels) } else { Mask.new(length, 1, pixels) }
-  stored = matte.decode(matte.encode(mask, 0))
+  stored = store_and_open(mask, 0)
   view = stored.view(stored.whole_frame(), 1, 1, black_point: black, white_point: black + 1)
   expect wrong_view_pixel(view.render(), mask, stored.whole_frame(), black, black + 1) is none
 }

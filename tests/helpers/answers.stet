@@ -8,6 +8,7 @@ import random
 import /demo/scenes { Scene }
 import /test/plain/compare { picture_of }
 import ./grainy_masks { Sample }
+import ./storing { with_checksum }
 
 fn main() {
   Console.print("{cores.count()} cores")
@@ -26,7 +27,7 @@ fn report(name: Str, mask: Mask, tolerance: u8) {
   // A file that's cut short fails in one slab, while other cores may be drawing the next.
   for part in 1..8 {
     cut = file[..14 + (file.size - 18) * part / 8]
-    Console.print("  {shown(concat([cut, crc.crc32(0, cut).le_bytes()]))}")
+    Console.print("  {shown(with_checksum(cut))}")
   }
 }
 

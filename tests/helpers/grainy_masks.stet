@@ -1,8 +1,7 @@
 // Made-up masks with grain in them, for the tests of how large a file may be.
 
-import matte { Mask, Matte }
+import matte { Mask }
 import random
-import /test/plain/compare { picture_of }
 import ./drawing { distance, rounded_mask }
 
 pub table Sample | width: u16 | height: u16 | tolerance: u8 {
@@ -60,15 +59,3 @@ pub fn Grain.mask(self, edit rng: random.Rng, side: u16) -> Mask {
 
 const scattered_order = [[0, 8, 2, 10], [12, 4, 14, 6], [3, 11, 1, 9], [15, 7, 13, 5]]
 const clustered_order = [[12, 5, 6, 13], [4, 0, 1, 7], [11, 3, 2, 8], [15, 10, 9, 14]]
-
-pub fn patched_left_of(stored: Matte, column: Size) -> Int {
-  picture = picture_of(stored)
-  var count = 0
-  for y in 0..stored.height() {
-    for x in 0..column {
-      count += Int(picture.shown.at(x, y) != picture.unpatched.at(x, y))
-    }
-  }
-
-  count
-}
