@@ -239,7 +239,7 @@ pixels wide.
 | Only for proofs: a view's exact values, and why it's near them | view_value, view_accuracy, weight_facts |
 | Only for proofs: what a stream means, and why it's read back | range_reading, outline_reading, patch_reading, repeat_reading, patch_needs, round_trip |
 
-The file's layout is at the top of matte.stet. test/plain has a slow, simple version of the same
+The file's layout is at the top of src/header.stet. test/plain has a slow, simple version of the same
 steps, which is easier to read first. A change to what the package stores or shows goes there too.
 
 ## What's proved, checked and tested

@@ -1,19 +1,10 @@
 // Stores gray cutout masks as soft outlines, with patches of pixels where those aren't enough.
 //
-// A file has these parts. Its numbers are little-endian.
-//
-//   4 bytes   "SMAT"
-//   1 byte    the format's version, which is 1 or 2
-//   2 bytes   the width
-//   2 bytes   the height
-//   1 byte    the tolerance
-//   1 byte    only in version 2, the anchor of src/rounding.stet, which is 0 in version 1
-//   the body  one range-coded stream, of src/outline_coding.stet and then src/patch_coding.stet
-//   4 bytes   the CRC-32 of all that
+// src/header.stet has a file's layout.
 
 pub module
 
-part src/bounds, src/round_trip, src/view, src/view_accuracy, src/view_value
+part src/bounds, src/header, src/round_trip, src/view, src/view_accuracy, src/view_value
 
 import crc
 import parallel
@@ -42,18 +33,6 @@ import ./src/rounding { Rounding }
 import ./src/scaling {
   Columns, add_fine_row, add_row, coarsen, fine_whole, as_numbers, column_whole, gray_under,
   row_whole, solid_sum,
-}
-
-const magic = "SMAT"
-const checksum_size = 4
-
-// A file stays in version 1 if it can, so that older programs open it too.
-fn version_for(rounding: Rounding) -> u8 {
-  if rounding.anchor == 0 { 1 } else { 2 }
-}
-
-fn header_size(version: u8) -> Size {
-  if version == 1 { 10 } else { 11 }
 }
 
 // A file of up to this many bytes is small enough, whatever patches alone would take.
@@ -219,7 +198,7 @@ fn patches_alone_reach(size: Int, mask: Mask, rounding: Rounding) -> Bool fails 
   var encoder = Encoder()
   write_outlines(edit encoder, [], mask.width, mask.height)
   blank = Raster(mask.width, mask.height, [])
-  body_size = size - header_size(version_for(rounding)) - checksum_size
+  body_size = size - Header(mask, rounding).wrapping_size()
   patches_reach(body_size, encoder, mask, blank, rounding)
 }
 
@@ -237,25 +216,8 @@ fn write_file(mask: Mask, outlines: [Outline], rounding: Rounding) -> List<u8> f
   raster = Raster(mask.width, mask.height, outlines)
   write_patches(edit encoder, mask, raster, rounding)
   body = encoder.finish()
-  file = wrap(body, mask.width, mask.height, rounding)
+  file = Header(mask, rounding).wrap(body)
   proof a_file_is_read_back(file, body, mask, outlines, raster, rounding)
-  file
-}
-
-// Puts the header before a body, and the checksum after it.
-fn wrap(body: [u8], width: u16, height: u16, rounding: Rounding) -> List<u8> {
-  claim never panics
-  claim wraps(result, body, width, height, rounding)
-
-  version = version_for(rounding)
-  var file = copy magic.bytes
-  file.push(version)
-  file.put_le16(width)
-  file.put_le16(height)
-  file.push(rounding.tolerance)
-  if version == 2 { file.push(rounding.anchor) }
-  file.extend(body)
-  file.put_le32(crc.crc32(0, file))
   file
 }
 
@@ -300,25 +262,10 @@ pub fn decode(file: [u8], max_pixels: Size = system.default_decode_limit) -> Mat
     is_sealed(file) and result.width() * result.height() <= max_pixels
   }
 
-  if not file.starts_with(magic) { fail :not_a_matte }
-  if file.size < header_size(1) + checksum_size { fail :damaged }
-  version = file[4]
-  if version is not 1 | 2 { fail :unknown_version(version) }
-  (body_start, body_end) = (header_size(version), file.size - checksum_size)
-  if body_end < body_start { fail :damaged }
-  if crc.crc32(0, file[..body_end]) != file.load_le32(body_end) { fail :damaged }
-
-  (width, height) = (file.load_le16(5), file.load_le16(7))
-  rounding = Rounding { tolerance: file[9], anchor: if version == 2 { file[10] } else { 0 } }
-  pixel_count = Int(width) * Int(height)
+  (header, body) = unwrap(file)
+  pixel_count = Int(header.width) * Int(header.height)
   if pixel_count > max_pixels { fail :too_many_pixels(pixel_count) }
-  read_body(file[body_start..body_end], width, height, rounding) catch _ { fail :damaged }
-}
-
-// Whether a file ends with the checksum of the rest.
-pub spec fn is_sealed(file: [u8]) -> Bool {
-  file.size >= header_size(1) + checksum_size
-    and crc.crc32_of(0, file[..file.size - 4]) == little_endian(file[file.size - 4..])
+  read_body(header, body) catch _ { fail :damaged }
 }
 
 // If any one byte of a sound file is changed, the file is refused.
@@ -332,7 +279,8 @@ pub proof fn a_changed_byte_is_refused(file: [u8], damaged: [u8], at: Int, byte:
   if at < body_end { crc.crc32_shows_change(0, file[..body_end], at, byte) }
 }
 
-fn read_body(body: [u8], width: u16, height: u16, rounding: Rounding) -> Matte fails Malformed {
+fn read_body(header: Header, body: [u8]) -> Matte fails Malformed {
+  Header { width, height, rounding } = header
   var decoder = Decoder(body)
   plan = Plan(width, height, read_outlines(edit decoder, width, height))
   (raster, patches) = read_patches(edit decoder, plan, rounding)

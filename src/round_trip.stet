@@ -21,17 +21,6 @@ spec fn body_holds(
     and end.is_at_end()
 }
 
-spec fn wraps(file: [u8], body: [u8], width: u16, height: u16, rounding: Rounding) -> Bool {
-  is_sealed(file)
-    and file[..4] == magic.bytes
-    and file[4] == version_for(rounding)
-    and file.size >= header_size(file[4]) + checksum_size
-    and (little_endian(file[5..7]), little_endian(file[7..9]), file[9])
-      == (width, height, rounding.tolerance)
-    and (file[4] == 1 or file[10] == rounding.anchor)
-    and file[header_size(file[4])..file.size - checksum_size] == body
-}
-
 proof fn a_file_is_read_back(
   file: [u8],
   body: [u8],
@@ -41,7 +30,7 @@ proof fn a_file_is_read_back(
   rounding: Rounding,
 ) {
   require raster == Raster(mask.width, mask.height, outlines)
-  require wraps(file, body, mask.width, mask.height, rounding)
+  require wraps(file, Header(mask, rounding), body)
   require body_holds(body, mask, outlines, raster, rounding)
 
   claim decode(file, mask.pixels.size).stands_for(mask, rounding.tolerance)
