@@ -2,6 +2,11 @@
 
 part of matte
 
+import ./outline_coding { plain_outlines, stretches_of }
+import ./patch_coding { blocks_mend_their_row, miss_count, need_of, needed_rows }
+import ./patch_model { plain_patches }
+import ./patches { block_size }
+
 // Whether a body holds these outlines, then the patches that they leave a mask needing, and no
 // more.
 spec fn body_holds(

@@ -2,6 +2,12 @@
 
 part of matte
 
+import ./axis { Axis, Span, WindowEdge, a_blend_is_within_its_values, only_taps_count, subpixels }
+import ./points { Points }
+import ./scaling {
+  Columns, add_fine_row, add_row, as_numbers, coarsen, fine_whole, gray_under, row_whole, solid_sum,
+}
+
 // A rectangle on a matte, in 256ths of a pixel. It may lie partly or wholly beyond the frame.
 pub data Window { left: Int, top: Int, width: Int, height: Int }
 

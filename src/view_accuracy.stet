@@ -2,6 +2,12 @@
 
 part of matte
 
+import ./axis {
+  a_blend_is_nearly_exact, a_product_is_within, a_short_blend_is_nearer, totals_keep_proportion,
+}
+import ./points { a_stretch_is_nearly_exact, gray_of }
+import ./scaling { column_whole }
+
 spec fn cut_of(axis: Axis) -> Cut {
   Cut { start: axis.start, length: axis.end - axis.start, count: axis.size, frame: axis.frame }
 }
