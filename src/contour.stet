@@ -61,8 +61,16 @@ pub fn trace_contour(mask: Mask, tolerance: u8) -> Contour {
   contour
 }
 
+// The loop whose crossings are those in first..end.
+pub data Ring { first: Size, end: Size }
+
+pub fn Contour.ring(self, number: Size) -> Ring {
+  Ring { first: if number == 0 { 0 } else { @loop_ends[number - 1] }, end: @loop_ends[number] }
+}
+
 pub fn Contour.crossings_of(self, number: Size) -> [Crossing] {
-  @crossings[(if number == 0 { 0 } else { @loop_ends[number - 1] })..@loop_ends[number]]
+  Ring { first, end } = @ring(number)
+  @crossings[first..end]
 }
 
 // The numbers of the loops that one surrounds. Loops are in the reading order of their first

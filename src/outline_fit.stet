@@ -5,7 +5,7 @@
 
 import parallel
 import ./band { Band }
-import ./contour { Contour, trace_contour }
+import ./contour { Contour, Ring, trace_contour }
 import ./grain { without_glass, without_grain }
 import ./mask { Mask }
 import ./outline { Outline, Segment, Stretch, max_step }
@@ -57,10 +57,11 @@ pub fn fit_smooth_outlines(mask: Mask, tolerance: u8, depth: u8) -> List<Outline
   if judged.crossings.is_empty() { return none }
   judge = Fitter(mask, judged, roughness_tolerance)
   choices = judge.choose_all(least_part_work)
+  loops = by_loop(choices)
 
   // A contour has the same loops at any tolerance.
   smooth = without_grain(trace_contour(mask, tolerance), mask, depth)
-    .shapes_scoring(-4 * spare_flaws, number => judge.smoothness(choices, number))
+    .shapes_scoring(-4 * spare_flaws, number => judge.smoothness(loops[number], number))
   if smooth.loop_ends.size == judged.loop_ends.size { return none }
   fit_contour(mask, smooth, tolerance, least_part_work)
 }
@@ -96,14 +97,6 @@ data Fitter { mask: read Mask, contour: read Contour, band: Band, ratios: Ratios
 
 fn Fitter.new(mask: Mask, contour: Contour, tolerance: u8) -> Fitter {
   Fitter { mask, contour, band: Band(mask, contour.crossings), ratios: Ratios(tolerance) }
-}
-
-// The loop whose crossings are those in first..end.
-data Ring { first: Size, end: Size }
-
-fn Fitter.ring(self, number: Size) -> Ring {
-  ends = @contour.loop_ends[..]
-  Ring { first: if number == 0 { 0 } else { ends[number - 1] }, end: ends[number] }
 }
 
 // All that the choice of a stretch depends on.
@@ -189,9 +182,12 @@ fn Fitter.walk(self, from: Place, end: Size, known: [Choice]) -> List<Choice> {
 }
 
 fn Fitter.choose(self, edit polls: [Poll; 2], place: Place) -> Choice {
-  ring = @ring(@contour.loop_ends.partition_point(end => end <= place.start))
+  ring = @contour.ring(@contour.loop_ends.partition_point(end => end <= place.start))
   Place { start, previous } = place
-  (length, kept) = @cheapest_length(edit polls, ring, start, previous.full())
+  best = @cheapest_length(edit polls, ring, start, previous.full())
+  spare = 1 - best.poll
+  lead = @cheaper_lead(edit polls[spare], ring, start, previous.full(), best)
+  (length, kept) = if lead is some(shorter) { (shorter, spare) } else { (best.length, best.poll) }
   edit poll = polls[kept]
   poll.count_votes()
   poll.hear_bystanders(@mask)
@@ -207,90 +203,110 @@ fn Fitter.choose(self, edit polls: [Poll; 2], place: Place) -> Choice {
   }
 }
 
+// Splits all of a contour's choices into those of each loop.
+fn by_loop(choices: [Choice]) -> List<[Choice]> {
+  var loops = List<[Choice]>(), first = 0
+  for at, choice in choices {
+    if not choice.ends_ring { continue }
+    loops.push(choices[first..at + 1])
+    first = at + 1
+  }
+
+  loops
+}
+
+fn misses_of(choices: [Choice]) -> Int { choices.sum(choice => Int(choice.misses)) }
+
 // Leaves out any speck that would be patched anyway, such as a bright bit of a hair. The loops
 // within it go too, since they'd be drawn inside out without it.
 fn Fitter.outlines_of(self, choices: [Choice]) -> List<Outline> {
-  var outlines = List<Outline>(), first = 0, taken = 0
-  var is_in_speck = List.filled(@contour.loop_ends.size, false)
-  for number, end in @contour.loop_ends {
-    count = choices[taken..].partition_point(choice => choice.start < end)
-    own = choices[taken..taken + count]
-    if end - first <= speck_crossings and own.sum(choice => Int(choice.misses)) > count {
+  var outlines = List<Outline>(), is_in_speck = List.filled(@contour.loop_ends.size, false)
+  for number, own in by_loop(choices) {
+    if @contour.crossings_of(number).size <= speck_crossings and misses_of(own) > own.size {
       for inner in @contour.loops_within(number) { is_in_speck[inner] = true }
     } else if not is_in_speck[number] {
       outlines.push(Outline { stretches: own.map(choice => @stretch_of(choice)) })
     }
-
-    (first, taken) = (end, taken + count)
   }
 
   outlines
 }
 
 // A loop's samples, less four for each flaw. A miss is one flaw, and a stretch is two.
-fn Fitter.smoothness(self, choices: [Choice], number: Size) -> Int {
-  Ring { first, end } = @ring(number)
-  rest = choices[choices.partition_point(choice => choice.start < first)..]
-  own = rest[..rest.partition_point(choice => choice.start < end)]
-  flaws = own.sum(choice => 2 + Int(choice.misses))
-  @band.count_before(end) - @band.count_before(first) - 4 * flaws
+fn Fitter.smoothness(self, own: [Choice], number: Size) -> Int {
+  Ring { first, end } = @contour.ring(number)
+  @band.count_before(end) - @band.count_before(first) - 4 * (2 * own.size + misses_of(own))
 }
 
 fn Fitter.stretch_of(self, choice: Choice) -> Stretch {
   Stretch { start: @contour.crossings[choice.start].point, profile: choice.profile.full() }
 }
 
-// Tries longer and longer stretches from a crossing, to find the one that takes the fewest bits for
-// each crossing that it covers, counting the patches that it would need. Returns its length, and
-// which of the polls is left on it.
+// A length for a stretch. `rate` is its bits for each crossing that it covers, counting the patches
+// that it would need, and `poll` is which of the two polls is left on it.
+data Candidate { length: Size, rate: F64, misses: Int, poll: Size }
+
+// Tries longer and longer stretches from a crossing, to find the one with the lowest rate.
 fn Fitter.cheapest_length(
   self,
   edit polls: [Poll; 2],
   ring: Ring,
   start: Size,
   previous: Profile,
-) -> (Size, Size) {
+) -> Candidate {
   // From one crossing to the next is at most a pixel in each direction.
   longest = min(ring.end - start, min((ring.end - ring.first) / 4, max_step))
-  var best = 1, best_rate = F64.infinity(), best_misses = 0, length = 0, setbacks = 0
-  var kept = 0
+  var best = Candidate { length: 1, rate: F64.infinity(), misses: 0, poll: 0 }
+  var length = 0, setbacks = 0
   while length < longest and setbacks < patience {
     length = min(length + 1 + length / 4, longest)
-    tried = if length == 1 { kept } else { 1 - kept }
+    tried = if length == 1 { best.poll } else { 1 - best.poll }
     edit poll = polls[tried]
     samples = @measure(edit poll, ring, start, length)
     if poll.strays { break }
 
     // Counting the votes is slow, and is often not needed to see whether this length is better.
-    forecast: Forecast = if best_misses == 0 { poll.forecast(previous) } else { :unknown }
+    forecast: Forecast = if best.misses == 0 { poll.forecast(previous) } else { :unknown }
     var misses = max(poll.sure_misses, Int(forecast is :some_misses))
-    if forecast is not :no_misses and least_bits(misses) / F64(length) < best_rate {
+    if forecast is not :no_misses and least_bits(misses) / F64(length) < best.rate {
       poll.count_votes()
       misses = poll.winner(previous).misses
     }
 
     setbacks += 1
-    if least_bits(misses) / F64(length) >= best_rate { continue }
+    if least_bits(misses) / F64(length) >= best.rate { continue }
     rate = (stretch_bits + bits_to_patch(misses, samples)) / F64(length)
-    if rate < best_rate {
-      (best, best_rate, best_misses, setbacks, kept) = (length, rate, misses, 0, tried)
+    if rate < best.rate {
+      best = Candidate { length, rate, misses, poll: tried }
+      setbacks = 0
     }
   }
 
-  // The lead is measured last, so that the poll is left on it.
-  edit spare = polls[1 - kept]
-  span = best * 3 / 4
-  limit = best_rate * F64(span) / lead_gain
+  best
+}
+
+// Returns the first of the leads that beats the best length, if any does, and leaves the poll on
+// it.
+fn Fitter.cheaper_lead(
+  self,
+  edit poll: Poll,
+  ring: Ring,
+  start: Size,
+  previous: Profile,
+  best: Candidate,
+) -> Size? {
+  span = best.length * 3 / 4
+  limit = best.rate * F64(span) / lead_gain
   for lead in leads {
     if lead >= span { break }
-    rest = @bits_below(limit - stretch_bits, edit spare, ring, start + lead, span - lead, previous)
+
+    // The lead is measured last, so that the poll is left on it.
+    rest = @bits_below(limit - stretch_bits, edit poll, ring, start + lead, span - lead, previous)
       else continue
-    if @bits_below(limit - rest, edit spare, ring, start, lead, previous) is not none {
-      return (lead, 1 - kept)
-    }
+    if @bits_below(limit - rest, edit poll, ring, start, lead, previous) is not none { return lead }
   }
 
-  (best, kept)
+  none
 }
 
 // What a stretch is charged, if it keeps to the contour and that's less than `limit`.
