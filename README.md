@@ -229,7 +229,7 @@ pixels wide.
 |-|-|
 | Trace the halfway contour, to a 64th of a pixel | contour |
 | Find the gray of any grainy glass | flicker |
-| Leave out its contour, or if the file has come out too large, that of grain and rough shapes | grain, outline_fit |
+| Leave out its contour, or if the file has come out too large, that of grain and rough shapes | shapes |
 | Give each pixel near the contour to the closest point on it | band |
 | Cut the contour into straight stretches, and fit a softness profile to each | outline_fit, profile_fit |
 | Draw the outlines in strips, and pack the rows | outline, softness, raster, packed_rows |

@@ -52,13 +52,17 @@ pub fn trace_contour(mask: Mask, tolerance: u8) -> Contour {
     }
   }
 
-  contour.crossings.parallel_chunks(1024, (_, edit chunk) => {
+  contour.place_points(mask, tolerance)
+  contour
+}
+
+// Works out each crossing's point. That's all that the tolerance changes about a contour.
+pub fn Contour.place_points(edit self, mask: Mask, tolerance: u8) {
+  @crossings.parallel_chunks(1024, (_, edit chunk) => {
     for edit crossing in chunk {
       crossing.point = crossing.crack.halfway_point(mask, tolerance)
     }
   })
-
-  contour
 }
 
 // The loop whose crossings are those in first..end.
@@ -83,38 +87,6 @@ pub fn Contour.loops_within(self, number: Size) -> List<Size> {
   }
 
   within
-}
-
-// A shape has one outer loop, and a loop for each of its holes. For each loop, this gives the
-// number of its shape's outer one.
-fn Contour.shapes(self) -> List<Size> {
-  var shapes = List<Size>.filled_by(@loop_ends.size, number => number)
-  for number in 0..shapes.size {
-    // The last loop to reach an inner one is the one that's just around it.
-    is_outer = shapes[number] == number
-    for inner in @loops_within(number) {
-      shapes[inner] = if is_outer { number } else { inner }
-    }
-  }
-
-  shapes
-}
-
-// Keeps the shapes whose loops' scores add up to `least` or more. A shape's holes are counted with
-// it and go with it, so whatever is left is never drawn inside out.
-pub fn Contour.shapes_scoring(self, least: Int, score_of: fn(Size) -> Int) -> Contour {
-  shapes = @shapes()
-  var scores = List.filled(shapes.size, 0)
-  for number, shape in shapes { scores[shape] += score_of(number) }
-
-  var kept = Contour { crossings: [], loop_ends: [] }
-  for number, shape in shapes {
-    if scores[shape] < least { continue }
-    kept.crossings.extend(@crossings_of(number))
-    kept.loop_ends.push(kept.crossings.size)
-  }
-
-  kept
 }
 
 fn Contour.loops_before(self, place: Int) -> Size {

@@ -2,9 +2,11 @@
 
 part of matte
 
+import ./contour { Contour }
 import ./flicker { Flicker }
-import ./outline_fit { fit_clean_outlines, fit_outlines, fit_smooth_outlines, fit_solid_outlines }
+import ./outline_fit { fit_contour, fit_outlines }
 import ./patch_coding { patches_reach }
+import ./shapes { culled_contour, culls_for_size }
 
 // A file of up to this many bytes is small enough, whatever patches alone would take.
 const small_file_size = 4096
@@ -13,9 +15,6 @@ const small_file_size = 4096
 // file. Flicker is counted on every third row and takes about two bits of patches, so each stands
 // for about 3/4 of a byte, and one for every 24 bytes is about 3%. No promise rests on this.
 const file_bytes_per_flicker = 24
-
-// How deep a shape has to be to keep its outlines, in each try at making a file small enough.
-const clean_depths: [u8; 4] = [2, 8, 32, 128]
 
 // Where there's grainy glass, this also tries levels that suit it, and leaving out its outlines.
 fn choose_file(mask: Mask, tolerance: u8) -> List<u8> fails Malformed {
@@ -30,7 +29,8 @@ fn choose_file(mask: Mask, tolerance: u8) -> List<u8> fails Malformed {
   }
 
   if is_worth_a_try(flicker.most_from_halfway_up(), file) {
-    file = smaller(file, file_within_bound(mask, fit_solid_outlines(mask, tolerance), rounding))
+    solid_outlines = fit_contour(mask, culled_contour(mask, tolerance, :glass), tolerance)
+    file = smaller(file, file_within_bound(mask, solid_outlines, rounding))
   }
 
   file
@@ -43,7 +43,7 @@ fn smaller(take first: List<u8>, take second: List<u8>) -> List<u8> {
   if second.size < first.size { second } else { first }
 }
 
-// Leaves out more and more outlines, finest grain first, until the file is small enough.
+// Leaves out the outlines of more and more shapes, until the file is small enough.
 fn file_within_bound(mask: Mask, outlines: [Outline], rounding: Rounding) -> List<u8>
     fails Malformed {
   claim if succeeds {
@@ -59,12 +59,13 @@ fn file_within_bound(mask: Mask, outlines: [Outline], rounding: Rounding) -> Lis
   if patches_alone_reach(least_patches_alone(outlined), mask, rounding) { return outlined }
 
   patches_alone = write_file(mask, [], rounding)
-  for depth in clean_depths {
-    clean = write_file(mask, fit_clean_outlines(mask, rounding.tolerance, depth), rounding)
-    if patches_alone.size >= least_patches_alone(clean) { return clean }
-    smooth_outlines = fit_smooth_outlines(mask, rounding.tolerance, depth) else continue
-    smooth = write_file(mask, smooth_outlines, rounding)
-    if patches_alone.size >= least_patches_alone(smooth) { return smooth }
+  var last_tried: Contour? = none
+  for cull in culls_for_size {
+    contour = culled_contour(mask, rounding.tolerance, cull)
+    if contour == last_tried { continue }  // The same shapes would give the same file.
+    file = write_file(mask, fit_contour(mask, contour, rounding.tolerance), rounding)
+    if patches_alone.size >= least_patches_alone(file) { return file }
+    last_tried = contour
   }
 
   patches_alone

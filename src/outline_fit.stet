@@ -6,7 +6,6 @@
 import parallel
 import ./band { Band }
 import ./contour { Contour, Ring, trace_contour }
-import ./grain { without_glass, without_grain }
 import ./mask { Mask }
 import ./outline { Outline, Segment, Stretch, max_step }
 import ./profile_fit { Fit, Forecast, Poll, Ratios }
@@ -30,12 +29,6 @@ const lead_gain = 1.25
 // The longest loop that counts as a speck.
 const speck_crossings = 64
 
-// A shape is rough if its misses plus twice its stretches are over a quarter of its samples, with
-// some to spare for its corners. That's judged at one tolerance whatever the file's is, since every
-// edge has misses at a tight one, and a loose one hides them.
-const roughness_tolerance: u8 = 8
-const spare_flaws = 32
-
 // The contour is fitted in up to this many parts at once. A part's work is reckoned in samples.
 const most_parts = 8
 const crossing_work = 16
@@ -45,34 +38,13 @@ pub fn fit_outlines(mask: Mask, tolerance: u8, part_work: Size = least_part_work
   fit_contour(mask, trace_contour(mask, tolerance), tolerance, part_work)
 }
 
-// The same, but leaves out the shapes that lack this depth. grain.stet says what that is.
-pub fn fit_clean_outlines(mask: Mask, tolerance: u8, depth: u8) -> List<Outline> {
-  contour = without_grain(trace_contour(mask, tolerance), mask, depth)
-  fit_contour(mask, contour, tolerance, least_part_work)
-}
-
-// The same, and leaves out the rough shapes too. It returns none if no shape is rough.
-pub fn fit_smooth_outlines(mask: Mask, tolerance: u8, depth: u8) -> List<Outline>? {
-  judged = without_grain(trace_contour(mask, roughness_tolerance), mask, depth)
-  if judged.crossings.is_empty() { return none }
-  judge = Fitter(mask, judged, roughness_tolerance)
-  choices = judge.choose_all(least_part_work)
-  loops = by_loop(choices)
-
-  // A contour has the same loops at any tolerance.
-  smooth = without_grain(trace_contour(mask, tolerance), mask, depth)
-    .shapes_scoring(-4 * spare_flaws, number => judge.smoothness(loops[number], number))
-  if smooth.loop_ends.size == judged.loop_ends.size { return none }
-  fit_contour(mask, smooth, tolerance, least_part_work)
-}
-
-// Leaves out just the shapes that are glass.
-pub fn fit_solid_outlines(mask: Mask, tolerance: u8) -> List<Outline> {
-  contour = without_glass(trace_contour(mask, tolerance), mask, tolerance)
-  fit_contour(mask, contour, tolerance, least_part_work)
-}
-
-fn fit_contour(mask: Mask, contour: Contour, tolerance: u8, part_work: Size) -> List<Outline> {
+// Fits just the loops of one contour, which may have had shapes left out.
+pub fn fit_contour(
+  mask: Mask,
+  contour: Contour,
+  tolerance: u8,
+  part_work: Size = least_part_work,
+) -> List<Outline> {
   require part_work > 0
 
   if contour.crossings.is_empty() { return [] }
@@ -80,6 +52,23 @@ fn fit_contour(mask: Mask, contour: Contour, tolerance: u8, part_work: Size) -> 
   var outlines = fitter.outlines_of(fitter.choose_all(part_work))
   harden_beyond(edit outlines, area_budget(mask.width, mask.height))
   outlines
+}
+
+// How well a loop can be fitted. Its samples are the pixels along it, from band.stet.
+pub data LoopFit { samples: Int, stretches: Size, misses: Int }
+
+// Fits each of a contour's loops, only to report how that went.
+pub fn measure_loops(mask: Mask, contour: Contour, tolerance: u8) -> List<LoopFit> {
+  require not contour.crossings.is_empty()
+
+  fitter = Fitter(mask, contour, tolerance)
+  choices = fitter.choose_all(least_part_work)
+  loops = by_loop(choices)
+  List.filled_by(loops.size, number => {
+    Ring { first, end } = contour.ring(number)
+    samples = fitter.band.count_before(end) - fitter.band.count_before(first)
+    LoopFit { samples, stretches: loops[number].size, misses: misses_of(loops[number]) }
+  })
 }
 
 // Takes the softness from any stretch that the budget has no room for, and so leaves it to patches.
@@ -230,12 +219,6 @@ fn Fitter.outlines_of(self, choices: [Choice]) -> List<Outline> {
   }
 
   outlines
-}
-
-// A loop's samples, less four for each flaw. A miss is one flaw, and a stretch is two.
-fn Fitter.smoothness(self, own: [Choice], number: Size) -> Int {
-  Ring { first, end } = @contour.ring(number)
-  @band.count_before(end) - @band.count_before(first) - 4 * (2 * own.size + misses_of(own))
 }
 
 fn Fitter.stretch_of(self, choice: Choice) -> Stretch {

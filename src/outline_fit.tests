@@ -9,6 +9,7 @@ import ./contour { Crack }
 import ./mask { is_gray }
 import ./raster { Raster }
 import ./rounding { is_faithful }
+import ./shapes { culled_contour }
 
 // Returns how many stretches a mask gets, and how many pixels they fail to draw.
 fn stretches_and_misses(mask: Mask, tolerance: u8) -> (Size, Int) {
@@ -203,6 +204,7 @@ test "a shape that grain comes right up to gets the plain version's outlines" (s
     Mask.filled_by(60, 60, (x, y) => max(shape.at(x, y), u8(tone + rng.between(-grain, grain))))
   (tolerance, depth) = (u8(rng.below(12)), u8(rng.below(4)))
   contour = plain_grain.without_grain(plain_contour.trace_contour(mask, tolerance), mask, depth)
-  expect plain_outlines(fit_clean_outlines(mask, tolerance, depth))
-    == plain.fit_contour(mask, contour, tolerance)
+  expect plain_outlines(
+    fit_contour(mask, culled_contour(mask, tolerance, :grain(depth)), tolerance)
+  ) == plain.fit_contour(mask, contour, tolerance)
 }

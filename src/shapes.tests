@@ -1,7 +1,6 @@
 import random
 import ../test/plain/contour as plain_contour
 import ../test/plain/grain as plain
-import ./contour { trace_contour }
 
 fn kept_contour(mask: Mask, depth: u8) -> Contour {
   without_grain(trace_contour(mask, 0), mask, depth)
@@ -50,6 +49,13 @@ test "a shape is glass if it stays short of solid, and not if it's only thin or 
   expect is_glass(stripes([246, 246, 246]), 8)
   expect not is_glass(stripes([247]), 8)
   expect not is_glass(stripes([130, 190, 250, 190, 130]), 8)
+}
+
+test is_rough {
+  32, 0    => false
+  33, 3    => true
+  33, 4    => false
+  133, 403 => true
 }
 
 // Boxes within and across each other, some of them grainy.
