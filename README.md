@@ -227,7 +227,7 @@ pixels wide.
 
 | Step | In src/ |
 |-|-|
-| Trace the halfway contour, to a 64th of a pixel | contour |
+| Trace the halfway contour, to a 64th of a pixel | contour, frame_edge |
 | Find the gray of any grainy glass | flicker |
 | Leave out its contour, or if the file has come out too large, that of grain and rough shapes | shapes |
 | Give each pixel near the contour to the closest point on it | band |

@@ -4,7 +4,7 @@
 import masks { bitmask_x32, clear_first_set_bit, first_set_bit }
 import parallel
 import ./contour { Crack, Crossing }
-import ./mask { Mask, clear, is_gray, is_inside, solid }
+import ./mask { Mask, clear, is_gray, is_inside }
 import ./outline { units_per_pixel }
 import ./softness { max_fade }
 
@@ -72,7 +72,7 @@ fn Side.new(mask: Mask, crossings: [Crossing], sources: [Source], inside: Bool) 
       (crack.x + crack.out_x, crack.y + crack.out_y)
     }
 
-    pixel = if inside and crack.is_cut_off(mask) { solid } else { mask.at(x, y) }
+    pixel = if inside { crack.inner_sample(mask) } else { mask.at(x, y) }
     starts[owner] -= 1
     samples[starts[owner]] = Sample(x, y, pixel)
   }
@@ -122,10 +122,8 @@ pub fn Band.count_before(self, end: Size) -> Int { @sides[0].starts[end] + @side
 
 // No curve reaches three times as far as a straight ramp would, with the same slope at the contour.
 fn squared_reach_limit(mask: Mask, crack: Crack) -> Int {
-  Crack { x, y, out_x, out_y } = crack
-  drop = crack.slope(mask)
-  sideways = (Int(mask.at(x + out_y, y + out_x)) - mask.at(x - out_y, y - out_x)) / 2
-  (3 * max_fade * units_per_pixel).pow(2) / (drop * drop + sideways * sideways)
+  (outward, sideways) = (crack.slope(mask), crack.twice_sideways_slope(mask) / 2)
+  (3 * max_fade * units_per_pixel).pow(2) / (outward * outward + sideways * sideways)
 }
 
 const tile_bits = 5
@@ -160,7 +158,7 @@ simd fn Flood.new(mask: Mask, crossings: [Crossing], sources: [Source], inside: 
   var flood = Flood { tiles_across, tiles, sources, counts: List<Size>.filled(sources.size, 0) }
   var frontier = List<Position>(), next = List<Position>()
   for owner, Crossing { crack, .. } in crossings {
-    if crack.is_cut_off(mask) { continue }
+    if crack.is_cut_off(mask) { continue }  // It has no fade to search. See frame_edge.stet.
     flood.offer(mask, crack.x, crack.y, owner, edit next)
     flood.offer(mask, crack.x + crack.out_x, crack.y + crack.out_y, owner, edit next)
   }
@@ -172,26 +170,27 @@ simd fn Flood.new(mask: Mask, crossings: [Crossing], sources: [Source], inside: 
     pixel = mask.at(x, y)
     if not is_gray(pixel) { continue }
     reached = frontier.size
-    flood.visit(mask, next[at..at + 1], true, edit frontier)
+    flood.visit(mask, next[at..at + 1], edit frontier, are_cracks: true)
     if is_inside(pixel) != inside { frontier.truncate(reached) }
   }
 
   while not frontier.is_empty() {
     next.clear()
-    flood.visit(mask, frontier, false, edit next)
+    flood.visit(mask, frontier, edit next, are_cracks: false)
     swap(edit frontier, edit next)
   }
 
   flood
 }
 
-// Settles who owns each pixel of the frontier, and offers its neighbors to that crossing.
+// Settles who owns each pixel of the frontier, and offers its neighbors to that crossing. The
+// pixels of cracks aren't counted as samples here, since `Side.new` adds those.
 inline fn Flood.visit(
   edit self,
   mask: Mask,
   frontier: [Position],
-  are_cracks: Bool,
   edit next: List<Position>,
+  are_cracks: Bool,
 ) {
   for Position { x, y } in frontier {
     edit tile = @tiles[@tile_number(x, y)] else panic("the frontier's tiles were made")

@@ -1,5 +1,7 @@
 // Traces the halfway contour of a mask, to a fraction of a pixel.
 
+part frame_edge
+
 import masks { bitmask_x64, first_set_bit }
 import parallel
 import ./blocks { load, load_padded }
@@ -16,8 +18,8 @@ pub data Crossing { crack: Crack, point: Point }
 // `crossings` just after each loop.
 pub data Contour { crossings: List<Crossing>, loop_ends: List<Size> }
 
-// A shape that reaches the frame is closed along it. Points are only as exact as the tolerance
-// needs them to be, since round ones take fewer bits.
+// A shape that reaches the frame is closed along it, as frame_edge.stet says. Points are only as
+// exact as the tolerance needs them to be, since round ones take fewer bits.
 pub fn trace_contour(mask: Mask, tolerance: u8) -> Contour {
   if mask.pixels.is_empty() { return Contour { crossings: [], loop_ends: [] } }
 
@@ -135,23 +137,13 @@ pub inline fn Crack.pixel(self, mask: Mask, steps_out: Int) -> Int {
   mask.at(@x + steps_out * @out_x, @y + steps_out * @out_y)
 }
 
-fn Crack.is_on_frame(self, mask: Mask) -> Bool {
-  not (0 <= @x + @out_x < mask.width and 0 <= @y + @out_y < mask.height)
-}
+// How much darker the outer pixel is than the inner one.
+inline fn Crack.drop(self, mask: Mask) -> Int { @pixel(mask, 0) - @pixel(mask, 1) }
 
-// Whether the frame cuts a shape off sharply here, so that any gray belongs to some other edge.
-// It's a soft edge instead if the gray rises inward over twice as fast as it changes along the
-// frame.
-pub inline fn Crack.is_cut_off(self, mask: Mask) -> Bool {
-  if not @is_on_frame(mask) { return false }
-  sideways = Int(mask.at(@x + @out_y, @y + @out_x)) - mask.at(@x - @out_y, @y - @out_x)
-  @pixel(mask, -1) - @pixel(mask, 0) <= sideways.abs()
-}
-
-// How much darker an edge gets for each pixel outward. One along the frame is measured within it.
-pub inline fn Crack.slope(self, mask: Mask) -> Int {
-  inner = if @is_on_frame(mask) and not @is_cut_off(mask) { -1 } else { 0 }
-  @pixel(mask, inner) - @pixel(mask, inner + 1)
+// The difference between the inner pixel's two neighbors along the edge, which are two pixels
+// apart.
+pub inline fn Crack.twice_sideways_slope(self, mask: Mask) -> Int {
+  Int(mask.at(@x + @out_y, @y + @out_x)) - mask.at(@x - @out_y, @y - @out_x)
 }
 
 fn Crack.halfway_point(self, mask: Mask, tolerance: u8) -> Point {
@@ -159,27 +151,31 @@ fn Crack.halfway_point(self, mask: Mask, tolerance: u8) -> Point {
   Point { x: @x * units_per_pixel + offset * @out_x, y: @y * units_per_pixel + offset * @out_y }
 }
 
+const half_pixel = units_per_pixel / 2
+
 // How far the contour is from the center of the inner pixel, toward the outer one.
 fn Crack.halfway_offset(self, mask: Mask, tolerance: u8) -> Int {
-  half = units_per_pixel / 2
-  if @is_cut_off(mask) { return half }
-  (inner, outer) = (@pixel(mask, 0), @pixel(mask, 1))
-  drop = inner - outer
-
-  // A sharp edge levels off between the two centers, so interpolating would misplace it. The area
-  // that it covers doesn't.
-  is_sharp = @pixel(mask, -1) == solid and @pixel(mask, 2) == clear
-  exact = if is_sharp {
-    ((inner + outer) * units_per_pixel + solid / 2) / solid - half
-  } else if @is_on_frame(mask) {
-    // The fade would go on at the same slope, but an outline can't leave the frame.
-    min((2 * inner - solid) * half / @slope(mask), half)
+  drop = @drop(mask)
+  exact = if @is_on_frame(mask) {
+    @offset_at_frame(mask)
+  } else if @is_sharp(mask) {
+    @offset_by_area(mask)
   } else {
-    ((2 * inner - solid) * half + drop / 2) / drop
+    ((2 * @pixel(mask, 0) - solid) * half_pixel + drop / 2) / drop
   }
 
   // Rounding may use up a quarter of the tolerance.
-  var grid = half
-  while grid > 1 and grid * drop > Int(tolerance) * half { grid /= 2 }
+  var grid = half_pixel
+  while grid > 1 and grid * drop > Int(tolerance) * half_pixel { grid /= 2 }
   (exact + grid / 2) & -grid
+}
+
+// A sharp edge levels off between the two centers, so interpolating would misplace it. The area
+// that it covers doesn't.
+inline fn Crack.is_sharp(self, mask: Mask) -> Bool {
+  @pixel(mask, -1) == solid and @pixel(mask, 2) == clear
+}
+
+inline fn Crack.offset_by_area(self, mask: Mask) -> Int {
+  ((@pixel(mask, 0) + @pixel(mask, 1)) * units_per_pixel + solid / 2) / solid - half_pixel
 }

@@ -171,6 +171,7 @@ pub simd fn Poll.measure(edit self, segment: Segment, runs: [Samples; 2]) {
 }
 
 // The frame may cut one side's samples short. That side may then reach as far as the other does.
+// frame_edge.stet has the rest of the rule for the frame.
 pub inline fn Poll.allow_for_frame(edit self, mask: Mask) {
   longest = max(@longest_reaches[0], @longest_reaches[1])
   is_inner_shorter = @longest_reaches[1] < longest
