@@ -67,7 +67,7 @@ fn thumbnail(stored: Matte, side: Int) -> Mask? {
 
 `stet run demo/thumbnail.stet` runs that on a presenter.
 
-A `Window { left, top, width, height }` is in 256ths of a matte pixel, and is stretched to fill the
+A `Window { left, top, width, height }` is in 256ths of a matte pixel, and is scaled to fill the
 view. It may lie partly or wholly beyond the frame. It's refused if its width or height is 0 or
 less, or an edge is over 1,000,000 pixels from 0. A view's sides go from 0 to 65,535 pixels.
 
@@ -235,7 +235,7 @@ pixels wide.
 | Draw the outlines in strips, and pack the rows | outline, softness, raster, packed_rows |
 | Store each stretch as a step from the last | outline_coding, range_coder |
 | Round and store the pixels that are still wrong | rounding, patch_coding, patch_writer, block_reader, patch_model, patch_repeats, patches |
-| Scale the rows for a view, give it its points, and find the subject | view, axis, scaling, points, bounds |
+| Scale the rows for a view, give it its points, and find the subject | view, axis, scaling, points, view_scales, bounds |
 | Only for proofs: a view's exact values, and why it's near them | view_value, view_accuracy, weight_facts |
 | Only for proofs: what a stream means, and why it's read back | range_reading, outline_reading, patch_reading, repeat_reading, patch_needs, round_trip |
 
@@ -285,7 +285,7 @@ keeps any good outlines, is only tested.
   only if there's no such pixel.
 
 Values and bounds come from the stored matte, whose grays may differ from your mask's by the
-tolerance. The points stretch that difference.
+tolerance. The points multiply that difference.
 
 **Checked on every call**
 - `encode` holds its outlines to the limits that `decode` has, and panics if they're beyond them.

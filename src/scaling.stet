@@ -9,18 +9,7 @@ import ./axis {
 import ./blocks { load }
 import ./mask { clear }
 import ./points { Points, gray_of, nearest_gray }
-
-// What the weights add up to, down and across. A sum just fits in a u32, and a total in a u64.
-// The proof that a pixel is within a level of its value needs every bit of both, for a box of
-// 65,535 by 65,535.
-pub const row_whole = 1 << 24
-pub const column_whole = 1 << 32
-
-// Points make a sum's error up to 255 times as large, so a view that has them weighs its rows more
-// finely. Such a sum fits in a u64.
-pub const fine_whole = row_whole << 24
-
-pub const solid_sum = 255 * row_whole
+import ./view_scales { column_whole, fine_whole, fineness, row_whole, solid_sum }
 
 const block_size = 64
 
@@ -96,9 +85,9 @@ pub simd fn coarsen(edit sums: [u32], fine_sums: [u64]) {
   proved require every sum in fine_sums { sum <= 255 * fine_whole }
 
   claim never panics
-  claim every x in 0..sums.size { sums[x] == fine_sums[x] / (1 << 24) }
+  claim every x in 0..sums.size { sums[x] == fine_sums[x] / fineness }
 
-  for x in 0..sums.size { sums[x] = u32(fine_sums[x] >> 24) }
+  for x in 0..sums.size { sums[x] = u32(fine_sums[x] / fineness) }
 }
 
 pub fn Columns.draw_row(self, sums: [u32], points: Points?, edit row: [u8]) {

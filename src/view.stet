@@ -4,9 +4,8 @@ part of matte
 
 import ./axis { Axis, Span, WindowEdge, a_blend_is_within_its_values, only_taps_count, subpixels }
 import ./points { Points }
-import ./scaling {
-  Columns, add_fine_row, add_row, as_numbers, coarsen, fine_whole, gray_under, row_whole, solid_sum,
-}
+import ./scaling { Columns, add_fine_row, add_row, as_numbers, coarsen, gray_under }
+import ./view_scales { fine_whole, fineness, row_whole, solid_sum }
 
 // A rectangle on a matte, in 256ths of a pixel. It may lie partly or wholly beyond the frame.
 pub data Window { left: Int, top: Int, width: Int, height: Int }
@@ -31,7 +30,7 @@ ViewError is Shown {
   }
 }
 
-// A window that's stretched to a size. It borrows its matte, and has its own room to work in, so
+// A window that's scaled to a size. It borrows its matte, and has its own room to work in, so
 // rendering edits the view and only reads the matte.
 pub type View { framing: Framing, scratch: Scratch }
   claim @scratch.suits(@framing)
@@ -69,9 +68,9 @@ pub fn Matte.whole_frame(self) -> Window {
   Window { left: 0, top: 0, width: subpixels * @width(), height: subpixels * @height() }
 }
 
-// Makes a view of `width` by `height` pixels, which the window is stretched to fill. `mirror`
+// Makes a view of `width` by `height` pixels, which the window is scaled to fill. `mirror`
 // reverses it from left to right, and `flip` from top to bottom. Last of all, values up to
-// `black_point` become clear, those from `white_point` on become solid, and the rest are stretched
+// `black_point` become clear, those from `white_point` on become solid, and the rest are spread
 // between the two.
 pub fn Matte.view(
   self,
@@ -298,7 +297,8 @@ fn Framing.draw_row(self, y: Int, edit scratch: Scratch, edit row: [u8]) {
   if @is_mirrored { row.reverse() }
 }
 
-// The quicker sums are near enough for any points if they're of two rows at most, as they are
+// Points make a sum's error up to 255 times as large, so a view that has them needs fine sums.
+// But the quicker sums are near enough for any points if they're of two rows at most, as they are
 // whenever a view enlarges.
 fn needs_fine_sums(span: Span, points: Points?) -> Bool {
   points is not none and span.stop() - span.first() > 2
@@ -327,7 +327,7 @@ spec fn Matte.sums_for(self, span: Span, points: Points?) -> [Int] {
   claim result.size == @width()
 
   if not needs_fine_sums(span, points) { return @sums_under(span) }
-  range_list(0, @width()).map(x => span.blended(@column(x), @height(), fine_whole) / (1 << 24))
+  range_list(0, @width()).map(x => span.blended(@column(x), @height(), fine_whole) / fineness)
 }
 
 fn Matte.add_up_rows(self, span: Span, edit pixels: [u8], edit sums: [u32]) {

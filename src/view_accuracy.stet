@@ -5,8 +5,8 @@ part of matte
 import ./axis {
   a_blend_is_nearly_exact, a_product_is_within, a_short_blend_is_nearer, totals_keep_proportion,
 }
-import ./points { a_stretch_is_nearly_exact, gray_of }
-import ./scaling { column_whole }
+import ./points { a_remap_is_nearly_exact, gray_of }
+import ./view_scales { column_whole, solid_total, total_level }
 
 spec fn cut_of(axis: Axis) -> Cut {
   Cut { start: axis.start, length: axis.end - axis.start, count: axis.size, frame: axis.frame }
@@ -73,13 +73,13 @@ proof fn the_area_total_is_as_defined(
   a_total_is_as_defined(across, columns, x, matte.exact_sums(down), matte.width())
 }
 
-// How far a sum can be from exact, in 2^24ths of a level.
+// How far a sum can be from exact, where a level is `row_whole`.
 spec fn row_error(points: Points?) -> Int {
   if points is none { 32_768 * 255 } else { 255 }
 }
 
-// The same for a blend of sums, in 2^56ths. Without points it's 255 * 257 / 2^17 of a level, which
-// is just under a half. With them it's just under a 255th of that half.
+// The same for a total, where it's `total_level`. Without points it's 255 * 257 / 2^17 of a level,
+// which is just under a half. With them it's just under a 255th of that half.
 spec fn blend_error(points: Points?) -> Int {
   column_whole * row_error(points) + 32_768 * solid_sum
 }
@@ -98,7 +98,7 @@ proof fn a_sum_is_nearly_exact(matte: Matte, down: Span, points: Points?, x: Int
     a_blend_is_nearly_exact(down, matte.column(x), fine_whole, 255)
     fine = down.blended(matte.column(x), matte.height(), fine_whole)
     prove (fine_whole * exact - fine * down.divisor()).abs() <= 32_768 * 255 * down.divisor()
-    a_product_is_within(fine - (1 << 24) * sum, down.divisor(), 1 << 24, down.divisor())
+    a_product_is_within(fine - fineness * sum, down.divisor(), fineness, down.divisor())
   } else {
     a_blend_is_within_its_values(down, matte.column(x), matte.height(), row_whole, 0, 255)
     a_blend_is_nearly_exact(down, matte.column(x), row_whole, 255)
@@ -125,7 +125,7 @@ proof fn two_errors_add_up(
   require (row_whole * inside_y * total - divisor_y * middle).abs()
     <= length_x * (row_error(points) * divisor_y)
 
-  claim ((1 << 56) * (total * (inside_x * inside_y)) - blend * (divisor_x * divisor_y)).abs()
+  claim (total_level * (total * (inside_x * inside_y)) - blend * (divisor_x * divisor_y)).abs()
     <= blend_error(points) * (divisor_x * divisor_y)
 
   a_product_is_within(
@@ -148,8 +148,8 @@ proof fn a_blend_rounds_near_its_value(
   numerator: Int,
   denominator: Int,
 ) {
-  require 0 <= blend <= 255 << 56, denominator > 0
-  require ((1 << 56) * numerator - blend * denominator).abs() <= blend_error(points) * denominator
+  require 0 <= blend <= solid_total, denominator > 0
+  require (total_level * numerator - blend * denominator).abs() <= blend_error(points) * denominator
 
   claim is_near_new_value(
     gray_of(blend, points),
@@ -159,18 +159,18 @@ proof fn a_blend_rounds_near_its_value(
     white_of(points),
   )
 
-  shown = gray_of(blend, points)
+  (shown, half_level) = (gray_of(blend, points), total_level / 2)
   if points is some(given) {
     divisor = (Int(given.white) - given.black) * denominator
     above = min(max(numerator - given.black * denominator, 0), divisor)
-    a_stretch_is_nearly_exact(given, blend, numerator, denominator, blend_error(points))
+    a_remap_is_nearly_exact(given, blend, numerator, denominator, blend_error(points))
 
-    // The points have stretched the error, and it's still under half a level.
-    prove ((255 << 56) * above - given.stretched(blend) * divisor).abs() < (1 << 55) * divisor
-    a_product_is_within((1 << 56) * shown - given.stretched(blend), divisor, 1 << 55, divisor)
+    // The points have multiplied the error, and it's still under half a level.
+    prove (solid_total * above - given.remapped(blend) * divisor).abs() < half_level * divisor
+    a_product_is_within(total_level * shown - given.remapped(blend), divisor, half_level, divisor)
     prove (shown - 1) * divisor < 255 * above < (shown + 1) * divisor
   } else {
-    a_product_is_within((1 << 56) * shown - blend, denominator, 1 << 55, denominator)
+    a_product_is_within(total_level * shown - blend, denominator, half_level, denominator)
   }
 }
 

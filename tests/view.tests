@@ -126,7 +126,7 @@ fn keyed(text: Str, width: Int, height: Int, black: u8, white: u8, window: Windo
   ).render()
 }
 
-test "the points stretch the levels between them" {
+test "the points spread the levels between them" {
   expect keyed("0 20 40 57 91 125 200 255", 8, 1, 40, 125) == mask_of("0 0 0 51 153 255 255 255")
   expect keyed("0 127 128 255", 4, 1, 127, 128) == mask_of("0 0 255 255")
 }
