@@ -69,6 +69,8 @@ inline fn add_pixels(edit sums: [u32], pixels: [u8], weight: u32) {
   for x in 0..sums.size { sums[x] += pixels[x] * weight }
 }
 
+// This is `add_pixels` for fine sums. It has to be a copy, since generic code can't multiply, and
+// holding every sum in a u64 would halve how many fit in a vector.
 pub simd fn add_fine_row(edit sums: [u64], pixels: [u8], weight: u64) {
   require sums.size == pixels.size, weight <= fine_whole
   proved require every x in 0..sums.size { sums[x] + pixels[x] * weight <= 255 * fine_whole }

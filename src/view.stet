@@ -2,7 +2,9 @@
 
 part of matte
 
-import ./axis { Axis, Span, WindowEdge, a_blend_is_within_its_values, only_taps_count, subpixels }
+import ./axis {
+  Axis, Span, Whole, WindowEdge, a_blend_is_within_its_values, only_taps_count, subpixels,
+}
 import ./points { Points }
 import ./scaling { Columns, add_fine_row, add_row, as_numbers, coarsen, gray_under }
 import ./view_scales { fine_whole, fineness, row_whole, solid_sum }
@@ -274,7 +276,7 @@ spec fn Framing.pixel(self, x: Int, y: Int) -> Int {
 
   across = @columns.axis.span(u16(if @is_mirrored { @columns.axis.size - 1 - x } else { x }))
   down = @rows.span(u16(if @is_flipped { @rows.size - 1 - y } else { y }))
-  gray_under(across, @matte.sums_for(down, @points), @points)
+  gray_under(across, @matte.sums_under(down, precision_for(down, @points)), @points)
 }
 
 fn Framing.draw_row(self, y: Int, edit scratch: Scratch, edit row: [u8]) {
@@ -286,22 +288,21 @@ fn Framing.draw_row(self, y: Int, edit scratch: Scratch, edit row: [u8]) {
   claim every x in 0..row.size { row[x] == @pixel(x, y) }
 
   span = @rows.span(u16(if @is_flipped { @rows.size - 1 - y } else { y }))
-  if needs_fine_sums(span, @points) {
-    @matte.add_up_rows_finely(span, edit scratch.pixels, edit scratch.fine_sums)
-    coarsen(edit scratch.sums, scratch.fine_sums)
-  } else {
-    @matte.add_up_rows(span, edit scratch.pixels, edit scratch.sums)
-  }
-
+  @matte.add_up_rows(span, precision_for(span, @points), edit scratch)
   @columns.draw_row(scratch.sums, @points, edit row)
   if @is_mirrored { row.reverse() }
 }
 
-// Points make a sum's error up to 255 times as large, so a view that has them needs fine sums.
-// But the quicker sums are near enough for any points if they're of two rows at most, as they are
-// whenever a view enlarges.
-fn needs_fine_sums(span: Span, points: Points?) -> Bool {
-  points is not none and span.stop() - span.first() > 2
+// How finely the rows under a box are weighed.
+table Precision | whole: Whole {
+  quick         | row_whole
+  fine          | fine_whole
+}
+
+// Points make a sum's error up to 255 times as large, so a view that has them needs fine sums. But
+// quick ones are near enough if they're of two rows at most, as they are whenever a view enlarges.
+fn precision_for(span: Span, points: Points?) -> Precision {
+  if points is not none and span.stop() - span.first() > 2 { :fine } else { :quick }
 }
 
 spec fn Matte.column(self, x: Int) -> [Int] {
@@ -314,88 +315,71 @@ spec fn Matte.column(self, x: Int) -> [Int] {
   range_list(0, @height()).map(y => Int(@pixel(x, y)))
 }
 
-spec fn Matte.sums_under(self, span: Span) -> [Int] {
+// The sum of each column under a span. A fine one has lost its extra bits.
+spec fn Matte.sums_under(self, span: Span, precision: Precision) -> [Int] {
   opaque
 
   claim result.size == @width()
-  claim every x in 0..@width() { result[x] == span.blended(@column(x), @height(), row_whole) }
+  claim every x in 0..@width() { result[x] == @sum_under(span, precision, x) }
 
-  range_list(0, @width()).map(x => span.blended(@column(x), @height(), row_whole))
+  range_list(0, @width()).map(x => @sum_under(span, precision, x))
 }
 
-spec fn Matte.sums_for(self, span: Span, points: Points?) -> [Int] {
-  claim result.size == @width()
+spec fn Matte.sum_under(self, span: Span, precision: Precision, x: Int) -> Int {
+  require 0 <= x < @width()
 
-  if not needs_fine_sums(span, points) { return @sums_under(span) }
-  range_list(0, @width()).map(x => span.blended(@column(x), @height(), fine_whole) / fineness)
+  sum = span.blended(@column(x), @height(), precision.whole)
+  if precision is :fine { sum / fineness } else { sum }
 }
 
-fn Matte.add_up_rows(self, span: Span, edit pixels: [u8], edit sums: [u32]) {
-  require span.stop() <= @height(), pixels.size == sums.size == @width()
+// What a column has come to, while the rows are being added up.
+spec fn Scratch.running_sum(self, precision: Precision, x: Int) -> Int {
+  if precision is :fine { @fine_sums[x] } else { @sums[x] }
+}
+
+// Leaves the result in `scratch.sums`, whatever the precision.
+fn Matte.add_up_rows(self, span: Span, precision: Precision, edit scratch: Scratch) {
+  require span.stop() <= @height(), scratch.sums.size == @width()
+  require precision is :quick or scratch.fine_sums.size == @width()
 
   claim never panics
   claim terminates
-  claim as_numbers(sums) == @sums_under(span) and every sum in sums { sum <= solid_sum }
+  claim as_numbers(scratch.sums) == @sums_under(span, precision)
+  claim every sum in scratch.sums { sum <= solid_sum }
 
+  whole = precision.whole
   prove every x in 0..@width() {
-    span.blended(@column(x), span.first(), row_whole) == 0
-      and span.blended(@column(x), span.stop(), row_whole) == @sums_under(span)[x] <= solid_sum
+    span.blended(@column(x), span.first(), whole) == 0
+      and span.blended(@column(x), span.stop(), whole)
+        == span.blended(@column(x), @height(), whole)
+        <= 255 * whole
   } by {
-    only_taps_count(span, @column(x), span.first(), row_whole)
-    only_taps_count(span, @column(x), @height(), row_whole)
-    a_blend_is_within_its_values(span, @column(x), @height(), row_whole, 0, 255)
+    only_taps_count(span, @column(x), span.first(), whole)
+    only_taps_count(span, @column(x), @height(), whole)
+    a_blend_is_within_its_values(span, @column(x), @height(), whole, 0, 255)
   }
 
-  sums.fill(0)
+  if precision is :fine { scratch.fine_sums.fill(0) } else { scratch.sums.fill(0) }
   for y in Int(span.first())..span.stop() {
-    invariant every x in 0..sums.size { sums[x] == span.blended(@column(x), y, row_whole) }
-
-    @render_row(y, edit pixels)
-    weight = u32(span.weight(u16(y), row_whole))
-    prove every x in 0..sums.size {
-      sums[x] + pixels[x] * weight == span.blended(@column(x), y + 1, row_whole) <= solid_sum
-    } by {
-      a_blend_is_within_its_values(span, @column(x), y + 1, row_whole, 0, 255)
+    invariant every x in 0..@width() {
+      scratch.running_sum(precision, x) == span.blended(@column(x), y, whole)
     }
 
-    add_row(edit sums, pixels, weight)
-  }
-}
-
-fn Matte.add_up_rows_finely(self, span: Span, edit pixels: [u8], edit sums: [u64]) {
-  require span.stop() <= @height(), pixels.size == sums.size == @width()
-
-  claim never panics
-  claim terminates
-  claim every x in 0..sums.size {
-    sums[x] == span.blended(@column(x), @height(), fine_whole) <= 255 * fine_whole
-  }
-
-  prove every x in 0..@width() {
-    span.blended(@column(x), span.first(), fine_whole) == 0
-      and span.blended(@column(x), span.stop(), fine_whole)
-        == span.blended(@column(x), @height(), fine_whole)
-        <= 255 * fine_whole
-  } by {
-    only_taps_count(span, @column(x), span.first(), fine_whole)
-    only_taps_count(span, @column(x), @height(), fine_whole)
-    a_blend_is_within_its_values(span, @column(x), @height(), fine_whole, 0, 255)
-  }
-
-  sums.fill(0)
-  for y in Int(span.first())..span.stop() {
-    invariant every x in 0..sums.size { sums[x] == span.blended(@column(x), y, fine_whole) }
-
-    @render_row(y, edit pixels)
-    weight = u64(span.weight(u16(y), fine_whole))
-    prove every x in 0..sums.size {
-      sums[x] + pixels[x] * weight
-        == span.blended(@column(x), y + 1, fine_whole)
-        <= 255 * fine_whole
+    @render_row(y, edit scratch.pixels)
+    weight = span.weight(u16(y), whole)
+    prove every x in 0..@width() {
+      scratch.running_sum(precision, x) + scratch.pixels[x] * weight
+        == span.blended(@column(x), y + 1, whole)
+        <= 255 * whole
     } by {
-      a_blend_is_within_its_values(span, @column(x), y + 1, fine_whole, 0, 255)
+      a_blend_is_within_its_values(span, @column(x), y + 1, whole, 0, 255)
     }
 
-    add_fine_row(edit sums, pixels, weight)
+    match precision {
+      :quick => add_row(edit scratch.sums, scratch.pixels, u32(weight))
+      :fine => add_fine_row(edit scratch.fine_sums, scratch.pixels, u64(weight))
+    }
   }
+
+  if precision is :fine { coarsen(edit scratch.sums, scratch.fine_sums) }
 }

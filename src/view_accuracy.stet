@@ -87,13 +87,13 @@ spec fn blend_error(points: Points?) -> Int {
 proof fn a_sum_is_nearly_exact(matte: Matte, down: Span, points: Points?, x: Int) {
   require down.inside > 0, down.stop() <= matte.height(), 0 <= x < matte.width()
 
-  spec sum = matte.sums_for(down, points)[x]
+  spec sum = matte.sums_under(down, precision_for(down, points))[x]
   spec exact = down.inside * matte.exact_sums(down)[x]
 
   claim 0 <= sum <= solid_sum
   claim (row_whole * exact - down.divisor() * sum).abs() <= row_error(points) * down.divisor()
 
-  if needs_fine_sums(down, points) {
+  if precision_for(down, points) is :fine {
     a_blend_is_within_its_values(down, matte.column(x), matte.height(), fine_whole, 0, 255)
     a_blend_is_nearly_exact(down, matte.column(x), fine_whole, 255)
     fine = down.blended(matte.column(x), matte.height(), fine_whole)
@@ -188,7 +188,7 @@ proof fn a_gray_is_near_its_value(
   require across.stop() <= matte.width(), down.stop() <= matte.height()
 
   claim matte.is_near_value(
-    gray_under(across, matte.sums_for(down, points), points),
+    gray_under(across, matte.sums_under(down, precision_for(down, points)), points),
     columns,
     rows,
     x,
@@ -197,7 +197,7 @@ proof fn a_gray_is_near_its_value(
     white_of(points),
   )
 
-  (sums, exact) = (matte.sums_for(down, points), matte.exact_sums(down))
+  (sums, exact) = (matte.sums_under(down, precision_for(down, points)), matte.exact_sums(down))
   (width, height) = (matte.width(), matte.height())
   if across.inside == 0 {
     only_taps_count(across, sums, width, column_whole)
@@ -265,7 +265,11 @@ proof fn a_row_is_near_its_values(
 
   claim every x in 0..Int(columns.size) {
     matte.is_near_value(
-      gray_under(columns.span(u16(x)), matte.sums_for(rows.span(y), points), points),
+      gray_under(
+        columns.span(u16(x)),
+        matte.sums_under(rows.span(y), precision_for(rows.span(y), points)),
+        points,
+      ),
       cut_of(columns),
       cut_of(rows),
       x,
