@@ -18,7 +18,7 @@ import ./src/patches { Patches, covered }
 import ./src/raster { Raster }
 import ./src/rounding { Rounding }
 
-// A matte as plain pixels, from 0 for clear to 255 for solid. Make one with `Mask.new`.
+// A matte as raw pixels, from 0 for clear to 255 for solid. Make one with `Mask.new`.
 pub type Mask = masks.Mask
 pub type BadMask = masks.BadMask
 

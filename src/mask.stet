@@ -1,4 +1,4 @@
-// A matte as plain pixels.
+// A matte as raw pixels.
 
 pub const clear: u8 = 0
 pub const solid: u8 = 255

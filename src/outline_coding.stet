@@ -19,7 +19,7 @@ pub simd fn write_outlines(edit encoder: Encoder, outlines: [Outline], width: u1
     every stream: [u8] {
       if encoder.leads_to(stream) {
         (old encoder).leads_to(stream)
-          and plain_outlines((old encoder).reader(stream), width, height)
+          and spec_outlines((old encoder).reader(stream), width, height)
             == (stretches_of(outlines), encoder.reader(stream))
       }
     }
@@ -36,7 +36,7 @@ pub simd fn write_outlines(edit encoder: Encoder, outlines: [Outline], width: u1
     invariant every stream: [u8] {
       if encoder.leads_to(stream) {
         (old encoder).leads_to(stream)
-          and plain_outlines((old encoder).reader(stream), width, height)
+          and spec_outlines((old encoder).reader(stream), width, height)
             == Reading { decoder: encoder.reader(stream), model, limits }.outlines(
               stretches_of(outlines[..done])
             )
@@ -108,7 +108,7 @@ inline fn write_stretches(
 pub simd fn read_outlines(edit source: Decoder, width: u16, height: u16) -> List<Outline> {
   claim never panics
   claim terminates
-  claim plain_outlines(old source, width, height)
+  claim spec_outlines(old source, width, height)
     == if succeeds { some((stretches_of(result), source)) } else { none }
   claim if succeeds {
     result.sum(outline => outline.stretches.size) <= most_cracks(width, height)
@@ -118,7 +118,7 @@ pub simd fn read_outlines(edit source: Decoder, width: u16, height: u16) -> List
   var model = Model {}, limits = Limits(width, height), outlines = List<Outline>()
   while decoder.bit(edit model.has_outline) {
     invariant Reading { decoder, model, limits }.outlines(stretches_of(outlines))
-      == plain_outlines(source, width, height)
+      == spec_outlines(source, width, height)
     invariant outlines.sum(outline => outline.stretches.size) + limits.cracks_left
       <= most_cracks(width, height)
     decreases limits.cracks_left
@@ -214,7 +214,7 @@ inline fn Model.write(edit self, edit encoder: Encoder, stretch: Stretch) {
   claim every stream: [u8] {
     if encoder.leads_to(stream) {
       (old encoder).leads_to(stream)
-        and (old self).plain_stretch((old encoder).reader(stream))
+        and (old self).spec_stretch((old encoder).reader(stream))
           == (stretch, self, encoder.reader(stream))
     }
   }
@@ -225,7 +225,7 @@ inline fn Model.write(edit self, edit encoder: Encoder, stretch: Stretch) {
 }
 
 inline fn Model.read(edit self, edit decoder: Decoder) -> Stretch {
-  claim (old self).plain_stretch(old decoder)
+  claim (old self).spec_stretch(old decoder)
     == if succeeds { some((result, self, decoder)) } else { none }
 
   start = @path.read(edit decoder)
@@ -253,7 +253,7 @@ fn PathModel.write(edit self, edit encoder: Encoder, point: Point) {
   claim every stream: [u8] {
     if encoder.leads_to(stream) {
       (old encoder).leads_to(stream)
-        and (old self).plain_read((old encoder).reader(stream))
+        and (old self).spec_read((old encoder).reader(stream))
           == (point, self, encoder.reader(stream))
     }
   }
@@ -270,7 +270,7 @@ fn PathModel.write(edit self, edit encoder: Encoder, point: Point) {
 }
 
 inline fn PathModel.read(edit self, edit decoder: Decoder) -> Point {
-  claim (old self).plain_read(old decoder)
+  claim (old self).spec_read(old decoder)
     == if succeeds { some((result, self, decoder)) } else { none }
 
   advance = decoder.number(edit @advance)
@@ -346,7 +346,7 @@ fn FractionModel.write(edit self, edit encoder: Encoder, fraction: Fraction) {
   claim every stream: [u8] {
     if encoder.leads_to(stream) {
       (old encoder).leads_to(stream)
-        and (old self).plain_read((old encoder).reader(stream), 0, 0)
+        and (old self).spec_read((old encoder).reader(stream), 0, 0)
           == (fraction, self, encoder.reader(stream))
     }
   }
@@ -355,8 +355,8 @@ fn FractionModel.write(edit self, edit encoder: Encoder, fraction: Fraction) {
     invariant every stream: [u8] {
       if encoder.leads_to(stream) {
         (old encoder).leads_to(stream)
-          and (old self).plain_read((old encoder).reader(stream), 0, 0)
-            == @plain_read(encoder.reader(stream), place, fraction % (1 << place))
+          and (old self).spec_read((old encoder).reader(stream), 0, 0)
+            == @spec_read(encoder.reader(stream), place, fraction % (1 << place))
       }
     }
 
@@ -370,13 +370,13 @@ fn FractionModel.write(edit self, edit encoder: Encoder, fraction: Fraction) {
 }
 
 inline fn FractionModel.read(edit self, edit decoder: Decoder) -> Fraction {
-  spec whole = (old self).plain_read(old decoder, 0, 0)
+  spec whole = (old self).spec_read(old decoder, 0, 0)
 
   claim whole == if succeeds { some((result, self, decoder)) } else { none }
 
   var lowest = 0
   while not decoder.bit(edit @is_lowest_one[lowest]) {
-    invariant 0 <= lowest < fraction_bits and @plain_read(decoder, lowest, 0) == whole
+    invariant 0 <= lowest < fraction_bits and @spec_read(decoder, lowest, 0) == whole
 
     lowest += 1
     if lowest == fraction_bits { return 0 }
@@ -384,7 +384,7 @@ inline fn FractionModel.read(edit self, edit decoder: Decoder) -> Fraction {
 
   var fraction = 1 << lowest
   for place in lowest + 1..fraction_bits {
-    invariant 0 < fraction < 1 << place and @plain_read(decoder, place, fraction) == whole
+    invariant 0 < fraction < 1 << place and @spec_read(decoder, place, fraction) == whole
 
     fraction += Int(decoder.even_bit()) << place
   }
@@ -405,7 +405,7 @@ fn FalloffModel.write(edit self, edit encoder: Encoder, falloff: Falloff) {
   claim every stream: [u8] {
     if encoder.leads_to(stream) {
       (old encoder).leads_to(stream)
-        and (old self).plain_read((old encoder).reader(stream))
+        and (old self).spec_read((old encoder).reader(stream))
           == (falloff, self, encoder.reader(stream))
     }
   }
@@ -417,7 +417,7 @@ fn FalloffModel.write(edit self, edit encoder: Encoder, falloff: Falloff) {
 }
 
 inline fn FalloffModel.read(edit self, edit decoder: Decoder) -> Falloff {
-  claim (old self).plain_read(old decoder)
+  claim (old self).spec_read(old decoder)
     == if succeeds { some((result, self, decoder)) } else { none }
 
   reach = Reach.of(@last.reach + decoder.number(edit @reach)) else fail Malformed {}

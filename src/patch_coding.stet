@@ -11,7 +11,7 @@ import parallel
 import ./mask { Mask, clear }
 import ./patch_model {
   Block, BlockContext, Lane, Left, Lines, Model, PixelReading, Reading, Repeats, Tables,
-  a_run_is_its_pixels, plain_patches,
+  a_run_is_its_pixels, spec_patches,
 }
 import ./patches { Patch, Patches, Pixels, block_size, covered, most_blocks }
 import ./range_coder { Decoder, Encoder, Malformed }
@@ -22,7 +22,7 @@ import ./rounding { Rounding, from_level, is_faithful, patch_level, to_level }
 // the others draw the next slab meanwhile.
 pub fn read_patches(edit decoder: Decoder, plan: Plan, rounding: Rounding) -> (Raster, Patches) {
   spec whole = plan.raster()
-  spec outcome = plain_patches(old decoder, whole, rounding)
+  spec outcome = spec_patches(old decoder, whole, rounding)
 
   claim never panics
   claim terminates
@@ -100,7 +100,7 @@ spec fn Reader.is_in(self, raster: Raster, y: Int) -> Bool {
     and @lines.are_rounded(@model.tables)
 }
 
-// What all the patches come to, if the remaining rows are read plainly.
+// What all the patches come to, if the remaining rows are read as `spec_patches` does.
 spec fn Reader.outcome(self, decoder: Decoder, whole: Raster) -> ([[Patch]], Int, Decoder)? {
   require whole.drawn_height() == whole.height
 

@@ -131,7 +131,7 @@ simd fn Line.draw(edit self, raster: Raster, y: Int) {
   proved require @has_width(raster.width) and 0 <= y < raster.drawn_height()
 
   claim never panics
-  claim @has_width(raster.width) and self == plain_line(raster.row(y))
+  claim @has_width(raster.width) and self == spec_line(raster.row(y))
 
   raster.draw_row(y, edit @drawn[margin..margin + Int(raster.width)])
   @shown.copy_from(@drawn)

@@ -6,7 +6,7 @@
 part of patch_model
 
 // Returns each row's blocks, how many pixels are patched, and the decoder that follows them.
-pub spec fn plain_patches(
+pub spec fn spec_patches(
   decoder: Decoder,
   raster: Raster,
   rounding: Rounding,
@@ -40,7 +40,7 @@ pub spec fn Reading.row(self, raster: Raster, y: Int) -> ([Patch], Int, Reading)
 
   var model = @model
   context = Int(@lines.last_patched_row == y - 1)
-  (is_patched, odds, decoder) = try @decoder.plain_bit(model.rows[context])
+  (is_patched, odds, decoder) = try @decoder.spec_bit(model.rows[context])
   model.rows[context] = odds
   if not is_patched { return ([], 0, Reading { decoder, model, lines: @lines }) }
   if raster.width != @lines.width { return none }
@@ -90,7 +90,7 @@ pub spec fn Model.next_marked(
 
   if not (0 <= number < contexts.size) { return (number, self, decoder) }
   context = 16 * Int(follows_patch) + contexts[number]
-  (is_marked, odds, rest) = try decoder.plain_bit(@blocks[context])
+  (is_marked, odds, rest) = try decoder.spec_bit(@blocks[context])
   model = @with_block_odds(context, odds)
   if is_marked {
     (number, model, rest)
@@ -144,7 +144,7 @@ pub spec fn PixelReading.pixels(
   decreases size - k
 
   if not (0 <= k < min(size, block_size)) { return (@shown, @patched, @model, @decoder) }
-  @with_pixel(k, try @model.plain_pixel(@decoder, block, k, @left)).pixels(block, k + 1, size)
+  @with_pixel(k, try @model.spec_pixel(@decoder, block, k, @left)).pixels(block, k + 1, size)
 }
 
 pub spec fn PixelReading.with_pixel(
@@ -159,7 +159,7 @@ pub spec fn PixelReading.with_pixel(
 }
 
 // Reads whether a pixel is patched, and what it shows.
-pub spec fn Model.plain_pixel(
+pub spec fn Model.spec_pixel(
   self,
   source: Decoder,
   block: Block,
@@ -175,12 +175,12 @@ pub spec fn Model.plain_pixel(
     @tables.busy_context(block, k, left)
   }
 
-  (is_patched, odds, decoder) = try source.plain_bit(@pixels[context])
+  (is_patched, odds, decoder) = try source.spec_bit(@pixels[context])
   model.pixels[context] = odds
   if not is_patched { return (false, @tables.unpatched(block, k), model, decoder) }
 
   (guess, error_context) = @tables.guess_level(block, k, left)
-  (error, error_odds, rest) = try decoder.plain_number(@errors[error_context])
+  (error, error_odds, rest) = try decoder.spec_number(@errors[error_context])
   model.errors[error_context] = error_odds
   if not (0 <= guess + error <= @tables.top_level) { return none }
   (true, @tables.patched(block, k, u8(guess + error)), model, rest)
@@ -191,11 +191,7 @@ pub spec fn Lines.at_row(self, raster: Raster, y: Int) -> Lines {
 
   require raster.width == @width, 0 <= y < raster.drawn_height()
 
-  above = if @last_patched_row == y - 1 or y == 0 {
-    @current
-  } else {
-    plain_line(raster.row(y - 1))
-  }
+  above = if @last_patched_row == y - 1 or y == 0 { @current } else { spec_line(raster.row(y - 1)) }
 
   block_contexts = range_list(0, @block_contexts.size)
     .map(number => block_context(raster.row(y), above.has_patch, number))
@@ -203,12 +199,12 @@ pub spec fn Lines.at_row(self, raster: Raster, y: Int) -> Lines {
     width: @width,
     last_patched_row: y,
     above,
-    current: plain_line(raster.row(y)),
+    current: spec_line(raster.row(y)),
     block_contexts,
   }
 }
 
-spec fn plain_line(row: [u8]) -> Line {
+spec fn spec_line(row: [u8]) -> Line {
   require row.size <= 65_535
 
   drawn = repeated_byte(clear, margin) + row + repeated_byte(clear, margin)

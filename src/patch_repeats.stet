@@ -97,7 +97,7 @@ pub inline fn Model.read_repeats(
 ) -> (Size, RunEnd) {
   proved require repeats.pixel_contexts[start] != no_repeat
 
-  spec whole = (old self).plain_run(old decoder, repeats, start)
+  spec whole = (old self).spec_run(old decoder, repeats, start)
 
   claim never panics
   claim terminates
@@ -112,7 +112,7 @@ pub inline fn Model.read_repeats(
   var odds = @pixels[context], k: Size = start, end = RunEnd.unread
   loop {
     invariant k < block_size and repeats.pixel_contexts[k] == context and end is :unread
-    invariant @with_pixel_odds(context, odds).plain_run(decoder, repeats, k) == whole
+    invariant @with_pixel_odds(context, odds).spec_run(decoder, repeats, k) == whole
 
     if not decoder.bit(edit odds) {
       end = :unpatched

@@ -14,7 +14,7 @@ pub simd fn write_patches(edit encoder: Encoder, mask: Mask, raster: Raster, rou
   claim every stream: [u8] {
     if encoder.leads_to(stream) {
       (old encoder).leads_to(stream)
-        and plain_patches((old encoder).reader(stream), raster, rounding)
+        and spec_patches((old encoder).reader(stream), raster, rounding)
           == (
             needed_rows(mask, raster, rounding, mask.height),
             miss_count(mask, raster, rounding, mask.height),
@@ -29,7 +29,7 @@ pub simd fn write_patches(edit encoder: Encoder, mask: Mask, raster: Raster, rou
     invariant every stream: [u8] {
       if encoder.leads_to(stream) {
         (old encoder).leads_to(stream)
-          and plain_patches((old encoder).reader(stream), raster, rounding)
+          and spec_patches((old encoder).reader(stream), raster, rounding)
             == reading(encoder, model, lines, stream).rows(
               raster,
               needed_rows(mask, raster, rounding, y),
@@ -375,7 +375,7 @@ inline fn write_pixel(
   claim every stream: [u8] {
     if encoder.leads_to(stream) {
       (old encoder).leads_to(stream)
-        and (old model).plain_pixel((old encoder).reader(stream), block, k, left)
+        and (old model).spec_pixel((old encoder).reader(stream), block, k, left)
           == (patch is not none, result, model, encoder.reader(stream))
     }
   }

@@ -204,7 +204,7 @@ inline fn largest(row: [F32; lanes]) -> F32 {
 
 pub type Forecast = no_misses | some_misses | unknown
 
-// Says whether the winner would have misses, where that's plain without counting the votes.
+// Says whether the winner would have misses, if it can tell without counting the votes.
 pub simd fn Poll.forecast(self, previous: Profile) -> Forecast {
   if @sure_misses > 0 { return :some_misses }
   limits = @ratios.limits[..512]

@@ -70,7 +70,7 @@ pub inline fn Encoder.put_bit(edit self, edit odds: Odds, bit: Bool) {
   claim every stream: [u8] {
     if @leads_to(stream) {
       (old self).leads_to(stream)
-        and (old self).reader(stream).plain_bit(old odds) == (bit, odds, @reader(stream))
+        and (old self).reader(stream).spec_bit(old odds) == (bit, odds, @reader(stream))
     }
   }
 
@@ -96,7 +96,7 @@ pub fn Encoder.put_even_bit(edit self, bit: Bool) {
   claim every stream: [u8] {
     if @leads_to(stream) {
       (old self).leads_to(stream)
-        and (old self).reader(stream).plain_even_bit() == (bit, @reader(stream))
+        and (old self).reader(stream).spec_even_bit() == (bit, @reader(stream))
     }
   }
 
@@ -109,7 +109,7 @@ pub inline fn Encoder.put_number(edit self, edit odds: NumberOdds, number: Numbe
   claim every stream: [u8] {
     if @leads_to(stream) {
       (old self).leads_to(stream)
-        and (old self).reader(stream).plain_number(old odds) == (number, odds, @reader(stream))
+        and (old self).reader(stream).spec_number(old odds) == (number, odds, @reader(stream))
     }
   }
 
@@ -124,7 +124,7 @@ simd fn Encoder.put_nonzero(edit self, edit odds: NumberOdds, number: Number) {
   claim every stream: [u8] {
     if @leads_to(stream) {
       (old self).leads_to(stream)
-        and (old self).reader(stream).plain_nonzero(old odds) == (number, odds, @reader(stream))
+        and (old self).reader(stream).spec_nonzero(old odds) == (number, odds, @reader(stream))
     }
   }
 
@@ -141,7 +141,7 @@ inline fn Encoder.put_width(edit self, edit odds: NumberOdds, width: Int) {
   claim every stream: [u8] {
     if @leads_to(stream) {
       (old self).leads_to(stream)
-        and (old self).reader(stream).plain_width(old odds, 1) == (width, odds, @reader(stream))
+        and (old self).reader(stream).spec_width(old odds, 1) == (width, odds, @reader(stream))
     }
   }
 
@@ -149,8 +149,8 @@ inline fn Encoder.put_width(edit self, edit odds: NumberOdds, width: Int) {
     invariant every stream: [u8] {
       if @leads_to(stream) {
         (old self).leads_to(stream)
-          and (old self).reader(stream).plain_width(old odds, 1)
-            == @reader(stream).plain_width(odds, tried)
+          and (old self).reader(stream).spec_width(old odds, 1)
+            == @reader(stream).spec_width(odds, tried)
       }
     }
 
@@ -169,7 +169,7 @@ inline fn Encoder.put_digits(edit self, number: Size, count: Int) {
   claim every stream: [u8] {
     if @leads_to(stream) {
       (old self).leads_to(stream)
-        and (old self).reader(stream).plain_digits(1, count) == (number, @reader(stream))
+        and (old self).reader(stream).spec_digits(1, count) == (number, @reader(stream))
     }
   }
 
@@ -177,8 +177,8 @@ inline fn Encoder.put_digits(edit self, number: Size, count: Int) {
     invariant every stream: [u8] {
       if @leads_to(stream) {
         (old self).leads_to(stream)
-          and (old self).reader(stream).plain_digits(1, count)
-            == @reader(stream).plain_digits(number >> place, place)
+          and (old self).reader(stream).spec_digits(1, count)
+            == @reader(stream).spec_digits(number >> place, place)
       }
     }
 
@@ -267,7 +267,7 @@ pub fn Decoder.new(bytes: [u8]) -> Decoder fails Malformed {
 }
 
 pub inline fn Decoder.bit(edit self, edit odds: Odds) -> Bool fails Malformed {
-  claim (old self).plain_bit(old odds) == if succeeds { some((result, odds, self)) } else { none }
+  claim (old self).spec_bit(old odds) == if succeeds { some((result, odds, self)) } else { none }
 
   share = (@range >> 16) * odds.chance
   if @code < share {
@@ -286,7 +286,7 @@ pub inline fn Decoder.bit(edit self, edit odds: Odds) -> Bool fails Malformed {
 
 // The same with no branch, for a bit that the processor couldn't guess.
 pub inline fn Decoder.uncertain_bit(edit self, edit odds: Odds) -> Bool fails Malformed {
-  claim (old self).plain_bit(old odds) == if succeeds { some((result, odds, self)) } else { none }
+  claim (old self).spec_bit(old odds) == if succeeds { some((result, odds, self)) } else { none }
 
   bit = @split((@range >> 16) * odds.chance)
   shift = (odds.seen + 1).bit_width()
@@ -296,7 +296,7 @@ pub inline fn Decoder.uncertain_bit(edit self, edit odds: Odds) -> Bool fails Ma
 }
 
 pub inline fn Decoder.even_bit(edit self) -> Bool fails Malformed {
-  claim (old self).plain_even_bit() == if succeeds { some((result, self)) } else { none }
+  claim (old self).spec_even_bit() == if succeeds { some((result, self)) } else { none }
 
   @split((@range >> 16) << 15)
 }
@@ -322,36 +322,35 @@ inline fn Decoder.refill(edit self) fails Malformed {
 }
 
 pub inline fn Decoder.number(edit self, edit odds: NumberOdds) -> Number fails Malformed {
-  claim (old self).plain_number(old odds)
-    == if succeeds { some((result, odds, self)) } else { none }
+  claim (old self).spec_number(old odds) == if succeeds { some((result, odds, self)) } else { none }
 
   if @is_zero(edit odds) { 0 } else { @nonzero(edit odds) }
 }
 
 // Reads the first part of a number. If it's false, `nonzero` reads the rest.
 pub inline fn Decoder.is_zero(edit self, edit odds: NumberOdds) -> Bool fails Malformed {
-  claim (old self).plain_is_zero(old odds)
+  claim (old self).spec_is_zero(old odds)
     == if succeeds { some((result, odds, self)) } else { none }
 
   @bit(edit odds.is_zero)
 }
 
 pub inline fn Decoder.nonzero(edit self, edit odds: NumberOdds) -> Number fails Malformed {
-  claim (old self).plain_nonzero(old odds)
+  claim (old self).spec_nonzero(old odds)
     == if succeeds { some((result, odds, self)) } else { none }
 
   is_negative = @uncertain_bit(edit odds.is_negative)
   var width = 1, magnitude = 1
-  spec whole_width = @plain_width(odds, 1)
+  spec whole_width = @spec_width(odds, 1)
   while width < max_number_width and @bit(edit odds.is_wider[width]) {
-    invariant @plain_width(odds, width) == whole_width
+    invariant @spec_width(odds, width) == whole_width
 
     width += 1
   }
 
-  spec whole_digits = @plain_digits(1, width - 1)
+  spec whole_digits = @spec_digits(1, width - 1)
   for read in 1..width {
-    invariant 1 <= magnitude < 1 << read and @plain_digits(magnitude, width - read) == whole_digits
+    invariant 1 <= magnitude < 1 << read and @spec_digits(magnitude, width - read) == whole_digits
 
     magnitude = 2 * magnitude + Int(@even_bit())
   }

@@ -1,12 +1,14 @@
 // What a stream means, for proofs. The decoder is proved to read any stream just as these functions
 // do, and the encoder to write one in which they find what it was given.
 //
+// Their names start with `spec_`, as do those of the other readers that are only for proofs.
+//
 // Each returns a value, and the odds and the decoder that follow it, or none if the stream runs
 // out.
 
 part of range_coder
 
-pub spec fn Decoder.plain_bit(self, odds: Odds) -> (Bool, Odds, Decoder)? {
+pub spec fn Decoder.spec_bit(self, odds: Odds) -> (Bool, Odds, Decoder)? {
   opaque
 
   share = (@range >> 16) * odds.chance
@@ -31,50 +33,50 @@ spec fn Odds.after(self, bit: Bool) -> Odds {
   Odds { chance, seen: min(@seen + 1, settled) }
 }
 
-pub spec fn Decoder.plain_even_bit(self) -> (Bool, Decoder)? {
-  (bit, _, rest) = try @plain_bit(Odds {})
+pub spec fn Decoder.spec_even_bit(self) -> (Bool, Decoder)? {
+  (bit, _, rest) = try @spec_bit(Odds {})
   (bit, rest)
 }
 
-pub spec fn Decoder.plain_number(self, odds: NumberOdds) -> (Number, NumberOdds, Decoder)? {
+pub spec fn Decoder.spec_number(self, odds: NumberOdds) -> (Number, NumberOdds, Decoder)? {
   opaque
 
-  (is_zero, learned, rest) = try @plain_is_zero(odds)
-  if is_zero { (0, learned, rest) } else { rest.plain_nonzero(learned) }
+  (is_zero, learned, rest) = try @spec_is_zero(odds)
+  if is_zero { (0, learned, rest) } else { rest.spec_nonzero(learned) }
 }
 
-pub spec fn Decoder.plain_is_zero(self, odds: NumberOdds) -> (Bool, NumberOdds, Decoder)? {
-  (bit, is_zero, rest) = try @plain_bit(odds.is_zero)
+pub spec fn Decoder.spec_is_zero(self, odds: NumberOdds) -> (Bool, NumberOdds, Decoder)? {
+  (bit, is_zero, rest) = try @spec_bit(odds.is_zero)
   (bit, NumberOdds { ..odds, is_zero }, rest)
 }
 
-pub spec fn Decoder.plain_nonzero(self, odds: NumberOdds) -> (Number, NumberOdds, Decoder)? {
+pub spec fn Decoder.spec_nonzero(self, odds: NumberOdds) -> (Number, NumberOdds, Decoder)? {
   opaque
 
-  (sign, is_negative, after_sign) = try @plain_bit(odds.is_negative)
-  (width, learned, after_width) = try after_sign.plain_width(NumberOdds { ..odds, is_negative }, 1)
-  (magnitude, rest) = try after_width.plain_digits(1, width - 1)
+  (sign, is_negative, after_sign) = try @spec_bit(odds.is_negative)
+  (width, learned, after_width) = try after_sign.spec_width(NumberOdds { ..odds, is_negative }, 1)
+  (magnitude, rest) = try after_width.spec_digits(1, width - 1)
   (try Number.of(if sign { -magnitude } else { magnitude }), learned, rest)
 }
 
 // Reads the rest of a width that's known to be at least `width`.
-spec fn Decoder.plain_width(self, odds: NumberOdds, width: Int) -> (Int, NumberOdds, Decoder)? {
+spec fn Decoder.spec_width(self, odds: NumberOdds, width: Int) -> (Int, NumberOdds, Decoder)? {
   decreases max_number_width - width
 
   if not (0 < width < max_number_width) { return (width, odds, self) }
   var learned = odds
-  (is_wider, next, rest) = try @plain_bit(odds.is_wider[width])
+  (is_wider, next, rest) = try @spec_bit(odds.is_wider[width])
   learned.is_wider[width] = next
-  if is_wider { rest.plain_width(learned, width + 1) } else { (width, learned, rest) }
+  if is_wider { rest.spec_width(learned, width + 1) } else { (width, learned, rest) }
 }
 
 // Reads `count` more bits onto the low end of a number.
-spec fn Decoder.plain_digits(self, number: Int, count: Int) -> (Int, Decoder)? {
+spec fn Decoder.spec_digits(self, number: Int, count: Int) -> (Int, Decoder)? {
   decreases count
 
   if count <= 0 { return (number, self) }
-  (bit, rest) = try @plain_even_bit()
-  rest.plain_digits(2 * number + Int(bit), count - 1)
+  (bit, rest) = try @spec_even_bit()
+  rest.spec_digits(2 * number + Int(bit), count - 1)
 }
 
 // The encoder's `bytes` and `low` are the least that a stream can start with, and `range` is how

@@ -33,7 +33,7 @@ test "each side of an edge has its own softness" {
 
 // The model as outline.stet describes it, for one pixel, with no index and no rounding. `slip` is
 // added to the pixel's distance from each hard side of a slanting stretch.
-fn plain_pixel(outlines: [Outline], x: Int, y: Int, slip: F64) -> F64 {
+fn model_pixel(outlines: [Outline], x: Int, y: Int, slip: F64) -> F64 {
   var inside = false, inner_fade = 0.0, outer_fade = 0.0
   for outline in outlines {
     for index, Stretch { start, profile } in outline.stretches {
@@ -50,15 +50,15 @@ fn plain_pixel(outlines: [Outline], x: Int, y: Int, slip: F64) -> F64 {
 
       distance = (px - t * dx).hypot(py - t * dy) / 64.0
       hard_slip = if start.x != end.x and start.y != end.y { slip } else { 0.0 }
-      inner_fade = max(inner_fade, plain_fade(profile.inner, distance, hard_slip))
-      outer_fade = max(outer_fade, plain_fade(profile.outer, distance, hard_slip))
+      inner_fade = max(inner_fade, model_fade(profile.inner, distance, hard_slip))
+      outer_fade = max(outer_fade, model_fade(profile.outer, distance, hard_slip))
     }
   }
 
   if inside { 255.0 - inner_fade } else { outer_fade }
 }
 
-fn plain_fade(falloff: Falloff, distance: F64, hard_slip: F64) -> F64 {
+fn model_fade(falloff: Falloff, distance: F64, hard_slip: F64) -> F64 {
   slipped = if falloff.reach == 0 { max(distance + hard_slip, 0.0) } else { distance }
   nearness = max(1.0 - slipped / F64(reach_in_pixels(falloff.reach)), 0.0)
   var fade = 0.0
@@ -96,14 +96,14 @@ fn expect_rounded_model(seed: u32, is_on_grid: Bool) {
   raster = Raster(u16(width), u16(height), outlines)
   for y in 0..height {
     for x, pixel in raster.drawn_row(y) {
-      nearer = plain_pixel(outlines, x, y, -float_error)
-      farther = plain_pixel(outlines, x, y, float_error)
+      nearer = model_pixel(outlines, x, y, -float_error)
+      farther = model_pixel(outlines, x, y, float_error)
       expect min(nearer, farther) - 0.51 < F64(pixel) < max(nearer, farther) + 0.51
     }
   }
 }
 
-test "each pixel is the plain version's, rounded" (seed: u32, is_on_grid: Bool) {
+test "each pixel is the outline model's, rounded" (seed: u32, is_on_grid: Bool) {
   expect_rounded_model(seed, is_on_grid)
 }
 

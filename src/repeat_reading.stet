@@ -56,17 +56,17 @@ proof fn buckets_follow_levels(a: u8, b: u8, tables: Tables) {
 }
 
 // Reads as much of pixel k as a run does. It's `:unread` if the pixel repeats.
-spec fn Model.plain_repeat(
+spec fn Model.spec_repeat(
   self,
   source: Decoder,
   repeats: Repeats,
   k: Lane,
 ) -> (RunEnd, Model, Decoder)? {
   (context, error_context) = (repeats.pixel_contexts[k], repeats.error_contexts[k])
-  (is_patched, odds, decoder) = try source.plain_bit(@pixels[context])
+  (is_patched, odds, decoder) = try source.spec_bit(@pixels[context])
   var model = @with_pixel_odds(context, odds)
   if not is_patched { return (:unpatched, model, decoder) }
-  (is_same, error_odds, rest) = try decoder.plain_is_zero(@errors[error_context])
+  (is_same, error_odds, rest) = try decoder.spec_is_zero(@errors[error_context])
   model.errors[error_context] = error_odds
   (if is_same { :unread } else { :different }, model, rest)
 }
@@ -78,7 +78,7 @@ spec fn Model.with_pixel_odds(self, context: u8, odds: Odds) -> Model {
 }
 
 // Reads a run from pixel k on, as `read_repeats` does.
-pub spec fn Model.plain_run(
+pub spec fn Model.spec_run(
   self,
   source: Decoder,
   repeats: Repeats,
@@ -91,17 +91,17 @@ pub spec fn Model.plain_run(
   }
 
   if not (0 <= k < block_size) { return none }
-  (reason, model, decoder) = try @plain_repeat(source, repeats, k)
+  (reason, model, decoder) = try @spec_repeat(source, repeats, k)
   if reason is not :unread { return (k, reason, model, decoder) }
   if repeats.pixel_contexts[k + 1] != repeats.pixel_contexts[k] {
     return (k + 1, :unread, model, decoder)
   }
 
-  model.plain_run(decoder, repeats, k + 1)
+  model.spec_run(decoder, repeats, k + 1)
 }
 
 // Reads the rest of the pixel at which a run ended.
-pub spec fn Model.plain_rest(
+pub spec fn Model.spec_rest(
   self,
   source: Decoder,
   repeats: Repeats,
@@ -111,7 +111,7 @@ pub spec fn Model.plain_rest(
   block = repeats.block
   if reason is :unpatched { return (false, @tables.unpatched(block, k), self, source) }
   var model = self
-  (error, odds, decoder) = try source.plain_nonzero(@errors[repeats.error_contexts[k]])
+  (error, odds, decoder) = try source.spec_nonzero(@errors[repeats.error_contexts[k]])
   model.errors[repeats.error_contexts[k]] = odds
   level = @tables.levels[block.up[k]] + error
   if not (0 <= level <= @tables.top_level) { return none }
@@ -128,12 +128,12 @@ proof fn a_repeat_is_a_pixel(
   require repeats.is_right_at(k, before.tables), repeats.follows(k, left, before.tables)
   require left.pixel == repeats.block.up_left[k]
 
-  claim before.plain_pixel(source, repeats.block, k, left)
-    == match before.plain_repeat(source, repeats, k) {
+  claim before.spec_pixel(source, repeats.block, k, left)
+    == match before.spec_repeat(source, repeats, k) {
       some((:unread, model, decoder)) => some(
         (true, before.tables.left(repeats.block.up[k], repeats.block.drawn[k]), model, decoder)
       )
-      some((reason, model, decoder)) => model.plain_rest(decoder, repeats, k, reason)
+      some((reason, model, decoder)) => model.spec_rest(decoder, repeats, k, reason)
       none => none
     }
 }
@@ -166,7 +166,7 @@ pub spec fn PixelReading.pixels_by_run(
   start: Int,
 ) -> ([u8; block_size], Int, Model, Decoder)? {
   block = repeats.block
-  (end, reason, model, decoder) = try @model.plain_run(@decoder, repeats, start)
+  (end, reason, model, decoder) = try @model.spec_run(@decoder, repeats, start)
   rest = PixelReading {
     decoder,
     model,
@@ -180,7 +180,7 @@ pub spec fn PixelReading.pixels_by_run(
   }
 
   if reason is :unread { return rest.pixels(block, end, repeats.size) }
-  rest.with_pixel(end, try model.plain_rest(decoder, repeats, end, reason))
+  rest.with_pixel(end, try model.spec_rest(decoder, repeats, end, reason))
     .pixels(block, end + 1, repeats.size)
 }
 
@@ -193,7 +193,7 @@ pub proof fn a_run_is_its_pixels(from: PixelReading, repeats: Repeats, k: Lane) 
 
   block = repeats.block
   a_repeat_is_a_pixel(from.model, from.decoder, repeats, k, from.left)
-  if from.model.plain_repeat(from.decoder, repeats, k) is some((:unread, model, decoder)) {
+  if from.model.spec_repeat(from.decoder, repeats, k) is some((:unread, model, decoder)) {
     next = from.with_pixel(
       k,
       (true, from.model.tables.left(block.up[k], block.drawn[k]), model, decoder),
@@ -201,7 +201,7 @@ pub proof fn a_run_is_its_pixels(from: PixelReading, repeats: Repeats, k: Lane) 
     prove from.pixels(block, k, repeats.size) == next.pixels(block, k + 1, repeats.size)
     if repeats.pixel_contexts[k + 1] == repeats.pixel_contexts[k] {
       a_run_is_its_pixels(next, repeats, k + 1)
-      if model.plain_run(decoder, repeats, k + 1) is some((end, _, _, _)) {
+      if model.spec_run(decoder, repeats, k + 1) is some((end, _, _, _)) {
         prove block.repeated(next.shown, k + 1, end) == block.repeated(from.shown, k, end)
       }
     }

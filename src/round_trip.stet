@@ -2,9 +2,9 @@
 
 part of matte
 
-import ./outline_coding { plain_outlines, stretches_of }
+import ./outline_coding { spec_outlines, stretches_of }
 import ./patch_coding { blocks_mend_their_row, miss_count, need_of, needed_rows }
-import ./patch_model { plain_patches }
+import ./patch_model { spec_patches }
 import ./patches { block_size }
 
 // Whether a body holds these outlines, then the patches that they leave a mask needing, and no
@@ -17,10 +17,10 @@ spec fn body_holds(
   rounding: Rounding,
 ) -> Bool {
   Encoder().leads_to(body)
-    and plain_outlines(Encoder().reader(body), mask.width, mask.height) is some((stretches, rest))
+    and spec_outlines(Encoder().reader(body), mask.width, mask.height) is some((stretches, rest))
     and stretches == stretches_of(outlines)
     and raster.drawn_height() == raster.height
-    and plain_patches(rest, raster, rounding) is some((rows, count, end))
+    and spec_patches(rest, raster, rounding) is some((rows, count, end))
     and rows == needed_rows(mask, raster, rounding, mask.height)
     and count == miss_count(mask, raster, rounding, mask.height)
     and end.is_at_end()

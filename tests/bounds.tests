@@ -3,7 +3,7 @@ import /demo/scenes { Scene }
 import ./helpers/storing { store_and_open }
 
 // Looks at one pixel at a time.
-fn plain_bounds(shown: Mask, level: u8) -> Bounds? {
+fn bounds_by_pixel(shown: Mask, level: u8) -> Bounds? {
   var xs = List<u16>(), ys = List<u16>()
   for y in 0..Int(shown.height) {
     for x in 0..Int(shown.width) {
@@ -51,15 +51,18 @@ test "a matte with no pixels has no bounds, and a solid one has its frame" {
 test "a scene's bounds go by what's shown, patches included" {
   stored = store_and_open(each(Scene.all).mask(90), 8)
   for level in [u8(0), 16, 17, 128, 254] {
-    expect stored.bounds(level) == plain_bounds(stored.render(), level)
+    expect stored.bounds(level) == bounds_by_pixel(stored.render(), level)
   }
 }
 
-test "the bounds of any specks are the plain version's" (specks: List<(u8, u8, u8)>, level: u8) {
+test "the bounds of any specks are those found a pixel at a time" (
+  specks: List<(u8, u8, u8)>,
+  level: u8,
+) {
   var pixels = List.filled(200 * 9, u8(0))
   for (x, y, gray) in specks { pixels[Int(y % 9) * 200 + x % 200] = gray }
   mask = Mask.new(200, 9, pixels)
-  expect store_and_open(mask, 0).bounds(level) == plain_bounds(mask, level)
+  expect store_and_open(mask, 0).bounds(level) == bounds_by_pixel(mask, level)
 }
 
 test "a view of the bounds at their own size is the subject, cut out" {

@@ -19,8 +19,8 @@ test "a view without points, or with 0 and 255, shows the pixels that it always 
   stored = matte.decode(golden_file(pinned.file))
   whole = stored.whole_frame()
   window = Window { ..whole, left: -77, top: 30 }
-  plain = stored.view(window, pinned.width, pinned.height).render()
-  expect crc.crc32(0, plain.pixels) == pinned.shown
+  without_points = stored.view(window, pinned.width, pinned.height).render()
+  expect crc.crc32(0, without_points.pixels) == pinned.shown
   expect stored.view(window, pinned.width, pinned.height, black_point: 0, white_point: 255).render()
-    == plain
+    == without_points
 }
