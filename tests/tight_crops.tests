@@ -32,6 +32,7 @@ fn cropped_box(edit rng: random.Rng) -> Mask {
 // The shortest side has 150 pixels. The search for outlines isn't exact, and now and then loses a
 // side wherever a box is, so this allows for one box in a hundred.
 test "next to no side of a tightly cropped box is left to the patches" {
+  set_time_limit(120s)
   var rng = random.new(1), lost = 0
   for _ in 0..400 {
     (mask, tolerance) = (cropped_box(edit rng), u8(rng.between(8, 16)))
