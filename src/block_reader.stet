@@ -6,9 +6,9 @@ part of patch_coding
 data Place { k: Size, patched: Size, left: Left }
 
 spec fn Place.is_sound(self, shown: Pixels, repeats: Repeats, tables: Tables) -> Bool {
-  @patched <= @k <= repeats.size <= block_size
+  @patched <= @k <= repeats.size <= patch_width
     and repeats.follows(@k, @left, tables)
-    and every j in 0..block_size {
+    and every j in 0..patch_width {
       shown[j] == repeats.block.drawn[j] or (j < @k and tables.is_rounded(shown[j]))
     }
 }
@@ -34,8 +34,8 @@ inline fn read_pixels(
   x: u16,
   size: Size,
 ) -> (Pixels, Size) {
-  require size <= block_size
-  proved require 0 < size == min(lines.width - x, block_size) and lines.are_rounded(model.tables)
+  require size <= patch_width
+  proved require 0 < size == min(lines.width - x, patch_width) and lines.are_rounded(model.tables)
 
   spec tables = old model.tables
   spec whole = Reading { decoder: old source, model: old model, lines }.block_pixels(x)
@@ -44,7 +44,7 @@ inline fn read_pixels(
   claim terminates
   claim whole == if succeeds { some((result.0, result.1, model, source)) } else { none }
   claim if succeeds {
-    result.1 <= block_size and lines.can_show(x, result.0, tables) and model.tables == tables
+    result.1 <= patch_width and lines.can_show(x, result.0, tables) and model.tables == tables
   }
 
   block = lines.block_at(x, model.tables)
@@ -57,7 +57,7 @@ inline fn read_pixels(
 
     // No shortcut changes what the block comes to.
     invariant at.outcome(decoder, model, shown, repeats) == whole
-    decreases block_size - at.k
+    decreases patch_width - at.k
 
     if repeats.starts_at(block, at.k, at.left) {
       at.read_run(edit decoder, edit model, edit shown, block, repeats)
@@ -79,7 +79,7 @@ inline fn Place.read_run(
   block: Block,
   repeats: Repeats,
 ) {
-  require @k < block_size
+  require @k < patch_width
   proved require block == repeats.block and repeats.starts_at(block, @k, @left)
   proved require @is_sound(shown, repeats, model.tables) and repeats.are_right(model.tables)
 
@@ -127,7 +127,7 @@ inline fn Place.read_to_patch(
   repeats: Repeats,
   size: Size,
 ) {
-  require @k < size <= block_size
+  require @k < size <= patch_width
   proved require repeats.are_right(model.tables)
   proved require block == repeats.block
     and size == repeats.size

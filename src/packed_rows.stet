@@ -7,7 +7,7 @@ import masks { bitmask_x64 }
 import ./blocks { load, store }
 import ./mask { clear, solid }
 
-pub const block_size = 64
+pub const packed_block_size = 64
 
 // These keep every position within a u32.
 const most_rows = 32
@@ -36,14 +36,14 @@ pub type PackedRows {
 }
   claim @starts.size > 0 and @starts[@height()].piece == @pieces.size
   claim are_rows(@width, @sides.size, @starts[..@height()], @pieces)
-  claim @pixels.size == size_of(@pieces) + block_size
+  claim @pixels.size == size_of(@pieces) + packed_block_size
 
 data RowStart { side: u32, piece: u32, pixel: u32 }
 
 // `size` pixels from column x. The rest of their block is `after`, as the next block starts out.
 data Piece { x: u16, size: PieceSize, after: u8 }
 
-type PieceSize = u8 where it <= block_size
+type PieceSize = u8 where it <= packed_block_size
 
 pub spec fn PackedStrip.height(self) -> Int { @starts.size }
 
@@ -56,7 +56,7 @@ spec fn are_rows(width: u16, sides: Int, starts: [RowStart], pieces: [Piece]) ->
   (every piece in pieces { piece.x + piece.size <= width })
     and (every y in 1..starts.size { starts[y - 1].piece <= starts[y].piece })
     and every start in starts {
-      start.side + Int(width).ceil_div(block_size) <= sides
+      start.side + Int(width).ceil_div(packed_block_size) <= sides
         and start.piece <= pieces.size
         and start.pixel == size_of(pieces[..start.piece])
     }
@@ -71,14 +71,14 @@ pub simd fn PackedStrip.new(
   right: u16,
   canvas: [u8],
 ) -> PackedStrip {
-  require left % block_size == 0, left <= right <= width
+  require left % packed_block_size == 0, left <= right <= width
   require height <= most_rows, height * canvas_stride(left, right) <= canvas.size
 
   claim never panics
   claim result.width == width and result.height() == height
 
   stride = canvas_stride(left, right)
-  var row_sides = List.filled(Int(width).ceil_div(block_size), clear)
+  var row_sides = List.filled(Int(width).ceil_div(packed_block_size), clear)
   var sides = copy row_sides, starts = List<RowStart>(), pieces = List<Piece>(), pixels = List<u8>()
   starts.reserve(height)
   pieces.reserve(8 * height)
@@ -86,19 +86,19 @@ pub simd fn PackedStrip.new(
   for y in 0..height {
     invariant starts.size == y and are_rows(width, sides.size, starts, pieces)
     invariant row_sides.size <= sides.size <= 1024 * (y + 1) and pieces.size <= 1024 * y
-    invariant pixels.size == size_of(pieces) <= block_size * pieces.size
+    invariant pixels.size == size_of(pieces) <= packed_block_size * pieces.size
 
     row = canvas.chunk(y, stride)
     (piece, pixel) = (u32(pieces.size), u32(pixels.size))
     var changed: u8 = 0
-    for x in Int(left)..right by block_size {
-      block = load<block_size>(row, x - left)
+    for x in Int(left)..right by packed_block_size {
+      block = load<packed_block_size>(row, x - left)
       side = side_of(block[0])
-      changed |= replace(edit row_sides[x / block_size], side) ^ side
+      changed |= replace(edit row_sides[x / packed_block_size], side) ^ side
       differs = bitmask_x64(k => block[k] != side)
       if differs == 0 { continue }
 
-      after = side_of(row[x - left + block_size])
+      after = side_of(row[x - left + packed_block_size])
       start = differs.trailing_zeros()
       unlike_after = bitmask_x64(k => block[k] != after)
       end = min(unlike_after.bit_width(), right - x)
@@ -111,7 +111,7 @@ pub simd fn PackedStrip.new(
 
       pieces.push(Piece { x: u16(x + start), size: u8(end - start), after })
       filled = pixels.size + end - start
-      pixels.extend(load<block_size>(row, x - left + start))
+      pixels.extend(load<packed_block_size>(row, x - left + start))
       pixels.truncate(filled)
     }
 
@@ -138,7 +138,7 @@ inline fn side_of(first_pixel: u8) -> u8 {
 pub fn canvas_stride(left: u16, right: u16) -> Size {
   require left <= right
 
-  Int(right - left).round_up(block_size) + block_size
+  Int(right - left).round_up(packed_block_size) + packed_block_size
 }
 
 // Puts strips one below the other, with no room to spare.
@@ -152,7 +152,7 @@ pub fn PackedRows.new(width: u16, strips: [PackedStrip]) -> PackedRows {
   sides.reserve_exact(strips.sum(strip => strip.sides.size))
   starts.reserve_exact(strips.sum(strip => strip.starts.size) + 1)
   pieces.reserve_exact(strips.sum(strip => strip.pieces.size))
-  pixels.reserve_exact(strips.sum(strip => strip.pixels.size) + block_size)
+  pixels.reserve_exact(strips.sum(strip => strip.pixels.size) + packed_block_size)
   for done, strip in strips {
     invariant starts.size == strips[..done].sum(each => each.height())
     invariant are_rows(width, sides.size, starts, pieces) and pixels.size == size_of(pieces)
@@ -181,7 +181,7 @@ pub fn PackedRows.new(width: u16, strips: [PackedStrip]) -> PackedRows {
   }
 
   starts.push(RowStart { side: u32(sides.size), piece: u32(pieces.size), pixel: u32(pixels.size) })
-  pixels.grow_by(block_size, clear)
+  pixels.grow_by(packed_block_size, clear)
   PackedRows { width, sides, starts, pieces, pixels }
 }
 
@@ -191,7 +191,7 @@ pub spec fn PackedRows.pixel(self, x: Int, y: Int) -> u8 {
 
   first = @starts[y]
   pieces = @pieces[first.piece..@starts[y + 1].piece]
-  overlaid(@sides[first.side + x / block_size], x, pieces, @pixels, first.pixel)
+  overlaid(@sides[first.side + x / packed_block_size], x, pieces, @pixels, first.pixel)
 }
 
 // What column x has once some pieces are laid over it, in order. Their pixels begin at `at`.
@@ -199,7 +199,7 @@ spec fn overlaid(under: u8, x: Int, pieces: [Piece], pixels: [u8], at: Int) -> u
   piece = pieces.first() else return under
   over = if piece.x <= x < piece.x + piece.size {
     pixels.get(at + x - piece.x) else 0
-  } else if piece.x <= x < piece.x + piece.size + block_size {
+  } else if piece.x <= x < piece.x + piece.size + packed_block_size {
     piece.after
   } else {
     under
@@ -218,14 +218,16 @@ pub inline fn PackedRows.unpack(self, y: Int, edit row: [u8]) {
   claim every x in 0..row.size { row[x] == @pixel(x, y) }
 
   (last, first) = (@starts[y + 1], @starts[y])
-  whole_blocks = row.size / block_size
+  whole_blocks = row.size / packed_block_size
   for number, side in @sides[first.side..Int(first.side) + whole_blocks] {
-    invariant every x in 0..number * block_size { row[x] == @sides[first.side + x / block_size] }
+    invariant every x in 0..number * packed_block_size {
+      row[x] == @sides[first.side + x / packed_block_size]
+    }
 
-    store(edit row, number * block_size, [side; block_size])
+    store(edit row, number * packed_block_size, [side; packed_block_size])
   }
 
-  if row.size % block_size != 0 {
+  if row.size % packed_block_size != 0 {
     fill_last_block(edit row, @sides[Int(first.side) + whole_blocks])
   }
 
@@ -233,15 +235,15 @@ pub inline fn PackedRows.unpack(self, y: Int, edit row: [u8]) {
   pixels = @pixels[..]
   var at = Int(first.pixel), done: Size = 0
   while done < pieces.size {
-    invariant at + size_of(pieces[done..]) + block_size <= pixels.size
+    invariant at + size_of(pieces[done..]) + packed_block_size <= pixels.size
     invariant every x in 0..row.size {
       overlaid(row[x], x, pieces[done..], pixels, at) == @pixel(x, y)
     }
 
     Piece { x, size, after } = pieces[done]
-    if Int(x) + size + block_size > row.size { break }
-    store(edit row, x, load<block_size>(pixels, at))
-    store(edit row, Int(x) + size, [after; block_size])
+    if Int(x) + size + packed_block_size > row.size { break }
+    store(edit row, x, load<packed_block_size>(pixels, at))
+    store(edit row, Int(x) + size, [after; packed_block_size])
     at += size
     done += 1
   }
@@ -249,7 +251,9 @@ pub inline fn PackedRows.unpack(self, y: Int, edit row: [u8]) {
   if done < pieces.size { unpack_exactly(pieces[done..], pixels, at, edit row) }
 }
 
-fn fill_last_block(edit row: [u8], side: u8) { row[row.size.round_down(block_size)..].fill(side) }
+fn fill_last_block(edit row: [u8], side: u8) {
+  row[row.size.round_down(packed_block_size)..].fill(side)
+}
 
 // Near the end of a row, there's no room for any excess.
 fn unpack_exactly(pieces: [Piece], pixels: [u8], start: Size, edit row: [u8]) {
@@ -268,7 +272,7 @@ fn unpack_exactly(pieces: [Piece], pixels: [u8], start: Size, edit row: [u8]) {
     }
 
     row[x..Int(x) + size].copy_from(pixels[at..at + size])
-    row[Int(x) + size..].first_items(block_size).fill(after)
+    row[Int(x) + size..].first_items(packed_block_size).fill(after)
     at += size
   }
 }

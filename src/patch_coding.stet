@@ -13,7 +13,7 @@ import ./patch_model {
   Block, BlockContext, Lane, Left, Lines, Model, PixelReading, Reading, Repeats, Tables,
   a_run_is_its_pixels, spec_patches,
 }
-import ./patches { Patch, Patches, Pixels, block_size, covered, most_blocks }
+import ./patches { Patch, Patches, Pixels, covered, most_blocks, patch_width }
 import ./range_coder { Decoder, Encoder, Malformed }
 import ./raster { Plan, Raster, a_plan_draws_one_picture, slab_height }
 import ./rounding { Rounding, from_level, is_faithful, patch_level, to_level }
@@ -161,15 +161,15 @@ inline fn Reader.read_row(edit self, edit decoder: Decoder, raster: Raster, y: I
   if not decoder.bit(edit @model.row_odds(@lines, y)) { return }
   @lines.start_row(raster, y)
   var number = find_patched_block(edit decoder, edit @model, @lines.block_contexts(), 0, false)
-  while number * block_size < raster.width {
+  while number * patch_width < raster.width {
     invariant @is_in(raster, y) and @lines.last_patched_row == y
     invariant @patches.open_row().size <= number <= @lines.block_contexts().size
     invariant @reading(decoder).blocks(number, @patches.open_row(), @patches.pixel_count - above)
       == whole
     decreases @lines.block_contexts().size - number
 
-    x = u16(number * block_size)
-    has_patch = @read_block(edit decoder, x, min(raster.width - x, block_size))
+    x = u16(number * patch_width)
+    has_patch = @read_block(edit decoder, x, min(raster.width - x, patch_width))
     contexts = @lines.block_contexts()
     number = find_patched_block(edit decoder, edit @model, contexts, number + 1, has_patch)
   }
@@ -220,9 +220,9 @@ simd fn find_patched_block(
 
 // Returns whether any pixel was patched. It's always so in a file that `write_patches` wrote.
 simd fn Reader.read_block(edit self, edit source: Decoder, x: u16, size: Size) -> Bool {
-  require size <= block_size
+  require size <= patch_width
   proved require x < @lines.width and @patches.width == @lines.width
-  proved require size == min(@lines.width - x, block_size) and @lines.are_rounded(@model.tables)
+  proved require size == min(@lines.width - x, patch_width) and @lines.are_rounded(@model.tables)
 
   spec whole = (old self).reading(old source).block(x)
 

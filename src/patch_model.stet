@@ -5,7 +5,7 @@ part patch_reading, patch_repeats, repeat_reading
 
 import ./blocks { load, store }
 import ./mask { clear }
-import ./patches { Patch, block_size, most_blocks }
+import ./patches { Patch, most_blocks, patch_width }
 import ./range_coder { Decoder, NumberOdds, Odds }
 import ./raster { Raster }
 import ./rounding { Rounding, from_level, to_level, top_level, widest_step }
@@ -14,7 +14,7 @@ import ./rounding { Rounding, from_level, to_level, top_level, widest_step }
 pub type Correction = Int where -255 <= it <= 255
 
 // A column of a block.
-pub type Lane = Int where 0 <= it < block_size
+pub type Lane = Int where 0 <= it < patch_width
 
 // A pixel's context is a sum of these, for each neighbor that has a correction, plus the `Strength`
 // of those to its left and above it, plus 1 if the outlines drew it gray.
@@ -112,7 +112,7 @@ data Line { drawn: List<u8>, shown: List<u8>, has_patch: List<Bool> }
 spec fn Line.has_width(self, width: u16) -> Bool {
   @drawn.size == margin + width + margin
     and @shown.size == @drawn.size
-    and @has_patch.size == Int(width).ceil_div(block_size) + 2
+    and @has_patch.size == Int(width).ceil_div(patch_width) + 2
     and every at in 0..@drawn.size { margin <= at < margin + width or @drawn[at] == clear }
 }
 
@@ -123,7 +123,7 @@ fn Line.new(width: u16) -> Line {
   Line {
     drawn: pixels,
     shown: pixels,
-    has_patch: List.filled(Int(width).ceil_div(block_size) + 2, false),
+    has_patch: List.filled(Int(width).ceil_div(patch_width) + 2, false),
   }
 }
 
@@ -147,12 +147,12 @@ pub type Lines {
   block_contexts: List<BlockContext>,
 }
   claim @above.has_width(@width) and @current.has_width(@width)
-  claim @block_contexts.size == Int(@width).ceil_div(block_size)
+  claim @block_contexts.size == Int(@width).ceil_div(patch_width)
 
 pub type BlockContext = u8 where it < 16
 
 pub fn Lines.new(width: u16) -> Lines {
-  block_contexts = List<BlockContext>.filled(Int(width).ceil_div(block_size), 0)
+  block_contexts = List<BlockContext>.filled(Int(width).ceil_div(patch_width), 0)
   Lines { width, above: Line(width), current: Line(width), block_contexts }
 }
 
@@ -185,19 +185,19 @@ pub fn Lines.start_row(edit self, raster: Raster, y: Int) {
 // Patches are likely near other patches, and where the outlines pass.
 simd fn find_block_contexts(drawn: [u8], above: [Bool], edit contexts: [BlockContext]) {
   require above.size == contexts.size + 2
-  proved require contexts.size == drawn.size.ceil_div(block_size)
+  proved require contexts.size == drawn.size.ceil_div(patch_width)
 
   claim never panics
   claim every number, context in contexts { context == block_context(drawn, above, number) }
 
-  for block, edit context in contexts[..drawn.size / block_size] {
-    pixels = drawn.chunk(block, block_size)
-    context = u8(has_edge(pixels[0], pixels[block_size - 1]))
+  for block, edit context in contexts[..drawn.size / patch_width] {
+    pixels = drawn.chunk(block, patch_width)
+    context = u8(has_edge(pixels[0], pixels[patch_width - 1]))
   }
 
-  if drawn.size % block_size != 0 {
+  if drawn.size % patch_width != 0 {
     contexts[contexts.size - 1] =
-      u8(has_edge(drawn[drawn.size.round_down(block_size)], drawn[drawn.size - 1]))
+      u8(has_edge(drawn[drawn.size.round_down(patch_width)], drawn[drawn.size - 1]))
   }
 
   for block in 0..contexts.size {
@@ -221,14 +221,14 @@ pub inline fn Model.block_odds(self, context: BlockContext, follows_patch: Bool)
 
 // A block, with all that its pixels' odds owe to the outlines and the row above.
 pub type Block {
-  pub readonly drawn: [u8; block_size],
-  up_left: [u8; block_size],
-  pub readonly up: [u8; block_size],
-  up_right: [u8; block_size],
-  up_corrections: [ShortCorrection; block_size],
-  contexts: [PartContext; block_size],
+  pub readonly drawn: [u8; patch_width],
+  up_left: [u8; patch_width],
+  pub readonly up: [u8; patch_width],
+  up_right: [u8; patch_width],
+  up_corrections: [ShortCorrection; patch_width],
+  contexts: [PartContext; patch_width],
   // The whole context, for a pixel that has no patch to its left.
-  quiet_contexts: [u8; block_size],
+  quiet_contexts: [u8; patch_width],
 }
 
 // Whether pixel k is below the one that a line has at `at`.
@@ -252,44 +252,44 @@ pub data Left { pixel: u8, level: u8, correction: Correction }
 // What the outlines draw in the row that's being coded.
 pub spec fn Lines.drawn_row(self) -> [u8] { @current.drawn[margin..margin + @width] }
 
-pub inline fn Lines.drawn_at(self, x: u16) -> [u8; block_size] {
+pub inline fn Lines.drawn_at(self, x: u16) -> [u8; patch_width] {
   proved require x < @width
 
   claim never panics
-  claim every k in 0..block_size { result[k] == (@drawn_row().get(x + k) else clear) }
+  claim every k in 0..patch_width { result[k] == (@drawn_row().get(x + k) else clear) }
 
-  load<block_size>(@current.drawn, margin + Int(x))
+  load<patch_width>(@current.drawn, margin + Int(x))
 }
 
 pub inline fn Lines.block_at(self, x: u16, tables: Tables) -> Block {
   proved require x < @width
 
   claim never panics
-  claim every k in 0..block_size { result.drawn[k] == (@drawn_row().get(x + k) else clear) }
-  claim every k in 0..block_size { result.is_below(@above, margin + x + k, k) }
+  claim every k in 0..patch_width { result.drawn[k] == (@drawn_row().get(x + k) else clear) }
+  claim every k in 0..patch_width { result.is_below(@above, margin + x + k, k) }
 
   at = margin + Int(x)
   drawn = @drawn_at(x)
   (drawn_above, shown_above) =
-    (@above.drawn[at - 1..at + block_size + 1], @above.shown[at - 1..at + block_size + 1])
+    (@above.drawn[at - 1..at + patch_width + 1], @above.shown[at - 1..at + patch_width + 1])
   var block = Block {
     drawn,
-    up_left: load<block_size>(shown_above, 0),
-    up: load<block_size>(shown_above, 1),
-    up_right: load<block_size>(shown_above, 2),
-    up_corrections: [0; block_size],
-    contexts: [0; block_size],
-    quiet_contexts: [0; block_size],
+    up_left: load<patch_width>(shown_above, 0),
+    up: load<patch_width>(shown_above, 1),
+    up_right: load<patch_width>(shown_above, 2),
+    up_corrections: [0; patch_width],
+    contexts: [0; patch_width],
+    quiet_contexts: [0; patch_width],
   }
 
-  for k in 0..block_size {
+  for k in 0..patch_width {
     block.contexts[k] = (if shown_above[k] != drawn_above[k] { u8(up_left_weight) } else { 0 })
       + (if shown_above[k + 1] != drawn_above[k + 1] { u8(up_weight) } else { 0 })
       + (if shown_above[k + 2] != drawn_above[k + 2] { u8(up_right_weight) } else { 0 })
       + (if (drawn[k] != 0) & (drawn[k] != 255) { u8(1) } else { 0 })
   }
 
-  for k in 0..block_size {
+  for k in 0..patch_width {
     correction = i16(shown_above[k + 1]) - i16(drawn_above[k + 1])
     block.up_corrections[k] = correction
     block.quiet_contexts[k] = block.contexts[k] + strength_of(correction, tables.strength_steps)
@@ -312,7 +312,7 @@ pub inline fn Tables.left(self, shown: u8, drawn: u8) -> Left {
 }
 
 // Takes in a block that has patches.
-pub inline fn Lines.patch(edit self, x: u16, shown: [u8; block_size]) {
+pub inline fn Lines.patch(edit self, x: u16, shown: [u8; patch_width]) {
   proved require x < @width
 
   claim never panics
@@ -324,7 +324,7 @@ pub inline fn Lines.patch(edit self, x: u16, shown: [u8; block_size]) {
   }
 
   store(edit @current.shown, margin + Int(x), shown)
-  @current.has_patch[x / block_size + 1] = true
+  @current.has_patch[x / patch_width + 1] = true
 }
 
 pub inline fn Tables.patched(self, block: Block, k: Lane, level: u8) -> Left {

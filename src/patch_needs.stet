@@ -34,25 +34,25 @@ pub spec fn Need.shown(self, x: Int) -> u8 {
   from_level(to_level(@original[x], @rounding), @rounding)
 }
 
-spec fn Need.block(self, x: Int) -> [u8; block_size] {
+spec fn Need.block(self, x: Int) -> [u8; patch_width] {
   opaque
 
-  claim every k in 0..block_size { result[k] == @shown(x + k) }
+  claim every k in 0..patch_width { result[k] == @shown(x + k) }
 
-  var pixels = [clear; block_size]
-  for k in 0..block_size { pixels[k] = @shown(x + k) }
+  var pixels = [clear; patch_width]
+  for k in 0..patch_width { pixels[k] = @shown(x + k) }
   pixels
 }
 
 // Those of the first `count` blocks that have a miss.
 spec fn Need.blocks(self, count: Int) -> [Patch] {
   if not (0 < count <= most_blocks) { return [] }
-  x = (count - 1) * block_size
-  if not @has_miss(x, x + block_size) { return @blocks(count - 1) }
+  x = (count - 1) * patch_width
+  if not @has_miss(x, x + patch_width) { return @blocks(count - 1) }
   @blocks(count - 1) + [Patch { x: u16(x), pixels: @block(x) }]
 }
 
-pub spec fn Need.patches(self) -> [Patch] { @blocks(@original.size.ceil_div(block_size)) }
+pub spec fn Need.patches(self) -> [Patch] { @blocks(@original.size.ceil_div(patch_width)) }
 
 // The blocks that each of a mask's first rows needs.
 pub spec fn needed_rows(mask: Mask, raster: Raster, rounding: Rounding, height: Int) -> [[Patch]] {
@@ -83,7 +83,7 @@ pub proof fn blocks_mend_their_row(need: Need, x: Int, count: Int) {
   decreases count
 
   claim covered(need.drawn[x], x, need.blocks(count))
-    == if x < count * block_size { need.shown(x) } else { need.drawn[x] }
+    == if x < count * patch_width { need.shown(x) } else { need.drawn[x] }
 
   if count > 0 { blocks_mend_their_row(need, x, count - 1) }
 }

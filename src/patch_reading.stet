@@ -70,7 +70,7 @@ pub spec fn Reading.blocks(
   decreases most_blocks - number
 
   if not (0 <= number < @lines.block_contexts.size) { return (done, count, self) }
-  (added, patched, rest) = try @block(u16(number * block_size))
+  (added, patched, rest) = try @block(u16(number * patch_width))
   (found, model, decoder) =
     try rest.model.next_marked(rest.decoder, rest.lines.block_contexts, number + 1, patched > 0)
   Reading { decoder, model, lines: rest.lines }.blocks(found, done + added, count + patched)
@@ -118,18 +118,18 @@ pub spec fn Reading.block(self, x: u16) -> ([Patch], Int, Reading)? {
   ([Patch { x, pixels }], patched, Reading { decoder, model, lines: @lines.with_patch(x, pixels) })
 }
 
-pub spec fn Reading.block_pixels(self, x: u16) -> ([u8; block_size], Int, Model, Decoder)? {
+pub spec fn Reading.block_pixels(self, x: u16) -> ([u8; patch_width], Int, Model, Decoder)? {
   require x < @lines.width
 
   (block, left) = (@lines.block_at(x, @model.tables), @lines.left_of(x, @model.tables))
   first = PixelReading { decoder: @decoder, model: @model, shown: block.drawn, left, patched: 0 }
-  first.pixels(block, 0, min(@lines.width - x, block_size))
+  first.pixels(block, 0, min(@lines.width - x, patch_width))
 }
 
 pub spec data PixelReading {
   decoder: Decoder,
   model: Model,
-  shown: [u8; block_size],
+  shown: [u8; patch_width],
   left: Left,
   patched: Int,
 }
@@ -140,10 +140,10 @@ pub spec fn PixelReading.pixels(
   block: Block,
   k: Int,
   size: Int,
-) -> ([u8; block_size], Int, Model, Decoder)? {
+) -> ([u8; patch_width], Int, Model, Decoder)? {
   decreases size - k
 
-  if not (0 <= k < min(size, block_size)) { return (@shown, @patched, @model, @decoder) }
+  if not (0 <= k < min(size, patch_width)) { return (@shown, @patched, @model, @decoder) }
   @with_pixel(k, try @model.spec_pixel(@decoder, block, k, @left)).pixels(block, k + 1, size)
 }
 
@@ -208,13 +208,13 @@ spec fn spec_line(row: [u8]) -> Line {
   require row.size <= 65_535
 
   drawn = repeated_byte(clear, margin) + row + repeated_byte(clear, margin)
-  has_patch = range_list(0, row.size.ceil_div(block_size) + 2).map(_ => false)
+  has_patch = range_list(0, row.size.ceil_div(patch_width) + 2).map(_ => false)
   Line { drawn, shown: drawn, has_patch }
 }
 
 spec fn block_context(drawn: [u8], above: [Bool], number: Int) -> BlockContext {
-  if not (0 <= number < min(drawn.size.ceil_div(block_size), above.size - 2)) { return 0 }
-  (first, end) = (number * block_size, min((number + 1) * block_size, drawn.size))
+  if not (0 <= number < min(drawn.size.ceil_div(patch_width), above.size - 2)) { return 0 }
+  (first, end) = (number * patch_width, min((number + 1) * patch_width, drawn.size))
   u8(
     8 * Int(above[number])
       + 4 * Int(above[number + 1])
@@ -223,11 +223,11 @@ spec fn block_context(drawn: [u8], above: [Bool], number: Int) -> BlockContext {
   )
 }
 
-pub spec fn Lines.with_patch(self, x: u16, pixels: [u8; block_size]) -> Lines {
+pub spec fn Lines.with_patch(self, x: u16, pixels: [u8; patch_width]) -> Lines {
   require x < @width
 
   at = margin + Int(x)
-  shown = @current.shown[..at] + pixels[..] + @current.shown[at + block_size..]
-  has_patch = @current.has_patch.with_item_at(x / block_size + 1, true)
+  shown = @current.shown[..at] + pixels[..] + @current.shown[at + patch_width..]
+  has_patch = @current.has_patch.with_item_at(x / patch_width + 1, true)
   Lines { ..self, current: Line { drawn: @current.drawn, shown, has_patch } }
 }

@@ -8,14 +8,14 @@ part of patch_model
 // Each pixel's contexts, if the one before it repeats.
 pub type Repeats {
   // Each is `no_repeat` unless the pixels around are patched. So is the last, which ends any run.
-  pixel_contexts: [u8; block_size + 1],
-  error_contexts: [u8; block_size],
+  pixel_contexts: [u8; patch_width + 1],
+  error_contexts: [u8; patch_width],
   // The block, how much of it is in the frame, and what's drawn to the left of each pixel.
   pub readonly block: ProofOnly<Block>,
   pub readonly size: ProofOnly<Int>,
-  drawn_left: ProofOnly<[u8; block_size]>,
+  drawn_left: ProofOnly<[u8; patch_width]>,
 }
-  claim @pixel_contexts[block_size] == no_repeat
+  claim @pixel_contexts[patch_width] == no_repeat
 
 const no_repeat = 255
 const under_patch = up_left_weight + up_weight + up_right_weight
@@ -24,13 +24,13 @@ pub inline fn Lines.repeats_at(self, x: u16, block: Block, tables: Tables) -> Re
   proved require x < @width and block == @block_at(x, tables)
 
   claim never panics
-  claim result.block == block and result.size == min(@width - x, block_size)
+  claim result.block == block and result.size == min(@width - x, patch_width)
   claim result.follows(0, @left_of(x, tables), tables)
   claim if @are_rounded(tables) { result.are_right(tables) }
 
-  drawn_left = load<block_size>(@current.drawn, margin + Int(x) - 1)
-  var pixel_contexts = [u8(0); block_size], error_contexts = [u8(0); block_size]
-  for k in 0..block_size {
+  drawn_left = load<patch_width>(@current.drawn, margin + Int(x) - 1)
+  var pixel_contexts = [u8(0); patch_width], error_contexts = [u8(0); patch_width]
+  for k in 0..patch_width {
     sum = i16(block.up_left[k]) - i16(drawn_left[k]) + block.up_corrections[k]
     is_surrounded = (block.contexts[k] >= under_patch) & (block.up_left[k] != drawn_left[k])
     pixel_contexts[k] = if is_surrounded {
@@ -40,7 +40,7 @@ pub inline fn Lines.repeats_at(self, x: u16, block: Block, tables: Tables) -> Re
     }
   }
 
-  for k in 0..block_size {
+  for k in 0..patch_width {
     left = patched_bucket(block.up_left[k], block.up[k], tables.widest_step)
     right = patched_bucket(block.up_right[k], block.up[k], tables.widest_step)
     error_contexts[k] =
@@ -48,15 +48,15 @@ pub inline fn Lines.repeats_at(self, x: u16, block: Block, tables: Tables) -> Re
   }
 
   var repeats = Repeats {
-    pixel_contexts: [no_repeat; block_size + 1],
+    pixel_contexts: [no_repeat; patch_width + 1],
     error_contexts,
     block: proof_only(block),
-    size: proof_only(min(@width - x, block_size)),
+    size: proof_only(min(@width - x, patch_width)),
     drawn_left: proof_only(drawn_left),
   }
 
   store(edit repeats.pixel_contexts, 0, pixel_contexts)
-  prove every k in 0..block_size {
+  prove every k in 0..patch_width {
     if @are_rounded(tables) and pixel_contexts[k] != no_repeat { repeats.is_right_at(k, tables) }
   } by {
     prove block.is_below(@above, margin + x + k, k)
@@ -111,7 +111,7 @@ pub inline fn Model.read_repeats(
   context = repeats.pixel_contexts[start]
   var odds = @pixels[context], k: Size = start, end = RunEnd.unread
   loop {
-    invariant k < block_size and repeats.pixel_contexts[k] == context and end is :unread
+    invariant k < patch_width and repeats.pixel_contexts[k] == context and end is :unread
     invariant @with_pixel_odds(context, odds).spec_run(decoder, repeats, k) == whole
 
     if not decoder.bit(edit odds) {
@@ -148,17 +148,17 @@ pub inline fn Model.read_difference(
 // Patches the pixels in start..end with those above them.
 pub inline fn Block.repeat(
   self,
-  edit shown: [u8; block_size],
+  edit shown: [u8; patch_width],
   start: Size,
   end: Size,
   tables: Tables,
 ) -> Left {
-  require start < end <= block_size
+  require start < end <= patch_width
 
   claim shown == @repeated(old shown, start, end)
 
   (first, last) = (u8(start), u8(end))
-  for k in 0..block_size {
+  for k in 0..patch_width {
     shown[k] = if (first <= u8(k)) & (u8(k) < last) { @up[k] } else { shown[k] }
   }
 

@@ -166,7 +166,7 @@ inline fn write_row(
     lines.start_row(raster, y)
     write_blocks(edit encoder, edit model, edit lines, mask.row(y), model.tables.rounding)
   } else {
-    proof a_sound_row_needs_nothing(need, Int(mask.width).ceil_div(block_size))
+    proof a_sound_row_needs_nothing(need, Int(mask.width).ceil_div(patch_width))
   }
 }
 
@@ -192,7 +192,7 @@ inline fn write_blocks(
   }
 
   var follows_patch = false
-  for number in 0..row.size.ceil_div(block_size) {
+  for number in 0..row.size.ceil_div(patch_width) {
     invariant every stream: [u8] {
       if encoder.leads_to(stream) {
         (old encoder).leads_to(stream)
@@ -201,14 +201,14 @@ inline fn write_blocks(
               number,
               follows_patch,
               need.blocks(number),
-              need.misses(0, min(number * block_size, row.size)),
+              need.misses(0, min(number * patch_width, row.size)),
             )
       }
     }
 
-    x = u16(number * block_size)
+    x = u16(number * patch_width)
     has_patch = not is_faithful_at(lines, row, x, rounding)
-    spec end = min(x + block_size, row.size)
+    spec end = min(x + patch_width, row.size)
     prove has_patch == (need.misses(x, end) > 0) by { a_miss_is_counted(need, x, end) }
     write_mark(edit encoder, edit model, lines.block_contexts(), number, follows_patch, has_patch)
     if has_patch {
@@ -283,10 +283,10 @@ inline fn is_faithful_at(lines: Lines, row: [u8], x: u16, rounding: Rounding) ->
   spec need = Need { original: row, drawn: lines.drawn_row(), rounding }
 
   claim never panics
-  claim result == not need.has_miss(x, x + block_size)
+  claim result == not need.has_miss(x, x + patch_width)
 
-  (original, drawn) = (row[x..].first_items(block_size), lines.drawn_at(x))
-  if original.size < block_size {
+  (original, drawn) = (row[x..].first_items(patch_width), lines.drawn_at(x))
+  if original.size < patch_width {
     return are_faithful(original, drawn[..original.size], rounding.tolerance)
   }
 
@@ -304,7 +304,7 @@ simd fn write_block(
   proved require x < row.size == lines.width and model.tables.rounding == rounding
 
   spec need = Need { original: row, drawn: (old lines).drawn_row(), rounding }
-  spec patched = need.misses(x, min(x + block_size, row.size))
+  spec patched = need.misses(x, min(x + patch_width, row.size))
 
   claim never panics
   claim lines == (old lines).with_patch(x, need.block(x)) and model.tables == old model.tables
@@ -317,12 +317,12 @@ simd fn write_block(
   }
 
   block = lines.block_at(x, model.tables)
-  original = row[x..].first_items(block_size)
+  original = row[x..].first_items(patch_width)
   var shown = copy block.drawn, left = lines.left_of(x, model.tables)
   spec first = left
   for k, pixel in original {
     invariant model.tables == old model.tables
-    invariant every j in 0..block_size {
+    invariant every j in 0..patch_width {
       shown[j] == if j < k { need.shown(x + j) } else { block.drawn[j] }
     }
 

@@ -2,12 +2,13 @@
 
 import ./blocks { store }
 
-pub const block_size = 32
+// How many pixels a block has.
+pub const patch_width = 32
 
 // No row has more blocks than this.
-pub const most_blocks = 65_536 / block_size
+pub const most_blocks = 65_536 / patch_width
 
-pub type Pixels = [u8; block_size]
+pub type Pixels = [u8; patch_width]
 
 // A block as it's shown, so its pixels that aren't patched are as the outlines draw them.
 pub data Patch { x: u16, pixels: Pixels }
@@ -23,7 +24,7 @@ pub type Patches {
     start <= min(@blocks.size, y * most_blocks) and (y == 0 or @row_starts[y - 1] <= start)
   }
   claim every block in @blocks { block.x < @width }
-  claim @pixel_count <= block_size * @blocks.size
+  claim @pixel_count <= patch_width * @blocks.size
 
 // The blocks of each row that has been ended.
 pub spec fn Patches.rows(self) -> [[Patch]] {
@@ -36,7 +37,7 @@ pub spec fn Patches.open_row(self) -> [Patch] { @blocks[@row_starts[@row_starts.
 // What column x has once a row's blocks are laid over it, in order.
 pub spec fn covered(under: u8, x: Int, blocks: [Patch]) -> u8 {
   last = blocks.last() else return under
-  if last.x <= x < last.x + block_size { return last.pixels[x - last.x] }
+  if last.x <= x < last.x + patch_width { return last.pixels[x - last.x] }
   covered(under, x, blocks[..blocks.size - 1])
 }
 
@@ -51,7 +52,7 @@ pub fn Patches.new(width: u16, height: u16) -> Patches {
 
 // Adds a block to the row that's being built. `patched` is how many of its pixels are patched.
 pub inline fn Patches.add_block(edit self, x: u16, pixels: Pixels, patched: Size) {
-  proved require x < @width and patched <= block_size
+  proved require x < @width and patched <= patch_width
 
   claim never panics
   claim @rows() == (old self).rows()
@@ -91,7 +92,7 @@ pub inline fn Patches.draw_row(self, y: Int, edit row: [u8]) {
   for done, Patch { x, pixels } in blocks {
     invariant every k in 0..row.size { row[k] == covered((old row)[k], k, blocks[..done]) }
 
-    if Int(x) + block_size <= row.size {
+    if Int(x) + patch_width <= row.size {
       store(edit row, x, pixels)
     } else {
       row[x..].copy_from(pixels[..row.size - x])

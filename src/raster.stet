@@ -9,7 +9,7 @@ import parallel
 import ./blocks { load, store }
 import ./mask { clear, solid }
 import ./outline { Outline, Point, Position, Segment, fraction_bits, units_per_pixel }
-import ./packed_rows { PackedRows, PackedStrip, block_size, canvas_stride }
+import ./packed_rows { PackedRows, PackedStrip, canvas_stride, packed_block_size }
 import ./softness {
   Falloff, Profile, ShortProfile, for_each_reach, max_fade, reach_in_pixels, unlimited_fade_at,
 }
@@ -218,12 +218,14 @@ data Canvas {
 
 // Whether every pixel that an edge may touch is on the canvas, with a block to spare.
 spec fn Canvas.has_room(self, edge: Edge, width: u16) -> Bool {
-  edge.fits(width, @top) and @left <= edge.left and edge.right - @left + block_size <= @stride
+  edge.fits(width, @top)
+    and @left <= edge.left
+    and edge.right - @left + packed_block_size <= @stride
 }
 
 spec fn Canvas.is_whole(self) -> Bool {
-  @left % block_size == 0
-    and @stride % block_size == 0
+  @left % packed_block_size == 0
+    and @stride % packed_block_size == 0
     and @top < @bottom <= @top + strip_height
     and @pixels.size == @stride * (@bottom - @top).round_up(rows_at_once)
 }
@@ -242,8 +244,8 @@ fn draw_strip(width: u16, top: u16, bottom: u16, edges: [Edge]) -> PackedStrip {
     (left, right) = (min(left, edge.left), max(right, edge.right))
   }
 
-  right = u16(min(Int(right).round_up(block_size), width))
-  left = min(left, right).round_down(block_size)
+  right = u16(min(Int(right).round_up(packed_block_size), width))
+  left = min(left, right).round_down(packed_block_size)
   stride = canvas_stride(left, right)
   var canvas = Canvas {
     left,
@@ -264,7 +266,7 @@ simd fn Canvas.fill_inside(edit self, edges: [Edge], width: u16) {
 
   claim never panics
 
-  var flips = List.filled(@pixels.size / block_size, u64(0))
+  var flips = List.filled(@pixels.size / packed_block_size, u64(0))
   for Edge { start, end, .. } in edges {
     invariant flips.is_empty() or flips[flips.size - 1] <= 1
 
@@ -276,7 +278,7 @@ simd fn Canvas.fill_inside(edit self, edges: [Edge], width: u16) {
       x = upper.x + ((Int(y) * units_per_pixel - upper.y) * (lower.x - upper.x)).ceil_div(rise)
       prove min(start.x, end.x) <= x <= max(start.x, end.x)
       at = Int(y - @top) * @stride + (first_pixel_from(x, width) - @left)
-      prove 0 <= at <= @pixels.size - block_size
+      prove 0 <= at <= @pixels.size - packed_block_size
       flips[at >> 6] ^= u64(1) << (at & 63)
     }
   }
@@ -285,12 +287,12 @@ simd fn Canvas.fill_inside(edit self, edges: [Edge], width: u16) {
   edit pixels = @pixels[..]
   var side = clear
   for number, word in flips {
-    store(edit pixels, number * block_size, [side; block_size])
+    store(edit pixels, number * packed_block_size, [side; packed_block_size])
     var rest = word
     while rest != 0 {
       side = ~side
-      at = number * block_size + first_set_bit(rest)
-      store(edit pixels, at, [side; block_size])
+      at = number * packed_block_size + first_set_bit(rest)
+      store(edit pixels, at, [side; packed_block_size])
       rest = clear_first_set_bit(rest)
     }
   }

@@ -19,8 +19,8 @@ spec fn Line.is_rounded(self, width: u16, tables: Tables) -> Bool {
 }
 
 // The same, for a block that's about to be laid at column x.
-pub spec fn Lines.can_show(self, x: u16, shown: [u8; block_size], tables: Tables) -> Bool {
-  every k in 0..block_size {
+pub spec fn Lines.can_show(self, x: u16, shown: [u8; patch_width], tables: Tables) -> Bool {
+  every k in 0..patch_width {
     shown[k] == (@drawn_row().get(x + k) else clear)
       or (x + k < @width and tables.is_rounded(shown[k]))
   }
@@ -28,13 +28,13 @@ pub spec fn Lines.can_show(self, x: u16, shown: [u8; block_size], tables: Tables
 
 // Whether `left` describes some pixel that's shown just before pixel k.
 pub spec fn Repeats.follows(self, k: Int, left: Left, tables: Tables) -> Bool {
-  not (0 <= k < block_size) or left == tables.left(left.pixel, @drawn_left[k])
+  not (0 <= k < patch_width) or left == tables.left(left.pixel, @drawn_left[k])
 }
 
 pub spec fn Repeats.are_right(self, tables: Tables) -> Bool {
-  (every k in 1..block_size {
+  (every k in 1..patch_width {
     @drawn_left[k] == @block.drawn[k - 1] and @block.up_left[k] == @block.up[k - 1]
-  }) and every k in 0..block_size { @pixel_contexts[k] == no_repeat or @is_right_at(k, tables) }
+  }) and every k in 0..patch_width { @pixel_contexts[k] == no_repeat or @is_right_at(k, tables) }
 }
 
 // Whether pixel k has the contexts and the guess that the writer would give it after a repeat.
@@ -84,13 +84,13 @@ pub spec fn Model.spec_run(
   repeats: Repeats,
   k: Int,
 ) -> (Int, RunEnd, Model, Decoder)? {
-  decreases block_size - k
+  decreases patch_width - k
 
   claim if result is some((end, reason, model, _)) {
-    0 <= k <= end - Int(reason is :unread) < block_size and model.tables == @tables
+    0 <= k <= end - Int(reason is :unread) < patch_width and model.tables == @tables
   }
 
-  if not (0 <= k < block_size) { return none }
+  if not (0 <= k < patch_width) { return none }
   (reason, model, decoder) = try @spec_repeat(source, repeats, k)
   if reason is not :unread { return (k, reason, model, decoder) }
   if repeats.pixel_contexts[k + 1] != repeats.pixel_contexts[k] {
@@ -141,18 +141,18 @@ proof fn a_repeat_is_a_pixel(
 // What a block shows once the pixels in start..end repeat those above them.
 pub spec fn Block.repeated(
   self,
-  shown: [u8; block_size],
+  shown: [u8; patch_width],
   start: Int,
   end: Int,
-) -> [u8; block_size] {
+) -> [u8; patch_width] {
   opaque
 
-  claim every k in 0..block_size {
+  claim every k in 0..patch_width {
     result[k] == if start <= k < end { @up[k] } else { shown[k] }
   }
 
   var pixels = shown
-  for k in 0..block_size {
+  for k in 0..patch_width {
     pixels[k] = if start <= k < end { @up[k] } else { shown[k] }
   }
 
@@ -164,7 +164,7 @@ pub spec fn PixelReading.pixels_by_run(
   self,
   repeats: Repeats,
   start: Int,
-) -> ([u8; block_size], Int, Model, Decoder)? {
+) -> ([u8; patch_width], Int, Model, Decoder)? {
   block = repeats.block
   (end, reason, model, decoder) = try @model.spec_run(@decoder, repeats, start)
   rest = PixelReading {
@@ -187,7 +187,7 @@ pub spec fn PixelReading.pixels_by_run(
 pub proof fn a_run_is_its_pixels(from: PixelReading, repeats: Repeats, k: Lane) {
   require repeats.are_right(from.model.tables), repeats.follows(k, from.left, from.model.tables)
   require repeats.starts_at(repeats.block, k, from.left)
-  decreases block_size - k
+  decreases patch_width - k
 
   claim from.pixels(repeats.block, k, repeats.size) == from.pixels_by_run(repeats, k)
 

@@ -5,7 +5,7 @@ part of matte
 import ./outline_coding { spec_outlines, stretches_of }
 import ./patch_coding { blocks_mend_their_row, miss_count, need_of, needed_rows }
 import ./patch_model { spec_patches }
-import ./patches { block_size }
+import ./patches { patch_width }
 
 // Whether a body holds these outlines, then the patches that they leave a mask needing, and no
 // more.
@@ -69,7 +69,7 @@ proof fn needed_patches_keep_the_promises(matte: Matte, mask: Mask, rounding: Ro
     prove every x in 0..matte.width() {
       need.original[x] == mask.at(x, y) and matte.pixel(x, y) == need.shown(x)
     } by {
-      blocks_mend_their_row(need, x, matte.width().ceil_div(block_size))
+      blocks_mend_their_row(need, x, matte.width().ceil_div(patch_width))
     }
   }
 }

@@ -11,7 +11,8 @@ import ./mask { clear }
 import ./points { Points, gray_of, nearest_gray }
 import ./view_scales { column_whole, fine_whole, fineness, row_whole, solid_sum }
 
-const block_size = 64
+// This many clear pixels in a row are passed over together.
+const skipped_at_once = 64
 
 // After a run, this many pixels are blended before looking for another.
 const blended_at_once = 8
@@ -45,15 +46,15 @@ pub simd fn add_row(edit sums: [u32], pixels: [u8], weight: u32) {
   claim never panics
   claim every x in 0..sums.size { sums[x] == (old sums)[x] + pixels[x] * weight }
 
-  blocks_end = sums.size.round_down(block_size)
-  for start in 0..blocks_end by block_size {
+  blocks_end = sums.size.round_down(skipped_at_once)
+  for start in 0..blocks_end by skipped_at_once {
     invariant every x in 0..sums.size {
       sums[x] == (old sums)[x] + if x < start { pixels[x] * weight } else { 0 }
     }
 
-    block = load<block_size>(pixels, start)
+    block = load<skipped_at_once>(pixels, start)
     if bitmask_x64(k => block[k] != clear) == 0 { continue }
-    add_pixels(edit sums[start..start + block_size], block, weight)
+    add_pixels(edit sums[start..start + skipped_at_once], block, weight)
   }
 
   add_pixels(edit sums[blocks_end..], pixels[blocks_end..], weight)
