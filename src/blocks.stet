@@ -20,11 +20,12 @@ pub inline fn store<n>(edit pixels: [u8], at: Int, block: [u8; n]) {
   for k in 0..n { pixels[at + k] = block[k] }
 }
 
-// Loads the last few pixels of a row, and then zeros.
-pub inline fn load_padded<n>(pixels: [u8]) -> [u8; n] {
-  require pixels.size <= n
+// The same as `load`, but a block that runs past the end is filled out with zeros.
+pub inline fn load_padded<n>(pixels: [u8], at: Size) -> [u8; n] {
+  require at <= pixels.size
 
+  if at + n <= pixels.size { return load<n>(pixels, at) }
   var block = [u8(0); n]
-  block[..pixels.size].copy_from(pixels)
+  block[..pixels.size - at].copy_from(pixels[at..])
   block
 }

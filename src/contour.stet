@@ -4,7 +4,7 @@ part frame_edge
 
 import masks { bitmask_x64, first_set_bit }
 import parallel
-import ./blocks { load, load_padded }
+import ./blocks { load_padded }
 import ./mask { Mask, clear, is_inside, solid }
 import ./outline { Point, units_per_pixel }
 
@@ -111,7 +111,7 @@ simd fn find_left_sides(mask: Mask, top: Int, edit sides: [u64]) {
     row = mask.row(y)
     var carry: u64 = 0
     for x in 0..row.size by 64 {
-      block = if x + 64 <= row.size { load<64>(row, x) } else { load_padded<64>(row[x..]) }
+      block = load_padded<64>(row, x)
       inside = bitmask_x64(k => is_inside(block[k]))
       sides[word] = inside & ~((inside <<% 1) | carry)
       carry = inside >> 63

@@ -6,7 +6,7 @@
 // takes bytes if two of the patches' levels meet there.
 
 import masks { bitmask_x64, clear_first_set_bit, first_set_bit }
-import ./blocks { load, load_padded }
+import ./blocks { load_padded }
 import ./mask { Mask }
 
 // Each item is for the step from that gray to the next. `peak` is the gray with the most flicker.
@@ -66,7 +66,7 @@ simd fn count_passes(mask: Mask) -> [Int; 255] {
   for y in 0..Int(mask.height) by row_step {
     row = mask.row(y)
     for x in 0..row.size - 1 by 64 {
-      (left, right) = (block_at(row[..row.size - 1], x), block_at(row[1..], x))
+      (left, right) = (load_padded<64>(row[..row.size - 1], x), load_padded<64>(row[1..], x))
       var steps = bitmask_x64(k => left[k] != right[k])
       while steps != 0 {
         at = x + first_set_bit(steps)
@@ -84,8 +84,4 @@ simd fn count_passes(mask: Mask) -> [Int; 255] {
   }
 
   passes
-}
-
-inline fn block_at(pixels: [u8], x: Size) -> [u8; 64] {
-  if x + 64 <= pixels.size { load<64>(pixels, x) } else { load_padded<64>(pixels[x..]) }
 }
