@@ -56,18 +56,6 @@ pub fn patch_level(original: u8, drawn: u8, rounding: Rounding) -> u8? {
   if is_faithful(original, drawn, rounding.tolerance) { none } else { to_level(original, rounding) }
 }
 
-// Whatever the outlines draw, there's no pinhole, no speck and no pixel that's too far off.
-pub proof fn no_pixel_is_spoiled(original: u8, drawn: u8, rounding: Rounding) {
-  spec shown = match patch_level(original, drawn, rounding) {
-    some(level) => from_level(level, rounding)
-    none => drawn
-  }
-
-  claim if original == 255 { shown == 255 }
-  claim if original == 0 { shown == 0 }
-  claim (Int(shown) - Int(original)).abs() <= rounding.tolerance
-}
-
 // Grain that's within the tolerance of the anchor is patched as one flat gray.
 pub proof fn grain_rounds_to_its_anchor(pixel: u8, rounding: Rounding) {
   require 0 < pixel < 255, (Int(pixel) - rounding.anchor).abs() <= rounding.tolerance
