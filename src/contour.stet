@@ -79,6 +79,11 @@ pub fn Contour.crossings_of(self, number: Size) -> [Crossing] {
   @crossings[first..end]
 }
 
+// Where each loop starts, which tells it from a mask's other loops.
+pub fn Contour.first_cracks(self) -> List<Crack> {
+  List.filled_by(@loop_ends.size, number => @crossings_of(number)[0].crack)
+}
+
 // The numbers of the loops that one surrounds. Loops are in the reading order of their first
 // cracks, so those all come after it.
 pub fn Contour.loops_within(self, number: Size) -> List<Size> {

@@ -2,7 +2,7 @@
 
 part of matte
 
-import ./contour { Contour }
+import ./contour { Crack }
 import ./flicker { Flicker }
 import ./outline_fit { fit_contour, fit_outlines }
 import ./patch_coding { patches_reach }
@@ -59,13 +59,14 @@ fn file_within_bound(mask: Mask, outlines: [Outline], rounding: Rounding) -> Lis
   if patches_alone_reach(least_patches_alone(outlined), mask, rounding) { return outlined }
 
   patches_alone = write_file(mask, [], rounding)
-  var last_tried: Contour? = none
+  var last_tried: List<Crack>? = none
   for cull in culls_for_size {
     contour = culled_contour(mask, rounding.tolerance, cull)
-    if contour == last_tried { continue }  // The same shapes would give the same file.
+    loops = contour.first_cracks()
+    if loops == last_tried { continue }  // The same loops would give the same file.
     file = write_file(mask, fit_contour(mask, contour, rounding.tolerance), rounding)
     if patches_alone.size >= least_patches_alone(file) { return file }
-    last_tried = contour
+    last_tried = loops
   }
 
   patches_alone
