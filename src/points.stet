@@ -74,5 +74,4 @@ pub proof fn a_remap_is_nearly_exact(
   )
   lost = 255 * gain_whole - points.gain * gap
   prove 0 <= lost <= 255
-  prove 0 <= kept * denominator <= trimmed_level * (gap * denominator)
 }

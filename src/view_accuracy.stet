@@ -97,6 +97,8 @@ proof fn a_sum_is_nearly_exact(matte: Matte, down: Span, points: Points?, x: Int
     a_blend_is_within_its_values(down, matte.column(x), matte.height(), fine_whole, 0, 255)
     a_blend_is_nearly_exact(down, matte.column(x), fine_whole, 255)
     fine = down.blended(matte.column(x), matte.height(), fine_whole)
+
+    // A fine sum is off by as many of its own units as a quick one, and coarsening loses under one.
     prove (fine_whole * exact - fine * down.divisor()).abs() <= 32_768 * 255 * down.divisor()
     a_product_is_within(fine - fineness * sum, down.divisor(), fineness, down.divisor())
   } else {
