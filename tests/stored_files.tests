@@ -33,7 +33,7 @@ table Stored     | width: u16 | height: u16 | stretches: Int | patched: Int | sh
   anchored_hair  | 320        | 180         | 183            | 515          | 0xcb1805f5 | 0xd8d31d4d
 }
 
-fn Stored.file(self) -> [u8] { golden_file(@name) }
+fn Stored.file(self) -> List<u8> { golden_file(@name) }
 
 fn Stored.expect_picture(self, picture: plain.Picture) {
   expect (picture.shown.width, picture.shown.height) == (@width, @height)

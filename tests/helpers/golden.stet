@@ -4,7 +4,7 @@ const files = embed "../../test/golden/"
 
 pub const golden_count = files.size
 
-pub fn golden_file(name: Str) -> [u8] {
+pub fn golden_file(name: Text) -> List<u8> {
   (_, file) = files.first_where(((found, _)) => found == "{name}.smat") else panic("no {name}")
   file
 }
